@@ -1,0 +1,21 @@
+// Sets of days within one month, each held in one word.
+
+// Bit 0 is the 1st of the month, and bit 30 is the 31st.
+pub type Mask = u32
+
+// Says whether a bit is set.
+pub inline fn has(mask: Mask, bit: Int) -> Bool { 0 <= bit < 32 and (mask >> bit) & 1 == 1 }
+
+// Returns the bits below `end`, which may lie on either side of the month.
+pub inline fn below(end: Int) -> Mask {
+  claim every bit in 0..31 { has(result, bit) == (bit < end) }
+
+  (u32(1) << end.clamp(0, 31)) - 1
+}
+
+// Returns the bits from `first` to `last`, including both.
+pub inline fn span(first: Int, last: Int) -> Mask {
+  require last < Int.max_value()
+
+  below(last + 1) & ~below(first)
+}

@@ -1,0 +1,26 @@
+test "each month starts where the one before it ends, from the first date to the last" {
+  var day = Date { year: 0, month: 1, day: 1 }.day_number() + 0
+  for number in 0..=last_month {
+    month = Month(number)
+    first = Date.from_day_number(day)
+    expect month.first_day == day and first.day == 1 and month_of(first) == number
+    expect month.first_weekday + 1 == first.weekday()
+    day += month.size
+  }
+
+  expect day - 1 == Date { year: 9999, month: 12, day: 31 }.day_number()
+}
+
+test "the weekends of January 2027" {
+  january = Month(number_of(YearMonth { year: 2027, month: 1 }))
+  expect january.on_weekdays(week_of([:saturday, :sunday])) == 0b110_0000110_0000110_0000110_0000110
+}
+
+test "a span is cut to the month" {
+  february = Month(number_of(YearMonth { year: 2028, month: 2 }))
+  first = february.first_day
+  expect february.between(first + 1, first + 2) == 0b110
+  expect february.between(first - 99, first + 99) == (1 << 29) - 1
+  expect february.between(first - 99, first - 1) == 0
+  expect february.between(first + 29, first + 99) == 0
+}
