@@ -1,0 +1,45 @@
+// Says which days are working days.
+
+import time { Date, YearMonth }
+import ./day_set { DaySet }
+import ./masks { Mask }
+import ./months { Month, Week, Weekday }
+
+// A day is either a working day or unavailable. It follows the work week, unless it's been marked.
+pub type Calendar {
+  work_week: Week,
+  flipped: DaySet,  // The days that differ from the work week, in either direction.
+}
+
+pub fn Calendar.new(
+  work_week: [Weekday] = [:monday, :tuesday, :wednesday, :thursday, :friday],
+) -> Calendar {
+  Calendar { work_week: months.week_of(work_week), flipped: DaySet.new() }
+}
+
+// Marks a holiday, a day of travel or any other day when there can be no meeting.
+pub fn Calendar.mark_unavailable(edit self, date: Date) {
+  @flipped.set(date, @is_in_work_week(date))
+}
+
+// Makes this a working day, even if it's outside the work week.
+pub fn Calendar.mark_available(edit self, date: Date) {
+  @flipped.set(date, not @is_in_work_week(date))
+}
+
+pub fn Calendar.is_available(self, date: Date) -> Bool {
+  masks.has(@working_days(Month(months.month_of(date))), date.day - 1)
+}
+
+// Returns the month's working days.
+pub fn Calendar.mask(self, month: YearMonth) -> Mask {
+  @working_days(Month(months.number_of(month)))
+}
+
+internal inline fn Calendar.working_days(self, month: Month) -> Mask {
+  (month.on_weekdays(@work_week) ^ @flipped.mask(month.number)) & month.all_days()
+}
+
+fn Calendar.is_in_work_week(self, date: Date) -> Bool {
+  masks.has(Month(months.month_of(date)).on_weekdays(@work_week), date.day - 1)
+}
