@@ -5,7 +5,11 @@ pub module
 import ./calendar
 import ./masks
 import ./months
+import ./rule
 
 pub type Calendar = calendar.Calendar
 pub type Mask = masks.Mask
+pub type Pattern = rule.Pattern
+pub type PatternError = rule.PatternError
+pub type Rule = rule.Rule
 pub type Weekday = months.Weekday

@@ -3,7 +3,11 @@
 import time { Date, DayNumber, YearMonth }
 import ./masks { Mask }
 
-// A Date runs from the year 0 to the year 9999. January of the year 0 is month 0.
+// These are the limits of a Date.
+pub const first_date = Date { year: 0, month: 1, day: 1 }
+pub const last_date = Date { year: 9999, month: 12, day: 31 }
+
+// January of the year 0 is month 0.
 pub const last_month = 10_000 * 12 - 1
 pub type MonthNumber = Int where 0 <= it <= last_month
 

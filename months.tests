@@ -1,5 +1,5 @@
 test "each month starts where the one before it ends, from the first date to the last" {
-  var day = Date { year: 0, month: 1, day: 1 }.day_number() + 0
+  var day: Int = first_date.day_number()
   for number in 0..=last_month {
     month = Month(number)
     first = Date.from_day_number(day)
@@ -8,7 +8,7 @@ test "each month starts where the one before it ends, from the first date to the
     day += month.size
   }
 
-  expect day - 1 == Date { year: 9999, month: 12, day: 31 }.day_number()
+  expect day - 1 == last_date.day_number()
 }
 
 test "the weekends of January 2027" {

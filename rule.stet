@@ -1,0 +1,120 @@
+// Compiles the description of a rule into a few words, and builds a month's mask from them.
+
+import time { Date, DayNumber, YearMonth }
+import ./calendar { Calendar }
+import ./masks { Mask }
+import ./months { Month, Week, Weekday }
+
+// Describes a rule. It starts as every day, and each field that's given narrows it.
+pub data Pattern {
+  weekdays: List<Weekday>? = none,
+
+  // Days of the month. 1 is the first, and -1 is the last. A month that's too short is passed over.
+  days: List<Int>? = none,
+
+  // January is 1.
+  months: List<Int>? = none,
+
+  working_days_only: Bool = false,
+
+  // The first and last days when a meeting can be due.
+  starts: Date? = none,
+  ends: Date? = none,
+}
+
+pub type PatternError = empty_list | no_such_day(Int) | no_such_month(Int) | ends_before_it_starts
+
+PatternError is Shown {
+  fn text(self) -> Text {
+    match self {
+      :empty_list => "a list of weekdays, days or months is empty, so no day could match"
+      :no_such_day(day) => "a day of the month is 1 to 31 or -1 to -31, and not {day}"
+      :no_such_month(month) => "a month is 1 to 12, and not {month}"
+      :ends_before_it_starts => "the rule ends before it starts"
+    }
+  }
+}
+
+// A day number in half a word.
+type PackedDay = i32 where -719_528 <= it <= 2_932_896
+
+// A compiled Pattern. It holds no pointers, and works with any calendar.
+pub type Rule {
+  days_from_start: Mask,
+  days_from_end: Mask,  // These are placed as in a month of 31 days.
+  first_day: PackedDay,
+  last_day: PackedDay,
+  months_of_year: u16,  // Bit 0 is January.
+  weekdays: Week,
+  working_days_only: Bool,
+}
+
+pub fn Rule.compile(pattern: Pattern) -> Rule fails PatternError {
+  starts = pattern.starts else months.first_date
+  ends = pattern.ends else months.last_date
+  if ends < starts { fail :ends_before_it_starts }
+
+  (days_from_start, days_from_end) = compile_days(pattern.days)
+  Rule {
+    days_from_start,
+    days_from_end,
+    first_day: i32(starts.day_number()),
+    last_day: i32(ends.day_number()),
+    months_of_year: compile_months(pattern.months),
+    weekdays: compile_weekdays(pattern.weekdays),
+    working_days_only: pattern.working_days_only,
+  }
+}
+
+fn compile_weekdays(weekdays: List<Weekday>?) -> Week fails PatternError {
+  listed = weekdays else return 0x7f
+  if listed.is_empty() { fail :empty_list }
+  months.week_of(listed)
+}
+
+fn compile_days(days: List<Int>?) -> (Mask, Mask) fails PatternError {
+  listed = days else return (masks.below(31), 0)
+  if listed.is_empty() { fail :empty_list }
+
+  var from_start: Mask = 0, from_end: Mask = 0
+  for day in listed {
+    match day {
+      1..=31 => from_start |= u32(1) << (day - 1)
+      -31..=-1 => from_end |= u32(1) << (31 + day)
+      else => fail :no_such_day(day)
+    }
+  }
+
+  (from_start, from_end)
+}
+
+fn compile_months(months_of_year: List<Int>?) -> u16 fails PatternError {
+  listed = months_of_year else return 0xfff
+  if listed.is_empty() { fail :empty_list }
+
+  var bits: u16 = 0
+  for month in listed {
+    if month is not 1..=12 { fail :no_such_month(month) }
+    bits |= u16(1) << (month - 1)
+  }
+
+  bits
+}
+
+// Returns the days of the month when the rule's meetings are due, before any is displaced.
+pub fn Rule.mask(self, calendar: Calendar, month: YearMonth) -> Mask {
+  @due_days(calendar, Month(months.number_of(month)))
+}
+
+internal inline fn Rule.due_days(self, calendar: Calendar, month: Month) -> Mask {
+  @matching_days(calendar, month) & month.between(@first_day, @last_day)
+}
+
+inline fn Rule.matching_days(self, calendar: Calendar, month: Month) -> Mask {
+  if not masks.has(@months_of_year, month.number % 12) { return 0 }
+
+  var days = month.on_weekdays(@weekdays)
+  days &= @days_from_start | (@days_from_end >> (31 - month.size))
+  if @working_days_only { days &= calendar.working_days(month) }
+  days
+}

@@ -1,0 +1,58 @@
+import meetmask { Calendar, Pattern, Rule }
+import ./dates { date, days, month }
+import ./plain
+import ./samples { Era, Sampler }
+
+fn due(pattern: Pattern, in_month: Str, calendar: Calendar = Calendar()) -> List<Int> {
+  days(Rule.compile(pattern).mask(calendar, month(in_month)))
+}
+
+test "each field narrows the rule" {
+  expect due(Pattern {}, "2027-02").size == 28
+  expect due(Pattern { weekdays: [:friday] }, "2027-08") == [6, 13, 20, 27]
+  expect due(Pattern { weekdays: [:friday], days: [13] }, "2027-08") == [13]
+  expect due(Pattern { weekdays: [:friday], days: [13] }, "2027-09") == []
+  expect due(Pattern { days: [1], months: [8] }, "2027-08") == [1]
+  expect due(Pattern { days: [1], months: [8] }, "2027-09") == []
+  expect due(Pattern { days: [1, 2], working_days_only: true }, "2027-08") == [2]
+}
+
+test "a day is counted from either end, and a short month may not have it" {
+  expect due(Pattern { days: [-1, 30] }, "2027-02") == [28]
+  expect due(Pattern { days: [-1, 30] }, "2028-02") == [29]
+  expect due(Pattern { days: [-31, 31] }, "2027-03") == [1, 31]
+  expect due(Pattern { days: [-31, 31] }, "2027-04") == []
+}
+
+test "a rule includes the days when it starts and ends" {
+  pattern = Pattern { starts: date("2027-01-30"), ends: date("2027-02-02") }
+  expect due(pattern, "2027-01") == [30, 31]
+  expect due(pattern, "2027-02") == [1, 2]
+}
+
+test "a pattern that makes no sense is refused" {
+  day = each(0, 32, -32, Int.min_value())
+  expect Rule.compile(Pattern { days: [1, day] }) fails :no_such_day(_)
+  expect Rule.compile(Pattern { months: [0] }) fails :no_such_month(0)
+  expect Rule.compile(Pattern { months: [13] }) fails :no_such_month(13)
+  expect Rule.compile(Pattern { weekdays: [] }) fails :empty_list
+  expect Rule.compile(Pattern { days: [] }) fails :empty_list
+  expect Rule.compile(Pattern { months: [] }) fails :empty_list
+  expect Rule.compile(Pattern {
+    starts: date("2027-01-02"),
+    ends: date("2027-01-01"),
+  }) fails :ends_before_it_starts
+}
+
+test "a rule is due on the plain version's days" (seed: u32, era: Era) {
+  var sampler = Sampler(seed, era)
+  (calendar, plain_calendar) = sampler.calendar()
+  pattern = sampler.pattern()
+  rule = Rule.compile(pattern)
+  for first in sampler.days.filter(day => day.day == 1) {
+    expected = first.through(first.year_month().last_day())
+      .filter(day => plain.is_due(pattern, plain_calendar, day))
+
+    expect days(rule.mask(calendar, first.year_month())) == expected.map(day => Int(day.day))
+  }
+}

@@ -1,0 +1,79 @@
+// Draws calendars and patterns that all concern the same few months, so that they meet often.
+
+import meetmask { Calendar, Pattern, Weekday }
+import random { Rng }
+import time { Date }
+import ./dates { date }
+import ./plain { PlainCalendar }
+
+// The days that a test looks at. The first and last eras touch the limits of a Date.
+pub table Era | first: Str   | last: Str {
+  earliest    | "0000-01-01" | "0001-02-28"
+  leap_year   | "2027-11-01" | "2028-12-31"
+  no_leap_day | "2099-11-01" | "2100-12-31"
+  latest      | "9998-11-01" | "9999-12-31"
+}
+
+pub type Sampler { rng: Rng, pub readonly days: List<Date> }
+
+pub fn Sampler.new(seed: u32, era: Era) -> Sampler {
+  Sampler { rng: random.new(seed), days: date(era.first).through(date(era.last)) }
+}
+
+pub fn Sampler.below(edit self, limit: Int) -> Int { @rng.below(limit) }
+
+pub fn Sampler.one_in(edit self, times: Int) -> Bool { @below(times) == 0 }
+
+pub fn Sampler.day(edit self) -> Date {
+  at = @below(@days.size)
+  @days[at]
+}
+
+// Returns 1 to `limit`, or the same below zero.
+fn Sampler.signed(edit self, limit: Int) -> Int {
+  (1 + @below(limit)) * if @one_in(2) { 1 } else { -1 }
+}
+
+fn Sampler.weekdays(edit self, most: Int) -> List<Weekday> {
+  List.filled_by(1 + @below(most), _ => Weekday.all[@below(7)])
+}
+
+// Returns one calendar in both forms. Some of its runs of marks cover whole months.
+pub fn Sampler.calendar(edit self) -> (Calendar, PlainCalendar) {
+  work_week = @weekdays(14)
+  var calendar = Calendar(work_week), plain = PlainCalendar { work_week, marks: Map() }
+  for _ in 0..@below(12) {
+    is_available = @one_in(4)
+    start = if @one_in(10) { 0 } else { @below(@days.size) }
+    size = 1 + @below(if @one_in(4) { 100 } else { 4 })
+    for day in @days[start..].first_items(size) {
+      if is_available { calendar.mark_available(day) } else { calendar.mark_unavailable(day) }
+      plain.marks[day] = is_available
+    }
+  }
+
+  (calendar, plain)
+}
+
+pub fn Sampler.pattern(edit self) -> Pattern {
+  var pattern = Pattern { working_days_only: @one_in(4) }
+  if @one_in(2) { pattern.weekdays = @weekdays(4) }
+  if @one_in(3) {
+    pattern.days = List.filled_by(1 + @below(6), _ => @signed(31))
+  }
+
+  if @one_in(4) {
+    pattern.months = List.filled_by(1 + @below(8), _ => 1 + @below(12))
+  }
+
+  (one, other) = (@day(), @day())
+  if @one_in(3) {
+    pattern.starts = if one < other { one } else { other }
+  }
+
+  if @one_in(3) {
+    pattern.ends = if one < other { other } else { one }
+  }
+
+  pattern
+}
