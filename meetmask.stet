@@ -3,11 +3,13 @@
 pub module
 
 import ./calendar
+import ./cycle
 import ./masks
 import ./months
 import ./rule
 
 pub type Calendar = calendar.Calendar
+pub type Interval = cycle.Interval
 pub type Mask = masks.Mask
 pub type Pattern = rule.Pattern
 pub type PatternError = rule.PatternError

@@ -2,6 +2,7 @@
 
 import time { Date, DayNumber, YearMonth }
 import ./calendar { Calendar }
+import ./cycle { Cycle, Interval }
 import ./masks { Mask }
 import ./months { Month, Week, Weekday }
 
@@ -15,6 +16,7 @@ pub data Pattern {
   // January is 1.
   months: List<Int>? = none,
 
+  interval: Interval? = none,
   working_days_only: Bool = false,
 
   // The first and last days when a meeting can be due.
@@ -22,7 +24,12 @@ pub data Pattern {
   ends: Date? = none,
 }
 
-pub type PatternError = empty_list | no_such_day(Int) | no_such_month(Int) | ends_before_it_starts
+pub type PatternError =
+  | empty_list
+  | no_such_day(Int)
+  | no_such_month(Int)
+  | bad_interval(Int)
+  | ends_before_it_starts
 
 PatternError is Shown {
   fn text(self) -> Text {
@@ -30,6 +37,7 @@ PatternError is Shown {
       :empty_list => "a list of weekdays, days or months is empty, so no day could match"
       :no_such_day(day) => "a day of the month is 1 to 31 or -1 to -31, and not {day}"
       :no_such_month(month) => "a month is 1 to 12, and not {month}"
+      :bad_interval(count) => "an interval is 1 to {cycle.max_count}, and not {count}"
       :ends_before_it_starts => "the rule ends before it starts"
     }
   }
@@ -40,6 +48,7 @@ type PackedDay = i32 where -719_528 <= it <= 2_932_896
 
 // A compiled Pattern. It holds no pointers, and works with any calendar.
 pub type Rule {
+  cycle: Cycle,
   days_from_start: Mask,
   days_from_end: Mask,  // These are placed as in a month of 31 days.
   first_day: PackedDay,
@@ -56,6 +65,7 @@ pub fn Rule.compile(pattern: Pattern) -> Rule fails PatternError {
 
   (days_from_start, days_from_end) = compile_days(pattern.days)
   Rule {
+    cycle: compile_interval(pattern.interval),
     days_from_start,
     days_from_end,
     first_day: i32(starts.day_number()),
@@ -64,6 +74,11 @@ pub fn Rule.compile(pattern: Pattern) -> Rule fails PatternError {
     weekdays: compile_weekdays(pattern.weekdays),
     working_days_only: pattern.working_days_only,
   }
+}
+
+fn compile_interval(interval: Interval?) -> Cycle fails PatternError {
+  given = interval else return :unbroken
+  Cycle.compile(given) else fail :bad_interval(given.count())
 }
 
 fn compile_weekdays(weekdays: List<Weekday>?) -> Week fails PatternError {
@@ -113,7 +128,7 @@ internal inline fn Rule.due_days(self, calendar: Calendar, month: Month) -> Mask
 inline fn Rule.matching_days(self, calendar: Calendar, month: Month) -> Mask {
   if not masks.has(@months_of_year, month.number % 12) { return 0 }
 
-  var days = month.on_weekdays(@weekdays)
+  var days = month.on_weekdays(@weekdays) & @cycle.mask(month)
   days &= @days_from_start | (@days_from_end >> (31 - month.size))
   if @working_days_only { days &= calendar.working_days(month) }
   days

@@ -1,4 +1,4 @@
-import meetmask { Calendar, Pattern, Rule }
+import meetmask { Calendar, Interval, Pattern, Rule }
 import ./dates { date, days, month }
 import ./plain
 import ./samples { Era, Sampler }
@@ -28,6 +28,45 @@ test "a rule includes the days when it starts and ends" {
   pattern = Pattern { starts: date("2027-01-30"), ends: date("2027-02-02") }
   expect due(pattern, "2027-01") == [30, 31]
   expect due(pattern, "2027-02") == [1, 2]
+}
+
+test "alternate Fridays keep their rhythm across a year of 53 weeks" {
+  fridays = Pattern { weekdays: [:friday], interval: :weeks(2, date("2026-12-14")) }
+  expect due(fridays, "2026-12") == [4, 18]
+  expect due(fridays, "2027-01") == [1, 15, 29]
+  expect due(fridays, "2027-02") == [12, 26]
+}
+
+test "every third month" {
+  pattern = Pattern { days: [5], interval: :months(3, month("2026-11")) }
+  expect due(pattern, each("2026-08", "2026-11", "2027-02")) == [5]
+  expect due(pattern, each("2026-10", "2026-12", "2027-01")) == []
+}
+
+test "a cycle is right however its teeth lie over a month" {
+  count = each(1..=40)
+  calendar = plain.PlainCalendar { work_week: [], marks: Map() }
+  january = date("2027-01-01").through(date("2027-01-31"))
+  for anchor in date("2026-12-20").through(date("2027-02-10")) {
+    for interval in [Interval.days(count, anchor), Interval.weeks(count, anchor)] {
+      pattern = Pattern { interval }
+      expected = january.filter(day => plain.is_due(pattern, calendar, day))
+      expect due(pattern, "2027-01") == expected.map(day => Int(day.day))
+    }
+  }
+}
+
+test "an interval can span all the dates" {
+  pattern = Pattern { interval: :days(3_652_424, date("0000-01-01")) }
+  expect due(pattern, "0000-01") == [1] and due(pattern, "9999-12") == [31]
+  expect due(Pattern { interval: :weeks(3_652_425, date("9999-12-30")) }, "9999-12") == [30, 31]
+}
+
+test "an interval that's out of range is refused" {
+  count = each(0, -1, 3_652_426, Int.max_value())
+  expect Rule.compile(Pattern { interval: :weeks(count, date("2027-01-01")) }) fails :bad_interval(
+    _
+  )
 }
 
 test "a pattern that makes no sense is refused" {

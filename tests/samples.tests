@@ -1,6 +1,6 @@
 // Draws calendars and patterns that all concern the same few months, so that they meet often.
 
-import meetmask { Calendar, Pattern, Weekday }
+import meetmask { Calendar, Interval, Pattern, Weekday }
 import random { Rng }
 import time { Date }
 import ./dates { date }
@@ -66,6 +66,8 @@ pub fn Sampler.pattern(edit self) -> Pattern {
     pattern.months = List.filled_by(1 + @below(8), _ => 1 + @below(12))
   }
 
+  if @one_in(3) { pattern.interval = @interval() }
+
   (one, other) = (@day(), @day())
   if @one_in(3) {
     pattern.starts = if one < other { one } else { other }
@@ -76,4 +78,14 @@ pub fn Sampler.pattern(edit self) -> Pattern {
   }
 
   pattern
+}
+
+fn Sampler.interval(edit self) -> Interval {
+  count = 1 + @below(if @one_in(3) { 45 } else { 4 })
+  anchor = @day()
+  match @below(3) {
+    0 => :days(count, anchor)
+    1 => :weeks(count, anchor)
+    else => :months(count, anchor.year_month())
+  }
 }
