@@ -19,3 +19,20 @@ pub inline fn span(first: Int, last: Int) -> Mask {
 
   below(last + 1) & ~below(first)
 }
+
+// Keeps only the set bit that has `skipped` others below it, if there is one.
+pub inline fn nth_lowest(mask: Mask, skipped: Int) -> Mask {
+  require skipped >= 0
+
+  if skipped >= mask.count_ones() { return 0 }
+  var rest = mask
+  for _ in 0..skipped { rest &= rest -% 1 }  // This clears the lowest bit that's set.
+  rest & ~(rest -% 1)
+}
+
+// Keeps only the set bit that has `skipped` others above it, if there is one.
+pub inline fn nth_highest(mask: Mask, skipped: Int) -> Mask {
+  require skipped >= 0
+
+  nth_lowest(mask.reverse_bits(), skipped).reverse_bits()
+}

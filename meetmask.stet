@@ -6,11 +6,13 @@ import ./calendar
 import ./cycle
 import ./masks
 import ./months
+import ./position
 import ./rule
 
 pub type Calendar = calendar.Calendar
 pub type Interval = cycle.Interval
 pub type Mask = masks.Mask
+pub type Nth = position.Nth
 pub type Pattern = rule.Pattern
 pub type PatternError = rule.PatternError
 pub type Rule = rule.Rule

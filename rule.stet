@@ -5,6 +5,7 @@ import ./calendar { Calendar }
 import ./cycle { Cycle, Interval }
 import ./masks { Mask }
 import ./months { Month, Week, Weekday }
+import ./position { Nth, Position }
 
 // Describes a rule. It starts as every day, and each field that's given narrows it.
 pub data Pattern {
@@ -19,7 +20,13 @@ pub data Pattern {
   interval: Interval? = none,
   working_days_only: Bool = false,
 
-  // The first and last days when a meeting can be due.
+  // Keeps one of the days that the fields above leave, in each month, quarter or year.
+  nth: Nth? = none,
+
+  // The month when a year and its first quarter begin, for `nth`.
+  year_starts_in: Int = 1,
+
+  // The first and last days when a meeting can be due. They don't change how `nth` counts.
   starts: Date? = none,
   ends: Date? = none,
 }
@@ -29,6 +36,7 @@ pub type PatternError =
   | no_such_day(Int)
   | no_such_month(Int)
   | bad_interval(Int)
+  | bad_nth(Int)
   | ends_before_it_starts
 
 PatternError is Shown {
@@ -38,6 +46,8 @@ PatternError is Shown {
       :no_such_day(day) => "a day of the month is 1 to 31 or -1 to -31, and not {day}"
       :no_such_month(month) => "a month is 1 to 12, and not {month}"
       :bad_interval(count) => "an interval is 1 to {cycle.max_count}, and not {count}"
+      :bad_nth(place) =>
+        "nth counts from 1 or -1 to the most days that the term has, and not {place}"
       :ends_before_it_starts => "the rule ends before it starts"
     }
   }
@@ -53,6 +63,7 @@ pub type Rule {
   days_from_end: Mask,  // These are placed as in a month of 31 days.
   first_day: PackedDay,
   last_day: PackedDay,
+  position: Position?,
   months_of_year: u16,  // Bit 0 is January.
   weekdays: Week,
   working_days_only: Bool,
@@ -70,6 +81,7 @@ pub fn Rule.compile(pattern: Pattern) -> Rule fails PatternError {
     days_from_end,
     first_day: i32(starts.day_number()),
     last_day: i32(ends.day_number()),
+    position: compile_nth(pattern.nth, pattern.year_starts_in),
     months_of_year: compile_months(pattern.months),
     weekdays: compile_weekdays(pattern.weekdays),
     working_days_only: pattern.working_days_only,
@@ -79,6 +91,12 @@ pub fn Rule.compile(pattern: Pattern) -> Rule fails PatternError {
 fn compile_interval(interval: Interval?) -> Cycle fails PatternError {
   given = interval else return :unbroken
   Cycle.compile(given) else fail :bad_interval(given.count())
+}
+
+fn compile_nth(nth: Nth?, year_starts_in: Int) -> Position? fails PatternError {
+  year_start = time.Month.of(year_starts_in) else fail :no_such_month(year_starts_in)
+  given = try nth
+  Position.compile(given, year_start) else fail :bad_nth(given.place())
 }
 
 fn compile_weekdays(weekdays: List<Weekday>?) -> Week fails PatternError {
@@ -122,7 +140,12 @@ pub fn Rule.mask(self, calendar: Calendar, month: YearMonth) -> Mask {
 }
 
 internal inline fn Rule.due_days(self, calendar: Calendar, month: Month) -> Mask {
-  @matching_days(calendar, month) & month.between(@first_day, @last_day)
+  days = match @position {
+    some(position) => position.pick(month, other => @matching_days(calendar, other))
+    none => @matching_days(calendar, month)
+  }
+
+  days & month.between(@first_day, @last_day)
 }
 
 inline fn Rule.matching_days(self, calendar: Calendar, month: Month) -> Mask {

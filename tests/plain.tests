@@ -1,7 +1,7 @@
 // A plain version of the package, which steps through the days and uses no masks. It calls nothing
 // of the package's, so that a mistake there can't be in both.
 
-import meetmask { Interval, Pattern, Weekday }
+import meetmask { Interval, Nth, Pattern, Weekday }
 import time { Date }
 
 pub data PlainCalendar { work_week: List<Weekday>, marks: Map<Date, Bool> }
@@ -15,7 +15,30 @@ fn weekday_of(day: Date) -> Weekday { Weekday.all[day.weekday() - 1] }
 pub fn is_due(pattern: Pattern, calendar: PlainCalendar, day: Date) -> Bool {
   if pattern.starts is some(starts) and day < starts { return false }
   if pattern.ends is some(ends) and day > ends { return false }
-  matches(pattern, calendar, day)
+  if not matches(pattern, calendar, day) { return false }
+  if pattern.nth is some(nth) { is_nth(pattern, nth, calendar, day) } else { true }
+}
+
+// Walks from a matching day to the edge of its term, and counts the matches on the way.
+fn is_nth(pattern: Pattern, nth: Nth, calendar: PlainCalendar, day: Date) -> Bool {
+  (place, term_size) = match nth {
+    :in_month(place) => (place, 1)
+    :in_quarter(place) => (place, 3)
+    :in_year(place) => (place, 12)
+  }
+
+  var count = 1, at = day
+  while count <= place.abs() {
+    months_in = (at.month - pattern.year_starts_in).floor_mod(term_size)
+    is_first = months_in == 0 and at.day == 1
+    is_last = months_in == term_size - 1 and at == at.year_month().last_day()
+    if (place > 0 and is_first) or (place < 0 and is_last) { return count == place.abs() }
+
+    at = at.plus_days(-place.sign()) else return false
+    if matches(pattern, calendar, at) { count += 1 }
+  }
+
+  false
 }
 
 fn matches(pattern: Pattern, calendar: PlainCalendar, day: Date) -> Bool {

@@ -1,4 +1,4 @@
-import meetmask { Calendar, Interval, Pattern, Rule }
+import meetmask { Calendar, Interval, Nth, Pattern, Rule }
 import ./dates { date, days, month }
 import ./plain
 import ./samples { Era, Sampler }
@@ -67,6 +67,59 @@ test "an interval that's out of range is refused" {
   expect Rule.compile(Pattern { interval: :weeks(count, date("2027-01-01")) }) fails :bad_interval(
     _
   )
+}
+
+test "the second Tuesday, and a fifth Friday that most months lack" {
+  expect due(Pattern { weekdays: [:tuesday], nth: :in_month(2) }, "2027-01") == [12]
+  expect due(Pattern { weekdays: [:friday], nth: :in_month(5) }, "2027-01") == [29]
+  expect due(Pattern { weekdays: [:friday], nth: :in_month(5) }, "2027-02") == []
+}
+
+test "a rule that starts late in a month still counts from the 1st" {
+  pattern = Pattern { weekdays: [:tuesday], nth: :in_month(2), starts: date("2027-01-13") }
+  expect due(pattern, "2027-01") == [] and due(pattern, "2027-02") == [9]
+}
+
+test "the last working Thursday is a week earlier when the last one is a holiday" {
+  pattern = Pattern { weekdays: [:thursday], working_days_only: true, nth: :in_month(-1) }
+  var calendar = Calendar()
+  expect due(pattern, "2027-11", calendar) == [25]
+  calendar.mark_unavailable(date("2027-11-25"))
+  expect due(pattern, "2027-11", calendar) == [18]
+}
+
+test "a quarter's last working day is in February if all of March is unavailable" {
+  pattern = Pattern { working_days_only: true, nth: :in_quarter(-1) }
+  var calendar = Calendar()
+  expect due(pattern, "2027-02", calendar) == [] and due(pattern, "2027-03", calendar) == [31]
+  for day in date("2027-03-01").through(date("2027-03-31")) { calendar.mark_unavailable(day) }
+  expect due(pattern, "2027-02", calendar) == [26] and due(pattern, "2027-03", calendar) == []
+}
+
+test "a fiscal year moves the quarters" {
+  pattern = Pattern { working_days_only: true, nth: :in_quarter(-1), year_starts_in: 2 }
+  expect due(pattern, "2027-01") == [29] and due(pattern, "2027-03") == []
+}
+
+test "the farthest places in a term" {
+  expect due(Pattern { nth: :in_year(366) }, "2028-12") == [31]
+  expect due(Pattern { nth: :in_year(366) }, "2027-12") == []
+  expect due(Pattern { nth: :in_year(-366) }, "2028-01") == [1]
+  expect due(Pattern { nth: :in_quarter(92) }, "2027-09") == [30]
+  expect due(Pattern { nth: :in_month(-31) }, "2027-01") == [1]
+}
+
+test "a term isn't counted from an end that's beyond the dates" {
+  expect due(Pattern { nth: :in_year(-1), year_starts_in: 4 }, "9999-12") == []
+  expect due(Pattern { nth: :in_year(1), year_starts_in: 4 }, "0000-01") == []
+  expect due(Pattern { nth: :in_year(-1) }, "9999-12") == [31]
+  expect due(Pattern { nth: :in_year(1) }, "0000-01") == [1]
+}
+
+test "a place that no term has is refused" {
+  nth = each(Nth.in_month(0), Nth.in_month(32), Nth.in_quarter(-93), Nth.in_year(Int.min_value()))
+  expect Rule.compile(Pattern { nth }) fails :bad_nth(_)
+  expect Rule.compile(Pattern { year_starts_in: 13 }) fails :no_such_month(13)
 }
 
 test "a pattern that makes no sense is refused" {

@@ -1,6 +1,6 @@
 // Draws calendars and patterns that all concern the same few months, so that they meet often.
 
-import meetmask { Calendar, Interval, Pattern, Weekday }
+import meetmask { Calendar, Interval, Nth, Pattern, Weekday }
 import random { Rng }
 import time { Date }
 import ./dates { date }
@@ -67,6 +67,8 @@ pub fn Sampler.pattern(edit self) -> Pattern {
   }
 
   if @one_in(3) { pattern.interval = @interval() }
+  if @one_in(2) { pattern.nth = @nth() }
+  if @one_in(2) { pattern.year_starts_in = 1 + @below(12) }
 
   (one, other) = (@day(), @day())
   if @one_in(3) {
@@ -87,5 +89,14 @@ fn Sampler.interval(edit self) -> Interval {
     0 => :days(count, anchor)
     1 => :weeks(count, anchor)
     else => :months(count, anchor.year_month())
+  }
+}
+
+fn Sampler.nth(edit self) -> Nth {
+  is_far = @one_in(8)
+  match @below(4) {
+    0 => :in_year(@signed(if is_far { 100 } else { 12 }))
+    1 => :in_quarter(@signed(if is_far { 92 } else { 8 }))
+    else => :in_month(@signed(if is_far { 31 } else { 4 }))
   }
 }

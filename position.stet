@@ -1,0 +1,74 @@
+// Picks one of a rule's days in each month, quarter or year.
+
+import time
+import ./masks { Mask }
+import ./months { Month }
+
+// 1 is the first of the days that match, and -1 is the last.
+pub type Nth = in_month(Int) | in_quarter(Int) | in_year(Int)
+
+pub fn Nth.place(self) -> Int {
+  match self {
+    :in_month(place) | :in_quarter(place) | :in_year(place) => place
+  }
+}
+
+// A compiled Nth. A term is the month, quarter or year that the days are counted in.
+pub type Position {
+  skipped: u16,  // How many days are passed over before the one that's picked.
+  is_from_end: Bool,
+  term_size: u8 where 1 <= it <= 12,  // In months.
+  term_start: u8 where it < 12,       // January is 0.
+}
+
+// Returns none if no term has that many days. `year_start` is the month when a year begins.
+pub fn Position.compile(nth: Nth, year_start: time.Month) -> Position? {
+  (term_size, most_days) = match nth {
+    :in_month(_) => (1, 31)
+    :in_quarter(_) => (3, 92)
+    :in_year(_) => (12, 366)
+  }
+
+  place = nth.place()
+  if place == 0 or not (-most_days <= place <= most_days) { return none }
+  Position {
+    skipped: u16(place.abs() - 1),
+    is_from_end: place < 0,
+    term_size: u8(term_size),
+    term_start: u8(year_start - 1),
+  }
+}
+
+// Returns the day that's picked, if it's in this month. `matching` gives any month's candidates.
+pub inline fn Position.pick(self, month: Month, matching: fn(Month) -> Mask) -> Mask {
+  candidates = matching(month)
+  if candidates == 0 { return 0 }
+
+  var skipped = Int(@skipped)
+  if @term_size > 1 {
+    (first, last) = @months_counted_before(month)
+
+    // A term that begins or ends beyond the limits of a Date can't be counted from that side.
+    if first < 0 or last > months.last_month { return 0 }
+    for number in first..=last {
+      skipped -= matching(Month(number)).count_ones()
+      if skipped < 0 { return 0 }
+    }
+  }
+
+  if @is_from_end {
+    masks.nth_highest(candidates, skipped)
+  } else {
+    masks.nth_lowest(candidates, skipped)
+  }
+}
+
+// Returns the first and last of the term's months that the count passes on its way to this one.
+inline fn Position.months_counted_before(self, month: Month) -> (Int, Int) {
+  term_first = month.number - (month.number + 12 - @term_start) % Int(@term_size)
+  if @is_from_end {
+    (month.number + 1, term_first + @term_size - 1)
+  } else {
+    (term_first, month.number - 1)
+  }
+}
