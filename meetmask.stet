@@ -8,6 +8,8 @@ import ./masks
 import ./months
 import ./position
 import ./rule
+import ./schedule
+import ./series
 
 pub type Calendar = calendar.Calendar
 pub type Interval = cycle.Interval
@@ -16,4 +18,6 @@ pub type Nth = position.Nth
 pub type Pattern = rule.Pattern
 pub type PatternError = rule.PatternError
 pub type Rule = rule.Rule
+pub type Schedule = schedule.Schedule
+pub type Series = series.Series
 pub type Weekday = months.Weekday

@@ -60,3 +60,24 @@ fn is_in_cycle(interval: Interval, day: Date) -> Bool {
     :months(count, anchor) => anchor.months_until(day.year_month()) % count == 0
   }
 }
+
+pub data PlainSeries {
+  rules: List<Pattern> = [],
+  exceptions: List<Pattern> = [],
+  limits: List<Pattern> = [],
+  canceled: List<Date> = [],
+}
+
+// Returns those of the days when the series meets.
+pub fn PlainSeries.meetings(self, calendar: PlainCalendar, days: [Date]) -> List<Date> {
+  days.filter(day => {
+    calendar.is_available(day) and @rules.any(rule => @is_due(rule, calendar, day))
+  })
+}
+
+fn PlainSeries.is_due(self, rule: Pattern, calendar: PlainCalendar, day: Date) -> Bool {
+  is_due(rule, calendar, day)
+    and not @exceptions.any(exception => is_due(exception, calendar, day))
+    and @limits.all(limit => is_due(limit, calendar, day))
+    and not @canceled.has(day)
+}

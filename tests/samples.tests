@@ -1,10 +1,11 @@
-// Draws calendars and patterns that all concern the same few months, so that they meet often.
+// Draws calendars, patterns and series that all concern the same few months, so that they meet
+// often.
 
-import meetmask { Calendar, Interval, Nth, Pattern, Weekday }
+import meetmask { Calendar, Interval, Nth, Pattern, Rule, Series, Weekday }
 import random { Rng }
 import time { Date }
 import ./dates { date }
-import ./plain { PlainCalendar }
+import ./plain { PlainCalendar, PlainSeries }
 
 // The days that a test looks at. The first and last eras touch the limits of a Date.
 pub table Era | first: Str   | last: Str {
@@ -53,6 +54,21 @@ pub fn Sampler.calendar(edit self) -> (Calendar, PlainCalendar) {
   }
 
   (calendar, plain)
+}
+
+// Returns one series in both forms.
+pub fn Sampler.series(edit self) -> (Series, PlainSeries) {
+  var series = Series(), plain = PlainSeries {}
+  for _ in 0..1 + @below(3) { plain.rules.push(@pattern()) }
+  while @one_in(4) { plain.exceptions.push(@pattern()) }
+  while @one_in(10) { plain.limits.push(@pattern()) }
+  for _ in 0..@below(30) { plain.canceled.push(@day()) }
+
+  for pattern in plain.rules { series.add(Rule.compile(pattern)) }
+  for pattern in plain.exceptions { series.except(Rule.compile(pattern)) }
+  for pattern in plain.limits { series.limit_to(Rule.compile(pattern)) }
+  for day in plain.canceled { series.cancel(day) }
+  (series, plain)
 }
 
 pub fn Sampler.pattern(edit self) -> Pattern {
