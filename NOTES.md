@@ -14,3 +14,7 @@
 5. No meeting is on a date that I canceled, and one that an exception drops doesn't turn up on another day.
 6. The first clash that I'm told of is a day when both series meet, and there's no earlier one.
 7. A search that finds nothing tells me how far it looked, and there really is nothing up to there.
+
+## Other rules
+- A rule's start and end limit the days when its meetings are due, so a displaced one may fall outside them.
+- A meeting that would move before the year 0 or past the year 9999 isn't held. Nor is one that's counted from the end of a quarter or a year that lies beyond those dates.

@@ -20,4 +20,5 @@ pub type PatternError = rule.PatternError
 pub type Rule = rule.Rule
 pub type Schedule = schedule.Schedule
 pub type Series = series.Series
+pub type Shift = series.Shift
 pub type Weekday = months.Weekday

@@ -3,28 +3,45 @@
 import time { Date }
 import ./calendar { Calendar }
 import ./day_set { DaySet }
+import ./displace
 import ./masks { Mask }
 import ./months { Month }
 import ./rule { Rule }
 
-// Exceptions and limits apply to all of a series' rules, in whatever order they were given.
-pub type Series { rules: List<Rule>, exceptions: List<Rule>, limits: List<Rule>, canceled: DaySet }
+// What becomes of a meeting that's due on an unavailable day. It's skipped, or it moves to the
+// nearest working day in one direction.
+pub type Shift = skip | earlier | later
 
-// Returns a series with no meetings.
-pub fn Series.new() -> Series {
-  Series { rules: [], exceptions: [], limits: [], canceled: DaySet.new() }
+// Exceptions and limits apply to all of a series' rules, in whatever order they were given.
+pub type Series {
+  // The rules are grouped by their Shift, so that each group's meetings can be moved at once.
+  skipping: List<Rule> = [],
+  moving_earlier: List<Rule> = [],
+  moving_later: List<Rule> = [],
+  exceptions: List<Rule> = [],
+  limits: List<Rule> = [],
+  canceled: DaySet,
 }
 
-// Makes a meeting due on each of the rule's days.
-pub fn Series.add(edit self, rule: Rule) { @rules.push(rule) }
+// Returns a series with no meetings.
+pub fn Series.new() -> Series { Series { canceled: DaySet.new() } }
 
-// Drops the meetings that are due on the rule's days.
+// Makes a meeting due on each of the rule's days.
+pub fn Series.add(edit self, rule: Rule, if_unavailable: Shift) {
+  match if_unavailable {
+    :skip => @skipping.push(rule)
+    :earlier => @moving_earlier.push(rule)
+    :later => @moving_later.push(rule)
+  }
+}
+
+// Drops the meetings that are due on the rule's days. Others may still be displaced onto them.
 pub fn Series.except(edit self, rule: Rule) { @exceptions.push(rule) }
 
 // Drops the meetings that aren't due on the rule's days.
 pub fn Series.limit_to(edit self, rule: Rule) { @limits.push(rule) }
 
-// Drops the meeting on this date.
+// Drops any meeting that's due on this date or is displaced onto it.
 pub fn Series.cancel(edit self, date: Date) { @canceled.set(date, true) }
 
 // Undoes `cancel`.
@@ -32,7 +49,21 @@ pub fn Series.restore(edit self, date: Date) { @canceled.set(date, false) }
 
 // Returns the days when the series meets.
 internal fn Series.meeting_days(self, calendar: Calendar, month: Month) -> Mask {
-  @due_days(@rules, calendar, month) & calendar.working_days(month)
+  working = calendar.working_days(month)
+
+  // Without this, each month of a long closure would look through the rest for arriving meetings.
+  if working == 0 { return 0 }
+
+  var days = @due_days(@skipping, calendar, month) & working
+  if not @moving_earlier.is_empty() {
+    days |= displace.earlier(calendar, month, working, m => @due_days(@moving_earlier, calendar, m))
+  }
+
+  if not @moving_later.is_empty() {
+    days |= displace.later(calendar, month, working, m => @due_days(@moving_later, calendar, m))
+  }
+
+  days & ~@canceled.mask(month.number)
 }
 
 // Returns the days when a meeting is due by one of these rules, and hasn't been dropped.

@@ -1,7 +1,7 @@
 // A plain version of the package, which steps through the days and uses no masks. It calls nothing
 // of the package's, so that a mistake there can't be in both.
 
-import meetmask { Interval, Nth, Pattern, Weekday }
+import meetmask { Interval, Nth, Pattern, Shift, Weekday }
 import time { Date }
 
 pub data PlainCalendar { work_week: List<Weekday>, marks: Map<Date, Bool> }
@@ -62,17 +62,40 @@ fn is_in_cycle(interval: Interval, day: Date) -> Bool {
 }
 
 pub data PlainSeries {
-  rules: List<Pattern> = [],
+  rules: List<(Pattern, Shift)> = [],
   exceptions: List<Pattern> = [],
   limits: List<Pattern> = [],
   canceled: List<Date> = [],
 }
 
-// Returns those of the days when the series meets.
+// Returns those of the days when the series meets. They have to be consecutive, and there has to be
+// a working day in the week on either side of them.
 pub fn PlainSeries.meetings(self, calendar: PlainCalendar, days: [Date]) -> List<Date> {
-  days.filter(day => {
-    calendar.is_available(day) and @rules.any(rule => @is_due(rule, calendar, day))
-  })
+  var held = Set<Date>()
+  for offset in -7..days.size + 7 {
+    day = days[0].plus_days(offset) else continue
+    for (rule, shift) in @rules {
+      if @is_due(rule, calendar, day) and calendar.landing(day, shift) is some(landing) {
+        held.add(landing)
+      }
+    }
+  }
+
+  days.filter(day => held.has(day) and not @canceled.has(day))
+}
+
+// Returns the day when a meeting is held, given the day when it's due.
+fn PlainCalendar.landing(self, due: Date, shift: Shift) -> Date? {
+  var day = due
+  while not @is_available(day) {
+    day = match shift {
+      :skip => return none
+      :earlier => try day.plus_days(-1)
+      :later => try day.plus_days(1)
+    }
+  }
+
+  day
 }
 
 fn PlainSeries.is_due(self, rule: Pattern, calendar: PlainCalendar, day: Date) -> Bool {

@@ -1,7 +1,7 @@
 // Draws calendars, patterns and series that all concern the same few months, so that they meet
 // often.
 
-import meetmask { Calendar, Interval, Nth, Pattern, Rule, Series, Weekday }
+import meetmask { Calendar, Interval, Nth, Pattern, Rule, Series, Shift, Weekday }
 import random { Rng }
 import time { Date }
 import ./dates { date }
@@ -59,12 +59,12 @@ pub fn Sampler.calendar(edit self) -> (Calendar, PlainCalendar) {
 // Returns one series in both forms.
 pub fn Sampler.series(edit self) -> (Series, PlainSeries) {
   var series = Series(), plain = PlainSeries {}
-  for _ in 0..1 + @below(3) { plain.rules.push(@pattern()) }
+  for _ in 0..1 + @below(3) { plain.rules.push((@pattern(), Shift.all[@below(3)])) }
   while @one_in(4) { plain.exceptions.push(@pattern()) }
   while @one_in(10) { plain.limits.push(@pattern()) }
   for _ in 0..@below(30) { plain.canceled.push(@day()) }
 
-  for pattern in plain.rules { series.add(Rule.compile(pattern)) }
+  for (pattern, shift) in plain.rules { series.add(Rule.compile(pattern), shift) }
   for pattern in plain.exceptions { series.except(Rule.compile(pattern)) }
   for pattern in plain.limits { series.limit_to(Rule.compile(pattern)) }
   for day in plain.canceled { series.cancel(day) }

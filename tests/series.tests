@@ -12,8 +12,8 @@ fn meetings(series: Series, in_month: Str, calendar: Calendar = Calendar()) -> L
 test "a series meets on the days of any of its rules" {
   var series = Series()
   expect meetings(series, "2027-01") == []
-  series.add(Rule.compile(second_tuesday))
-  series.add(Rule.compile(Pattern { days: [12, 20] }))
+  series.add(Rule.compile(second_tuesday), :skip)
+  series.add(Rule.compile(Pattern { days: [12, 20] }), :skip)
   expect meetings(series, "2027-01") == [12, 20]
   expect meetings(series, "2027-04") == [12, 13, 20]
 }
@@ -21,20 +21,20 @@ test "a series meets on the days of any of its rules" {
 test "an exception applies to a rule that's added later" {
   var series = Series()
   series.except(Rule.compile(second_tuesday))
-  series.add(Rule.compile(tuesdays))
+  series.add(Rule.compile(tuesdays), :skip)
   expect meetings(series, "2027-01") == [5, 19, 26]
 }
 
 test "a limit keeps the days that both rules name" {
   var series = Series()
-  series.add(Rule.compile(second_tuesday))
+  series.add(Rule.compile(second_tuesday), :skip)
   series.limit_to(Rule.compile(Pattern { interval: :weeks(2, date("2027-01-11")) }))
   expect meetings(series, "2027-01") == [12] and meetings(series, "2027-04") == []
 }
 
 test "one meeting is canceled and restored" {
   var series = Series()
-  series.add(Rule.compile(tuesdays))
+  series.add(Rule.compile(tuesdays), :skip)
   series.cancel(date("2027-01-19"))
   expect meetings(series, "2027-01") == [5, 12, 26]
   series.restore(date("2027-01-19"))
