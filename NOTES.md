@@ -18,3 +18,4 @@
 ## Other rules
 - A rule's start and end limit the days when its meetings are due, so a displaced one may fall outside them.
 - A meeting that would move before the year 0 or past the year 9999 isn't held. Nor is one that's counted from the end of a quarter or a year that lies beyond those dates.
+- A search whose limit lies behind its start covers no days, and reports nothing as far as that limit.

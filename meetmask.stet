@@ -19,6 +19,7 @@ pub type Pattern = rule.Pattern
 pub type PatternError = rule.PatternError
 pub type Rule = rule.Rule
 pub type Schedule = schedule.Schedule
+pub type Search = schedule.Search
 pub type Series = series.Series
 pub type Shift = series.Shift
 pub type Weekday = months.Weekday

@@ -3,8 +3,12 @@
 import time { Date, YearMonth }
 import ./calendar { Calendar }
 import ./masks { Mask }
-import ./months { Month, MonthNumber }
+import ./months { Month, MonthNumber, first_date, last_date }
+import ./scan { Slot, Window, slot_of }
 import ./series { Series }
+
+// What a search came to. If it found nothing, the date is the farthest that it covered.
+pub type Search = found(Date) | nothing_as_far_as(Date)
 
 // A series as it falls on one calendar. It only borrows the two, so it costs nothing to make.
 pub type Schedule { series: read Series, calendar: read Calendar }
@@ -18,6 +22,38 @@ pub fn Schedule.mask(self, month: YearMonth) -> Mask { @meeting_days(months.numb
 
 pub fn Schedule.meets_on(self, date: Date) -> Bool {
   masks.has(@meeting_days(months.month_of(date)), date.day - 1)
+}
+
+// Finds the first meeting after a date. Each search goes as far as `limit`, and includes that day.
+pub fn Schedule.next(self, after: Date, limit: Date = last_date) -> Search {
+  outcome(@first_in(Window { first: slot_of(after) + 1, last: slot_of(limit) }), limit)
+}
+
+// Finds the last meeting before a date.
+pub fn Schedule.previous(self, before: Date, limit: Date = first_date) -> Search {
+  outcome(@last_in(Window { first: slot_of(limit), last: slot_of(before) - 1 }), limit)
+}
+
+// Does what `next` does, but includes the date itself.
+pub fn Schedule.on_or_after(self, date: Date, limit: Date = last_date) -> Search {
+  outcome(@first_in(Window { first: slot_of(date), last: slot_of(limit) }), limit)
+}
+
+// Does what `previous` does, but includes the date itself.
+pub fn Schedule.on_or_before(self, date: Date, limit: Date = first_date) -> Search {
+  outcome(@last_in(Window { first: slot_of(limit), last: slot_of(date) }), limit)
+}
+
+fn Schedule.first_in(self, window: Window) -> Slot? {
+  window.first_set(month => @meeting_days(month))
+}
+
+fn Schedule.last_in(self, window: Window) -> Slot? {
+  window.last_set(month => @meeting_days(month))
+}
+
+inline fn outcome(slot: Slot?, limit: Date) -> Search {
+  if slot is some(found) { :found(scan.date_of(found)) } else { :nothing_as_far_as(limit) }
 }
 
 fn Schedule.meeting_days(self, month: MonthNumber) -> Mask {

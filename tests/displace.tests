@@ -1,16 +1,6 @@
 import meetmask { Calendar, Pattern, Rule, Schedule, Series, Shift }
-import time { Date }
 import ./dates { date }
-
-fn series_of(pattern: Pattern, shift: Shift) -> Series {
-  var series = Series()
-  series.add(Rule.compile(pattern), shift)
-  series
-}
-
-fn once(day: Str, shift: Shift) -> Series {
-  series_of(Pattern { starts: date(day), ends: date(day) }, shift)
-}
+import ./samples { once, series_of }
 
 // Lists a series' meetings from December 2026 to the end of 2027.
 fn meetings(series: Series, calendar: Calendar = Calendar()) -> Text {

@@ -1,0 +1,45 @@
+// Finds the first or last set bit in a run of month masks.
+
+import time { Date }
+import ./masks { Mask }
+import ./months { MonthNumber, last_month }
+
+// A slot is a day's place among the bits of all the masks, laid end to end with 32 to a month.
+// Slots are in the order of their dates, and one that has no date is never set.
+pub const last_slot = 32 * last_month + 31
+pub type Slot = Int where 0 <= it <= last_slot
+
+pub inline fn slot_of(date: Date) -> Slot { 32 * months.month_of(date) + date.day - 1 }
+
+// The slot has to be one that has a date.
+pub inline fn date_of(slot: Slot) -> Date {
+  month = slot / 32
+  Date { year: month / 12, month: month % 12 + 1, day: slot % 32 + 1 }
+}
+
+// The slots from `first` to `last`, including both. It's empty if `last` is the smaller.
+pub data Window { first: Int where 0 <= it <= last_slot + 1, last: Int where -1 <= it <= last_slot }
+
+inline fn Window.mask(self, month: MonthNumber) -> Mask {
+  masks.span(@first - 32 * month, @last - 32 * month)
+}
+
+pub inline fn Window.first_set(self, mask_of: fn(MonthNumber) -> Mask) -> Slot? {
+  if @last < @first { return none }
+  for month in @first / 32..@last / 32 + 1 {
+    days = mask_of(month) & @mask(month)
+    if days != 0 { return 32 * month + days.trailing_zeros() }
+  }
+
+  none
+}
+
+pub inline fn Window.last_set(self, mask_of: fn(MonthNumber) -> Mask) -> Slot? {
+  if @last < @first { return none }
+  for month in reverse @first / 32..@last / 32 + 1 {
+    days = mask_of(month) & @mask(month)
+    if days != 0 { return 32 * month + 31 - days.leading_zeros() }
+  }
+
+  none
+}
