@@ -44,6 +44,18 @@ pub fn Schedule.on_or_before(self, date: Date, limit: Date = first_date) -> Sear
   outcome(@last_in(Window { first: slot_of(limit), last: slot_of(date) }), limit)
 }
 
+// Finds the first day, on or after `start`, when both series meet. They may have different
+// calendars.
+pub fn Schedule.first_clash(self, other: Schedule, start: Date, limit: Date = last_date) -> Search {
+  window = Window { first: slot_of(start), last: slot_of(limit) }
+  outcome(window.first_set(month => @shared_days(other, month)), limit)
+}
+
+fn Schedule.shared_days(self, other: Schedule, month: MonthNumber) -> Mask {
+  days = @meeting_days(month)
+  if days == 0 { 0 } else { days & other.meeting_days(month) }
+}
+
 fn Schedule.first_in(self, window: Window) -> Slot? {
   window.first_set(month => @meeting_days(month))
 }
