@@ -6,9 +6,9 @@ import ./months { MonthNumber, month_of }
 
 // There's a mask for each month from the earliest that was used to the latest, which comes to 48
 // bytes a year.
-pub type DaySet { first_month: Int where 0 <= it <= months.last_month, by_month: Deque<Mask> }
+pub type DaySet { first_month: MonthNumber, by_month: List<Mask> }
 
-pub fn DaySet.new() -> DaySet { DaySet { first_month: 0, by_month: Deque() } }
+pub fn DaySet.new() -> DaySet { DaySet { first_month: 0, by_month: [] } }
 
 pub inline fn DaySet.mask(self, month: MonthNumber) -> Mask {
   @by_month.get(month - @first_month) else 0
@@ -26,10 +26,12 @@ pub fn DaySet.set(edit self, date: Date, is_member: Bool) {
 
 fn DaySet.grow_to(edit self, month: MonthNumber) {
   if @by_month.is_empty() { @first_month = month }
-  while month < @first_month {
-    @by_month.push_front(0)
-    @first_month -= 1
+  if month < @first_month {
+    // The list at least doubles, so that dates given in falling order don't each move all of it.
+    first_month = max(min(month, @first_month - @by_month.size), 0)
+    @by_month = List.filled(@first_month - first_month, u32(0)) + @by_month
+    @first_month = first_month
   }
 
-  while month - @first_month >= @by_month.size { @by_month.push_back(0) }
+  @by_month.grow_to(month - @first_month + 1, 0)
 }

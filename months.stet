@@ -1,5 +1,6 @@
 // Numbers the months, and works out how each one lies over the days and the weeks.
 
+import arrays
 import time { Date, DayNumber, YearMonth }
 import ./masks { Mask }
 
@@ -29,14 +30,35 @@ pub data Month {
   size: Int where 28 <= it <= 31,
 }
 
-pub inline fn Month.new(number: MonthNumber) -> Month {
+// Dates and their weekdays repeat every 400 years, so one table serves for every month.
+const months_in_cycle = 400 * 12
+const days_in_cycle = 146_097
+const layouts: [Layout; months_in_cycle] = arrays.filled_by(number => layout_of(number))
+
+data Layout {
+  days_before: u32 where it < days_in_cycle,  // Since the cycle began.
+  first_weekday: u8 where it < 7,
+  size: u8 where 28 <= it <= 31,
+}
+
+fn layout_of(number: MonthNumber) -> Layout {
   first = Date { year: number / 12, month: number % 12 + 1, day: 1 }
-  first_day = first.day_number()
+  Layout {
+    days_before: u32(time.days_between(first_date, first)),
+    first_weekday: u8(first.weekday() - 1),
+    size: u8(time.days_in_month(first.year, first.month)),
+  }
+}
+
+const first_day_number = first_date.day_number()
+
+pub inline fn Month.new(number: MonthNumber) -> Month {
+  layout = layouts[number % months_in_cycle]
   Month {
     number,
-    first_day,
-    first_weekday: (first_day + 3).floor_mod(7),  // Day 0 was a Thursday.
-    size: time.days_in_month(first.year, first.month),
+    first_day: first_day_number + number / months_in_cycle * days_in_cycle + layout.days_before,
+    first_weekday: layout.first_weekday,
+    size: layout.size,
   }
 }
 
@@ -44,7 +66,7 @@ pub inline fn number_of(month: YearMonth) -> MonthNumber { month.year * 12 + mon
 
 pub inline fn month_of(date: Date) -> MonthNumber { date.year * 12 + date.month - 1 }
 
-pub inline fn Month.all_days(self) -> Mask { masks.below(@size) }
+pub inline fn Month.all_days(self) -> Mask { (u32(1) << @size) - 1 }
 
 // Returns the days that fall on any of these weekdays.
 pub inline fn Month.on_weekdays(self, week: Week) -> Mask {

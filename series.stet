@@ -67,6 +67,7 @@ internal fn Series.meeting_days(self, calendar: Calendar, month: Month) -> Mask 
 }
 
 // Returns the days when a meeting is due by one of these rules, and hasn't been dropped.
+// Don't mark this `inline`. The loops in displace.stet would be vectorized, and take twice as long.
 fn Series.due_days(self, rules: [Rule], calendar: Calendar, month: Month) -> Mask {
   var days: Mask = 0
   for rule in rules { days |= rule.due_days(calendar, month) }
