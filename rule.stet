@@ -1,10 +1,10 @@
 // Compiles the description of a rule into a few words, and builds a month's mask from them.
 
-import time { Date, DayNumber, YearMonth }
+import time { Date, YearMonth }
 import ./calendar { Calendar }
 import ./cycle { Cycle, Interval }
 import ./masks { Mask }
-import ./months { Month, Week, Weekday }
+import ./months { Month, MonthNumber, Week, Weekday, month_of }
 import ./position { Nth, Position }
 
 // Describes a rule. It starts as every day, and each field that's given narrows it.
@@ -137,6 +137,11 @@ fn compile_months(months_of_year: List<Int>?) -> u16 fails PatternError {
 // Returns the days of the month when the rule's meetings are due, before any is displaced.
 pub fn Rule.mask(self, calendar: Calendar, month: YearMonth) -> Mask {
   @due_days(calendar, Month(months.number_of(month)))
+}
+
+// Returns the months when the rule starts and ends.
+internal fn Rule.lifetime(self) -> (MonthNumber, MonthNumber) {
+  (month_of(Date.from_day_number(@first_day)), month_of(Date.from_day_number(@last_day)))
 }
 
 internal inline fn Rule.due_days(self, calendar: Calendar, month: Month) -> Mask {

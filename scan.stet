@@ -20,6 +20,15 @@ pub inline fn date_of(slot: Slot) -> Date {
 // The slots from `first` to `last`, including both. It's empty if `last` is the smaller.
 pub data Window { first: Int where 0 <= it <= last_slot + 1, last: Int where -1 <= it <= last_slot }
 
+pub inline fn Window.starts_before(self, month: MonthNumber) -> Bool { @first < 32 * month }
+
+pub inline fn Window.ends_after(self, month: MonthNumber) -> Bool { @last > 32 * month + 31 }
+
+// Returns the part of the window that's in these months.
+pub inline fn Window.within(self, first: MonthNumber, last: MonthNumber) -> Window {
+  Window { first: max(@first, 32 * first), last: min(@last, 32 * last + 31) }
+}
+
 inline fn Window.mask(self, month: MonthNumber) -> Mask {
   masks.span(@first - 32 * month, @last - 32 * month)
 }

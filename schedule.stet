@@ -47,7 +47,7 @@ pub fn Schedule.on_or_before(self, date: Date, limit: Date = first_date) -> Sear
 // Finds the first day, on or after `start`, when both series meet. They may have different
 // calendars.
 pub fn Schedule.first_clash(self, other: Schedule, start: Date, limit: Date = last_date) -> Search {
-  window = Window { first: slot_of(start), last: slot_of(limit) }
+  window = other.narrow(@narrow(Window { first: slot_of(start), last: slot_of(limit) }))
   outcome(window.first_set(month => @shared_days(other, month)), limit)
 }
 
@@ -57,12 +57,14 @@ fn Schedule.shared_days(self, other: Schedule, month: MonthNumber) -> Mask {
 }
 
 fn Schedule.first_in(self, window: Window) -> Slot? {
-  window.first_set(month => @meeting_days(month))
+  @narrow(window).first_set(month => @meeting_days(month))
 }
 
 fn Schedule.last_in(self, window: Window) -> Slot? {
-  window.last_set(month => @meeting_days(month))
+  @narrow(window).last_set(month => @meeting_days(month))
 }
+
+fn Schedule.narrow(self, window: Window) -> Window { @series.narrow(@calendar, window) }
 
 inline fn outcome(slot: Slot?, limit: Date) -> Search {
   if slot is some(found) { :found(scan.date_of(found)) } else { :nothing_as_far_as(limit) }

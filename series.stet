@@ -5,8 +5,9 @@ import ./calendar { Calendar }
 import ./day_set { DaySet }
 import ./displace
 import ./masks { Mask }
-import ./months { Month }
+import ./months { Month, MonthNumber }
 import ./rule { Rule }
+import ./scan { Window }
 
 // What becomes of a meeting that's due on an unavailable day. It's skipped, or it moves to the
 // nearest working day in one direction.
@@ -21,6 +22,10 @@ pub type Series {
   exceptions: List<Rule> = [],
   limits: List<Rule> = [],
   canceled: DaySet,
+
+  // No meeting is due outside these months. With no rules, there are no months between them.
+  first_due: MonthNumber = months.last_month,
+  last_due: MonthNumber = 0,
 }
 
 // Returns a series with no meetings.
@@ -33,6 +38,10 @@ pub fn Series.add(edit self, rule: Rule, if_unavailable: Shift) {
     :earlier => @moving_earlier.push(rule)
     :later => @moving_later.push(rule)
   }
+
+  (first, last) = rule.lifetime()
+  @first_due = min(@first_due, first)
+  @last_due = max(@last_due, last)
 }
 
 // Drops the meetings that are due on the rule's days. Others may still be displaced onto them.
@@ -46,6 +55,24 @@ pub fn Series.cancel(edit self, date: Date) { @canceled.set(date, true) }
 
 // Undoes `cancel`.
 pub fn Series.restore(edit self, date: Date) { @canceled.set(date, false) }
+
+// Cuts a window down to the months that a meeting could be held in, so that a search jumps over the
+// time before the series starts and after it ends. A displaced meeting may lie outside the months
+// when it can be due, but no farther off than the nearest month that has a working day.
+internal inline fn Series.narrow(self, calendar: Calendar, window: Window) -> Window {
+  var first = @first_due, last = @last_due
+  while window.starts_before(first) {
+    first -= 1
+    if @moving_earlier.is_empty() or calendar.working_days(Month(first)) != 0 { break }
+  }
+
+  while window.ends_after(last) {
+    last += 1
+    if @moving_later.is_empty() or calendar.working_days(Month(last)) != 0 { break }
+  }
+
+  window.within(first, last)
+}
 
 // Returns the days when the series meets.
 internal fn Series.meeting_days(self, calendar: Calendar, month: Month) -> Mask {

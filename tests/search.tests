@@ -1,4 +1,4 @@
-import meetmask { Calendar, Pattern, Schedule, Search }
+import meetmask { Calendar, Pattern, Schedule, Search, Series }
 import time { Date }
 import ./dates { date }
 import ./samples { Era, Sampler, once, series_of }
@@ -35,6 +35,24 @@ test "with no limit, a search covers every date" {
   schedule = Schedule(impossible, calendar)
   expect schedule.next(date("2027-01-01")) == :nothing_as_far_as(date("9999-12-31"))
   expect schedule.previous(date("2027-01-01")) == :nothing_as_far_as(date("0000-01-01"))
+}
+
+test "a search finds a meeting that's displaced far outside its rule's dates" {
+  var calendar = Calendar()
+  for day in date("2027-01-01").through(date("2027-12-31")) { calendar.mark_unavailable(day) }
+  (earlier, later) = (once("2027-06-15", :earlier), once("2027-06-15", :later))
+  (first, last) = (date("0000-01-01"), date("9999-12-31"))
+  expect Schedule(earlier, calendar).next(first) == :found(date("2026-12-31"))
+  expect Schedule(earlier, calendar).previous(last) == :found(date("2026-12-31"))
+  expect Schedule(later, calendar).next(first) == :found(date("2028-01-03"))
+  expect Schedule(later, calendar).previous(last) == :found(date("2028-01-03"))
+  expect Schedule(later, calendar).next(date("2028-01-03")) == :nothing_as_far_as(last)
+}
+
+test "a series with no rules never meets" {
+  (series, calendar) = (Series(), Calendar())
+  expect Schedule(series, calendar).next(date("2027-01-01"))
+    == :nothing_as_far_as(date("9999-12-31"))
 }
 
 test "a search from the first or last date" {
