@@ -78,8 +78,3 @@ pub inline fn Month.on_weekdays(self, week: Week) -> Mask {
   six_weeks = u64(week) * 0x8_1020_4081
   u32.wrap(six_weeks >> @first_weekday) & @all_days()
 }
-
-// Returns the days from `first` to `last`, including both, that are in this month.
-pub inline fn Month.between(self, first: DayNumber, last: DayNumber) -> Mask {
-  masks.span(first - @first_day, last - @first_day) & @all_days()
-}

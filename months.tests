@@ -15,12 +15,3 @@ test "the weekends of January 2027" {
   january = Month(number_of(YearMonth { year: 2027, month: 1 }))
   expect january.on_weekdays(week_of([:saturday, :sunday])) == 0b110_0000110_0000110_0000110_0000110
 }
-
-test "a span is cut to the month" {
-  february = Month(number_of(YearMonth { year: 2028, month: 2 }))
-  first = february.first_day
-  expect february.between(first + 1, first + 2) == 0b110
-  expect february.between(first - 99, first + 99) == (1 << 29) - 1
-  expect february.between(first - 99, first - 1) == 0
-  expect february.between(first + 29, first + 99) == 0
-}

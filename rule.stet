@@ -4,8 +4,9 @@ import time { Date, YearMonth }
 import ./calendar { Calendar }
 import ./cycle { Cycle, Interval }
 import ./masks { Mask }
-import ./months { Month, MonthNumber, Week, Weekday, month_of }
+import ./months { Month, MonthNumber, Week, Weekday }
 import ./position { Nth, Position }
+import ./scan { Window, slot_of }
 
 // Describes a rule. It starts as every day, and each field that's given narrows it.
 pub data Pattern {
@@ -53,16 +54,16 @@ PatternError is Shown {
   }
 }
 
-// A day number in half a word.
-type PackedDay = i32 where -719_528 <= it <= 2_932_896
+// A Slot in half a word.
+type PackedSlot = u32 where it <= scan.last_slot
 
 // A compiled Pattern. It holds no pointers, and works with any calendar.
 pub type Rule {
   cycle: Cycle,
   days_from_start: Mask,
   days_from_end: Mask,  // These are placed as in a month of 31 days.
-  first_day: PackedDay,
-  last_day: PackedDay,
+  starts: PackedSlot,
+  ends: PackedSlot,
   position: Position?,
   months_of_year: u16,  // Bit 0 is January.
   weekdays: Week,
@@ -79,8 +80,8 @@ pub fn Rule.compile(pattern: Pattern) -> Rule fails PatternError {
     cycle: compile_interval(pattern.interval),
     days_from_start,
     days_from_end,
-    first_day: i32(starts.day_number()),
-    last_day: i32(ends.day_number()),
+    starts: u32(slot_of(starts)),
+    ends: u32(slot_of(ends)),
     position: compile_nth(pattern.nth, pattern.year_starts_in),
     months_of_year: compile_months(pattern.months),
     weekdays: compile_weekdays(pattern.weekdays),
@@ -139,10 +140,9 @@ pub fn Rule.mask(self, calendar: Calendar, month: YearMonth) -> Mask {
   @due_days(calendar, Month(months.number_of(month)))
 }
 
-// Returns the months when the rule starts and ends.
-internal fn Rule.lifetime(self) -> (MonthNumber, MonthNumber) {
-  (month_of(Date.from_day_number(@first_day)), month_of(Date.from_day_number(@last_day)))
-}
+internal inline fn Rule.first_month(self) -> MonthNumber { @starts / 32 }
+
+internal inline fn Rule.last_month(self) -> MonthNumber { @ends / 32 }
 
 internal inline fn Rule.due_days(self, calendar: Calendar, month: Month) -> Mask {
   days = match @position {
@@ -150,7 +150,7 @@ internal inline fn Rule.due_days(self, calendar: Calendar, month: Month) -> Mask
     none => @matching_days(calendar, month)
   }
 
-  days & month.between(@first_day, @last_day)
+  days & Window { first: @starts, last: @ends }.mask(month.number)
 }
 
 inline fn Rule.matching_days(self, calendar: Calendar, month: Month) -> Mask {

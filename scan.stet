@@ -29,7 +29,8 @@ pub inline fn Window.within(self, first: MonthNumber, last: MonthNumber) -> Wind
   Window { first: max(@first, 32 * first), last: min(@last, 32 * last + 31) }
 }
 
-inline fn Window.mask(self, month: MonthNumber) -> Mask {
+// Returns the slots of this month that are in the window.
+pub inline fn Window.mask(self, month: MonthNumber) -> Mask {
   masks.span(@first - 32 * month, @last - 32 * month)
 }
 

@@ -39,9 +39,8 @@ pub fn Series.add(edit self, rule: Rule, if_unavailable: Shift) {
     :later => @moving_later.push(rule)
   }
 
-  (first, last) = rule.lifetime()
-  @first_due = min(@first_due, first)
-  @last_due = max(@last_due, last)
+  @first_due = min(@first_due, rule.first_month())
+  @last_due = max(@last_due, rule.last_month())
 }
 
 // Drops the meetings that are due on the rule's days. Others may still be displaced onto them.
