@@ -19,11 +19,21 @@ pub fn Calendar.new(
 
 // Marks a holiday, a day of travel or any other day when there can be no meeting.
 pub fn Calendar.mark_unavailable(edit self, date: Date) {
+  claim not @is_available(date)
+  claim every other: Date {
+    other == date or @is_available(other) == (old self).is_available(other)
+  }
+
   @flipped.set(date, @is_in_work_week(date))
 }
 
 // Makes this a working day, even if it's outside the work week.
 pub fn Calendar.mark_available(edit self, date: Date) {
+  claim @is_available(date)
+  claim every other: Date {
+    other == date or @is_available(other) == (old self).is_available(other)
+  }
+
   @flipped.set(date, not @is_in_work_week(date))
 }
 

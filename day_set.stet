@@ -14,8 +14,13 @@ pub inline fn DaySet.mask(self, month: MonthNumber) -> Mask {
   @by_month.get(month - @first_month) else 0
 }
 
+pub spec fn DaySet.has(self, date: Date) -> Bool { masks.has(@mask(month_of(date)), date.day - 1) }
+
 // Adds the date or removes it.
 pub fn DaySet.set(edit self, date: Date, is_member: Bool) {
+  claim @has(date) == is_member
+  claim every other: Date { other == date or @has(other) == (old self).has(other) }
+
   month = month_of(date)
   bit = u32(1) << (date.day - 1)
   if (@mask(month) & bit != 0) == is_member { return }
@@ -25,6 +30,9 @@ pub fn DaySet.set(edit self, date: Date, is_member: Bool) {
 }
 
 fn DaySet.grow_to(edit self, month: MonthNumber) {
+  claim 0 <= month - @first_month < @by_month.size
+  claim every other: MonthNumber { @mask(other) == (old self).mask(other) }
+
   if @by_month.is_empty() { @first_month = month }
   if month < @first_month {
     // The list at least doubles, so that dates given in falling order don't each move all of it.

@@ -1,7 +1,7 @@
 // Moves meetings off unavailable days, a whole month of them at a time.
 
 import ./calendar { Calendar }
-import ./masks { Mask }
+import ./masks { Mask, has }
 import ./months { Month }
 
 // Returns where meetings are held if each moves later until it reaches a working day. `due` gives
@@ -28,6 +28,14 @@ pub inline fn earlier(
 // Moves each bit of `due` up to the nearest bit of `working`. If `is_arriving`, one more comes in
 // from below.
 inline fn slide_up(due: Mask, working: Mask, is_arriving: Bool) -> Mask {
+  claim every day in 0..32 {
+    has(result, day)
+      == (has(working, day)
+        and ((is_arriving and is_closed(working, 0, day)) or any start in 0..32 {
+          start <= day and has(due, start) and is_closed(working, start, day)
+        }))
+  } by bits
+
   // A run of unavailable days is a run of ones. Adding any of its own bits to it sends a single
   // carry out of its top, onto the next working day. A carry that leaves the word is another
   // month's to find.
@@ -37,8 +45,21 @@ inline fn slide_up(due: Mask, working: Mask, is_arriving: Bool) -> Mask {
 
 // Carries only run upward, so this works on the mirror image.
 inline fn slide_down(due: Mask, working: Mask, is_arriving: Bool) -> Mask {
+  claim every day in 0..32 {
+    has(result, day)
+      == (has(working, day)
+        and ((is_arriving and is_closed(working, day + 1, 32)) or any start in 0..32 {
+          start >= day and has(due, start) and is_closed(working, day + 1, start + 1)
+        }))
+  } by bits
+
   if due & ~working == 0 and not is_arriving { return due }
   slide_up(due.reverse_bits(), working.reverse_bits(), is_arriving).reverse_bits()
+}
+
+// Says that there's no working day from `first` up to `end`, not including `end`.
+spec fn is_closed(working: Mask, first: Int, end: Int) -> Bool {
+  every day in 0..32 { not (first <= day < end and has(working, day)) }
 }
 
 // Says whether a meeting is due between the last working day before this month and the month's

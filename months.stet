@@ -33,7 +33,10 @@ pub data Month {
 // Dates and their weekdays repeat every 400 years, so one table serves for every month.
 const months_in_cycle = 400 * 12
 const days_in_cycle = 146_097
-const layouts: [Layout; months_in_cycle] = arrays.filled_by(number => layout_of(number))
+const layouts = Layouts { by_month: arrays.filled_by(number => layout_of(number)) }
+
+type Layouts { by_month: [Layout; months_in_cycle] }
+  where every number in 0..months_in_cycle { by_month[number].size == size_of(number) }
 
 data Layout {
   days_before: u32 where it < days_in_cycle,  // Since the cycle began.
@@ -46,14 +49,18 @@ fn layout_of(number: MonthNumber) -> Layout {
   Layout {
     days_before: u32(time.days_between(first_date, first)),
     first_weekday: u8(first.weekday() - 1),
-    size: u8(time.days_in_month(first.year, first.month)),
+    size: u8(size_of(number)),
   }
 }
+
+fn size_of(number: MonthNumber) -> Int { time.days_in_month(number / 12, number % 12 + 1) }
 
 const first_day_number = first_date.day_number()
 
 pub inline fn Month.new(number: MonthNumber) -> Month {
-  layout = layouts[number % months_in_cycle]
+  claim result.number == number and result.size == size_of(number)
+
+  layout = layouts.by_month[number % months_in_cycle]
   Month {
     number,
     first_day: first_day_number + number / months_in_cycle * days_in_cycle + layout.days_before,

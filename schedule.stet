@@ -21,6 +21,10 @@ pub fn Schedule.new(series: Series, calendar: Calendar) -> Schedule {
 pub fn Schedule.mask(self, month: YearMonth) -> Mask { @meeting_days(months.number_of(month)) }
 
 pub fn Schedule.meets_on(self, date: Date) -> Bool {
+  claim if result {
+    @calendar.is_available(date) and not @series.is_canceled(date)
+  }
+
   masks.has(@meeting_days(months.month_of(date)), date.day - 1)
 }
 

@@ -50,10 +50,16 @@ pub fn Series.except(edit self, rule: Rule) { @exceptions.push(rule) }
 pub fn Series.limit_to(edit self, rule: Rule) { @limits.push(rule) }
 
 // Drops any meeting that's due on this date or is displaced onto it.
-pub fn Series.cancel(edit self, date: Date) { @canceled.set(date, true) }
+pub fn Series.cancel(edit self, date: Date) {
+  claim @is_canceled(date)
+
+  @canceled.set(date, true)
+}
 
 // Undoes `cancel`.
 pub fn Series.restore(edit self, date: Date) { @canceled.set(date, false) }
+
+pub spec fn Series.is_canceled(self, date: Date) -> Bool { @canceled.has(date) }
 
 // Cuts a window down to the months that a meeting could be held in, so that a search jumps over the
 // time before the series starts and after it ends. A displaced meeting may lie outside the months
@@ -75,6 +81,9 @@ internal inline fn Series.narrow(self, calendar: Calendar, window: Window) -> Wi
 
 // Returns the days when the series meets.
 internal fn Series.meeting_days(self, calendar: Calendar, month: Month) -> Mask {
+  claim result & ~calendar.working_days(month) == 0
+  claim result & @canceled.mask(month.number) == 0
+
   working = calendar.working_days(month)
 
   // Without this, each month of a long closure would look through the rest for arriving meetings.
