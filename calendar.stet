@@ -50,6 +50,13 @@ internal inline fn Calendar.working_days(self, month: Month) -> Mask {
   (month.on_weekdays(@work_week) ^ @flipped.mask(month.number)) & month.all_days()
 }
 
+// Says that there's no working day in the months from `first` up to `end`, not including `end`.
+internal spec fn Calendar.is_closed(self, first: Int, end: Int) -> Bool {
+  every number: months.MonthNumber {
+    if first <= number < end { @working_days(Month(number)) == 0 }
+  }
+}
+
 fn Calendar.is_in_work_week(self, date: Date) -> Bool {
   masks.has(Month(months.month_of(date)).on_weekdays(@work_week), date.day - 1)
 }

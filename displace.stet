@@ -12,6 +12,12 @@ pub inline fn later(
   working: Mask,
   due: fn(Month) -> Mask,
 ) -> Mask {
+  claim if result != 0 {
+    any start in 0..=month.number {
+      due(Month(start)) != 0 and calendar.is_closed(start + 1, month.number)
+    } or due(month) != 0
+  }
+
   slide_up(due(month), working, arrives_from_before(calendar, month, due))
 }
 
@@ -22,6 +28,12 @@ pub inline fn earlier(
   working: Mask,
   due: fn(Month) -> Mask,
 ) -> Mask {
+  claim if result != 0 {
+    any start in month.number..=months.last_month {
+      due(Month(start)) != 0 and calendar.is_closed(month.number + 1, start)
+    } or due(month) != 0
+  }
+
   slide_down(due(month), working, arrives_from_after(calendar, month, due))
 }
 
@@ -66,6 +78,8 @@ spec fn is_closed(working: Mask, first: Int, end: Int) -> Bool {
 // start. That only looks past one month if the whole of it is unavailable.
 inline fn arrives_from_before(calendar: Calendar, month: Month, due: fn(Month) -> Mask) -> Bool {
   for number in reverse 0..month.number {
+    invariant calendar.is_closed(number, month.number)
+
     other = Month(number)
     working = calendar.working_days(other)
     closing_days = other.all_days() & ~masks.below(working.bit_width())
@@ -78,7 +92,9 @@ inline fn arrives_from_before(calendar: Calendar, month: Month, due: fn(Month) -
 
 // Says whether a meeting is due between this month's end and the first working day after it.
 inline fn arrives_from_after(calendar: Calendar, month: Month, due: fn(Month) -> Mask) -> Bool {
-  for number in month.number + 1..=months.last_month {
+  for number in month.number + 1..months.last_month + 1 {
+    invariant calendar.is_closed(month.number + 1, number)
+
     other = Month(number)
     working = calendar.working_days(other)
     opening_days = masks.below(working.trailing_zeros())

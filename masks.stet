@@ -20,6 +20,22 @@ pub inline fn span(first: Int, last: Int) -> Mask {
   below(last + 1) & ~below(first)
 }
 
+// Returns the position of the lowest bit that's set.
+pub inline fn lowest(mask: Mask) -> Int {
+  require mask != 0
+  claim has(mask, result) and every bit in 0..32 { not (bit < result and has(mask, bit)) }
+
+  mask.trailing_zeros()
+}
+
+// Returns the position of the highest bit that's set.
+pub inline fn highest(mask: Mask) -> Int {
+  require mask != 0
+  claim has(mask, result) and every bit in 0..32 { not (bit > result and has(mask, bit)) }
+
+  31 - mask.leading_zeros()
+}
+
 // Keeps only the set bit that has `skipped` others below it, if there is one.
 pub inline fn nth_lowest(mask: Mask, skipped: Int) -> Mask {
   require skipped >= 0

@@ -145,6 +145,8 @@ internal inline fn Rule.first_month(self) -> MonthNumber { @starts / 32 }
 internal inline fn Rule.last_month(self) -> MonthNumber { @ends / 32 }
 
 internal inline fn Rule.due_days(self, calendar: Calendar, month: Month) -> Mask {
+  claim if result != 0 { @first_month() <= month.number <= @last_month() }
+
   days = match @position {
     some(position) => position.pick(month, other => @matching_days(calendar, other))
     none => @matching_days(calendar, month)

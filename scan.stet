@@ -20,6 +20,8 @@ pub inline fn date_of(slot: Slot) -> Date {
 // The slots from `first` to `last`, including both. It's empty if `last` is the smaller.
 pub data Window { first: Int where 0 <= it <= last_slot + 1, last: Int where -1 <= it <= last_slot }
 
+pub spec fn Window.has(self, slot: Int) -> Bool { @first <= slot <= @last }
+
 pub inline fn Window.starts_before(self, month: MonthNumber) -> Bool { @first < 32 * month }
 
 pub inline fn Window.ends_after(self, month: MonthNumber) -> Bool { @last > 32 * month + 31 }
@@ -31,25 +33,47 @@ pub inline fn Window.within(self, first: MonthNumber, last: MonthNumber) -> Wind
 
 // Returns the slots of this month that are in the window.
 pub inline fn Window.mask(self, month: MonthNumber) -> Mask {
+  claim every bit in 0..32 {
+    masks.has(result, bit) == (bit < 31 and @has(32 * month + bit))
+  }
+
   masks.span(@first - 32 * month, @last - 32 * month)
 }
 
 pub inline fn Window.first_set(self, mask_of: fn(MonthNumber) -> Mask) -> Slot? {
+  claim if result is some(slot) { @is_set(slot, mask_of) }
+  claim every slot: Slot {
+    if @is_set(slot, mask_of) { result is some(first) and first <= slot }
+  }
+
   if @last < @first { return none }
   for month in @first / 32..@last / 32 + 1 {
+    invariant every slot in @first..32 * month { not @is_set(slot, mask_of) }
+
     days = mask_of(month) & @mask(month)
-    if days != 0 { return 32 * month + days.trailing_zeros() }
+    if days != 0 { return 32 * month + masks.lowest(days) }
   }
 
   none
 }
 
 pub inline fn Window.last_set(self, mask_of: fn(MonthNumber) -> Mask) -> Slot? {
+  claim if result is some(slot) { @is_set(slot, mask_of) }
+  claim every slot: Slot {
+    if @is_set(slot, mask_of) { result is some(last) and last >= slot }
+  }
+
   if @last < @first { return none }
   for month in reverse @first / 32..@last / 32 + 1 {
+    invariant every slot in 32 * month..@last + 1 { not @is_set(slot, mask_of) }
+
     days = mask_of(month) & @mask(month)
-    if days != 0 { return 32 * month + 31 - days.leading_zeros() }
+    if days != 0 { return 32 * month + masks.highest(days) }
   }
 
   none
+}
+
+spec fn Window.is_set(self, slot: Int, mask_of: fn(MonthNumber) -> Mask) -> Bool {
+  @has(slot) and slot % 32 < 31 and masks.has(mask_of(slot / 32), slot % 32)
 }

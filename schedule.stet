@@ -25,34 +25,94 @@ pub fn Schedule.meets_on(self, date: Date) -> Bool {
     @calendar.is_available(date) and not @series.is_canceled(date)
   }
 
+  claim result == @meets_in(slot_of(date))
+
   masks.has(@meeting_days(months.month_of(date)), date.day - 1)
 }
 
 // Finds the first meeting after a date. Each search goes as far as `limit`, and includes that day.
 pub fn Schedule.next(self, after: Date, limit: Date = last_date) -> Search {
+  claim never allocates
+  claim terminates
+  claim if result is :found(day) { after < day <= limit and @meets_on(day) }
+  claim if result is :nothing_as_far_as(day) { day == limit }
+  claim every day: Date {
+    if after < day <= limit and @meets_on(day) { result is :found(first) and first <= day }
+  }
+
   outcome(@first_in(Window { first: slot_of(after) + 1, last: slot_of(limit) }), limit)
 }
 
 // Finds the last meeting before a date.
 pub fn Schedule.previous(self, before: Date, limit: Date = first_date) -> Search {
+  claim never allocates
+  claim terminates
+  claim if result is :found(day) { limit <= day < before and @meets_on(day) }
+  claim if result is :nothing_as_far_as(day) { day == limit }
+  claim every day: Date {
+    if limit <= day < before and @meets_on(day) { result is :found(last) and last >= day }
+  }
+
   outcome(@last_in(Window { first: slot_of(limit), last: slot_of(before) - 1 }), limit)
 }
 
 // Does what `next` does, but includes the date itself.
 pub fn Schedule.on_or_after(self, date: Date, limit: Date = last_date) -> Search {
+  claim never allocates
+  claim terminates
+  claim if result is :found(day) { date <= day <= limit and @meets_on(day) }
+  claim if result is :nothing_as_far_as(day) { day == limit }
+  claim every day: Date {
+    if date <= day <= limit and @meets_on(day) { result is :found(first) and first <= day }
+  }
+
   outcome(@first_in(Window { first: slot_of(date), last: slot_of(limit) }), limit)
 }
 
 // Does what `previous` does, but includes the date itself.
 pub fn Schedule.on_or_before(self, date: Date, limit: Date = first_date) -> Search {
+  claim never allocates
+  claim terminates
+  claim if result is :found(day) { limit <= day <= date and @meets_on(day) }
+  claim if result is :nothing_as_far_as(day) { day == limit }
+  claim every day: Date {
+    if limit <= day <= date and @meets_on(day) { result is :found(last) and last >= day }
+  }
+
   outcome(@last_in(Window { first: slot_of(limit), last: slot_of(date) }), limit)
 }
 
 // Finds the first day, on or after `start`, when both series meet. They may have different
 // calendars.
 pub fn Schedule.first_clash(self, other: Schedule, start: Date, limit: Date = last_date) -> Search {
-  window = other.narrow(@narrow(Window { first: slot_of(start), last: slot_of(limit) }))
-  outcome(window.first_set(month => @shared_days(other, month)), limit)
+  claim never allocates
+  claim terminates
+  claim if result is :found(day) {
+    start <= day <= limit and @meets_on(day) and other.meets_on(day)
+  }
+
+  claim if result is :nothing_as_far_as(day) { day == limit }
+  claim every day: Date {
+    if start <= day <= limit and @meets_on(day) and other.meets_on(day) {
+      result is :found(first) and first <= day
+    }
+  }
+
+  outcome(@first_shared_in(other, Window { first: slot_of(start), last: slot_of(limit) }), limit)
+}
+
+fn Schedule.first_shared_in(self, other: Schedule, window: Window) -> Slot? {
+  claim if result is some(slot) {
+    window.has(slot) and @meets_in(slot) and other.meets_in(slot)
+  }
+
+  claim every slot: Slot {
+    if window.has(slot) and @meets_in(slot) and other.meets_in(slot) {
+      result is some(first) and first <= slot
+    }
+  }
+
+  other.narrow(@narrow(window)).first_set(month => @shared_days(other, month))
 }
 
 fn Schedule.shared_days(self, other: Schedule, month: MonthNumber) -> Mask {
@@ -61,19 +121,42 @@ fn Schedule.shared_days(self, other: Schedule, month: MonthNumber) -> Mask {
 }
 
 fn Schedule.first_in(self, window: Window) -> Slot? {
+  claim if result is some(slot) { window.has(slot) and @meets_in(slot) }
+  claim every slot: Slot {
+    if window.has(slot) and @meets_in(slot) { result is some(first) and first <= slot }
+  }
+
   @narrow(window).first_set(month => @meeting_days(month))
 }
 
 fn Schedule.last_in(self, window: Window) -> Slot? {
+  claim if result is some(slot) { window.has(slot) and @meets_in(slot) }
+  claim every slot: Slot {
+    if window.has(slot) and @meets_in(slot) { result is some(last) and last >= slot }
+  }
+
   @narrow(window).last_set(month => @meeting_days(month))
 }
 
-fn Schedule.narrow(self, window: Window) -> Window { @series.narrow(@calendar, window) }
+fn Schedule.narrow(self, window: Window) -> Window {
+  claim window.first <= result.first and result.last <= window.last
+  claim every slot: Slot {
+    if window.has(slot) and @meets_in(slot) { result.has(slot) }
+  }
+
+  @series.narrow(@calendar, window)
+}
+
+spec fn Schedule.meets_in(self, slot: Slot) -> Bool {
+  masks.has(@meeting_days(slot / 32), slot % 32)
+}
 
 inline fn outcome(slot: Slot?, limit: Date) -> Search {
   if slot is some(found) { :found(scan.date_of(found)) } else { :nothing_as_far_as(limit) }
 }
 
 fn Schedule.meeting_days(self, month: MonthNumber) -> Mask {
+  claim result & ~Month(month).all_days() == 0
+
   @series.meeting_days(@calendar, Month(month))
 }

@@ -27,6 +27,13 @@ pub type Series {
   first_due: MonthNumber = months.last_month,
   last_due: MonthNumber = 0,
 }
+  claim are_within(@skipping, @first_due, @last_due)
+  claim are_within(@moving_earlier, @first_due, @last_due)
+  claim are_within(@moving_later, @first_due, @last_due)
+
+spec fn are_within(rules: [Rule], first: Int, last: Int) -> Bool {
+  every rule in rules { first <= rule.first_month() and rule.last_month() <= last }
+}
 
 // Returns a series with no meetings.
 pub fn Series.new() -> Series { Series { canceled: DaySet.new() } }
@@ -65,13 +72,22 @@ pub spec fn Series.is_canceled(self, date: Date) -> Bool { @canceled.has(date) }
 // time before the series starts and after it ends. A displaced meeting may lie outside the months
 // when it can be due, but no farther off than the nearest month that has a working day.
 internal inline fn Series.narrow(self, calendar: Calendar, window: Window) -> Window {
+  claim window.first <= result.first and result.last <= window.last
+  claim every slot: scan.Slot {
+    if window.has(slot) and @can_reach(calendar, slot / 32) { result.has(slot) }
+  }
+
   var first = @first_due, last = @last_due
   while window.starts_before(first) {
+    invariant first <= @first_due and calendar.is_closed(first, @first_due)
+
     first -= 1
     if @moving_earlier.is_empty() or calendar.working_days(Month(first)) != 0 { break }
   }
 
   while window.ends_after(last) {
+    invariant last >= @last_due and calendar.is_closed(@last_due + 1, last + 1)
+
     last += 1
     if @moving_later.is_empty() or calendar.working_days(Month(last)) != 0 { break }
   }
@@ -79,10 +95,18 @@ internal inline fn Series.narrow(self, calendar: Calendar, window: Window) -> Wi
   window.within(first, last)
 }
 
+// Says that a meeting could get from the months when they're due to this one.
+internal spec fn Series.can_reach(self, calendar: Calendar, month: Int) -> Bool {
+  (month >= @first_due or (@moving_earlier.size > 0 and calendar.is_closed(month + 1, @first_due)))
+    and (month <= @last_due
+      or (@moving_later.size > 0 and calendar.is_closed(@last_due + 1, month)))
+}
+
 // Returns the days when the series meets.
 internal fn Series.meeting_days(self, calendar: Calendar, month: Month) -> Mask {
   claim result & ~calendar.working_days(month) == 0
   claim result & @canceled.mask(month.number) == 0
+  claim if result != 0 { @can_reach(calendar, month.number) }
 
   working = calendar.working_days(month)
 
@@ -104,6 +128,10 @@ internal fn Series.meeting_days(self, calendar: Calendar, month: Month) -> Mask 
 // Returns the days when a meeting is due by one of these rules, and hasn't been dropped.
 // Don't mark this `inline`. The loops in displace.stet would be vectorized, and take twice as long.
 fn Series.due_days(self, rules: [Rule], calendar: Calendar, month: Month) -> Mask {
+  claim if result != 0 {
+    any rule in rules { rule.first_month() <= month.number <= rule.last_month() }
+  }
+
   var days: Mask = 0
   for rule in rules { days |= rule.due_days(calendar, month) }
   if days == 0 { return 0 }
