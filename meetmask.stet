@@ -2,6 +2,8 @@
 
 pub module
 
+must not panic
+
 import ./calendar
 import ./cycle
 import ./masks

@@ -45,6 +45,8 @@ data Layout {
 }
 
 fn layout_of(number: MonthNumber) -> Layout {
+  require number < months_in_cycle
+
   first = Date { year: number / 12, month: number % 12 + 1, day: 1 }
   Layout {
     days_before: u32(time.days_between(first_date, first)),
@@ -53,7 +55,7 @@ fn layout_of(number: MonthNumber) -> Layout {
   }
 }
 
-fn size_of(number: MonthNumber) -> Int { time.days_in_month(number / 12, number % 12 + 1) }
+pub fn size_of(number: MonthNumber) -> Int { time.days_in_month(number / 12, number % 12 + 1) }
 
 const first_day_number = first_date.day_number()
 

@@ -11,8 +11,11 @@ pub type Slot = Int where 0 <= it <= last_slot
 
 pub inline fn slot_of(date: Date) -> Slot { 32 * months.month_of(date) + date.day - 1 }
 
-// The slot has to be one that has a date.
+pub spec fn has_date(slot: Slot) -> Bool { slot % 32 < months.size_of(slot / 32) }
+
 pub inline fn date_of(slot: Slot) -> Date {
+  proved require has_date(slot)
+
   month = slot / 32
   Date { year: month / 12, month: month % 12 + 1, day: slot % 32 + 1 }
 }

@@ -152,6 +152,8 @@ spec fn Schedule.meets_in(self, slot: Slot) -> Bool {
 }
 
 inline fn outcome(slot: Slot?, limit: Date) -> Search {
+  proved require if slot is some(found) { scan.has_date(found) }
+
   if slot is some(found) { :found(scan.date_of(found)) } else { :nothing_as_far_as(limit) }
 }
 
