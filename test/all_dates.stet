@@ -1,0 +1,53 @@
+// Runs the package on the most that it can be given, which is all 10,000 years of dates.
+
+import meetmask { Calendar, Pattern, Rule, Schedule, Series, Shift }
+import time { Date }
+
+const first = Date { year: 0, month: 1, day: 1 }
+const last = Date { year: 9999, month: 12, day: 31 }
+
+fn series_of(pattern: Pattern, shift: Shift) -> Series {
+  var series = Series()
+  series.add(Rule.compile(pattern), shift)
+  series
+}
+
+// Panics unless going forward and going backward both find exactly these meetings.
+fn check(name: Str, schedule: Schedule, meetings: [Date]) {
+  var search = schedule.on_or_after(first)
+  for meeting in meetings {
+    if search != :found(meeting) { panic("{name}: going forward missed {meeting}") }
+    search = schedule.next(meeting)
+  }
+
+  if search != :nothing_as_far_as(last) { panic("{name}: going forward found too much") }
+
+  search = schedule.on_or_before(last)
+  for meeting in reverse meetings {
+    if search != :found(meeting) { panic("{name}: going backward missed {meeting}") }
+    search = schedule.previous(meeting)
+  }
+
+  if search != :nothing_as_far_as(first) { panic("{name}: going backward found too much") }
+}
+
+fn main() {
+  dates = first.through(last)
+  check("every day", Schedule(series_of(Pattern {}, :skip), Calendar(meetmask.Weekday.all)), dates)
+
+  fridays = series_of(Pattern { weekdays: [:friday], interval: :weeks(2, first) }, :skip)
+  check(
+    "alternate Fridays",
+    Schedule(fridays, Calendar()),
+    dates.filter(date => date.weekday() == 5 and time.days_between(first, date) % 14 < 7),
+  )
+
+  // Every date but the two ends is marked, from the last to the first, which is the worst order.
+  var closed = Calendar(meetmask.Weekday.all)
+  for date in reverse dates[1..dates.size - 1] { closed.mark_unavailable(date) }
+  second = Pattern { starts: dates[1], ends: dates[1] }
+  second_last = Pattern { starts: dates[dates.size - 2], ends: dates[dates.size - 2] }
+  check("moved to the end", Schedule(series_of(second, :later), closed), [last])
+  check("moved to the start", Schedule(series_of(second_last, :earlier), closed), [first])
+  check("never due", Schedule(series_of(Pattern { months: [2], days: [30] }, :later), closed), [])
+}
