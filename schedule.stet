@@ -18,7 +18,13 @@ pub fn Schedule.new(series: Series, calendar: Calendar) -> Schedule {
 }
 
 // Returns the days of the month when the series meets.
-pub fn Schedule.mask(self, month: YearMonth) -> Mask { @meeting_days(months.number_of(month)) }
+pub fn Schedule.mask(self, month: YearMonth) -> Mask {
+  claim every day: Date {
+    if day.year_month() == month { masks.has(result, day.day - 1) == @meets_on(day) }
+  }
+
+  @meeting_days(months.number_of(month))
+}
 
 pub fn Schedule.meets_on(self, date: Date) -> Bool {
   claim if result {

@@ -58,13 +58,21 @@ pub fn Series.limit_to(edit self, rule: Rule) { @limits.push(rule) }
 
 // Drops any meeting that's due on this date or is displaced onto it.
 pub fn Series.cancel(edit self, date: Date) {
-  claim @is_canceled(date)
+  claim every day: Date {
+    @is_canceled(day) == (day == date or (old self).is_canceled(day))
+  }
 
   @canceled.set(date, true)
 }
 
 // Undoes `cancel`.
-pub fn Series.restore(edit self, date: Date) { @canceled.set(date, false) }
+pub fn Series.restore(edit self, date: Date) {
+  claim every day: Date {
+    @is_canceled(day) == (day != date and (old self).is_canceled(day))
+  }
+
+  @canceled.set(date, false)
+}
 
 pub spec fn Series.is_canceled(self, date: Date) -> Bool { @canceled.has(date) }
 
