@@ -68,6 +68,7 @@ pub inline fn Window.last_set(self, mask_of: fn(MonthNumber) -> Mask) -> Slot? {
 
   if @last < @first { return none }
   for month in reverse @first / 32..@last / 32 + 1 {
+    // Nothing is set in the months that have been passed.
     invariant every slot in 32 * month..@last + 1 { not @is_set(slot, mask_of) }
 
     days = mask_of(month) & @mask(month)

@@ -87,6 +87,7 @@ internal inline fn Series.narrow(self, calendar: Calendar, window: Window) -> Wi
 
   var first = @first_due, last = @last_due
   while window.starts_before(first) {
+    // Each month that has been passed is wholly unavailable.
     invariant first <= @first_due and calendar.is_closed(first, @first_due)
 
     first -= 1
