@@ -1,2 +1,79 @@
 # meetmask
-A Stet package for repeating meetings, which turns rules such as "the last working Thursday" into a mask of days for any month.
+A Stet package for repeating meetings. It compiles a rule such as "the last working Thursday" into seven words, and builds a 31-bit mask of its days for any month. Rules combine, take exceptions and move off unavailable days. The next meeting, the previous one and the first clash between two series are found by scanning those masks, a month at a time.
+
+Add it with `stet add DIR scope/meetmask`, where DIR is this folder.
+
+```stet
+import scope/meetmask { Calendar, Pattern, Rule, Schedule, Series }
+import time { Date }
+
+fn main() {
+  var calendar = Calendar()  // Monday to Friday are working days.
+  calendar.mark_unavailable(Date { year: 2027, month: 1, day: 12 })
+
+  // The board meets on second Tuesdays, or else on the next working day.
+  var board = Series()
+  board.add(Rule.compile(Pattern { weekdays: [:tuesday], nth: :in_month(2) }), :later)
+
+  today = Date { year: 2027, month: 1, day: 7 }
+  match Schedule(board, calendar).next(today) {
+    :found(date) => Console.print("The board meets on {date}")  // 2027-01-13
+    :nothing_as_far_as(date) => Console.print("No meeting up to {date}")
+  }
+}
+```
+
+demo/main.stet is a longer program, which prints a quarter's calendar and its clashes. Build it with `stet build demo/main.stet -o tmp/demo`.
+
+## Rules
+A `Pattern` starts as every day, and each field narrows it. `Rule.compile` fails with a `PatternError` if a number is out of range, a list is empty or the rule ends before it starts.
+
+| Rule | Pattern |
+|-|-|
+| Second Tuesdays | `weekdays: [:tuesday], nth: :in_month(2)` |
+| Alternate Fridays | `weekdays: [:friday], interval: :weeks(2, first_friday)` |
+| The last working Thursday | `weekdays: [:thursday], working_days_only: true, nth: :in_month(-1)` |
+| The last working day of each quarter | `working_days_only: true, nth: :in_quarter(-1)` |
+| The first Monday of a year that starts in April | `weekdays: [:monday], nth: :in_year(1), year_starts_in: 4` |
+| The 15th and the last day, in June and December | `days: [15, -1], months: [6, 12]` |
+| Every tenth day, for a while | `interval: :days(10, start), starts: start, ends: end` |
+
+An interval runs both ways from its date, so give `starts` too if nothing comes before it. A month that lacks the day, such as a 31st or a fifth Friday, has no meeting. Dates run from the year 0 to 9999, and have no time of day.
+
+## Calls
+| Call | What it does |
+|-|-|
+| `Calendar(work_week)` | Makes a calendar. The work week is Monday to Friday unless it's given, and other days are unavailable. |
+| `calendar.mark_unavailable(date)`, `mark_available(date)` | Overrides the work week for one day. |
+| `calendar.is_available(date)`, `mask(month)` | Reads the working days. |
+| `rule.mask(calendar, month)` | Returns the days when a rule's meetings are due, before any moves. |
+| `series.add(rule, shift)` | Adds a rule's meetings. One that's due on an unavailable day moves to the nearest working day `:earlier` or `:later`, or with `:skip` isn't held. Meetings on one day become one. |
+| `series.except(rule)`, `limit_to(rule)` | Drops the meetings that are due on the rule's days, or those that aren't. |
+| `series.cancel(date)`, `restore(date)` | Drops any meeting that's due on that date or moves onto it, or undoes that. |
+| `Schedule(series, calendar)` | Borrows the two, to answer the questions below. |
+| `schedule.mask(month)`, `meets_on(date)` | Reads the days when the series meets. In a mask, bit 0 is the 1st. |
+| `schedule.next(date)`, `previous(date)` | Finds the nearest meeting after or before a date. |
+| `schedule.on_or_after(date)`, `on_or_before(date)` | Does the same, but includes the date. |
+| `schedule.first_clash(other, date)` | Finds the first day, from that date on, when both meet. Each has its own calendar. |
+
+A search returns `:found(date)` or `:nothing_as_far_as(date)`. It goes to the end of the dates, unless you pass a `limit` date, which it includes.
+
+## Speed
+On one x86-64 core, bench/main.stet takes about 35 ns for a month's mask, 80 ns for the next or previous meeting, and 1 µs for a first clash. A search that finds nothing in 8,000 years of a one-rule series takes under 3 ms. The time grows with the number of rules in a series, and not with the number of marked or canceled dates, apart from whole months that a displaced meeting has to cross.
+
+## What's proved
+- A series never meets on an unavailable day or a canceled date.
+- Each search returns the nearest day in its range when the series meets, by the same masks that `mask` and `meets_on` give. So going forward and going backward find the same meetings, each exactly once.
+- The first clash is a day when both series meet, and there's no earlier one in the range.
+- A search that finds nothing reports its limit, and there's no meeting or clash up to there.
+- Marking, canceling or restoring a date takes effect, and leaves other dates marked or canceled as they were.
+- The step that moves meetings within one month puts each on the nearest working day in its direction.
+- No call panics, and a search always ends and never allocates.
+
+## What's only tested
+These are compared with a plain version that steps through the days (tests/plain.tests), on random rules and calendars:
+- that a rule's mask has the days that its pattern names, and a calendar's has its work week
+- that rules, exceptions and limits combine as described
+- that each rule's meetings are moved in its own direction, and arrive on the right day when they cross into another month
+
+test/all_dates.stet also runs a few series forward and backward through all 10,000 years.
