@@ -1,6 +1,5 @@
 // Numbers the months, and works out how each one lies over the days and the weeks.
 
-import arrays
 import time { Date, DayNumber, YearMonth }
 import ./masks { Mask }
 
@@ -33,7 +32,7 @@ pub data Month {
 // Dates and their weekdays repeat every 400 years, so one table serves for every month.
 const months_in_cycle = 400 * 12
 const days_in_cycle = 146_097
-const layouts = Layouts { by_month: arrays.filled_by(number => layout_of(number)) }
+const layouts = Layouts { by_month: lay_out_cycle() }
 
 type Layouts { by_month: [Layout; months_in_cycle] }
   where every number in 0..months_in_cycle { by_month[number].size == size_of(number) }
@@ -42,6 +41,12 @@ data Layout {
   days_before: u32 where it < days_in_cycle,  // Since the cycle began.
   first_weekday: u8 where it < 7,
   size: u8 where 28 <= it <= 31,
+}
+
+fn lay_out_cycle() -> [Layout; months_in_cycle] {
+  var by_month = [layout_of(0); months_in_cycle]
+  for number in 1..months_in_cycle { by_month[number] = layout_of(number) }
+  by_month
 }
 
 fn layout_of(number: MonthNumber) -> Layout {
