@@ -3,18 +3,18 @@
 import time { Date, YearMonth }
 import ./day_set { DaySet }
 import ./masks { Mask }
-import ./months { Month, Week, Weekday }
+import ./months { Beat, Month, Weekday }
 
 // A day is either a working day or unavailable. It follows the work week, unless it's been marked.
 pub type Calendar {
-  work_week: Week,
+  work_week: Beat,
   flipped: DaySet,  // The days that differ from the work week, in either direction.
 }
 
 pub fn Calendar.new(
   work_week: [Weekday] = [:monday, :tuesday, :wednesday, :thursday, :friday],
 ) -> Calendar {
-  Calendar { work_week: months.week_of(work_week), flipped: DaySet.new() }
+  Calendar { work_week: months.beat_of(work_week), flipped: DaySet.new() }
 }
 
 // Marks a holiday, a day of travel or any other day when there can be no meeting.
@@ -47,7 +47,7 @@ pub fn Calendar.mask(self, month: YearMonth) -> Mask {
 }
 
 internal inline fn Calendar.working_days(self, month: Month) -> Mask {
-  (month.on_weekdays(@work_week) ^ @flipped.mask(month.number)) & month.all_days()
+  (month.on_beat(@work_week) ^ @flipped.mask(month.number)) & month.all_days()
 }
 
 // Says that there's no working day in the months from `first` up to `end`, not including `end`.
@@ -58,5 +58,5 @@ internal spec fn Calendar.is_closed(self, first: Int, end: Int) -> Bool {
 }
 
 fn Calendar.is_in_work_week(self, date: Date) -> Bool {
-  masks.has(Month(months.month_of(date)).on_weekdays(@work_week), date.day - 1)
+  masks.has(Month(months.month_of(date)).on_beat(@work_week), date.day - 1)
 }

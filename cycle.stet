@@ -70,7 +70,7 @@ pub inline fn Cycle.mask(self, month: Month) -> Mask {
 
 inline fn Teeth.mask(self, month: Month) -> Mask {
   // Find the first tooth that ends in this month or later.
-  end = (Int(@tooth_end) - month.first_day).floor_mod(@period)
+  end = (Int(@tooth_end) - month.first_day().day_number()).floor_mod(@period)
   if end >= 31 + first_tooth_end { return 0 }
   u32.wrap((@comb <<% end) >> first_tooth_end) & month.all_days()
 }

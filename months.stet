@@ -1,6 +1,6 @@
 // Numbers the months, and works out how each one lies over the days and the weeks.
 
-import time { Date, DayNumber, YearMonth }
+import time { Date, YearMonth }
 import ./masks { Mask }
 
 // These are the limits of a Date.
@@ -13,82 +13,76 @@ pub type MonthNumber = Int where 0 <= it <= last_month
 
 pub type Weekday = monday | tuesday | wednesday | thursday | friday | saturday | sunday
 
-// A set of weekdays. Bit 0 is Monday, and bit 6 is Sunday.
-pub type Week = u8 where it < 128
+// A set of days that repeats every four weeks, as any set of weekdays does. Bit 0 is a Monday, and
+// the top four bits repeat the lowest four.
+pub type Beat = u32
 
-pub fn week_of(weekdays: [Weekday]) -> Week {
-  var week: u8 = 0
-  for weekday in weekdays { week |= u8(1) << Int(weekday) }
-  week
+pub const days_in_beat = 28
+pub const every_day: Beat = 0xffff_ffff
+
+// A day's place in a Beat.
+pub type Phase = Int where 0 <= it < days_in_beat
+
+// Day 0 is a Thursday.
+pub fn phase_of(date: Date) -> Phase { (date.day_number() + 3).floor_mod(days_in_beat) }
+
+pub fn beat_of(weekdays: [Weekday]) -> Beat {
+  // The constant has every seventh bit set.
+  var beat: Beat = 0
+  for weekday in weekdays { beat |= u32(0x1020_4081) <<% Int(weekday) }
+  beat
 }
 
-pub data Month {
-  number: MonthNumber,
-  first_day: DayNumber,
-  first_weekday: Int where 0 <= it < 7,  // Monday is 0.
-  size: Int where 28 <= it <= 31,
-}
+// How a month lies over the weeks. The low five bits are the Phase of its first day, and the next
+// two are the days that it lacks of 31.
+pub type Shape = u8 where it < 128 and it % 32 < days_in_beat
 
-// Dates and their weekdays repeat every 400 years, so one table serves for every month.
-const months_in_cycle = 400 * 12
-const days_in_cycle = 146_097
-const layouts = Layouts { by_month: lay_out_cycle() }
+// This takes 120 KB. A table of one 1,600-year cycle would put a division in every lookup.
+const shapes = Shapes { by_month: lay_out_months() }
 
-type Layouts { by_month: [Layout; months_in_cycle] }
-  where every number in 0..months_in_cycle { by_month[number].size == size_of(number) }
+type Shapes { by_month: [Shape; last_month + 1] }
+  where every number in 0..=last_month { 31 - by_month[number] / 32 == size_of(number) }
 
-data Layout {
-  days_before: u32 where it < days_in_cycle,  // Since the cycle began.
-  first_weekday: u8 where it < 7,
-  size: u8 where 28 <= it <= 31,
-}
-
-fn lay_out_cycle() -> [Layout; months_in_cycle] {
-  var by_month = [layout_of(0); months_in_cycle]
-  for number in 1..months_in_cycle { by_month[number] = layout_of(number) }
-  by_month
-}
-
-fn layout_of(number: MonthNumber) -> Layout {
-  require number < months_in_cycle
-
-  first = Date { year: number / 12, month: number % 12 + 1, day: 1 }
-  Layout {
-    days_before: u32(time.days_between(first_date, first)),
-    first_weekday: u8(first.weekday() - 1),
-    size: u8(size_of(number)),
+fn lay_out_months() -> [Shape; last_month + 1] {
+  var by_month: [Shape; last_month + 1] = [0; last_month + 1]
+  var phase = phase_of(first_date)
+  for number in 0..=last_month {
+    size = size_of(number)
+    by_month[number] = u8(phase + 32 * (31 - size))
+    phase = (phase + size) % days_in_beat
   }
+
+  by_month
 }
 
 pub fn size_of(number: MonthNumber) -> Int { time.days_in_month(number / 12, number % 12 + 1) }
 
-const first_day_number = first_date.day_number()
+pub data Month { number: MonthNumber, phase: Phase, lacks: Int where 0 <= it <= 3 }
 
 pub inline fn Month.new(number: MonthNumber) -> Month {
-  claim result.number == number and result.size == size_of(number)
+  claim result.number == number and 31 - result.lacks == size_of(number)
 
-  layout = layouts.by_month[number % months_in_cycle]
-  Month {
-    number,
-    first_day: first_day_number + number / months_in_cycle * days_in_cycle + layout.days_before,
-    first_weekday: layout.first_weekday,
-    size: layout.size,
-  }
+  shape = shapes.by_month[number]
+  Month { number, phase: shape % 32, lacks: shape / 32 }
 }
 
 pub inline fn number_of(month: YearMonth) -> MonthNumber { month.year * 12 + month.month - 1 }
 
 pub inline fn month_of(date: Date) -> MonthNumber { date.year * 12 + date.month - 1 }
 
-pub inline fn Month.all_days(self) -> Mask { (u32(1) << @size) - 1 }
+pub inline fn Month.first_day(self) -> Date {
+  Date { year: @number / 12, month: @number % 12 + 1, day: 1 }
+}
 
-// Returns the days that fall on any of these weekdays.
-pub inline fn Month.on_weekdays(self, week: Week) -> Mask {
-  claim every bit in 0..32 {
-    masks.has(result, bit) == (bit < @size and masks.has(week, (@first_weekday + bit) % 7))
+pub inline fn Month.all_days(self) -> Mask { u32(0x7fff_ffff) >> @lacks }
+
+// Returns the days that are on the beat. It runs on past the month's end.
+pub inline fn Month.on_beat(self, beat: Beat) -> Mask {
+  tested claim if beat >> days_in_beat == beat % 16 {
+    every bit in 0..31 {
+      masks.has(result, bit) == masks.has(beat, (@phase + bit) % days_in_beat)
+    }
   }
 
-  // The factor has every seventh bit set, so the product is six copies of the week in a row.
-  six_weeks = u64(week) * 0x8_1020_4081
-  u32.wrap(six_weeks >> @first_weekday) & @all_days()
+  u32.wrap((u64(beat) | u64(beat) << days_in_beat) >> @phase)
 }

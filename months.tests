@@ -3,9 +3,9 @@ test "each month starts where the one before it ends, from the first date to the
   for number in 0..=last_month {
     month = Month(number)
     first = Date.from_day_number(day)
-    expect month.first_day == day and first.day == 1 and month_of(first) == number
-    expect month.first_weekday + 1 == first.weekday()
-    day += month.size
+    expect month.first_day() == first and month_of(first) == number
+    expect month.phase == phase_of(first) and month.phase % 7 + 1 == first.weekday()
+    day += 31 - month.lacks
   }
 
   expect day - 1 == last_date.day_number()
@@ -13,5 +13,6 @@ test "each month starts where the one before it ends, from the first date to the
 
 test "the weekends of January 2027" {
   january = Month(number_of(YearMonth { year: 2027, month: 1 }))
-  expect january.on_weekdays(week_of([:saturday, :sunday])) == 0b110_0000110_0000110_0000110_0000110
+  weekends = january.on_beat(beat_of([:saturday, :sunday])) & january.all_days()
+  expect weekends == 0b110_0000110_0000110_0000110_0000110
 }

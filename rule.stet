@@ -4,7 +4,7 @@ import time { Date, YearMonth }
 import ./calendar { Calendar }
 import ./cycle { Cycle, Interval }
 import ./masks { Mask }
-import ./months { Month, MonthNumber, Week, Weekday }
+import ./months { Beat, Month, MonthNumber, Weekday }
 import ./position { Nth, Position }
 import ./scan { Window, slot_of }
 
@@ -66,7 +66,7 @@ pub type Rule {
   ends: PackedSlot,
   position: Position?,
   months_of_year: u16,  // Bit 0 is January.
-  weekdays: Week,
+  weekdays: Beat,
   working_days_only: Bool,
 }
 
@@ -100,10 +100,10 @@ fn compile_nth(nth: Nth?, year_starts_in: Int) -> Position? fails PatternError {
   Position.compile(given, year_start) else fail :bad_nth(given.place())
 }
 
-fn compile_weekdays(weekdays: List<Weekday>?) -> Week fails PatternError {
-  listed = weekdays else return 0x7f
+fn compile_weekdays(weekdays: List<Weekday>?) -> Beat fails PatternError {
+  listed = weekdays else return months.every_day
   if listed.is_empty() { fail :empty_list }
-  months.week_of(listed)
+  months.beat_of(listed)
 }
 
 fn compile_days(days: List<Int>?) -> (Mask, Mask) fails PatternError {
@@ -158,8 +158,8 @@ internal inline fn Rule.due_days(self, calendar: Calendar, month: Month) -> Mask
 inline fn Rule.matching_days(self, calendar: Calendar, month: Month) -> Mask {
   if not masks.has(@months_of_year, month.number % 12) { return 0 }
 
-  var days = month.on_weekdays(@weekdays) & @cycle.mask(month)
-  days &= @days_from_start | (@days_from_end >> (31 - month.size))
+  var days = month.on_beat(@weekdays) & @cycle.mask(month)
+  days &= @days_from_start | (@days_from_end >> month.lacks)
   if @working_days_only { days &= calendar.working_days(month) }
   days
 }
