@@ -9,12 +9,19 @@ import ./months { Beat, Month, Weekday }
 pub type Calendar {
   work_week: Beat,
   flipped: DaySet,  // The days that differ from the work week, in either direction.
+
+  // While this is false, every month has a working day. It stays true if the month reopens.
+  internal readonly may_close_for_a_month: Bool,
 }
 
 pub fn Calendar.new(
   work_week: [Weekday] = [:monday, :tuesday, :wednesday, :thursday, :friday],
 ) -> Calendar {
-  Calendar { work_week: months.beat_of(work_week), flipped: DaySet.new() }
+  Calendar {
+    work_week: months.beat_of(work_week),
+    flipped: DaySet.new(),
+    may_close_for_a_month: work_week.is_empty(),
+  }
 }
 
 // Marks a holiday, a day of travel or any other day when there can be no meeting.
@@ -25,6 +32,7 @@ pub fn Calendar.mark_unavailable(edit self, date: Date) {
   }
 
   @flipped.set(date, @is_in_work_week(date))
+  if @working_days(Month(months.month_of(date))) == 0 { @may_close_for_a_month = true }
 }
 
 // Makes this a working day, even if it's outside the work week.

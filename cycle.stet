@@ -2,7 +2,8 @@
 
 import time { Date, YearMonth }
 import ./masks { Mask }
-import ./months { Month }
+import ./months { Beat, Month, days_in_beat }
+import ./stencil { Stencil }
 
 // The cycle runs both ways from the day, week or month that's named, which is always in it.
 pub type Interval =
@@ -56,6 +57,26 @@ fn teeth(period: Int, width: Int, first_day: Date) -> Teeth {
   var comb: u64 = 0
   for offset in 0..31 + first_tooth_end by period { comb |= tooth << offset }
   Teeth { comb, period: u32(period), tooth_end: i32(first_day.day_number() + width - 1) }
+}
+
+// Returns the stencil narrowed to the cycle, if the cycle repeats in four weeks or in a year.
+pub fn Cycle.folded_into(self, base: Stencil) -> Stencil? {
+  match self {
+    :unbroken => base
+    :of_days(teeth) => Stencil { ..base, beat: base.beat & try teeth.beat() }
+    :of_months(period, anchor) => {
+      in_cycle = try stencil.every_nth_month(period, anchor)
+      Stencil { ..base, months_of_year: base.months_of_year & in_cycle }
+    }
+  }
+}
+
+fn Teeth.beat(self) -> Beat? {
+  if days_in_beat % @period != 0 { return none }
+
+  end = months.phase_of(@tooth_end) % Int(@period)
+  four_weeks = u32.wrap((@comb << end) >> first_tooth_end) & masks.below(days_in_beat)
+  four_weeks | four_weeks <<% days_in_beat
 }
 
 pub inline fn Cycle.mask(self, month: Month) -> Mask {

@@ -40,7 +40,6 @@ pub inline fn highest(mask: Mask) -> Int {
 pub inline fn nth_lowest(mask: Mask, skipped: Int) -> Mask {
   require skipped >= 0
 
-  if skipped >= mask.count_ones() { return 0 }
   var rest = mask
   for _ in 0..skipped { rest &= rest -% 1 }  // This clears the lowest bit that's set.
   rest & ~(rest -% 1)
@@ -50,5 +49,9 @@ pub inline fn nth_lowest(mask: Mask, skipped: Int) -> Mask {
 pub inline fn nth_highest(mask: Mask, skipped: Int) -> Mask {
   require skipped >= 0
 
-  nth_lowest(mask.reverse_bits(), skipped).reverse_bits()
+  var rest = mask
+  for _ in 0..skipped { rest ^= only_highest(rest) }
+  only_highest(rest)
 }
+
+inline fn only_highest(mask: Mask) -> Mask { u32((u64(1) << mask.bit_width()) >> 1) }

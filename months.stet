@@ -24,7 +24,7 @@ pub const every_day: Beat = 0xffff_ffff
 pub type Phase = Int where 0 <= it < days_in_beat
 
 // Day 0 is a Thursday.
-pub fn phase_of(date: Date) -> Phase { (date.day_number() + 3).floor_mod(days_in_beat) }
+pub fn phase_of(day_number: i32) -> Phase { (Int(day_number) + 3).floor_mod(days_in_beat) }
 
 pub fn beat_of(weekdays: [Weekday]) -> Beat {
   // The constant has every seventh bit set.
@@ -45,7 +45,7 @@ type Shapes { by_month: [Shape; last_month + 1] }
 
 fn lay_out_months() -> [Shape; last_month + 1] {
   var by_month: [Shape; last_month + 1] = [0; last_month + 1]
-  var phase = phase_of(first_date)
+  var phase = phase_of(i32(first_date.day_number()))
   for number in 0..=last_month {
     size = size_of(number)
     by_month[number] = u8(phase + 32 * (31 - size))

@@ -4,7 +4,7 @@ test "each month starts where the one before it ends, from the first date to the
     month = Month(number)
     first = Date.from_day_number(day)
     expect month.first_day() == first and month_of(first) == number
-    expect month.phase == phase_of(first) and month.phase % 7 + 1 == first.weekday()
+    expect month.phase == phase_of(i32(day)) and month.phase % 7 + 1 == first.weekday()
     day += 31 - month.lacks
   }
 

@@ -3,6 +3,7 @@
 import time
 import ./masks { Mask }
 import ./months { Month }
+import ./stencil { Stencil }
 
 // 1 is the first of the days that match, and -1 is the last.
 pub type Nth = in_month(Int) | in_quarter(Int) | in_year(Int)
@@ -39,6 +40,45 @@ pub fn Position.compile(nth: Nth, year_start: time.Month) -> Position? {
   }
 }
 
+// Returns a stencil that picks the same days as this does from `base`, if there is one.
+pub fn Position.folded_into(self, base: Stencil) -> Stencil? {
+  if @skipped >= 31 { return none }
+  if @term_size == 1 { return @picking_in_month(base) }
+
+  // A longer term is like the month where its count starts, if the count can't run past that month.
+  if base.days_from_start != masks.below(31) or base.months_of_year != stencil.every_month {
+    return none
+  }
+
+  edge = Int(@term_start) - Int(@is_from_end)
+  at_edge = Stencil { ..base, months_of_year: try stencil.every_nth_month(@term_size, edge) }
+  if base.scope is :any_day {
+    fewest_days = (base.beat & masks.below(months.days_in_beat)).count_ones()
+    if @skipped < fewest_days { return @picking_in_month(at_edge) }
+  } else if base.beat == months.every_day and @skipped == 0 {
+    return @picking_in_month(Stencil { ..at_edge, scope: :working_term })
+  }
+
+  none
+}
+
+fn Position.picking_in_month(self, base: Stencil) -> Stencil {
+  require @skipped < 31
+
+  // A second Tuesday is a Tuesday from the 8th to the 14th, which takes no counting.
+  is_one_weekday = months.Weekday.all.any(weekday => base.beat == months.beat_of([weekday]))
+  if is_one_weekday and base.scope is :any_day and base.days_from_start == masks.below(31) {
+    first = 7 * Int(@skipped)
+    return if @is_from_end {
+      Stencil { ..base, days_from_start: 0, days_from_end: masks.span(24 - first, 30 - first) }
+    } else {
+      Stencil { ..base, days_from_start: masks.span(first, first + 6), days_from_end: 0 }
+    }
+  }
+
+  Stencil { ..base, place: if @is_from_end { -1 - i8(@skipped) } else { 1 + i8(@skipped) } }
+}
+
 // Returns the day that's picked, if it's in this month. `matching` gives any month's candidates.
 pub inline fn Position.pick(self, month: Month, matching: fn(Month) -> Mask) -> Mask {
   candidates = matching(month)
@@ -56,6 +96,7 @@ pub inline fn Position.pick(self, month: Month, matching: fn(Month) -> Mask) -> 
     }
   }
 
+  if skipped >= candidates.count_ones() { return 0 }
   if @is_from_end {
     masks.nth_highest(candidates, skipped)
   } else {

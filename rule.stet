@@ -6,7 +6,8 @@ import ./cycle { Cycle, Interval }
 import ./masks { Mask }
 import ./months { Beat, Month, MonthNumber, Weekday }
 import ./position { Nth, Position }
-import ./scan { Window, slot_of }
+import ./scan { slot_of }
+import ./stencil { MonthsOfYear, Stencil }
 
 // Describes a rule. It starts as every day, and each field that's given narrows it.
 pub data Pattern {
@@ -54,20 +55,13 @@ PatternError is Shown {
   }
 }
 
-// A Slot in half a word.
-type PackedSlot = u32 where it <= scan.last_slot
-
 // A compiled Pattern. It holds no pointers, and works with any calendar.
 pub type Rule {
+  internal readonly stencil: Stencil,
+
+  // These are what the stencil can't express. Each only narrows the stencil's days.
   cycle: Cycle,
-  days_from_start: Mask,
-  days_from_end: Mask,  // These are placed as in a month of 31 days.
-  starts: PackedSlot,
-  ends: PackedSlot,
   position: Position?,
-  months_of_year: u16,  // Bit 0 is January.
-  weekdays: Beat,
-  working_days_only: Bool,
 }
 
 pub fn Rule.compile(pattern: Pattern) -> Rule fails PatternError {
@@ -76,17 +70,24 @@ pub fn Rule.compile(pattern: Pattern) -> Rule fails PatternError {
   if ends < starts { fail :ends_before_it_starts }
 
   (days_from_start, days_from_end) = compile_days(pattern.days)
-  Rule {
-    cycle: compile_interval(pattern.interval),
+  var cycle = compile_interval(pattern.interval)
+  var position = compile_nth(pattern.nth, pattern.year_starts_in)
+  var base = Stencil {
     days_from_start,
     days_from_end,
     starts: u32(slot_of(starts)),
     ends: u32(slot_of(ends)),
-    position: compile_nth(pattern.nth, pattern.year_starts_in),
     months_of_year: compile_months(pattern.months),
-    weekdays: compile_weekdays(pattern.weekdays),
-    working_days_only: pattern.working_days_only,
+    beat: compile_weekdays(pattern.weekdays),
+    scope: if pattern.working_days_only { :working_days } else { :any_day },
   }
+
+  if cycle.folded_into(base) is some(folded) { (base, cycle) = (folded, :unbroken) }
+  if cycle is :unbroken and position?.folded_into(base) is some(folded) {
+    (base, position) = (folded, none)
+  }
+
+  Rule { stencil: base, cycle, position }
 }
 
 fn compile_interval(interval: Interval?) -> Cycle fails PatternError {
@@ -122,8 +123,8 @@ fn compile_days(days: List<Int>?) -> (Mask, Mask) fails PatternError {
   (from_start, from_end)
 }
 
-fn compile_months(months_of_year: List<Int>?) -> u16 fails PatternError {
-  listed = months_of_year else return 0xfff
+fn compile_months(months_of_year: List<Int>?) -> MonthsOfYear fails PatternError {
+  listed = months_of_year else return stencil.every_month
   if listed.is_empty() { fail :empty_list }
 
   var bits: u16 = 0
@@ -140,26 +141,29 @@ pub fn Rule.mask(self, calendar: Calendar, month: YearMonth) -> Mask {
   @due_days(calendar, Month(months.number_of(month)))
 }
 
-internal inline fn Rule.first_month(self) -> MonthNumber { @starts / 32 }
+internal inline fn Rule.first_month(self) -> MonthNumber { @stencil.first_month() }
 
-internal inline fn Rule.last_month(self) -> MonthNumber { @ends / 32 }
+internal inline fn Rule.last_month(self) -> MonthNumber { @stencil.last_month() }
+
+// Says whether the stencil is the whole rule.
+internal inline fn Rule.is_simple(self) -> Bool { @cycle is :unbroken and @position is none }
 
 internal inline fn Rule.due_days(self, calendar: Calendar, month: Month) -> Mask {
-  claim if result != 0 { @first_month() <= month.number <= @last_month() }
+  tested claim if result != 0 { @first_month() <= month.number <= @last_month() }
+
+  if @is_simple() {
+    return @stencil.due_days(calendar, month, calendar.working_days(month))
+  }
 
   days = match @position {
     some(position) => position.pick(month, other => @matching_days(calendar, other))
     none => @matching_days(calendar, month)
   }
 
-  days & Window { first: @starts, last: @ends }.mask(month.number)
+  @stencil.while_running(days, month.number)
 }
 
 inline fn Rule.matching_days(self, calendar: Calendar, month: Month) -> Mask {
-  if not masks.has(@months_of_year, month.number % 12) { return 0 }
-
-  var days = month.on_beat(@weekdays) & @cycle.mask(month)
-  days &= @days_from_start | (@days_from_end >> month.lacks)
-  if @working_days_only { days &= calendar.working_days(month) }
-  days
+  if not @stencil.is_in(month.number) { return 0 }
+  @stencil.matching_days(month, calendar.working_days(month)) & @cycle.mask(month)
 }

@@ -9,6 +9,9 @@ import ./months { MonthNumber, last_month }
 pub const last_slot = 32 * last_month + 31
 pub type Slot = Int where 0 <= it <= last_slot
 
+// A Slot in half a word.
+pub type PackedSlot = u32 where it <= last_slot
+
 pub inline fn slot_of(date: Date) -> Slot { 32 * months.month_of(date) + date.day - 1 }
 
 pub spec fn has_date(slot: Slot) -> Bool { slot % 32 < months.size_of(slot / 32) }

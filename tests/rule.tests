@@ -136,6 +136,22 @@ test "a pattern that makes no sense is refused" {
   }) fails :ends_before_it_starts
 }
 
+// These are the patterns that compile to something shorter, and those just beyond them.
+test "a common pattern is due on the plain version's days" (seed: u32, era: Era) {
+  var sampler = Sampler(seed, era)
+  (calendar, plain_calendar) = sampler.calendar()
+  for _ in 0..8 {
+    pattern = sampler.common_pattern()
+    rule = Rule.compile(pattern)
+    for first in sampler.days.filter(day => day.day == 1) {
+      expected = first.through(first.year_month().last_day())
+        .filter(day => plain.is_due(pattern, plain_calendar, day))
+
+      expect days(rule.mask(calendar, first.year_month())) == expected.map(day => Int(day.day))
+    }
+  }
+}
+
 test "a rule is due on the plain version's days" (seed: u32, era: Era) {
   var sampler = Sampler(seed, era)
   (calendar, plain_calendar) = sampler.calendar()

@@ -97,6 +97,42 @@ pub fn Sampler.pattern(edit self) -> Pattern {
   if @one_in(2) { pattern.nth = @nth() }
   if @one_in(2) { pattern.year_starts_in = 1 + @below(12) }
 
+  @bound(edit pattern)
+  pattern
+}
+
+// Returns a pattern of the kind that people's meetings have.
+pub fn Sampler.common_pattern(edit self) -> Pattern {
+  var pattern = Pattern { working_days_only: @one_in(3), year_starts_in: 1 + @below(12) }
+  if @one_in(5) {
+    pattern.days = [if @one_in(2) { @signed(3) } else { @signed(31) }]
+  } else {
+    if not @one_in(4) {
+      pattern.weekdays = @weekdays(if @one_in(4) { 3 } else { 1 })
+    }
+
+    place = @signed(if @one_in(2) { 1 } else { 6 })
+    if @one_in(2) {
+      pattern.nth = [Nth.in_month(place), Nth.in_quarter(place), Nth.in_year(place)][@below(3)]
+    }
+  }
+
+  if @one_in(8) { pattern.months = [1 + @below(12)] }
+  if @one_in(4) {
+    anchor = @day()
+    pattern.interval = match @below(4) {
+      0 => :days([2, 4, 7, 14, 28][@below(5)], anchor)
+      1 => :months([2, 3, 4, 6, 12][@below(5)], anchor.year_month())
+      else => :weeks(1 + @below(4), anchor)
+    }
+  }
+
+  @bound(edit pattern)
+  pattern
+}
+
+// Sometimes gives the pattern a start or an end.
+fn Sampler.bound(edit self, edit pattern: Pattern) {
   (one, other) = (@day(), @day())
   if @one_in(3) {
     pattern.starts = if one < other { one } else { other }
@@ -105,8 +141,6 @@ pub fn Sampler.pattern(edit self) -> Pattern {
   if @one_in(3) {
     pattern.ends = if one < other { other } else { one }
   }
-
-  pattern
 }
 
 fn Sampler.interval(edit self) -> Interval {
