@@ -4,6 +4,7 @@ import time { Date, YearMonth }
 import ./day_set { DaySet }
 import ./masks { Mask }
 import ./months { Beat, Month, Weekday }
+import ./scan { slot_of }
 
 // A day is either a working day or unavailable. It follows the work week, unless it's been marked.
 pub type Calendar {
@@ -31,7 +32,7 @@ pub fn Calendar.mark_unavailable(edit self, date: Date) {
     other == date or @is_available(other) == (old self).is_available(other)
   }
 
-  @flipped.set(date, @is_in_work_week(date))
+  @flipped.set(slot_of(date), @is_in_work_week(date))
   if @working_days(Month(months.month_of(date))) == 0 { @may_close_for_a_month = true }
 }
 
@@ -42,7 +43,7 @@ pub fn Calendar.mark_available(edit self, date: Date) {
     other == date or @is_available(other) == (old self).is_available(other)
   }
 
-  @flipped.set(date, not @is_in_work_week(date))
+  @flipped.set(slot_of(date), not @is_in_work_week(date))
 }
 
 pub fn Calendar.is_available(self, date: Date) -> Bool {

@@ -1,8 +1,8 @@
 // A set of dates, which gives any month's mask in one lookup.
 
-import time { Date }
 import ./masks { Mask }
-import ./months { MonthNumber, month_of }
+import ./months { MonthNumber }
+import ./scan { Slot }
 
 // There's a mask for each month from the earliest that was used to the latest, which comes to 48
 // bytes a year.
@@ -14,15 +14,15 @@ pub inline fn DaySet.mask(self, month: MonthNumber) -> Mask {
   @by_month.get(month - @first_month) else 0
 }
 
-pub spec fn DaySet.has(self, date: Date) -> Bool { masks.has(@mask(month_of(date)), date.day - 1) }
+pub spec fn DaySet.has(self, slot: Slot) -> Bool { masks.has(@mask(slot / 32), slot % 32) }
 
 // Adds the date or removes it.
-pub fn DaySet.set(edit self, date: Date, is_member: Bool) {
-  claim @has(date) == is_member
-  claim every other: Date { other == date or @has(other) == (old self).has(other) }
+pub fn DaySet.set(edit self, slot: Slot, is_member: Bool) {
+  claim @has(slot) == is_member
+  claim every other: Slot { other == slot or @has(other) == (old self).has(other) }
 
-  month = month_of(date)
-  bit = u32(1) << (date.day - 1)
+  month = slot / 32
+  bit = u32(1) << (slot % 32)
   if (@mask(month) & bit != 0) == is_member { return }
 
   @grow_to(month)

@@ -148,7 +148,7 @@ internal inline fn Rule.last_month(self) -> MonthNumber { @stencil.last_month() 
 // Says whether the stencil is the whole rule.
 internal inline fn Rule.is_simple(self) -> Bool { @cycle is :unbroken and @position is none }
 
-internal inline fn Rule.due_days(self, calendar: Calendar, month: Month) -> Mask {
+internal fn Rule.due_days(self, calendar: Calendar, month: Month) -> Mask {
   tested claim if result != 0 { @first_month() <= month.number <= @last_month() }
 
   if @is_simple() {

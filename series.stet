@@ -2,150 +2,204 @@
 
 import time { Date }
 import ./calendar { Calendar }
-import ./day_set { DaySet }
 import ./displace
 import ./masks { Mask }
 import ./months { Month, MonthNumber }
 import ./rule { Rule }
-import ./scan { Window }
+import ./scan { Window, slot_of }
+import ./short_day_set { ShortDaySet }
+import ./stencil { Stencil }
 
 // What becomes of a meeting that's due on an unavailable day. It's skipped, or it moves to the
 // nearest working day in one direction.
 pub type Shift = skip | earlier | later
 
+// What a rule does in a series.
+internal type Role = skipping | moving_earlier | moving_later | exception | limit
+
+internal type Part = simple(Role, Stencil) | irregular(Role, Box<Rule>)
+
 // Exceptions and limits apply to all of a series' rules, in whatever order they were given.
 pub type Series {
-  // The rules are grouped by their Shift, so that each group's meetings can be moved at once.
-  skipping: List<Rule> = [],
-  moving_earlier: List<Rule> = [],
-  moving_later: List<Rule> = [],
-  exceptions: List<Rule> = [],
-  limits: List<Rule> = [],
-  canceled: DaySet,
+  // Most series have one simple rule and a few canceled dates, and so need no allocation.
+  main: Stencil = stencil.no_days,
+  main_role: Role = :skipping,
+  others: List<Part> = [],
+  canceled: ShortDaySet,
 
-  // No meeting is due outside these months. With no rules, there are no months between them.
-  first_due: MonthNumber = months.last_month,
-  last_due: MonthNumber = 0,
-}
-  claim are_within(@skipping, @first_due, @last_due)
-  claim are_within(@moving_earlier, @first_due, @last_due)
-  claim are_within(@moving_later, @first_due, @last_due)
+  // A month that has a canceled date has its bit set here, with its number taken modulo 32.
+  canceled_months: u32 = 0,
 
-spec fn are_within(rules: [Rule], first: Int, last: Int) -> Bool {
-  every rule in rules { first <= rule.first_month() and rule.last_month() <= last }
+  // These say whether any meeting can move that way.
+  moves_earlier: Bool = false,
+  moves_later: Bool = false,
 }
+  claim every month: MonthNumber {
+    if @canceled.mask(month) != 0 { masks.has(@canceled_months, month % 32) }
+  }
 
 // Returns a series with no meetings.
-pub fn Series.new() -> Series { Series { canceled: DaySet.new() } }
+pub fn Series.new() -> Series { Series { canceled: ShortDaySet.new() } }
 
 // Makes a meeting due on each of the rule's days.
 pub fn Series.add(edit self, rule: Rule, if_unavailable: Shift) {
-  match if_unavailable {
-    :skip => @skipping.push(rule)
-    :earlier => @moving_earlier.push(rule)
-    :later => @moving_later.push(rule)
+  // A rule that only names working days has nothing to move.
+  role: Role = match if rule.stencil.scope is :any_day { if_unavailable } else { :skip } {
+    :skip => :skipping
+    :earlier => :moving_earlier
+    :later => :moving_later
   }
 
-  @first_due = min(@first_due, rule.first_month())
-  @last_due = max(@last_due, rule.last_month())
+  if role is :moving_earlier { @moves_earlier = true }
+  if role is :moving_later { @moves_later = true }
+  if rule.is_simple() and @main == stencil.no_days {
+    (@main, @main_role) = (rule.stencil, role)
+  } else {
+    @add_other(rule, role)
+  }
 }
 
 // Drops the meetings that are due on the rule's days. Others may still be displaced onto them.
-pub fn Series.except(edit self, rule: Rule) { @exceptions.push(rule) }
+pub fn Series.except(edit self, rule: Rule) { @add_other(rule, :exception) }
 
 // Drops the meetings that aren't due on the rule's days.
-pub fn Series.limit_to(edit self, rule: Rule) { @limits.push(rule) }
+pub fn Series.limit_to(edit self, rule: Rule) { @add_other(rule, :limit) }
+
+fn Series.add_other(edit self, rule: Rule, role: Role) {
+  // Few series have many rules, so a short list keeps no spare room.
+  if @others.size < 4 { @others.reserve_exact(1) }
+  @others.push(
+    if rule.is_simple() { :simple(role, rule.stencil) } else { :irregular(role, Box.of(rule)) }
+  )
+}
 
 // Drops any meeting that's due on this date or is displaced onto it.
 pub fn Series.cancel(edit self, date: Date) {
-  claim every day: Date {
+  tested claim every day: Date {
     @is_canceled(day) == (day == date or (old self).is_canceled(day))
   }
 
-  @canceled.set(date, true)
+  @canceled.add(slot_of(date))
+  @canceled_months |= u32(1) << (months.month_of(date) % 32)
 }
 
 // Undoes `cancel`.
 pub fn Series.restore(edit self, date: Date) {
-  claim every day: Date {
+  tested claim every day: Date {
     @is_canceled(day) == (day != date and (old self).is_canceled(day))
   }
 
-  @canceled.set(date, false)
+  @canceled.remove(slot_of(date))
 }
 
-pub spec fn Series.is_canceled(self, date: Date) -> Bool { @canceled.has(date) }
+pub spec fn Series.is_canceled(self, date: Date) -> Bool { @canceled.has(slot_of(date)) }
+
+internal inline fn Series.canceled_days(self, month: MonthNumber) -> Mask {
+  if masks.has(@canceled_months, month % 32) { @canceled.mask(month) } else { 0 }
+}
+
+// Returns the first and last months when a meeting can be due. With no rules, there are no months
+// between them.
+inline fn Series.due_months(self) -> (MonthNumber, MonthNumber) {
+  var first = @main.first_month(), last = @main.last_month()
+  for part in @others {
+    (role, outline) = part.outline()
+    if role is :exception | :limit { continue }
+    (first, last) = (min(first, outline.first_month()), max(last, outline.last_month()))
+  }
+
+  (first, last)
+}
+
+// Returns the part's role, and a stencil that has all of its days.
+inline fn Part.outline(self) -> (Role, Stencil) {
+  match self {
+    :simple(role, whole) => (role, whole)
+    :irregular(role, rule) => (role, rule.stencil)
+  }
+}
 
 // Cuts a window down to the months that a meeting could be held in, so that a search jumps over the
 // time before the series starts and after it ends. A displaced meeting may lie outside the months
 // when it can be due, but no farther off than the nearest month that has a working day.
 internal inline fn Series.narrow(self, calendar: Calendar, window: Window) -> Window {
   claim window.first <= result.first and result.last <= window.last
-  claim every slot: scan.Slot {
-    if window.has(slot) and @can_reach(calendar, slot / 32) { result.has(slot) }
-  }
 
-  var first = @first_due, last = @last_due
+  var (first, last) = @due_months()
   while window.starts_before(first) {
-    // Each month that has been passed is wholly unavailable.
-    invariant first <= @first_due and calendar.is_closed(first, @first_due)
-
     first -= 1
-    if @moving_earlier.is_empty() or calendar.working_days(Month(first)) != 0 { break }
+    if not @moves_earlier or calendar.working_days(Month(first)) != 0 { break }
   }
 
   while window.ends_after(last) {
-    invariant last >= @last_due and calendar.is_closed(@last_due + 1, last + 1)
-
     last += 1
-    if @moving_later.is_empty() or calendar.working_days(Month(last)) != 0 { break }
+    if not @moves_later or calendar.working_days(Month(last)) != 0 { break }
   }
 
   window.within(first, last)
 }
 
-// Says that a meeting could get from the months when they're due to this one.
-internal spec fn Series.can_reach(self, calendar: Calendar, month: Int) -> Bool {
-  (month >= @first_due or (@moving_earlier.size > 0 and calendar.is_closed(month + 1, @first_due)))
-    and (month <= @last_due
-      or (@moving_later.size > 0 and calendar.is_closed(@last_due + 1, month)))
-}
-
 // Returns the days when the series meets.
-internal fn Series.meeting_days(self, calendar: Calendar, month: Month) -> Mask {
+internal inline fn Series.meeting_days(self, calendar: Calendar, month: Month) -> Mask {
   claim result & ~calendar.working_days(month) == 0
   claim result & @canceled.mask(month.number) == 0
-  claim if result != 0 { @can_reach(calendar, month.number) }
 
   working = calendar.working_days(month)
 
   // Without this, each month of a long closure would look through the rest for arriving meetings.
   if working == 0 { return 0 }
 
-  var days = @due_days(@skipping, calendar, month) & working
-  if not @moving_earlier.is_empty() {
-    days |= displace.earlier(calendar, month, working, m => @due_days(@moving_earlier, calendar, m))
+  due = @due(calendar, month, working)
+  var days = due.all & working
+  if @moves_earlier {
+    is_arriving = displace.arrives_from_after(
+      calendar,
+      month,
+      (other, open) => @due(calendar, other, open).earlier,
+    )
+    days |= displace.slide_down(due.earlier, working, is_arriving)
   }
 
-  if not @moving_later.is_empty() {
-    days |= displace.later(calendar, month, working, m => @due_days(@moving_later, calendar, m))
+  if @moves_later {
+    is_arriving = displace.arrives_from_before(
+      calendar,
+      month,
+      (other, open) => @due(calendar, other, open).later,
+    )
+    days |= displace.slide_up(due.later, working, is_arriving)
   }
 
-  days & ~@canceled.mask(month.number)
+  days & ~due.canceled
 }
 
-// Returns the days when a meeting is due by one of these rules, and hasn't been dropped.
-// Don't mark this `inline`. The loops in displace.stet would be vectorized, and take twice as long.
-fn Series.due_days(self, rules: [Rule], calendar: Calendar, month: Month) -> Mask {
-  claim if result != 0 {
-    any rule in rules { rule.first_month() <= month.number <= rule.last_month() }
+// One month's days when meetings are due and haven't been dropped, and those of them that would
+// move each way.
+internal data Due { all: Mask, earlier: Mask, later: Mask, canceled: Mask }
+
+// `working` is the month's working days.
+internal inline fn Series.due(self, calendar: Calendar, month: Month, working: Mask) -> Due {
+  var all = @main.due_days(calendar, month, working)
+  var earlier: Mask = if @main_role is :moving_earlier { all } else { 0 }
+  var later: Mask = if @main_role is :moving_later { all } else { 0 }
+  canceled = @canceled_days(month.number)
+  var dropped = canceled
+  for part in @others {
+    (role, days) = match part {
+      :simple(role, whole) => (role, whole.due_days(calendar, month, working))
+      :irregular(role, rule) => (role, rule.due_days(calendar, month))
+    }
+
+    if role is :exception {
+      dropped |= days
+    } else if role is :limit {
+      dropped |= ~days
+    } else {
+      all |= days
+    }
+
+    if role is :moving_earlier { earlier |= days }
+    if role is :moving_later { later |= days }
   }
 
-  var days: Mask = 0
-  for rule in rules { days |= rule.due_days(calendar, month) }
-  if days == 0 { return 0 }
-
-  for rule in @exceptions { days &= ~rule.due_days(calendar, month) }
-  for rule in @limits { days &= rule.due_days(calendar, month) }
-  days & ~@canceled.mask(month.number)
+  Due { all: all & ~dropped, earlier: earlier & ~dropped, later: later & ~dropped, canceled }
 }

@@ -70,16 +70,20 @@ pub fn Sampler.calendar(edit self) -> (Calendar, PlainCalendar) {
 // Returns one series in both forms.
 pub fn Sampler.series(edit self) -> (Series, PlainSeries) {
   var series = Series(), plain = PlainSeries {}
-  for _ in 0..1 + @below(3) { plain.rules.push((@pattern(), Shift.all[@below(3)])) }
-  while @one_in(4) { plain.exceptions.push(@pattern()) }
-  while @one_in(10) { plain.limits.push(@pattern()) }
-  for _ in 0..@below(30) { plain.canceled.push(@day()) }
+  for _ in 0..1 + @below(3) { plain.rules.push((@either_pattern(), Shift.all[@below(3)])) }
+  while @one_in(4) { plain.exceptions.push(@either_pattern()) }
+  while @one_in(10) { plain.limits.push(@either_pattern()) }
+  for _ in 0..@below(if @one_in(2) { 30 } else { 6 }) { plain.canceled.push(@day()) }
 
   for (pattern, shift) in plain.rules { series.add(Rule.compile(pattern), shift) }
   for pattern in plain.exceptions { series.except(Rule.compile(pattern)) }
   for pattern in plain.limits { series.limit_to(Rule.compile(pattern)) }
   for day in plain.canceled { series.cancel(day) }
   (series, plain)
+}
+
+fn Sampler.either_pattern(edit self) -> Pattern {
+  if @one_in(2) { @common_pattern() } else { @pattern() }
 }
 
 pub fn Sampler.pattern(edit self) -> Pattern {

@@ -1,4 +1,5 @@
 import meetmask { Calendar, Pattern, Rule, Schedule, Series }
+import time { Date }
 import ./dates { date, days, month }
 import ./samples { Era, Sampler }
 
@@ -39,6 +40,31 @@ test "one meeting is canceled and restored" {
   expect meetings(series, "2027-01") == [5, 12, 26]
   series.restore(date("2027-01-19"))
   expect meetings(series, "2027-01") == [5, 12, 19, 26]
+}
+
+test "a date is canceled until it's restored, however many there are" (steps: List<(u8, Bool)>) {
+  var series = Series(), canceled = Set<Date>()
+  series.add(Rule.compile(Pattern {}), :skip)
+  calendar = Calendar(meetmask.Weekday.all)
+
+  // Some of these are in one month, and some are a multiple of 32 months apart.
+  dates = [0, 1, 30, 31, 974, 975, 1948, 5000, 5001, 900_000].filter_map(
+    offset => date("2027-01-01").plus_days(offset)
+  )
+  for (choice, is_canceled) in steps {
+    day = dates[choice % dates.size]
+    if is_canceled {
+      series.cancel(day)
+      canceled.add(day)
+    } else {
+      series.restore(day)
+      _ = canceled.swap_remove(day)
+    }
+
+    for other in dates {
+      expect Schedule(series, calendar).meets_on(other) != canceled.has(other)
+    }
+  }
 }
 
 test "a series meets on the plain version's days" (seed: u32, era: Era) {

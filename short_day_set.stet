@@ -1,0 +1,59 @@
+// A set of dates that usually has very few, and then needs no memory of its own.
+
+import ./day_set { DaySet }
+import ./masks { Mask }
+import ./months { MonthNumber }
+import ./scan { Slot }
+
+// Five slots and the case's tag fill the three words that `many` would round up to.
+pub type ShortDaySet = few([u32; 5]) | many(Box<DaySet>)
+
+// This is in no month.
+const unused: u32 = 0xffff_ffff
+
+pub fn ShortDaySet.new() -> ShortDaySet { :few([unused; 5]) }
+
+pub inline fn ShortDaySet.mask(self, month: MonthNumber) -> Mask {
+  match self {
+    :few(slots) => {
+      var days: Mask = 0
+      for slot in slots { days |= u32(slot / 32 == month) << (slot % 32) }
+      days
+    }
+    :many(set) => set.mask(month)
+  }
+}
+
+pub spec fn ShortDaySet.has(self, slot: Slot) -> Bool { masks.has(@mask(slot / 32), slot % 32) }
+
+pub fn ShortDaySet.add(edit self, slot: Slot) {
+  match edit self {
+    :few(slots) => {
+      if slots.has(u32(slot)) { return }
+      if slots.find(unused) is some(at) {
+        slots[at] = u32(slot)
+        return
+      }
+
+      var set = DaySet.new()
+      for held in slots {
+        if Slot.of(held) is some(used) { set.set(used, true) }
+      }
+
+      set.set(slot, true)
+      self = :many(Box.of(set))
+    }
+    :many(set) => set.set(slot, true)
+  }
+}
+
+pub fn ShortDaySet.remove(edit self, slot: Slot) {
+  match edit self {
+    :few(slots) => {
+      for edit held in slots {
+        if held == slot { held = unused }
+      }
+    }
+    :many(set) => set.set(slot, false)
+  }
+}
