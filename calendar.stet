@@ -9,7 +9,7 @@ import ./scan { slot_of }
 // A day is either a working day or unavailable. It follows the work week, unless it's been marked.
 pub type Calendar {
   work_week: Beat,
-  flipped: DaySet,  // The days that differ from the work week, in either direction.
+  working: DaySet,
 
   // While this is false, every month has a working day. It stays true if the month reopens.
   internal readonly may_close_for_a_month: Bool,
@@ -20,7 +20,7 @@ pub fn Calendar.new(
 ) -> Calendar {
   Calendar {
     work_week: months.beat_of(work_week),
-    flipped: DaySet.new(),
+    working: DaySet.new(),
     may_close_for_a_month: work_week.is_empty(),
   }
 }
@@ -32,7 +32,7 @@ pub fn Calendar.mark_unavailable(edit self, date: Date) {
     other == date or @is_available(other) == (old self).is_available(other)
   }
 
-  @flipped.set(slot_of(date), @is_in_work_week(date))
+  @working.set(slot_of(date), false, month => usual_days(@work_week, Month(month)))
   if @working_days(Month(months.month_of(date))) == 0 { @may_close_for_a_month = true }
 }
 
@@ -43,7 +43,7 @@ pub fn Calendar.mark_available(edit self, date: Date) {
     other == date or @is_available(other) == (old self).is_available(other)
   }
 
-  @flipped.set(slot_of(date), not @is_in_work_week(date))
+  @working.set(slot_of(date), true, month => usual_days(@work_week, Month(month)))
 }
 
 pub fn Calendar.is_available(self, date: Date) -> Bool {
@@ -56,7 +56,7 @@ pub fn Calendar.mask(self, month: YearMonth) -> Mask {
 }
 
 internal inline fn Calendar.working_days(self, month: Month) -> Mask {
-  (month.on_beat(@work_week) ^ @flipped.mask(month.number)) & month.all_days()
+  @working.mask(month.number, _ => usual_days(@work_week, month))
 }
 
 // Says that there's no working day in the months from `first` up to `end`, not including `end`.
@@ -66,6 +66,4 @@ internal spec fn Calendar.is_closed(self, first: Int, end: Int) -> Bool {
   }
 }
 
-fn Calendar.is_in_work_week(self, date: Date) -> Bool {
-  masks.has(Month(months.month_of(date)).on_beat(@work_week), date.day - 1)
-}
+inline fn usual_days(week: Beat, month: Month) -> Mask { month.on_beat(week) & month.all_days() }

@@ -145,6 +145,10 @@ internal inline fn Rule.first_month(self) -> MonthNumber { @stencil.first_month(
 
 internal inline fn Rule.last_month(self) -> MonthNumber { @stencil.last_month() }
 
+internal fn Rule.of(whole: Stencil) -> Rule {
+  Rule { stencil: whole, cycle: :unbroken, position: none }
+}
+
 // Says whether the stencil is the whole rule.
 internal inline fn Rule.is_simple(self) -> Bool { @cycle is :unbroken and @position is none }
 

@@ -5,26 +5,18 @@ import ./calendar { Calendar }
 import ./displace
 import ./masks { Mask }
 import ./months { Month, MonthNumber }
+import ./parts { Parts, Role }
 import ./rule { Rule }
 import ./scan { Window, slot_of }
 import ./short_day_set { ShortDaySet }
-import ./stencil { Stencil }
 
 // What becomes of a meeting that's due on an unavailable day. It's skipped, or it moves to the
 // nearest working day in one direction.
 pub type Shift = skip | earlier | later
 
-// What a rule does in a series.
-internal type Role = skipping | moving_earlier | moving_later | exception | limit
-
-internal type Part = simple(Role, Stencil) | irregular(Role, Box<Rule>)
-
 // Exceptions and limits apply to all of a series' rules, in whatever order they were given.
 pub type Series {
-  // Most series have one simple rule and a few canceled dates, and so need no allocation.
-  main: Stencil = stencil.no_days,
-  main_role: Role = :skipping,
-  others: List<Part> = [],
+  parts: Parts,
   canceled: ShortDaySet,
 
   // A month that has a canceled date has its bit set here, with its number taken modulo 32.
@@ -39,7 +31,7 @@ pub type Series {
   }
 
 // Returns a series with no meetings.
-pub fn Series.new() -> Series { Series { canceled: ShortDaySet.new() } }
+pub fn Series.new() -> Series { Series { parts: Parts(), canceled: ShortDaySet.new() } }
 
 // Makes a meeting due on each of the rule's days.
 pub fn Series.add(edit self, rule: Rule, if_unavailable: Shift) {
@@ -52,26 +44,14 @@ pub fn Series.add(edit self, rule: Rule, if_unavailable: Shift) {
 
   if role is :moving_earlier { @moves_earlier = true }
   if role is :moving_later { @moves_later = true }
-  if rule.is_simple() and @main == stencil.no_days {
-    (@main, @main_role) = (rule.stencil, role)
-  } else {
-    @add_other(rule, role)
-  }
+  @parts.add(role, rule)
 }
 
 // Drops the meetings that are due on the rule's days. Others may still be displaced onto them.
-pub fn Series.except(edit self, rule: Rule) { @add_other(rule, :exception) }
+pub fn Series.except(edit self, rule: Rule) { @parts.add(:exception, rule) }
 
 // Drops the meetings that aren't due on the rule's days.
-pub fn Series.limit_to(edit self, rule: Rule) { @add_other(rule, :limit) }
-
-fn Series.add_other(edit self, rule: Rule, role: Role) {
-  // Few series have many rules, so a short list keeps no spare room.
-  if @others.size < 4 { @others.reserve_exact(1) }
-  @others.push(
-    if rule.is_simple() { :simple(role, rule.stencil) } else { :irregular(role, Box.of(rule)) }
-  )
-}
+pub fn Series.limit_to(edit self, rule: Rule) { @parts.add(:limit, rule) }
 
 // Drops any meeting that's due on this date or is displaced onto it.
 pub fn Series.cancel(edit self, date: Date) {
@@ -101,22 +81,14 @@ internal inline fn Series.canceled_days(self, month: MonthNumber) -> Mask {
 // Returns the first and last months when a meeting can be due. With no rules, there are no months
 // between them.
 inline fn Series.due_months(self) -> (MonthNumber, MonthNumber) {
-  var first = @main.first_month(), last = @main.last_month()
-  for part in @others {
-    (role, outline) = part.outline()
-    if role is :exception | :limit { continue }
-    (first, last) = (min(first, outline.first_month()), max(last, outline.last_month()))
-  }
+  var first: MonthNumber = months.last_month, last: MonthNumber = 0
+  @parts.each_outline((role, outline) => {
+    if role.adds() {
+      (first, last) = (min(first, outline.first_month()), max(last, outline.last_month()))
+    }
+  })
 
   (first, last)
-}
-
-// Returns the part's role, and a stencil that has all of its days.
-inline fn Part.outline(self) -> (Role, Stencil) {
-  match self {
-    :simple(role, whole) => (role, whole)
-    :irregular(role, rule) => (role, rule.stencil)
-  }
 }
 
 // Cuts a window down to the months that a meeting could be held in, so that a search jumps over the
@@ -169,37 +141,39 @@ internal inline fn Series.meeting_days(self, calendar: Calendar, month: Month) -
     days |= displace.slide_up(due.later, working, is_arriving)
   }
 
-  days & ~due.canceled
+  days & ~@canceled_days(month.number)
 }
 
-// One month's days when meetings are due and haven't been dropped, and those of them that would
-// move each way.
-internal data Due { all: Mask, earlier: Mask, later: Mask, canceled: Mask }
+// One month's days when meetings are due, and those of them that would move each way. A meeting
+// is only held if its day is kept.
+data Due { all: Mask = 0, earlier: Mask = 0, later: Mask = 0, kept: Mask }
+
+inline fn Due.apply(edit self, role: Role, days: Mask) {
+  if role.adds() { @all |= days }
+  match role {
+    :skipping => {}
+    :moving_earlier => @earlier |= days
+    :moving_later => @later |= days
+    :exception => @kept &= ~days
+    :limit => @kept &= days
+  }
+}
 
 // `working` is the month's working days.
-internal inline fn Series.due(self, calendar: Calendar, month: Month, working: Mask) -> Due {
-  var all = @main.due_days(calendar, month, working)
-  var earlier: Mask = if @main_role is :moving_earlier { all } else { 0 }
-  var later: Mask = if @main_role is :moving_later { all } else { 0 }
-  canceled = @canceled_days(month.number)
-  var dropped = canceled
-  for part in @others {
-    (role, days) = match part {
-      :simple(role, whole) => (role, whole.due_days(calendar, month, working))
-      :irregular(role, rule) => (role, rule.due_days(calendar, month))
+inline fn Series.due(self, calendar: Calendar, month: Month, working: Mask) -> Due {
+  var due = Due { kept: ~@canceled_days(month.number) }
+  if @parts is :irregular(rules) {
+    for (role, rule) in rules { due.apply(role, rule.due_days(calendar, month)) }
+  } else if @parts.simple() is some(parts) {
+    for part in parts {
+      due.apply(part.role, part.stencil.due_days(calendar, month, working))
     }
-
-    if role is :exception {
-      dropped |= days
-    } else if role is :limit {
-      dropped |= ~days
-    } else {
-      all |= days
-    }
-
-    if role is :moving_earlier { earlier |= days }
-    if role is :moving_later { later |= days }
   }
 
-  Due { all: all & ~dropped, earlier: earlier & ~dropped, later: later & ~dropped, canceled }
+  Due {
+    ..due,
+    all: due.all & due.kept,
+    earlier: due.earlier & due.kept,
+    later: due.later & due.kept,
+  }
 }

@@ -17,10 +17,10 @@ pub inline fn ShortDaySet.mask(self, month: MonthNumber) -> Mask {
   match self {
     :few(slots) => {
       var days: Mask = 0
-      for slot in slots { days |= u32(slot / 32 == month) << (slot % 32) }
+      for slot in slots { days |= u32(slot / 32 == u32(month)) << (slot % 32) }
       days
     }
-    :many(set) => set.mask(month)
+    :many(set) => set.mask(month, _ => 0)
   }
 }
 
@@ -37,13 +37,13 @@ pub fn ShortDaySet.add(edit self, slot: Slot) {
 
       var set = DaySet.new()
       for held in slots {
-        if Slot.of(held) is some(used) { set.set(used, true) }
+        if Slot.of(held) is some(used) { set.set(used, true, _ => 0) }
       }
 
-      set.set(slot, true)
+      set.set(slot, true, _ => 0)
       self = :many(Box.of(set))
     }
-    :many(set) => set.set(slot, true)
+    :many(set) => set.set(slot, true, _ => 0)
   }
 }
 
@@ -54,6 +54,6 @@ pub fn ShortDaySet.remove(edit self, slot: Slot) {
         if held == slot { held = unused }
       }
     }
-    :many(set) => set.set(slot, false)
+    :many(set) => set.set(slot, false, _ => 0)
   }
 }

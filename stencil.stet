@@ -37,8 +37,6 @@ pub data Stencil {
   place: i8 = 0,
 }
 
-pub const no_days = Stencil { beat: 0, starts: scan.last_slot, ends: 0 }
-
 pub inline fn Stencil.first_month(self) -> MonthNumber { @starts / 32 }
 
 pub inline fn Stencil.last_month(self) -> MonthNumber { @ends / 32 }
