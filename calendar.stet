@@ -8,8 +8,8 @@ import ./scan { slot_of }
 
 // A day is either a working day or unavailable. It follows the work week, unless it's been marked.
 pub type Calendar {
-  work_week: Beat,
-  working: DaySet,
+  internal readonly work_week: Beat,
+  internal readonly working: DaySet,
 
   // While this is false, every month has a working day. It stays true if the month reopens.
   internal readonly may_close_for_a_month: Bool,

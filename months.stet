@@ -57,12 +57,14 @@ fn lay_out_months() -> [Shape; last_month + 1] {
 
 pub fn size_of(number: MonthNumber) -> Int { time.days_in_month(number / 12, number % 12 + 1) }
 
+pub inline fn shape_of(number: MonthNumber) -> Shape { shapes.by_month[number] }
+
 pub data Month { number: MonthNumber, phase: Phase, lacks: Int where 0 <= it <= 3 }
 
 pub inline fn Month.new(number: MonthNumber) -> Month {
   claim result.number == number and 31 - result.lacks == size_of(number)
 
-  shape = shapes.by_month[number]
+  shape = shape_of(number)
   Month { number, phase: shape % 32, lacks: shape / 32 }
 }
 

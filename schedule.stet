@@ -6,12 +6,16 @@ import ./masks { Mask }
 import ./months { Month, MonthNumber, first_date, last_date }
 import ./scan { Slot, Window, slot_of }
 import ./series { Series }
+import ./sweep
 
 // What a search came to. If it found nothing, the date is the farthest that it covered.
 pub type Search = found(Date) | nothing_as_far_as(Date)
 
 // A series as it falls on one calendar. It only borrows the two, so it costs nothing to make.
-pub type Schedule { series: read Series, calendar: read Calendar }
+pub type Schedule {
+  internal readonly series: read Series,
+  internal readonly calendar: read Calendar,
+}
 
 pub fn Schedule.new(series: Series, calendar: Calendar) -> Schedule {
   Schedule { series, calendar }
@@ -104,47 +108,15 @@ pub fn Schedule.first_clash(self, other: Schedule, start: Date, limit: Date = la
     }
   }
 
-  outcome(@first_shared_in(other, Window { first: slot_of(start), last: slot_of(limit) }), limit)
+  window = Window { first: slot_of(start), last: slot_of(limit) }
+  outcome(sweep.nearest([self, other], window, :forward), limit)
 }
 
-fn Schedule.first_shared_in(self, other: Schedule, window: Window) -> Slot? {
-  claim if result is some(slot) {
-    window.has(slot) and @meets_in(slot) and other.meets_in(slot)
-  }
+fn Schedule.first_in(self, window: Window) -> Slot? { sweep.nearest([self], window, :forward) }
 
-  claim every slot: Slot {
-    if window.has(slot) and @meets_in(slot) and other.meets_in(slot) {
-      result is some(first) and first <= slot
-    }
-  }
+fn Schedule.last_in(self, window: Window) -> Slot? { sweep.nearest([self], window, :backward) }
 
-  other.narrow(@narrow(window)).first_set(month => @shared_days(other, month))
-}
-
-fn Schedule.shared_days(self, other: Schedule, month: MonthNumber) -> Mask {
-  days = @meeting_days(month)
-  if days == 0 { 0 } else { days & other.meeting_days(month) }
-}
-
-fn Schedule.first_in(self, window: Window) -> Slot? {
-  claim if result is some(slot) { window.has(slot) and @meets_in(slot) }
-  claim every slot: Slot {
-    if window.has(slot) and @meets_in(slot) { result is some(first) and first <= slot }
-  }
-
-  @narrow(window).first_set(month => @meeting_days(month))
-}
-
-fn Schedule.last_in(self, window: Window) -> Slot? {
-  claim if result is some(slot) { window.has(slot) and @meets_in(slot) }
-  claim every slot: Slot {
-    if window.has(slot) and @meets_in(slot) { result is some(last) and last >= slot }
-  }
-
-  @narrow(window).last_set(month => @meeting_days(month))
-}
-
-fn Schedule.narrow(self, window: Window) -> Window {
+internal fn Schedule.narrow(self, window: Window) -> Window {
   claim window.first <= result.first and result.last <= window.last
   claim every slot: Slot {
     if window.has(slot) and @meets_in(slot) { result.has(slot) }
@@ -163,7 +135,7 @@ inline fn outcome(slot: Slot?, limit: Date) -> Search {
   if slot is some(found) { :found(scan.date_of(found)) } else { :nothing_as_far_as(limit) }
 }
 
-fn Schedule.meeting_days(self, month: MonthNumber) -> Mask {
+internal fn Schedule.meeting_days(self, month: MonthNumber) -> Mask {
   claim result & ~Month(month).all_days() == 0
 
   @series.meeting_days(@calendar, Month(month))

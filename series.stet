@@ -5,7 +5,7 @@ import ./calendar { Calendar }
 import ./displace
 import ./masks { Mask }
 import ./months { Month, MonthNumber }
-import ./parts { Parts, Role }
+import ./parts { Part, Parts, Role }
 import ./rule { Rule }
 import ./scan { Window, slot_of }
 import ./short_day_set { ShortDaySet }
@@ -17,14 +17,14 @@ pub type Shift = skip | earlier | later
 // Exceptions and limits apply to all of a series' rules, in whatever order they were given.
 pub type Series {
   parts: Parts,
-  canceled: ShortDaySet,
+  internal readonly canceled: ShortDaySet,
 
   // A month that has a canceled date has its bit set here, with its number taken modulo 32.
-  canceled_months: u32 = 0,
+  internal readonly canceled_months: u32 = 0,
 
   // These say whether any meeting can move that way.
-  moves_earlier: Bool = false,
-  moves_later: Bool = false,
+  internal readonly moves_earlier: Bool = false,
+  internal readonly moves_later: Bool = false,
 }
   claim every month: MonthNumber {
     if @canceled.mask(month) != 0 { masks.has(@canceled_months, month % 32) }
@@ -109,6 +109,11 @@ internal inline fn Series.narrow(self, calendar: Calendar, window: Window) -> Wi
   }
 
   window.within(first, last)
+}
+
+// Returns the series' rules if each is a stencil, and no meeting can cross a whole month.
+internal inline fn Series.simple_parts(self, calendar: Calendar) -> [Part]? {
+  if calendar.may_close_for_a_month { none } else { @parts.simple() }
 }
 
 // Returns the days when the series meets.

@@ -50,14 +50,15 @@ fn Sampler.weekdays(edit self, most: Int) -> List<Weekday> {
   List.filled_by(1 + @below(most), _ => Weekday.all[@below(7)])
 }
 
-// Returns one calendar in both forms. Some of its runs of marks cover whole months.
+// Returns one calendar in both forms. In half of them, a run of marks may cover whole months.
 pub fn Sampler.calendar(edit self) -> (Calendar, PlainCalendar) {
   work_week = @weekdays(14)
   var calendar = Calendar(work_week), plain = PlainCalendar { work_week, marks: Map() }
+  longest = if @one_in(2) { 100 } else { 25 }
   for _ in 0..@below(12) {
     is_available = @one_in(4)
     start = if @one_in(10) { 0 } else { @below(@days.size) }
-    size = 1 + @below(if @one_in(4) { 100 } else { 4 })
+    size = 1 + @below(if @one_in(4) { longest } else { 4 })
     for day in @days[start..].first_items(size) {
       if is_available { calendar.mark_available(day) } else { calendar.mark_unavailable(day) }
       plain.marks[day] = is_available

@@ -1,0 +1,184 @@
+// Works out a series' masks for a block of months at once, with a month in each lane of a vector.
+// It's the same job as Series.meeting_days, for the series and calendars that nearly everyone has.
+
+import hint
+import ./calendar { Calendar }
+import ./displace
+import ./masks { Mask }
+import ./months { Month, MonthNumber, Shape, days_in_beat }
+import ./parts { Part }
+import ./scan { Window }
+import ./series { Series }
+import ./stencil { Stencil }
+
+// The `n` months from `first` on.
+pub data Block<n> { first: MonthNumber, shapes: [Shape; n] }
+  where first + n <= months.last_month + 1
+
+// The most months that a block can have.
+pub const max_size = 32
+
+pub inline fn Block.new(first: MonthNumber) -> Block<n> {
+  require first + n <= months.last_month + 1
+
+  var shapes: [Shape; n] = [0; n]
+  for k in 0..n { shapes[k] = months.shape_of(first + k) }
+  Block { first, shapes }
+}
+
+// Returns the days when the series meets, given its `simple_parts`. The first and last lanes are
+// only there to send meetings into their neighbors, and their own answers mean nothing.
+pub inline fn Block.meeting_days(
+  self,
+  series: Series,
+  parts: [Part],
+  calendar: Calendar,
+) -> [Mask; n] {
+  working = @working_days(calendar)
+  uncanceled = @uncanceled_days(series)
+  var all: [Mask; n] = [0; n], earlier: [Mask; n] = [0; n], later: [Mask; n] = [0; n]
+  var kept = copy uncanceled
+  for part in parts {
+    days = @due_days(part.stencil, working)
+    if part.role is :exception {
+      for k in 0..n { kept[k] &= ~days[k] }
+    } else if part.role is :limit {
+      for k in 0..n { kept[k] &= days[k] }
+    } else {
+      for k in 0..n { all[k] |= days[k] }
+      if part.role is :moving_earlier { earlier = row<n>(k => earlier[k] | days[k]) }
+      if part.role is :moving_later { later = row<n>(k => later[k] | days[k]) }
+    }
+  }
+
+  for k in 0..n { all[k] &= kept[k] }
+  if series.moves_later {
+    stuck = row<n>(k => later[k] & kept[k] & ~working[k])
+    leaving = row<n>(k => u32(i32.wrap(stuck[k]) > i32.wrap(working[k])))
+    arriving = row<n>(k => leaving[(k + n - 1) % n])
+    for k in 0..n { all[k] |= ~working[k] +% stuck[k] +% arriving[k] }
+  }
+
+  if series.moves_earlier {
+    stuck = row<n>(k => earlier[k] & kept[k] & ~working[k])
+    leaving = row<n>(k => if stuck[k] & (working[k] -% 1) != 0 { 1 << 31 } else { 0 })
+    arriving = row<n>(k => leaving[(k + 1) % n])
+    for k in 0..n {
+      all[k] |= displace.spread_down(stuck[k] | arriving[k], working[k])
+    }
+  }
+
+  row<n>(k => all[k] & working[k] & uncanceled[k])
+}
+
+inline fn Block.working_days(self, calendar: Calendar) -> [Mask; n] {
+  stored = calendar.working.by_month[..]
+  at = @first - calendar.working.first_month
+  if 0 <= at <= stored.size - n { return row<n>(k => stored[at + k]) }
+
+  hint.cold_path()
+  var days = row<n>(k => @on_beat(calendar.work_week, k) & @all_days(k))
+  if -n < at < stored.size {
+    days[max(-at, 0)..min(stored.size - at, n)].copy_from(
+      stored[max(at, 0)..min(at + n, stored.size)]
+    )
+  }
+
+  days
+}
+
+inline fn Block.uncanceled_days(self, series: Series) -> [Mask; n] {
+  var days = [u32.max_value(); n]
+  if series.canceled_months.rotate_right(@first % 32) <<% (max_size - n) == 0 { return days }
+  :few(slots) = series.canceled else return row<n>(k => ~series.canceled.mask(@first + k))
+
+  // A slot in another month comes out as bit 31, which is no day.
+  for slot in slots {
+    for k in 0..n {
+      days[k] &= ~(u32(1) << Int(min(slot -% u32(@first_slot(k)), 31)))
+    }
+  }
+
+  days
+}
+
+inline fn Block.due_days(self, rule: Stencil, working: [Mask; n]) -> [Mask; n] {
+  var days = row<n>(k => {
+    @on_beat(rule.beat, k) & (rule.days_from_start | rule.days_from_end >> @lacks(k)) & @all_days(k)
+  })
+
+  if rule.months_of_year != stencil.every_month {
+    january = @first % 12
+    for k in 0..n {
+      days[k] = if month_bits[january + k] & u32(rule.months_of_year) != 0 { days[k] } else { 0 }
+    }
+  }
+
+  if rule.scope is not :any_day { days = row<n>(k => days[k] & working[k]) }
+  if rule.place > 0 {
+    for _ in 1..rule.place {
+      for k in 0..n { days[k] &= days[k] -% 1 }
+    }
+
+    for k in 0..n { days[k] &= 0 -% days[k] }
+  } else if rule.place < 0 {
+    for _ in rule.place..-1 {
+      for k in 0..n { days[k] &= below_highest(days[k]) }
+    }
+
+    for k in 0..n { days[k] &= ~below_highest(days[k]) }
+  }
+
+  if rule.starts <= 32 * @first and rule.ends >= 32 * (@first + n) { return days }
+  @within(days, Window { first: rule.starts, last: rule.ends })
+}
+
+// Keeps the days that are in the window.
+pub inline fn Block.within(self, days: [Mask; n], window: Window) -> [Mask; n] {
+  row<n>(k => {
+    before = (i32(window.first) - @first_slot(k)).clamp(0, 31)
+    after = (@first_slot(k) + 30 - i32(window.last)).clamp(0, 31)
+    days[k] & (u32.max_value() <<% Int(before)) & (u32(0x7fff_ffff) >> Int(after))
+  })
+}
+
+inline fn Block.first_slot(self, lane: Int) -> i32 {
+  require 0 <= lane < n
+
+  i32(32 * @first) + i32(32 * lane)
+}
+
+inline fn Block.lacks(self, lane: Int) -> Int {
+  require 0 <= lane < n
+
+  Int(@shapes[lane] / 32)
+}
+
+inline fn Block.all_days(self, lane: Int) -> Mask {
+  require 0 <= lane < n
+
+  u32(0x7fff_ffff) >> @lacks(lane)
+}
+
+inline fn Block.on_beat(self, beat: months.Beat, lane: Int) -> Mask {
+  require 0 <= lane < n
+
+  phase = u32(@shapes[lane]) % 32
+  (beat >> Int(phase)) | (beat <<% Int(days_in_beat - phase))
+}
+
+// Returns all the bits below the highest one that's set. Not every vector unit can count zeros.
+inline fn below_highest(mask: Mask) -> Mask {
+  var bits = mask >> 1
+  for step in 0..5 { bits |= bits >> (1 << step) }
+  bits
+}
+
+// Each month's bit in a MonthsOfYear, from January on, for a block that starts in any month.
+const month_bits = row<44>(k => u32(1) << (k % 12))
+
+pub inline fn row<n>(lane: fn(Int) -> u32) -> [u32; n] {
+  var lanes: [u32; n] = [0; n]
+  for k in 0..n { lanes[k] = lane(k) }
+  lanes
+}

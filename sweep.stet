@@ -1,0 +1,96 @@
+// Finds the first or last day in a window when one or more schedules all meet.
+
+import hint
+import ./block { Block }
+import ./masks { Mask }
+import ./months { MonthNumber }
+import ./scan { Slot, Window }
+import ./schedule { Schedule }
+
+const lanes = block.max_size
+
+// A block answers for all but its first and last months.
+const stride = lanes - 2
+
+pub type Direction = forward | backward
+
+// Returns the day that a search in this direction comes to first.
+pub fn nearest(schedules: [Schedule], window: Window, direction: Direction) -> Slot? {
+  if window.last < window.first { return none }
+
+  var rest = window
+  if window.last / 32 - window.first / 32 >= stride {
+    for schedule in schedules { rest = schedule.narrow(rest) }
+  }
+
+  while rest.first <= rest.last {
+    (piece, beyond) = split(rest, stride, direction)
+    if nearest_in_block(schedules, piece, direction) is some(slot) { return slot }
+    rest = beyond
+  }
+
+  none
+}
+
+inline fn split(window: Window, size: Int, direction: Direction) -> (Window, Window) {
+  match direction {
+    :forward => {
+      cut = min(window.first / 32 * 32 + 32 * size, window.last + 1)
+      (Window { first: window.first, last: cut - 1 }, Window { first: cut, last: window.last })
+    }
+    :backward => {
+      cut = max(window.last / 32 * 32 + 32 - 32 * size, window.first)
+      (Window { first: cut, last: window.last }, Window { first: window.first, last: cut - 1 })
+    }
+  }
+}
+
+// The window is in at most `stride` months.
+simd fn nearest_in_block(schedules: [Schedule], window: Window, direction: Direction) -> Slot? {
+  first = window.first / 32 - 1
+  if not (0 <= first <= months.last_month + 1 - lanes) {
+    return nearest_by_month(schedules, window, direction)
+  }
+
+  months_ahead = Block<lanes>.new(first)
+  var shared = months_ahead.within([u32.max_value(); lanes], window)
+  for schedule in schedules {
+    parts = schedule.series.simple_parts(schedule.calendar)
+      else return nearest_by_month(schedules, window, direction)
+    days = months_ahead.meeting_days(schedule.series, parts, schedule.calendar)
+    for k in 0..lanes { shared[k] &= days[k] }
+  }
+
+  var busy: u32 = 0
+  for k in 0..lanes {
+    busy |= if shared[k] != 0 { u32(1) << k } else { 0 }
+  }
+
+  if busy == 0 { return none }
+  lane = direction.first_bit(busy)
+  32 * (first + lane) + direction.first_bit(shared[lane])
+}
+
+inline fn Direction.first_bit(self, mask: Mask) -> Int {
+  require mask != 0
+
+  if self is :forward { masks.lowest(mask) } else { masks.highest(mask) }
+}
+
+fn nearest_by_month(schedules: [Schedule], window: Window, direction: Direction) -> Slot? {
+  hint.no_inline()
+  match direction {
+    :forward => window.first_set(month => shared_days(schedules, month))
+    :backward => window.last_set(month => shared_days(schedules, month))
+  }
+}
+
+fn shared_days(schedules: [Schedule], month: MonthNumber) -> Mask {
+  var days = u32.max_value()
+  for schedule in schedules {
+    days &= schedule.meeting_days(month)
+    if days == 0 { break }
+  }
+
+  days
+}
