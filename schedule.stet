@@ -1,9 +1,11 @@
 // Answers questions about when a series meets.
 
+import hint
 import time { Date, YearMonth }
 import ./calendar { Calendar }
 import ./masks { Mask }
 import ./months { Month, MonthNumber, first_date, last_date }
+import ./nearby
 import ./scan { Slot, Window, slot_of }
 import ./series { Series }
 import ./sweep
@@ -27,7 +29,7 @@ pub fn Schedule.mask(self, month: YearMonth) -> Mask {
     if day.year_month() == month { masks.has(result, day.day - 1) == @meets_on(day) }
   }
 
-  @meeting_days(months.number_of(month))
+  @quick_meeting_days(months.number_of(month))
 }
 
 pub fn Schedule.meets_on(self, date: Date) -> Bool {
@@ -37,7 +39,7 @@ pub fn Schedule.meets_on(self, date: Date) -> Bool {
 
   claim result == @meets_in(slot_of(date))
 
-  masks.has(@meeting_days(months.month_of(date)), date.day - 1)
+  masks.has(@quick_meeting_days(months.month_of(date)), date.day - 1)
 }
 
 // Finds the first meeting after a date. Each search goes as far as `limit`, and includes that day.
@@ -50,7 +52,7 @@ pub fn Schedule.next(self, after: Date, limit: Date = last_date) -> Search {
     if after < day <= limit and @meets_on(day) { result is :found(first) and first <= day }
   }
 
-  outcome(@first_in(Window { first: slot_of(after) + 1, last: slot_of(limit) }), limit)
+  @search_forward(after, after.day, limit)
 }
 
 // Finds the last meeting before a date.
@@ -63,7 +65,7 @@ pub fn Schedule.previous(self, before: Date, limit: Date = first_date) -> Search
     if limit <= day < before and @meets_on(day) { result is :found(last) and last >= day }
   }
 
-  outcome(@last_in(Window { first: slot_of(limit), last: slot_of(before) - 1 }), limit)
+  @search_backward(before, before.day, limit)
 }
 
 // Does what `next` does, but includes the date itself.
@@ -76,7 +78,7 @@ pub fn Schedule.on_or_after(self, date: Date, limit: Date = last_date) -> Search
     if date <= day <= limit and @meets_on(day) { result is :found(first) and first <= day }
   }
 
-  outcome(@first_in(Window { first: slot_of(date), last: slot_of(limit) }), limit)
+  @search_forward(date, date.day - 1, limit)
 }
 
 // Does what `previous` does, but includes the date itself.
@@ -89,7 +91,7 @@ pub fn Schedule.on_or_before(self, date: Date, limit: Date = first_date) -> Sear
     if limit <= day <= date and @meets_on(day) { result is :found(last) and last >= day }
   }
 
-  outcome(@last_in(Window { first: slot_of(limit), last: slot_of(date) }), limit)
+  @search_backward(date, date.day + 1, limit)
 }
 
 // Finds the first day, on or after `start`, when both series meet. They may have different
@@ -112,9 +114,34 @@ pub fn Schedule.first_clash(self, other: Schedule, start: Date, limit: Date = la
   outcome(sweep.nearest([self, other], window, :forward), limit)
 }
 
-fn Schedule.first_in(self, window: Window) -> Slot? { sweep.nearest([self], window, :forward) }
+// Searches from just after this day of the date's month, which may be 0.
+inline fn Schedule.search_forward(self, date: Date, after: Int, limit: Date) -> Search {
+  require 0 <= after <= 31
 
-fn Schedule.last_in(self, window: Window) -> Slot? { sweep.nearest([self], window, :backward) }
+  if nearby.first(@series, @calendar, date, after) is some(day) {
+    return if slot_of(day) <= slot_of(limit) { :found(day) } else { :nothing_as_far_as(limit) }
+  }
+
+  window = Window { first: 32 * months.month_of(date) + after, last: slot_of(limit) }
+  outcome(@search_far(window, :forward), limit)
+}
+
+// Searches from just before this day of the date's month, which may be 32.
+inline fn Schedule.search_backward(self, date: Date, before: Int, limit: Date) -> Search {
+  require 1 <= before <= 32
+
+  if nearby.last(@series, @calendar, date, before) is some(day) {
+    return if slot_of(day) >= slot_of(limit) { :found(day) } else { :nothing_as_far_as(limit) }
+  }
+
+  window = Window { first: slot_of(limit), last: 32 * months.month_of(date) + before - 2 }
+  outcome(@search_far(window, :backward), limit)
+}
+
+fn Schedule.search_far(self, window: Window, direction: sweep.Direction) -> Slot? {
+  hint.no_inline()
+  sweep.nearest([self], window, direction)
+}
 
 internal fn Schedule.narrow(self, window: Window) -> Window {
   claim window.first <= result.first and result.last <= window.last
@@ -139,4 +166,12 @@ internal fn Schedule.meeting_days(self, month: MonthNumber) -> Mask {
   claim result & ~Month(month).all_days() == 0
 
   @series.meeting_days(@calendar, Month(month))
+}
+
+inline fn Schedule.quick_meeting_days(self, month: MonthNumber) -> Mask {
+  if nearby.two_months(@series, @calendar, month) is some(days) {
+    u32.wrap(days)
+  } else {
+    @meeting_days(month)
+  }
 }

@@ -1,0 +1,68 @@
+// Answers questions about a month and the one beside it, which is all that most calls need.
+
+import time { Date }
+import ./block { Block }
+import ./calendar { Calendar }
+import ./months
+import ./series { Series }
+
+// Returns the days when the series meets in this month and the next, with 32 bits to each. Returns
+// none if they have to be worked out a month at a time.
+pub simd fn two_months(series: Series, calendar: Calendar, month: Int) -> u64? {
+  if not (1 <= month <= months.last_month - 2) { return none }
+
+  parts = try series.simple_parts(calendar)
+  days = Block<4>.new(month - 1).meeting_days(series, parts, calendar)
+  u64(days[1]) | u64(days[2]) << 32
+}
+
+// Finds the first meeting after the day `after` of the date's month. Returns none if that takes a
+// full search.
+//
+// The branches here and in `last` are worth their misses. They let the processor start on a
+// caller's next search, whose month it has guessed, before this one has its day.
+pub inline fn first(series: Series, calendar: Calendar, date: Date, after: Int) -> Date? {
+  require 0 <= after <= 31
+
+  days = (try two_months(series, calendar, months.month_of(date))) & (u64.max_value() <<% after)
+  if u32.wrap(days) != 0 {
+    return usual_date(date.year, date.month, days.trailing_zeros() + 1)
+  }
+
+  if days == 0 { return none }
+
+  day = (days >> 32).trailing_zeros() + 1
+  if date.month < 12 {
+    usual_date(date.year, date.month + 1, day)
+  } else {
+    usual_date(date.year + 1, 1, day)
+  }
+}
+
+// Finds the last meeting before the day `before` of the date's month.
+pub inline fn last(series: Series, calendar: Calendar, date: Date, before: Int) -> Date? {
+  require 1 <= before <= 32
+
+  days =
+    (try two_months(series, calendar, months.month_of(date) - 1)) & ((u64(1) << (31 + before)) - 1)
+  if days >> 32 != 0 {
+    return usual_date(date.year, date.month, days.bit_width() - 32)
+  }
+
+  if days == 0 { return none }
+
+  day = days.bit_width()
+  if date.month > 1 {
+    usual_date(date.year, date.month - 1, day)
+  } else {
+    usual_date(date.year - 1, 12, day)
+  }
+}
+
+// Returns none for February 29, as well as for what isn't a date. Date.of would branch on the
+// month.
+inline fn usual_date(year: Int, month: time.Month, day: Int) -> Date? {
+  // Each month's days beyond 28 take two bits.
+  size = 28 + ((0x3bb_eecc >> (2 * month)) & 3)
+  if 0 <= year <= 9999 and 1 <= day <= size { Date { year, month, day } } else { none }
+}
