@@ -39,7 +39,7 @@ pub inline fn Block.meeting_days(
   var all: [Mask; n] = [0; n], earlier: [Mask; n] = [0; n], later: [Mask; n] = [0; n]
   var kept = copy uncanceled
   for part in parts {
-    days = @due_days(part.stencil, working)
+    days = @due_days(part, working)
     if part.role is :exception {
       for k in 0..n { kept[k] &= ~days[k] }
     } else if part.role is :limit {
@@ -102,11 +102,16 @@ inline fn Block.uncanceled_days(self, series: Series) -> [Mask; n] {
   days
 }
 
-inline fn Block.due_days(self, rule: Stencil, working: [Mask; n]) -> [Mask; n] {
+inline fn Block.due_days(self, part: Part, working: [Mask; n]) -> [Mask; n] {
+  rule = part.stencil
   var days = row<n>(k => {
     @on_beat(rule.beat, k) & (rule.days_from_start | rule.days_from_end >> @lacks(k)) & @all_days(k)
   })
 
+  if part.is_plain { return days }
+
+  // This keeps the compiler from preparing for the rest before it knows that it's needed.
+  hint.cold_path()
   if rule.months_of_year != stencil.every_month {
     january = @first % 12
     for k in 0..n {

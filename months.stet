@@ -88,3 +88,11 @@ pub inline fn Month.on_beat(self, beat: Beat) -> Mask {
 
   u32.wrap((u64(beat) | u64(beat) << days_in_beat) >> @phase)
 }
+
+// Does what Date.of does, but returns none for February 29 too. That way it needs no branch on the
+// month, which a processor seldom guesses.
+pub inline fn usual_date(year: Int, month: time.Month, day: Int) -> Date? {
+  // Each month's days beyond 28 take two bits.
+  size = 28 + ((0x3bb_eecc >> (2 * month)) & 3)
+  if 0 <= year <= 9999 and 1 <= day <= size { Date { year, month, day } } else { none }
+}

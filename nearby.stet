@@ -3,7 +3,7 @@
 import time { Date }
 import ./block { Block }
 import ./calendar { Calendar }
-import ./months
+import ./months { usual_date }
 import ./series { Series }
 
 // Returns the days when the series meets in this month and the next, with 32 bits to each. Returns
@@ -57,12 +57,4 @@ pub inline fn last(series: Series, calendar: Calendar, date: Date, before: Int) 
   } else {
     usual_date(date.year - 1, 12, day)
   }
-}
-
-// Returns none for February 29, as well as for what isn't a date. Date.of would branch on the
-// month.
-inline fn usual_date(year: Int, month: time.Month, day: Int) -> Date? {
-  // Each month's days beyond 28 take two bits.
-  size = 28 + ((0x3bb_eecc >> (2 * month)) & 3)
-  if 0 <= year <= 9999 and 1 <= day <= size { Date { year, month, day } } else { none }
 }

@@ -8,7 +8,12 @@ pub type Role = skipping | moving_earlier | moving_later | exception | limit
 // Says whether a rule in this role makes meetings, as opposed to dropping them.
 pub inline fn Role.adds(self) -> Bool { self is not :exception | :limit }
 
-pub data Part { role: Role, stencil: Stencil }
+// `is_plain` saves asking the stencil, in a byte that would otherwise be padding.
+pub type Part {
+  pub readonly role: Role,
+  pub readonly is_plain: Bool,
+  pub readonly stencil: Stencil,
+}
 
 // Most series have one simple rule, which takes no allocation. If any rule isn't simple, all of
 // them are kept whole.
@@ -30,7 +35,7 @@ pub fn Parts.add(edit self, role: Role, rule: Rule) {
     self = :irregular(parts.map(part => (part.role, Rule.of(part.stencil))))
   }
 
-  part = Part { role, stencil: rule.stencil }
+  part = Part { role, is_plain: rule.stencil.is_plain(), stencil: rule.stencil }
   match edit self {
     :one(only) => self = :several([only[0], part])
     :several(list) if list.is_empty() => self = :one([part])

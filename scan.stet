@@ -19,8 +19,8 @@ pub spec fn has_date(slot: Slot) -> Bool { slot % 32 < months.size_of(slot / 32)
 pub inline fn date_of(slot: Slot) -> Date {
   proved require has_date(slot)
 
-  month = slot / 32
-  Date { year: month / 12, month: month % 12 + 1, day: slot % 32 + 1 }
+  (year, month, day) = (slot / 32 / 12, slot / 32 % 12 + 1, slot % 32 + 1)
+  months.usual_date(year, month, day) else Date { year, month, day }
 }
 
 // The slots from `first` to `last`, including both. It's empty if `last` is the smaller.

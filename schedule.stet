@@ -43,7 +43,7 @@ pub fn Schedule.meets_on(self, date: Date) -> Bool {
 }
 
 // Finds the first meeting after a date. Each search goes as far as `limit`, and includes that day.
-pub fn Schedule.next(self, after: Date, limit: Date = last_date) -> Search {
+pub inline fn Schedule.next(self, after: Date, limit: Date = last_date) -> Search {
   claim never allocates
   claim terminates
   claim if result is :found(day) { after < day <= limit and @meets_on(day) }
@@ -56,7 +56,7 @@ pub fn Schedule.next(self, after: Date, limit: Date = last_date) -> Search {
 }
 
 // Finds the last meeting before a date.
-pub fn Schedule.previous(self, before: Date, limit: Date = first_date) -> Search {
+pub inline fn Schedule.previous(self, before: Date, limit: Date = first_date) -> Search {
   claim never allocates
   claim terminates
   claim if result is :found(day) { limit <= day < before and @meets_on(day) }

@@ -41,6 +41,15 @@ pub inline fn Stencil.first_month(self) -> MonthNumber { @starts / 32 }
 
 pub inline fn Stencil.last_month(self) -> MonthNumber { @ends / 32 }
 
+// Says whether the beat and the days of the month are all that there is to it.
+pub fn Stencil.is_plain(self) -> Bool {
+  @months_of_year == every_month
+    and @scope is :any_day
+    and @place == 0
+    and @starts == 0
+    and @ends >= scan.slot_of(months.last_date)
+}
+
 // `working` is the month's working days.
 pub inline fn Stencil.due_days(self, calendar: Calendar, month: Month, working: Mask) -> Mask {
   if not @is_in(month.number) {
