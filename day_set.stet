@@ -7,11 +7,17 @@ import ./scan { Slot }
 // There's a mask for each month from the earliest that was changed to the latest, which comes to 48
 // bytes a year. Any other month has its `usual` days, which the set's owner supplies to each call.
 pub type DaySet { pub readonly first_month: MonthNumber, pub readonly by_month: List<Mask> }
+  where first_month + by_month.size <= months.last_month + 1
 
 pub fn DaySet.new() -> DaySet { DaySet { first_month: 0, by_month: [] } }
 
 pub inline fn DaySet.mask(self, month: MonthNumber, usual: fn(MonthNumber) -> Mask) -> Mask {
   @by_month.get(month - @first_month) else usual(month)
+}
+
+// Returns the first and last months that may not have their usual days.
+pub fn DaySet.span(self) -> (MonthNumber, MonthNumber)? {
+  if @by_month.is_empty() { none } else { (@first_month, @first_month + @by_month.size - 1) }
 }
 
 // Adds the date or removes it.

@@ -149,6 +149,8 @@ internal fn Rule.of(whole: Stencil) -> Rule {
   Rule { stencil: whole, cycle: :unbroken, position: none }
 }
 
+internal inline fn Rule.has_cycle(self) -> Bool { @cycle is not :unbroken }
+
 // Says whether the stencil is the whole rule.
 internal inline fn Rule.is_simple(self) -> Bool { @cycle is :unbroken and @position is none }
 

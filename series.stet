@@ -16,7 +16,7 @@ pub type Shift = skip | earlier | later
 
 // Exceptions and limits apply to all of a series' rules, in whatever order they were given.
 pub type Series {
-  parts: Parts,
+  internal readonly parts: Parts,
   internal readonly canceled: ShortDaySet,
 
   // A month that has a canceled date has its bit set here, with its number taken modulo 32.

@@ -26,6 +26,20 @@ pub inline fn ShortDaySet.mask(self, month: MonthNumber) -> Mask {
 
 pub spec fn ShortDaySet.has(self, slot: Slot) -> Bool { masks.has(@mask(slot / 32), slot % 32) }
 
+// Visits the first and last months of some runs that hold all the dates between them.
+pub inline fn ShortDaySet.each_span(self, visit: fn(MonthNumber, MonthNumber)) {
+  match self {
+    :few(slots) => {
+      for slot in slots {
+        if Slot.of(slot) is some(used) { visit(used / 32, used / 32) }
+      }
+    }
+    :many(set) => {
+      if set.span() is some((first, last)) { visit(first, last) }
+    }
+  }
+}
+
 pub fn ShortDaySet.add(edit self, slot: Slot) {
   match edit self {
     :few(slots) => {

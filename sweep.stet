@@ -6,6 +6,7 @@ import ./masks { Mask }
 import ./months { MonthNumber }
 import ./scan { Slot, Window }
 import ./schedule { Schedule }
+import ./steady
 
 const lanes = block.max_size
 
@@ -15,14 +16,54 @@ const stride = lanes - 2
 pub type Direction = forward | backward
 
 // Returns the day that a search in this direction comes to first.
-pub fn nearest(schedules: [Schedule], window: Window, direction: Direction) -> Slot? {
+pub inline fn nearest(schedules: [Schedule], window: Window, direction: Direction) -> Slot? {
   if window.last < window.first { return none }
-
-  var rest = window
-  if window.last / 32 - window.first / 32 >= stride {
-    for schedule in schedules { rest = schedule.narrow(rest) }
+  if window.last / 32 - window.first / 32 < stride {
+    return nearest_in_block(schedules, window, direction)
   }
 
+  nearest_in_long(schedules, window, direction)
+}
+
+fn nearest_in_long(schedules: [Schedule], window: Window, direction: Direction) -> Slot? {
+  var narrowed = window
+  for schedule in schedules { narrowed = schedule.narrow(narrowed) }
+  if narrowed.last < narrowed.first { return none }
+
+  // Most searches end in their first block, and needn't find out what they could skip.
+  var (start, rest) = split(narrowed, stride, direction)
+  if nearest_in_block(schedules, start, direction) is some(slot) { return slot }
+
+  size =
+    steady.months_of_every_kind(schedules) else return nearest_by_block(schedules, rest, direction)
+  while rest.first <= rest.last {
+    (sample, beyond) = split(rest, size, direction)
+    if nearest_by_block(schedules, sample, direction) is some(slot) { return slot }
+    rest = without_repeats(schedules, sample, beyond, direction)
+  }
+
+  none
+}
+
+// Cuts from `beyond` the months that only repeat those of `sample`, where nothing was found.
+fn without_repeats(
+  schedules: [Schedule],
+  sample: Window,
+  beyond: Window,
+  direction: Direction,
+) -> Window {
+  if beyond.last < beyond.first { return beyond }
+
+  same = steady.around(schedules, sample.first / 32)
+  if same.first > sample.first / 32 or same.last < sample.last / 32 { return beyond }
+  match direction {
+    :forward => Window { ..beyond, first: max(beyond.first, 32 * (same.last - steady.margin)) }
+    :backward => Window { ..beyond, last: min(beyond.last, 32 * (same.first + steady.margin) + 31) }
+  }
+}
+
+fn nearest_by_block(schedules: [Schedule], window: Window, direction: Direction) -> Slot? {
+  var rest = window
   while rest.first <= rest.last {
     (piece, beyond) = split(rest, stride, direction)
     if nearest_in_block(schedules, piece, direction) is some(slot) { return slot }
@@ -32,6 +73,7 @@ pub fn nearest(schedules: [Schedule], window: Window, direction: Direction) -> S
   none
 }
 
+// Returns the first `size` months that a search in this direction comes to, and then the others.
 inline fn split(window: Window, size: Int, direction: Direction) -> (Window, Window) {
   match direction {
     :forward => {

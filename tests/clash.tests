@@ -26,6 +26,15 @@ test "a displaced meeting can make a clash, on its own calendar" {
     == :nothing_as_far_as(date("9999-12-31"))
 }
 
+test "one marked day, thousands of years ahead, makes the only clash" {
+  var calendar = Calendar()
+  calendar.mark_unavailable(date("7027-03-05"))
+  mondays = series_of(Pattern { weekdays: [:monday] }, :later)
+  tuesdays = series_of(Pattern { weekdays: [:tuesday] })
+  expect Schedule(mondays, calendar).first_clash(Schedule(tuesdays, calendar), date("2027-01-01"))
+    == :found(date("7027-03-06"))
+}
+
 test "the first clash is the plain version's first shared day" (seed: u32, era: Era) {
   var sampler = Sampler(seed, era)
   (calendar, plain_calendar) = sampler.calendar()

@@ -1,0 +1,69 @@
+// Works out how much of a long search can be left out.
+//
+// Away from marked and canceled dates, and from the starts and ends of rules, a year's meetings
+// depend only on its kind. That's the phase that it starts on, and whether it or a year beside it
+// is a leap year. So once a search has met every kind and found nothing, there's nothing to find
+// until the next of those dates.
+
+import ./months { Beat, MonthNumber }
+import ./schedule { Schedule }
+
+// Any run of this many years has every kind, for beats that repeat in two weeks and in four.
+const years_for_two_weeks = 68
+const years_for_four_weeks = 248
+
+// A month's meetings depend on no more than its own year and the two beside it.
+pub const margin = 24
+
+// Returns how many steady months in a row have every kind of year, or none if a rule has some other
+// rhythm.
+pub fn months_of_every_kind(schedules: [Schedule]) -> Int? {
+  claim if result is some(size) { 0 < size < months.last_month }
+
+  var is_slow = false
+  for schedule in schedules {
+    if schedule.series.parts is :irregular(rules) and rules.any(((_, rule)) => rule.has_cycle()) {
+      return none
+    }
+
+    schedule.series.parts.each_outline((_, outline) => {
+      is_slow |= not repeats_in_two_weeks(outline.beat)
+    })
+  }
+
+  // One more year is lost to the ends, and the first and last whole ones are only neighbors.
+  12 * (3 + if is_slow { years_for_four_weeks } else { years_for_two_weeks })
+}
+
+fn repeats_in_two_weeks(beat: Beat) -> Bool { beat >> 14 == beat % (1 << 18) }
+
+// A run of months. It's empty if `last` is the smaller.
+pub data Stretch {
+  first: Int where -1 <= it <= months.last_month + 1,
+  last: Int where -1 <= it <= months.last_month + 1,
+}
+
+// Returns the steady months around this one. There are none if it isn't steady itself.
+pub fn around(schedules: [Schedule], month: MonthNumber) -> Stretch {
+  // The first and last months have no neighbors, so they aren't like the others.
+  var steady = Stretch { first: 1, last: months.last_month - 1 }
+  for schedule in schedules {
+    if schedule.calendar.working.span() is some((first, last)) {
+      steady.leave_out(first, last, month)
+    }
+
+    schedule.series.canceled.each_span((first, last) => steady.leave_out(first, last, month))
+    schedule.series.parts.each_outline((_, outline) => {
+      steady.leave_out(outline.first_month(), outline.first_month(), month)
+      steady.leave_out(outline.last_month(), outline.last_month(), month)
+    })
+  }
+
+  steady
+}
+
+// Cuts the stretch short of the months from `first` to `last`, and keeps the side that has `kept`.
+fn Stretch.leave_out(edit self, first: MonthNumber, last: MonthNumber, kept: MonthNumber) {
+  if first <= kept { @first = max(@first, last + 1) }
+  if last >= kept { @last = min(@last, first - 1) }
+}
