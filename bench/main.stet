@@ -28,6 +28,15 @@ fn main() {
   ended = series_of(Pattern { weekdays: [:monday], ends: first_day }, :later)
   impossible = series_of(Pattern { months: [2], days: [30] }, :later)
 
+  // These are more than a stencil, and a closed month needs care too, so they go a month at a time.
+  tenth_days = series_of(Pattern { interval: :days(10, first_day) }, :later)
+  year_opens =
+    series_of(Pattern { weekdays: [:monday], working_days_only: true, nth: :in_year(1) }, :skip)
+  var on_leave = copy calendar
+  for day in first_day.through(Date { year: 2000, month: 6, day: 30 }) {
+    on_leave.mark_unavailable(day)
+  }
+
   days = timing.inputs(random_days(4096, 2))
   few_days = timing.inputs(random_days(4, 3))
   report = timing.run((edit bench) => {
@@ -42,6 +51,32 @@ fn main() {
       Schedule(fridays, calendar).first_clash(Schedule(closes, calendar), day)
     })
 
+    bench.time(
+      "mask, every tenth day",
+      days,
+      day => Schedule(tenth_days, calendar).mask(day.year_month()),
+    )
+    bench.time("next, every tenth day", days, day => Schedule(tenth_days, calendar).next(day))
+    bench.time("next, first working Monday", days, day => Schedule(year_opens, calendar).next(day))
+    bench.time("next, after long leave", days, day => Schedule(tuesdays, on_leave).next(day))
+    bench.time(
+      "first clash, every tenth day",
+      days,
+      day => Schedule(tenth_days, calendar).first_clash(Schedule(closes, calendar), day),
+    )
+    bench.time(
+      "first clash, after long leave",
+      days,
+      day => Schedule(fridays, on_leave).first_clash(Schedule(closes, on_leave), day),
+    )
+    bench.time(
+      "new series, and its next",
+      days,
+      day => Schedule(
+        series_of(Pattern { weekdays: [:tuesday], nth: :in_month(2) }, :later),
+        Calendar(),
+      ).next(day),
+    )
     bench.time("next, series that ended", few_days, day => Schedule(ended, calendar).next(day))
     bench.time("next, February 30", few_days, day => Schedule(impossible, calendar).next(day))
   })
