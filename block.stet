@@ -53,18 +53,20 @@ pub inline fn Block.meeting_days(
 
   for k in 0..n { all[k] &= kept[k] }
   if series.moves_later {
-    stuck = row<n>(k => later[k] & kept[k] & ~working[k])
-    leaving = row<n>(k => u32(i32.wrap(stuck[k]) > i32.wrap(working[k])))
-    arriving = row<n>(k => leaving[(k + n - 1) % n])
-    for k in 0..n { all[k] |= ~working[k] +% stuck[k] +% arriving[k] }
+    for k in 0..n { later[k] &= kept[k] }
+    (before, working_before) = (rotated(later, n - 1), rotated(working, n - 1))
+    for k in 0..n {
+      is_arriving = displace.leaves_up(before[k], working_before[k])
+      all[k] |= displace.slide_up(later[k], working[k], is_arriving)
+    }
   }
 
   if series.moves_earlier {
-    stuck = row<n>(k => earlier[k] & kept[k] & ~working[k])
-    leaving = row<n>(k => if stuck[k] & (working[k] -% 1) != 0 { 1 << 31 } else { 0 })
-    arriving = row<n>(k => leaving[(k + 1) % n])
+    for k in 0..n { earlier[k] &= kept[k] }
+    (after, working_after) = (rotated(earlier, 1), rotated(working, 1))
     for k in 0..n {
-      all[k] |= displace.spread_down(stuck[k] | arriving[k], working[k])
+      is_arriving = displace.leaves_down(after[k], working_after[k])
+      all[k] |= displace.slide_down(earlier[k], working[k], is_arriving)
     }
   }
 
@@ -182,8 +184,13 @@ inline fn below_highest(mask: Mask) -> Mask {
 // Each month's bit in a MonthsOfYear, from January on, for a block that starts in any month.
 const month_bits = row<44>(k => u32(1) << (k % 12))
 
-pub inline fn row<n>(lane: fn(Int) -> u32) -> [u32; n] {
+inline fn row<n>(lane: fn(Int) -> u32) -> [u32; n] {
   var lanes: [u32; n] = [0; n]
   for k in 0..n { lanes[k] = lane(k) }
   lanes
+}
+
+// Gives each lane the value of the one that's `distance` after it.
+inline fn rotated<n>(lanes: [u32; n], distance: Size) -> [u32; n] {
+  row<n>(k => lanes[(k + distance) % n])
 }

@@ -24,7 +24,6 @@ pub inline fn slide_up(due: Mask, working: Mask, is_arriving: Bool) -> Mask {
 
 // Does the same in the other direction.
 pub inline fn slide_down(due: Mask, working: Mask, is_arriving: Bool) -> Mask {
-  require working < 1 << 31
   claim every day in 0..32 {
     has(result, day)
       == (has(working, day)
@@ -33,20 +32,29 @@ pub inline fn slide_down(due: Mask, working: Mask, is_arriving: Bool) -> Mask {
         }))
   } by bits
 
-  if due & ~working == 0 and not is_arriving { return due }
-  (due | spread_down((due & ~working) | (u32(is_arriving) << 31), working)) & working
-}
-
-// Carries only run upward, so this copies each stuck bit down through the unavailable days below
-// it and onto the next day, by distances that double.
-pub inline fn spread_down(stuck: Mask, working: Mask) -> Mask {
-  var reached = stuck >> 1, passable = ~working >> 1
+  // Carries only run upward, so this copies each stuck bit down through the unavailable days below
+  // it and onto the next day, by distances that double.
+  var reached = (due & ~working) >> 1 | u32(is_arriving) << 31, passable = ~working >> 1
   for step in 0..5 {
     reached |= (reached >> (1 << step)) & passable
     passable &= passable >> (1 << step)
   }
 
-  reached
+  (reached | due) & working
+}
+
+// Says whether a meeting is due after the month's last working day.
+pub inline fn leaves_up(due: Mask, working: Mask) -> Bool {
+  claim result == any day in 0..32 { has(due, day) and is_closed(working, day, 32) } by bits
+
+  due & ~working > working
+}
+
+// Says whether a meeting is due before the month's first working day.
+pub inline fn leaves_down(due: Mask, working: Mask) -> Bool {
+  claim result == any day in 0..32 { has(due, day) and is_closed(working, 0, day + 1) } by bits
+
+  due & ~working & (working -% 1) != 0
 }
 
 // Says that there's no working day from `first` up to `end`, not including `end`.

@@ -94,12 +94,12 @@ simd fn nearest_in_block(schedules: [Schedule], window: Window, direction: Direc
     return nearest_by_month(schedules, window, direction)
   }
 
-  months_ahead = Block<lanes>.new(first)
-  var shared = months_ahead.within([u32.max_value(); lanes], window)
+  run = Block<lanes>.new(first)
+  var shared = run.within([u32.max_value(); lanes], window)
   for schedule in schedules {
     parts = schedule.series.simple_parts(schedule.calendar)
       else return nearest_by_month(schedules, window, direction)
-    days = months_ahead.meeting_days(schedule.series, parts, schedule.calendar)
+    days = run.meeting_days(schedule.series, parts, schedule.calendar)
     for k in 0..lanes { shared[k] &= days[k] }
   }
 
