@@ -12,8 +12,9 @@ import ./series { Series }
 import ./stencil { Stencil }
 
 // The `n` months from `first` on.
-pub data Block<n> { first: MonthNumber, shapes: [Shape; n] }
+pub type Block<n> { first: MonthNumber, shapes: [Shape; n] }
   where first + n <= months.last_month + 1
+  claim every k in 0..n { @shapes[k] == months.shape_of(@first + k) }
 
 // The most months that a block can have.
 pub const max_size = 32
@@ -34,6 +35,12 @@ pub inline fn Block.meeting_days(
   parts: [Part],
   calendar: Calendar,
 ) -> [Mask; n] {
+  claim every k in 0..n {
+    every bit in 0..32 {
+      if masks.has(result[k], bit) { series.can_meet(calendar, 32 * (@first + k) + bit) }
+    }
+  }
+
   working = @working_days(calendar)
   uncanceled = @uncanceled_days(series)
   var all: [Mask; n] = [0; n], earlier: [Mask; n] = [0; n], later: [Mask; n] = [0; n]
@@ -74,6 +81,8 @@ pub inline fn Block.meeting_days(
 }
 
 inline fn Block.working_days(self, calendar: Calendar) -> [Mask; n] {
+  claim every k in 0..n { result[k] == calendar.working_days(Month(@first + k)) }
+
   stored = calendar.working.by_month[..]
   at = @first - calendar.working.first_month
   if 0 <= at <= stored.size - n { return row<n>(k => stored[at + k]) }
@@ -90,18 +99,40 @@ inline fn Block.working_days(self, calendar: Calendar) -> [Mask; n] {
 }
 
 inline fn Block.uncanceled_days(self, series: Series) -> [Mask; n] {
+  claim every k in 0..n {
+    every bit in 0..32 {
+      if masks.has(result[k], bit) { not series.canceled.has(32 * (@first + k) + bit) }
+    }
+  }
+
   var days = [u32.max_value(); n]
   if series.canceled_months.rotate_right(@first % 32) <<% (max_size - n) == 0 { return days }
   :few(slots) = series.canceled else return row<n>(k => ~series.canceled.mask(@first + k))
 
-  // A slot in another month comes out as bit 31, which is no day.
-  for slot in slots {
-    for k in 0..n {
-      days[k] &= ~(u32(1) << Int(min(slot -% u32(@first_slot(k)), 31)))
+  for at, slot in slots {
+    invariant every k in 0..n {
+      every bit in 0..32 {
+        if masks.has(days[k], bit) {
+          every done in 0..at { slots[done] != 32 * (@first + k) + bit }
+        }
+      }
     }
+
+    days = row<n>(k => days[k] & all_but(slot, @first_slot(k)))
   }
 
   days
+}
+
+// Returns the days of the month that starts at `first_slot`, less the slot if it's one of them.
+inline fn all_but(slot: u32, first_slot: i32) -> Mask {
+  require first_slot >= 0
+  claim every bit in 0..32 {
+    if masks.has(result, bit) { slot != first_slot + bit }
+  }
+
+  // A slot in another month comes out as bit 31, which is no day.
+  ~(u32(1) << Int(min(slot -% u32(first_slot), 31)))
 }
 
 inline fn Block.due_days(self, part: Part, working: [Mask; n]) -> [Mask; n] {
@@ -142,6 +173,12 @@ inline fn Block.due_days(self, part: Part, working: [Mask; n]) -> [Mask; n] {
 
 // Keeps the days that are in the window.
 pub inline fn Block.within(self, days: [Mask; n], window: Window) -> [Mask; n] {
+  claim every k in 0..n {
+    every bit in 0..32 {
+      if masks.has(result[k], bit) { window.has(32 * (@first + k) + bit) }
+    }
+  }
+
   row<n>(k => {
     before = (i32(window.first) - @first_slot(k)).clamp(0, 31)
     after = (@first_slot(k) + 30 - i32(window.last)).clamp(0, 31)
@@ -184,7 +221,9 @@ inline fn below_highest(mask: Mask) -> Mask {
 // Each month's bit in a MonthsOfYear, from January on, for a block that starts in any month.
 const month_bits = row<44>(k => u32(1) << (k % 12))
 
-inline fn row<n>(lane: fn(Int) -> u32) -> [u32; n] {
+pub inline fn row<n>(lane: pure fn(Int) -> u32) -> [u32; n] {
+  claim every k in 0..n { result[k] == lane(k) }
+
   var lanes: [u32; n] = [0; n]
   for k in 0..n { lanes[k] = lane(k) }
   lanes

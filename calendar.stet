@@ -4,7 +4,7 @@ import time { Date, YearMonth }
 import ./day_set { DaySet }
 import ./masks { Mask }
 import ./months { Beat, Month, Weekday }
-import ./scan { slot_of }
+import ./scan { Slot, slot_of }
 
 // A day is either a working day or unavailable. It follows the work week, unless it's been marked.
 pub type Calendar {
@@ -14,15 +14,22 @@ pub type Calendar {
   // While this is false, every month has a working day. It stays true if the month reopens.
   internal readonly may_close_for_a_month: Bool,
 }
+  claim every slot: Slot {
+    if @is_open(slot) { scan.has_date(slot) }
+  }
+  claim months.is_weekly(@work_week)
+  claim @may_close_for_a_month
+    or every number: months.MonthNumber { @working_days(Month(number)) != 0 }
+
+internal spec fn Calendar.is_open(self, slot: Slot) -> Bool {
+  masks.has(@working_days(Month(slot / 32)), slot % 32)
+}
 
 pub fn Calendar.new(
   work_week: [Weekday] = [:monday, :tuesday, :wednesday, :thursday, :friday],
 ) -> Calendar {
-  Calendar {
-    work_week: months.beat_of(work_week),
-    working: DaySet.new(),
-    may_close_for_a_month: work_week.is_empty(),
-  }
+  beat = months.beat_of(work_week)
+  Calendar { work_week: beat, working: DaySet.new(), may_close_for_a_month: beat == 0 }
 }
 
 // Marks a holiday, a day of travel or any other day when there can be no meeting.
@@ -32,8 +39,9 @@ pub fn Calendar.mark_unavailable(edit self, date: Date) {
     other == date or @is_available(other) == (old self).is_available(other)
   }
 
+  is_only_working_day = @mask(date.year_month()) == u32(1) << (date.day - 1)
+  if is_only_working_day { @may_close_for_a_month = true }
   @working.set(slot_of(date), false, month => usual_days(@work_week, Month(month)))
-  if @working_days(Month(months.month_of(date))) == 0 { @may_close_for_a_month = true }
 }
 
 // Makes this a working day, even if it's outside the work week.
@@ -66,4 +74,12 @@ internal spec fn Calendar.is_closed(self, first: Int, end: Int) -> Bool {
   }
 }
 
-inline fn usual_days(week: Beat, month: Month) -> Mask { month.on_beat(week) & month.all_days() }
+inline fn usual_days(week: Beat, month: Month) -> Mask {
+  claim every bit in 0..32 {
+    if masks.has(result, bit) { bit < 31 - month.lacks }
+  }
+
+  claim if months.is_weekly(week) and week != 0 { result != 0 } by bits
+
+  month.on_beat(week) & month.all_days()
+}

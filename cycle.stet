@@ -75,7 +75,7 @@ fn Teeth.beat(self) -> Beat? {
   if days_in_beat % @period != 0 { return none }
 
   end = months.phase_of(@tooth_end) % Int(@period)
-  four_weeks = u32.wrap((@comb << end) >> first_tooth_end) & masks.below(days_in_beat)
+  four_weeks = u32.wrap((@comb <<% end) >> first_tooth_end) & masks.below(days_in_beat)
   four_weeks | four_weeks <<% days_in_beat
 }
 

@@ -22,19 +22,28 @@ pub fn DaySet.span(self) -> (MonthNumber, MonthNumber)? {
 
 // Adds the date or removes it.
 pub fn DaySet.set(edit self, slot: Slot, is_member: Bool, usual: pure fn(MonthNumber) -> Mask) {
-  claim masks.has(@mask(slot / 32, usual), slot % 32) == is_member
+  claim @mask(slot / 32, usual)
+    == masks.with_bit((old self).mask(slot / 32, usual), slot % 32, is_member)
   claim every other: Slot {
-    other == slot
-      or masks.has(@mask(other / 32, usual), other % 32)
-        == masks.has((old self).mask(other / 32, usual), other % 32)
+    masks.has(@mask(other / 32, usual), other % 32)
+      == if other == slot {
+        is_member
+      } else {
+        masks.has((old self).mask(other / 32, usual), other % 32)
+      }
+  }
+
+  claim every other: MonthNumber {
+    other == slot / 32 or @mask(other, usual) == (old self).mask(other, usual)
   }
 
   month = slot / 32
-  bit = u32(1) << (slot % 32)
-  if (@mask(month, usual) & bit != 0) == is_member { return }
+  before = @mask(month, usual)
+  after = masks.with_bit(before, slot % 32, is_member)
+  if after == before { return }
 
   @grow_to(month, usual)
-  @by_month[month - @first_month] ^= bit
+  @by_month[month - @first_month] = after
 }
 
 inline fn DaySet.grow_to(edit self, month: MonthNumber, usual: pure fn(MonthNumber) -> Mask) {

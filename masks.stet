@@ -55,3 +55,15 @@ pub inline fn nth_highest(mask: Mask, skipped: Int) -> Mask {
 }
 
 inline fn only_highest(mask: Mask) -> Mask { u32((u64(1) << mask.bit_width()) >> 1) }
+
+// Returns the mask with one bit set or cleared.
+pub inline fn with_bit(mask: Mask, bit: Int, is_set: Bool) -> Mask {
+  require 0 <= bit < 32
+  claim every other in 0..32 {
+    has(result, other) == if other == bit { is_set } else { has(mask, other) }
+  }
+
+  claim if result == 0 { mask == 0 or (mask == u32(1) << bit and not is_set) }
+
+  if is_set { mask | u32(1) << bit } else { mask & ~(u32(1) << bit) }
+}

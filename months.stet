@@ -26,10 +26,19 @@ pub type Phase = Int where 0 <= it < days_in_beat
 // Day 0 is a Thursday.
 pub fn phase_of(day_number: i32) -> Phase { (Int(day_number) + 3).floor_mod(days_in_beat) }
 
+pub spec fn is_weekly(beat: Beat) -> Bool { beat >> 7 == beat % (1 << 25) }
+
 pub fn beat_of(weekdays: [Weekday]) -> Beat {
+  claim is_weekly(result)
+
   // The constant has every seventh bit set.
   var beat: Beat = 0
-  for weekday in weekdays { beat |= u32(0x1020_4081) <<% Int(weekday) }
+  for weekday in weekdays {
+    invariant is_weekly(beat)
+
+    beat |= u32(0x1020_4081) <<% Int(weekday)
+  }
+
   beat
 }
 
@@ -80,13 +89,13 @@ pub inline fn Month.all_days(self) -> Mask { u32(0x7fff_ffff) >> @lacks }
 
 // Returns the days that are on the beat. It runs on past the month's end.
 pub inline fn Month.on_beat(self, beat: Beat) -> Mask {
-  tested claim if beat >> days_in_beat == beat % 16 {
+  claim if beat >> days_in_beat == beat % 16 {
     every bit in 0..31 {
       masks.has(result, bit) == masks.has(beat, (@phase + bit) % days_in_beat)
     }
   }
 
-  u32.wrap((u64(beat) | u64(beat) << days_in_beat) >> @phase)
+  (beat >> @phase) | (beat <<% (days_in_beat - @phase))
 }
 
 // Does what Date.of does, but returns none for February 29 too. That way it needs no branch on the

@@ -3,12 +3,22 @@
 import time { Date }
 import ./block { Block }
 import ./calendar { Calendar }
+import ./masks
 import ./months { usual_date }
+import ./scan { slot_of }
 import ./series { Series }
 
 // Returns the days when the series meets in this month and the next, with 32 bits to each. Returns
 // none if they have to be worked out a month at a time.
 pub simd fn two_months(series: Series, calendar: Calendar, month: Int) -> u64? {
+  claim if result is some(days) {
+    every bit in 0..64 {
+      if (days >> bit) & 1 == 1 {
+        1 <= month < months.last_month and series.can_meet(calendar, 32 * month + bit)
+      }
+    }
+  }
+
   if not (1 <= month <= months.last_month - 2) { return none }
 
   parts = try series.simple_parts(calendar)
@@ -23,6 +33,9 @@ pub simd fn two_months(series: Series, calendar: Calendar, month: Int) -> u64? {
 // caller's next search, whose month it has guessed, before this one has its day.
 pub inline fn first(series: Series, calendar: Calendar, date: Date, after: Int) -> Date? {
   require 0 <= after <= 31
+  claim if result is some(day) {
+    slot_of(day) >= 32 * months.month_of(date) + after and series.can_meet(calendar, slot_of(day))
+  }
 
   days = (try two_months(series, calendar, months.month_of(date))) & (u64.max_value() <<% after)
   if u32.wrap(days) != 0 {
@@ -42,16 +55,20 @@ pub inline fn first(series: Series, calendar: Calendar, date: Date, after: Int) 
 // Finds the last meeting before the day `before` of the date's month.
 pub inline fn last(series: Series, calendar: Calendar, date: Date, before: Int) -> Date? {
   require 1 <= before <= 32
+  claim if result is some(day) {
+    slot_of(day) < 32 * months.month_of(date) + before - 1
+      and series.can_meet(calendar, slot_of(day))
+  }
 
   days =
     (try two_months(series, calendar, months.month_of(date) - 1)) & ((u64(1) << (31 + before)) - 1)
   if days >> 32 != 0 {
-    return usual_date(date.year, date.month, days.bit_width() - 32)
+    return usual_date(date.year, date.month, masks.highest(u32(days >> 32)) + 1)
   }
 
   if days == 0 { return none }
 
-  day = days.bit_width()
+  day = masks.highest(u32(days)) + 1
   if date.month > 1 {
     usual_date(date.year, date.month - 1, day)
   } else {

@@ -14,6 +14,7 @@ pub type Part {
   pub readonly is_plain: Bool,
   pub readonly stencil: Stencil,
 }
+  claim @is_plain == @stencil.is_plain()
 
 // Most series have one simple rule, which takes no allocation. If any rule isn't simple, all of
 // them are kept whole.

@@ -155,7 +155,7 @@ internal inline fn Rule.has_cycle(self) -> Bool { @cycle is not :unbroken }
 internal inline fn Rule.is_simple(self) -> Bool { @cycle is :unbroken and @position is none }
 
 internal fn Rule.due_days(self, calendar: Calendar, month: Month) -> Mask {
-  tested claim if result != 0 { @first_month() <= month.number <= @last_month() }
+  claim if result != 0 { @first_month() <= month.number <= @last_month() }
 
   if @is_simple() {
     return @stencil.due_days(calendar, month, calendar.working_days(month))

@@ -33,11 +33,8 @@ pub fn Schedule.mask(self, month: YearMonth) -> Mask {
 }
 
 pub fn Schedule.meets_on(self, date: Date) -> Bool {
-  claim if result {
-    @calendar.is_available(date) and not @series.is_canceled(date)
-  }
-
-  claim result == @meets_in(slot_of(date))
+  claim if result { @can_meet_on(date) }
+  tested claim result == @meets_in(slot_of(date))
 
   masks.has(@quick_meeting_days(months.month_of(date)), date.day - 1)
 }
@@ -46,9 +43,10 @@ pub fn Schedule.meets_on(self, date: Date) -> Bool {
 pub inline fn Schedule.next(self, after: Date, limit: Date = last_date) -> Search {
   claim never allocates
   claim terminates
-  claim if result is :found(day) { after < day <= limit and @meets_on(day) }
+  claim if result is :found(day) { after < day <= limit and @can_meet_on(day) }
+  tested claim if result is :found(day) { @meets_on(day) }
   claim if result is :nothing_as_far_as(day) { day == limit }
-  claim every day: Date {
+  tested claim every day: Date {
     if after < day <= limit and @meets_on(day) { result is :found(first) and first <= day }
   }
 
@@ -59,9 +57,10 @@ pub inline fn Schedule.next(self, after: Date, limit: Date = last_date) -> Searc
 pub inline fn Schedule.previous(self, before: Date, limit: Date = first_date) -> Search {
   claim never allocates
   claim terminates
-  claim if result is :found(day) { limit <= day < before and @meets_on(day) }
+  claim if result is :found(day) { limit <= day < before and @can_meet_on(day) }
+  tested claim if result is :found(day) { @meets_on(day) }
   claim if result is :nothing_as_far_as(day) { day == limit }
-  claim every day: Date {
+  tested claim every day: Date {
     if limit <= day < before and @meets_on(day) { result is :found(last) and last >= day }
   }
 
@@ -72,9 +71,10 @@ pub inline fn Schedule.previous(self, before: Date, limit: Date = first_date) ->
 pub fn Schedule.on_or_after(self, date: Date, limit: Date = last_date) -> Search {
   claim never allocates
   claim terminates
-  claim if result is :found(day) { date <= day <= limit and @meets_on(day) }
+  claim if result is :found(day) { date <= day <= limit and @can_meet_on(day) }
+  tested claim if result is :found(day) { @meets_on(day) }
   claim if result is :nothing_as_far_as(day) { day == limit }
-  claim every day: Date {
+  tested claim every day: Date {
     if date <= day <= limit and @meets_on(day) { result is :found(first) and first <= day }
   }
 
@@ -85,9 +85,10 @@ pub fn Schedule.on_or_after(self, date: Date, limit: Date = last_date) -> Search
 pub fn Schedule.on_or_before(self, date: Date, limit: Date = first_date) -> Search {
   claim never allocates
   claim terminates
-  claim if result is :found(day) { limit <= day <= date and @meets_on(day) }
+  claim if result is :found(day) { limit <= day <= date and @can_meet_on(day) }
+  tested claim if result is :found(day) { @meets_on(day) }
   claim if result is :nothing_as_far_as(day) { day == limit }
-  claim every day: Date {
+  tested claim every day: Date {
     if limit <= day <= date and @meets_on(day) { result is :found(last) and last >= day }
   }
 
@@ -100,11 +101,12 @@ pub fn Schedule.first_clash(self, other: Schedule, start: Date, limit: Date = la
   claim never allocates
   claim terminates
   claim if result is :found(day) {
-    start <= day <= limit and @meets_on(day) and other.meets_on(day)
+    start <= day <= limit and @can_meet_on(day) and other.can_meet_on(day)
   }
 
+  tested claim if result is :found(day) { @meets_on(day) and other.meets_on(day) }
   claim if result is :nothing_as_far_as(day) { day == limit }
-  claim every day: Date {
+  tested claim every day: Date {
     if start <= day <= limit and @meets_on(day) and other.meets_on(day) {
       result is :found(first) and first <= day
     }
@@ -139,17 +141,23 @@ inline fn Schedule.search_backward(self, date: Date, before: Int, limit: Date) -
 }
 
 fn Schedule.search_far(self, window: Window, direction: sweep.Direction) -> Slot? {
+  claim if result is some(slot) { window.has(slot) and @series.can_meet(@calendar, slot) }
+
   hint.no_inline()
   sweep.nearest([self], window, direction)
 }
 
 internal fn Schedule.narrow(self, window: Window) -> Window {
   claim window.first <= result.first and result.last <= window.last
-  claim every slot: Slot {
+  tested claim every slot: Slot {
     if window.has(slot) and @meets_in(slot) { result.has(slot) }
   }
 
   @series.narrow(@calendar, window)
+}
+
+spec fn Schedule.can_meet_on(self, date: Date) -> Bool {
+  @calendar.is_available(date) and not @series.is_canceled(date)
 }
 
 spec fn Schedule.meets_in(self, slot: Slot) -> Bool {
@@ -163,9 +171,11 @@ inline fn outcome(slot: Slot?, limit: Date) -> Search {
 }
 
 internal fn Schedule.meeting_days(self, month: MonthNumber) -> Mask {
-  claim result & ~Month(month).all_days() == 0
+  claim every bit in 0..32 {
+    if masks.has(result, bit) { @series.can_meet(@calendar, 32 * month + bit) }
+  }
 
-  @series.meeting_days(@calendar, Month(month))
+  @series.meeting_days(@calendar, month)
 }
 
 inline fn Schedule.quick_meeting_days(self, month: MonthNumber) -> Mask {

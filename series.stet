@@ -26,8 +26,8 @@ pub type Series {
   internal readonly moves_earlier: Bool = false,
   internal readonly moves_later: Bool = false,
 }
-  claim every month: MonthNumber {
-    if @canceled.mask(month) != 0 { masks.has(@canceled_months, month % 32) }
+  claim every slot: scan.Slot {
+    if @canceled.has(slot) { masks.has(@canceled_months, slot / 32 % 32) }
   }
 
 // Returns a series with no meetings.
@@ -55,7 +55,7 @@ pub fn Series.limit_to(edit self, rule: Rule) { @parts.add(:limit, rule) }
 
 // Drops any meeting that's due on this date or is displaced onto it.
 pub fn Series.cancel(edit self, date: Date) {
-  tested claim every day: Date {
+  claim every day: Date {
     @is_canceled(day) == (day == date or (old self).is_canceled(day))
   }
 
@@ -65,7 +65,7 @@ pub fn Series.cancel(edit self, date: Date) {
 
 // Undoes `cancel`.
 pub fn Series.restore(edit self, date: Date) {
-  tested claim every day: Date {
+  claim every day: Date {
     @is_canceled(day) == (day != date and (old self).is_canceled(day))
   }
 
@@ -75,6 +75,8 @@ pub fn Series.restore(edit self, date: Date) {
 pub spec fn Series.is_canceled(self, date: Date) -> Bool { @canceled.has(slot_of(date)) }
 
 internal inline fn Series.canceled_days(self, month: MonthNumber) -> Mask {
+  claim every bit in 0..32 { masks.has(result, bit) == @canceled.has(32 * month + bit) }
+
   if masks.has(@canceled_months, month % 32) { @canceled.mask(month) } else { 0 }
 }
 
@@ -116,11 +118,18 @@ internal inline fn Series.simple_parts(self, calendar: Calendar) -> [Part]? {
   if calendar.may_close_for_a_month { none } else { @parts.simple() }
 }
 
-// Returns the days when the series meets.
-internal inline fn Series.meeting_days(self, calendar: Calendar, month: Month) -> Mask {
-  claim result & ~calendar.working_days(month) == 0
-  claim result & @canceled.mask(month.number) == 0
+// Says that the day is a working day and hasn't been canceled.
+internal spec fn Series.can_meet(self, calendar: Calendar, slot: scan.Slot) -> Bool {
+  calendar.is_open(slot) and not @canceled.has(slot)
+}
 
+// Returns the days when the series meets.
+internal inline fn Series.meeting_days(self, calendar: Calendar, number: MonthNumber) -> Mask {
+  claim every bit in 0..32 {
+    if masks.has(result, bit) { @can_meet(calendar, 32 * number + bit) }
+  }
+
+  month = Month(number)
   working = calendar.working_days(month)
 
   // Without this, each month of a long closure would look through the rest for arriving meetings.

@@ -14,6 +14,8 @@ const unused: u32 = 0xffff_ffff
 pub fn ShortDaySet.new() -> ShortDaySet { :few([unused; 5]) }
 
 pub inline fn ShortDaySet.mask(self, month: MonthNumber) -> Mask {
+  claim every bit in 0..32 { masks.has(result, bit) == @has(32 * month + bit) }
+
   match self {
     :few(slots) => {
       var days: Mask = 0
@@ -24,7 +26,12 @@ pub inline fn ShortDaySet.mask(self, month: MonthNumber) -> Mask {
   }
 }
 
-pub spec fn ShortDaySet.has(self, slot: Slot) -> Bool { masks.has(@mask(slot / 32), slot % 32) }
+pub spec fn ShortDaySet.has(self, slot: Slot) -> Bool {
+  match self {
+    :few(slots) => any at in 0..5 { slots[at] == slot }
+    :many(set) => masks.has(set.mask(slot / 32, _ => 0), slot % 32)
+  }
+}
 
 // Visits the first and last months of some runs that hold all the dates between them.
 pub inline fn ShortDaySet.each_span(self, visit: fn(MonthNumber, MonthNumber)) {
@@ -41,6 +48,8 @@ pub inline fn ShortDaySet.each_span(self, visit: fn(MonthNumber, MonthNumber)) {
 }
 
 pub fn ShortDaySet.add(edit self, slot: Slot) {
+  claim every other: Slot { @has(other) == (other == slot or (old self).has(other)) }
+
   match edit self {
     :few(slots) => {
       if slots.has(u32(slot)) { return }
@@ -62,6 +71,8 @@ pub fn ShortDaySet.add(edit self, slot: Slot) {
 }
 
 pub fn ShortDaySet.remove(edit self, slot: Slot) {
+  claim every other: Slot { @has(other) == (other != slot and (old self).has(other)) }
+
   match edit self {
     :few(slots) => {
       for edit held in slots {

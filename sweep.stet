@@ -17,6 +17,8 @@ pub type Direction = forward | backward
 
 // Returns the day that a search in this direction comes to first.
 pub inline fn nearest(schedules: [Schedule], window: Window, direction: Direction) -> Slot? {
+  claim if result is some(slot) { window.has(slot) and can_all_meet(schedules, slot) }
+
   if window.last < window.first { return none }
   if window.last / 32 - window.first / 32 < stride {
     return nearest_in_block(schedules, window, direction)
@@ -26,6 +28,8 @@ pub inline fn nearest(schedules: [Schedule], window: Window, direction: Directio
 }
 
 fn nearest_in_long(schedules: [Schedule], window: Window, direction: Direction) -> Slot? {
+  claim if result is some(slot) { window.has(slot) and can_all_meet(schedules, slot) }
+
   var narrowed = window
   for schedule in schedules { narrowed = schedule.narrow(narrowed) }
   if narrowed.last < narrowed.first { return none }
@@ -37,6 +41,9 @@ fn nearest_in_long(schedules: [Schedule], window: Window, direction: Direction) 
   size =
     steady.months_of_every_kind(schedules) else return nearest_by_block(schedules, rest, direction)
   while rest.first <= rest.last {
+    invariant window.first <= rest.first and rest.last <= window.last
+    decreases rest.last - rest.first
+
     (sample, beyond) = split(rest, size, direction)
     if nearest_by_block(schedules, sample, direction) is some(slot) { return slot }
     rest = without_repeats(schedules, sample, beyond, direction)
@@ -52,7 +59,9 @@ fn without_repeats(
   beyond: Window,
   direction: Direction,
 ) -> Window {
-  if beyond.last < beyond.first { return beyond }
+  claim beyond.first <= result.first and result.last <= beyond.last
+
+  if beyond.last < beyond.first or sample.last < sample.first { return beyond }
 
   same = steady.around(schedules, sample.first / 32)
   if same.first > sample.first / 32 or same.last < sample.last / 32 { return beyond }
@@ -63,8 +72,13 @@ fn without_repeats(
 }
 
 fn nearest_by_block(schedules: [Schedule], window: Window, direction: Direction) -> Slot? {
+  claim if result is some(slot) { window.has(slot) and can_all_meet(schedules, slot) }
+
   var rest = window
   while rest.first <= rest.last {
+    invariant window.first <= rest.first and rest.last <= window.last
+    decreases rest.last - rest.first
+
     (piece, beyond) = split(rest, stride, direction)
     if nearest_in_block(schedules, piece, direction) is some(slot) { return slot }
     rest = beyond
@@ -89,6 +103,8 @@ inline fn split(window: Window, size: Int, direction: Direction) -> (Window, Win
 
 // The window is in at most `stride` months.
 simd fn nearest_in_block(schedules: [Schedule], window: Window, direction: Direction) -> Slot? {
+  claim if result is some(slot) { window.has(slot) and can_all_meet(schedules, slot) }
+
   first = window.first / 32 - 1
   if not (0 <= first <= months.last_month + 1 - lanes) {
     return nearest_by_month(schedules, window, direction)
@@ -96,30 +112,49 @@ simd fn nearest_in_block(schedules: [Schedule], window: Window, direction: Direc
 
   run = Block<lanes>.new(first)
   var shared = run.within([u32.max_value(); lanes], window)
-  for schedule in schedules {
+  for at, schedule in schedules {
+    invariant every k in 0..lanes {
+      every bit in 0..32 {
+        if masks.has(shared[k], bit) {
+          window.has(32 * (first + k) + bit)
+            and can_all_meet(schedules[..at], 32 * (first + k) + bit)
+        }
+      }
+    }
+
     parts = schedule.series.simple_parts(schedule.calendar)
       else return nearest_by_month(schedules, window, direction)
     days = run.meeting_days(schedule.series, parts, schedule.calendar)
-    for k in 0..lanes { shared[k] &= days[k] }
+    shared = block.row<lanes>(k => shared[k] & days[k])
   }
 
-  var busy: u32 = 0
-  for k in 0..lanes {
-    busy |= if shared[k] != 0 { u32(1) << k } else { 0 }
-  }
-
+  busy = busy_lanes(shared)
   if busy == 0 { return none }
   lane = direction.first_bit(busy)
   32 * (first + lane) + direction.first_bit(shared[lane])
 }
 
+inline fn busy_lanes(days: [Mask; lanes]) -> u32 {
+  claim every k in 0..lanes { masks.has(result, k) == (days[k] != 0) }
+
+  var busy: u32 = 0
+  for k in 0..lanes {
+    busy |= if days[k] != 0 { u32(1) << k } else { 0 }
+  }
+
+  busy
+}
+
 inline fn Direction.first_bit(self, mask: Mask) -> Int {
   require mask != 0
+  claim masks.has(mask, result)
 
   if self is :forward { masks.lowest(mask) } else { masks.highest(mask) }
 }
 
 fn nearest_by_month(schedules: [Schedule], window: Window, direction: Direction) -> Slot? {
+  claim if result is some(slot) { window.has(slot) and can_all_meet(schedules, slot) }
+
   hint.no_inline()
   match direction {
     :forward => window.first_set(month => shared_days(schedules, month))
@@ -128,6 +163,10 @@ fn nearest_by_month(schedules: [Schedule], window: Window, direction: Direction)
 }
 
 fn shared_days(schedules: [Schedule], month: MonthNumber) -> Mask {
+  claim every bit in 0..32 {
+    if masks.has(result, bit) { can_all_meet(schedules, 32 * month + bit) }
+  }
+
   var days = u32.max_value()
   for schedule in schedules {
     days &= schedule.meeting_days(month)
@@ -135,4 +174,8 @@ fn shared_days(schedules: [Schedule], month: MonthNumber) -> Mask {
   }
 
   days
+}
+
+pub spec fn can_all_meet(schedules: [Schedule], slot: Slot) -> Bool {
+  every schedule in schedules { schedule.series.can_meet(schedule.calendar, slot) }
 }
