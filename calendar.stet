@@ -67,13 +67,6 @@ internal inline fn Calendar.working_days(self, month: Month) -> Mask {
   @working.mask(month.number, _ => usual_days(@work_week, month))
 }
 
-// Says that there's no working day in the months from `first` up to `end`, not including `end`.
-internal spec fn Calendar.is_closed(self, first: Int, end: Int) -> Bool {
-  every number: months.MonthNumber {
-    if first <= number < end { @working_days(Month(number)) == 0 }
-  }
-}
-
 inline fn usual_days(week: Beat, month: Month) -> Mask {
   claim every bit in 0..32 {
     if masks.has(result, bit) { bit < 31 - month.lacks }

@@ -71,8 +71,6 @@ pub inline fn arrives_from_before(
   due: fn(Month, Mask) -> Mask,
 ) -> Bool {
   for number in reverse 0..month.number {
-    invariant calendar.is_closed(number, month.number)
-
     other = Month(number)
     working = calendar.working_days(other)
     closing_days = other.all_days() & ~masks.below(working.bit_width())
@@ -90,8 +88,6 @@ pub inline fn arrives_from_after(
   due: fn(Month, Mask) -> Mask,
 ) -> Bool {
   for number in month.number + 1..months.last_month + 1 {
-    invariant calendar.is_closed(month.number + 1, number)
-
     other = Month(number)
     working = calendar.working_days(other)
     opening_days = masks.below(working.trailing_zeros())

@@ -54,6 +54,7 @@ pub inline fn Window.first_set(self, mask_of: fn(MonthNumber) -> Mask) -> Slot? 
 
   if @last < @first { return none }
   for month in @first / 32..@last / 32 + 1 {
+    // Nothing is set in the months that have been passed.
     invariant every slot in @first..32 * month { not @is_set(slot, mask_of) }
 
     days = mask_of(month) & @mask(month)
