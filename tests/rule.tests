@@ -96,6 +96,16 @@ test "a quarter's last working day is in February if all of March is unavailable
   expect due(pattern, "2027-02", calendar) == [26] and due(pattern, "2027-03", calendar) == []
 }
 
+test "a year's first and last working days are in June if every other month is unavailable" {
+  var calendar = Calendar()
+  for day in date("2027-01-01").through(date("2027-12-31")) {
+    if day.month != 6 { calendar.mark_unavailable(day) }
+  }
+
+  expect due(Pattern { working_days_only: true, nth: :in_year(1) }, "2027-06", calendar) == [1]
+  expect due(Pattern { working_days_only: true, nth: :in_year(-1) }, "2027-06", calendar) == [30]
+}
+
 test "a fiscal year moves the quarters" {
   pattern = Pattern { working_days_only: true, nth: :in_quarter(-1), year_starts_in: 2 }
   expect due(pattern, "2027-01") == [29] and due(pattern, "2027-03") == []

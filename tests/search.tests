@@ -1,4 +1,4 @@
-import meetmask { Calendar, Pattern, Schedule, Search, Series }
+import meetmask { Calendar, Pattern, Rule, Schedule, Search, Series }
 import time { Date }
 import ./dates { date }
 import ./samples { Era, Sampler, once, series_of }
@@ -47,6 +47,32 @@ test "a search finds a meeting that's displaced far outside its rule's dates" {
   expect Schedule(later, calendar).next(first) == :found(date("2028-01-03"))
   expect Schedule(later, calendar).previous(last) == :found(date("2028-01-03"))
   expect Schedule(later, calendar).next(date("2028-01-03")) == :nothing_as_far_as(last)
+}
+
+// A rule that never matches, and so keeps a search from jumping straight to another's dates.
+const february_30 = Pattern { months: [2], days: [30] }
+
+test "a meeting that crosses a month's end is found from any distance" {
+  calendar = Calendar()
+  var earlier = once("2030-06-01", :earlier), later = once("2030-08-31", :later)
+  earlier.add(Rule.compile(february_30), :skip)
+  later.add(Rule.compile(february_30), :skip)
+  for distance in 1..70 {
+    expect Schedule(earlier, calendar).next(try date("2030-05-15").plus_months(-distance))
+      == :found(date("2030-05-31"))
+    expect Schedule(later, calendar).previous(try date("2030-09-15").plus_months(distance))
+      == :found(date("2030-09-02"))
+  }
+}
+
+test "a search through empty centuries stops where a rule starts or ends" {
+  calendar = Calendar()
+  (change, first, last) = (date("7027-03-07"), date("0000-01-01"), date("9999-12-31"))
+  var starting = series_of(february_30), ending = series_of(february_30)
+  starting.add(Rule.compile(Pattern { starts: change }), :skip)
+  ending.add(Rule.compile(Pattern { ends: change }), :skip)
+  expect Schedule(starting, calendar).next(first) == :found(change)
+  expect Schedule(ending, calendar).previous(last) == :found(change)
 }
 
 test "a series with no rules never meets" {
