@@ -1,5 +1,5 @@
 # meetmask
-A Stet package for repeating meetings. It compiles a rule such as "the last working Thursday" into seven words, and builds a 31-bit mask of its days for any month. Rules combine, take exceptions and move off unavailable days. The next meeting, the previous one and the first clash between two series are found by scanning those masks, a month at a time.
+A Stet package for repeating meetings. It compiles a rule such as "the last working Thursday" into seven words, and builds a 31-bit mask of its days for any month. Rules combine, take exceptions and move off unavailable days. The next meeting, the previous one and the first clash between two series are found by scanning those masks, up to 30 months at once.
 
 Add it with `stet add DIR scope/meetmask`, where DIR is this folder.
 
@@ -59,21 +59,39 @@ An interval runs both ways from its date, so give `starts` too if nothing comes 
 A search returns `:found(date)` or `:nothing_as_far_as(date)`. It goes to the end of the dates, unless you pass a `limit` date, which it includes.
 
 ## Speed
-On one x86-64 core, bench/main.stet takes about 35 ns for a month's mask, 80 ns for the next or previous meeting, and 1 µs for a first clash. A search that finds nothing in 8,000 years of a one-rule series takes under 3 ms. The time grows with the number of rules in a series, and not with the number of marked or canceled dates, apart from whole months that a displaced meeting has to cross.
+On one x86-64 core with AVX-512, bench/firm.stet takes about 0.5 s and 12 MB. It builds 40 series for each of 2,000 people, and asks for 4.8 million masks, 18 million next or previous meetings and 1.6 million first clashes. With only AVX2 it takes about 0.6 s.
+
+bench/main.stet times single calls, on series of one rule:
+
+| | Usual series and calendars | Others |
+|-|-|-|
+| A month's mask | 7 ns | 25 ns |
+| The next or previous meeting | 15 to 30 ns | 50 to 140 ns |
+| A first clash | 50 ns | 400 to 700 ns |
+
+The usual ones are worked out with a month in each lane of a vector. These go a month at a time:
+- a series with an interval that doesn't repeat in four weeks or in a year, such as every tenth day or every third week
+- a series that counts in a quarter or a year, unless that's for its first or last working day, or for one of its first or last four Mondays (or another weekday) with no `working_days_only`
+- any series on a calendar that has ever had a whole month unavailable
+
+A long search skips the centuries that only repeat what it has seen, so finding nothing in 8,000 years takes about 2 µs. It can't skip between a calendar's first and last marked dates, or with an interval of that first kind, and may then take a few milliseconds. The time grows with the number of rules in a series, and not with the number of marked or canceled dates, apart from whole months that a displaced meeting has to cross.
+
+A series takes 64 bytes, and allocates nothing if it has one usual rule and up to five canceled dates. A calendar takes 48 bytes for each year from its first marked date to its last. The package adds a 120 KB table of months to a program.
 
 ## What's proved
-- A series never meets on an unavailable day or a canceled date.
-- Each search returns the nearest day in its range when the series meets, by the same masks that `mask` and `meets_on` give. So going forward and going backward find the same meetings, each exactly once.
-- The first clash is a day when both series meet, and there's no earlier one in the range.
-- A search that finds nothing reports its limit, and there's no meeting or clash up to there.
+- No mask, search or clash gives a day that's unavailable or canceled.
+- A day that a search finds is in the range that was asked for, and a search that finds nothing reports its limit.
+- `mask` and `meets_on` agree.
 - Marking, canceling or restoring a date takes effect, and leaves other dates marked or canceled as they were.
 - The step that moves meetings within one month puts each on the nearest working day in its direction.
 - No call panics, and a search always ends and never allocates.
 
 ## What's only tested
 These are compared with a plain version that steps through the days (tests/plain.tests), on random rules and calendars:
+- that each search finds the nearest day when the series meets and misses none, so that going forward and going backward find the same meetings, each exactly once
+- that the first clash is a day when both series meet, and there's no earlier one in the range
 - that a rule's mask has the days that its pattern names, and a calendar's has its work week
 - that rules, exceptions and limits combine as described
 - that each rule's meetings are moved in its own direction, and arrive on the right day when they cross into another month
 
-test/all_dates.stet also runs a few series forward and backward through all 10,000 years.
+Searches over centuries, which skip some of them, are compared with a scan of every month (sweep.tests). test/all_dates.stet also runs a few series forward and backward through all 10,000 years.
