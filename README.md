@@ -65,7 +65,7 @@ bench/main.stet times single calls, on series of one rule:
 
 | | Usual series and calendars | Others |
 |-|-|-|
-| A month's mask | 7 ns | 25 ns |
+| A month's mask | 8 ns | 25 ns |
 | The next or previous meeting | 15 to 30 ns | 50 to 140 ns |
 | A first clash | 50 ns | 400 to 700 ns |
 

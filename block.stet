@@ -1,7 +1,6 @@
 // Works out a series' masks for a block of months at once, with a month in each lane of a vector.
 // It's the same job as Series.meeting_days, for the series and calendars that nearly everyone has.
 
-import hint
 import ./calendar { Calendar }
 import ./displace
 import ./masks { Mask }
@@ -87,7 +86,6 @@ inline fn Block.working_days(self, calendar: Calendar) -> [Mask; n] {
   at = @first - calendar.working.first_month
   if 0 <= at <= stored.size - n { return row<n>(k => stored[at + k]) }
 
-  hint.cold_path()
   var days = row<n>(k => @on_beat(calendar.work_week, k) & @all_days(k))
   if -n < at < stored.size {
     days[max(-at, 0)..min(stored.size - at, n)].copy_from(
@@ -143,8 +141,6 @@ inline fn Block.due_days(self, part: Part, working: [Mask; n]) -> [Mask; n] {
 
   if part.is_plain { return days }
 
-  // This keeps the compiler from preparing for the rest before it knows that it's needed.
-  hint.cold_path()
   if rule.months_of_year != stencil.every_month {
     january = @first % 12
     for k in 0..n {

@@ -1,6 +1,5 @@
 // Answers questions about when a series meets.
 
-import hint
 import time { Date, YearMonth }
 import ./calendar { Calendar }
 import ./masks { Mask }
@@ -143,7 +142,6 @@ inline fn Schedule.search_backward(self, date: Date, before: Int, limit: Date) -
 fn Schedule.search_far(self, window: Window, direction: sweep.Direction) -> Slot? {
   claim if result is some(slot) { window.has(slot) and @series.can_meet(@calendar, slot) }
 
-  hint.no_inline()
   sweep.nearest([self], window, direction)
 }
 

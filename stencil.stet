@@ -1,6 +1,5 @@
 // The part of a rule that takes only a few instructions a month. For most rules, that's all of it.
 
-import hint
 import ./calendar { Calendar }
 import ./masks { Mask }
 import ./months { Beat, Month, MonthNumber }
@@ -83,7 +82,6 @@ pub inline fn Stencil.while_running(self, days: Mask, month: MonthNumber) -> Mas
 // Says whether this month stands in for the one at the end of its term, which happens if that and
 // any between them have no working day.
 fn Stencil.ends_term_early(self, calendar: Calendar, month: MonthNumber) -> Bool {
-  hint.no_inline()
   if @scope is not :working_term { return false }
   for distance in 1..12 {
     other = MonthNumber.of(if @place < 0 { month + distance } else { month - distance }) else break

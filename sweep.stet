@@ -1,6 +1,5 @@
 // Finds the first or last day in a window when one or more schedules all meet.
 
-import hint
 import ./block { Block }
 import ./masks { Mask }
 import ./months { MonthNumber }
@@ -155,7 +154,6 @@ inline fn Direction.first_bit(self, mask: Mask) -> Int {
 fn nearest_by_month(schedules: [Schedule], window: Window, direction: Direction) -> Slot? {
   claim if result is some(slot) { window.has(slot) and can_all_meet(schedules, slot) }
 
-  hint.no_inline()
   match direction {
     :forward => window.first_set(month => shared_days(schedules, month))
     :backward => window.last_set(month => shared_days(schedules, month))
