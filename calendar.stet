@@ -28,6 +28,12 @@ internal spec fn Calendar.is_open(self, slot: Slot) -> Bool {
 pub fn Calendar.new(
   work_week: [Weekday] = [:monday, :tuesday, :wednesday, :thursday, :friday],
 ) -> Calendar {
+  claim every date: Date {
+    result.is_available(date) == work_week.has(months.weekday_of(date))
+  } by {
+    follows_the_week(result, date)
+  }
+
   beat = months.beat_of(work_week)
   Calendar { work_week: beat, working: DaySet.new(), may_close_for_a_month: beat == 0 }
 }
@@ -60,6 +66,10 @@ pub fn Calendar.is_available(self, date: Date) -> Bool {
 
 // Returns the month's working days.
 pub fn Calendar.mask(self, month: YearMonth) -> Mask {
+  claim every day: Date {
+    if day.year_month() == month { masks.has(result, day.day - 1) == @is_available(day) }
+  }
+
   @working_days(Month(months.number_of(month)))
 }
 
@@ -75,4 +85,12 @@ inline fn usual_days(week: Beat, month: Month) -> Mask {
   claim if months.is_weekly(week) and week != 0 { result != 0 } by bits
 
   month.on_beat(week) & month.all_days()
+}
+
+proof fn follows_the_week(calendar: Calendar, date: Date) {
+  require calendar.working.by_month.is_empty()
+  claim calendar.is_available(date) == masks.has(calendar.work_week, Int(months.weekday_of(date)))
+
+  months.lies_in_its_month(date)
+  months.falls_by_weekday(calendar.work_week, date)
 }

@@ -23,6 +23,10 @@ pub const every_day: Beat = 0xffff_ffff
 // A day's place in a Beat.
 pub type Phase = Int where 0 <= it < days_in_beat
 
+pub spec fn is_beat(beat: Beat) -> Bool { beat >> days_in_beat == beat % 16 }
+
+pub spec fn weekday_of(date: Date) -> Weekday { Weekday.all[date.weekday() - 1] }
+
 // Day 0 is a Thursday.
 pub fn phase_of(day_number: i32) -> Phase { (Int(day_number) + 3).floor_mod(days_in_beat) }
 
@@ -30,11 +34,13 @@ pub spec fn is_weekly(beat: Beat) -> Bool { beat >> 7 == beat % (1 << 25) }
 
 pub fn beat_of(weekdays: [Weekday]) -> Beat {
   claim is_weekly(result)
+  claim every weekday: Weekday { masks.has(result, Int(weekday)) == weekdays.has(weekday) }
 
   // The constant has every seventh bit set.
   var beat: Beat = 0
-  for weekday in weekdays {
+  for at, weekday in weekdays {
     invariant is_weekly(beat)
+    invariant every other: Weekday { masks.has(beat, Int(other)) == weekdays[..at].has(other) }
 
     beat |= u32(0x1020_4081) <<% Int(weekday)
   }
@@ -50,7 +56,9 @@ pub type Shape = u8 where it < 128 and it % 32 < days_in_beat
 const shapes = Shapes { by_month: lay_out_months() }
 
 type Shapes { by_month: [Shape; last_month + 1] }
-  where every number in 0..=last_month { 31 - by_month[number] / 32 == size_of(number) }
+  where every number in 0..=last_month {
+    31 - by_month[number] / 32 == size_of(number) and by_month[number] % 32 == first_phase(number)
+  }
 
 fn lay_out_months() -> [Shape; last_month + 1] {
   var by_month: [Shape; last_month + 1] = [0; last_month + 1]
@@ -65,6 +73,10 @@ fn lay_out_months() -> [Shape; last_month + 1] {
 }
 
 pub fn size_of(number: MonthNumber) -> Int { time.days_in_month(number / 12, number % 12 + 1) }
+
+fn first_phase(number: MonthNumber) -> Phase {
+  phase_of(i32(Date { year: number / 12, month: number % 12 + 1, day: 1 }.day_number()))
+}
 
 pub inline fn shape_of(number: MonthNumber) -> Shape { shapes.by_month[number] }
 
@@ -89,7 +101,7 @@ pub inline fn Month.all_days(self) -> Mask { u32(0x7fff_ffff) >> @lacks }
 
 // Returns the days that are on the beat. It runs on past the month's end.
 pub inline fn Month.on_beat(self, beat: Beat) -> Mask {
-  claim if beat >> days_in_beat == beat % 16 {
+  claim if is_beat(beat) {
     every bit in 0..31 {
       masks.has(result, bit) == masks.has(beat, (@phase + bit) % days_in_beat)
     }
@@ -104,4 +116,36 @@ pub inline fn usual_date(year: Int, month: time.Month, day: Int) -> Date? {
   // Each month's days beyond 28 take two bits.
   size = 28 + ((0x3bb_eecc >> (2 * month)) & 3)
   if 0 <= year <= 9999 and 1 <= day <= size { Date { year, month, day } } else { none }
+}
+
+// The table agrees with the calendar of the time module.
+pub proof fn lies_in_its_month(date: Date) {
+  month = Month(month_of(date))
+
+  claim 31 - month.lacks == time.days_in_month(date.year, date.month)
+  claim date.day_number() == month.first_day().day_number() + date.day - 1
+  claim (month.phase + date.day - 1) % days_in_beat
+    == (date.day_number() + 3).floor_mod(days_in_beat)
+  claim (month.phase + date.day - 1) % days_in_beat % 7 == date.weekday() - 1
+
+  time.day_number_matches_epoch_day(date)
+  time.day_number_matches_epoch_day(month.first_day())
+}
+
+// A weekly beat falls on the weekdays that its first seven bits name.
+pub proof fn falls_by_weekday(beat: Beat, date: Date) {
+  require is_weekly(beat)
+
+  month = Month(month_of(date))
+
+  claim masks.has(month.on_beat(beat), date.day - 1) == masks.has(beat, Int(weekday_of(date)))
+
+  lies_in_its_month(date)
+  repeats_each_week(beat, (month.phase + date.day - 1) % days_in_beat)
+  prove Int(weekday_of(date)) == date.weekday() - 1
+}
+
+proof fn repeats_each_week(beat: Beat, phase: Phase) {
+  require is_weekly(beat)
+  claim is_beat(beat) and masks.has(beat, phase) == masks.has(beat, phase % 7) by bits
 }
