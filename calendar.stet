@@ -25,6 +25,23 @@ internal spec fn Calendar.is_open(self, slot: Slot) -> Bool {
   masks.has(@working_days(Month(slot / 32)), slot % 32)
 }
 
+// Says that these are a month of the table and its working days.
+internal spec fn Calendar.describes(self, month: Month, working: Mask) -> Bool {
+  month == Month(month.number) and working == @working_days(Month(month.number))
+}
+
+// Says that there's no working day from `first` to `last`, including both.
+internal spec fn Calendar.is_closed(self, first: Int, last: Int) -> Bool {
+  every slot: Slot { not (first <= slot <= last and @is_open(slot)) }
+}
+
+// Says the same of whole months.
+internal spec fn Calendar.is_closed_for(self, first: Int, last: Int) -> Bool {
+  every month: months.MonthNumber {
+    not (first <= month <= last and @working_days(Month(month)) != 0)
+  }
+}
+
 pub fn Calendar.new(
   work_week: [Weekday] = [:monday, :tuesday, :wednesday, :thursday, :friday],
 ) -> Calendar {
@@ -93,4 +110,12 @@ proof fn follows_the_week(calendar: Calendar, date: Date) {
 
   months.lies_in_its_month(date)
   months.falls_by_weekday(calendar.work_week, date)
+}
+
+internal proof fn Calendar.works_on_real_days(self, month: months.MonthNumber) {
+  claim @working_days(Month(month)) & ~Month(month).all_days() == 0
+
+  prove every bit in 28..32 {
+    if @is_open(32 * month + bit) { scan.has_date(32 * month + bit) }
+  }
 }

@@ -1,5 +1,7 @@
 // Sets of days within one month, each held in one word.
 
+part proofs/masks
+
 // Bit 0 is the 1st of the month, and bit 30 is the 31st.
 pub type Mask = u32
 
@@ -39,22 +41,34 @@ pub inline fn highest(mask: Mask) -> Int {
 // Keeps only the set bit that has `skipped` others below it, if there is one.
 pub inline fn nth_lowest(mask: Mask, skipped: Int) -> Mask {
   require skipped >= 0
+  claim result == nth(mask, skipped, false)
 
   var rest = mask
-  for _ in 0..skipped { rest &= rest -% 1 }  // This clears the lowest bit that's set.
+  for _done in 0..skipped {
+    invariant nth(rest, skipped - _done, false) == nth(mask, skipped, false)
+
+    rest &= rest -% 1  // This clears the lowest bit that's set.
+  }
+
   rest & ~(rest -% 1)
 }
 
 // Keeps only the set bit that has `skipped` others above it, if there is one.
 pub inline fn nth_highest(mask: Mask, skipped: Int) -> Mask {
   require skipped >= 0
+  claim result == nth(mask, skipped, true)
 
   var rest = mask
-  for _ in 0..skipped { rest ^= only_highest(rest) }
+  for _done in 0..skipped {
+    invariant nth(rest, skipped - _done, true) == nth(mask, skipped, true)
+
+    rest ^= only_highest(rest)
+  }
+
   only_highest(rest)
 }
 
-inline fn only_highest(mask: Mask) -> Mask { u32((u64(1) << mask.bit_width()) >> 1) }
+pub inline fn only_highest(mask: Mask) -> Mask { u32((u64(1) << mask.bit_width()) >> 1) }
 
 // Returns the mask with one bit set or cleared.
 pub inline fn with_bit(mask: Mask, bit: Int, is_set: Bool) -> Mask {

@@ -22,6 +22,17 @@ pub type Parts = one([Part; 1]) | several(List<Part>) | irregular(List<(Role, Ru
 
 pub fn Parts.new() -> Parts { :several([]) }
 
+// Lists the rules and their roles, in the order that they were added.
+pub spec fn Parts.rules(self) -> [(Role, Rule)] {
+  match self {
+    :one(only) => [only[0].whole()]
+    :several(list) => list.map(part => part.whole())
+    :irregular(list) => list
+  }
+}
+
+pub spec fn Part.whole(self) -> (Role, Rule) { (@role, Rule.of(@stencil)) }
+
 // Returns none if any rule is more than its stencil.
 pub inline fn Parts.simple(self) -> [Part]? {
   match self {
@@ -32,6 +43,8 @@ pub inline fn Parts.simple(self) -> [Part]? {
 }
 
 pub fn Parts.add(edit self, role: Role, rule: Rule) {
+  claim @rules() == (old self).rules() + [(role, rule)]
+
   if not rule.is_simple() and @simple() is some(parts) {
     self = :irregular(parts.map(part => (part.role, Rule.of(part.stencil))))
   }

@@ -1,8 +1,10 @@
 // Picks one of a rule's days in each month, quarter or year.
 
+part proofs/position
+
 import time
 import ./masks { Mask }
-import ./months { Month }
+import ./months { Month, MonthNumber }
 import ./stencil { Stencil }
 
 // 1 is the first of the days that match, and -1 is the last.
@@ -18,8 +20,8 @@ pub fn Nth.place(self) -> Int {
 pub type Position {
   skipped: u16,  // How many days are passed over before the one that's picked.
   is_from_end: Bool,
-  term_size: u8 where 1 <= it <= 12,  // In months.
-  term_start: u8 where it < 12,       // January is 0.
+  term_size: u8 where it == 1 or it == 3 or it == 12,  // In months.
+  term_start: u8 where it < 12,                        // January is 0.
 }
 
 // Returns none if no term has that many days. `year_start` is the month when a year begins.
@@ -81,6 +83,8 @@ fn Position.picking_in_month(self, base: Stencil) -> Stencil {
 
 // Returns the day that's picked, if it's in this month. `matching` gives any month's candidates.
 pub inline fn Position.pick(self, month: Month, matching: fn(Month) -> Mask) -> Mask {
+  claim if month == Month(month.number) { result == @picked(month.number, matching) }
+
   candidates = matching(month)
   if candidates == 0 { return 0 }
 
@@ -90,10 +94,17 @@ pub inline fn Position.pick(self, month: Month, matching: fn(Month) -> Mask) -> 
 
     // A term that begins or ends beyond the limits of a Date can't be counted from that side.
     if first < 0 or last > months.last_month { return 0 }
-    for number in first..=last {
+    for number in first..last + 1 {
+      invariant 0 <= skipped and skipped == @skipped - count_in(first, number, matching)
+
       skipped -= matching(Month(number)).count_ones()
+      proof count_grows(first, number + 1, last + 1, matching)
       if skipped < 0 { return 0 }
     }
+  }
+
+  proof if skipped >= candidates.count_ones() {
+    masks.nth_runs_out(candidates, skipped, @is_from_end)
   }
 
   if skipped >= candidates.count_ones() { return 0 }

@@ -1,5 +1,7 @@
 // Compiles the description of a rule into a few words, and builds a month's mask from them.
 
+part proofs/rule
+
 import time { Date, YearMonth }
 import ./calendar { Calendar }
 import ./cycle { Cycle, Interval }
@@ -155,7 +157,7 @@ internal inline fn Rule.has_cycle(self) -> Bool { @cycle is not :unbroken }
 internal inline fn Rule.is_simple(self) -> Bool { @cycle is :unbroken and @position is none }
 
 internal fn Rule.due_days(self, calendar: Calendar, month: Month) -> Mask {
-  claim if result != 0 { @first_month() <= month.number <= @last_month() }
+  claim if month == Month(month.number) { result == @days(calendar, month.number) }
 
   if @is_simple() {
     return @stencil.due_days(calendar, month, calendar.working_days(month))

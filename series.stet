@@ -1,5 +1,7 @@
 // Combines rules and their exceptions into one series of meetings.
 
+part proofs/series
+
 import time { Date }
 import ./calendar { Calendar }
 import ./displace
@@ -7,7 +9,7 @@ import ./masks { Mask }
 import ./months { Month, MonthNumber }
 import ./parts { Part, Parts, Role }
 import ./rule { Rule }
-import ./scan { Window, slot_of }
+import ./scan { Slot, Window, slot_of }
 import ./short_day_set { ShortDaySet }
 
 // What becomes of a meeting that's due on an unavailable day. It's skipped, or it moves to the
@@ -29,9 +31,17 @@ pub type Series {
   claim every slot: scan.Slot {
     if @canceled.has(slot) { masks.has(@canceled_months, slot / 32 % 32) }
   }
+  claim every (role, _) in @parts.rules() {
+    (@moves_earlier or role is not :moving_earlier) and (@moves_later or role is not :moving_later)
+  }
 
 // Returns a series with no meetings.
-pub fn Series.new() -> Series { Series { parts: Parts(), canceled: ShortDaySet.new() } }
+pub fn Series.new() -> Series {
+  claim result.parts.rules().is_empty()
+  claim every day: Date { not result.is_canceled(day) }
+
+  Series { parts: Parts(), canceled: ShortDaySet.new() }
+}
 
 // Makes a meeting due on each of the rule's days.
 pub fn Series.add(edit self, rule: Rule, if_unavailable: Shift) {
@@ -129,6 +139,8 @@ internal inline fn Series.meeting_days(self, calendar: Calendar, number: MonthNu
     if masks.has(result, bit) { @can_meet(calendar, 32 * number + bit) }
   }
 
+  claim result == @held_in(calendar, number) by { unfold @held_in(calendar, number) }
+
   month = Month(number)
   working = calendar.working_days(month)
 
@@ -143,24 +155,32 @@ internal inline fn Series.meeting_days(self, calendar: Calendar, number: MonthNu
       month,
       (other, open) => @due(calendar, other, open).earlier,
     )
+    prove is_arriving == @arrives_from_after(calendar, number)
     days |= displace.slide_down(due.earlier, working, is_arriving)
   }
 
+  prove days
+    == due.all & working
+      | displace.slide_down(due.earlier, working, @arrives_from_after(calendar, number))
+  spec so_far = days
   if @moves_later {
     is_arriving = displace.arrives_from_before(
       calendar,
       month,
       (other, open) => @due(calendar, other, open).later,
     )
+    prove is_arriving == @arrives_from_before(calendar, number)
     days |= displace.slide_up(due.later, working, is_arriving)
   }
 
+  prove days
+    == so_far | displace.slide_up(due.later, working, @arrives_from_before(calendar, number))
   days & ~@canceled_days(month.number)
 }
 
 // One month's days when meetings are due, and those of them that would move each way. A meeting
 // is only held if its day is kept.
-data Due { all: Mask = 0, earlier: Mask = 0, later: Mask = 0, kept: Mask }
+internal data Due { all: Mask = 0, earlier: Mask = 0, later: Mask = 0, kept: Mask }
 
 inline fn Due.apply(edit self, role: Role, days: Mask) {
   if role.adds() { @all |= days }
@@ -175,11 +195,19 @@ inline fn Due.apply(edit self, role: Role, days: Mask) {
 
 // `working` is the month's working days.
 inline fn Series.due(self, calendar: Calendar, month: Month, working: Mask) -> Due {
+  claim if calendar.describes(month, working) { result == @due_in(calendar, month.number) }
+
   var due = Due { kept: ~@canceled_days(month.number) }
   if @parts is :irregular(rules) {
-    for (role, rule) in rules { due.apply(role, rule.due_days(calendar, month)) }
+    for at, (role, rule) in rules {
+      invariant if calendar.describes(month, working) { due == @tally(calendar, month.number, at) }
+
+      due.apply(role, rule.due_days(calendar, month))
+    }
   } else if @parts.simple() is some(parts) {
-    for part in parts {
+    for at, part in parts {
+      invariant if calendar.describes(month, working) { due == @tally(calendar, month.number, at) }
+
       due.apply(part.role, part.stencil.due_days(calendar, month, working))
     }
   }

@@ -1,5 +1,7 @@
 // The part of a rule that takes only a few instructions a month. For most rules, that's all of it.
 
+part proofs/stencil
+
 import ./calendar { Calendar }
 import ./masks { Mask }
 import ./months { Beat, Month, MonthNumber }
@@ -51,6 +53,8 @@ pub fn Stencil.is_plain(self) -> Bool {
 
 // `working` is the month's working days.
 pub inline fn Stencil.due_days(self, calendar: Calendar, month: Month, working: Mask) -> Mask {
+  claim if calendar.describes(month, working) { result == @days(calendar, month.number) }
+
   if not @is_in(month.number) {
     if not calendar.may_close_for_a_month or not @ends_term_early(calendar, month.number) {
       return 0
@@ -75,6 +79,8 @@ pub inline fn Stencil.matching_days(self, month: Month, working: Mask) -> Mask {
 
 // Drops the days before the stencil starts and after it ends.
 pub inline fn Stencil.while_running(self, days: Mask, month: MonthNumber) -> Mask {
+  claim result == days & @running(month)
+
   if 32 * month >= @starts and 32 * month + 30 <= @ends { return days }
   days & Window { first: @starts, last: @ends }.mask(month)
 }
@@ -82,8 +88,12 @@ pub inline fn Stencil.while_running(self, days: Mask, month: MonthNumber) -> Mas
 // Says whether this month stands in for the one at the end of its term, which happens if that and
 // any between them have no working day.
 fn Stencil.ends_term_early(self, calendar: Calendar, month: MonthNumber) -> Bool {
+  claim result == @stands_in(calendar, month, 1)
+
   if @scope is not :working_term { return false }
   for distance in 1..12 {
+    invariant @stands_in(calendar, month, distance) == @stands_in(calendar, month, 1)
+
     other = MonthNumber.of(if @place < 0 { month + distance } else { month - distance }) else break
     if calendar.working_days(Month(other)) != 0 { break }
     if @is_in(other) { return true }

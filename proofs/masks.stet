@@ -1,0 +1,67 @@
+part of masks
+
+// Keeps only the set bit that's reached by passing over `skipped` others, from one end.
+pub spec fn nth(mask: Mask, skipped: Int, is_from_end: Bool) -> Mask {
+  decreases max(skipped, 0)
+  claim result & ~mask == 0
+
+  if skipped < 0 { return 0 }
+
+  first = first_of(mask, is_from_end)
+  if skipped == 0 { first } else { nth(mask ^ first, skipped - 1, is_from_end) }
+}
+
+spec fn first_of(mask: Mask, is_from_end: Bool) -> Mask {
+  if is_from_end { only_highest(mask) } else { mask & ~(mask -% 1) }
+}
+
+// Returns the bits that a count from one end passes on its way to this one.
+pub spec fn ahead_of(bit: Int, is_from_end: Bool) -> Mask {
+  require 0 <= bit < 32
+
+  if is_from_end { ~u32(1) <<% bit } else { (u32(1) << bit) - 1 }
+}
+
+pub proof fn nth_counts(mask: Mask, skipped: Int, is_from_end: Bool, bit: Int) {
+  require 0 <= bit < 32
+  decreases max(skipped, 0)
+  claim has(nth(mask, skipped, is_from_end), bit)
+    == (has(mask, bit) and (mask & ahead_of(bit, is_from_end)).count_ones() == skipped)
+
+  first = first_of(mask, is_from_end)
+  ahead = ahead_of(bit, is_from_end)
+  first_is_ahead(mask, is_from_end, bit)
+  if skipped > 0 {
+    nth_counts(mask ^ first, skipped - 1, is_from_end, bit)
+    if has(mask ^ first, bit) { one_fewer(mask, first, ahead) }
+  }
+}
+
+proof fn first_is_ahead(mask: Mask, is_from_end: Bool, bit: Int) {
+  require 0 <= bit < 32
+
+  first = first_of(mask, is_from_end)
+  ahead = ahead_of(bit, is_from_end)
+
+  claim has(first, bit) == (has(mask, bit) and (mask & ahead).count_ones() == 0) by bits
+  claim has(mask ^ first, bit) == (has(mask, bit) and not has(first, bit)) by bits
+  claim if has(mask ^ first, bit) { first & mask & ahead != 0 } by { cases bit }
+  claim first & (first -% 1) == 0 by bits
+}
+
+pub proof fn nth_runs_out(mask: Mask, skipped: Int, is_from_end: Bool) {
+  require skipped >= mask.count_ones()
+  decreases skipped
+  claim nth(mask, skipped, is_from_end) == 0
+
+  if mask != 0 {
+    first = first_of(mask, is_from_end)
+    prove (mask ^ first).count_ones() == mask.count_ones() - 1 by bits
+    nth_runs_out(mask ^ first, skipped - 1, is_from_end)
+  }
+}
+
+proof fn one_fewer(mask: Mask, one: Mask, among: Mask) {
+  require one & (one -% 1) == 0, one & mask & among != 0
+  claim ((mask ^ one) & among).count_ones() == (mask & among).count_ones() - 1 by bits
+}

@@ -1,0 +1,77 @@
+// Describes a series' meetings in terms of masks and slots, for the proofs.
+
+part of series
+
+// What the first `count` rules make of a month.
+internal spec fn Series.tally(self, calendar: Calendar, month: MonthNumber, count: Int) -> Due {
+  require 0 <= count <= @parts.rules().size
+  decreases count
+  claim result.all & ~Month(month).all_days() == 0
+  claim result.earlier & ~result.all == 0 and result.later & ~result.all == 0
+  claim (@moves_earlier or result.earlier == 0) and (@moves_later or result.later == 0)
+
+  if count == 0 { return Due { kept: ~@canceled_days(month) } }
+
+  (role, rule) = @parts.rules()[count - 1]
+  days = rule.days(calendar, month)
+  before = @tally(calendar, month, count - 1)
+  match role {
+    :skipping => Due { ..before, all: before.all | days }
+    :moving_earlier => Due { ..before, all: before.all | days, earlier: before.earlier | days }
+    :moving_later => Due { ..before, all: before.all | days, later: before.later | days }
+    :exception => Due { ..before, kept: before.kept & ~days }
+    :limit => Due { ..before, kept: before.kept & days }
+  }
+}
+
+internal spec fn Series.due_in(self, calendar: Calendar, month: MonthNumber) -> Due {
+  opaque
+
+  claim result.earlier & Month(month).all_days() == result.earlier
+    and result.earlier & 0x7fff_ffff == result.earlier
+  claim result.later & Month(month).all_days() == result.later
+  claim (@moves_earlier or result.earlier == 0) and (@moves_later or result.later == 0)
+
+  due = @tally(calendar, month, @parts.rules().size)
+  Due {
+    ..due,
+    all: due.all & due.kept,
+    earlier: due.earlier & due.kept,
+    later: due.later & due.kept,
+  }
+}
+
+// The days when the series meets.
+internal spec fn Series.held_in(self, calendar: Calendar, month: MonthNumber) -> Mask {
+  opaque
+
+  due = @due_in(calendar, month)
+  working = calendar.working_days(Month(month))
+  moved_up = displace.slide_up(due.later, working, @arrives_from_before(calendar, month))
+  moved_down = displace.slide_down(due.earlier, working, @arrives_from_after(calendar, month))
+  (due.all & working | moved_down | moved_up) & ~@canceled_days(month)
+}
+
+// Says that a meeting leaves an earlier month, and that only unavailable days lead here from there.
+internal spec fn Series.arrives_from_before(self, calendar: Calendar, month: MonthNumber) -> Bool {
+  claim if result { @moves_later }
+
+  any other: MonthNumber {
+    other < month
+      and calendar.is_closed_for(other + 1, month - 1)
+      and displace.leaves_up(@due_in(calendar, other).later, calendar.working_days(Month(other)))
+  }
+}
+
+internal spec fn Series.arrives_from_after(self, calendar: Calendar, month: MonthNumber) -> Bool {
+  claim if result { @moves_earlier }
+
+  any other: MonthNumber {
+    other > month
+      and calendar.is_closed_for(month + 1, other - 1)
+      and displace.leaves_down(
+        @due_in(calendar, other).earlier,
+        calendar.working_days(Month(other)),
+      )
+  }
+}
