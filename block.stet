@@ -1,6 +1,8 @@
 // Works out a series' masks for a block of months at once, with a month in each lane of a vector.
 // It's the same job as Series.meeting_days, for the series and calendars that nearly everyone has.
 
+part proofs/block
+
 import ./calendar { Calendar }
 import ./displace
 import ./masks { Mask }
@@ -34,49 +36,127 @@ pub inline fn Block.meeting_days(
   parts: [Part],
   calendar: Calendar,
 ) -> [Mask; n] {
+  proved require not calendar.may_close_for_a_month and series.parts.are(parts)
   claim every k in 0..n {
     every bit in 0..32 {
       if masks.has(result[k], bit) { series.can_meet(calendar, 32 * (@first + k) + bit) }
     }
   }
 
+  claim every k in 1..n - 1 { result[k] == series.held_in(calendar, @first + k) }
+
   working = @working_days(calendar)
   uncanceled = @uncanceled_days(series)
+  prove every k in 0..n { same_days(uncanceled[k], ~series.canceled_days(@first + k)) } by {
+    are_opposite(uncanceled[k], series.canceled_days(@first + k))
+  }
+
+  (due, earlier, later) = @due(series, parts, calendar, working, uncanceled)
+  var all = copy due
+  if series.moves_later {
+    (before, working_before) = (rotated(later, n - 1), rotated(working, n - 1))
+    all = row<n>(
+      k => all[k]
+        | displace.slide_up(later[k], working[k], displace.leaves_up(before[k], working_before[k]))
+    )
+  }
+
+  spec with_later = all
+  prove every k in 1..n - 1 {
+    all[k]
+      == due[k]
+        | displace.slide_up(later[k], working[k], displace.leaves_up(later[k - 1], working[k - 1]))
+  }
+
+  if series.moves_earlier {
+    (after, working_after) = (rotated(earlier, 1), rotated(working, 1))
+    all = row<n>(
+      k => all[k] | displace.slide_down(
+        earlier[k],
+        working[k],
+        displace.leaves_down(after[k], working_after[k]),
+      )
+    )
+  }
+
+  prove every k in 1..n - 1 {
+    all[k]
+      == with_later[k] | displace.slide_down(
+        earlier[k],
+        working[k],
+        displace.leaves_down(earlier[k + 1], working[k + 1]),
+      )
+  }
+
+  prove every k in 1..n - 1 {
+    all[k] & working[k] & uncanceled[k] == series.held_in(calendar, @first + k)
+  } by {
+    lane_is_held(series, calendar, @first + k, uncanceled[k])
+  }
+
+  row<n>(k => all[k] & working[k] & uncanceled[k])
+}
+
+// Returns the days when meetings are due, and those of them that would move earlier and later.
+inline fn Block.due(
+  self,
+  series: Series,
+  parts: [Part],
+  calendar: Calendar,
+  working: [Mask; n],
+  uncanceled: [Mask; n],
+) -> ([Mask; n], [Mask; n], [Mask; n]) {
+  proved require not calendar.may_close_for_a_month and series.parts.are(parts)
+  proved require every k in 0..n { working[k] == calendar.working_days(Month(@first + k)) }
+  proved require every k in 0..n { same_days(uncanceled[k], ~series.canceled_days(@first + k)) }
+  claim every k in 0..n {
+    spec due = series.due_in(calendar, @first + k)
+    result.0[k] == due.all and result.1[k] == due.earlier and result.2[k] == due.later
+  }
+
   var all: [Mask; n] = [0; n], earlier: [Mask; n] = [0; n], later: [Mask; n] = [0; n]
   var kept = copy uncanceled
-  for part in parts {
+  for at, part in parts {
+    invariant every k in 0..n { all[k] == series.tally(calendar, @first + k, at).all }
+    invariant every k in 0..n { earlier[k] == series.tally(calendar, @first + k, at).earlier }
+    invariant every k in 0..n { later[k] == series.tally(calendar, @first + k, at).later }
+    invariant every k in 0..n {
+      same_days(kept[k], series.tally(calendar, @first + k, at).kept)
+    }
+
     days = @due_days(part, working)
+    prove series.parts.rules()[at].0 == part.role
+    prove every k in 0..n {
+      days[k] == series.parts.rules()[at].1.days(calendar, @first + k)
+    } by {
+      is_usual(part, calendar, @first + k)
+    }
+
     if part.role is :exception {
-      for k in 0..n { kept[k] &= ~days[k] }
+      kept = row<n>(k => kept[k] & ~days[k])
     } else if part.role is :limit {
-      for k in 0..n { kept[k] &= days[k] }
+      kept = row<n>(k => kept[k] & days[k])
     } else {
-      for k in 0..n { all[k] |= days[k] }
+      all = row<n>(k => all[k] | days[k])
       if part.role is :moving_earlier { earlier = row<n>(k => earlier[k] | days[k]) }
       if part.role is :moving_later { later = row<n>(k => later[k] | days[k]) }
     }
   }
 
-  for k in 0..n { all[k] &= kept[k] }
-  if series.moves_later {
-    for k in 0..n { later[k] &= kept[k] }
-    (before, working_before) = (rotated(later, n - 1), rotated(working, n - 1))
-    for k in 0..n {
-      is_arriving = displace.leaves_up(before[k], working_before[k])
-      all[k] |= displace.slide_up(later[k], working[k], is_arriving)
-    }
+  prove every k in 0..n {
+    spec due = series.due_in(calendar, @first + k)
+    all[k] & kept[k] == due.all
+      and earlier[k] & kept[k] == due.earlier
+      and later[k] & kept[k] == due.later
+  } by {
+    keeps_its_tally(series, calendar, @first + k, kept[k])
   }
 
-  if series.moves_earlier {
-    for k in 0..n { earlier[k] &= kept[k] }
-    (after, working_after) = (rotated(earlier, 1), rotated(working, 1))
-    for k in 0..n {
-      is_arriving = displace.leaves_down(after[k], working_after[k])
-      all[k] |= displace.slide_down(earlier[k], working[k], is_arriving)
-    }
-  }
-
-  row<n>(k => all[k] & working[k] & uncanceled[k])
+  (
+    row<n>(k => all[k] & kept[k]),
+    row<n>(k => earlier[k] & kept[k]),
+    row<n>(k => later[k] & kept[k]),
+  )
 }
 
 inline fn Block.working_days(self, calendar: Calendar) -> [Mask; n] {
@@ -98,8 +178,8 @@ inline fn Block.working_days(self, calendar: Calendar) -> [Mask; n] {
 
 inline fn Block.uncanceled_days(self, series: Series) -> [Mask; n] {
   claim every k in 0..n {
-    every bit in 0..32 {
-      if masks.has(result[k], bit) { not series.canceled.has(32 * (@first + k) + bit) }
+    every bit in 0..31 {
+      masks.has(result[k], bit) != series.canceled.has(32 * (@first + k) + bit)
     }
   }
 
@@ -109,10 +189,8 @@ inline fn Block.uncanceled_days(self, series: Series) -> [Mask; n] {
 
   for at, slot in slots {
     invariant every k in 0..n {
-      every bit in 0..32 {
-        if masks.has(days[k], bit) {
-          every done in 0..at { slots[done] != 32 * (@first + k) + bit }
-        }
+      every bit in 0..31 {
+        masks.has(days[k], bit) == every done in 0..at { slots[done] != 32 * (@first + k) + bit }
       }
     }
 
@@ -125,46 +203,96 @@ inline fn Block.uncanceled_days(self, series: Series) -> [Mask; n] {
 // Returns the days of the month that starts at `first_slot`, less the slot if it's one of them.
 inline fn all_but(slot: u32, first_slot: i32) -> Mask {
   require first_slot >= 0
-  claim every bit in 0..32 {
-    if masks.has(result, bit) { slot != first_slot + bit }
-  }
+  claim every bit in 0..31 { masks.has(result, bit) == (slot != first_slot + bit) }
 
   // A slot in another month comes out as bit 31, which is no day.
   ~(u32(1) << Int(min(slot -% u32(first_slot), 31)))
 }
 
 inline fn Block.due_days(self, part: Part, working: [Mask; n]) -> [Mask; n] {
+  claim every k in 0..n { result[k] == part.stencil.usual_days(@first + k, working[k]) }
+
   rule = part.stencil
   var days = row<n>(k => {
     @on_beat(rule.beat, k) & (rule.days_from_start | rule.days_from_end >> @lacks(k)) & @all_days(k)
   })
 
+  spec on_pattern = days
+  prove every k in 0..n { days[k] == rule.on_pattern(Month(@first + k)) }
+  proof if part.is_plain {
+    prove every k in 0..n { days[k] == rule.usual_days(@first + k, working[k]) } by {
+      rule.is_just_its_pattern(@first + k, working[k])
+    }
+  }
+
   if part.is_plain { return days }
 
   if rule.months_of_year != stencil.every_month {
     january = @first % 12
-    for k in 0..n {
-      days[k] = if month_bits[january + k] & u32(rule.months_of_year) != 0 { days[k] } else { 0 }
-    }
+    days =
+      row<n>(k => if month_bits[january + k] & u32(rule.months_of_year) != 0 { days[k] } else { 0 })
+  }
+
+  prove every k in 0..n {
+    days[k] == if rule.is_in(@first + k) { on_pattern[k] } else { 0 }
+  } by {
+    month_bit_is(rule.months_of_year, @first, k)
   }
 
   if rule.scope is not :any_day { days = row<n>(k => days[k] & working[k]) }
+  prove every k in 0..n { days[k] == rule.usual_candidates(@first + k, working[k]) }
+
   if rule.place > 0 {
-    for _ in 1..rule.place {
-      for k in 0..n { days[k] &= days[k] -% 1 }
-    }
-
-    for k in 0..n { days[k] &= 0 -% days[k] }
+    days = nth_lowest(days, rule.place - 1)
   } else if rule.place < 0 {
-    for _ in rule.place..-1 {
-      for k in 0..n { days[k] &= below_highest(days[k]) }
-    }
+    days = nth_highest(days, -1 - rule.place)
+  }
 
-    for k in 0..n { days[k] &= ~below_highest(days[k]) }
+  prove every k in 0..n {
+    days[k] == rule.placed(rule.usual_candidates(@first + k, working[k])) and days[k] < 1 << 31
   }
 
   if rule.starts <= 32 * @first and rule.ends >= 32 * (@first + n) { return days }
   @within(days, Window { first: rule.starts, last: rule.ends })
+}
+
+// Does what masks.nth_lowest does, in each lane.
+inline fn nth_lowest<n>(lanes: [Mask; n], skipped: Size) -> [Mask; n] {
+  claim every k in 0..n { result[k] == masks.nth(lanes[k], skipped, false) }
+
+  var rest = copy lanes
+  for _done in 0..skipped {
+    invariant every k in 0..n {
+      masks.nth(rest[k], skipped - _done, false) == masks.nth(lanes[k], skipped, false)
+    }
+
+    prove every k in 0..n {
+      masks.nth(rest[k] & (rest[k] -% 1), skipped - _done - 1, false)
+        == masks.nth(rest[k], skipped - _done, false)
+    } by {
+      masks.nth_lowest_step(rest[k], skipped - _done)
+    }
+
+    rest = row<n>(k => rest[k] & (rest[k] -% 1))
+  }
+
+  row<n>(k => rest[k] & (0 -% rest[k]))
+}
+
+// Does what masks.nth_highest does, in each lane.
+inline fn nth_highest<n>(lanes: [Mask; n], skipped: Size) -> [Mask; n] {
+  claim every k in 0..n { result[k] == masks.nth(lanes[k], skipped, true) }
+
+  var rest = copy lanes
+  for _done in 0..skipped {
+    invariant every k in 0..n {
+      masks.nth(rest[k], skipped - _done, true) == masks.nth(lanes[k], skipped, true)
+    }
+
+    rest = row<n>(k => rest[k] & below_highest(rest[k]))
+  }
+
+  row<n>(k => rest[k] & ~below_highest(rest[k]))
 }
 
 // Keeps the days that are in the window.
@@ -174,6 +302,8 @@ pub inline fn Block.within(self, days: [Mask; n], window: Window) -> [Mask; n] {
       if masks.has(result[k], bit) { window.has(32 * (@first + k) + bit) }
     }
   }
+
+  claim every k in 0..n { result[k] == days[k] & window.mask(@first + k) }
 
   row<n>(k => {
     before = (i32(window.first) - @first_slot(k)).clamp(0, 31)
@@ -209,6 +339,9 @@ inline fn Block.on_beat(self, beat: months.Beat, lane: Int) -> Mask {
 
 // Returns all the bits below the highest one that's set. Not every vector unit can count zeros.
 inline fn below_highest(mask: Mask) -> Mask {
+  claim mask & result == mask ^ masks.only_highest(mask) by bits
+  claim mask & ~result == masks.only_highest(mask) by bits
+
   var bits = mask >> 1
   for step in 0..5 { bits |= bits >> (1 << step) }
   bits
@@ -227,5 +360,13 @@ pub inline fn row<n>(lane: pure fn(Int) -> u32) -> [u32; n] {
 
 // Gives each lane the value of the one that's `distance` after it.
 inline fn rotated<n>(lanes: [u32; n], distance: Size) -> [u32; n] {
+  claim if distance == 1 {
+    every k in 0..n - 1 { result[k] == lanes[k + 1] }
+  }
+
+  claim if distance == n - 1 {
+    every k in 1..n { result[k] == lanes[k - 1] }
+  }
+
   row<n>(k => lanes[(k + distance) % n])
 }

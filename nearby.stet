@@ -19,6 +19,12 @@ pub simd fn two_months(series: Series, calendar: Calendar, month: Int) -> u64? {
     }
   }
 
+  claim if result is some(days) {
+    1 <= month < months.last_month
+      and u32.wrap(days) == series.held_in(calendar, month)
+      and u32(days >> 32) == series.held_in(calendar, month + 1)
+  }
+
   if not (1 <= month <= months.last_month - 2) { return none }
 
   parts = try series.simple_parts(calendar)

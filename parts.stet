@@ -31,10 +31,17 @@ pub spec fn Parts.rules(self) -> [(Role, Rule)] {
   }
 }
 
+// Says that these parts are all of the rules.
+pub spec fn Parts.are(self, parts: [Part]) -> Bool {
+  parts.size == @rules().size and every at in 0..parts.size { @rules()[at] == parts[at].whole() }
+}
+
 pub spec fn Part.whole(self) -> (Role, Rule) { (@role, Rule.of(@stencil)) }
 
 // Returns none if any rule is more than its stencil.
 pub inline fn Parts.simple(self) -> [Part]? {
+  claim if result is some(parts) { @are(parts) }
+
   match self {
     :one(only) => only
     :several(list) => list

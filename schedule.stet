@@ -33,7 +33,7 @@ pub fn Schedule.mask(self, month: YearMonth) -> Mask {
 
 pub fn Schedule.meets_on(self, date: Date) -> Bool {
   claim if result { @can_meet_on(date) }
-  tested claim result == @meets_in(slot_of(date))
+  claim result == @meets_in(slot_of(date))
 
   masks.has(@quick_meeting_days(months.month_of(date)), date.day - 1)
 }
@@ -158,9 +158,7 @@ spec fn Schedule.can_meet_on(self, date: Date) -> Bool {
   @calendar.is_available(date) and not @series.is_canceled(date)
 }
 
-spec fn Schedule.meets_in(self, slot: Slot) -> Bool {
-  masks.has(@meeting_days(slot / 32), slot % 32)
-}
+internal spec fn Schedule.meets_in(self, slot: Slot) -> Bool { @series.meets_in(@calendar, slot) }
 
 inline fn outcome(slot: Slot?, limit: Date) -> Search {
   proved require if slot is some(found) { scan.has_date(found) }
@@ -173,10 +171,14 @@ internal fn Schedule.meeting_days(self, month: MonthNumber) -> Mask {
     if masks.has(result, bit) { @series.can_meet(@calendar, 32 * month + bit) }
   }
 
+  claim result == @series.held_in(@calendar, month)
+
   @series.meeting_days(@calendar, month)
 }
 
 inline fn Schedule.quick_meeting_days(self, month: MonthNumber) -> Mask {
+  claim result == @series.held_in(@calendar, month)
+
   if nearby.two_months(@series, @calendar, month) is some(days) {
     u32.wrap(days)
   } else {

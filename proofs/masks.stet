@@ -65,3 +65,17 @@ proof fn one_fewer(mask: Mask, one: Mask, among: Mask) {
   require one & (one -% 1) == 0, one & mask & among != 0
   claim ((mask ^ one) & among).count_ones() == (mask & among).count_ones() - 1 by bits
 }
+
+pub proof fn fits_a_month(days: Mask, all_days: Mask) {
+  require days & ~all_days == 0, all_days < 1 << 31
+  claim days < 1 << 31 by bits
+}
+
+pub proof fn nth_lowest_step(mask: Mask, skipped: Int) {
+  claim nth(mask, 0, false) == mask & (0 -% mask)
+  claim if skipped > 0 {
+    nth(mask, skipped, false) == nth(mask & (mask -% 1), skipped - 1, false)
+  }
+
+  prove mask ^ first_of(mask, false) == mask & (mask -% 1) by bits
+}

@@ -41,9 +41,19 @@ internal spec fn Series.due_in(self, calendar: Calendar, month: MonthNumber) -> 
   }
 }
 
+internal spec fn Series.meets_in(self, calendar: Calendar, slot: Slot) -> Bool {
+  claim if result {
+    @can_meet(calendar, slot) and scan.has_date(slot) and slot % 32 < 31
+  }
+
+  masks.has(@held_in(calendar, slot / 32), slot % 32)
+}
+
 // The days when the series meets.
 internal spec fn Series.held_in(self, calendar: Calendar, month: MonthNumber) -> Mask {
   opaque
+
+  claim result & ~calendar.working_days(Month(month)) == 0 and result & @canceled_days(month) == 0
 
   due = @due_in(calendar, month)
   working = calendar.working_days(Month(month))
@@ -74,4 +84,38 @@ internal spec fn Series.arrives_from_after(self, calendar: Calendar, month: Mont
         calendar.working_days(Month(other)),
       )
   }
+}
+
+// Where each month has a working day, a meeting can only come from the month on either side.
+internal proof fn Series.depends_on_neighbors(self, calendar: Calendar, month: MonthNumber) {
+  require 0 < month < months.last_month
+  require calendar.working_days(Month(month - 1)) != 0, calendar.working_days(Month(month + 1)) != 0
+  claim @held_in(calendar, month) == @held_among_neighbors(calendar, month)
+
+  prove @arrives_from_before(calendar, month) == displace.leaves_up(
+    @due_in(calendar, month - 1).later,
+    calendar.working_days(Month(month - 1)),
+  )
+  prove @arrives_from_after(calendar, month) == displace.leaves_down(
+    @due_in(calendar, month + 1).earlier,
+    calendar.working_days(Month(month + 1)),
+  )
+
+  unfold @held_in(calendar, month)
+}
+
+internal spec fn Series.held_among_neighbors(self, calendar: Calendar, month: MonthNumber) -> Mask {
+  require 0 < month < months.last_month
+
+  due = @due_in(calendar, month)
+  working = calendar.working_days(Month(month))
+  from_before =
+    displace.leaves_up(@due_in(calendar, month - 1).later, calendar.working_days(Month(month - 1)))
+  from_after = displace.leaves_down(
+    @due_in(calendar, month + 1).earlier,
+    calendar.working_days(Month(month + 1)),
+  )
+  moved_up = displace.slide_up(due.later, working, from_before)
+  moved_down = displace.slide_down(due.earlier, working, from_after)
+  (due.all & working | moved_down | moved_up) & ~@canceled_days(month)
 }

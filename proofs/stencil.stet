@@ -8,16 +8,7 @@ pub spec fn Stencil.days(self, calendar: Calendar, month: MonthNumber) -> Mask {
 
   if not @is_in(month) and not @stands_in(calendar, month, 1) { return 0 }
 
-  candidates = @candidates(calendar, month)
-  placed = if @place == 0 {
-    candidates
-  } else if @place > 0 {
-    masks.nth(candidates, @place - 1, false)
-  } else {
-    masks.nth(candidates, -1 - @place, true)
-  }
-
-  placed & @running(month)
+  @placed(@candidates(calendar, month)) & @running(month)
 }
 
 pub spec fn Stencil.candidates(self, calendar: Calendar, month: MonthNumber) -> Mask {
@@ -46,4 +37,45 @@ pub spec fn Stencil.stands_in(self, calendar: Calendar, month: MonthNumber, dist
     and 0 <= other <= months.last_month
     and calendar.working_days(Month(other)) == 0
     and (@is_in(other) or @stands_in(calendar, month, distance + 1))
+}
+
+// The same as `days`, on a calendar where every month has a working day.
+pub spec fn Stencil.usual_days(self, month: MonthNumber, working: Mask) -> Mask {
+  @placed(@usual_candidates(month, working)) & @running(month)
+}
+
+pub spec fn Stencil.usual_candidates(self, month: MonthNumber, working: Mask) -> Mask {
+  claim result < 1 << 31
+
+  in_month = if @is_in(month) { @on_pattern(Month(month)) } else { 0 }
+  if @scope is :any_day { in_month } else { in_month & working }
+}
+
+pub spec fn Stencil.on_pattern(self, month: Month) -> Mask {
+  claim result < 1 << 31
+
+  month.on_beat(@beat) & (@days_from_start | @days_from_end >> month.lacks) & month.all_days()
+}
+
+pub proof fn Stencil.matches_on_pattern(self, month: Month, working: Mask) {
+  require working & ~month.all_days() == 0
+  claim @matching_days(month, working)
+    == if @scope is :any_day { @on_pattern(month) } else { @on_pattern(month) & working }
+}
+
+pub proof fn Stencil.is_just_its_pattern(self, month: MonthNumber, working: Mask) {
+  require @is_plain()
+  claim @usual_days(month, working) == @on_pattern(Month(month))
+}
+
+pub spec fn Stencil.placed(self, candidates: Mask) -> Mask {
+  claim result & ~candidates == 0
+
+  if @place == 0 {
+    candidates
+  } else if @place > 0 {
+    masks.nth(candidates, @place - 1, false)
+  } else {
+    masks.nth(candidates, -1 - @place, true)
+  }
 }
