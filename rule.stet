@@ -140,7 +140,17 @@ fn compile_months(months_of_year: List<Int>?) -> MonthsOfYear fails PatternError
 
 // Returns the days of the month when the rule's meetings are due, before any is displaced.
 pub fn Rule.mask(self, calendar: Calendar, month: YearMonth) -> Mask {
+  claim every day: Date {
+    if day.year_month() == month { masks.has(result, day.day - 1) == @is_due(calendar, day) }
+  }
+
   @due_days(calendar, Month(months.number_of(month)))
+}
+
+pub spec fn Rule.is_due(self, calendar: Calendar, day: Date) -> Bool {
+  claim if result and @stencil.scope is not :any_day { calendar.is_available(day) }
+
+  masks.has(@days(calendar, months.month_of(day)), day.day - 1)
 }
 
 internal inline fn Rule.first_month(self) -> MonthNumber { @stencil.first_month() }

@@ -16,6 +16,19 @@ pub inline fn slot_of(date: Date) -> Slot { 32 * months.month_of(date) + date.da
 
 pub spec fn has_date(slot: Slot) -> Bool { slot % 32 < months.size_of(slot / 32) }
 
+pub spec fn date_at(slot: Slot) -> Date {
+  require has_date(slot)
+  claim slot_of(result) == slot
+
+  Date { year: slot / 32 / 12, month: slot / 32 % 12 + 1, day: slot % 32 + 1 }
+}
+
+pub proof fn keeps_order(one: Date, other: Date) {
+  claim (one < other) == (slot_of(one) < slot_of(other))
+  claim (one <= other) == (slot_of(one) <= slot_of(other))
+  claim (one == other) == (slot_of(one) == slot_of(other))
+}
+
 pub inline fn date_of(slot: Slot) -> Date {
   proved require has_date(slot)
 

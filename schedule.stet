@@ -34,6 +34,7 @@ pub fn Schedule.mask(self, month: YearMonth) -> Mask {
 pub fn Schedule.meets_on(self, date: Date) -> Bool {
   claim if result { @can_meet_on(date) }
   claim result == @meets_in(slot_of(date))
+  claim result == @series.meets(@calendar, date) by { @series.meets_as_meant(@calendar, date) }
 
   masks.has(@quick_meeting_days(months.month_of(date)), date.day - 1)
 }

@@ -1,6 +1,6 @@
 // Combines rules and their exceptions into one series of meetings.
 
-part proofs/series
+part meaning, proofs/meaning, proofs/series
 
 import time { Date }
 import ./calendar { Calendar }
@@ -45,6 +45,24 @@ pub fn Series.new() -> Series {
 
 // Makes a meeting due on each of the rule's days.
 pub fn Series.add(edit self, rule: Rule, if_unavailable: Shift) {
+  claim every calendar: Calendar {
+    every due: Date {
+      every held: Date {
+        @sends(calendar, due, held)
+          == ((old self).sends(calendar, due, held)
+            or (rule.is_due(calendar, due) and lands(calendar, if_unavailable, due, held)))
+      }
+    }
+  } by {
+    sends_one_more(old self, self, rule, if_unavailable, calendar, due, held)
+  }
+
+  claim every calendar: Calendar {
+    every due: Date { @allows(calendar, due) == (old self).allows(calendar, due) }
+  }
+
+  claim @cancels_the_same(old self)
+
   // A rule that only names working days has nothing to move.
   role: Role = match if rule.stencil.scope is :any_day { if_unavailable } else { :skip } {
     :skip => :skipping
@@ -58,16 +76,39 @@ pub fn Series.add(edit self, rule: Rule, if_unavailable: Shift) {
 }
 
 // Drops the meetings that are due on the rule's days. Others may still be displaced onto them.
-pub fn Series.except(edit self, rule: Rule) { @parts.add(:exception, rule) }
+pub fn Series.except(edit self, rule: Rule) {
+  claim every calendar: Calendar {
+    every due: Date {
+      @allows(calendar, due)
+        == ((old self).allows(calendar, due) and not rule.is_due(calendar, due))
+    }
+  }
+
+  claim @sends_the_same(old self) and @cancels_the_same(old self)
+
+  @parts.add(:exception, rule)
+}
 
 // Drops the meetings that aren't due on the rule's days.
-pub fn Series.limit_to(edit self, rule: Rule) { @parts.add(:limit, rule) }
+pub fn Series.limit_to(edit self, rule: Rule) {
+  claim every calendar: Calendar {
+    every due: Date {
+      @allows(calendar, due) == ((old self).allows(calendar, due) and rule.is_due(calendar, due))
+    }
+  }
+
+  claim @sends_the_same(old self) and @cancels_the_same(old self)
+
+  @parts.add(:limit, rule)
+}
 
 // Drops any meeting that's due on this date or is displaced onto it.
 pub fn Series.cancel(edit self, date: Date) {
   claim every day: Date {
     @is_canceled(day) == (day == date or (old self).is_canceled(day))
   }
+
+  claim @parts.rules() == (old @parts).rules()
 
   @canceled.add(slot_of(date))
   @canceled_months |= u32(1) << (months.month_of(date) % 32)
@@ -78,6 +119,8 @@ pub fn Series.restore(edit self, date: Date) {
   claim every day: Date {
     @is_canceled(day) == (day != date and (old self).is_canceled(day))
   }
+
+  claim @parts.rules() == (old @parts).rules()
 
   @canceled.remove(slot_of(date))
 }

@@ -1,0 +1,346 @@
+// Proves that a series' masks have the days that meaning.stet says.
+
+part of series
+
+internal proof fn Series.meets_as_meant(self, calendar: Calendar, day: Date) {
+  claim @meets_in(calendar, slot_of(day)) == @meets(calendar, day)
+
+  @meets_by_slot(calendar, slot_of(day))
+  prove every due: Date {
+    if @sends(calendar, due, day) and @allows(calendar, due) and not @is_canceled(due) {
+      calendar.is_open(slot_of(day)) and @reaches(calendar, slot_of(due), slot_of(day))
+    }
+  } by {
+    @reaches_as_meant(calendar, due, day)
+  }
+
+  prove every from: Slot {
+    if calendar.is_open(slot_of(day))
+        and @reaches(calendar, from, slot_of(day))
+        and not @is_canceled(day) {
+      @meets(calendar, day)
+    }
+  } by {
+    @is_due_on_a_date(calendar, from)
+    @reaches_as_meant(calendar, scan.date_at(from), day)
+    prove @sends(calendar, scan.date_at(from), day)
+      and @allows(calendar, scan.date_at(from))
+      and not @is_canceled(scan.date_at(from))
+  }
+}
+
+// A rule that only names working days may be kept as one that skips, since nothing of it moves.
+proof fn sends_one_more(
+  before: Series,
+  after: Series,
+  rule: Rule,
+  shift: Shift,
+  calendar: Calendar,
+  due: Date,
+  held: Date,
+) {
+  require after.parts.rules().size == before.parts.rules().size + 1
+
+  role = after.parts.rules()[before.parts.rules().size].0
+
+  require after.parts.rules() == before.parts.rules() + [(role, rule)]
+  require role.adds(), shift_of(role) == shift or rule.stencil.scope is not :any_day
+
+  claim after.sends(calendar, due, held)
+    == (before.sends(calendar, due, held)
+      or (rule.is_due(calendar, due) and lands(calendar, shift, due, held)))
+
+  prove if rule.is_due(calendar, due) {
+    lands(calendar, shift_of(role), due, held) == lands(calendar, shift, due, held)
+  } by {
+    scan.keeps_order(due, held)
+  }
+}
+
+// Says that a meeting that's due in one slot is held in the other, if that's a working day.
+spec fn Series.reaches(self, calendar: Calendar, from: Slot, to: Slot) -> Bool {
+  (from == to and masks.has(@due_in(calendar, from / 32).all, from % 32))
+    or @moves_up(calendar, from, to)
+    or @moves_down(calendar, from, to)
+}
+
+spec fn Series.moves_up(self, calendar: Calendar, from: Slot, to: Slot) -> Bool {
+  from <= to
+    and masks.has(@due_in(calendar, from / 32).later, from % 32)
+    and calendar.is_closed(from, to - 1)
+}
+
+spec fn Series.moves_down(self, calendar: Calendar, from: Slot, to: Slot) -> Bool {
+  from >= to
+    and masks.has(@due_in(calendar, from / 32).earlier, from % 32)
+    and calendar.is_closed(to + 1, from)
+}
+
+proof fn Series.is_due_on_a_date(self, calendar: Calendar, from: Slot) {
+  due = @due_in(calendar, from / 32)
+
+  claim if masks.has(due.all, from % 32)
+      or masks.has(due.earlier, from % 32)
+      or masks.has(due.later, from % 32) {
+    scan.has_date(from)
+  }
+
+  unfold @due_in(calendar, from / 32)
+  prove due.all & ~Month(from / 32).all_days() == 0
+}
+
+proof fn Series.reaches_as_meant(self, calendar: Calendar, due: Date, held: Date) {
+  claim (calendar.is_open(slot_of(held)) and @reaches(calendar, slot_of(due), slot_of(held)))
+    == (@sends(calendar, due, held) and @allows(calendar, due) and not @is_canceled(due))
+
+  @due_as_meant(calendar, due)
+  lands_by_slot(calendar, due, held)
+  prove (due == held) == (slot_of(due) == slot_of(held))
+  prove if lands(calendar, :skip, due, held) {
+    lands(calendar, :earlier, due, held) and lands(calendar, :later, due, held)
+  }
+}
+
+proof fn lands_by_slot(calendar: Calendar, due: Date, held: Date) {
+  (from, to) = (slot_of(due), slot_of(held))
+
+  claim lands(calendar, :skip, due, held) == (calendar.is_open(to) and from == to)
+  claim lands(calendar, :later, due, held)
+    == (calendar.is_open(to) and from <= to and calendar.is_closed(from, to - 1))
+  claim lands(calendar, :earlier, due, held)
+    == (calendar.is_open(to) and from >= to and calendar.is_closed(to + 1, from))
+
+  scan.keeps_order(due, held)
+  prove every day: Date {
+    calendar.is_available(day) == calendar.is_open(slot_of(day))
+      and (due <= day < held) == (from <= slot_of(day) < to)
+      and (held < day <= due) == (to < slot_of(day) <= from)
+  } by {
+    scan.keeps_order(due, day)
+    scan.keeps_order(day, held)
+  }
+
+  prove every slot: Slot {
+    if calendar.is_open(slot) {
+      calendar.is_available(scan.date_at(slot)) and slot_of(scan.date_at(slot)) == slot
+    }
+  }
+}
+
+// Says that one of the first `count` rules has this role, and is due on this day.
+spec fn Series.names(self, calendar: Calendar, count: Int, role: Role, day: Date) -> Bool {
+  require 0 <= count <= @parts.rules().size
+
+  any at in 0..count {
+    @parts.rules()[at].0 == role and @parts.rules()[at].1.is_due(calendar, day)
+  }
+}
+
+proof fn Series.due_as_meant(self, calendar: Calendar, day: Date) {
+  count = @parts.rules().size
+  due = @due_in(calendar, slot_of(day) / 32)
+  bit = slot_of(day) % 32
+  is_kept = @allows(calendar, day) and not @is_canceled(day)
+  is_earlier = @names(calendar, count, :moving_earlier, day)
+  is_later = @names(calendar, count, :moving_later, day)
+
+  claim masks.has(due.all, bit)
+    == (is_kept and (@names(calendar, count, :skipping, day) or is_earlier or is_later))
+  claim masks.has(due.earlier, bit) == (is_kept and is_earlier)
+  claim masks.has(due.later, bit) == (is_kept and is_later)
+
+  prove slot_of(day) / 32 == months.month_of(day) and bit == day.day - 1
+  @tallies_as_meant(calendar, day, count)
+  unfold @due_in(calendar, slot_of(day) / 32)
+  prove masks.has(@tally(calendar, months.month_of(day), count).kept, bit) == is_kept
+}
+
+proof fn Series.tallies_as_meant(self, calendar: Calendar, day: Date, count: Int) {
+  require 0 <= count <= @parts.rules().size
+  decreases count
+
+  tally = @tally(calendar, months.month_of(day), count)
+  bit = day.day - 1
+  is_earlier = @names(calendar, count, :moving_earlier, day)
+  is_later = @names(calendar, count, :moving_later, day)
+
+  claim masks.has(tally.all, bit)
+    == (@names(calendar, count, :skipping, day) or is_earlier or is_later)
+  claim masks.has(tally.earlier, bit) == is_earlier
+  claim masks.has(tally.later, bit) == is_later
+  claim masks.has(tally.kept, bit)
+    == (not @is_canceled(day) and every at in 0..count {
+      spec (role, rule) = @parts.rules()[at]
+      (role is not :exception or not rule.is_due(calendar, day))
+        and (role is not :limit or rule.is_due(calendar, day))
+    })
+
+  if count > 0 { @tallies_as_meant(calendar, day, count - 1) }
+}
+
+internal proof fn Series.meets_by_slot(self, calendar: Calendar, to: Slot) {
+  claim @meets_in(calendar, to)
+    == (calendar.is_open(to)
+      and not @canceled.has(to)
+      and any from: Slot { @reaches(calendar, from, to) })
+
+  @slides_up(calendar, to)
+  @slides_down(calendar, to)
+  unfold @held_in(calendar, to / 32)
+  prove masks.has(@canceled_days(to / 32), to % 32) == @canceled.has(to)
+  prove if masks.has(@due_in(calendar, to / 32).all, to % 32) { @reaches(calendar, to, to) }
+}
+
+proof fn Series.slides_up(self, calendar: Calendar, to: Slot) {
+  (month, bit) = (to / 32, to % 32)
+  due = @due_in(calendar, month).later
+  working = calendar.working_days(Month(month))
+  is_moved_here = any from: Slot { @moves_up(calendar, from, to) }
+
+  claim masks.has(displace.slide_up(due, working, @arrives_from_before(calendar, month)), bit)
+    == (calendar.is_open(to) and is_moved_here)
+
+  prove every from: Slot {
+    if @moves_up(calendar, from, to) {
+      if from / 32 == month {
+        displace.is_closed(working, from % 32, bit)
+      } else {
+        @arrives_from_before(calendar, month) and displace.is_closed(working, 0, bit)
+      }
+    }
+  } by {
+    splits_by_month(calendar, from, to - 1, from / 32, month)
+    prove if from / 32 < month {
+      displace.leaves_up(
+        @due_in(calendar, from / 32).later,
+        calendar.working_days(Month(from / 32)),
+      )
+    }
+  }
+
+  prove every start in 0..32 {
+    if start <= bit and masks.has(due, start) and displace.is_closed(working, start, bit) {
+      is_moved_here
+    }
+  } by {
+    splits_by_month(calendar, 32 * month + start, to - 1, month, month)
+    prove @moves_up(calendar, 32 * month + start, to)
+  }
+
+  prove every other: MonthNumber {
+    if other < month
+        and calendar.is_closed_for(other + 1, month - 1)
+        and displace.is_closed(working, 0, bit)
+        and displace.leaves_up(
+          @due_in(calendar, other).later,
+          calendar.working_days(Month(other)),
+        ) {
+      is_moved_here
+    }
+  } by {
+    prove every start in 0..32 {
+      if masks.has(@due_in(calendar, other).later, start)
+          and displace.is_closed(calendar.working_days(Month(other)), start, 32) {
+        is_moved_here
+      }
+    } by {
+      splits_by_month(calendar, 32 * other + start, to - 1, other, month)
+      prove @moves_up(calendar, 32 * other + start, to)
+    }
+  }
+}
+
+proof fn Series.slides_down(self, calendar: Calendar, to: Slot) {
+  (month, bit) = (to / 32, to % 32)
+  due = @due_in(calendar, month).earlier
+  working = calendar.working_days(Month(month))
+  is_moved_here = any from: Slot { @moves_down(calendar, from, to) }
+
+  claim masks.has(displace.slide_down(due, working, @arrives_from_after(calendar, month)), bit)
+    == (calendar.is_open(to) and is_moved_here)
+
+  prove every from: Slot {
+    if @moves_down(calendar, from, to) {
+      if from / 32 == month {
+        displace.is_closed(working, bit + 1, from % 32 + 1)
+      } else {
+        @arrives_from_after(calendar, month) and displace.is_closed(working, bit + 1, 32)
+      }
+    }
+  } by {
+    splits_by_month(calendar, to + 1, from, month, from / 32)
+    prove if from / 32 > month {
+      displace.leaves_down(
+        @due_in(calendar, from / 32).earlier,
+        calendar.working_days(Month(from / 32)),
+      )
+    }
+  }
+
+  prove every start in 0..32 {
+    if start >= bit and masks.has(due, start) and displace.is_closed(working, bit + 1, start + 1) {
+      is_moved_here
+    }
+  } by {
+    splits_by_month(calendar, to + 1, 32 * month + start, month, month)
+    prove @moves_down(calendar, 32 * month + start, to)
+  }
+
+  prove every other: MonthNumber {
+    if other > month
+        and calendar.is_closed_for(month + 1, other - 1)
+        and displace.is_closed(working, bit + 1, 32)
+        and displace.leaves_down(
+          @due_in(calendar, other).earlier,
+          calendar.working_days(Month(other)),
+        ) {
+      is_moved_here
+    }
+  } by {
+    prove every start in 0..32 {
+      if masks.has(@due_in(calendar, other).earlier, start)
+          and displace.is_closed(calendar.working_days(Month(other)), 0, start + 1) {
+        is_moved_here
+      }
+    } by {
+      splits_by_month(calendar, to + 1, 32 * other + start, month, other)
+      prove @moves_down(calendar, 32 * other + start, to)
+    }
+  }
+}
+
+// A run of slots is closed if its part of each month is.
+proof fn splits_by_month(
+  calendar: Calendar,
+  first: Int,
+  last: Int,
+  one: MonthNumber,
+  other: MonthNumber,
+) {
+  require one <= other, 0 <= first - 32 * one <= 32, -1 <= last - 32 * other < 32
+
+  (start, end) = (first - 32 * one, last + 1 - 32 * other)
+
+  claim calendar.is_closed(first, last)
+    == if one == other {
+      displace.is_closed(calendar.working_days(Month(one)), start, end)
+    } else {
+      displace.is_closed(calendar.working_days(Month(one)), start, 32)
+        and calendar.is_closed_for(one + 1, other - 1)
+        and displace.is_closed(calendar.working_days(Month(other)), 0, end)
+    }
+
+  prove every bit in 0..32 {
+    masks.has(calendar.working_days(Month(one)), bit) == calendar.is_open(32 * one + bit)
+  }
+
+  prove every bit in 0..32 {
+    masks.has(calendar.working_days(Month(other)), bit) == calendar.is_open(32 * other + bit)
+  }
+
+  prove every month: MonthNumber {
+    if calendar.working_days(Month(month)) != 0 {
+      calendar.is_open(32 * month + masks.lowest(calendar.working_days(Month(month))))
+    }
+  }
+}
