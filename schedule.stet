@@ -148,7 +148,7 @@ fn Schedule.search_far(self, window: Window, direction: sweep.Direction) -> Slot
 
 internal fn Schedule.narrow(self, window: Window) -> Window {
   claim window.first <= result.first and result.last <= window.last
-  tested claim every slot: Slot {
+  claim every slot: Slot {
     if window.has(slot) and @meets_in(slot) { result.has(slot) }
   }
 

@@ -136,8 +136,14 @@ internal inline fn Series.canceled_days(self, month: MonthNumber) -> Mask {
 // Returns the first and last months when a meeting can be due. With no rules, there are no months
 // between them.
 inline fn Series.due_months(self) -> (MonthNumber, MonthNumber) {
+  claim @is_due_between(result.0, result.1, @parts.rules().size)
+
   var first: MonthNumber = months.last_month, last: MonthNumber = 0
+  spec var done = 0
   @parts.each_outline((role, outline) => {
+    invariant 0 <= done <= @parts.rules().size and @is_due_between(first, last, done)
+
+    spec done += 1
     if role.adds() {
       (first, last) = (min(first, outline.first_month()), max(last, outline.last_month()))
     }
@@ -151,16 +157,30 @@ inline fn Series.due_months(self) -> (MonthNumber, MonthNumber) {
 // when it can be due, but no farther off than the nearest month that has a working day.
 internal inline fn Series.narrow(self, calendar: Calendar, window: Window) -> Window {
   claim window.first <= result.first and result.last <= window.last
+  claim every slot: Slot {
+    if window.has(slot) and @meets_in(calendar, slot) { result.has(slot) }
+  }
 
   var (first, last) = @due_months()
+  spec (first_due, last_due) = (first, last)
   while window.starts_before(first) {
+    invariant first <= first_due
+
     first -= 1
     if not @moves_earlier or calendar.working_days(Month(first)) != 0 { break }
   }
 
   while window.ends_after(last) {
+    invariant last >= last_due
+
     last += 1
     if not @moves_later or calendar.working_days(Month(last)) != 0 { break }
+  }
+
+  prove every slot: Slot {
+    if window.has(slot) and @meets_in(calendar, slot) { first <= slot / 32 <= last }
+  } by {
+    @stays_near(calendar, first_due, last_due, slot)
   }
 
   window.within(first, last)
