@@ -37,12 +37,6 @@ pub inline fn Block.meeting_days(
   calendar: Calendar,
 ) -> [Mask; n] {
   proved require not calendar.may_close_for_a_month and series.parts.are(parts)
-  claim every k in 0..n {
-    every bit in 0..32 {
-      if masks.has(result[k], bit) { series.can_meet(calendar, 32 * (@first + k) + bit) }
-    }
-  }
-
   claim every k in 1..n - 1 { result[k] == series.held_in(calendar, @first + k) }
 
   working = @working_days(calendar)
@@ -297,12 +291,6 @@ inline fn nth_highest<n>(lanes: [Mask; n], skipped: Size) -> [Mask; n] {
 
 // Keeps the days that are in the window.
 pub inline fn Block.within(self, days: [Mask; n], window: Window) -> [Mask; n] {
-  claim every k in 0..n {
-    every bit in 0..32 {
-      if masks.has(result[k], bit) { window.has(32 * (@first + k) + bit) }
-    }
-  }
-
   claim every k in 0..n { result[k] == days[k] & window.mask(@first + k) }
 
   row<n>(k => {

@@ -104,6 +104,21 @@ inline fn usual_days(week: Beat, month: Month) -> Mask {
   month.on_beat(week) & month.all_days()
 }
 
+// Says that no day from the first of these months to the last has been marked.
+internal spec fn Calendar.is_unmarked(self, first: Int, last: Int) -> Bool {
+  @working.by_month.is_empty()
+    or last < @working.first_month
+    or first >= @working.first_month + @working.by_month.size
+}
+
+internal proof fn Calendar.has_usual_days(self, month: months.MonthNumber) {
+  require @is_unmarked(month, month)
+  claim @working_days(Month(month)) == Month(month).on_beat(@work_week) & Month(month).all_days()
+  claim (@working_days(Month(month)) == 0) == (@work_week == 0)
+
+  prove @working_days(Month(month)) == usual_days(@work_week, Month(month))
+}
+
 proof fn follows_the_week(calendar: Calendar, date: Date) {
   require calendar.working.by_month.is_empty()
   claim calendar.is_available(date) == masks.has(calendar.work_week, Int(months.weekday_of(date)))

@@ -149,3 +149,24 @@ proof fn repeats_each_week(beat: Beat, phase: Phase) {
   require is_weekly(beat)
   claim is_beat(beat) and masks.has(beat, phase) == masks.has(beat, phase % 7) by bits
 }
+
+// Each month starts where the one before it ends.
+pub proof fn follows_on(number: MonthNumber) {
+  require number < last_month
+
+  (month, next) = (Month(number), Month(number + 1))
+
+  claim next.phase == (month.phase + 31 - month.lacks) % days_in_beat
+
+  time.day_number_matches_epoch_day(month.first_day())
+  time.day_number_matches_epoch_day(next.first_day())
+  prove next.first_day().day_number() == month.first_day().day_number() + 31 - month.lacks by {
+    cases number % 12
+  }
+}
+
+pub proof fn Month.wraps_around(self, beat: Beat, bit: Int) {
+  require 0 <= bit < 32
+  claim masks.has(@on_beat(beat), bit)
+    == (masks.has(beat, @phase + bit) or masks.has(beat, @phase + bit - days_in_beat))
+}

@@ -31,6 +31,7 @@ pub proof fn keeps_order(one: Date, other: Date) {
 
 pub inline fn date_of(slot: Slot) -> Date {
   proved require has_date(slot)
+  claim slot_of(result) == slot
 
   (year, month, day) = (slot / 32 / 12, slot / 32 % 12 + 1, slot % 32 + 1)
   months.usual_date(year, month, day) else Date { year, month, day }

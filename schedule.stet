@@ -44,9 +44,9 @@ pub inline fn Schedule.next(self, after: Date, limit: Date = last_date) -> Searc
   claim never allocates
   claim terminates
   claim if result is :found(day) { after < day <= limit and @can_meet_on(day) }
-  tested claim if result is :found(day) { @meets_on(day) }
+  claim if result is :found(day) { @meets_on(day) }
   claim if result is :nothing_as_far_as(day) { day == limit }
-  tested claim every day: Date {
+  claim every day: Date {
     if after < day <= limit and @meets_on(day) { result is :found(first) and first <= day }
   }
 
@@ -58,9 +58,9 @@ pub inline fn Schedule.previous(self, before: Date, limit: Date = first_date) ->
   claim never allocates
   claim terminates
   claim if result is :found(day) { limit <= day < before and @can_meet_on(day) }
-  tested claim if result is :found(day) { @meets_on(day) }
+  claim if result is :found(day) { @meets_on(day) }
   claim if result is :nothing_as_far_as(day) { day == limit }
-  tested claim every day: Date {
+  claim every day: Date {
     if limit <= day < before and @meets_on(day) { result is :found(last) and last >= day }
   }
 
@@ -72,9 +72,9 @@ pub fn Schedule.on_or_after(self, date: Date, limit: Date = last_date) -> Search
   claim never allocates
   claim terminates
   claim if result is :found(day) { date <= day <= limit and @can_meet_on(day) }
-  tested claim if result is :found(day) { @meets_on(day) }
+  claim if result is :found(day) { @meets_on(day) }
   claim if result is :nothing_as_far_as(day) { day == limit }
-  tested claim every day: Date {
+  claim every day: Date {
     if date <= day <= limit and @meets_on(day) { result is :found(first) and first <= day }
   }
 
@@ -86,9 +86,9 @@ pub fn Schedule.on_or_before(self, date: Date, limit: Date = first_date) -> Sear
   claim never allocates
   claim terminates
   claim if result is :found(day) { limit <= day <= date and @can_meet_on(day) }
-  tested claim if result is :found(day) { @meets_on(day) }
+  claim if result is :found(day) { @meets_on(day) }
   claim if result is :nothing_as_far_as(day) { day == limit }
-  tested claim every day: Date {
+  claim every day: Date {
     if limit <= day <= date and @meets_on(day) { result is :found(last) and last >= day }
   }
 
@@ -104,12 +104,17 @@ pub fn Schedule.first_clash(self, other: Schedule, start: Date, limit: Date = la
     start <= day <= limit and @can_meet_on(day) and other.can_meet_on(day)
   }
 
-  tested claim if result is :found(day) { @meets_on(day) and other.meets_on(day) }
+  claim if result is :found(day) { @meets_on(day) and other.meets_on(day) }
   claim if result is :nothing_as_far_as(day) { day == limit }
-  tested claim every day: Date {
+  claim every day: Date {
     if start <= day <= limit and @meets_on(day) and other.meets_on(day) {
       result is :found(first) and first <= day
     }
+  } by {
+    scan.keeps_order(start, day)
+    scan.keeps_order(day, limit)
+    prove all_meet([self, other], slot_of(day))
+    if result is :found(first) { scan.keeps_order(first, day) }
   }
 
   window = Window { first: slot_of(start), last: slot_of(limit) }
@@ -118,7 +123,19 @@ pub fn Schedule.first_clash(self, other: Schedule, start: Date, limit: Date = la
 
 // Searches from just after this day of the date's month, which may be 0.
 inline fn Schedule.search_forward(self, date: Date, after: Int, limit: Date) -> Search {
+  spec first = 32 * months.month_of(date) + after
+
   require 0 <= after <= 31
+  claim if result is :found(day) {
+    first <= slot_of(day) <= slot_of(limit) and @meets_in(slot_of(day))
+  }
+
+  claim if result is :nothing_as_far_as(day) { day == limit }
+  claim every slot: Slot {
+    if first <= slot <= slot_of(limit) and @meets_in(slot) {
+      result is :found(day) and slot_of(day) <= slot
+    }
+  }
 
   if nearby.first(@series, @calendar, date, after) is some(day) {
     return if slot_of(day) <= slot_of(limit) { :found(day) } else { :nothing_as_far_as(limit) }
@@ -130,7 +147,19 @@ inline fn Schedule.search_forward(self, date: Date, after: Int, limit: Date) -> 
 
 // Searches from just before this day of the date's month, which may be 32.
 inline fn Schedule.search_backward(self, date: Date, before: Int, limit: Date) -> Search {
+  spec last = 32 * months.month_of(date) + before - 2
+
   require 1 <= before <= 32
+  claim if result is :found(day) {
+    slot_of(limit) <= slot_of(day) <= last and @meets_in(slot_of(day))
+  }
+
+  claim if result is :nothing_as_far_as(day) { day == limit }
+  claim every slot: Slot {
+    if slot_of(limit) <= slot <= last and @meets_in(slot) {
+      result is :found(day) and slot_of(day) >= slot
+    }
+  }
 
   if nearby.last(@series, @calendar, date, before) is some(day) {
     return if slot_of(day) >= slot_of(limit) { :found(day) } else { :nothing_as_far_as(limit) }
@@ -141,7 +170,12 @@ inline fn Schedule.search_backward(self, date: Date, before: Int, limit: Date) -
 }
 
 fn Schedule.search_far(self, window: Window, direction: sweep.Direction) -> Slot? {
-  claim if result is some(slot) { window.has(slot) and @series.can_meet(@calendar, slot) }
+  claim if result is some(slot) { window.has(slot) and @meets_in(slot) }
+  claim every slot: Slot {
+    if window.has(slot) and @meets_in(slot) {
+      result is some(day) and if direction is :forward { day <= slot } else { day >= slot }
+    }
+  }
 
   sweep.nearest([self], window, direction)
 }
@@ -161,6 +195,10 @@ spec fn Schedule.can_meet_on(self, date: Date) -> Bool {
 
 internal spec fn Schedule.meets_in(self, slot: Slot) -> Bool { @series.meets_in(@calendar, slot) }
 
+internal spec fn all_meet(schedules: [Schedule], slot: Slot) -> Bool {
+  slot % 32 < 31 and every schedule in schedules { schedule.meets_in(slot) }
+}
+
 inline fn outcome(slot: Slot?, limit: Date) -> Search {
   proved require if slot is some(found) { scan.has_date(found) }
 
@@ -168,10 +206,6 @@ inline fn outcome(slot: Slot?, limit: Date) -> Search {
 }
 
 internal fn Schedule.meeting_days(self, month: MonthNumber) -> Mask {
-  claim every bit in 0..32 {
-    if masks.has(result, bit) { @series.can_meet(@calendar, 32 * month + bit) }
-  }
-
   claim result == @series.held_in(@calendar, month)
 
   @series.meeting_days(@calendar, month)

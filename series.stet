@@ -198,10 +198,6 @@ internal spec fn Series.can_meet(self, calendar: Calendar, slot: scan.Slot) -> B
 
 // Returns the days when the series meets.
 internal inline fn Series.meeting_days(self, calendar: Calendar, number: MonthNumber) -> Mask {
-  claim every bit in 0..32 {
-    if masks.has(result, bit) { @can_meet(calendar, 32 * number + bit) }
-  }
-
   claim result == @held_in(calendar, number) by { unfold @held_in(calendar, number) }
 
   month = Month(number)

@@ -5,8 +5,15 @@
 // is a leap year. So once a search has met every kind and found nothing, there's nothing to find
 // until the next of those dates.
 
-import ./months { Beat, MonthNumber }
+part proofs/steady, proofs/years
+
+import ./calendar { Calendar }
+import ./masks
+import ./months { Beat, Month, MonthNumber }
+import ./rule { Rule }
+import ./scan { Slot }
 import ./schedule { Schedule }
+import ./series { Series }
 
 // Any run of this many years has every kind, for beats that repeat in two weeks and in four.
 const years_for_two_weeks = 68
@@ -19,14 +26,27 @@ pub const margin = 24
 // rhythm.
 pub fn months_of_every_kind(schedules: [Schedule]) -> Int? {
   claim if result is some(size) { 0 < size < months.last_month }
+  claim if result is some(size) { is_enough(schedules, size) }
 
   var is_slow = false
-  for schedule in schedules {
+  for at, schedule in schedules {
+    invariant every earlier in 0..at { has_no_cycle(schedules[earlier].series) }
+    invariant is_slow or every earlier in 0..at {
+      has_quick_beats(schedules[earlier].series, schedules[earlier].series.parts.rules().size)
+    }
+
     if schedule.series.parts is :irregular(rules) and rules.any(((_, rule)) => rule.has_cycle()) {
       return none
     }
 
+    prove has_no_cycle(schedule.series)
+    spec was_slow = is_slow
+    spec var done = 0
     schedule.series.parts.each_outline((_, outline) => {
+      invariant 0 <= done <= schedule.series.parts.rules().size
+      invariant is_slow or (not was_slow and has_quick_beats(schedule.series, done))
+
+      spec done += 1
       is_slow |= not repeats_in_two_weeks(outline.beat)
     })
   }
@@ -45,25 +65,54 @@ pub data Stretch {
 
 // Returns the steady months around this one. There are none if it isn't steady itself.
 pub fn around(schedules: [Schedule], month: MonthNumber) -> Stretch {
+  claim every schedule in schedules { result.is_steady_for(schedule) }
+
   // The first and last months have no neighbors, so they aren't like the others.
   var steady = Stretch { first: 1, last: months.last_month - 1 }
-  for schedule in schedules {
-    if schedule.calendar.working.span() is some((first, last)) {
-      steady.leave_out(first, last, month)
-    }
+  for at, schedule in schedules {
+    invariant every earlier in 0..at { steady.is_steady_for(schedules[earlier]) }
 
-    schedule.series.canceled.each_span((first, last) => steady.leave_out(first, last, month))
-    schedule.series.parts.each_outline((_, outline) => {
-      steady.leave_out(outline.first_month(), outline.first_month(), month)
-      steady.leave_out(outline.last_month(), outline.last_month(), month)
-    })
+    steady.leave_out_changes(schedule, month)
   }
 
   steady
 }
 
+// Cuts the stretch short of the schedule's marked and canceled dates, and its rules' starts and
+// ends.
+inline fn Stretch.leave_out_changes(edit self, schedule: Schedule, kept: MonthNumber) {
+  claim @is_within(old self) and @is_steady_for(schedule)
+
+  if schedule.calendar.working.span() is some((first, last)) { @leave_out(first, last, kept) }
+  @leave_out_canceled(schedule.series, kept)
+  @leave_out_ends(schedule.series, kept)
+}
+
+inline fn Stretch.leave_out_canceled(edit self, series: Series, kept: MonthNumber) {
+  claim @is_within(old self) and @has_none_canceled(series)
+
+  series.canceled.each_span((first, last) => @leave_out(first, last, kept))
+}
+
+inline fn Stretch.leave_out_ends(edit self, series: Series, kept: MonthNumber) {
+  claim @is_within(old self) and @has_no_ends(series, series.parts.rules().size)
+
+  spec before = self
+  spec var done = 0
+  series.parts.each_outline((_, outline) => {
+    invariant 0 <= done <= series.parts.rules().size
+    invariant @is_within(before) and @has_no_ends(series, done)
+
+    spec done += 1
+    @leave_out(outline.first_month(), outline.first_month(), kept)
+    @leave_out(outline.last_month(), outline.last_month(), kept)
+  })
+}
+
 // Cuts the stretch short of the months from `first` to `last`, and keeps the side that has `kept`.
 fn Stretch.leave_out(edit self, first: MonthNumber, last: MonthNumber, kept: MonthNumber) {
+  claim @is_within(old self) and (last < first or last < @first or @last < first)
+
   if first <= kept { @first = max(@first, last + 1) }
   if last >= kept { @last = min(@last, first - 1) }
 }

@@ -79,3 +79,13 @@ pub proof fn nth_lowest_step(mask: Mask, skipped: Int) {
 
   prove mask ^ first_of(mask, false) == mask & (mask -% 1) by bits
 }
+
+pub proof fn is_unchanged_by(days: Mask, all_days: Mask) {
+  require days & ~all_days == 0
+  claim days & all_days == days by bits
+}
+
+pub proof fn have_the_same_bits(one: Mask, other: Mask) {
+  require every bit in 0..32 { has(one, bit) == has(other, bit) }
+  claim one == other by bits
+}

@@ -28,3 +28,37 @@ proof fn count_grows(first: Int, middle: Int, end: Int, matching: fn(Month) -> M
 
   if middle < end { count_grows(first, middle, end - 1, matching) }
 }
+
+// A whole number of years later, the same candidates give the same day.
+pub proof fn Position.repeats(self, month: MonthNumber, gap: Int, matching: fn(Month) -> Mask) {
+  require gap % 12 == 0,
+    11 <= month <= months.last_month - 11,
+    11 <= month + gap <= months.last_month - 11
+  require every near in month - 11..month + 12 {
+    matching(Month(near)) == matching(Month(near + gap))
+  }
+
+  claim @picked(month, matching) == @picked(month + gap, matching)
+
+  (first, last) = @months_counted_before(Month(month))
+  prove (month + gap + 12 - @term_start) % Int(@term_size)
+      == (month + 12 - @term_start) % Int(@term_size) by {
+    cases @term_size
+  }
+
+  prove @months_counted_before(Month(month + gap)) == (first + gap, last + gap)
+  prove month - 11 <= first and last <= month + 11
+  count_repeats(first, last + 1, gap, matching)
+}
+
+proof fn count_repeats(first: Int, end: Int, gap: Int, matching: fn(Month) -> Mask) {
+  require 0 <= first,
+    end <= months.last_month + 1,
+    0 <= first + gap,
+    end + gap <= months.last_month + 1
+  require every month in first..end { matching(Month(month)) == matching(Month(month + gap)) }
+  decreases end - first
+  claim count_in(first, end, matching) == count_in(first + gap, end + gap, matching)
+
+  if first < end { count_repeats(first, end - 1, gap, matching) }
+}

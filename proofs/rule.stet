@@ -16,3 +16,43 @@ internal spec fn Rule.days(self, calendar: Calendar, month: MonthNumber) -> Mask
 
   days & @stencil.running(month)
 }
+
+// A rule with no cycle is due on the same days wherever its stencil finds the same for a year
+// around.
+internal proof fn Rule.repeats(self, calendar: Calendar, month: MonthNumber, gap: Int) {
+  require not @has_cycle(), gap % 12 == 0
+  require 11 <= month <= months.last_month - 11, 11 <= month + gap <= months.last_month - 11
+  require @stencil.running(month) == @stencil.running(month + gap)
+  require every near in month - 11..month + 12 {
+    @stencil.candidates(calendar, near) == @stencil.candidates(calendar, near + gap)
+  }
+
+  require not @stencil.stands_in(calendar, month, 1),
+    not @stencil.stands_in(calendar, month + gap, 1)
+  claim @days(calendar, month) == @days(calendar, month + gap)
+
+  unfold @days(calendar, month)
+  unfold @days(calendar, month + gap)
+  prove every near in month - 11..month + 12 {
+    @matching_days(calendar, Month(near)) == @matching_days(calendar, Month(near + gap))
+  } by {
+    @matches_its_stencil(calendar, near)
+    @matches_its_stencil(calendar, near + gap)
+    prove near % 12 == (near + gap) % 12
+  }
+
+  prove month % 12 == (month + gap) % 12
+  unfold @stencil.days(calendar, month)
+  unfold @stencil.days(calendar, month + gap)
+  if @position is some(position) {
+    position.repeats(month, gap, other => @matching_days(calendar, other))
+  }
+}
+
+proof fn Rule.matches_its_stencil(self, calendar: Calendar, month: MonthNumber) {
+  require not @has_cycle()
+  claim @matching_days(calendar, Month(month))
+    == if @stencil.is_in(month) { @stencil.candidates(calendar, month) } else { 0 }
+
+  masks.is_unchanged_by(@stencil.candidates(calendar, month), Month(month).all_days())
+}
