@@ -1,0 +1,49 @@
+// Laws that span several calls. Nothing imports this file, which is only here for its proofs.
+
+import time { Date }
+import ./calendar { Calendar }
+import ./rule { Rule }
+import ./schedule { Schedule }
+import ./series { Series, Shift }
+
+// Stepping forward and stepping back go through the same meetings.
+pub proof fn previous_undoes_next(schedule: Schedule, one: Date, other: Date) {
+  require schedule.meets_on(one), schedule.meets_on(other)
+
+  claim (schedule.next(one) == :found(other)) == (schedule.previous(other) == :found(one))
+}
+
+// It doesn't matter which of two series is asked about their clash.
+pub proof fn clashes_are_mutual(one: Schedule, other: Schedule, start: Date, limit: Date) {
+  claim one.first_clash(other, start, limit) == other.first_clash(one, start, limit)
+}
+
+// A meeting that's moved was due on its own day, or on one from which only unavailable days lead
+// there. So it never passes over a working day, in any month.
+pub proof fn no_meeting_passes_a_working_day(meetings: Series, calendar: Calendar, held: Date) {
+  require Schedule(meetings, calendar).meets_on(held)
+
+  claim any due: Date {
+    meetings.sends(calendar, due, held) and every day: Date {
+      if day != held and (due <= day <= held or held <= day <= due) {
+        not calendar.is_available(day)
+      }
+    }
+  }
+}
+
+// No meeting is lost to a closure, however long, and none is held without being due.
+pub fn one_rule_meets_where_it_lands(
+  rule: Rule,
+  shift: Shift,
+  calendar: Calendar,
+  held: Date,
+) -> Bool {
+  claim result == any due: Date {
+    rule.is_due(calendar, due) and series.lands(calendar, shift, due, held)
+  }
+
+  var alone = Series()
+  alone.add(rule, shift)
+  Schedule(alone, calendar).meets_on(held)
+}
