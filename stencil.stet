@@ -2,6 +2,7 @@
 
 part proofs/stencil
 
+import time { Date }
 import ./calendar { Calendar }
 import ./masks { Mask }
 import ./months { Beat, Month, MonthNumber }
@@ -18,10 +19,25 @@ pub const every_month: MonthsOfYear = 0xfff
 // Returns the months that are a multiple of `period` from this one, if they're the same each year.
 pub fn every_nth_month(period: Int, month: Int) -> MonthsOfYear? {
   require period >= 1
+  claim (result is not none) == (12 % period == 0)
+  claim if result is some(found) {
+    every bit in 0..12 {
+      masks.has(found, bit) == (bit % period == month.floor_mod(period))
+    }
+  }
 
   if 12 % period != 0 { return none }
   var found: MonthsOfYear = 0
-  for bit in month.floor_mod(period)..12 by period { found |= u16(1) << bit }
+  prove period == 1 or period == 2 or period == 3 or period == 4 or period == 6 or period == 12
+  for bit in month.floor_mod(period)..12 by period {
+    invariant bit % period == month.floor_mod(period)
+    invariant every other in 0..12 {
+      masks.has(found, other) == (other < bit and other % period == month.floor_mod(period))
+    }
+
+    found |= u16(1) << bit
+  }
+
   found
 }
 

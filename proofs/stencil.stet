@@ -79,3 +79,11 @@ pub spec fn Stencil.placed(self, candidates: Mask) -> Mask {
     masks.nth(candidates, -1 - @place, true)
   }
 }
+
+// Says that the day is on the beat, and is one of the stencil's days in one of its months.
+pub spec fn Stencil.marks(self, day: Date) -> Bool {
+  lacks = 31 - time.days_in_month(day.year, day.month)
+  masks.has(@beat, months.phase_of(i32(day.day_number())))
+    and (masks.has(@days_from_start, day.day - 1) or masks.has(@days_from_end, day.day - 1 + lacks))
+    and masks.has(@months_of_year, day.month - 1)
+}
