@@ -35,11 +35,13 @@ pub spec fn is_weekly(beat: Beat) -> Bool { beat >> 7 == beat % (1 << 25) }
 pub fn beat_of(weekdays: [Weekday]) -> Beat {
   claim is_weekly(result)
   claim every weekday: Weekday { masks.has(result, Int(weekday)) == weekdays.has(weekday) }
+  claim if weekdays.size == 1 { result == u32(0x1020_4081) <<% Int(weekdays[0]) }
 
   // The constant has every seventh bit set.
   var beat: Beat = 0
   for at, weekday in weekdays {
     invariant is_weekly(beat)
+    invariant (at != 0 or beat == 0) and (at != 1 or beat == u32(0x1020_4081) <<% Int(weekdays[0]))
     invariant every other: Weekday { masks.has(beat, Int(other)) == weekdays[..at].has(other) }
 
     beat |= u32(0x1020_4081) <<% Int(weekday)

@@ -1,8 +1,9 @@
 // Picks one of a rule's days in each month, quarter or year.
 
-part proofs/position
+part proofs/folding, proofs/position
 
 import time
+import ./calendar { Calendar }
 import ./masks { Mask }
 import ./months { Month, MonthNumber }
 import ./stencil { Stencil }
@@ -44,6 +45,8 @@ pub fn Position.compile(nth: Nth, year_start: time.Month) -> Position? {
 
 // Returns a stencil that picks the same days as this does from `base`, if there is one.
 pub fn Position.folded_into(self, base: Stencil) -> Stencil? {
+  claim if result is some(folded) and base.place == 0 { @is_folded(base, folded) }
+
   if @skipped >= 31 { return none }
   if @term_size == 1 { return @picking_in_month(base) }
 
@@ -66,16 +69,30 @@ pub fn Position.folded_into(self, base: Stencil) -> Stencil? {
 
 fn Position.picking_in_month(self, base: Stencil) -> Stencil {
   require @skipped < 31
+  claim if base.place == 0 { @picks_in_month(base, result) }
 
   // A second Tuesday is a Tuesday from the 8th to the 14th, which takes no counting.
   is_one_weekday = months.Weekday.all.any(weekday => base.beat == months.beat_of([weekday]))
+  prove if is_one_weekday { is_one_day_a_week(base.beat) } by {
+    prove every weekday: months.Weekday { is_one_day_a_week(months.beat_of([weekday])) }
+  }
+
   if is_one_weekday and base.scope is :any_day and base.days_from_start == masks.below(31) {
     first = 7 * Int(@skipped)
-    return if @is_from_end {
+    folded = if @is_from_end {
       Stencil { ..base, days_from_start: 0, days_from_end: masks.span(24 - first, 30 - first) }
     } else {
       Stencil { ..base, days_from_start: masks.span(first, first + 6), days_from_end: 0 }
     }
+
+    prove every month: Month {
+      folded.matching_days(month, 0)
+        == masks.nth(base.matching_days(month, 0), @skipped, @is_from_end)
+    } by {
+      is_in_its_week(base, folded, month, @skipped, @is_from_end)
+    }
+
+    return folded
   }
 
   Stencil { ..base, place: if @is_from_end { -1 - i8(@skipped) } else { 1 + i8(@skipped) } }

@@ -87,3 +87,12 @@ pub spec fn Stencil.marks(self, day: Date) -> Bool {
     and (masks.has(@days_from_start, day.day - 1) or masks.has(@days_from_end, day.day - 1 + lacks))
     and masks.has(@months_of_year, day.month - 1)
 }
+
+// A stencil as compiling first makes it, before a position is folded in.
+pub spec fn Stencil.is_unplaced(self) -> Bool {
+  @place == 0 and @scope is not :working_term and months.is_beat(@beat)
+}
+
+pub spec fn Stencil.matched(self, calendar: Calendar, month: MonthNumber) -> Mask {
+  if @is_in(month) { @candidates(calendar, month) } else { 0 }
+}
