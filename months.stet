@@ -143,8 +143,7 @@ pub proof fn falls_by_weekday(beat: Beat, date: Date) {
   claim masks.has(month.on_beat(beat), date.day - 1) == masks.has(beat, Int(weekday_of(date)))
 
   lies_in_its_month(date)
-  repeats_each_week(beat, (month.phase + date.day - 1) % days_in_beat)
-  prove Int(weekday_of(date)) == date.weekday() - 1
+  has_its_weekday(beat, date)
 }
 
 proof fn repeats_each_week(beat: Beat, phase: Phase) {
@@ -171,4 +170,14 @@ pub proof fn Month.wraps_around(self, beat: Beat, bit: Int) {
   require 0 <= bit < 32
   claim masks.has(@on_beat(beat), bit)
     == (masks.has(beat, @phase + bit) or masks.has(beat, @phase + bit - days_in_beat))
+}
+
+pub proof fn has_its_weekday(beat: Beat, date: Date) {
+  require is_weekly(beat)
+  claim is_beat(beat)
+  claim masks.has(beat, phase_of(i32(date.day_number()))) == masks.has(beat, Int(weekday_of(date)))
+
+  lies_in_its_month(date)
+  repeats_each_week(beat, phase_of(i32(date.day_number())))
+  prove Int(weekday_of(date)) == date.weekday() - 1
 }

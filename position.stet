@@ -17,6 +17,23 @@ pub fn Nth.place(self) -> Int {
   }
 }
 
+pub spec fn Nth.months(self) -> Int {
+  match self {
+    :in_month(_) => 1
+    :in_quarter(_) => 3
+    :in_year(_) => 12
+  }
+}
+
+// Says that some term has a day in this place.
+pub spec fn Nth.is_possible(self) -> Bool {
+  @place() != 0 and match self {
+    :in_month(place) => -31 <= place <= 31
+    :in_quarter(place) => -92 <= place <= 92
+    :in_year(place) => -366 <= place <= 366
+  }
+}
+
 // A compiled Nth. A term is the month, quarter or year that the days are counted in.
 pub type Position {
   skipped: u16,  // How many days are passed over before the one that's picked.
@@ -27,6 +44,9 @@ pub type Position {
 
 // Returns none if no term has that many days. `year_start` is the month when a year begins.
 pub fn Position.compile(nth: Nth, year_start: time.Month) -> Position? {
+  claim (result is not none) == nth.is_possible()
+  claim if result is some(position) { position.is_of(nth, year_start) }
+
   (term_size, most_days) = match nth {
     :in_month(_) => (1, 31)
     :in_quarter(_) => (3, 92)

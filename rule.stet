@@ -1,6 +1,6 @@
 // Compiles the description of a rule into a few words, and builds a month's mask from them.
 
-part proofs/rule
+part naming, proofs/naming, proofs/rule
 
 import time { Date, YearMonth }
 import ./calendar { Calendar }
@@ -67,6 +67,13 @@ pub type Rule {
 }
 
 pub fn Rule.compile(pattern: Pattern) -> Rule fails PatternError {
+  claim succeeds == pattern.is_valid()
+  claim if succeeds {
+    every calendar: Calendar {
+      every day: Date { result.is_due(calendar, day) == pattern.names(calendar, day) }
+    }
+  }
+
   starts = pattern.starts else months.first_date
   ends = pattern.ends else months.last_date
   if ends < starts { fail :ends_before_it_starts }
@@ -84,37 +91,86 @@ pub fn Rule.compile(pattern: Pattern) -> Rule fails PatternError {
     scope: if pattern.working_days_only { :working_days } else { :any_day },
   }
 
+  prove every day: Date {
+    (base.marks(day) and cycle.has(day)) == pattern.falls_on(day)
+  }
+
   if cycle.folded_into(base) is some(folded) { (base, cycle) = (folded, :unbroken) }
+  spec whole = Rule { stencil: base, cycle, position }
+  prove whole.follows(pattern)
   if cycle is :unbroken and position?.folded_into(base) is some(folded) {
     (base, position) = (folded, none)
   }
 
-  Rule { stencil: base, cycle, position }
+  rule = Rule { stencil: base, cycle, position }
+  prove rule.is_short_for(whole)
+  prove every calendar: Calendar {
+    every day: Date { rule.is_due(calendar, day) == pattern.names(calendar, day) }
+  } by {
+    rule.has_named_days(whole, pattern, calendar, day)
+  }
+
+  rule
 }
 
 fn compile_interval(interval: Interval?) -> Cycle fails PatternError {
+  claim succeeds == (interval is not some(given) or 1 <= given.count() <= cycle.max_count)
+  claim if succeeds {
+    every day: Date {
+      result.has(day) == (interval is not some(given) or given.has(day))
+    }
+  }
+
   given = interval else return :unbroken
   Cycle.compile(given) else fail :bad_interval(given.count())
 }
 
 fn compile_nth(nth: Nth?, year_starts_in: Int) -> Position? fails PatternError {
+  claim succeeds == (1 <= year_starts_in <= 12 and (nth is not some(given) or given.is_possible()))
+  claim if succeeds { stands_for(result, nth, year_starts_in) }
+
   year_start = time.Month.of(year_starts_in) else fail :no_such_month(year_starts_in)
   given = try nth
   Position.compile(given, year_start) else fail :bad_nth(given.place())
 }
 
 fn compile_weekdays(weekdays: List<Weekday>?) -> Beat fails PatternError {
+  claim succeeds == (weekdays is not some(listed) or not listed.is_empty())
+  claim if succeeds { months.is_beat(result) }
+  claim every day: Date {
+    if succeeds {
+      masks.has(result, months.phase_of(i32(day.day_number())))
+        == (weekdays is not some(listed) or listed.has(months.weekday_of(day)))
+    }
+  } by {
+    months.has_its_weekday(result, day)
+  }
+
   listed = weekdays else return months.every_day
   if listed.is_empty() { fail :empty_list }
   months.beat_of(listed)
 }
 
 fn compile_days(days: List<Int>?) -> (Mask, Mask) fails PatternError {
+  claim succeeds
+    == (days is not some(listed)
+      or (not listed.is_empty() and every day in listed { day != 0 and -31 <= day <= 31 }))
+  claim if succeeds {
+    every bit in 0..31 {
+      masks.has(result.0, bit) == (days is not some(listed) or listed.has(bit + 1))
+        and masks.has(result.1, bit) == (days is some(given) and given.has(bit - 31))
+    }
+  }
+
   listed = days else return (masks.below(31), 0)
   if listed.is_empty() { fail :empty_list }
 
   var from_start: Mask = 0, from_end: Mask = 0
-  for day in listed {
+  for at, day in listed {
+    invariant every done in listed[..at] { done != 0 and -31 <= done <= 31 }
+    invariant every bit in 0..31 { masks.has(from_start, bit) == listed[..at].has(bit + 1) }
+    invariant every bit in 0..31 { masks.has(from_end, bit) == listed[..at].has(bit - 31) }
+
     match day {
       1..=31 => from_start |= u32(1) << (day - 1)
       -31..=-1 => from_end |= u32(1) << (31 + day)
@@ -126,11 +182,23 @@ fn compile_days(days: List<Int>?) -> (Mask, Mask) fails PatternError {
 }
 
 fn compile_months(months_of_year: List<Int>?) -> MonthsOfYear fails PatternError {
+  claim succeeds
+    == (months_of_year is not some(listed)
+      or (not listed.is_empty() and every month in listed { 1 <= month <= 12 }))
+  claim if succeeds {
+    every bit in 0..12 {
+      masks.has(result, bit) == (months_of_year is not some(listed) or listed.has(bit + 1))
+    }
+  }
+
   listed = months_of_year else return stencil.every_month
   if listed.is_empty() { fail :empty_list }
 
   var bits: u16 = 0
-  for month in listed {
+  for at, month in listed {
+    invariant every done in listed[..at] { 1 <= done <= 12 }
+    invariant every bit in 0..12 { masks.has(bits, bit) == listed[..at].has(bit + 1) }
+
     if month is not 1..=12 { fail :no_such_month(month) }
     bits |= u16(1) << (month - 1)
   }

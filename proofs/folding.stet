@@ -298,8 +298,7 @@ proof fn Position.is_closed_to_the_edge(
   if 0 <= other <= months.last_month {
     @finds_the_edge(folded, month, distance)
     prove count_in(other, other + 1, matching) == calendar.working_days(Month(other)).count_ones()
-    prove (calendar.working_days(Month(other)).count_ones() == 0)
-      == (calendar.working_days(Month(other)) == 0)
+    masks.counts_none(calendar.working_days(Month(other)))
     if distance < @distance_to_edge(month) {
       @is_closed_to_the_edge(folded, calendar, month, distance + 1, matching)
     }

@@ -89,3 +89,24 @@ pub proof fn have_the_same_bits(one: Mask, other: Mask) {
   require every bit in 0..32 { has(one, bit) == has(other, bit) }
   claim one == other by bits
 }
+
+pub spec fn count_below(mask: Mask, end: Int) -> Int {
+  require 0 <= end <= 32
+
+  if end == 32 { mask.count_ones() } else { (mask & ahead_of(end, false)).count_ones() }
+}
+
+pub proof fn counts_one_more(mask: Mask, bit: Int) {
+  require 0 <= bit < 32
+  claim count_below(mask, bit + 1) == count_below(mask, bit) + Int(has(mask, bit)) by { cases bit }
+}
+
+pub proof fn splits_at(mask: Mask, bit: Int) {
+  require 0 <= bit < 32
+  claim mask.count_ones()
+      == count_below(mask, bit + 1) + (mask & ahead_of(bit, true)).count_ones() by {
+    cases bit
+  }
+}
+
+pub proof fn counts_none(mask: Mask) { claim (mask.count_ones() == 0) == (mask == 0) by bits }

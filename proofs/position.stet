@@ -62,3 +62,52 @@ proof fn count_repeats(first: Int, end: Int, gap: Int, matching: fn(Month) -> Ma
 
   if first < end { count_repeats(first, end - 1, gap, matching) }
 }
+
+pub spec fn Position.is_of(self, nth: Nth, year_starts_in: Int) -> Bool {
+  nth.place() == (if @is_from_end { -1 - @skipped } else { 1 + @skipped })
+    and @term_size == nth.months()
+    and @term_start == year_starts_in - 1
+}
+
+// A day is picked if it matches, and just the right number of others lie between it and the edge.
+pub proof fn Position.picks_by_count(
+  self,
+  nth: Nth,
+  year_starts_in: Int,
+  month: MonthNumber,
+  bit: Int,
+  matching: fn(Month) -> Mask,
+) {
+  require @is_of(nth, year_starts_in), 0 <= bit < 32
+
+  first = month - (month % 12 + 1 - year_starts_in).floor_mod(nth.months())
+  end = first + nth.months()
+  days = matching(Month(month))
+
+  claim masks.has(@picked(month, matching), bit)
+    == (masks.has(days, bit)
+      and if nth.place() > 0 {
+        first >= 0
+          and count_in(first, month, matching)
+              + (days & masks.ahead_of(bit, false)).count_ones()
+              + 1
+            == nth.place()
+      } else {
+        end <= months.last_month + 1
+          and count_in(month + 1, end, matching)
+              + (days & masks.ahead_of(bit, true)).count_ones()
+              + 1
+            == -nth.place()
+      })
+
+  prove first == month - (month + 12 - @term_start) % Int(@term_size) by { cases nth }
+  prove @months_counted_before(Month(month))
+    == if @is_from_end { (month + 1, end - 1) } else { (first, month - 1) }
+  if @is_from_end and end <= months.last_month + 1 {
+    masks.nth_counts(days, @skipped - count_in(month + 1, end, matching), true, bit)
+  }
+
+  if not @is_from_end and first >= 0 {
+    masks.nth_counts(days, @skipped - count_in(first, month, matching), false, bit)
+  }
+}

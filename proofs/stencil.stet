@@ -96,3 +96,21 @@ pub spec fn Stencil.is_unplaced(self) -> Bool {
 pub spec fn Stencil.matched(self, calendar: Calendar, month: MonthNumber) -> Mask {
   if @is_in(month) { @candidates(calendar, month) } else { 0 }
 }
+
+pub proof fn Stencil.masks_its_days(self, calendar: Calendar, day: Date) {
+  require months.is_beat(@beat)
+
+  month = months.month_of(day)
+
+  claim (@is_in(month) and masks.has(@candidates(calendar, month), day.day - 1))
+    == (@marks(day) and (@scope is :any_day or calendar.is_available(day)))
+
+  months.lies_in_its_month(day)
+  prove month % 12 == day.month - 1
+  prove @is_in(month) == masks.has(@months_of_year, day.month - 1)
+  prove masks.has(Month(month).on_beat(@beat), day.day - 1)
+    == masks.has(@beat, months.phase_of(i32(day.day_number())))
+  prove masks.has(Month(month).all_days(), day.day - 1)
+  prove masks.has(@days_from_end >> Month(month).lacks, day.day - 1)
+    == masks.has(@days_from_end, day.day - 1 + Month(month).lacks)
+}

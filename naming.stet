@@ -1,0 +1,57 @@
+// Says which days a pattern names, a day at a time and with no masks. A compiled rule is proved
+// against this.
+
+part of rule
+
+pub spec fn Pattern.names(self, calendar: Calendar, day: Date) -> Bool {
+  (@starts else day) <= day <= (@ends else day)
+    and @matches(calendar, day)
+    and (@nth is not some(nth) or @is_nth(nth, calendar, day))
+}
+
+spec fn Pattern.matches(self, calendar: Calendar, day: Date) -> Bool {
+  @falls_on(day) and (not @working_days_only or calendar.is_available(day))
+}
+
+spec fn Pattern.falls_on(self, day: Date) -> Bool {
+  from_end = day.day - time.days_in_month(day.year, day.month) - 1
+  (@weekdays is not some(weekdays) or weekdays.has(months.weekday_of(day)))
+    and (@days is not some(days) or days.has(day.day) or days.has(from_end))
+    and (@months is not some(listed) or listed.has(day.month))
+    and (@interval is not some(interval) or interval.has(day))
+}
+
+// Counts the matching days from one end of the term as far as this one. If that end lies beyond the
+// dates, no day has a place.
+spec fn Pattern.is_nth(self, nth: Nth, calendar: Calendar, day: Date) -> Bool {
+  first_month = months.month_of(day) - (day.month - @year_starts_in).floor_mod(nth.months())
+  (start, end) = (32 * first_month, 32 * (first_month + nth.months()))
+  if nth.place() > 0 {
+    start >= 0 and @count(calendar, start, slot_of(day) + 1) == nth.place()
+  } else {
+    end <= scan.last_slot + 1 and @count(calendar, slot_of(day), end) == -nth.place()
+  }
+}
+
+// Counts the matching days from the slot `start` up to `end`, not including `end`.
+spec fn Pattern.count(self, calendar: Calendar, start: Int, end: Int) -> Int {
+  require 0 <= start, end <= scan.last_slot + 1
+  decreases end - start
+
+  if end <= start { return 0 }
+  @count(calendar, start, end - 1)
+    + Int(scan.has_date(end - 1) and @matches(calendar, scan.date_at(end - 1)))
+}
+
+// These are the patterns that compile.
+pub spec fn Pattern.is_valid(self) -> Bool {
+  (@weekdays is not some(weekdays) or not weekdays.is_empty())
+    and (@days is not some(days)
+      or (not days.is_empty() and every day in days { day != 0 and -31 <= day <= 31 }))
+    and (@months is not some(listed)
+      or (not listed.is_empty() and every month in listed { 1 <= month <= 12 }))
+    and (@interval is not some(interval) or 1 <= interval.count() <= cycle.max_count)
+    and (@nth is not some(nth) or nth.is_possible())
+    and 1 <= @year_starts_in <= 12
+    and (@starts else months.first_date) <= (@ends else months.last_date)
+}

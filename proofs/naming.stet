@@ -1,0 +1,200 @@
+// Proves that a compiled rule has the days that naming.stet says.
+
+part of rule
+
+// Says that the rule is the pattern field for field, with no position folded into its stencil.
+spec fn Rule.follows(self, pattern: Pattern) -> Bool {
+  @stencil.is_unplaced()
+    and @stencil.starts == slot_of(pattern.starts else months.first_date)
+    and @stencil.ends == slot_of(pattern.ends else months.last_date)
+    and (@stencil.scope is :any_day) != pattern.working_days_only
+    and stands_for(@position, pattern.nth, pattern.year_starts_in)
+    and every day: Date {
+      (@stencil.marks(day) and @cycle.has(day)) == pattern.falls_on(day)
+    }
+}
+
+spec fn stands_for(position: Position?, nth: Nth?, year_starts_in: Int) -> Bool {
+  if nth is some(given) {
+    position is some(compiled) and compiled.is_of(given, year_starts_in)
+  } else {
+    position is none
+  }
+}
+
+// Says that this is the other rule, or else that with its position folded into its stencil.
+spec fn Rule.is_short_for(self, whole: Rule) -> Bool {
+  self == whole
+    or (@is_simple()
+      and not whole.has_cycle()
+      and whole.position is some(position)
+      and position.is_folded(whole.stencil, @stencil))
+}
+
+proof fn Rule.has_named_days(self, whole: Rule, pattern: Pattern, calendar: Calendar, day: Date) {
+  require whole.follows(pattern), @is_short_for(whole)
+  claim @is_due(calendar, day) == pattern.names(calendar, day)
+
+  (month, bit) = (months.month_of(day), day.day - 1)
+  @keeps_its_days(whole, calendar, month)
+  whole.matches_as_named(pattern, calendar, day)
+  whole.runs_as_named(pattern, day)
+  if pattern.nth is some(nth) and whole.position is some(position) {
+    whole.picks_as_named(pattern, nth, position, calendar, day)
+  }
+
+  prove masks.has(whole.counted_days(calendar, month), bit)
+    == (pattern.matches(calendar, day)
+      and (pattern.nth is not some(nth) or pattern.is_nth(nth, calendar, day)))
+}
+
+// The days that the rule would have if it had no start or end, worked out with no shortcut.
+spec fn Rule.counted_days(self, calendar: Calendar, month: MonthNumber) -> Mask {
+  match @position {
+    some(position) => position.picked(month, other => @matching_days(calendar, other))
+    none => @matching_days(calendar, Month(month))
+  }
+}
+
+proof fn Rule.keeps_its_days(self, whole: Rule, calendar: Calendar, month: MonthNumber) {
+  require whole.stencil.is_unplaced(), @is_short_for(whole)
+  claim @days(calendar, month) == whole.counted_days(calendar, month) & whole.stencil.running(month)
+
+  unfold @days(calendar, month)
+  if whole.is_simple() {
+    unfold @stencil.days(calendar, month)
+    @matches_its_stencil(calendar, month)
+    prove not @stencil.stands_in(calendar, month, 1)
+  } else if self != whole and whole.position is some(position) {
+    prove every other: MonthNumber {
+      whole.matching_days(calendar, Month(other)) == whole.stencil.matched(calendar, other)
+    } by {
+      whole.matches_its_stencil(calendar, other)
+    }
+
+    position.folds_exactly(
+      whole.stencil,
+      @stencil,
+      calendar,
+      month,
+      other => whole.matching_days(calendar, other),
+    )
+  }
+}
+
+proof fn Rule.runs_as_named(self, pattern: Pattern, day: Date) {
+  require @stencil.starts == slot_of(pattern.starts else months.first_date)
+  require @stencil.ends == slot_of(pattern.ends else months.last_date)
+  claim masks.has(@stencil.running(months.month_of(day)), day.day - 1)
+    == ((pattern.starts else day) <= day <= (pattern.ends else day))
+
+  scan.keeps_order(pattern.starts else day, day)
+  scan.keeps_order(day, pattern.ends else day)
+  prove masks.has(@stencil.running(months.month_of(day)), day.day - 1)
+    == (@stencil.starts <= slot_of(day) <= @stencil.ends)
+}
+
+proof fn Rule.matches_as_named(self, pattern: Pattern, calendar: Calendar, day: Date) {
+  require @follows(pattern)
+  claim masks.has(@matching_days(calendar, Month(months.month_of(day))), day.day - 1)
+    == pattern.matches(calendar, day)
+
+  @cycle.masks_its_days(day)
+  @stencil.masks_its_days(calendar, day)
+}
+
+proof fn Rule.picks_as_named(
+  self,
+  pattern: Pattern,
+  nth: Nth,
+  position: Position,
+  calendar: Calendar,
+  day: Date,
+) {
+  (month, bit) = (months.month_of(day), day.day - 1)
+
+  require @follows(pattern), position.is_of(nth, pattern.year_starts_in)
+
+  claim masks.has(position.picked(month, other => @matching_days(calendar, other)), bit)
+    == (pattern.matches(calendar, day) and pattern.is_nth(nth, calendar, day))
+
+  first = month - (day.month - pattern.year_starts_in).floor_mod(nth.months())
+  end = first + nth.months()
+  days = @matching_days(calendar, Month(month))
+  prove month % 12 + 1 == day.month
+  position.picks_by_count(
+    nth,
+    pattern.year_starts_in,
+    month,
+    bit,
+    other => @matching_days(calendar, other),
+  )
+  @matches_as_named(pattern, calendar, day)
+  @counts_days(pattern, calendar, month, bit)
+  @counts_days(pattern, calendar, month, bit + 1)
+  masks.counts_one_more(days, bit)
+  masks.splits_at(days, bit)
+  if nth.place() > 0 and first >= 0 {
+    @counts_months(pattern, calendar, first, month)
+    pattern.adds_up(calendar, 32 * first, 32 * month, slot_of(day) + 1)
+  }
+
+  if nth.place() < 0 and end <= months.last_month + 1 {
+    @counts_days(pattern, calendar, month, 32)
+    @counts_months(pattern, calendar, month + 1, end)
+    pattern.adds_up(calendar, 32 * month, slot_of(day), 32 * month + 32)
+    pattern.adds_up(calendar, slot_of(day), 32 * month + 32, 32 * end)
+  }
+}
+
+proof fn Pattern.adds_up(self, calendar: Calendar, start: Int, middle: Int, end: Int) {
+  require 0 <= start <= middle <= end <= scan.last_slot + 1
+  decreases end - middle
+  claim @count(calendar, start, end)
+    == @count(calendar, start, middle) + @count(calendar, middle, end)
+
+  if middle < end { @adds_up(calendar, start, middle, end - 1) }
+}
+
+proof fn Rule.counts_days(
+  self,
+  pattern: Pattern,
+  calendar: Calendar,
+  month: MonthNumber,
+  end: Int,
+) {
+  require @follows(pattern), 0 <= end <= 32
+  decreases end
+
+  days = @matching_days(calendar, Month(month))
+
+  claim pattern.count(calendar, 32 * month, 32 * month + end) == masks.count_below(days, end)
+
+  if end > 0 {
+    slot = 32 * month + end - 1
+    @counts_days(pattern, calendar, month, end - 1)
+    masks.counts_one_more(days, end - 1)
+    prove slot / 32 == month and slot % 32 == end - 1
+    if scan.has_date(slot) {
+      @matches_as_named(pattern, calendar, scan.date_at(slot))
+      prove months.month_of(scan.date_at(slot)) == month and scan.date_at(slot).day == end
+    } else {
+      prove not masks.has(Month(month).all_days(), end - 1)
+      prove not masks.has(@stencil.candidates(calendar, month), end - 1)
+      prove not masks.has(days, end - 1)
+    }
+  }
+}
+
+proof fn Rule.counts_months(self, pattern: Pattern, calendar: Calendar, first: Int, end: Int) {
+  require @follows(pattern), 0 <= first <= end <= months.last_month + 1
+  decreases end - first
+  claim pattern.count(calendar, 32 * first, 32 * end)
+    == position.count_in(first, end, other => @matching_days(calendar, other))
+
+  if first < end {
+    @counts_months(pattern, calendar, first, end - 1)
+    @counts_days(pattern, calendar, end - 1, 32)
+    pattern.adds_up(calendar, 32 * first, 32 * (end - 1), 32 * end)
+  }
+}
