@@ -68,12 +68,11 @@ pub data PlainSeries {
   canceled: List<Date> = [],
 }
 
-// Returns those of the days when the series meets. They have to be consecutive, and there has to be
-// a working day in the week on either side of them.
+// Returns those of the days when the series meets. They have to be consecutive. On each side it
+// looks a week beyond them, and then on to a working day, which no meeting can cross.
 pub fn PlainSeries.meetings(self, calendar: PlainCalendar, days: [Date]) -> List<Date> {
   var held = Set<Date>()
-  for offset in -7..days.size + 7 {
-    day = days[0].plus_days(offset) else continue
+  for day in calendar.horizon(days[0], -1).through(calendar.horizon(days[days.size - 1], 1)) {
     for (rule, shift) in @rules {
       if @is_due(rule, calendar, day) and calendar.landing(day, shift) is some(landing) {
         held.add(landing)
@@ -82,6 +81,16 @@ pub fn PlainSeries.meetings(self, calendar: PlainCalendar, days: [Date]) -> List
   }
 
   days.filter(day => held.has(day) and not @canceled.has(day))
+}
+
+fn PlainCalendar.horizon(self, edge: Date, step: Int) -> Date {
+  var day = edge, distance = 0
+  while distance < 7 or not @is_available(day) {
+    day = day.plus_days(step) else break
+    distance += 1
+  }
+
+  day
 }
 
 // Returns the day when a meeting is held, given the day when it's due.

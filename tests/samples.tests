@@ -32,6 +32,20 @@ pub fn Sampler.new(seed: u32, era: Era) -> Sampler {
   Sampler { rng: random.new(seed), days: date(era.first).through(date(era.last)) }
 }
 
+// Draws its own era of this many years. That's often at a limit of the dates, or across a century.
+pub fn Sampler.anywhere(seed: u32, years: Int) -> Sampler {
+  var rng = random.new(seed)
+  year = match rng.below(6) {
+    0 => 0
+    1 => 10_000 - years
+    2 => max(100 * (1 + rng.below(99)) - rng.below(years), 0)
+    else => rng.below(10_000 - years)
+  }
+
+  last = Date { year: year + years - 1, month: 12, day: 31 }
+  Sampler { rng, days: Date { year, month: 1, day: 1 }.through(last) }
+}
+
 pub fn Sampler.below(edit self, limit: Int) -> Int { @rng.below(limit) }
 
 pub fn Sampler.one_in(edit self, times: Int) -> Bool { @below(times) == 0 }
@@ -62,6 +76,34 @@ pub fn Sampler.calendar(edit self) -> (Calendar, PlainCalendar) {
     for day in @days[start..].first_items(size) {
       if is_available { calendar.mark_available(day) } else { calendar.mark_unavailable(day) }
       plain.marks[day] = is_available
+    }
+  }
+
+  (calendar, plain)
+}
+
+// Returns a calendar where meetings may have to go a long way. Either it closes for up to two years
+// at a time, or it has no work week and only a few working days.
+pub fn Sampler.sparse_calendar(edit self) -> (Calendar, PlainCalendar) {
+  if @one_in(4) {
+    var calendar = Calendar([]), plain = PlainCalendar { work_week: [], marks: Map() }
+
+    // The two ends keep the plain version from looking through all the other years.
+    ends = [@days[0].plus_days(-7), @days[@days.size - 1].plus_days(7)].filter_map(day => day)
+    for day in ends + List.filled_by(@below(12), _ => @day()) {
+      calendar.mark_available(day)
+      plain.marks[day] = true
+    }
+
+    return (calendar, plain)
+  }
+
+  var (calendar, plain) = @calendar()
+  for _ in 0..1 + @below(2) {
+    (start, size) = (@below(@days.size), 20 + @below(710))
+    for day in @days[start..].first_items(size) {
+      calendar.mark_unavailable(day)
+      plain.marks[day] = false
     }
   }
 
