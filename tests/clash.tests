@@ -35,6 +35,15 @@ test "one marked day, thousands of years ahead, makes the only clash" {
     == :found(date("7027-03-06"))
 }
 
+test "a clash isn't skipped between a calendar's first and last marked days" {
+  var calendar = Calendar()
+  for day in ["2027-03-05", "5027-03-05", "7027-03-07"] { calendar.mark_unavailable(date(day)) }
+  mondays = series_of(Pattern { weekdays: [:monday] }, :later)
+  tuesdays = series_of(Pattern { weekdays: [:tuesday] })
+  expect Schedule(mondays, calendar).first_clash(Schedule(tuesdays, calendar), date("2027-01-01"))
+    == :found(date("5027-03-06"))
+}
+
 test "the first clash is the plain version's first shared day" (seed: u32, era: Era) {
   var sampler = Sampler(seed, era)
   (calendar, plain_calendar) = sampler.calendar()
