@@ -83,6 +83,11 @@ pub fn Calendar.is_available(self, date: Date) -> Bool {
 
 // Returns the month's working days.
 pub fn Calendar.mask(self, month: YearMonth) -> Mask {
+  claim result >> time.days_in_month(month.year, month.month) == 0 by {
+    @works_on_real_days(months.number_of(month))
+    months.ends_with_its_month(result, month)
+  }
+
   claim every day: Date {
     if day.year_month() == month { masks.has(result, day.day - 1) == @is_available(day) }
   }

@@ -181,3 +181,11 @@ pub proof fn has_its_weekday(beat: Beat, date: Date) {
   repeats_each_week(beat, phase_of(i32(date.day_number())))
   prove Int(weekday_of(date)) == date.weekday() - 1
 }
+
+pub proof fn ends_with_its_month(days: Mask, month: YearMonth) {
+  require days & ~Month(number_of(month)).all_days() == 0
+  claim days >> time.days_in_month(month.year, month.month) == 0
+
+  lies_in_its_month(Date { year: month.year, month: month.month, day: 1 })
+  masks.ends_at(days, Month(number_of(month)).lacks)
+}

@@ -47,3 +47,18 @@ pub fn one_rule_meets_where_it_lands(
   alone.add(rule, shift)
   Schedule(alone, calendar).meets_on(held)
 }
+
+// A meeting that's dropped doesn't turn up on another day, whichever way it would have moved.
+pub fn meets_despite_its_own_exception(
+  rule: Rule,
+  shift: Shift,
+  calendar: Calendar,
+  day: Date,
+) -> Bool {
+  claim not result
+
+  var dropped = Series()
+  dropped.add(rule, shift)
+  dropped.except(rule)
+  Schedule(dropped, calendar).meets_on(day)
+}

@@ -208,6 +208,15 @@ fn compile_months(months_of_year: List<Int>?) -> MonthsOfYear fails PatternError
 
 // Returns the days of the month when the rule's meetings are due, before any is displaced.
 pub fn Rule.mask(self, calendar: Calendar, month: YearMonth) -> Mask {
+  claim result >> time.days_in_month(month.year, month.month) == 0 by {
+    masks.is_subset(
+      result,
+      @stencil.candidates(calendar, months.number_of(month)),
+      Month(months.number_of(month)).all_days(),
+    )
+    months.ends_with_its_month(result, month)
+  }
+
   claim every day: Date {
     if day.year_month() == month { masks.has(result, day.day - 1) == @is_due(calendar, day) }
   }

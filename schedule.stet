@@ -24,6 +24,16 @@ pub fn Schedule.new(series: Series, calendar: Calendar) -> Schedule {
 
 // Returns the days of the month when the series meets.
 pub fn Schedule.mask(self, month: YearMonth) -> Mask {
+  claim result >> time.days_in_month(month.year, month.month) == 0 by {
+    @calendar.works_on_real_days(months.number_of(month))
+    masks.is_subset(
+      result,
+      @calendar.working_days(Month(months.number_of(month))),
+      Month(months.number_of(month)).all_days(),
+    )
+    months.ends_with_its_month(result, month)
+  }
+
   claim every day: Date {
     if day.year_month() == month { masks.has(result, day.day - 1) == @meets_on(day) }
   }

@@ -110,3 +110,13 @@ pub proof fn splits_at(mask: Mask, bit: Int) {
 }
 
 pub proof fn counts_none(mask: Mask) { claim (mask.count_ones() == 0) == (mask == 0) by bits }
+
+pub proof fn is_subset(inner: Mask, middle: Mask, outer: Mask) {
+  require inner & ~middle == 0, middle & ~outer == 0
+  claim inner & ~outer == 0 by bits
+}
+
+pub proof fn ends_at(days: Mask, lacks: Int) {
+  require 0 <= lacks <= 3, days & ~(u32(0x7fff_ffff) >> lacks) == 0
+  claim days >> (31 - lacks) == 0 by bits
+}
