@@ -1,5 +1,7 @@
 // Says which days are working days.
 
+part proofs/calendar
+
 import time { Date, YearMonth }
 import ./day_set { DaySet }
 import ./masks { Mask }
@@ -130,15 +132,4 @@ proof fn follows_the_week(calendar: Calendar, date: Date) {
 
   months.lies_in_its_month(date)
   months.falls_by_weekday(calendar.work_week, date)
-}
-
-internal proof fn Calendar.works_on_real_days(self, month: months.MonthNumber) {
-  claim @working_days(Month(month)) & ~Month(month).all_days() == 0
-  claim @working_days(Month(month)) < 1 << 31 by {
-    masks.fits_a_month(@working_days(Month(month)), Month(month).all_days())
-  }
-
-  prove every bit in 28..32 {
-    if @is_open(32 * month + bit) { scan.has_date(32 * month + bit) }
-  }
 }

@@ -1,3 +1,5 @@
+// Proves that one lane of a block holds what a month at a time would.
+
 part of block
 
 // Bit 31 is no day, so it doesn't matter.

@@ -1,3 +1,5 @@
+// Says what `nth_lowest` and `nth_highest` keep, and proves some facts about bits.
+
 part of masks
 
 // Keeps only the set bit that's reached by passing over `skipped` others, from one end.

@@ -1,3 +1,5 @@
+// Describes the day that a position picks, for the proofs.
+
 part of position
 
 // The day that's picked in this month, if any.

@@ -1,3 +1,5 @@
+// Describes a rule's days in terms of masks, for the proofs.
+
 part of rule
 
 // The days when a rule's meetings are due.

@@ -1,3 +1,5 @@
+// Describes a stencil's days, for the proofs.
+
 part of stencil
 
 // The days when a stencil's meetings are due.
