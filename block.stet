@@ -49,10 +49,10 @@ pub inline fn Block.meeting_days(
   var all = copy due
   if series.moves_later {
     (before, working_before) = (rotated(later, n - 1), rotated(working, n - 1))
-    all = row<n>(
-      k => all[k]
-        | displace.slide_up(later[k], working[k], displace.leaves_up(before[k], working_before[k]))
-    )
+    all = row<n>(k => {
+      is_arriving = displace.leaves_up(before[k], working_before[k])
+      all[k] | displace.slide_up(later[k], working[k], is_arriving)
+    })
   }
 
   spec with_later = all
@@ -64,13 +64,10 @@ pub inline fn Block.meeting_days(
 
   if series.moves_earlier {
     (after, working_after) = (rotated(earlier, 1), rotated(working, 1))
-    all = row<n>(
-      k => all[k] | displace.slide_down(
-        earlier[k],
-        working[k],
-        displace.leaves_down(after[k], working_after[k]),
-      )
-    )
+    all = row<n>(k => {
+      is_arriving = displace.leaves_down(after[k], working_after[k])
+      all[k] | displace.slide_down(earlier[k], working[k], is_arriving)
+    })
   }
 
   prove every k in 1..n - 1 {
@@ -213,11 +210,6 @@ inline fn Block.due_days(self, part: Part, working: [Mask; n]) -> [Mask; n] {
 
   spec on_pattern = days
   prove every k in 0..n { days[k] == rule.on_pattern(Month(@first + k)) }
-  proof if part.is_plain {
-    prove every k in 0..n { days[k] == rule.usual_days(@first + k, working[k]) } by {
-      rule.is_just_its_pattern(@first + k, working[k])
-    }
-  }
 
   if part.is_plain { return days }
 

@@ -80,6 +80,7 @@ fn teeth(period: Int, width: Int, first_day: Date) -> Teeth {
   var comb: u64 = 0
   spec var end = 0
   for offset in 0..31 + first_tooth_end by period {
+    // The comb has just the teeth that come before this one.
     invariant end == offset and offset % period == 0 and has_teeth(comb, period, width, offset)
 
     proof adds_a_tooth(comb, period, width, offset)
@@ -107,10 +108,6 @@ pub fn Cycle.folded_into(self, base: Stencil) -> Stencil? {
     :of_days(teeth) => Stencil { ..base, beat: base.beat & try teeth.beat() }
     :of_months(period, anchor) => {
       in_cycle = try stencil.every_nth_month(period, anchor)
-      prove every day: Date { masks.has(in_cycle, day.month - 1) == @has(day) } by {
-        repeats_each_year(period, anchor, day)
-      }
-
       Stencil { ..base, months_of_year: base.months_of_year & in_cycle }
     }
   }
@@ -131,15 +128,11 @@ fn Teeth.beat(self) -> Beat? {
   prove every phase in 0..days_in_beat {
     masks.has(four_weeks | four_weeks <<% days_in_beat, phase)
       == ((end - phase).floor_mod(@period) < width_of(@comb))
-  } by {
-    @slides(end, phase)
   }
 
   prove every day: Date {
     (end - months.phase_of(i32(day.day_number()))).floor_mod(@period)
       == (Int(@tooth_end) - day.day_number()).floor_mod(@period)
-  } by {
-    repeats_in_four_weeks(@period, @tooth_end, day.day_number())
   }
 
   four_weeks | four_weeks <<% days_in_beat

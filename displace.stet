@@ -119,6 +119,7 @@ pub inline fn arrives_from_after(
   }
 
   for number in month.number + 1..months.last_month + 1 {
+    // The months that have been passed are wholly unavailable, and no meeting leaves them.
     invariant calendar.is_closed_for(month.number + 1, number - 1)
     invariant every passed: MonthNumber {
       spec open = calendar.working_days(Month(passed))

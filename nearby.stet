@@ -113,7 +113,6 @@ pub inline fn last(series: Series, calendar: Calendar, date: Date, before: Int) 
   if days == 0 { return none }
 
   day = masks.highest(u32(days)) + 1
-  prove days.bit_width() == day
   if date.month > 1 {
     usual_date(date.year, date.month - 1, day)
   } else {

@@ -93,9 +93,7 @@ fn Position.picking_in_month(self, base: Stencil) -> Stencil {
 
   // A second Tuesday is a Tuesday from the 8th to the 14th, which takes no counting.
   is_one_weekday = months.Weekday.all.any(weekday => base.beat == months.beat_of([weekday]))
-  prove if is_one_weekday { is_one_day_a_week(base.beat) } by {
-    prove every weekday: months.Weekday { is_one_day_a_week(months.beat_of([weekday])) }
-  }
+  prove if is_one_weekday { is_one_day_a_week(base.beat) }
 
   if is_one_weekday and base.scope is :any_day and base.days_from_start == masks.below(31) {
     first = 7 * Int(@skipped)

@@ -91,11 +91,9 @@ pub fn Rule.compile(pattern: Pattern) -> Rule fails PatternError {
     scope: if pattern.working_days_only { :working_days } else { :any_day },
   }
 
-  prove every day: Date {
-    (base.marks(day) and cycle.has(day)) == pattern.falls_on(day)
-  }
-
   if cycle.folded_into(base) is some(folded) { (base, cycle) = (folded, :unbroken) }
+
+  // So far the rule is the pattern field for field, and folding its position in keeps its days.
   spec whole = Rule { stencil: base, cycle, position }
   prove whole.follows(pattern)
   if cycle is :unbroken and position?.folded_into(base) is some(folded) {
@@ -103,7 +101,6 @@ pub fn Rule.compile(pattern: Pattern) -> Rule fails PatternError {
   }
 
   rule = Rule { stencil: base, cycle, position }
-  prove rule.is_short_for(whole)
   prove every calendar: Calendar {
     every day: Date { rule.is_due(calendar, day) == pattern.names(calendar, day) }
   } by {
@@ -166,11 +163,7 @@ fn compile_days(days: List<Int>?) -> (Mask, Mask) fails PatternError {
   if listed.is_empty() { fail :empty_list }
 
   var from_start: Mask = 0, from_end: Mask = 0
-  for at, day in listed {
-    invariant every done in listed[..at] { done != 0 and -31 <= done <= 31 }
-    invariant every bit in 0..31 { masks.has(from_start, bit) == listed[..at].has(bit + 1) }
-    invariant every bit in 0..31 { masks.has(from_end, bit) == listed[..at].has(bit - 31) }
-
+  for day in listed {
     match day {
       1..=31 => from_start |= u32(1) << (day - 1)
       -31..=-1 => from_end |= u32(1) << (31 + day)
@@ -195,10 +188,7 @@ fn compile_months(months_of_year: List<Int>?) -> MonthsOfYear fails PatternError
   if listed.is_empty() { fail :empty_list }
 
   var bits: u16 = 0
-  for at, month in listed {
-    invariant every done in listed[..at] { 1 <= done <= 12 }
-    invariant every bit in 0..12 { masks.has(bits, bit) == listed[..at].has(bit + 1) }
-
+  for month in listed {
     if month is not 1..=12 { fail :no_such_month(month) }
     bits |= u16(1) << (month - 1)
   }

@@ -141,6 +141,7 @@ inline fn Series.due_months(self) -> (MonthNumber, MonthNumber) {
   var first: MonthNumber = months.last_month, last: MonthNumber = 0
   spec var done = 0
   @parts.each_outline((role, outline) => {
+    // The rules that are done lie between the two months.
     invariant 0 <= done <= @parts.rules().size and @is_due_between(first, last, done)
 
     spec done += 1
@@ -164,15 +165,11 @@ internal inline fn Series.narrow(self, calendar: Calendar, window: Window) -> Wi
   var (first, last) = @due_months()
   spec (first_due, last_due) = (first, last)
   while window.starts_before(first) {
-    invariant first <= first_due
-
     first -= 1
     if not @moves_earlier or calendar.working_days(Month(first)) != 0 { break }
   }
 
   while window.ends_after(last) {
-    invariant last >= last_due
-
     last += 1
     if not @moves_later or calendar.working_days(Month(last)) != 0 { break }
   }
@@ -198,7 +195,7 @@ internal spec fn Series.can_meet(self, calendar: Calendar, slot: scan.Slot) -> B
 
 // Returns the days when the series meets.
 internal inline fn Series.meeting_days(self, calendar: Calendar, number: MonthNumber) -> Mask {
-  claim result == @held_in(calendar, number) by { unfold @held_in(calendar, number) }
+  claim result == @held_in(calendar, number)
 
   month = Month(number)
   working = calendar.working_days(month)
@@ -214,7 +211,6 @@ internal inline fn Series.meeting_days(self, calendar: Calendar, number: MonthNu
       month,
       (other, open) => @due(calendar, other, open).earlier,
     )
-    prove is_arriving == @arrives_from_after(calendar, number)
     days |= displace.slide_down(due.earlier, working, is_arriving)
   }
 

@@ -30,6 +30,7 @@ pub fn months_of_every_kind(schedules: [Schedule]) -> Int? {
 
   var is_slow = false
   for at, schedule in schedules {
+    // No rule so far has a cycle, and until a slow beat is seen, they all repeat in two weeks.
     invariant every earlier in 0..at { has_no_cycle(schedules[earlier].series) }
     invariant is_slow or every earlier in 0..at {
       has_quick_beats(schedules[earlier].series, schedules[earlier].series.parts.rules().size)
@@ -69,12 +70,7 @@ pub fn around(schedules: [Schedule], month: MonthNumber) -> Stretch {
 
   // The first and last months have no neighbors, so they aren't like the others.
   var steady = Stretch { first: 1, last: months.last_month - 1 }
-  for at, schedule in schedules {
-    invariant every earlier in 0..at { steady.is_steady_for(schedules[earlier]) }
-
-    steady.leave_out_changes(schedule, month)
-  }
-
+  for schedule in schedules { steady.leave_out_changes(schedule, month) }
   steady
 }
 
@@ -97,11 +93,10 @@ inline fn Stretch.leave_out_canceled(edit self, series: Series, kept: MonthNumbe
 inline fn Stretch.leave_out_ends(edit self, series: Series, kept: MonthNumber) {
   claim @is_within(old self) and @has_no_ends(series, series.parts.rules().size)
 
-  spec before = self
   spec var done = 0
   series.parts.each_outline((_, outline) => {
-    invariant 0 <= done <= series.parts.rules().size
-    invariant @is_within(before) and @has_no_ends(series, done)
+    // The stretch only shrinks, so it stays clear of the rules that are done.
+    invariant 0 <= done <= series.parts.rules().size and @has_no_ends(series, done)
 
     spec done += 1
     @leave_out(outline.first_month(), outline.first_month(), kept)

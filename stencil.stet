@@ -28,7 +28,6 @@ pub fn every_nth_month(period: Int, month: Int) -> MonthsOfYear? {
 
   if 12 % period != 0 { return none }
   var found: MonthsOfYear = 0
-  prove period == 1 or period == 2 or period == 3 or period == 4 or period == 6 or period == 12
   for bit in month.floor_mod(period)..12 by period {
     invariant bit % period == month.floor_mod(period)
     invariant every other in 0..12 {

@@ -16,7 +16,6 @@ proof fn month_bit_is(months_of_year: u16, first: MonthNumber, lane: Int) {
     == masks.has(months_of_year, (first + lane) % 12)
 
   at = first % 12 + lane
-  prove every i in 0..44 { month_bits[i] == u32(1) << (i % 12) }
   prove at % 12 == (first + lane) % 12
 }
 
@@ -29,7 +28,6 @@ proof fn is_usual(part: Part, calendar: Calendar, month: MonthNumber) {
 
   calendar.works_on_real_days(month)
   unfold part.whole().1.days(calendar, month)
-  unfold part.stencil.days(calendar, month)
   part.stencil.matches_on_pattern(Month(month), working)
   prove not part.stencil.stands_in(calendar, month, 1)
   prove if part.stencil.is_in(month) {
@@ -84,8 +82,6 @@ proof fn keeps_its_tally(series: Series, calendar: Calendar, month: MonthNumber,
     and tally.earlier & kept == due.earlier
     and tally.later & kept == due.later
 
-  unfold series.due_in(calendar, month)
-  masks.fits_a_month(tally.all, Month(month).all_days())
   keeps_the_same(tally.all, tally.all, kept, tally.kept)
   keeps_the_same(tally.earlier, tally.all, kept, tally.kept)
   keeps_the_same(tally.later, tally.all, kept, tally.kept)

@@ -4,9 +4,7 @@ part of calendar
 
 internal proof fn Calendar.works_on_real_days(self, month: months.MonthNumber) {
   claim @working_days(Month(month)) & ~Month(month).all_days() == 0
-  claim @working_days(Month(month)) < 1 << 31 by {
-    masks.fits_a_month(@working_days(Month(month)), Month(month).all_days())
-  }
+  claim @working_days(Month(month)) < 1 << 31
 
   prove every bit in 28..32 {
     if @is_open(32 * month + bit) { scan.has_date(32 * month + bit) }

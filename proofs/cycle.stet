@@ -43,26 +43,6 @@ proof fn adds_a_tooth(comb: u64, period: Int, width: Int, offset: Int) {
 
   claim has_teeth(comb | u64(tooth << offset), period, width, offset + period)
   claim (offset + period) % period == 0
-
-  prove every bit in 0..31 + first_tooth_end {
-    is_set(comb | u64(tooth << offset), bit)
-      == is_in_tooth(bit - first_tooth_end, period, width, offset + period)
-  } by {
-    prove is_set(comb | u64(tooth << offset), bit)
-      == (is_set(comb, bit) or offset - width < bit - first_tooth_end <= offset) by bits
-    is_in_next_tooth(bit - first_tooth_end, period, width, offset)
-  }
-}
-
-proof fn is_in_next_tooth(day: Int, period: Int, width: Int, offset: Int) {
-  require 1 <= width <= period, offset >= 0, offset % period == 0
-  claim is_in_tooth(day, period, width, offset + period)
-    == (is_in_tooth(day, period, width, offset) or offset - width < day <= offset)
-
-  days_left = (-day).floor_mod(period)
-  prove (day + days_left).floor_mod(period) == 0
-  prove not (offset < day + days_left < offset + period)
-  prove if offset - width < day <= offset { days_left == offset - day }
 }
 
 proof fn is_complete(comb: u64, period: Int, width: Int, end: Int) {
@@ -71,9 +51,6 @@ proof fn is_complete(comb: u64, period: Int, width: Int, end: Int) {
     end >= 31 + first_tooth_end,
     has_teeth(comb, period, width, end)
   claim has_teeth(comb, period, width, 31 + first_tooth_end) and width_of(comb) == width
-
-  prove is_set(comb, 0) == is_in_tooth(-6, period, width, end)
-  prove is_in_tooth(-6, period, width, end) == (width == 7)
 }
 
 // With a tooth's end slid to the day `end`, the comb has the days that are in a tooth.
@@ -81,30 +58,6 @@ proof fn Teeth.slides(self, end: Int, day: Int) {
   require 0 <= end < min(Int(@period), 31 + first_tooth_end), 0 <= day < 31
   claim masks.has(u32.wrap((@comb <<% end) >> first_tooth_end), day)
     == ((end - day).floor_mod(@period) < width_of(@comb))
-
-  bit = day - end + first_tooth_end
-  prove masks.has(u32.wrap((@comb <<% end) >> first_tooth_end), day) == is_set(@comb, bit)
-  prove if end >= day { (end - day).floor_mod(@period) == end - day }
-  prove if bit >= 0 {
-    is_set(@comb, bit) == is_in_tooth(day - end, @period, width_of(@comb), 31 + first_tooth_end)
-  }
-}
-
-proof fn repeats_in_four_weeks(period: Int, tooth_end: Int, day: Int) {
-  require period >= 1, days_in_beat % period == 0
-  claim (
-    (tooth_end + 3).floor_mod(days_in_beat) % period - (day + 3).floor_mod(days_in_beat)
-  ).floor_mod(period) == (tooth_end - day).floor_mod(period)
-
-  prove period == 1 or period == 2 or period == 4 or period == 7 or period == 14 or period == 28
-}
-
-proof fn repeats_each_year(period: Int, anchor: Int, day: Date) {
-  require period >= 1, 12 % period == 0
-  claim ((day.month - 1) % period == anchor.floor_mod(period))
-    == ((months.month_of(day) - anchor).floor_mod(period) == 0)
-
-  prove period == 1 or period == 2 or period == 3 or period == 4 or period == 6 or period == 12
 }
 
 proof fn has_its_days(cycle: Cycle, interval: Interval, day: Date) {
@@ -124,10 +77,6 @@ proof fn has_its_days(cycle: Cycle, interval: Interval, day: Date) {
 
   claim cycle.has(day) == interval.has(day)
 
-  if interval is :days(count, anchor) {
-    divides_either_way(day.day_number() - anchor.day_number(), count)
-  }
-
   if interval is :weeks(count, anchor) {
     is_in_nth_week(day.day_number() - anchor.day_number(), count)
   }
@@ -142,16 +91,6 @@ proof fn divides_either_way(distance: Int, count: Int) {
 proof fn is_in_nth_week(distance: Int, count: Int) {
   require count >= 1
   claim ((6 - distance).floor_mod(7 * count) < 7) == (distance.floor_div(7).floor_mod(count) == 0)
-
-  week = distance.floor_div(7)
-  divides_either_way(week, count)
-  rest = 7 * (-week).floor_mod(count) + 6 - distance.floor_mod(7)
-  has_remainder(6 - distance, 7 * count, (-week).floor_div(count), rest)
-}
-
-proof fn has_remainder(number: Int, divisor: Int, quotient: Int, rest: Int) {
-  require 0 <= rest < divisor, number == quotient * divisor + rest
-  claim number.floor_mod(divisor) == rest
 }
 
 pub proof fn Cycle.masks_its_days(self, day: Date) {
@@ -167,10 +106,6 @@ pub proof fn Cycle.masks_its_days(self, day: Date) {
     end = distance.floor_mod(teeth.period)
     prove (end - (day.day - 1)).floor_mod(teeth.period)
       == (distance - (day.day - 1)).floor_mod(teeth.period)
-    if end < 31 + first_tooth_end {
-      teeth.slides(end, day.day - 1)
-    } else {
-      has_remainder(end - (day.day - 1), teeth.period, 0, end - (day.day - 1))
-    }
+    if end < 31 + first_tooth_end { teeth.slides(end, day.day - 1) }
   }
 }

@@ -78,10 +78,7 @@ proof fn is_in_its_week(
     == masks.nth(base.matching_days(month, 0), skipped, is_from_end)
 
   beat = month.on_beat(base.beat)
-  prove is_one_day_a_week(beat) by { cases month.phase }
   prove base.matching_days(month, 0) == beat & month.all_days()
-  prove folded.days_from_start | folded.days_from_end >> month.lacks
-    == week(month.lacks, skipped, is_from_end)
   prove folded.matching_days(month, 0)
     == beat & month.all_days() & week(month.lacks, skipped, is_from_end)
   week_is_nth(beat, month.lacks, skipped, is_from_end)
@@ -100,7 +97,6 @@ proof fn week_is_nth(beat: months.Beat, lacks: Int, skipped: Int, is_from_end: B
   } by {
     masks.nth_counts(days, skipped, is_from_end, bit)
     counts_weeks(beat.trailing_zeros(), lacks, is_from_end, bit)
-    is_in_week(lacks, skipped, is_from_end, bit)
   }
 
   masks.have_the_same_bits(in_week, masks.nth(days, skipped, is_from_end))
@@ -118,14 +114,6 @@ spec fn week(lacks: Int, skipped: Int, is_from_end: Bool) -> Mask {
 
 spec fn weeks_ahead(lacks: Int, is_from_end: Bool, bit: Int) -> Int {
   if is_from_end { (30 - lacks - bit) / 7 } else { bit / 7 }
-}
-
-proof fn is_in_week(lacks: Int, skipped: Int, is_from_end: Bool, bit: Int) {
-  require 0 <= lacks <= 3, 0 <= skipped < 31, 0 <= bit < 32
-  claim if bit < 31 - lacks {
-    masks.has(week(lacks, skipped, is_from_end), bit)
-      == (weeks_ahead(lacks, is_from_end, bit) == skipped)
-  }
 }
 
 proof fn counts_weeks(first: Int, lacks: Int, is_from_end: Bool, bit: Int) {
@@ -261,9 +249,7 @@ proof fn Position.finds_the_edge(self, folded: Stencil, month: MonthNumber, dist
   edge = Int(@term_start) - Int(@is_from_end)
   prove folded.is_in(other) == masks.has(folded.months_of_year, other % 12)
   prove (other % 12 % Int(@term_size) == edge.floor_mod(@term_size))
-      == (distance == @distance_to_edge(month)) by {
-    cases @term_size == 3, @is_from_end
-  }
+    == (distance == @distance_to_edge(month))
 }
 
 proof fn Position.is_closed_to_the_edge(
@@ -339,9 +325,7 @@ proof fn has_four_weeks(base: Stencil, month: Month, working: Mask) {
 proof fn turns(beat: months.Beat, phase: months.Phase) {
   require months.is_beat(beat)
   claim (((beat >> phase) | (beat <<% (28 - phase))) & 0xfff_ffff).count_ones()
-      == (beat & 0xfff_ffff).count_ones() by {
-    cases phase
-  }
+    == (beat & 0xfff_ffff).count_ones()
 }
 
 proof fn has_more(days: Mask, lacks: Int) {

@@ -47,7 +47,7 @@ proof fn first_is_ahead(mask: Mask, is_from_end: Bool, bit: Int) {
 
   claim has(first, bit) == (has(mask, bit) and (mask & ahead).count_ones() == 0) by bits
   claim has(mask ^ first, bit) == (has(mask, bit) and not has(first, bit)) by bits
-  claim if has(mask ^ first, bit) { first & mask & ahead != 0 } by { cases bit }
+  claim if has(mask ^ first, bit) { first & mask & ahead != 0 }
   claim first & (first -% 1) == 0 by bits
 }
 
@@ -66,11 +66,6 @@ pub proof fn nth_runs_out(mask: Mask, skipped: Int, is_from_end: Bool) {
 proof fn one_fewer(mask: Mask, one: Mask, among: Mask) {
   require one & (one -% 1) == 0, one & mask & among != 0
   claim ((mask ^ one) & among).count_ones() == (mask & among).count_ones() - 1 by bits
-}
-
-pub proof fn fits_a_month(days: Mask, all_days: Mask) {
-  require days & ~all_days == 0, all_days < 1 << 31
-  claim days < 1 << 31 by bits
 }
 
 pub proof fn nth_lowest_step(mask: Mask, skipped: Int) {
@@ -105,10 +100,7 @@ pub proof fn counts_one_more(mask: Mask, bit: Int) {
 
 pub proof fn splits_at(mask: Mask, bit: Int) {
   require 0 <= bit < 32
-  claim mask.count_ones()
-      == count_below(mask, bit + 1) + (mask & ahead_of(bit, true)).count_ones() by {
-    cases bit
-  }
+  claim mask.count_ones() == count_below(mask, bit + 1) + (mask & ahead_of(bit, true)).count_ones()
 }
 
 pub proof fn counts_none(mask: Mask) { claim (mask.count_ones() == 0) == (mask == 0) by bits }
@@ -116,9 +108,4 @@ pub proof fn counts_none(mask: Mask) { claim (mask.count_ones() == 0) == (mask =
 pub proof fn is_subset(inner: Mask, middle: Mask, outer: Mask) {
   require inner & ~middle == 0, middle & ~outer == 0
   claim inner & ~outer == 0 by bits
-}
-
-pub proof fn ends_at(days: Mask, lacks: Int) {
-  require 0 <= lacks <= 3, days & ~(u32(0x7fff_ffff) >> lacks) == 0
-  claim days >> (31 - lacks) == 0 by bits
 }

@@ -21,11 +21,7 @@ internal proof fn Series.meets_as_meant(self, calendar: Calendar, day: Date) {
       @meets(calendar, day)
     }
   } by {
-    @is_due_on_a_date(calendar, from)
     @reaches_as_meant(calendar, scan.date_at(from), day)
-    prove @sends(calendar, scan.date_at(from), day)
-      and @allows(calendar, scan.date_at(from))
-      and not @is_canceled(scan.date_at(from))
   }
 }
 
@@ -49,12 +45,6 @@ proof fn sends_one_more(
   claim after.sends(calendar, due, held)
     == (before.sends(calendar, due, held)
       or (rule.is_due(calendar, due) and lands(calendar, shift, due, held)))
-
-  prove if rule.is_due(calendar, due) {
-    lands(calendar, shift_of(role), due, held) == lands(calendar, shift, due, held)
-  } by {
-    scan.keeps_order(due, held)
-  }
 }
 
 // Says that a meeting that's due in one slot is held in the other, if that's a working day.
@@ -74,19 +64,6 @@ spec fn Series.moves_down(self, calendar: Calendar, from: Slot, to: Slot) -> Boo
   from >= to
     and masks.has(@due_in(calendar, from / 32).earlier, from % 32)
     and calendar.is_closed(to + 1, from)
-}
-
-proof fn Series.is_due_on_a_date(self, calendar: Calendar, from: Slot) {
-  due = @due_in(calendar, from / 32)
-
-  claim if masks.has(due.all, from % 32)
-      or masks.has(due.earlier, from % 32)
-      or masks.has(due.later, from % 32) {
-    scan.has_date(from)
-  }
-
-  unfold @due_in(calendar, from / 32)
-  prove due.all & ~Month(from / 32).all_days() == 0
 }
 
 proof fn Series.reaches_as_meant(self, calendar: Calendar, due: Date, held: Date) {
@@ -110,14 +87,10 @@ proof fn lands_by_slot(calendar: Calendar, due: Date, held: Date) {
   claim lands(calendar, :earlier, due, held)
     == (calendar.is_open(to) and from >= to and calendar.is_closed(to + 1, from))
 
-  scan.keeps_order(due, held)
   prove every day: Date {
     calendar.is_available(day) == calendar.is_open(slot_of(day))
       and (due <= day < held) == (from <= slot_of(day) < to)
       and (held < day <= due) == (to < slot_of(day) <= from)
-  } by {
-    scan.keeps_order(due, day)
-    scan.keeps_order(day, held)
   }
 
   prove every slot: Slot {
@@ -151,7 +124,6 @@ proof fn Series.due_as_meant(self, calendar: Calendar, day: Date) {
 
   prove slot_of(day) / 32 == months.month_of(day) and bit == day.day - 1
   @tallies_as_meant(calendar, day, count)
-  unfold @due_in(calendar, slot_of(day) / 32)
   prove masks.has(@tally(calendar, months.month_of(day), count).kept, bit) == is_kept
 }
 
@@ -186,9 +158,6 @@ internal proof fn Series.meets_by_slot(self, calendar: Calendar, to: Slot) {
 
   @slides_up(calendar, to)
   @slides_down(calendar, to)
-  unfold @held_in(calendar, to / 32)
-  prove masks.has(@canceled_days(to / 32), to % 32) == @canceled.has(to)
-  prove if masks.has(@due_in(calendar, to / 32).all, to % 32) { @reaches(calendar, to, to) }
 }
 
 proof fn Series.slides_up(self, calendar: Calendar, to: Slot) {
@@ -210,12 +179,6 @@ proof fn Series.slides_up(self, calendar: Calendar, to: Slot) {
     }
   } by {
     splits_by_month(calendar, from, to - 1, from / 32, month)
-    prove if from / 32 < month {
-      displace.leaves_up(
-        @due_in(calendar, from / 32).later,
-        calendar.working_days(Month(from / 32)),
-      )
-    }
   }
 
   prove every start in 0..32 {
@@ -224,7 +187,6 @@ proof fn Series.slides_up(self, calendar: Calendar, to: Slot) {
     }
   } by {
     splits_by_month(calendar, 32 * month + start, to - 1, month, month)
-    prove @moves_up(calendar, 32 * month + start, to)
   }
 
   prove every other: MonthNumber {
@@ -245,7 +207,6 @@ proof fn Series.slides_up(self, calendar: Calendar, to: Slot) {
       }
     } by {
       splits_by_month(calendar, 32 * other + start, to - 1, other, month)
-      prove @moves_up(calendar, 32 * other + start, to)
     }
   }
 }
@@ -269,12 +230,6 @@ proof fn Series.slides_down(self, calendar: Calendar, to: Slot) {
     }
   } by {
     splits_by_month(calendar, to + 1, from, month, from / 32)
-    prove if from / 32 > month {
-      displace.leaves_down(
-        @due_in(calendar, from / 32).earlier,
-        calendar.working_days(Month(from / 32)),
-      )
-    }
   }
 
   prove every start in 0..32 {
@@ -283,7 +238,6 @@ proof fn Series.slides_down(self, calendar: Calendar, to: Slot) {
     }
   } by {
     splits_by_month(calendar, to + 1, 32 * month + start, month, month)
-    prove @moves_down(calendar, 32 * month + start, to)
   }
 
   prove every other: MonthNumber {
@@ -304,7 +258,6 @@ proof fn Series.slides_down(self, calendar: Calendar, to: Slot) {
       }
     } by {
       splits_by_month(calendar, to + 1, 32 * other + start, month, other)
-      prove @moves_down(calendar, 32 * other + start, to)
     }
   }
 }

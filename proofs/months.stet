@@ -11,9 +11,6 @@ pub proof fn lies_in_its_month(date: Date) {
   claim (month.phase + date.day - 1) % days_in_beat
     == (date.day_number() + 3).floor_mod(days_in_beat)
   claim (month.phase + date.day - 1) % days_in_beat % 7 == date.weekday() - 1
-
-  time.day_number_matches_epoch_day(date)
-  time.day_number_matches_epoch_day(month.first_day())
 }
 
 // A weekly beat falls on the weekdays that its first seven bits name.
@@ -43,9 +40,7 @@ pub proof fn follows_on(number: MonthNumber) {
 
   time.day_number_matches_epoch_day(month.first_day())
   time.day_number_matches_epoch_day(next.first_day())
-  prove next.first_day().day_number() == month.first_day().day_number() + 31 - month.lacks by {
-    cases number % 12
-  }
+  prove next.first_day().day_number() == month.first_day().day_number() + 31 - month.lacks
 }
 
 pub proof fn Month.wraps_around(self, beat: Beat, bit: Int) {
@@ -59,15 +54,10 @@ pub proof fn has_its_weekday(beat: Beat, date: Date) {
   claim is_beat(beat)
   claim masks.has(beat, phase_of(i32(date.day_number()))) == masks.has(beat, Int(weekday_of(date)))
 
-  lies_in_its_month(date)
   repeats_each_week(beat, phase_of(i32(date.day_number())))
-  prove Int(weekday_of(date)) == date.weekday() - 1
 }
 
 pub proof fn ends_with_its_month(days: Mask, month: YearMonth) {
   require days & ~Month(number_of(month)).all_days() == 0
   claim days >> time.days_in_month(month.year, month.month) == 0
-
-  lies_in_its_month(Date { year: month.year, month: month.month, day: 1 })
-  masks.ends_at(days, Month(number_of(month)).lacks)
 }

@@ -42,10 +42,6 @@ proof fn Rule.has_named_days(self, whole: Rule, pattern: Pattern, calendar: Cale
   if pattern.nth is some(nth) and whole.position is some(position) {
     whole.picks_as_named(pattern, nth, position, calendar, day)
   }
-
-  prove masks.has(whole.counted_days(calendar, month), bit)
-    == (pattern.matches(calendar, day)
-      and (pattern.nth is not some(nth) or pattern.is_nth(nth, calendar, day)))
 }
 
 // The days that the rule would have if it had no start or end, worked out with no shortcut.
@@ -60,18 +56,10 @@ proof fn Rule.keeps_its_days(self, whole: Rule, calendar: Calendar, month: Month
   require whole.stencil.is_unplaced(), @is_short_for(whole)
   claim @days(calendar, month) == whole.counted_days(calendar, month) & whole.stencil.running(month)
 
-  unfold @days(calendar, month)
   if whole.is_simple() {
-    unfold @stencil.days(calendar, month)
     @matches_its_stencil(calendar, month)
     prove not @stencil.stands_in(calendar, month, 1)
   } else if self != whole and whole.position is some(position) {
-    prove every other: MonthNumber {
-      whole.matching_days(calendar, Month(other)) == whole.stencil.matched(calendar, other)
-    } by {
-      whole.matches_its_stencil(calendar, other)
-    }
-
     position.folds_exactly(
       whole.stencil,
       @stencil,
@@ -87,11 +75,6 @@ proof fn Rule.runs_as_named(self, pattern: Pattern, day: Date) {
   require @stencil.ends == slot_of(pattern.ends else months.last_date)
   claim masks.has(@stencil.running(months.month_of(day)), day.day - 1)
     == ((pattern.starts else day) <= day <= (pattern.ends else day))
-
-  scan.keeps_order(pattern.starts else day, day)
-  scan.keeps_order(day, pattern.ends else day)
-  prove masks.has(@stencil.running(months.month_of(day)), day.day - 1)
-    == (@stencil.starts <= slot_of(day) <= @stencil.ends)
 }
 
 proof fn Rule.matches_as_named(self, pattern: Pattern, calendar: Calendar, day: Date) {
@@ -121,7 +104,6 @@ proof fn Rule.picks_as_named(
   first = month - (day.month - pattern.year_starts_in).floor_mod(nth.months())
   end = first + nth.months()
   days = @matching_days(calendar, Month(month))
-  prove month % 12 + 1 == day.month
   position.picks_by_count(
     nth,
     pattern.year_starts_in,
@@ -140,6 +122,7 @@ proof fn Rule.picks_as_named(
   }
 
   if nth.place() < 0 and end <= months.last_month + 1 {
+    // The count is the rest of this month, and then the term's later months.
     @counts_days(pattern, calendar, month, 32)
     @counts_months(pattern, calendar, month + 1, end)
     pattern.adds_up(calendar, 32 * month, slot_of(day), 32 * month + 32)
@@ -174,14 +157,10 @@ proof fn Rule.counts_days(
     slot = 32 * month + end - 1
     @counts_days(pattern, calendar, month, end - 1)
     masks.counts_one_more(days, end - 1)
-    prove slot / 32 == month and slot % 32 == end - 1
     if scan.has_date(slot) {
       @matches_as_named(pattern, calendar, scan.date_at(slot))
-      prove months.month_of(scan.date_at(slot)) == month and scan.date_at(slot).day == end
     } else {
-      prove not masks.has(Month(month).all_days(), end - 1)
       prove not masks.has(@stencil.candidates(calendar, month), end - 1)
-      prove not masks.has(days, end - 1)
     }
   }
 }

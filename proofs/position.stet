@@ -44,12 +44,8 @@ pub proof fn Position.repeats(self, month: MonthNumber, gap: Int, matching: fn(M
 
   (first, last) = @months_counted_before(Month(month))
   prove (month + gap + 12 - @term_start) % Int(@term_size)
-      == (month + 12 - @term_start) % Int(@term_size) by {
-    cases @term_size
-  }
+    == (month + 12 - @term_start) % Int(@term_size)
 
-  prove @months_counted_before(Month(month + gap)) == (first + gap, last + gap)
-  prove month - 11 <= first and last <= month + 11
   count_repeats(first, last + 1, gap, matching)
 }
 
@@ -102,7 +98,7 @@ pub proof fn Position.picks_by_count(
             == -nth.place()
       })
 
-  prove first == month - (month + 12 - @term_start) % Int(@term_size) by { cases nth }
+  prove first == month - (month + 12 - @term_start) % Int(@term_size)
   prove @months_counted_before(Month(month))
     == if @is_from_end { (month + 1, end - 1) } else { (first, month - 1) }
   if @is_from_end and end <= months.last_month + 1 {

@@ -33,19 +33,12 @@ internal proof fn Rule.repeats(self, calendar: Calendar, month: MonthNumber, gap
     not @stencil.stands_in(calendar, month + gap, 1)
   claim @days(calendar, month) == @days(calendar, month + gap)
 
-  unfold @days(calendar, month)
-  unfold @days(calendar, month + gap)
   prove every near in month - 11..month + 12 {
     @matching_days(calendar, Month(near)) == @matching_days(calendar, Month(near + gap))
   } by {
     @matches_its_stencil(calendar, near)
-    @matches_its_stencil(calendar, near + gap)
-    prove near % 12 == (near + gap) % 12
   }
 
-  prove month % 12 == (month + gap) % 12
-  unfold @stencil.days(calendar, month)
-  unfold @stencil.days(calendar, month + gap)
   if @position is some(position) {
     position.repeats(month, gap, other => @matching_days(calendar, other))
   }

@@ -100,8 +100,6 @@ internal proof fn Series.depends_on_neighbors(self, calendar: Calendar, month: M
     @due_in(calendar, month + 1).earlier,
     calendar.working_days(Month(month + 1)),
   )
-
-  unfold @held_in(calendar, month)
 }
 
 internal spec fn Series.held_among_neighbors(self, calendar: Calendar, month: MonthNumber) -> Mask {
@@ -156,7 +154,6 @@ proof fn Series.stays_near(
     }
   } by {
     @tallies_nothing(calendar, first, last, from / 32, @parts.rules().size)
-    unfold @due_in(calendar, from / 32)
     prove first <= from / 32 <= last
     if slot / 32 < from / 32 {
       splits_by_month(calendar, slot + 1, from, slot / 32, from / 32)

@@ -85,13 +85,12 @@ pub proof fn Stretch.repeats(
       stay_alike(trio, twin, period, near - 12 * trio)
     }
 
+    // The twin year has the same meetings, since the months for a year on each side are alike.
     prove @has_twins(month, gap, 12, period)
     prove (slot + 32 * gap) / 32 == month + gap and (slot + 32 * gap) % 32 == slot % 32
     prove every each in schedules { each.meets_in(slot + 32 * gap) } by {
       @repeats_meetings(each, month, gap, period)
     }
-
-    prove schedule.all_meet(schedules, slot + 32 * gap)
   }
 }
 
@@ -128,20 +127,11 @@ proof fn Stretch.repeats_meetings(
     prove every near in month - 1..month + 2 {
       series.due_in(calendar, near) == series.due_in(calendar, near + gap)
     } by {
-      prove @has_twins(near, gap, 11, period)
       @repeats_tally(one, near, gap, period, series.parts.rules().size)
-      unfold series.due_in(calendar, near)
-      unfold series.due_in(calendar, near + gap)
     }
 
     @cancels_nothing(series, month)
     @cancels_nothing(series, month + gap)
-    prove calendar.working_days(Month(month - 1)) != 0
-      and calendar.working_days(Month(month + 1)) != 0
-    prove calendar.working_days(Month(month - 1)) == calendar.working_days(Month(month + gap - 1))
-    prove calendar.working_days(Month(month + 1)) == calendar.working_days(Month(month + gap + 1))
-    prove series.due_in(calendar, month - 1) == series.due_in(calendar, month + gap - 1)
-    prove series.due_in(calendar, month + 1) == series.due_in(calendar, month + gap + 1)
     series.depends_on_neighbors(calendar, month)
     series.depends_on_neighbors(calendar, month + gap)
   }
@@ -150,8 +140,6 @@ proof fn Stretch.repeats_meetings(
 proof fn Stretch.cancels_nothing(self, series: Series, month: MonthNumber) {
   require @has_none_canceled(series), @has(month)
   claim series.canceled_days(month) == 0
-
-  masks.have_the_same_bits(series.canceled_days(month), 0)
 }
 
 proof fn Stretch.repeats_tally(
@@ -172,7 +160,6 @@ proof fn Stretch.repeats_tally(
 
   if count == 0 {
     @cancels_nothing(series, month)
-    @cancels_nothing(series, month + gap)
   } else {
     @repeats_tally(one, month, gap, period, count - 1)
     @repeats_rule(series.parts.rules()[count - 1].1, calendar, month, gap, period)
@@ -201,10 +188,6 @@ proof fn Stretch.repeats_rule(
     repeats_beat(rule.stencil.beat, Month(near), Month(near + gap), period)
   }
 
-  calendar.has_usual_days(month - 1)
-  calendar.has_usual_days(month + 1)
-  calendar.has_usual_days(month + gap - 1)
-  calendar.has_usual_days(month + gap + 1)
   rule.repeats(calendar, month, gap)
 }
 
@@ -220,9 +203,7 @@ proof fn repeats_working_days(
   claim calendar.working_days(Month(one)) == calendar.working_days(Month(other))
   claim (calendar.working_days(Month(one)) == 0) == (calendar.work_week == 0)
 
-  calendar.has_usual_days(one)
   calendar.has_usual_days(other)
-  prove repeats_in_two_weeks(calendar.work_week)
   repeats_beat(calendar.work_week, Month(one), Month(other), period)
 }
 
@@ -236,10 +217,7 @@ proof fn repeats_beat(beat: Beat, one: Month, other: Month, period: Period) {
     } by {
       falls_by_fortnight(beat, one, bit)
       falls_by_fortnight(beat, other, bit)
-      prove (one.phase + bit) % 14 == (other.phase + bit) % 14
     }
-
-    masks.have_the_same_bits(one.on_beat(beat), other.on_beat(beat))
   }
 }
 

@@ -65,11 +65,6 @@ pub proof fn Stencil.matches_on_pattern(self, month: Month, working: Mask) {
     == if @scope is :any_day { @on_pattern(month) } else { @on_pattern(month) & working }
 }
 
-pub proof fn Stencil.is_just_its_pattern(self, month: MonthNumber, working: Mask) {
-  require @is_plain()
-  claim @usual_days(month, working) == @on_pattern(Month(month))
-}
-
 pub spec fn Stencil.placed(self, candidates: Mask) -> Mask {
   claim result & ~candidates == 0
 
@@ -108,11 +103,4 @@ pub proof fn Stencil.masks_its_days(self, calendar: Calendar, day: Date) {
     == (@marks(day) and (@scope is :any_day or calendar.is_available(day)))
 
   months.lies_in_its_month(day)
-  prove month % 12 == day.month - 1
-  prove @is_in(month) == masks.has(@months_of_year, day.month - 1)
-  prove masks.has(Month(month).on_beat(@beat), day.day - 1)
-    == masks.has(@beat, months.phase_of(i32(day.day_number())))
-  prove masks.has(Month(month).all_days(), day.day - 1)
-  prove masks.has(@days_from_end >> Month(month).lacks, day.day - 1)
-    == masks.has(@days_from_end, day.day - 1 + Month(month).lacks)
 }

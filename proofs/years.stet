@@ -63,7 +63,6 @@ fn has_every_kind(years: Size, period: Period) -> Bool {
 
   var last_seen = [-1; 4 * 28]
   for trio in 0..trios {
-    invariant every kind in 0..4 * period { -1 <= last_seen[kind] < trio }
     invariant every kind in 0..4 * period {
       every start in 0..last_seen[kind] + 1 { has_kind(start, years, kind, period) }
     }
@@ -98,33 +97,19 @@ proof fn stay_alike(one: Trio, other: Trio, period: Period, months_in: Int) {
   decreases months_in
   claim are_alike(12 * one + months_in, 12 * other + months_in, period)
 
-  prove Month(12 * one).phase % period == Month(12 * other).phase % period
-
   have_the_same_leap_year(one, other, period)
   has_its_size(one + months_in / 12, months_in % 12)
   has_its_size(other + months_in / 12, months_in % 12)
-  prove Month(12 * one + months_in).lacks == Month(12 * other + months_in).lacks
   if months_in > 0 {
     stay_alike(one, other, period, months_in - 1)
     months.follows_on(12 * one + months_in - 1)
     months.follows_on(12 * other + months_in - 1)
-    move_alike(
-      Month(12 * one + months_in - 1).phase,
-      Month(12 * other + months_in - 1).phase,
-      Month(12 * one + months_in - 1).lacks,
-      period,
-    )
   }
 }
 
 proof fn have_the_same_leap_year(one: Trio, other: Trio, period: Period) {
   require kind_of(one, period) == kind_of(other, period)
   claim every years_in in 0..3 { is_leap(one + years_in) == is_leap(other + years_in) }
-
-  prove kind_of(one, period) % 4 == kind_of(other, period) % 4
-  prove is_leap(one) == is_leap(other)
-    and is_leap(one + 1) == is_leap(other + 1)
-    and is_leap(one + 2) == is_leap(other + 2)
 }
 
 proof fn has_its_size(year: Int, month: Int) {
@@ -134,11 +119,4 @@ proof fn has_its_size(year: Int, month: Int) {
     3 | 5 | 8 | 10 => 1
     else => 0
   }
-
-  prove (12 * year + month) / 12 == year and (12 * year + month) % 12 == month
-}
-
-proof fn move_alike(one: months.Phase, other: months.Phase, lacks: Int, period: Period) {
-  require 0 <= lacks <= 3, one % period == other % period
-  claim (one + 31 - lacks) % 28 % period == (other + 31 - lacks) % 28 % period
 }
