@@ -15,11 +15,17 @@ pub type Interval =
 
 // Says that the day is in one of the cycle's days, weeks or months.
 pub spec fn Interval.has(self, day: Date) -> Bool {
-  @count() >= 1 and match self {
+  @is_possible() and match self {
     :days(count, anchor) => (day.day_number() - anchor.day_number()).floor_mod(count) == 0
     :weeks(count, anchor) =>
       (day.day_number() - anchor.day_number()).floor_div(7).floor_mod(count) == 0
     :months(count, anchor) => anchor.months_until(day.year_month()).floor_mod(count) == 0
+  }
+}
+
+pub spec fn Interval.is_possible(self) -> Bool {
+  match self {
+    :days(count, _) | :weeks(count, _) | :months(count, _) => 1 <= count <= max_count
   }
 }
 
@@ -49,7 +55,7 @@ const first_tooth_end = 6
 
 // Returns none if the count is out of range.
 pub fn Cycle.compile(interval: Interval) -> Cycle? {
-  claim (result is not none) == (1 <= interval.count() <= max_count)
+  claim (result is not none) == interval.is_possible()
   claim every day: Date {
     if result is some(cycle) { cycle.has(day) == interval.has(day) }
   } by {

@@ -24,12 +24,18 @@ spec fn Pattern.falls_on(self, day: Date) -> Bool {
 // Counts the matching days from one end of the term as far as this one. If that end lies beyond the
 // dates, no day has a place.
 spec fn Pattern.is_nth(self, nth: Nth, calendar: Calendar, day: Date) -> Bool {
-  first_month = months.month_of(day) - (day.month - @year_starts_in).floor_mod(nth.months())
-  (start, end) = (32 * first_month, 32 * (first_month + nth.months()))
-  if nth.place() > 0 {
-    start >= 0 and @count(calendar, start, slot_of(day) + 1) == nth.place()
+  (place, term_size) = match nth {
+    :in_month(place) => (place, 1)
+    :in_quarter(place) => (place, 3)
+    :in_year(place) => (place, 12)
+  }
+
+  first_month = months.month_of(day) - (day.month - @year_starts_in).floor_mod(term_size)
+  (start, end) = (32 * first_month, 32 * (first_month + term_size))
+  if place > 0 {
+    start >= 0 and @count(calendar, start, slot_of(day) + 1) == place
   } else {
-    end <= scan.last_slot + 1 and @count(calendar, slot_of(day), end) == -nth.place()
+    end <= scan.last_slot + 1 and @count(calendar, slot_of(day), end) == -place
   }
 }
 
@@ -50,7 +56,7 @@ pub spec fn Pattern.is_valid(self) -> Bool {
       or (not days.is_empty() and every day in days { day != 0 and -31 <= day <= 31 }))
     and (@months is not some(listed)
       or (not listed.is_empty() and every month in listed { 1 <= month <= 12 }))
-    and (@interval is not some(interval) or 1 <= interval.count() <= cycle.max_count)
+    and (@interval is not some(interval) or interval.is_possible())
     and (@nth is not some(nth) or nth.is_possible())
     and 1 <= @year_starts_in <= 12
     and (@starts else months.first_date) <= (@ends else months.last_date)

@@ -27,10 +27,10 @@ pub spec fn Nth.months(self) -> Int {
 
 // Says that some term has a day in this place.
 pub spec fn Nth.is_possible(self) -> Bool {
-  @place() != 0 and match self {
-    :in_month(place) => -31 <= place <= 31
-    :in_quarter(place) => -92 <= place <= 92
-    :in_year(place) => -366 <= place <= 366
+  match self {
+    :in_month(place) => place != 0 and -31 <= place <= 31
+    :in_quarter(place) => place != 0 and -92 <= place <= 92
+    :in_year(place) => place != 0 and -366 <= place <= 366
   }
 }
 

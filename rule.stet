@@ -111,7 +111,7 @@ pub fn Rule.compile(pattern: Pattern) -> Rule fails PatternError {
 }
 
 fn compile_interval(interval: Interval?) -> Cycle fails PatternError {
-  claim succeeds == (interval is not some(given) or 1 <= given.count() <= cycle.max_count)
+  claim succeeds == (interval is not some(given) or given.is_possible())
   claim if succeeds {
     every day: Date {
       result.has(day) == (interval is not some(given) or given.has(day))

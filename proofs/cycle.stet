@@ -61,7 +61,7 @@ proof fn Teeth.slides(self, end: Int, day: Int) {
 }
 
 proof fn has_its_days(cycle: Cycle, interval: Interval, day: Date) {
-  require interval.count() >= 1
+  require interval.is_possible()
   require match interval {
     :days(count, anchor) => cycle is :of_days(teeth)
       and teeth.period == count
