@@ -79,19 +79,35 @@ A long search skips the centuries that only repeat what it has seen, so finding 
 A series takes 64 bytes, and allocates nothing if it has one usual rule and up to five canceled dates. A calendar takes 48 bytes for each year from its first marked date to its last. The package adds a 120 KB table of months to a program.
 
 ## What's proved
-- No mask, search or clash gives a day that's unavailable or canceled.
-- A day that a search finds is in the range that was asked for, and a search that finds nothing reports its limit.
-- `mask` and `meets_on` agree.
-- Marking, canceling or restoring a date takes effect, and leaves other dates marked or canceled as they were.
-- The step that moves meetings within one month puts each on the nearest working day in its direction.
+These hold for every pattern, series, calendar and date. They're proved of the code that callers run, with its vectors and its skipped centuries.
+
+**Calendars and rules**
+- A new calendar's working days are its work week. Marking a date takes effect, and leaves the other dates as they were.
+- A rule's mask has the days that its pattern names and no others, whatever form compiling gives it.
+- Every valid pattern compiles, and no other does.
+
+**Series**
+- A series meets on a day exactly when one of its rules has a meeting that lands there, no exception or limit drops that meeting on the day when it's due, and neither day is canceled.
+- A meeting that's due on a working day stays there. Any other is skipped, or lands on the nearest working day in its own rule's direction, however many months away that is. So none is ever on an unavailable day.
+- Adding a rule, an exception or a limit, or canceling or restoring a date, does that and changes nothing else.
+- `mask` and `meets_on` both give those days. No mask has a day past its month's end.
+
+**Searches**
+- Each of the four searches finds a day in its range when the series meets, and misses no nearer one.
+- The first clash is a day in the range when both series meet, and there's no earlier one. It's the same whichever of the two is asked.
+- A search that finds nothing reports its limit, and there's nothing up to there.
+- `previous` undoes `next`.
 - No call panics, and a search always ends and never allocates.
 
-## What's only tested
-These are compared with a plain version that steps through the days (tests/plain.tests), on random rules and calendars:
-- that each search finds the nearest day when the series meets and misses none, so that going forward and going backward find the same meetings, each exactly once
-- that the first clash is a day when both series meet, and there's no earlier one in the range
-- that a rule's mask has the days that its pattern names, and a calendar's has its work week
-- that rules, exceptions and limits combine as described
-- that each rule's meetings are moved in its own direction, and arrive on the right day when they cross into another month
+### Where the proofs stop
+They're only as right as the two files that say what the words mean. naming.stet says which days a pattern names, along with `Interval.has` in cycle.stet, and meaning.stet says when a series meets. proved.stet has the laws that span several calls, and proofs/ has the lemmas, which a reader can skip. Weekdays and the lengths of months are those of Stet's `time` module.
 
-Searches over centuries, which skip some of them, are compared with a scan of every month (sweep.tests). test/all_dates.stet also runs a few series forward and backward through all 10,000 years.
+Two facts are checked for every date when the package is built, and the proofs rely on them. One is that the table of months is right. The other is that any 68 years in a row have every kind of year, or any 248 for a rule that repeats in four weeks, which is what lets a search skip centuries. Nothing is left to be checked at run time.
+
+## What's only tested
+- That naming.stet and meaning.stet say what this page does. The package is compared with worked examples, and with a plain version that steps through the days and shares no code with it (tests/plain.tests). That runs on random rules and calendars, for up to seven years anywhere in the dates, and with closures of up to two years or no work week at all.
+- Which `PatternError` a bad pattern gets.
+- The defaults, which are a week of Monday to Friday and a search to the end of the dates.
+- That the usual series take the quick path, and that a long search does skip. A slower way would give the same answers. The times above are measured by hand.
+
+Searches over centuries are also compared with a scan of every month, for many kinds of rare rule and anywhere in the dates (sweep.tests). test/all_dates.stet runs a few series forward and backward through all 10,000 years.
