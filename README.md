@@ -102,7 +102,7 @@ These hold for every pattern, series, calendar and date. They're proved of the c
 ### Where the proofs stop
 They're only as right as the two files that say what the words mean. naming.stet says which days a pattern names, along with `Interval.has` in cycle.stet, and meaning.stet says when a series meets. proved.stet has the laws that span several calls, and proofs/ has the lemmas, which a reader can skip. Weekdays and the lengths of months are those of Stet's `time` module.
 
-Two facts are checked for every date when the package is built, and the proofs rely on them. One is that the table of months is right. The other is that any 68 years in a row have every kind of year, or any 248 for a rule that repeats in four weeks, which is what lets a search skip centuries. Nothing is left to be checked at run time.
+Two facts are checked for every date when the package is built, and the proofs rely on them. One is that the table of months is right. The other is that any 68 years in a row have every kind of year, or any 248 for a rule that repeats in four weeks, which is what lets a search skip centuries. No proof relies on a check at run time.
 
 ## What's only tested
 - That naming.stet and meaning.stet say what this page does. The package is compared with worked examples, and with a plain version that steps through the days and shares no code with it (tests/plain.tests). That runs on random rules and calendars, for up to seven years anywhere in the dates, and with closures of up to two years or no work week at all.
