@@ -1,0 +1,59 @@
+// Makes every call that the package offers, and rests claims of its own on the package's. So its
+// release has to prove those again. importers.sh releases it from a project of its own.
+
+import meetmask { Calendar, Mask, Pattern, Rule, Schedule, Series }
+import time { Date }
+
+const today = Date { year: 2027, month: 1, day: 7 }
+
+fn first_due(pattern: Pattern, calendar: Calendar) -> Mask? {
+  claim (result is not none) == pattern.is_valid()
+  claim if result is some(days) {
+    (days & 1 == 1) == pattern.names(calendar, Date { year: 2027, month: 1, day: 1 })
+  }
+
+  rule = Rule.compile(pattern) catch _ { return none }
+  rule.mask(calendar, today.year_month())
+}
+
+// Says whether any search finds a meeting.
+fn is_busy(series: Series, calendar: Calendar) -> Bool {
+  claim result == any day: Date { series.meets(calendar, day) }
+
+  schedule = Schedule(series, calendar)
+  prove every day: Date { schedule.meets_on(day) == series.meets(calendar, day) }
+  schedule.next(today) is :found(_)
+    or schedule.previous(today) is :found(_)
+    or schedule.on_or_after(today) is :found(_)
+    or schedule.on_or_before(today) is :found(_)
+}
+
+fn clash(one: Schedule, other: Schedule) -> Date? {
+  claim if result is some(day) { one.meets_on(day) and other.meets_on(day) }
+
+  if one.first_clash(other, today) is :found(day) { day } else { none }
+}
+
+fn main() -> u8 {
+  var calendar = Calendar()
+  calendar.mark_unavailable(today)
+  calendar.mark_available(today)
+
+  daily = Rule.compile(Pattern {}) catch _ { return 1 }
+  mondays = Rule.compile(Pattern { weekdays: [:monday] }) catch _ { return 1 }
+  var series = Series()
+  series.add(daily, :skip)
+  series.limit_to(daily)
+  series.except(mondays)
+  series.cancel(today)
+  series.restore(today)
+
+  schedule = Schedule(series, calendar)
+  is_right = calendar.is_available(today)
+    and schedule.meets_on(today)
+    and schedule.mask(today.year_month()) & ~calendar.mask(today.year_month()) == 0
+    and first_due(Pattern { days: [1] }, calendar) == 1
+    and is_busy(series, calendar)
+    and clash(schedule, schedule) == today
+  if is_right { 0 } else { 1 }
+}
