@@ -235,10 +235,25 @@ inline fn Block.due_days(self, part: Part, working: [Mask; n]) -> [Mask; n] {
   }
 
   prove every k in 0..n {
-    days[k] == rule.placed(rule.usual_candidates(@first + k, working[k])) and days[k] < 1 << 31
+    days[k] == rule.placed(rule.usual_candidates(@first + k, working[k]))
   }
 
-  if rule.starts <= 32 * @first and rule.ends >= 32 * (@first + n) { return days }
+  prove every k in 0..n { days[k] < 1 << 31 } by {
+    masks.is_no_larger(days[k], rule.usual_candidates(@first + k, working[k]))
+  }
+
+  prove every k in 0..n {
+    days[k] & Window { first: rule.starts, last: rule.ends }.mask(@first + k)
+      == days[k] & rule.running(@first + k)
+  } by {
+    runs_in_its_window(rule, @first + k, days[k])
+  }
+
+  if rule.starts <= 32 * @first and rule.ends >= 32 * (@first + n) {
+    prove every k in 0..n { days[k] == days[k] & rule.running(@first + k) }
+    return days
+  }
+
   @within(days, Window { first: rule.starts, last: rule.ends })
 }
 

@@ -130,6 +130,8 @@ proof fn follows_the_week(calendar: Calendar, date: Date) {
   require calendar.working.by_month.is_empty()
   claim calendar.is_available(date) == masks.has(calendar.work_week, Int(months.weekday_of(date)))
 
-  months.lies_in_its_month(date)
+  month = Month(months.month_of(date))
+  calendar.has_usual_days(month.number)
+  prove masks.has(month.all_days(), date.day - 1)
   months.falls_by_weekday(calendar.work_week, date)
 }

@@ -40,6 +40,7 @@ pub spec fn Part.whole(self) -> (Role, Rule) { (@role, Rule.of(@stencil)) }
 
 // Returns none if any rule is more than its stencil.
 pub inline fn Parts.simple(self) -> [Part]? {
+  claim (result is none) == (self is :irregular(_))
   claim if result is some(parts) { @are(parts) }
 
   match self {

@@ -263,8 +263,14 @@ inline fn Series.due(self, calendar: Calendar, month: Month, working: Mask) -> D
     for at, part in parts {
       invariant if calendar.describes(month, working) { due == @tally(calendar, month.number, at) }
 
+      proof has_stencil_days(part, calendar, month.number)
       due.apply(part.role, part.stencil.due_days(calendar, month, working))
     }
+  }
+
+  // Either loop has gone through all of the rules.
+  prove if calendar.describes(month, working) {
+    due == @tally(calendar, month.number, @parts.rules().size)
   }
 
   Due {

@@ -41,19 +41,27 @@ pub fn months_of_every_kind(schedules: [Schedule]) -> Int? {
     }
 
     prove has_no_cycle(schedule.series)
-    spec was_slow = is_slow
-    spec var done = 0
-    schedule.series.parts.each_outline((_, outline) => {
-      invariant 0 <= done <= schedule.series.parts.rules().size
-      invariant is_slow or (not was_slow and has_quick_beats(schedule.series, done))
-
-      spec done += 1
-      is_slow |= not repeats_in_two_weeks(outline.beat)
-    })
+    is_slow |= has_slow_beat(schedule.series)
   }
 
   // One more year is lost to the ends, and the first and last whole ones are only neighbors.
   12 * (3 + if is_slow { years_for_four_weeks } else { years_for_two_weeks })
+}
+
+inline fn has_slow_beat(series: Series) -> Bool {
+  claim result or has_quick_beats(series, series.parts.rules().size)
+
+  var is_slow = false
+  spec var done = 0
+  series.parts.each_outline((_, outline) => {
+    // Until a slow beat is seen, the rules that are done all repeat in two weeks.
+    invariant 0 <= done <= series.parts.rules().size and (is_slow or has_quick_beats(series, done))
+
+    spec done += 1
+    is_slow |= not repeats_in_two_weeks(outline.beat)
+  })
+
+  is_slow
 }
 
 fn repeats_in_two_weeks(beat: Beat) -> Bool { beat >> 14 == beat % (1 << 18) }

@@ -91,3 +91,9 @@ proof fn keeps_the_same(days: Mask, all: Mask, one: Mask, other: Mask) {
   require days & ~all == 0, all < 1 << 31, same_days(one, other)
   claim days & one == days & other by bits
 }
+
+proof fn runs_in_its_window(rule: Stencil, month: MonthNumber, days: Mask) {
+  require days < 1 << 31
+  claim days & Window { first: rule.starts, last: rule.ends }.mask(month)
+    == days & rule.running(month)
+}

@@ -143,7 +143,10 @@ pub proof fn Position.folds_exactly(
   unfold folded.days(calendar, month)
   prove folded.running(month) == base.running(month)
   in_month = masks.nth(base.candidates(calendar, month), @skipped, @is_from_end)
-  prove folded.placed(folded.candidates(calendar, month)) == in_month
+  prove folded.placed(folded.candidates(calendar, month)) == in_month by {
+    @places_alike(base, folded, Month(month), calendar.working_days(Month(month)))
+  }
+
   is_picked_here = folded.is_in(month) or folded.stands_in(calendar, month, 1)
   prove @picked(month, matching) == if is_picked_here { in_month } else { 0 } by {
     if @term_size == 1 {
@@ -157,6 +160,22 @@ pub proof fn Position.folds_exactly(
     } else {
       @picks_the_first_working_day(base, folded, calendar, month, matching)
     }
+  }
+}
+
+// Within one month, the folded stencil picks the day that the position would.
+proof fn Position.places_alike(self, base: Stencil, folded: Stencil, month: Month, working: Mask) {
+  require @is_folded(base, folded)
+  claim folded.placed(folded.matching_days(month, working))
+    == masks.nth(base.matching_days(month, working), @skipped, @is_from_end)
+
+  at_edge = Stencil { ..base, months_of_year: folded.months_of_year }
+  if @term_size > 1 and base.scope is :any_day {
+    prove @picks_in_month(at_edge, folded)
+    prove at_edge.matching_days(month, working) == base.matching_days(month, working)
+  } else if @term_size > 1 {
+    in_term = Stencil { ..at_edge, scope: :working_term }
+    prove @picks_in_month(in_term, folded)
   }
 }
 

@@ -109,3 +109,8 @@ pub proof fn is_subset(inner: Mask, middle: Mask, outer: Mask) {
   require inner & ~middle == 0, middle & ~outer == 0
   claim inner & ~outer == 0 by bits
 }
+
+pub proof fn is_no_larger(inner: Mask, outer: Mask) {
+  require inner & ~outer == 0
+  claim inner <= outer by bits
+}

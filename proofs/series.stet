@@ -179,3 +179,8 @@ proof fn Series.tallies_nothing(
 
   if count > 0 { @tallies_nothing(calendar, first, last, month, count - 1) }
 }
+
+// A part is due on just its stencil's days.
+proof fn has_stencil_days(part: Part, calendar: Calendar, month: MonthNumber) {
+  claim part.whole().1.days(calendar, month) == part.stencil.days(calendar, month)
+}

@@ -21,7 +21,6 @@ fn is_busy(series: Series, calendar: Calendar) -> Bool {
   claim result == any day: Date { series.meets(calendar, day) }
 
   schedule = Schedule(series, calendar)
-  prove every day: Date { schedule.meets_on(day) == series.meets(calendar, day) }
   schedule.next(today) is :found(_)
     or schedule.previous(today) is :found(_)
     or schedule.on_or_after(today) is :found(_)
