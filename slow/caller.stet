@@ -1,6 +1,8 @@
 // Makes every call that the package offers, and rests claims of its own on the package's. So its
 // release has to prove those again. importers.sh releases it from a project of its own.
 
+must not panic
+
 import meetmask { Calendar, Mask, Pattern, Rule, Schedule, Series }
 import time { Date }
 
