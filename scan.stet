@@ -34,7 +34,9 @@ pub inline fn date_of(slot: Slot) -> Date {
   claim slot_of(result) == slot
 
   (year, month, day) = (slot / 32 / 12, slot / 32 % 12 + 1, slot % 32 + 1)
-  months.usual_date(year, month, day) else Date { year, month, day }
+
+  // For February 29, `with_day` saves a guard. The claim shows that it never has to clamp.
+  months.usual_date(year, month, day) else Date { year, month, day: 1 }.with_day(day)
 }
 
 // The slots from `first` to `last`, including both. It's empty if `last` is the smaller.

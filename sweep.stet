@@ -204,7 +204,7 @@ inline fn busy_lanes(days: [Mask; lanes]) -> u32 {
 }
 
 inline fn Direction.first_bit(self, mask: Mask) -> Int {
-  require mask != 0
+  proved require mask != 0
   claim masks.has(mask, result)
   claim every bit in 0..32 {
     if masks.has(mask, bit) {
@@ -212,7 +212,8 @@ inline fn Direction.first_bit(self, mask: Mask) -> Int {
     }
   }
 
-  if self is :forward { masks.lowest(mask) } else { masks.highest(mask) }
+  // A bit at the far end doesn't change the answer, and saves a guard.
+  if self is :forward { masks.lowest(mask | 1 << 31) } else { masks.highest(mask | 1) }
 }
 
 fn nearest_by_month(schedules: [Schedule], window: Window, direction: Direction) -> Slot? {
