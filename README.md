@@ -1,7 +1,7 @@
 # meetmask
 A Stet package for repeating meetings. It compiles a rule such as "the last working Thursday" into seven words, and builds a 31-bit mask of its days for any month. Rules combine, take exceptions and move off unavailable days. The next meeting, the previous one and the first clash between two series are found by scanning those masks, up to 30 months at once.
 
-Add it with `stet add DIR scope/meetmask`, where DIR is this folder.
+Add it with `stet add DIR scope/meetmask`, where DIR is this folder. Your first `stet release` takes up to a minute longer, while it proves the package's claims again.
 
 ```stet
 import scope/meetmask { Calendar, Pattern, Rule, Schedule, Series }
@@ -38,7 +38,7 @@ A `Pattern` starts as every day, and each field narrows it. `Rule.compile` fails
 | The 15th and the last day, in June and December | `days: [15, -1], months: [6, 12]` |
 | Every tenth day, for a while | `interval: :days(10, start), starts: start, ends: end` |
 
-An interval runs both ways from its date, so give `starts` too if nothing comes before it. A month that lacks the day, such as a 31st or a fifth Friday, has no meeting. Dates run from the year 0 to 9999, and have no time of day.
+An interval runs both ways from its date, so give `starts` too if nothing comes before it. With `:weeks`, each week begins on that date's weekday, so give a Monday for "Monday and Friday of every other week". A month that lacks the day, such as a 31st or a fifth Friday, has no meeting. Dates run from the year 0 to 9999, and have no time of day.
 
 ## Calls
 | Call | What it does |
@@ -58,6 +58,8 @@ An interval runs both ways from its date, so give `starts` too if nothing comes 
 
 A search returns `:found(date)` or `:nothing_as_far_as(date)`. It goes to the end of the dates, unless you pass a `limit` date, which it includes.
 
+`cancel` remembers a date, and not a meeting. If the calendar then changes so that the meeting neither is due on that date nor lands on it, the meeting is held again.
+
 ## Speed
 On one x86-64 core with AVX-512, bench/firm.stet takes about 0.5 s and 12 MB. It builds 40 series for each of 2,000 people, and asks for 4.8 million masks, 18 million next or previous meetings and 1.6 million first clashes. With only AVX2 it takes about 0.6 s.
 
@@ -74,7 +76,7 @@ The usual ones are worked out with a month in each lane of a vector. These go a 
 - a series that counts in a quarter or a year, unless that's for its first or last working day, or for one of its first or last four Mondays (or another weekday) with no `working_days_only`
 - any series on a calendar that has ever had a whole month unavailable
 
-A long search skips the centuries that only repeat what it has seen, so finding nothing in 8,000 years takes about 2 µs. It can't skip between a calendar's first and last marked dates, or with an interval of that first kind, and may then take a few milliseconds. The time grows with the number of rules in a series, and not with the number of marked or canceled dates, apart from whole months that a displaced meeting has to cross.
+A long search skips the centuries that only repeat what it has seen, so finding nothing in 8,000 years takes about 2 µs. With an interval of that first kind it can't skip, and takes about 3 to 15 ms. Nor can it skip between a calendar's first and last marked dates, or between a series' first and last canceled dates once it has had more than five. Otherwise the time grows with the number of rules in a series, and not with the number of marked or canceled dates, apart from whole months that a displaced meeting has to cross.
 
 A series takes 64 bytes, and allocates nothing if it has one usual rule and up to five canceled dates. A calendar takes 48 bytes for each year from its first marked date to its last. The package adds a 120 KB table of months to a program.
 
@@ -100,7 +102,7 @@ These hold for every pattern, series, calendar and date. They're proved of the c
 - No call panics, and a search always ends and never allocates.
 
 ### Where the proofs stop
-They're only as right as the two files that say what the words mean. naming.stet says which days a pattern names, along with `Interval.has` in cycle.stet, and meaning.stet says when a series meets. proved.stet has the laws that span several calls, and proofs/ has the lemmas, which a reader can skip. Weekdays and the lengths of months are those of Stet's `time` module.
+They're only as right as the two files that say what the words mean. naming.stet says which patterns are valid and which days they name, along with `Interval.has` in cycle.stet and `is_possible` there and in position.stet. meaning.stet says when a series meets. proved.stet has the laws that span several calls, and proofs/ has the lemmas, which a reader can skip. Weekdays and the lengths of months are those of Stet's `time` module.
 
 Two facts are checked for every date when the package is built, and the proofs rely on them. One is that the table of months is right. The other is that any 68 years in a row have every kind of year, or any 248 for a rule that repeats in four weeks, which is what lets a search skip centuries. No proof relies on a check at run time.
 
@@ -109,5 +111,6 @@ Two facts are checked for every date when the package is built, and the proofs r
 - Which `PatternError` a bad pattern gets.
 - The defaults, which are a week of Monday to Friday and a search to the end of the dates.
 - That the usual series take the quick path, and that a long search does skip. A slower way would give the same answers. The times above are measured by hand.
+- That a program which imports the package can be released, even under `must not panic`. slow/importers.sh releases three, and checks that no proof is near the prover's limit. It takes about four minutes, so run it by hand after changing the code or the proofs.
 
 Searches over centuries are also compared with a scan of every month, for many kinds of rare rule and anywhere in the dates (sweep.tests). test/all_dates.stet runs a few series forward and backward through all 10,000 years.

@@ -53,6 +53,15 @@ test "a displaced meeting is canceled by either of its dates" {
   expect meetings(series) == ""
 }
 
+test "canceling holds for a date, so a meeting that moves off it is held again" {
+  var series = once("2027-01-12", :later), calendar = Calendar()
+  calendar.mark_unavailable(date("2027-01-12"))
+  series.cancel(date("2027-01-13"))
+  expect meetings(series, calendar) == ""
+  calendar.mark_unavailable(date("2027-01-13"))
+  expect meetings(series, calendar) == "2027-01-14"
+}
+
 test "an exception goes by the day when a meeting was due" {
   var calendar = Calendar()
   calendar.mark_unavailable(date("2027-01-01"))

@@ -37,6 +37,12 @@ test "alternate Fridays keep their rhythm across a year of 53 weeks" {
   expect due(fridays, "2027-02") == [12, 26]
 }
 
+test "an interval's weeks begin on its date's weekday" {
+  (anchor, expected) = each(("2027-01-04", [4, 8, 18, 22]), ("2027-01-08", [8, 11, 22, 25]))
+  pattern = Pattern { weekdays: [:monday, :friday], interval: :weeks(2, date(anchor)) }
+  expect due(pattern, "2027-01") == expected
+}
+
 test "every third month" {
   pattern = Pattern { days: [5], interval: :months(3, month("2026-11")) }
   expect due(pattern, each("2026-08", "2026-11", "2027-02")) == [5]
