@@ -2,12 +2,6 @@
 
 ## Open questions
 - **Should a canceled meeting stay canceled when the calendar changes?** Here a date is canceled, and not a meeting, so it can come back. A meeting that's due on January 12 and moves to the 13th is dropped by canceling the 13th, but turns up on the 14th if the 13th is then marked unavailable. A canceled last working Thursday comes back a week earlier in the same way. The alternative is a call that cancels one occurrence, which needs a name for it that doesn't depend on the calendar.
-- **Is a clash a shared day, or a shared hour?** The spec speaks only of days, so two series clash when both meet on the same day. An app that keeps times of day has to compare them itself.
-- **Is a weekend "unavailable"?** Here it is. A day is unavailable if it's outside the calendar's work week or has been marked, and every other day is a working day.
-- **What if a displaced meeting lands on a day when its series already meets?** The two become one occurrence. It doesn't move on to a free day, so three weeks away turn four weekly meetings into one. If that day was canceled, the displaced meeting is dropped too.
-- **Does an exception name the day that a meeting was due, or the day that it moved to?** Canceling a date drops the meeting either way. A rule that's an exception only looks at the day when it was due, so that "the 1st, except in December" keeps a January meeting that moves back to December 31.
-- **May a displaced meeting fall outside its rule's start and end?** Here it may, since they limit the days when meetings are due. A series that ends on August 2 meets on August 23 if the days between are unavailable. The alternative is to drop that meeting.
-- **What should a search report if its limit lies behind its start?** Here it covers no days, and reports nothing as far as that limit. A caller that carries on from the reported date then goes backward, and may see a meeting twice. The alternatives are to report the start, or to refuse the call.
 
 ## Rules that must always hold
 1. My meetings fall on the days that their rules name, and on no others, unless they're displaced.

@@ -56,8 +56,16 @@ An interval runs both ways from its date, so give `starts` too if nothing comes 
 | `schedule.on_or_after(date)`, `on_or_before(date)` | Does the same, but includes the date. |
 | `schedule.first_clash(other, date)` | Finds the first day, from that date on, when both meet. Each has its own calendar. |
 
-A search returns `:found(date)` or `:nothing_as_far_as(date)`. It goes to the end of the dates, unless you pass a `limit` date, which it includes.
+A search returns `:found(date)` or `:nothing_as_far_as(date)`. It goes to the end of the dates, unless you pass a `limit` date, which it includes. If the limit lies behind the start, the search covers no days and still reports that limit. So don't carry on from a reported date that's behind where you started, or you may see a meeting twice.
 
+### Where meetings fall
+- A day outside the work week is unavailable, just as a marked one is.
+- Meetings of one series that land on one day merge, and none moves on to a free day. So three weeks away turn four weekly meetings into one. None is held on a canceled date, even if it's displaced there.
+- An exception or a limit looks only at the day when a meeting is due. So "the 1st, except in December" keeps a January meeting that moves back to December 31.
+- A displaced meeting may fall outside its rule's start and end, since it's still owed.
+- A clash is a shared day. An app that keeps times of day has to compare them itself.
+
+### Dropping a meeting
 `cancel` remembers a date, and not a meeting. If the calendar then changes so that the meeting neither is due on that date nor lands on it, the meeting is held again.
 
 ## Speed
