@@ -125,6 +125,17 @@ pub fn Series.restore(edit self, date: Date) {
   @canceled.remove(slot_of(date))
 }
 
+// Calls off the meeting that's held on this date, and says whether there was one.
+pub fn Series.call_off(edit self, calendar: Calendar, date: Date) -> Bool {
+  if not masks.has(@meeting_days(calendar, months.month_of(date)), date.day - 1) { return false }
+
+  @cancel(date)
+  true
+}
+
+// Brings back every meeting that `call_off` dropped when it was given this date.
+pub fn Series.reinstate(edit self, date: Date) { @restore(date) }
+
 pub spec fn Series.is_canceled(self, date: Date) -> Bool { @canceled.has(slot_of(date)) }
 
 internal inline fn Series.canceled_days(self, month: MonthNumber) -> Mask {

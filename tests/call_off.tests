@@ -1,0 +1,119 @@
+import meetmask { Calendar, Pattern, Rule, Schedule, Search, Series }
+import ./dates { date, days, month }
+import ./samples { series_of }
+
+const mondays = Pattern { weekdays: [:monday] }
+const today = date("2027-01-07")
+
+fn next(series: Series, calendar: Calendar) -> Search { Schedule(series, calendar).next(today) }
+
+fn found(day: Str) -> Search { :found(date(day)) }
+
+fn meetings(series: Series, calendar: Calendar, in_month: Str) -> List<Int> {
+  days(Schedule(series, calendar).mask(month(in_month)))
+}
+
+fn away(first: Str, last: Str) -> Calendar {
+  var calendar = Calendar()
+  for day in date(first).through(date(last)) { calendar.mark_unavailable(day) }
+  calendar
+}
+
+test "a quarter's last working day stays off when that becomes another day" {
+  var series = series_of(Pattern { working_days_only: true, nth: :in_quarter(-1) })
+  var calendar = Calendar()
+  expect series.call_off(calendar, date("2027-03-31"))
+  expect next(series, calendar) == found("2027-06-30")
+  calendar.mark_unavailable(date("2027-03-31"))
+  expect next(series, calendar) == found("2027-06-30")
+  series.reinstate(date("2027-03-31"))
+  expect next(series, calendar) == found("2027-03-30")
+}
+
+test "a displaced meeting is called off where it's held, and stays off wherever it would move" {
+  var series = series_of(Pattern { weekdays: [:tuesday], nth: :in_month(2) }, :later)
+  var calendar = away("2027-01-12", "2027-01-12")
+  expect not series.call_off(calendar, date("2027-01-12"))
+  expect next(series, calendar) == found("2027-01-13")
+  expect series.call_off(calendar, date("2027-01-13"))
+  expect not series.call_off(calendar, date("2027-01-13"))
+  expect next(series, calendar) == found("2027-02-09")
+  calendar.mark_unavailable(date("2027-01-13"))
+  expect next(series, calendar) == found("2027-02-09")
+  calendar.mark_available(date("2027-01-12"))
+  expect next(series, calendar) == found("2027-02-09")
+}
+
+test "meetings that have merged are all called off, on any calendar" {
+  var series = series_of(mondays, :later)
+  (calendar, unmarked) = (away("2027-01-11", "2027-01-29"), Calendar())
+  expect next(series, calendar) == found("2027-02-01")
+  expect series.call_off(calendar, date("2027-02-01"))
+  expect next(series, unmarked) == found("2027-02-08")
+  expect Schedule(series, unmarked).previous(date("2027-02-08")) == found("2027-01-04")
+  series.reinstate(date("2027-02-01"))
+  expect next(series, unmarked) == found("2027-01-11")
+}
+
+test "the date stays free for another meeting, and reinstating it brings back both" {
+  var series = series_of(mondays, :later), calendar = Calendar()
+  week = date("2027-01-11").through(date("2027-01-15"))
+  expect series.call_off(calendar, date("2027-01-18"))
+  for day in week { calendar.mark_unavailable(day) }
+  expect meetings(series, calendar, "2027-01") == [4, 18, 25]
+  expect series.call_off(calendar, date("2027-01-18"))
+  for day in week { calendar.mark_available(day) }
+  expect meetings(series, calendar, "2027-01") == [4, 25]
+  series.reinstate(date("2027-01-18"))
+  expect meetings(series, calendar, "2027-01") == [4, 11, 18, 25]
+}
+
+test "other rules keep their meetings, and so does one that's added afterward" {
+  var series =
+    series_of(Pattern { weekdays: [:thursday], working_days_only: true, nth: :in_month(-1) })
+  series.add(Rule.compile(Pattern { days: [15] }), :skip)
+  var calendar = Calendar()
+  expect series.call_off(calendar, date("2027-01-28"))
+  calendar.mark_unavailable(date("2027-01-28"))
+  expect meetings(series, calendar, "2027-01") == [15]
+  expect meetings(series, calendar, "2027-02") == [15, 25]
+  series.add(Rule.compile(Pattern { days: [28] }), :earlier)
+  expect meetings(series, calendar, "2027-01") == [15, 27]
+}
+
+test "a meeting that's called off clashes with nothing" {
+  var closes = series_of(Pattern { working_days_only: true, nth: :in_month(-1) })
+  fridays = series_of(Pattern { weekdays: [:friday], nth: :in_month(-1) }, :earlier)
+  var calendar = Calendar()
+  expect Schedule(closes, calendar).first_clash(Schedule(fridays, calendar), today)
+    == found("2027-01-29")
+
+  expect closes.call_off(calendar, date("2027-01-29"))
+  calendar.mark_unavailable(date("2027-01-29"))
+  (one, other) = (Schedule(closes, calendar), Schedule(fridays, calendar))
+  expect one.first_clash(other, today) == found("2027-02-26")
+  expect one.first_clash(other, today, date("2027-01-31")) == :nothing_as_far_as(date("2027-01-31"))
+}
+
+test "a meeting belongs to the year that it's counted in, and not the one that it moved to" {
+  var series = series_of(Pattern { weekdays: [:friday], nth: :in_year(1) }, :earlier)
+  var calendar = away("2027-01-01", "2027-01-01")
+  expect series.call_off(calendar, date("2026-12-31"))
+  calendar.mark_available(date("2027-01-01"))
+  expect Schedule(series, calendar).next(date("2026-01-02")) == found("2028-01-07")
+  expect Schedule(series, calendar).previous(date("2028-01-07")) == found("2026-01-02")
+}
+
+test "reinstating doesn't undo canceling, and restoring doesn't undo calling off" {
+  var series = series_of(mondays)
+  (calendar, day) = (Calendar(), date("2027-01-11"))
+  expect series.call_off(calendar, day)
+  series.cancel(day)
+  series.reinstate(day)
+  expect next(series, calendar) == found("2027-01-18")
+  series.restore(day)
+  expect next(series, calendar) == found("2027-01-11")
+  expect series.call_off(calendar, day)
+  series.restore(day)
+  expect next(series, calendar) == found("2027-01-18")
+}
