@@ -1,6 +1,7 @@
-import meetmask { Calendar, Pattern, Rule, Schedule, Search, Series }
+import meetmask { Calendar, Pattern, Rule, Schedule, Search, Series, Shift }
+import time { Date }
 import ./dates { date, days, month }
-import ./samples { series_of }
+import ./samples { Era, Sampler, series_of }
 
 const mondays = Pattern { weekdays: [:monday] }
 const today = date("2027-01-07")
@@ -116,4 +117,90 @@ test "reinstating doesn't undo canceling, and restoring doesn't undo calling off
   expect series.call_off(calendar, day)
   series.restore(day)
   expect next(series, calendar) == found("2027-01-18")
+}
+
+fn all_meetings(series: Series, calendar: Calendar, among: [Date]) -> List<Date> {
+  among.filter(day => Schedule(series, calendar).meets_on(day))
+}
+
+// Returns a day that's usually one of the meetings.
+fn likely_meeting(edit sampler: Sampler, series: Series, calendar: Calendar) -> Date {
+  (day, last) = (sampler.day(), sampler.days[sampler.days.size - 1])
+  if sampler.one_in(8) { return day }
+  if Schedule(series, calendar).on_or_after(day, last) is :found(meeting) { meeting } else { day }
+}
+
+test "calling off frees that date alone, and reinstating undoes it" (seed: u32, era: Era) {
+  var sampler = Sampler(seed, era), series = sampler.series().0
+  calendar = sampler.calendar().0
+  before = all_meetings(series, calendar, sampler.days)
+  var freed = List<Date>()
+  for _ in 0..6 {
+    day = likely_meeting(edit sampler, series, calendar)
+    expect series.call_off(calendar, day) == (before.has(day) and not freed.has(day))
+    freed.push(day)
+    expect all_meetings(series, calendar, sampler.days)
+      == before.filter(held => not freed.has(held))
+  }
+
+  for day in freed { series.reinstate(day) }
+  expect all_meetings(series, calendar, sampler.days) == before
+}
+
+// The steps keep to the few days around one meeting, so that each is likely to affect the next.
+test "a series follows the plain version as meetings are called off and calendars change" (
+  seed: u32,
+  era: Era,
+) {
+  set_time_limit(120s)
+  var sampler = Sampler(seed, era)
+  var (series, plain) = sampler.series()
+  var (calendar, plain_calendar) = sampler.calendar()
+  var given = [likely_meeting(edit sampler, series, calendar)].map(day => day)
+  for _ in 0..16 {
+    day = given[sampler.below(given.size)]
+    near = day.plus_days(sampler.below(9) - 4) else day
+    match sampler.below(12) {
+      0..=3 => {
+        search = Schedule(series, calendar).on_or_after(near, near.plus_days(400) else near)
+        chosen = if search is :found(meeting) and not sampler.one_in(6) { meeting } else { near }
+        expect series.call_off(calendar, chosen) == plain.call_off(plain_calendar, chosen)
+        given.push(chosen)
+      }
+      4 => {
+        series.reinstate(day)
+        plain.reinstate(day)
+      }
+      5 | 6 => {
+        (one, other) = (day, day.plus_days(sampler.below(81) - 40) else day)
+        for marked in if one < other { one.through(other) } else { other.through(one) } {
+          calendar.mark_unavailable(marked)
+          plain_calendar.marks[marked] = false
+        }
+      }
+      7 => {
+        calendar.mark_available(near)
+        plain_calendar.marks[near] = true
+      }
+      8 => (calendar, plain_calendar) = sampler.calendar()
+      9 => {
+        series.cancel(near)
+        plain.canceled.push(near)
+      }
+      10 => {
+        restored = plain.canceled.pop() else day
+        series.restore(restored)
+        plain.canceled.retain(canceled => canceled != restored)
+      }
+      else => {
+        pattern = if sampler.one_in(2) { plain.rules[0].0 } else { sampler.either_pattern() }
+        shift = Shift.all[sampler.below(3)]
+        series.add(Rule.compile(pattern), shift)
+        plain.rules.push((pattern, shift))
+      }
+    }
+
+    expect all_meetings(series, calendar, sampler.days)
+      == plain.meetings(plain_calendar, sampler.days)
+  }
 }

@@ -66,22 +66,57 @@ pub data PlainSeries {
   exceptions: List<Pattern> = [],
   limits: List<Pattern> = [],
   canceled: List<Date> = [],
+  called_off: Map<PlainMeeting, Date> = Map(),  // Each has the date that it was called off by.
 }
 
-// Returns those of the days when the series meets. They have to be consecutive. On each side it
-// looks a week beyond them, and then on to a working day, which no meeting can cross.
+// A rule's position in the series, and the number of the day or the term that it's due in.
+pub data PlainMeeting { rule: Int, number: Int }
+
+fn number_of(pattern: Pattern, due: Date) -> Int {
+  month = 12 * due.year + due.month - pattern.year_starts_in
+  match pattern.nth {
+    none => due.day_number()
+    some(:in_month(_)) => month
+    some(:in_quarter(_)) => month.floor_div(3)
+    some(:in_year(_)) => month.floor_div(12)
+  }
+}
+
+// Returns those of the days when the series meets. They have to be consecutive.
 pub fn PlainSeries.meetings(self, calendar: PlainCalendar, days: [Date]) -> List<Date> {
-  var held = Set<Date>()
+  held = Set.of(@held_near(calendar, days).map(((_, day)) => day))
+  days.filter(day => held.has(day))
+}
+
+// Lists the meetings that are held on or near the days, each with its day. On each side it looks a
+// week beyond them, and then on to a working day, which no meeting can cross.
+fn PlainSeries.held_near(
+  self,
+  calendar: PlainCalendar,
+  days: [Date],
+) -> List<(PlainMeeting, Date)> {
+  var held = List<(PlainMeeting, Date)>()
   for day in calendar.horizon(days[0], -1).through(calendar.horizon(days[days.size - 1], 1)) {
-    for (rule, shift) in @rules {
+    for at, (rule, shift) in @rules {
       if @is_due(rule, calendar, day) and calendar.landing(day, shift) is some(landing) {
-        held.add(landing)
+        meeting = PlainMeeting { rule: at, number: number_of(rule, day) }
+        if not @called_off.has(meeting) and not @canceled.has(landing) {
+          held.push((meeting, landing))
+        }
       }
     }
   }
 
-  days.filter(day => held.has(day) and not @canceled.has(day))
+  held
 }
+
+pub fn PlainSeries.call_off(edit self, calendar: PlainCalendar, date: Date) -> Bool {
+  held = @held_near(calendar, [date]).filter(((_, day)) => day == date)
+  for (meeting, _) in held { @called_off[meeting] = date }
+  not held.is_empty()
+}
+
+pub fn PlainSeries.reinstate(edit self, date: Date) { @called_off.retain((_, by) => by != date) }
 
 fn PlainCalendar.horizon(self, edge: Date, step: Int) -> Date {
   var day = edge, distance = 0

@@ -125,7 +125,7 @@ pub fn Sampler.series(edit self) -> (Series, PlainSeries) {
   (series, plain)
 }
 
-fn Sampler.either_pattern(edit self) -> Pattern {
+pub fn Sampler.either_pattern(edit self) -> Pattern {
   if @one_in(2) { @common_pattern() } else { @pattern() }
 }
 
