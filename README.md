@@ -50,6 +50,8 @@ An interval runs both ways from its date, so give `starts` too if nothing comes 
 | `series.add(rule, shift)` | Adds a rule's meetings. One that's due on an unavailable day moves to the nearest working day `:earlier` or `:later`, or with `:skip` isn't held. Meetings on one day become one. |
 | `series.except(rule)`, `limit_to(rule)` | Drops the meetings that are due on the rule's days, or those that aren't. |
 | `series.cancel(date)`, `restore(date)` | Drops any meeting that's due on that date or moves onto it, or undoes that. |
+| `series.call_off(calendar, date)` | Drops the meetings that are held on that date, wherever they'd fall later on. It answers whether there were any. |
+| `series.reinstate(date)` | Brings back every meeting that was called off by that date. |
 | `Schedule(series, calendar)` | Borrows the two, to answer the questions below. |
 | `schedule.mask(month)`, `meets_on(date)` | Reads the days when the series meets. In a mask, bit 0 is the 1st. |
 | `schedule.next(date)`, `previous(date)` | Finds the nearest meeting after or before a date. |
@@ -66,7 +68,15 @@ A search returns `:found(date)` or `:nothing_as_far_as(date)`. It goes to the en
 - A clash is a shared day. An app that keeps times of day has to compare them itself.
 
 ### Dropping a meeting
-`cancel` remembers a date, and not a meeting. If the calendar then changes so that the meeting neither is due on that date nor lands on it, the meeting is held again.
+**Use `call_off` when the meeting isn't to happen.** Give it the date when the meeting is held, on that calendar. From then on it isn't held on any date, with any calendar, so you can go on to mark the day unavailable.
+- If several meetings have merged on the date, it calls off all of them. If the series doesn't meet then, it answers false and changes nothing, even if a meeting was due that day and has moved.
+- A meeting belongs to one rule, and is known by the date when it's due. If the rule has `nth`, it's known instead by the month, quarter or year that it's counted in, whichever date that comes to.
+- Nothing else is dropped. Another meeting may still be displaced onto the date, and a rule that's added afterward keeps all of its meetings.
+- `reinstate` takes the date that you gave `call_off`. Those meetings then fall where the calendar puts them, and exceptions, limits and canceled dates apply as ever.
+
+**Use `cancel` to keep a date free** of the series. It remembers the date, and not a meeting. If the calendar then changes so that the meeting neither is due on that date nor lands on it, the meeting is held again.
+
+`reinstate` doesn't undo `cancel`, and `restore` doesn't undo `call_off`.
 
 ## Speed
 On one x86-64 core with AVX-512, bench/firm.stet takes about 0.5 s and 12 MB. It builds 40 series for each of 2,000 people, and asks for 4.8 million masks, 18 million next or previous meetings and 1.6 million first clashes. With only AVX2 it takes about 0.6 s.

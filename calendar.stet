@@ -6,7 +6,7 @@ import time { Date, YearMonth }
 import ./day_set { DaySet }
 import ./masks { Mask }
 import ./months { Beat, Month, Weekday }
-import ./scan { Slot, slot_of }
+import ./scan { Slot, Window, slot_of }
 
 // A day is either a working day or unavailable. It follows the work week, unless it's been marked.
 pub type Calendar {
@@ -99,6 +99,18 @@ pub fn Calendar.mask(self, month: YearMonth) -> Mask {
 
 internal inline fn Calendar.working_days(self, month: Month) -> Mask {
   @working.mask(month.number, _ => usual_days(@work_week, month))
+}
+
+// Returns the day and the unavailable days on each side of it. A meeting that's held on the day can
+// only have been due on one of those.
+internal fn Calendar.surroundings(self, slot: Slot) -> Window {
+  before = Window { first: 0, last: slot - 1 }.last_set(month => @working_days(Month(month)))
+  after =
+    Window { first: slot + 1, last: scan.last_slot }.first_set(month => @working_days(Month(month)))
+  Window {
+    first: if before is some(open) { open + 1 } else { 0 },
+    last: if after is some(open) { open - 1 } else { scan.last_slot },
+  }
 }
 
 inline fn usual_days(week: Beat, month: Month) -> Mask {

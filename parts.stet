@@ -1,24 +1,67 @@
 // The rules of one series, each with what it does there.
 
+import time { Date }
+import ./calendar { Calendar }
+import ./called_off { CalledOff }
+import ./masks { Mask }
+import ./months { Month }
 import ./rule { Rule }
+import ./scan { Slot, slot_of }
 import ./stencil { Stencil }
+import ./term { Term }
 
 pub type Role = skipping | moving_earlier | moving_later | exception | limit
 
 // Says whether a rule in this role makes meetings, as opposed to dropping them.
 pub inline fn Role.adds(self) -> Bool { self is not :exception | :limit }
 
-// `is_plain` saves asking the stencil, in a byte that would otherwise be padding.
+// Says whether a rule in this role would move a meeting that way, if it had to move at all.
+fn Role.can_send(self, due: Slot, held: Slot) -> Bool {
+  match self {
+    :skipping => held == due
+    :moving_earlier => held <= due
+    :moving_later => held >= due
+    :exception | :limit => false
+  }
+}
+
+// `is_plain` saves asking the stencil. It and `term` take bytes that would otherwise be padding.
 pub type Part {
   pub readonly role: Role,
   pub readonly is_plain: Bool,
   pub readonly stencil: Stencil,
+  pub readonly term: Term,
 }
   claim @is_plain == @stencil.is_plain()
 
-// Most series have one simple rule, which takes no allocation. If any rule isn't simple, all of
-// them are kept whole.
-pub type Parts = one([Part; 1]) | several(List<Part>) | irregular(List<(Role, Rule)>)
+// A rule that's kept whole, with any of its meetings that have been called off.
+pub data Entry { role: Role, rule: Rule, called_off: Box<CalledOff>? = none }
+
+// Returns the rule's days, less those whose meetings are called off.
+pub inline fn Entry.due_days(self, calendar: Calendar, month: Month) -> Mask {
+  days = @rule.due_days(calendar, month)
+  called_off = @called_off else return days
+  days & ~called_off.mask(@rule.term, month.number)
+}
+
+// Calls off the rule's meetings that are due on any of these days and would move toward the date.
+fn Entry.call_off(edit self, calendar: Calendar, days: [Slot], date: Date) {
+  var meetings = List<Slot>()
+  for day in days {
+    if @role.can_send(day, slot_of(date))
+        and masks.has(@due_days(calendar, Month(day / 32)), day % 32) {
+      meetings.push(@rule.term.start(day))
+    }
+  }
+
+  if meetings.is_empty() { return }
+  if @called_off is none { @called_off = Box.of(CalledOff()) }
+  if edit @called_off is some(called_off) { called_off.add(meetings, date) }
+}
+
+// Most series have one simple rule, which takes no allocation. If any rule isn't simple, or has had
+// a meeting called off, all of them are kept whole.
+pub type Parts = one([Part; 1]) | several(List<Part>) | irregular(List<Entry>)
 
 pub fn Parts.new() -> Parts { :several([]) }
 
@@ -27,7 +70,7 @@ pub spec fn Parts.rules(self) -> [(Role, Rule)] {
   match self {
     :one(only) => [only[0].whole()]
     :several(list) => list.map(part => part.whole())
-    :irregular(list) => list
+    :irregular(list) => list.map(entry => (entry.role, entry.rule))
   }
 }
 
@@ -36,9 +79,9 @@ pub spec fn Parts.are(self, parts: [Part]) -> Bool {
   parts.size == @rules().size and every at in 0..parts.size { @rules()[at] == parts[at].whole() }
 }
 
-pub spec fn Part.whole(self) -> (Role, Rule) { (@role, Rule.of(@stencil)) }
+pub spec fn Part.whole(self) -> (Role, Rule) { (@role, Rule.of(@stencil, @term)) }
 
-// Returns none if any rule is more than its stencil.
+// Returns none if the rules are kept whole.
 pub inline fn Parts.simple(self) -> [Part]? {
   claim (result is none) == (self is :irregular(_))
   claim if result is some(parts) { @are(parts) }
@@ -53,11 +96,9 @@ pub inline fn Parts.simple(self) -> [Part]? {
 pub fn Parts.add(edit self, role: Role, rule: Rule) {
   claim @rules() == (old self).rules() + [(role, rule)]
 
-  if not rule.is_simple() and @simple() is some(parts) {
-    self = :irregular(parts.map(part => (part.role, Rule.of(part.stencil))))
-  }
+  if not rule.is_simple() { @keep_whole() }
 
-  part = Part { role, is_plain: rule.stencil.is_plain(), stencil: rule.stencil }
+  part = Part { role, is_plain: rule.stencil.is_plain(), stencil: rule.stencil, term: rule.term }
   match edit self {
     :one(only) => self = :several([only[0], part])
     :several(list) if list.is_empty() => self = :one([part])
@@ -66,14 +107,41 @@ pub fn Parts.add(edit self, role: Role, rule: Rule) {
       if list.size < 4 { list.reserve_exact(1) }
       list.push(part)
     }
-    :irregular(list) => list.push((role, rule))
+    :irregular(list) => list.push(Entry { role, rule })
+  }
+}
+
+fn Parts.keep_whole(edit self) {
+  parts = @simple() else return
+  self =
+    :irregular(parts.map(part => Entry { role: part.role, rule: Rule.of(part.stencil, part.term) }))
+}
+
+// Returns the rules if they're kept whole, and otherwise nothing.
+pub inline fn Parts.entries(self) -> [Entry] {
+  if self is :irregular(list) { list } else { [] }
+}
+
+// Calls off the meetings that are due on any of these days and would move toward the date.
+pub fn Parts.call_off(edit self, calendar: Calendar, days: [Slot], date: Date) {
+  @keep_whole()
+  if edit self is :irregular(list) {
+    for edit entry in list { entry.call_off(calendar, days, date) }
+  }
+}
+
+pub fn Parts.reinstate(edit self, date: Date) {
+  if edit self is :irregular(list) {
+    for edit entry in list {
+      if edit entry.called_off is some(called_off) { called_off.remove(date) }
+    }
   }
 }
 
 // Visits each rule's role, and a stencil that has all of the rule's days.
 pub inline fn Parts.each_outline(self, visit: fn(Role, Stencil)) {
   if self is :irregular(list) {
-    for (role, rule) in list { visit(role, rule.stencil) }
+    for entry in list { visit(entry.role, entry.rule.stencil) }
   } else if @simple() is some(parts) {
     for part in parts { visit(part.role, part.stencil) }
   }

@@ -10,6 +10,7 @@ import ./months { Beat, Month, MonthNumber, Weekday }
 import ./position { Nth, Position }
 import ./scan { slot_of }
 import ./stencil { MonthsOfYear, Stencil }
+import ./term { Term }
 
 // Describes a rule. It starts as every day, and each field that's given narrows it.
 pub data Pattern {
@@ -60,6 +61,7 @@ PatternError is Shown {
 // A compiled Pattern. It holds no pointers, and works with any calendar.
 pub type Rule {
   internal readonly stencil: Stencil,
+  internal readonly term: Term,
 
   // These are what the stencil can't express. Each only narrows the stencil's days.
   cycle: Cycle,
@@ -81,6 +83,7 @@ pub fn Rule.compile(pattern: Pattern) -> Rule fails PatternError {
   (days_from_start, days_from_end) = compile_days(pattern.days)
   var cycle = compile_interval(pattern.interval)
   var position = compile_nth(pattern.nth, pattern.year_starts_in)
+  term = Term(pattern.nth, pattern.year_starts_in)
   var base = Stencil {
     days_from_start,
     days_from_end,
@@ -94,13 +97,13 @@ pub fn Rule.compile(pattern: Pattern) -> Rule fails PatternError {
   if cycle.folded_into(base) is some(folded) { (base, cycle) = (folded, :unbroken) }
 
   // So far the rule is the pattern field for field, and folding its position in keeps its days.
-  spec whole = Rule { stencil: base, cycle, position }
+  spec whole = Rule { stencil: base, term, cycle, position }
   prove whole.follows(pattern)
   if cycle is :unbroken and position?.folded_into(base) is some(folded) {
     (base, position) = (folded, none)
   }
 
-  rule = Rule { stencil: base, cycle, position }
+  rule = Rule { stencil: base, term, cycle, position }
   prove every calendar: Calendar {
     every day: Date { rule.is_due(calendar, day) == pattern.names(calendar, day) }
   } by {
@@ -224,8 +227,8 @@ internal inline fn Rule.first_month(self) -> MonthNumber { @stencil.first_month(
 
 internal inline fn Rule.last_month(self) -> MonthNumber { @stencil.last_month() }
 
-internal fn Rule.of(whole: Stencil) -> Rule {
-  Rule { stencil: whole, cycle: :unbroken, position: none }
+internal fn Rule.of(whole: Stencil, term: Term) -> Rule {
+  Rule { stencil: whole, term, cycle: :unbroken, position: none }
 }
 
 internal inline fn Rule.has_cycle(self) -> Bool { @cycle is not :unbroken }

@@ -125,16 +125,35 @@ pub fn Series.restore(edit self, date: Date) {
   @canceled.remove(slot_of(date))
 }
 
-// Calls off the meeting that's held on this date, and says whether there was one.
+// Calls off the meetings that are held on this date, and says whether there were any. They then
+// aren't held on any date, with any calendar. The date stays free for other meetings.
 pub fn Series.call_off(edit self, calendar: Calendar, date: Date) -> Bool {
   if not masks.has(@meeting_days(calendar, months.month_of(date)), date.day - 1) { return false }
 
-  @cancel(date)
+  due_days = @days_due_in(calendar, calendar.surroundings(slot_of(date)))
+  @parts.call_off(calendar, due_days, date)
   true
 }
 
 // Brings back every meeting that `call_off` dropped when it was given this date.
-pub fn Series.reinstate(edit self, date: Date) { @restore(date) }
+pub fn Series.reinstate(edit self, date: Date) { @parts.reinstate(date) }
+
+// Lists the days in the window when a meeting is due, and hasn't been dropped.
+fn Series.days_due_in(self, calendar: Calendar, window: Window) -> List<Slot> {
+  var found = List<Slot>(), rest = window
+  while rest.first_set(month => @due_days(calendar, Month(month))) is some(slot) {
+    decreases rest.last - rest.first
+
+    found.push(slot)
+    rest.first = slot + 1
+  }
+
+  found
+}
+
+fn Series.due_days(self, calendar: Calendar, month: Month) -> Mask {
+  @due(calendar, month, calendar.working_days(month)).all
+}
 
 pub spec fn Series.is_canceled(self, date: Date) -> Bool { @canceled.has(slot_of(date)) }
 
@@ -264,11 +283,11 @@ inline fn Series.due(self, calendar: Calendar, month: Month, working: Mask) -> D
   claim if calendar.describes(month, working) { result == @due_in(calendar, month.number) }
 
   var due = Due { kept: ~@canceled_days(month.number) }
-  if @parts is :irregular(rules) {
-    for at, (role, rule) in rules {
+  if @parts is :irregular(entries) {
+    for at, entry in entries {
       invariant if calendar.describes(month, working) { due == @tally(calendar, month.number, at) }
 
-      due.apply(role, rule.due_days(calendar, month))
+      due.apply(entry.role, entry.due_days(calendar, month))
     }
   } else if @parts.simple() is some(parts) {
     for at, part in parts {

@@ -1,9 +1,9 @@
 // Works out how much of a long search can be left out.
 //
-// Away from marked and canceled dates, and from the starts and ends of rules, a year's meetings
-// depend only on its kind. That's the phase that it starts on, and whether it or a year beside it
-// is a leap year. So once a search has met every kind and found nothing, there's nothing to find
-// until the next of those dates.
+// Away from marked and canceled dates, from meetings that are called off, and from the starts and
+// ends of rules, a year's meetings depend only on its kind. That's the phase that it starts on, and
+// whether it or a year beside it is a leap year. So once a search has met every kind and found
+// nothing, there's nothing to find until the next of those dates.
 
 part proofs/steady, proofs/years
 
@@ -36,9 +36,7 @@ pub fn months_of_every_kind(schedules: [Schedule]) -> Int? {
       has_quick_beats(schedules[earlier].series, schedules[earlier].series.parts.rules().size)
     }
 
-    if schedule.series.parts is :irregular(rules) and rules.any(((_, rule)) => rule.has_cycle()) {
-      return none
-    }
+    if schedule.series.parts.entries().any(entry => entry.rule.has_cycle()) { return none }
 
     prove has_no_cycle(schedule.series)
     is_slow |= has_slow_beat(schedule.series)
@@ -82,14 +80,21 @@ pub fn around(schedules: [Schedule], month: MonthNumber) -> Stretch {
   steady
 }
 
-// Cuts the stretch short of the schedule's marked and canceled dates, and its rules' starts and
-// ends.
+// Cuts the stretch short of the schedule's marked and canceled dates, the meetings that are called
+// off, and its rules' starts and ends.
 inline fn Stretch.leave_out_changes(edit self, schedule: Schedule, kept: MonthNumber) {
   claim @is_within(old self) and @is_steady_for(schedule)
 
   if schedule.calendar.working.span() is some((first, last)) { @leave_out(first, last, kept) }
   @leave_out_canceled(schedule.series, kept)
+  @leave_out_called_off(schedule.series, kept)
   @leave_out_ends(schedule.series, kept)
+}
+
+inline fn Stretch.leave_out_called_off(edit self, series: Series, kept: MonthNumber) {
+  for entry in series.parts.entries() {
+    if entry.called_off?.span() is some((first, last)) { @leave_out(first, last, kept) }
+  }
 }
 
 inline fn Stretch.leave_out_canceled(edit self, series: Series, kept: MonthNumber) {
