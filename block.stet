@@ -117,10 +117,9 @@ inline fn Block.due(
 
     days = @due_days(part, working)
     prove series.parts.rules()[at].0 == part.role
-    prove every k in 0..n {
-      days[k] == series.parts.rules()[at].1.days(calendar, @first + k)
-    } by {
+    prove every k in 0..n { days[k] == series.parts.days(at, calendar, @first + k) } by {
       is_usual(part, calendar, @first + k)
+      series.parts.keeps_its_days(at, calendar, @first + k)
     }
 
     if part.role is :exception {

@@ -104,6 +104,10 @@ internal inline fn Calendar.working_days(self, month: Month) -> Mask {
 // Returns the day and the unavailable days on each side of it. A meeting that's held on the day can
 // only have been due on one of those.
 internal fn Calendar.surroundings(self, slot: Slot) -> Window {
+  claim every other: Slot {
+    result.has(other) == (@is_closed(other, slot - 1) and @is_closed(slot + 1, other))
+  }
+
   before = Window { first: 0, last: slot - 1 }.last_set(month => @working_days(Month(month)))
   after =
     Window { first: slot + 1, last: scan.last_slot }.first_set(month => @working_days(Month(month)))

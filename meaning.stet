@@ -13,8 +13,35 @@ pub spec fn Series.meets(self, calendar: Calendar, day: Date) -> Bool {
 
 // Says that one of the rules has a meeting that's due on one day and would be held on the other.
 pub spec fn Series.sends(self, calendar: Calendar, due: Date, held: Date) -> Bool {
-  any (role, rule) in @parts.rules() {
-    role.adds() and rule.is_due(calendar, due) and lands(calendar, shift_of(role), due, held)
+  any at in 0..@parts.rules().size { @rule_sends(at, calendar, due, held) }
+}
+
+// Says the same of the rule in this position. A meeting that's called off is sent nowhere.
+pub spec fn Series.rule_sends(self, at: Int, calendar: Calendar, due: Date, held: Date) -> Bool {
+  if not (0 <= at < @parts.rules().size) { return false }
+
+  (role, rule) = @parts.rules()[at]
+  role.adds()
+    and rule.is_due(calendar, due)
+    and @called_off_by(at, due) is none
+    and lands(calendar, shift_of(role), due, held)
+}
+
+// Returns the date that a meeting was called off by, if it was. The meeting is given by its rule's
+// position and any day that it could be due on, and no calendar comes into it.
+pub spec fn Series.called_off_by(self, at: Int, meeting: Date) -> Date? {
+  if not (0 <= at < @parts.rules().size) { return none }
+
+  @parts.date_of(at, @parts.rules()[at].1.term.start(slot_of(meeting)))
+}
+
+// Says that this meeting, which is given in the same way, is held on the day.
+pub spec fn Series.holds(self, at: Int, meeting: Date, calendar: Calendar, day: Date) -> Bool {
+  not @is_canceled(day) and any due: Date {
+    @rule_sends(at, calendar, due, day)
+      and @parts.rules()[at].1.is_same_meeting(meeting, due)
+      and @allows(calendar, due)
+      and not @is_canceled(due)
   }
 }
 
@@ -50,6 +77,14 @@ pub spec fn Series.sends_the_same(self, other: Series) -> Bool {
 
 pub spec fn Series.cancels_the_same(self, other: Series) -> Bool {
   every day: Date { @is_canceled(day) == other.is_canceled(day) }
+}
+
+pub spec fn Series.calls_off_the_same(self, other: Series) -> Bool {
+  every at: Int {
+    every meeting: Date {
+      @called_off_by(at, meeting) == other.called_off_by(at, meeting)
+    }
+  }
 }
 
 spec fn shift_of(role: Role) -> Shift {

@@ -39,6 +39,23 @@ spec fn Pattern.is_nth(self, nth: Nth, calendar: Calendar, day: Date) -> Bool {
   }
 }
 
+// Says that a meeting that's due on one day on some calendar, and on the other day on another, is
+// the same meeting. With `nth`, that's if both are in one term.
+pub spec fn Pattern.is_same_meeting(self, one: Date, other: Date) -> Bool {
+  nth = @nth else return one == other
+  @first_month_of_term(nth, one) == @first_month_of_term(nth, other)
+}
+
+spec fn Pattern.first_month_of_term(self, nth: Nth, day: Date) -> Int {
+  term_size = match nth {
+    :in_month(_) => 1
+    :in_quarter(_) => 3
+    :in_year(_) => 12
+  }
+
+  months.month_of(day) - (day.month - @year_starts_in).floor_mod(term_size)
+}
+
 // Counts the matching days from the slot `start` up to `end`, not including `end`.
 spec fn Pattern.count(self, calendar: Calendar, start: Int, end: Int) -> Int {
   require 0 <= start, end <= scan.last_slot + 1

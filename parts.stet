@@ -1,10 +1,12 @@
 // The rules of one series, each with what it does there.
 
+part proofs/parts
+
 import time { Date }
 import ./calendar { Calendar }
 import ./called_off { CalledOff }
 import ./masks { Mask }
-import ./months { Month }
+import ./months { Month, MonthNumber }
 import ./rule { Rule }
 import ./scan { Slot, slot_of }
 import ./stencil { Stencil }
@@ -35,10 +37,17 @@ pub type Part {
   claim @is_plain == @stencil.is_plain()
 
 // A rule that's kept whole, with any of its meetings that have been called off.
-pub data Entry { role: Role, rule: Rule, called_off: Box<CalledOff>? = none }
+pub type Entry {
+  pub readonly role: Role,
+  pub readonly rule: Rule,
+  pub readonly called_off: Box<CalledOff>? = none,
+}
+  claim @role.adds() or @called_off is none
 
 // Returns the rule's days, less those whose meetings are called off.
 pub inline fn Entry.due_days(self, calendar: Calendar, month: Month) -> Mask {
+  claim if month == Month(month.number) { result == @days(calendar, month.number) }
+
   days = @rule.due_days(calendar, month)
   called_off = @called_off else return days
   days & ~called_off.mask(@rule.term, month.number)
@@ -46,8 +55,22 @@ pub inline fn Entry.due_days(self, calendar: Calendar, month: Month) -> Mask {
 
 // Calls off the rule's meetings that are due on any of these days and would move toward the date.
 fn Entry.call_off(edit self, calendar: Calendar, days: [Slot], date: Date) {
+  claim @role == old @role and @rule == old @rule
+  claim every meeting: Slot {
+    @date_of(meeting)
+      == if (old self).brings(calendar, days, date, meeting) {
+        date
+      } else {
+        (old self).date_of(meeting)
+      }
+  }
+
   var meetings = List<Slot>()
-  for day in days {
+  for at, day in days {
+    invariant every meeting: Slot {
+      meetings.has(meeting) == @brings(calendar, days[..at], date, meeting)
+    }
+
     if @role.can_send(day, slot_of(date))
         and masks.has(@due_days(calendar, Month(day / 32)), day % 32) {
       meetings.push(@rule.term.start(day))
@@ -57,6 +80,16 @@ fn Entry.call_off(edit self, calendar: Calendar, days: [Slot], date: Date) {
   if meetings.is_empty() { return }
   if @called_off is none { @called_off = Box.of(CalledOff()) }
   if edit @called_off is some(called_off) { called_off.add(meetings, date) }
+}
+
+fn Entry.reinstate(edit self, date: Date) {
+  claim @role == old @role and @rule == old @rule
+  claim every meeting: Slot {
+    spec before = (old self).date_of(meeting)
+    @date_of(meeting) == if before == date { none } else { before }
+  }
+
+  if edit @called_off is some(called_off) { called_off.remove(date) }
 }
 
 // Most series have one simple rule, which takes no allocation. If any rule isn't simple, or has had
@@ -74,9 +107,17 @@ pub spec fn Parts.rules(self) -> [(Role, Rule)] {
   }
 }
 
-// Says that these parts are all of the rules.
+// Returns the date that a meeting of the rule in this position was called off by, if it was. The
+// meeting is known by the start of its term.
+pub spec fn Parts.date_of(self, at: Int, meeting: Slot) -> Date? {
+  if self is :irregular(list) and 0 <= at < list.size { list[at].date_of(meeting) } else { none }
+}
+
+// Says that these parts are all of the rules, and all that there is to them.
 pub spec fn Parts.are(self, parts: [Part]) -> Bool {
-  parts.size == @rules().size and every at in 0..parts.size { @rules()[at] == parts[at].whole() }
+  self is not :irregular(_)
+    and parts.size == @rules().size
+    and every at in 0..parts.size { @rules()[at] == parts[at].whole() }
 }
 
 pub spec fn Part.whole(self) -> (Role, Rule) { (@role, Rule.of(@stencil, @term)) }
@@ -95,6 +136,7 @@ pub inline fn Parts.simple(self) -> [Part]? {
 
 pub fn Parts.add(edit self, role: Role, rule: Rule) {
   claim @rules() == (old self).rules() + [(role, rule)]
+  claim @calls_off_the_same(old self)
 
   if not rule.is_simple() { @keep_whole() }
 
@@ -112,6 +154,8 @@ pub fn Parts.add(edit self, role: Role, rule: Rule) {
 }
 
 fn Parts.keep_whole(edit self) {
+  claim self is :irregular(_) and @rules() == (old self).rules() and @calls_off_the_same(old self)
+
   parts = @simple() else return
   self =
     :irregular(parts.map(part => Entry { role: part.role, rule: Rule.of(part.stencil, part.term) }))
@@ -124,6 +168,18 @@ pub inline fn Parts.entries(self) -> [Entry] {
 
 // Calls off the meetings that are due on any of these days and would move toward the date.
 pub fn Parts.call_off(edit self, calendar: Calendar, days: [Slot], date: Date) {
+  claim @rules() == (old self).rules()
+  claim every at in 0..@rules().size {
+    every meeting: Slot {
+      @date_of(at, meeting)
+        == if (old self).entry(at).brings(calendar, days, date, meeting) {
+          date
+        } else {
+          (old self).date_of(at, meeting)
+        }
+    }
+  }
+
   @keep_whole()
   if edit self is :irregular(list) {
     for edit entry in list { entry.call_off(calendar, days, date) }
@@ -131,10 +187,16 @@ pub fn Parts.call_off(edit self, calendar: Calendar, days: [Slot], date: Date) {
 }
 
 pub fn Parts.reinstate(edit self, date: Date) {
-  if edit self is :irregular(list) {
-    for edit entry in list {
-      if edit entry.called_off is some(called_off) { called_off.remove(date) }
+  claim @rules() == (old self).rules()
+  claim every at in 0..@rules().size {
+    every meeting: Slot {
+      spec before = (old self).date_of(at, meeting)
+      @date_of(at, meeting) == if before == date { none } else { before }
     }
+  }
+
+  if edit self is :irregular(list) {
+    for edit entry in list { entry.reinstate(date) }
   }
 }
 

@@ -76,6 +76,14 @@ pub fn Rule.compile(pattern: Pattern) -> Rule fails PatternError {
     }
   }
 
+  claim if succeeds {
+    every one: Date {
+      every other: Date {
+        result.is_same_meeting(one, other) == pattern.is_same_meeting(one, other)
+      }
+    }
+  }
+
   starts = pattern.starts else months.first_date
   ends = pattern.ends else months.last_date
   if ends < starts { fail :ends_before_it_starts }
@@ -108,6 +116,14 @@ pub fn Rule.compile(pattern: Pattern) -> Rule fails PatternError {
     every day: Date { rule.is_due(calendar, day) == pattern.names(calendar, day) }
   } by {
     rule.has_named_days(whole, pattern, calendar, day)
+  }
+
+  prove every one: Date {
+    every other: Date {
+      rule.is_same_meeting(one, other) == pattern.is_same_meeting(one, other)
+    }
+  } by {
+    rule.knows_meetings_as_named(pattern, one, other)
   }
 
   rule
@@ -221,6 +237,10 @@ pub spec fn Rule.is_due(self, calendar: Calendar, day: Date) -> Bool {
   claim if result and @stencil.scope is not :any_day { calendar.is_available(day) }
 
   masks.has(@days(calendar, months.month_of(day)), day.day - 1)
+}
+
+pub spec fn Rule.is_same_meeting(self, one: Date, other: Date) -> Bool {
+  @term.start(slot_of(one)) == @term.start(slot_of(other))
 }
 
 internal inline fn Rule.first_month(self) -> MonthNumber { @stencil.first_month() }

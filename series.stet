@@ -61,7 +61,7 @@ pub fn Series.add(edit self, rule: Rule, if_unavailable: Shift) {
     every due: Date { @allows(calendar, due) == (old self).allows(calendar, due) }
   }
 
-  claim @cancels_the_same(old self)
+  claim @cancels_the_same(old self) and @calls_off_the_same(old self)
 
   // A rule that only names working days has nothing to move.
   role: Role = match if rule.stencil.scope is :any_day { if_unavailable } else { :skip } {
@@ -84,7 +84,7 @@ pub fn Series.except(edit self, rule: Rule) {
     }
   }
 
-  claim @sends_the_same(old self) and @cancels_the_same(old self)
+  claim @sends_the_same(old self) and @cancels_the_same(old self) and @calls_off_the_same(old self)
 
   @parts.add(:exception, rule)
 }
@@ -97,7 +97,7 @@ pub fn Series.limit_to(edit self, rule: Rule) {
     }
   }
 
-  claim @sends_the_same(old self) and @cancels_the_same(old self)
+  claim @sends_the_same(old self) and @cancels_the_same(old self) and @calls_off_the_same(old self)
 
   @parts.add(:limit, rule)
 }
@@ -108,7 +108,7 @@ pub fn Series.cancel(edit self, date: Date) {
     @is_canceled(day) == (day == date or (old self).is_canceled(day))
   }
 
-  claim @parts.rules() == (old @parts).rules()
+  claim @parts.rules() == (old @parts).rules() and @calls_off_the_same(old self)
 
   @canceled.add(slot_of(date))
   @canceled_months |= u32(1) << (months.month_of(date) % 32)
@@ -120,7 +120,7 @@ pub fn Series.restore(edit self, date: Date) {
     @is_canceled(day) == (day != date and (old self).is_canceled(day))
   }
 
-  claim @parts.rules() == (old @parts).rules()
+  claim @parts.rules() == (old @parts).rules() and @calls_off_the_same(old self)
 
   @canceled.remove(slot_of(date))
 }
@@ -128,20 +128,67 @@ pub fn Series.restore(edit self, date: Date) {
 // Calls off the meetings that are held on this date, and says whether there were any. They then
 // aren't held on any date, with any calendar. The date stays free for other meetings.
 pub fn Series.call_off(edit self, calendar: Calendar, date: Date) -> Bool {
+  claim result == (old self).meets(calendar, date)
+  claim result or identical(self, old self)
+  claim every at: Int {
+    every meeting: Date {
+      @called_off_by(at, meeting)
+        == if (old self).holds(at, meeting, calendar, date) {
+          date
+        } else {
+          (old self).called_off_by(at, meeting)
+        }
+    }
+  }
+
+  claim @parts.rules() == (old @parts).rules() and @cancels_the_same(old self)
+
+  proof @meets_as_meant(calendar, date)
   if not masks.has(@meeting_days(calendar, months.month_of(date)), date.day - 1) { return false }
 
   due_days = @days_due_in(calendar, calendar.surroundings(slot_of(date)))
+  prove every at in 0..@parts.rules().size {
+    every meeting: Date {
+      spec entry = @parts.entry(at)
+      entry.brings(calendar, due_days, date, entry.rule.term.start(slot_of(meeting)))
+        == @holds(at, meeting, calendar, date)
+    }
+  } by {
+    @brings_what_it_holds(at, meeting, calendar, due_days, date)
+  }
+
   @parts.call_off(calendar, due_days, date)
   true
 }
 
 // Brings back every meeting that `call_off` dropped when it was given this date.
-pub fn Series.reinstate(edit self, date: Date) { @parts.reinstate(date) }
+pub fn Series.reinstate(edit self, date: Date) {
+  claim every at: Int {
+    every meeting: Date {
+      spec before = (old self).called_off_by(at, meeting)
+      @called_off_by(at, meeting) == if before == date { none } else { before }
+    }
+  }
+
+  claim @parts.rules() == (old @parts).rules() and @cancels_the_same(old self)
+
+  @parts.reinstate(date)
+}
 
 // Lists the days in the window when a meeting is due, and hasn't been dropped.
 fn Series.days_due_in(self, calendar: Calendar, window: Window) -> List<Slot> {
+  claim terminates
+  claim every slot: Slot {
+    result.has(slot) == (window.has(slot) and @has_due(calendar, slot))
+  }
+
   var found = List<Slot>(), rest = window
-  while rest.first_set(month => @due_days(calendar, Month(month))) is some(slot) {
+  while rest.first_set(month => @due_days(calendar, month)) is some(slot) {
+    invariant window.first <= rest.first and rest.last == window.last
+    invariant every other: Slot {
+      found.has(other) == (window.has(other) and other < rest.first and @has_due(calendar, other))
+    }
+
     decreases rest.last - rest.first
 
     found.push(slot)
@@ -151,7 +198,10 @@ fn Series.days_due_in(self, calendar: Calendar, window: Window) -> List<Slot> {
   found
 }
 
-fn Series.due_days(self, calendar: Calendar, month: Month) -> Mask {
+fn Series.due_days(self, calendar: Calendar, number: MonthNumber) -> Mask {
+  claim result == @due_in(calendar, number).all
+
+  month = Month(number)
   @due(calendar, month, calendar.working_days(month)).all
 }
 
@@ -294,6 +344,7 @@ inline fn Series.due(self, calendar: Calendar, month: Month, working: Mask) -> D
       invariant if calendar.describes(month, working) { due == @tally(calendar, month.number, at) }
 
       proof has_stencil_days(part, calendar, month.number)
+      proof @parts.keeps_its_days(at, calendar, month.number)
       due.apply(part.role, part.stencil.due_days(calendar, month, working))
     }
   }

@@ -10,6 +10,7 @@ part proofs/steady, proofs/years
 import ./calendar { Calendar }
 import ./masks
 import ./months { Beat, Month, MonthNumber }
+import ./parts { Entry }
 import ./rule { Rule }
 import ./scan { Slot }
 import ./schedule { Schedule }
@@ -92,7 +93,12 @@ inline fn Stretch.leave_out_changes(edit self, schedule: Schedule, kept: MonthNu
 }
 
 inline fn Stretch.leave_out_called_off(edit self, series: Series, kept: MonthNumber) {
-  for entry in series.parts.entries() {
+  claim @is_within(old self) and @has_none_called_off(series)
+
+  for at, entry in series.parts.entries() {
+    invariant @is_within(old self)
+      and every done in 0..at { @keeps_all_of(series.parts.entries()[done]) }
+
     if entry.called_off?.span() is some((first, last)) { @leave_out(first, last, kept) }
   }
 }

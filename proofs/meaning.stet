@@ -40,11 +40,21 @@ proof fn sends_one_more(
   role = after.parts.rules()[before.parts.rules().size].0
 
   require after.parts.rules() == before.parts.rules() + [(role, rule)]
+  require after.parts.calls_off_the_same(before.parts)
   require role.adds(), shift_of(role) == shift or rule.stencil.scope is not :any_day
 
   claim after.sends(calendar, due, held)
     == (before.sends(calendar, due, held)
       or (rule.is_due(calendar, due) and lands(calendar, shift, due, held)))
+
+  added = before.parts.rules().size
+  prove every at in 0..added {
+    after.rule_sends(at, calendar, due, held) == before.rule_sends(at, calendar, due, held)
+  }
+
+  prove before.parts.date_of(added, rule.term.start(slot_of(due))) is none
+  prove after.rule_sends(added, calendar, due, held)
+    == (rule.is_due(calendar, due) and lands(calendar, shift, due, held))
 }
 
 // Says that a meeting that's due in one slot is held in the other, if that's a working day.
@@ -100,12 +110,15 @@ proof fn lands_by_slot(calendar: Calendar, due: Date, held: Date) {
   }
 }
 
-// Says that one of the first `count` rules has this role, and is due on this day.
+// Says that one of the first `count` rules has this role, and has a meeting due on this day that
+// isn't called off.
 spec fn Series.names(self, calendar: Calendar, count: Int, role: Role, day: Date) -> Bool {
   require 0 <= count <= @parts.rules().size
 
   any at in 0..count {
-    @parts.rules()[at].0 == role and @parts.rules()[at].1.is_due(calendar, day)
+    @parts.rules()[at].0 == role
+      and @parts.rules()[at].1.is_due(calendar, day)
+      and @called_off_by(at, day) is none
   }
 }
 
@@ -147,7 +160,84 @@ proof fn Series.tallies_as_meant(self, calendar: Calendar, day: Date, count: Int
         and (role is not :limit or rule.is_due(calendar, day))
     })
 
-  if count > 0 { @tallies_as_meant(calendar, day, count - 1) }
+  if count > 0 {
+    @tallies_as_meant(calendar, day, count - 1)
+    @leaves_as_meant(count - 1, calendar, day)
+  }
+}
+
+// A rule is left with the days whose meetings aren't called off, and an exception or a limit has
+// none that are.
+proof fn Series.leaves_as_meant(self, at: Int, calendar: Calendar, day: Date) {
+  require 0 <= at < @parts.rules().size
+
+  (role, rule) = (@parts.rules()[at].0, @parts.rules()[at].1)
+
+  claim masks.has(@parts.days(at, calendar, months.month_of(day)), day.day - 1)
+    == (rule.is_due(calendar, day) and @called_off_by(at, day) is none)
+  claim role.adds() or @called_off_by(at, day) is none
+
+  prove slot_of(day) / 32 == months.month_of(day) and slot_of(day) % 32 == day.day - 1
+  @parts.entry(at).has_its_days(calendar, slot_of(day))
+}
+
+// Given the days around a date when meetings are due, a rule picks just those that it holds then.
+proof fn Series.brings_what_it_holds(
+  self,
+  at: Int,
+  meeting: Date,
+  calendar: Calendar,
+  days: [Slot],
+  date: Date,
+) {
+  require 0 <= at < @parts.rules().size, calendar.is_available(date), not @is_canceled(date)
+  require every slot: Slot {
+    days.has(slot) == @is_due_around(calendar, slot, slot_of(date))
+  }
+
+  entry = @parts.entry(at)
+  start = entry.rule.term.start(slot_of(meeting))
+
+  claim entry.brings(calendar, days, date, start) == @holds(at, meeting, calendar, date)
+
+  prove every due: Date {
+    if @rule_sends(at, calendar, due, date)
+        and entry.rule.is_same_meeting(meeting, due)
+        and @allows(calendar, due)
+        and not @is_canceled(due) {
+      entry.brings(calendar, days, date, start)
+    }
+  } by {
+    @sends_by_slot(at, calendar, due, date)
+    prove days.has(slot_of(due))
+  }
+
+  prove every slot in days {
+    if entry.sends(calendar, slot, date) and entry.rule.term.start(slot) == start {
+      @holds(at, meeting, calendar, date)
+    }
+  } by {
+    prove days.has(slot)
+    prove scan.has_date(slot)
+    @sends_by_slot(at, calendar, scan.date_at(slot), date)
+  }
+}
+
+spec fn Series.is_due_around(self, calendar: Calendar, from: Slot, to: Slot) -> Bool {
+  calendar.is_closed(from, to - 1) and calendar.is_closed(to + 1, from) and @has_due(calendar, from)
+}
+
+proof fn Series.sends_by_slot(self, at: Int, calendar: Calendar, due: Date, held: Date) {
+  require 0 <= at < @parts.rules().size, calendar.is_available(held)
+  claim (@is_due_around(calendar, slot_of(due), slot_of(held))
+      and @parts.entry(at).sends(calendar, slot_of(due), held))
+    == (@rule_sends(at, calendar, due, held) and @allows(calendar, due) and not @is_canceled(due))
+
+  prove slot_of(due) / 32 == months.month_of(due) and slot_of(due) % 32 == due.day - 1
+
+  @leaves_as_meant(at, calendar, due)
+  @due_as_meant(calendar, due)
+  lands_by_slot(calendar, due, held)
 }
 
 internal proof fn Series.meets_by_slot(self, calendar: Calendar, to: Slot) {

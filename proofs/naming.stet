@@ -44,6 +44,27 @@ proof fn Rule.has_named_days(self, whole: Rule, pattern: Pattern, calendar: Cale
   }
 }
 
+proof fn Rule.knows_meetings_as_named(self, pattern: Pattern, one: Date, other: Date) {
+  require 1 <= pattern.year_starts_in <= 12, @term == Term(pattern.nth, pattern.year_starts_in)
+  claim @is_same_meeting(one, other) == pattern.is_same_meeting(one, other)
+
+  scan.keeps_order(one, other)
+  @starts_as_named(pattern, one)
+  @starts_as_named(pattern, other)
+}
+
+proof fn Rule.starts_as_named(self, pattern: Pattern, day: Date) {
+  require 1 <= pattern.year_starts_in <= 12, @term == Term(pattern.nth, pattern.year_starts_in)
+  claim if pattern.nth is some(nth) {
+    spec first = pattern.first_month_of_term(nth, day)
+    @term.start(slot_of(day)) == 32 * max(first, 0)
+      and first + nth.months() > 0
+      and (first + 13 - pattern.year_starts_in) % nth.months() == 0
+  }
+
+  prove slot_of(day) / 32 == months.month_of(day)
+}
+
 // The days that the rule would have if it had no start or end, worked out with no shortcut.
 spec fn Rule.counted_days(self, calendar: Calendar, month: MonthNumber) -> Mask {
   match @position {

@@ -12,8 +12,8 @@ internal spec fn Series.tally(self, calendar: Calendar, month: MonthNumber, coun
 
   if count == 0 { return Due { kept: ~@canceled_days(month) } }
 
-  (role, rule) = @parts.rules()[count - 1]
-  days = rule.days(calendar, month)
+  role = @parts.rules()[count - 1].0
+  days = @parts.days(count - 1, calendar, month)
   before = @tally(calendar, month, count - 1)
   match role {
     :skipping => Due { ..before, all: before.all | days }
@@ -39,6 +39,10 @@ internal spec fn Series.due_in(self, calendar: Calendar, month: MonthNumber) -> 
     earlier: due.earlier & due.kept,
     later: due.later & due.kept,
   }
+}
+
+spec fn Series.has_due(self, calendar: Calendar, slot: Slot) -> Bool {
+  masks.has(@due_in(calendar, slot / 32).all, slot % 32)
 }
 
 internal spec fn Series.meets_in(self, calendar: Calendar, slot: Slot) -> Bool {
@@ -177,7 +181,12 @@ proof fn Series.tallies_nothing(
   decreases count
   claim first <= month <= last or @tally(calendar, month, count).all == 0
 
-  if count > 0 { @tallies_nothing(calendar, first, last, month, count - 1) }
+  if count > 0 {
+    @tallies_nothing(calendar, first, last, month, count - 1)
+    (role, rule) = @parts.rules()[count - 1]
+    prove if role.adds() and not (first <= month <= last) { rule.days(calendar, month) == 0 }
+    prove rule.days(calendar, month) != 0 or @parts.days(count - 1, calendar, month) == 0
+  }
 }
 
 // A part is due on just its stencil's days.

@@ -31,6 +31,7 @@ spec fn has_quick_beats(series: Series, count: Int) -> Bool {
 pub spec fn Stretch.is_steady_for(self, schedule: Schedule) -> Bool {
   schedule.calendar.is_unmarked(@first, @last)
     and @has_none_canceled(schedule.series)
+    and @has_none_called_off(schedule.series)
     and @has_no_ends(schedule.series, schedule.series.parts.rules().size)
 }
 
@@ -42,6 +43,15 @@ spec fn Stretch.is_within(self, other: Stretch) -> Bool {
 
 spec fn Stretch.has_none_canceled(self, series: Series) -> Bool {
   every slot: Slot { not (@has(slot / 32) and series.canceled.has(slot)) }
+}
+
+spec fn Stretch.has_none_called_off(self, series: Series) -> Bool {
+  every entry in series.parts.entries() { @keeps_all_of(entry) }
+}
+
+// Says that no meeting whose term starts in the stretch is called off.
+spec fn Stretch.keeps_all_of(self, entry: Entry) -> Bool {
+  every meeting: Slot { not @has(meeting / 32) or entry.date_of(meeting) is none }
 }
 
 // Says that none of the first `count` rules starts or ends in the stretch.
@@ -163,7 +173,37 @@ proof fn Stretch.repeats_tally(
   } else {
     @repeats_tally(one, month, gap, period, count - 1)
     @repeats_rule(series.parts.rules()[count - 1].1, calendar, month, gap, period)
+    @calls_off_nothing(series, count - 1, calendar, month)
+    @calls_off_nothing(series, count - 1, calendar, month + gap)
   }
+}
+
+// A month's term starts no more than 11 months before it.
+proof fn Stretch.calls_off_nothing(
+  self,
+  series: Series,
+  at: Int,
+  calendar: Calendar,
+  month: MonthNumber,
+) {
+  require @has_none_called_off(series),
+    @has(month - 11),
+    @has(month),
+    0 <= at < series.parts.rules().size
+
+  entry = series.parts.entry(at)
+
+  claim series.parts.days(at, calendar, month) == series.parts.rules()[at].1.days(calendar, month)
+
+  prove @keeps_all_of(entry)
+  prove every bit in 0..32 {
+    masks.has(entry.days(calendar, month), bit) == masks.has(entry.rule.days(calendar, month), bit)
+  } by {
+    entry.has_its_days(calendar, 32 * month + bit)
+    prove @has(entry.rule.term.start(32 * month + bit) / 32)
+  }
+
+  masks.have_the_same_bits(entry.days(calendar, month), entry.rule.days(calendar, month))
 }
 
 proof fn Stretch.repeats_rule(
