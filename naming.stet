@@ -60,6 +60,7 @@ spec fn Pattern.first_month_of_term(self, nth: Nth, day: Date) -> Int {
 spec fn Pattern.count(self, calendar: Calendar, start: Int, end: Int) -> Int {
   require 0 <= start, end <= scan.last_slot + 1
   decreases end - start
+  claim result >= 0
 
   if end <= start { return 0 }
   @count(calendar, start, end - 1)

@@ -62,3 +62,67 @@ pub fn meets_despite_its_own_exception(
   dropped.except(rule)
   Schedule(dropped, calendar).meets_on(day)
 }
+
+// The meetings that were held on the date are then held on no day, with any calendar. Every other
+// meeting is held just where it would have been.
+pub fn calls_off_those_meetings_alone(before: Series, calendar: Calendar, date: Date) -> Series {
+  claim every at: Int {
+    every meeting: Date {
+      every other: Calendar {
+        every day: Date {
+          result.holds(at, meeting, other, day)
+            == (before.holds(at, meeting, other, day)
+              and not before.holds(at, meeting, calendar, date))
+        }
+      }
+    }
+  }
+
+  var after = copy before
+  _ = after.call_off(calendar, date)
+  after
+}
+
+// On the calendar that was given, calling off frees the date and changes no other day. Every rule
+// that's compiled meets the condition.
+pub fn meets_after_calling_off(before: Series, calendar: Calendar, date: Date, day: Date) -> Bool {
+  claim if every (_, rule) in before.parts.rules() { rule.has_one_day_per_meeting(calendar) } {
+    result == (day != date and before.meets(calendar, day))
+  }
+
+  var after = copy before
+  _ = after.call_off(calendar, date)
+  proof before.loses_only_the_date(after, calendar, date, day)
+  Schedule(after, calendar).meets_on(day)
+}
+
+// Reinstating undoes calling off, unless it also brings back what that date called off earlier.
+pub fn meets_after_reinstating(
+  before: Series,
+  calendar: Calendar,
+  date: Date,
+  other: Calendar,
+  day: Date,
+) -> Bool {
+  claim if every at: Int {
+    every meeting: Date { before.called_off_by(at, meeting) != date }
+  } {
+    result == before.meets(other, day)
+  }
+
+  var after = copy before
+  _ = after.call_off(calendar, date)
+  after.reinstate(date)
+  prove every at: Int {
+    every meeting: Date {
+      before.called_off_by(at, meeting) == date
+        or after.called_off_by(at, meeting) == before.called_off_by(at, meeting)
+    }
+  } by {
+    prove if before.holds(at, meeting, calendar, date) { before.called_off_by(at, meeting) is none }
+  }
+
+  prove after.cancels_the_same(before)
+  proof if after.calls_off_the_same(before) { before.meets_the_same(after, other, day) }
+  Schedule(after, other).meets_on(day)
+}

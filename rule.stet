@@ -84,6 +84,10 @@ pub fn Rule.compile(pattern: Pattern) -> Rule fails PatternError {
     }
   }
 
+  claim if succeeds {
+    every calendar: Calendar { result.has_one_day_per_meeting(calendar) }
+  }
+
   starts = pattern.starts else months.first_date
   ends = pattern.ends else months.last_date
   if ends < starts { fail :ends_before_it_starts }
@@ -124,6 +128,10 @@ pub fn Rule.compile(pattern: Pattern) -> Rule fails PatternError {
     }
   } by {
     rule.knows_meetings_as_named(pattern, one, other)
+  }
+
+  prove every calendar: Calendar { rule.has_one_day_per_meeting(calendar) } by {
+    rule.names_each_meeting_once(pattern, calendar)
   }
 
   rule
@@ -241,6 +249,16 @@ pub spec fn Rule.is_due(self, calendar: Calendar, day: Date) -> Bool {
 
 pub spec fn Rule.is_same_meeting(self, one: Date, other: Date) -> Bool {
   @term.start(slot_of(one)) == @term.start(slot_of(other))
+}
+
+pub spec fn Rule.has_one_day_per_meeting(self, calendar: Calendar) -> Bool {
+  every one: Date {
+    every other: Date {
+      if @is_due(calendar, one) and @is_due(calendar, other) and @is_same_meeting(one, other) {
+        one == other
+      }
+    }
+  }
 }
 
 internal inline fn Rule.first_month(self) -> MonthNumber { @stencil.first_month() }

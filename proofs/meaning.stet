@@ -387,3 +387,73 @@ proof fn splits_by_month(
     }
   }
 }
+
+internal proof fn Series.meets_the_same(self, other: Series, calendar: Calendar, day: Date) {
+  require other.parts.rules() == @parts.rules(),
+    other.cancels_the_same(self),
+    other.calls_off_the_same(self)
+  claim other.meets(calendar, day) == @meets(calendar, day)
+
+  prove every due: Date {
+    other.sends(calendar, due, day) == @sends(calendar, due, day)
+      and other.allows(calendar, due) == @allows(calendar, due)
+  } by {
+    prove every at in 0..@parts.rules().size {
+      other.rule_sends(at, calendar, due, day) == @rule_sends(at, calendar, due, day)
+    }
+  }
+}
+
+// `after` is this series once the date has been called off.
+internal proof fn Series.loses_only_the_date(
+  self,
+  after: Series,
+  calendar: Calendar,
+  date: Date,
+  day: Date,
+) {
+  require after.parts.rules() == @parts.rules(), after.cancels_the_same(self)
+  require every at: Int {
+    every meeting: Date {
+      after.called_off_by(at, meeting)
+        == if @holds(at, meeting, calendar, date) { date } else { @called_off_by(at, meeting) }
+    }
+  }
+
+  claim if every (_, rule) in @parts.rules() { rule.has_one_day_per_meeting(calendar) } {
+    after.meets(calendar, day) == (day != date and @meets(calendar, day))
+  }
+
+  if every (_, rule) in @parts.rules() { rule.has_one_day_per_meeting(calendar) } {
+    prove every due: Date { after.allows(calendar, due) == @allows(calendar, due) }
+    prove every due: Date {
+      if @allows(calendar, due) and not @is_canceled(due) and not @is_canceled(day) {
+        after.sends(calendar, due, day) == (day != date and @sends(calendar, due, day))
+      }
+    } by {
+      prove every at in 0..@parts.rules().size {
+        after.rule_sends(at, calendar, due, day)
+          == (day != date and @rule_sends(at, calendar, due, day))
+      } by {
+        if @rule_sends(at, calendar, due, day) { @holds_once(at, calendar, due, day, date) }
+      }
+    }
+  }
+}
+
+proof fn Series.holds_once(self, at: Int, calendar: Calendar, due: Date, day: Date, date: Date) {
+  require 0 <= at < @parts.rules().size, @parts.rules()[at].1.has_one_day_per_meeting(calendar)
+  require @rule_sends(at, calendar, due, day),
+    @allows(calendar, due),
+    not @is_canceled(due),
+    not @is_canceled(day)
+  claim @holds(at, due, calendar, date) == (day == date)
+
+  prove if @holds(at, due, calendar, date) { @rule_sends(at, calendar, due, date) }
+
+  lands_once(calendar, shift_of(@parts.rules()[at].0), due, day, date)
+}
+
+proof fn lands_once(calendar: Calendar, shift: Shift, due: Date, one: Date, other: Date) {
+  claim if lands(calendar, shift, due, one) and lands(calendar, shift, due, other) { one == other }
+}

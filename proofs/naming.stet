@@ -65,6 +65,66 @@ proof fn Rule.starts_as_named(self, pattern: Pattern, day: Date) {
   prove slot_of(day) / 32 == months.month_of(day)
 }
 
+proof fn Rule.names_each_meeting_once(self, pattern: Pattern, calendar: Calendar) {
+  require every day: Date { @is_due(calendar, day) == pattern.names(calendar, day) }
+  require every one: Date {
+    every other: Date {
+      @is_same_meeting(one, other) == pattern.is_same_meeting(one, other)
+    }
+  }
+
+  claim @has_one_day_per_meeting(calendar)
+
+  prove every one: Date {
+    every other: Date {
+      if pattern.names(calendar, one)
+          and pattern.names(calendar, other)
+          and pattern.is_same_meeting(one, other) {
+        one == other
+      }
+    }
+  } by {
+    scan.keeps_order(one, other)
+    if pattern.nth is some(nth) {
+      if slot_of(one) < slot_of(other) { pattern.has_one_nth(nth, calendar, one, other) }
+      if slot_of(other) < slot_of(one) { pattern.has_one_nth(nth, calendar, other, one) }
+    }
+  }
+}
+
+// Of two matching days in a term, one is counted after the other, so they don't have the same
+// place.
+proof fn Pattern.has_one_nth(self, nth: Nth, calendar: Calendar, early: Date, late: Date) {
+  require slot_of(early) < slot_of(late), @matches(calendar, early), @matches(calendar, late)
+  require @first_month_of_term(nth, early) == @first_month_of_term(nth, late)
+  claim not (@is_nth(nth, calendar, early) and @is_nth(nth, calendar, late))
+
+  start = 32 * @first_month_of_term(nth, early)
+  end = start + 32 * nth.months()
+  (from, to) = (slot_of(early), slot_of(late))
+  prove start <= from and to < end
+  @counts_a_match(calendar, early)
+  @counts_a_match(calendar, late)
+  if start >= 0 {
+    @adds_up(calendar, start, from + 1, to)
+    @adds_up(calendar, start, to, to + 1)
+    prove @count(calendar, start, from + 1) < @count(calendar, start, to + 1)
+  }
+
+  if end <= scan.last_slot + 1 {
+    @adds_up(calendar, from, from + 1, end)
+    @adds_up(calendar, from + 1, to, end)
+    prove @count(calendar, from, end) > @count(calendar, to, end)
+  }
+}
+
+proof fn Pattern.counts_a_match(self, calendar: Calendar, day: Date) {
+  require @matches(calendar, day)
+  claim @count(calendar, slot_of(day), slot_of(day) + 1) == 1
+
+  prove scan.has_date(slot_of(day)) and scan.date_at(slot_of(day)) == day
+}
+
 // The days that the rule would have if it had no start or end, worked out with no shortcut.
 spec fn Rule.counted_days(self, calendar: Calendar, month: MonthNumber) -> Mask {
   match @position {
