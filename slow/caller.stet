@@ -35,6 +35,16 @@ fn clash(one: Schedule, other: Schedule) -> Date? {
   if one.first_clash(other, today) is :found(day) { day } else { none }
 }
 
+// Calls off the day's meeting and brings it back, and says whether there was one.
+fn reconsider(edit series: Series, calendar: Calendar) -> Bool {
+  claim result == (old series).meets(calendar, today)
+  claim series.called_off_by(0, today) != today
+
+  was_held = series.call_off(calendar, today)
+  series.reinstate(today)
+  was_held
+}
+
 fn main() -> u8 {
   var calendar = Calendar()
   calendar.mark_unavailable(today)
@@ -48,6 +58,7 @@ fn main() -> u8 {
   series.except(mondays)
   series.cancel(today)
   series.restore(today)
+  if not reconsider(edit series, calendar) { return 1 }
 
   schedule = Schedule(series, calendar)
   is_right = calendar.is_available(today)
