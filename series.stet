@@ -177,32 +177,25 @@ pub fn Series.reinstate(edit self, date: Date) {
 
 // Lists the days in the window when a meeting is due, and hasn't been dropped.
 fn Series.days_due_in(self, calendar: Calendar, window: Window) -> List<Slot> {
-  claim terminates
   claim every slot: Slot {
     result.has(slot) == (window.has(slot) and @has_due(calendar, slot))
   }
 
-  var found = List<Slot>(), rest = window
-  while rest.first_set(month => @due_days(calendar, month)) is some(slot) {
-    invariant window.first <= rest.first and rest.last == window.last
-    invariant every other: Slot {
-      found.has(other) == (window.has(other) and other < rest.first and @has_due(calendar, other))
+  var found = List<Slot>()
+  for number in window.first / 32..window.last / 32 + 1 {
+    invariant @lists_days_due(calendar, found, window, 32 * number)
+
+    month = Month(number)
+    days = @due(calendar, month, calendar.working_days(month)).all
+    for bit in 0..32 {
+      invariant @lists_days_due(calendar, found, window, 32 * number + bit)
+
+      slot = 32 * number + bit
+      if masks.has(days, bit) and window.first <= slot <= window.last { found.push(slot) }
     }
-
-    decreases rest.last - rest.first
-
-    found.push(slot)
-    rest.first = slot + 1
   }
 
   found
-}
-
-fn Series.due_days(self, calendar: Calendar, number: MonthNumber) -> Mask {
-  claim result == @due_in(calendar, number).all
-
-  month = Month(number)
-  @due(calendar, month, calendar.working_days(month)).all
 }
 
 pub spec fn Series.is_canceled(self, date: Date) -> Bool { @canceled.has(slot_of(date)) }

@@ -45,6 +45,19 @@ spec fn Series.has_due(self, calendar: Calendar, slot: Slot) -> Bool {
   masks.has(@due_in(calendar, slot / 32).all, slot % 32)
 }
 
+// Says that these are the window's days when a meeting is due, as far as the slot before `end`.
+spec fn Series.lists_days_due(
+  self,
+  calendar: Calendar,
+  days: [Slot],
+  window: Window,
+  end: Int,
+) -> Bool {
+  every slot: Slot {
+    days.has(slot) == (window.has(slot) and slot < end and @has_due(calendar, slot))
+  }
+}
+
 internal spec fn Series.meets_in(self, calendar: Calendar, slot: Slot) -> Bool {
   claim if result {
     @can_meet(calendar, slot) and scan.has_date(slot) and slot % 32 < 31
