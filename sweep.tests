@@ -223,6 +223,20 @@ test "skipping centuries misses nothing, for any kind of rule and anywhere in th
   }
 }
 
+// Calling off a run of rare meetings leaves a gap that a search mustn't take to be endless.
+test "skipping centuries misses nothing beyond the meetings that are called off" (seed: u32) {
+  set_time_limit(120s)
+  var ages = Ages(seed)
+  calendar = ages.calendar()
+  var series = ages.series(calendar)
+  direction = Direction.all[seed % 2]
+  for _ in 0..12 {
+    found = nearest([Schedule(series, calendar)], ages.window(), direction)
+    expect found == nearest_by_month([Schedule(series, calendar)], ages.window(), direction)
+    expect series.call_off(calendar, scan.date_of(found else break))
+  }
+}
+
 // A search that skipped nothing would give the right answers too, so no claim says this.
 test "an empty search does skip to the end of a steady stretch" {
   series = samples.series_of(Pattern { months: [2], days: [30] }, :later)

@@ -37,6 +37,16 @@ fn main() {
     on_leave.mark_unavailable(day)
   }
 
+  // So does a series that has had a meeting called off.
+  var thinned = copy fridays
+  for day in random_days(100, 4) {
+    if Schedule(thinned, calendar).next(day) is :found(meeting) {
+      _ = thinned.call_off(calendar, meeting)
+    }
+  }
+
+  var changing = copy thinned
+
   days = timing.inputs(random_days(4096, 2))
   few_days = timing.inputs(random_days(4, 3))
   report = timing.run((edit bench) => {
@@ -69,6 +79,23 @@ fn main() {
       days,
       day => Schedule(fridays, on_leave).first_clash(Schedule(closes, on_leave), day),
     )
+    bench.time(
+      "mask, some called off",
+      days,
+      day => Schedule(thinned, calendar).mask(day.year_month()),
+    )
+    bench.time("next, some called off", days, day => Schedule(thinned, calendar).next(day))
+    bench.time("first clash, some called off", days, day => {
+      Schedule(thinned, calendar).first_clash(Schedule(closes, calendar), day)
+    })
+
+    bench.time("next, call off and reinstate", days, day => {
+      :found(meeting) = Schedule(changing, calendar).next(day) else return false
+      was_held = changing.call_off(calendar, meeting)
+      changing.reinstate(meeting)
+      was_held
+    })
+
     bench.time(
       "new series, and its next",
       days,

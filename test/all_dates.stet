@@ -31,6 +31,10 @@ fn check(name: Str, schedule: Schedule, meetings: [Date]) {
   if search != :nothing_as_far_as(first) { panic("{name}: going backward found too much") }
 }
 
+fn call_off(edit series: Series, calendar: Calendar, date: Date) {
+  if not series.call_off(calendar, date) { panic("there was no meeting to call off on {date}") }
+}
+
 fn main() {
   dates = first.through(last)
   check("every day", Schedule(series_of(Pattern {}, :skip), Calendar(meetmask.Weekday.all)), dates)
@@ -50,4 +54,17 @@ fn main() {
   check("moved to the end", Schedule(series_of(second, :later), closed), [last])
   check("moved to the start", Schedule(series_of(second_last, :earlier), closed), [first])
   check("never due", Schedule(series_of(Pattern { months: [2], days: [30] }, :later), closed), [])
+
+  // Every meeting but the first is called off, one at a time and then all at once.
+  open = Calendar(meetmask.Weekday.all)
+  var daily = series_of(Pattern {}, :later)
+  for date in reverse dates[1..] { call_off(edit daily, open, date) }
+  check("each called off", Schedule(daily, open), [first])
+  for date in dates { daily.reinstate(date) }
+  check("each reinstated", Schedule(daily, open), dates)
+
+  call_off(edit daily, closed, last)
+  check("merged and called off", Schedule(daily, open), [first])
+  daily.reinstate(last)
+  check("merged and reinstated", Schedule(daily, open), dates)
 }

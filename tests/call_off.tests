@@ -119,6 +119,45 @@ test "reinstating doesn't undo canceling, and restoring doesn't undo calling off
   expect next(series, calendar) == found("2027-01-18")
 }
 
+test "a meeting stays off when it comes to fall in another month of its term" {
+  pattern = each(
+    Pattern { working_days_only: true, nth: :in_quarter(-1), year_starts_in: 2 },
+    Pattern { weekdays: [:friday], working_days_only: true, nth: :in_year(-1), year_starts_in: 5 },
+  )
+
+  var series = series_of(pattern)
+  closed = away("2027-04-01", "2027-04-30")
+  expect series.call_off(Calendar(), date("2027-04-30"))
+  expect meetings(series, closed, "2027-03") == []
+  series.reinstate(date("2027-04-30"))
+  expect meetings(series, closed, "2027-03").size == 1
+}
+
+test "a term that runs past a limit of the dates is called off apart from its neighbor" {
+  (place, day, neighbor) = each((-1, "0000-03-31", "0001-03-31"), (1, "9999-04-01", "9998-04-01"))
+  var series = series_of(Pattern { nth: :in_year(place), year_starts_in: 4 })
+  calendar = Calendar(meetmask.Weekday.all)
+  expect series.call_off(calendar, date(day))
+  expect all_meetings(series, calendar, [date(day), date(neighbor)]) == [date(neighbor)]
+}
+
+test "a meeting that isn't held at the time isn't called off with those that it would join" {
+  var series = series_of(mondays, :later)
+  calendar = away("2027-01-11", "2027-01-15")
+  series.cancel(date("2027-01-11"))
+  expect series.call_off(calendar, date("2027-01-18"))
+  series.restore(date("2027-01-11"))
+  expect meetings(series, calendar, "2027-01") == [4, 18, 25]
+}
+
+test "a meeting stays under the date that it was first called off by" {
+  var series = series_of(mondays, :later)
+  expect series.call_off(Calendar(), date("2027-01-11"))
+  expect series.call_off(away("2027-01-11", "2027-01-15"), date("2027-01-18"))
+  series.reinstate(date("2027-01-18"))
+  expect meetings(series, Calendar(), "2027-01") == [4, 18, 25]
+}
+
 fn all_meetings(series: Series, calendar: Calendar, among: [Date]) -> List<Date> {
   among.filter(day => Schedule(series, calendar).meets_on(day))
 }
