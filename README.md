@@ -50,7 +50,7 @@ An interval runs both ways from its date, so give `starts` too if nothing comes 
 | `series.add(rule, shift)` | Adds a rule's meetings. One that's due on an unavailable day moves to the nearest working day `:earlier` or `:later`, or with `:skip` isn't held. Meetings on one day become one. |
 | `series.except(rule)`, `limit_to(rule)` | Drops the meetings that are due on the rule's days, or those that aren't. |
 | `series.cancel(date)`, `restore(date)` | Drops any meeting that's due on that date or moves onto it, or undoes that. |
-| `series.call_off(calendar, date)` | Drops the meetings that are held on that date, wherever they'd fall later on. It answers whether there were any. |
+| `series.call_off(calendar, date)` | Drops the meetings that are held on that date, however the calendar then changes. It answers whether there were any. |
 | `series.reinstate(date)` | Brings back every meeting that was called off by that date. |
 | `Schedule(series, calendar)` | Borrows the two, to answer the questions below. |
 | `schedule.mask(month)`, `meets_on(date)` | Reads the days when the series meets. In a mask, bit 0 is the 1st. |
@@ -92,11 +92,14 @@ bench/main.stet times single calls, on series of one rule:
 The usual ones are worked out with a month in each lane of a vector. These go a month at a time:
 - a series with an interval that doesn't repeat in four weeks or in a year, such as every tenth day or every third week
 - a series that counts in a quarter or a year, unless that's for its first or last working day, or for one of its first or last four Mondays (or another weekday) with no `working_days_only`
+- a series that has ever had a meeting called off, even if it's been reinstated
 - any series on a calendar that has ever had a whole month unavailable
 
-A long search skips the centuries that only repeat what it has seen, so finding nothing in 8,000 years takes about 2 µs. With an interval of that first kind it can't skip, and takes about 3 to 15 ms. Nor can it skip between a calendar's first and last marked dates, or between a series' first and last canceled dates once it has had more than five. Otherwise the time grows with the number of rules in a series, and not with the number of marked or canceled dates, apart from whole months that a displaced meeting has to cross.
+A long search skips the centuries that only repeat what it has seen, so finding nothing in 8,000 years takes about 2 µs. With an interval of that first kind it can't skip, and takes about 3 to 15 ms. Nor can it skip between a calendar's first and last marked dates, or between a series' first and last canceled dates once it has had more than five, or between the first and last meetings that a rule has had called off. Otherwise the time grows with the number of rules in a series, and not with the number of marked or canceled dates or of meetings called off, apart from whole months that a displaced meeting has to cross.
 
-A series takes 64 bytes, and allocates nothing if it has one usual rule and up to five canceled dates. A calendar takes 48 bytes for each year from its first marked date to its last. The package adds a 120 KB table of months to a program.
+**Calling off** moves that one series to the "Others" column for good. Its masks and searches take about three times as long, a first clash with it about ten times, and finding nothing in 8,000 years about 50 µs. `cancel` keeps a series in the first column. A `call_off` and its `reinstate` take about 0.2 µs together, however many there have been, and longer beside a long closure. Each date takes about 100 bytes, and a rule takes 48 more for each year from its first meeting called off to its last. A series that has never had one called off isn't slowed.
+
+A series takes 64 bytes, and allocates nothing if it has one usual rule, up to five canceled dates and nothing called off. A calendar takes 48 bytes for each year from its first marked date to its last. The package adds a 120 KB table of months to a program.
 
 ## What's proved
 These hold for every pattern, series, calendar and date. They're proved of the code that callers run, with its vectors and its skipped centuries.
@@ -105,12 +108,19 @@ These hold for every pattern, series, calendar and date. They're proved of the c
 - A new calendar's working days are its work week. Marking a date takes effect, and leaves the other dates as they were.
 - A rule's mask has the days that its pattern names and no others, whatever form compiling gives it.
 - Every valid pattern compiles, and no other does.
+- A rule knows its meetings by their due dates, or with `nth` by their terms, and no term has two.
 
 **Series**
-- A series meets on a day exactly when one of its rules has a meeting that lands there, no exception or limit drops that meeting on the day when it's due, and neither day is canceled.
+- A series meets on a day exactly when one of its rules has a meeting that lands there and isn't called off, no exception or limit drops that meeting on the day when it's due, and neither day is canceled.
 - A meeting that's due on a working day stays there. Any other is skipped, or lands on the nearest working day in its own rule's direction, however many months away that is. So none is ever on an unavailable day.
 - Adding a rule, an exception or a limit, or canceling or restoring a date, does that and changes nothing else.
 - `mask` and `meets_on` both give those days. No mask has a day past its month's end.
+
+**Calling off**
+- `call_off` answers whether the series meets on that date, and changes nothing if it doesn't.
+- The meetings that it held on that date are then held on no day, with any calendar. Every other meeting is held just where it would have been, so on the same calendar only that date changes.
+- `reinstate` brings back the meetings that were called off by its date, and no others. No other call brings one back, and a rule that's added has none called off.
+- Neither call changes the rules or the canceled dates.
 
 **Searches**
 - Each of the four searches finds a day in its range when the series meets, and misses no nearer one.
@@ -120,15 +130,15 @@ These hold for every pattern, series, calendar and date. They're proved of the c
 - No call panics, and a search always ends and never allocates.
 
 ### Where the proofs stop
-They're only as right as the two files that say what the words mean. naming.stet says which patterns are valid and which days they name, along with `Interval.has` in cycle.stet and `is_possible` there and in position.stet. meaning.stet says when a series meets. proved.stet has the laws that span several calls, and proofs/ has the lemmas, which a reader can skip. Weekdays and the lengths of months are those of Stet's `time` module.
+They're only as right as the two files that say what the words mean. naming.stet says which patterns are valid, which days they name and when two days stand for one meeting, along with `Interval.has` in cycle.stet and `is_possible` there and in position.stet. meaning.stet says when a series meets. proved.stet has the laws that span several calls, and proofs/ has the lemmas, which a reader can skip. Weekdays and the lengths of months are those of Stet's `time` module.
 
 Two facts are checked for every date when the package is built, and the proofs rely on them. One is that the table of months is right. The other is that any 68 years in a row have every kind of year, or any 248 for a rule that repeats in four weeks, which is what lets a search skip centuries. No proof relies on a check at run time.
 
 ## What's only tested
-- That naming.stet and meaning.stet say what this page does. The package is compared with worked examples, and with a plain version that steps through the days and shares no code with it (tests/plain.tests). That runs on random rules and calendars, for up to seven years anywhere in the dates, and with closures of up to two years or no work week at all.
+- That naming.stet and meaning.stet say what this page does. The package is compared with worked examples, and with a plain version that steps through the days and shares no code with it (tests/plain.tests). That runs on random rules and calendars, for up to seven years anywhere in the dates, and with closures of up to two years or no work week at all. It's also compared after each of a random run of steps that call off, reinstate, cancel, add rules and change the calendar.
 - Which `PatternError` a bad pattern gets.
 - The defaults, which are a week of Monday to Friday and a search to the end of the dates.
 - That the usual series take the quick path, and that a long search does skip. A slower way would give the same answers. The times above are measured by hand.
 - That a program which imports the package can be released, even under `must not panic`. slow/importers.sh releases three, and checks that no proof is near the prover's limit. It takes about four minutes, so run it by hand after changing the code or the proofs.
 
-Searches over centuries are also compared with a scan of every month, for many kinds of rare rule and anywhere in the dates (sweep.tests). test/all_dates.stet runs a few series forward and backward through all 10,000 years.
+Searches over centuries are also compared with a scan of every month, for many kinds of rare rule and anywhere in the dates (sweep.tests). test/all_dates.stet runs a few series forward and backward through all 10,000 years, and calls off and reinstates a meeting on each of their days.
