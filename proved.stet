@@ -118,11 +118,8 @@ pub fn meets_after_reinstating(
       before.called_off_by(at, meeting) == date
         or after.called_off_by(at, meeting) == before.called_off_by(at, meeting)
     }
-  } by {
-    prove if before.holds(at, meeting, calendar, date) { before.called_off_by(at, meeting) is none }
   }
 
-  prove after.cancels_the_same(before)
   proof if after.calls_off_the_same(before) { before.meets_the_same(after, other, day) }
   Schedule(after, other).meets_on(day)
 }

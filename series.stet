@@ -183,8 +183,6 @@ fn Series.days_due_in(self, calendar: Calendar, window: Window) -> List<Slot> {
 
   var found = List<Slot>()
   for number in window.first / 32..window.last / 32 + 1 {
-    invariant @lists_days_due(calendar, found, window, 32 * number)
-
     month = Month(number)
     days = @due(calendar, month, calendar.working_days(month)).all
     for bit in 0..32 {

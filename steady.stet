@@ -96,6 +96,7 @@ inline fn Stretch.leave_out_called_off(edit self, series: Series, kept: MonthNum
   claim @is_within(old self) and @has_none_called_off(series)
 
   for at, entry in series.parts.entries() {
+    // The stretch only shrinks, so it stays clear of the rules that are done.
     invariant @is_within(old self)
       and every done in 0..at { @keeps_all_of(series.parts.entries()[done]) }
 

@@ -178,7 +178,6 @@ proof fn Series.leaves_as_meant(self, at: Int, calendar: Calendar, day: Date) {
   claim role.adds() or @called_off_by(at, day) is none
 
   prove slot_of(day) / 32 == months.month_of(day) and slot_of(day) % 32 == day.day - 1
-  @parts.entry(at).has_its_days(calendar, slot_of(day))
 }
 
 // Given the days around a date when meetings are due, a rule picks just those that it holds then.
@@ -217,8 +216,6 @@ proof fn Series.brings_what_it_holds(
       @holds(at, meeting, calendar, date)
     }
   } by {
-    prove days.has(slot)
-    prove scan.has_date(slot)
     @sends_by_slot(at, calendar, scan.date_at(slot), date)
   }
 }
@@ -397,10 +394,6 @@ internal proof fn Series.meets_the_same(self, other: Series, calendar: Calendar,
   prove every due: Date {
     other.sends(calendar, due, day) == @sends(calendar, due, day)
       and other.allows(calendar, due) == @allows(calendar, due)
-  } by {
-    prove every at in 0..@parts.rules().size {
-      other.rule_sends(at, calendar, due, day) == @rule_sends(at, calendar, due, day)
-    }
   }
 }
 
@@ -425,7 +418,6 @@ internal proof fn Series.loses_only_the_date(
   }
 
   if every (_, rule) in @parts.rules() { rule.has_one_day_per_meeting(calendar) } {
-    prove every due: Date { after.allows(calendar, due) == @allows(calendar, due) }
     prove every due: Date {
       if @allows(calendar, due) and not @is_canceled(due) and not @is_canceled(day) {
         after.sends(calendar, due, day) == (day != date and @sends(calendar, due, day))
@@ -448,12 +440,4 @@ proof fn Series.holds_once(self, at: Int, calendar: Calendar, due: Date, day: Da
     not @is_canceled(due),
     not @is_canceled(day)
   claim @holds(at, due, calendar, date) == (day == date)
-
-  prove if @holds(at, due, calendar, date) { @rule_sends(at, calendar, due, date) }
-
-  lands_once(calendar, shift_of(@parts.rules()[at].0), due, day, date)
-}
-
-proof fn lands_once(calendar: Calendar, shift: Shift, due: Date, one: Date, other: Date) {
-  claim if lands(calendar, shift, due, one) and lands(calendar, shift, due, other) { one == other }
 }

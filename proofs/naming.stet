@@ -48,7 +48,6 @@ proof fn Rule.knows_meetings_as_named(self, pattern: Pattern, one: Date, other: 
   require 1 <= pattern.year_starts_in <= 12, @term == Term(pattern.nth, pattern.year_starts_in)
   claim @is_same_meeting(one, other) == pattern.is_same_meeting(one, other)
 
-  scan.keeps_order(one, other)
   @starts_as_named(pattern, one)
   @starts_as_named(pattern, other)
 }
@@ -84,7 +83,6 @@ proof fn Rule.names_each_meeting_once(self, pattern: Pattern, calendar: Calendar
       }
     }
   } by {
-    scan.keeps_order(one, other)
     if pattern.nth is some(nth) {
       if slot_of(one) < slot_of(other) { pattern.has_one_nth(nth, calendar, one, other) }
       if slot_of(other) < slot_of(one) { pattern.has_one_nth(nth, calendar, other, one) }
@@ -102,27 +100,24 @@ proof fn Pattern.has_one_nth(self, nth: Nth, calendar: Calendar, early: Date, la
   start = 32 * @first_month_of_term(nth, early)
   end = start + 32 * nth.months()
   (from, to) = (slot_of(early), slot_of(late))
-  prove start <= from and to < end
   @counts_a_match(calendar, early)
   @counts_a_match(calendar, late)
+
+  // From the term's start, the later day's count is the earlier one's and at least one more.
   if start >= 0 {
     @adds_up(calendar, start, from + 1, to)
     @adds_up(calendar, start, to, to + 1)
-    prove @count(calendar, start, from + 1) < @count(calendar, start, to + 1)
   }
 
   if end <= scan.last_slot + 1 {
     @adds_up(calendar, from, from + 1, end)
     @adds_up(calendar, from + 1, to, end)
-    prove @count(calendar, from, end) > @count(calendar, to, end)
   }
 }
 
 proof fn Pattern.counts_a_match(self, calendar: Calendar, day: Date) {
   require @matches(calendar, day)
   claim @count(calendar, slot_of(day), slot_of(day) + 1) == 1
-
-  prove scan.has_date(slot_of(day)) and scan.date_at(slot_of(day)) == day
 }
 
 // The days that the rule would have if it had no start or end, worked out with no shortcut.

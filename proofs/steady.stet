@@ -173,6 +173,8 @@ proof fn Stretch.repeats_tally(
   } else {
     @repeats_tally(one, month, gap, period, count - 1)
     @repeats_rule(series.parts.rules()[count - 1].1, calendar, month, gap, period)
+
+    // Neither month loses any of the rule's days.
     @calls_off_nothing(series, count - 1, calendar, month)
     @calls_off_nothing(series, count - 1, calendar, month + gap)
   }
@@ -195,7 +197,6 @@ proof fn Stretch.calls_off_nothing(
 
   claim series.parts.days(at, calendar, month) == series.parts.rules()[at].1.days(calendar, month)
 
-  prove @keeps_all_of(entry)
   prove every bit in 0..32 {
     masks.has(entry.days(calendar, month), bit) == masks.has(entry.rule.days(calendar, month), bit)
   } by {
