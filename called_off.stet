@@ -8,7 +8,7 @@ import ./scan { Slot }
 import ./term { Term }
 
 // Each meeting is known by the start of its term. It's in `meetings`, for masks to be made from,
-// and it's listed under the date that it was called off by.
+// and it's listed under the date that it was called off by. `dates` is what both of them stand for.
 pub type CalledOff {
   meetings: DaySet,
   by_date: Map<Date, List<Slot>>,
