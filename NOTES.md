@@ -1,10 +1,10 @@
 # Notes
 
 ## Open questions
-None.
+1. Should a limit that names only working days drop a moved meeting once its original date is marked unavailable? The ticket says that such a mark doesn't drop it, and also that limits look at that date. For now the meeting is kept, since losing it silently would be worse: if the original date was a working day when the meeting was first moved, a limit still counts it as one.
 
 ## Rules that must always hold
-1. My meetings fall on the days that their rules name, and on no others, unless they're displaced.
+1. My meetings fall on the days that their rules name, and on no others, unless they're displaced or I moved them.
 2. Going forward or backward, I see the same meetings, each exactly once.
 3. No meeting is ever on an unavailable day.
 4. A displaced meeting moves in its rule's direction, to the nearest working day, however far off that is.
@@ -14,9 +14,13 @@ None.
 8. A meeting that I called off isn't held on any day until I reinstate it, however the calendar changes.
 9. Calling off a meeting drops no other meeting.
 10. I can release a program that imports the package and makes any of its calls, even if it says `must not panic`.
+11. A meeting that I moved is held on one day at most, however the calendar changes, and that's the date I chose or the day it's displaced to from there.
+12. Moving a meeting, or putting it back, changes no other meeting.
+13. A day's list has every meeting that's held that day, once each, and is empty exactly when the series doesn't meet.
 
 ## Other rules
 - A rule's start and end don't change how `nth` counts, so a second Tuesday is still counted from the 1st.
-- A meeting that would move before the year 0 or past the year 9999 isn't held. Nor is one in a quarter or a year whose count would start beyond those dates.
-- `call_off` only takes meetings that are held at the time. One that would have merged with them, but for an exception, a limit or a canceled due date, isn't called off, and is held if that stops applying.
+- A meeting that would be displaced before the year 0 or past the year 9999 isn't held. Nor is one in a quarter or a year whose count would start beyond those dates.
+- `call_off` and `move` only take meetings that are held at the time. One that would have merged with them, but for an exception, a limit or a canceled due date, is left as it was, and is held if that stops applying.
 - A meeting that's already called off stays under the date that it was called off by, even if it would now land on a date that's called off later.
+- Exceptions and limits are worked out for a moved meeting on the calendar that's asked about. So if one counts working days, marking some other date can make it drop the meeting, as it can any meeting.
