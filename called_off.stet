@@ -58,23 +58,18 @@ pub fn CalledOff.span(self) -> (MonthNumber, MonthNumber)? {
   @meetings.span()
 }
 
-pub fn CalledOff.add(edit self, added: [Slot], date: Date) {
-  proved require every meeting in added { @date_of(meeting) is none }
+// A meeting that's already here keeps the date that it has.
+pub fn CalledOff.add(edit self, added: Slot, date: Date) {
   claim every meeting: Slot {
-    @date_of(meeting) == if added.has(meeting) { date } else { (old self).date_of(meeting) }
+    spec before = (old self).date_of(meeting)
+    @date_of(meeting) == if meeting == added and before is none { date } else { before }
   }
 
-  for at, meeting in added {
-    invariant every other: Slot { has(@meetings, other) == @dates.has(other) }
-    invariant every other: Slot {
-      @dates.get(other) == if added[..at].has(other) { date } else { (old @dates).get(other) }
-    }
+  if masks.has(@meetings.mask(added / 32, _ => 0), added % 32) { return }
 
-    @meetings.set(meeting, true, _ => 0)
-    @dates = proof_only(@dates.with_entry(meeting, date))
-  }
-
-  @by_date.get_or_insert(date, []).extend(added)
+  @meetings.set(added, true, _ => 0)
+  @dates = proof_only(@dates.with_entry(added, date))
+  @by_date.get_or_insert(date, []).push(added)
 }
 
 // Removes the meetings that were added with this date.

@@ -16,6 +16,7 @@ import ./series
 pub type Calendar = calendar.Calendar
 pub type Interval = cycle.Interval
 pub type Mask = masks.Mask
+pub type Meeting = series.Meeting
 pub type Nth = position.Nth
 pub type Pattern = rule.Pattern
 pub type PatternError = rule.PatternError

@@ -18,7 +18,7 @@ pub type Role = skipping | moving_earlier | moving_later | exception | limit
 pub inline fn Role.adds(self) -> Bool { self is not :exception | :limit }
 
 // Says whether a rule in this role would move a meeting that way, if it had to move at all.
-fn Role.can_send(self, due: Slot, held: Slot) -> Bool {
+pub fn Role.can_send(self, due: Slot, held: Slot) -> Bool {
   match self {
     :skipping => held == due
     :moving_earlier => held <= due
@@ -35,6 +35,10 @@ pub type Part {
   pub readonly term: Term,
 }
   claim @is_plain == @stencil.is_plain()
+
+fn Part.due_days(self, calendar: Calendar, month: Month) -> Mask {
+  Rule.of(@stencil, @term).due_days(calendar, month)
+}
 
 // A rule that's kept whole, with any of its meetings that have been called off.
 pub type Entry {
@@ -53,33 +57,20 @@ pub inline fn Entry.due_days(self, calendar: Calendar, month: Month) -> Mask {
   days & ~called_off.mask(@rule.term, month.number)
 }
 
-// Calls off the rule's meetings that are due on any of these days and would move toward the date.
-fn Entry.call_off(edit self, calendar: Calendar, days: [Slot], date: Date) {
+fn Entry.call_off(edit self, due: Date, date: Date) {
+  proved require @role.adds()
   claim @role == old @role and @rule == old @rule
   claim every meeting: Slot {
     @date_of(meeting)
-      == if (old self).brings(calendar, days, date, meeting) {
-        date
+      == if meeting == @rule.term.start(slot_of(due)) {
+        (old self).date_of(meeting) else date
       } else {
         (old self).date_of(meeting)
       }
   }
 
-  var meetings = List<Slot>()
-  for at, day in days {
-    invariant every meeting: Slot {
-      meetings.has(meeting) == @brings(calendar, days[..at], date, meeting)
-    }
-
-    if @role.can_send(day, slot_of(date))
-        and masks.has(@due_days(calendar, Month(day / 32)), day % 32) {
-      meetings.push(@rule.term.start(day))
-    }
-  }
-
-  if meetings.is_empty() { return }
   if @called_off is none { @called_off = Box.of(CalledOff()) }
-  if edit @called_off is some(called_off) { called_off.add(meetings, date) }
+  if edit @called_off is some(called_off) { called_off.add(@rule.term.start(slot_of(due)), date) }
 }
 
 fn Entry.reinstate(edit self, date: Date) {
@@ -166,23 +157,59 @@ pub inline fn Parts.entries(self) -> [Entry] {
   if self is :irregular(list) { list } else { [] }
 }
 
-// Calls off the meetings that are due on any of these days and would move toward the date.
-pub fn Parts.call_off(edit self, calendar: Calendar, days: [Slot], date: Date) {
-  claim @rules() == (old self).rules()
-  claim every at in 0..@rules().size {
-    every meeting: Slot {
-      @date_of(at, meeting)
-        == if (old self).entry(at).brings(calendar, days, date, meeting) {
-          date
-        } else {
-          (old self).date_of(at, meeting)
-        }
-    }
+pub inline fn Parts.size(self) -> Size {
+  claim result == @rules().size
+
+  match self {
+    :one(_) => 1
+    :several(list) => list.size
+    :irregular(list) => list.size
+  }
+}
+
+pub inline fn Parts.role(self, at: Int) -> Role {
+  require 0 <= at < @size()
+  claim result == @rules()[at].0
+
+  match self {
+    :one(only) => only[0].role
+    :several(list) => list[at].role
+    :irregular(list) => list[at].role
+  }
+}
+
+// Counts the rules that make meetings, up to and including the one in this position.
+pub fn Parts.number(self, at: Int) -> Int {
+  var count = 0
+  for other in 0..@size() {
+    if other <= at and @role(other).adds() { count += 1 }
   }
 
+  count
+}
+
+// Says whether the rule in this position is due on the day, with a meeting that isn't called off.
+pub fn Parts.is_due(self, at: Int, calendar: Calendar, day: Date) -> Bool {
+  require 0 <= at < @size()
+  claim result == masks.has(@days(at, calendar, months.month_of(day)), day.day - 1)
+
+  month = Month(months.month_of(day))
+  days = match self {
+    :one(only) => only[0].due_days(calendar, month)
+    :several(list) => list[at].due_days(calendar, month)
+    :irregular(list) => list[at].due_days(calendar, month)
+  }
+
+  masks.has(days, day.day - 1)
+}
+
+// Calls off the meeting that's due on this day by the rule in this position.
+pub fn Parts.call_off(edit self, at: Int, due: Date, date: Date) {
+  claim @rules() == (old self).rules()
+
   @keep_whole()
-  if edit self is :irregular(list) {
-    for edit entry in list { entry.call_off(calendar, days, date) }
+  if edit self is :irregular(list) and edit list.get(at) is some(entry) {
+    entry.call_off(due, date)
   }
 }
 

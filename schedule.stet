@@ -6,7 +6,7 @@ import ./masks { Mask }
 import ./months { Month, MonthNumber, first_date, last_date }
 import ./nearby
 import ./scan { Slot, Window, slot_of }
-import ./series { Series }
+import ./series { Meeting, Series }
 import ./sweep
 
 // What a search came to. If it found nothing, the date is the farthest that it covered.
@@ -47,6 +47,11 @@ pub fn Schedule.meets_on(self, date: Date) -> Bool {
   claim result == @series.meets(@calendar, date) by { @series.meets_as_meant(@calendar, date) }
 
   masks.has(@quick_meeting_days(months.month_of(date)), date.day - 1)
+}
+
+// Lists the meetings that are held on the date, by their due dates and then by their rules.
+pub fn Schedule.meetings_on(self, date: Date) -> List<Meeting> {
+  @series.meetings_on(@calendar, date)
 }
 
 // Finds the first meeting after a date. Each search goes as far as `limit`, and includes that day.

@@ -1,6 +1,6 @@
 // Combines rules and their exceptions into one series of meetings.
 
-part meaning, proofs/meaning, proofs/series
+part listing, meaning, proofs/meaning, proofs/series
 
 import time { Date }
 import ./calendar { Calendar }
@@ -143,22 +143,9 @@ pub fn Series.call_off(edit self, calendar: Calendar, date: Date) -> Bool {
 
   claim @parts.rules() == (old @parts).rules() and @cancels_the_same(old self)
 
-  proof @meets_as_meant(calendar, date)
-  if not masks.has(@meeting_days(calendar, months.month_of(date)), date.day - 1) { return false }
-
-  due_days = @days_due_in(calendar, calendar.surroundings(slot_of(date)))
-  prove every at in 0..@parts.rules().size {
-    every meeting: Date {
-      spec entry = @parts.entry(at)
-      entry.brings(calendar, due_days, date, entry.rule.term.start(slot_of(meeting)))
-        == @holds(at, meeting, calendar, date)
-    }
-  } by {
-    @brings_what_it_holds(at, meeting, calendar, due_days, date)
-  }
-
-  @parts.call_off(calendar, due_days, date)
-  true
+  meetings = @held_on(calendar, date)
+  for held in meetings { @parts.call_off(held.at, held.due, date) }
+  not meetings.is_empty()
 }
 
 // Brings back every meeting that `call_off` dropped when it was given this date.
@@ -173,27 +160,6 @@ pub fn Series.reinstate(edit self, date: Date) {
   claim @parts.rules() == (old @parts).rules() and @cancels_the_same(old self)
 
   @parts.reinstate(date)
-}
-
-// Lists the days in the window when a meeting is due, and hasn't been dropped.
-fn Series.days_due_in(self, calendar: Calendar, window: Window) -> List<Slot> {
-  claim every slot: Slot {
-    result.has(slot) == (window.has(slot) and @has_due(calendar, slot))
-  }
-
-  var found = List<Slot>()
-  for number in window.first / 32..window.last / 32 + 1 {
-    month = Month(number)
-    days = @due(calendar, month, calendar.working_days(month)).all
-    for bit in 0..32 {
-      invariant @lists_days_due(calendar, found, window, 32 * number + bit)
-
-      slot = 32 * number + bit
-      if masks.has(days, bit) and window.first <= slot <= window.last { found.push(slot) }
-    }
-  }
-
-  found
 }
 
 pub spec fn Series.is_canceled(self, date: Date) -> Bool { @canceled.has(slot_of(date)) }

@@ -180,63 +180,6 @@ proof fn Series.leaves_as_meant(self, at: Int, calendar: Calendar, day: Date) {
   prove slot_of(day) / 32 == months.month_of(day) and slot_of(day) % 32 == day.day - 1
 }
 
-// Given the days around a date when meetings are due, a rule picks just those that it holds then.
-proof fn Series.brings_what_it_holds(
-  self,
-  at: Int,
-  meeting: Date,
-  calendar: Calendar,
-  days: [Slot],
-  date: Date,
-) {
-  require 0 <= at < @parts.rules().size, calendar.is_available(date), not @is_canceled(date)
-  require every slot: Slot {
-    days.has(slot) == @is_due_around(calendar, slot, slot_of(date))
-  }
-
-  entry = @parts.entry(at)
-  start = entry.rule.term.start(slot_of(meeting))
-
-  claim entry.brings(calendar, days, date, start) == @holds(at, meeting, calendar, date)
-
-  prove every due: Date {
-    if @rule_sends(at, calendar, due, date)
-        and entry.rule.is_same_meeting(meeting, due)
-        and @allows(calendar, due)
-        and not @is_canceled(due) {
-      entry.brings(calendar, days, date, start)
-    }
-  } by {
-    @sends_by_slot(at, calendar, due, date)
-    prove days.has(slot_of(due))
-  }
-
-  prove every slot in days {
-    if entry.sends(calendar, slot, date) and entry.rule.term.start(slot) == start {
-      @holds(at, meeting, calendar, date)
-    }
-  } by {
-    @sends_by_slot(at, calendar, scan.date_at(slot), date)
-  }
-}
-
-spec fn Series.is_due_around(self, calendar: Calendar, from: Slot, to: Slot) -> Bool {
-  calendar.is_closed(from, to - 1) and calendar.is_closed(to + 1, from) and @has_due(calendar, from)
-}
-
-proof fn Series.sends_by_slot(self, at: Int, calendar: Calendar, due: Date, held: Date) {
-  require 0 <= at < @parts.rules().size, calendar.is_available(held)
-  claim (@is_due_around(calendar, slot_of(due), slot_of(held))
-      and @parts.entry(at).sends(calendar, slot_of(due), held))
-    == (@rule_sends(at, calendar, due, held) and @allows(calendar, due) and not @is_canceled(due))
-
-  prove slot_of(due) / 32 == months.month_of(due) and slot_of(due) % 32 == due.day - 1
-
-  @leaves_as_meant(at, calendar, due)
-  @due_as_meant(calendar, due)
-  lands_by_slot(calendar, due, held)
-}
-
 internal proof fn Series.meets_by_slot(self, calendar: Calendar, to: Slot) {
   claim @meets_in(calendar, to)
     == (calendar.is_open(to)

@@ -24,23 +24,6 @@ pub proof fn Entry.has_its_days(self, calendar: Calendar, slot: Slot) {
       and @date_of(@rule.term.start(slot)) is none)
 }
 
-// Says that the meeting is due on one of these days, and would move toward the date.
-pub spec fn Entry.brings(
-  self,
-  calendar: Calendar,
-  days: [Slot],
-  date: Date,
-  meeting: Slot,
-) -> Bool {
-  any day in days {
-    @sends(calendar, day, date) and @rule.term.start(day) == meeting
-  }
-}
-
-pub spec fn Entry.sends(self, calendar: Calendar, due: Slot, toward: Date) -> Bool {
-  @role.can_send(due, slot_of(toward)) and masks.has(@days(calendar, due / 32), due % 32)
-}
-
 // Returns the rule in this position as it is, or would be, when it's kept whole.
 pub spec fn Parts.entry(self, at: Int) -> Entry {
   require 0 <= at < @rules().size

@@ -1,7 +1,7 @@
 // A plain version of the package, which steps through the days and uses no masks. It calls nothing
 // of the package's, so that a mistake there can't be in both.
 
-import meetmask { Interval, Nth, Pattern, Shift, Weekday }
+import meetmask { Interval, Meeting, Nth, Pattern, Shift, Weekday }
 import time { Date }
 
 pub data PlainCalendar { work_week: List<Weekday>, marks: Map<Date, Bool> }
@@ -84,24 +84,32 @@ fn number_of(pattern: Pattern, due: Date) -> Int {
 
 // Returns those of the days when the series meets. They have to be consecutive.
 pub fn PlainSeries.meetings(self, calendar: PlainCalendar, days: [Date]) -> List<Date> {
-  held = Set.of(@held_near(calendar, days).map(((_, day)) => day))
+  held = Set.of(@held_near(calendar, days).map(near => near.day))
   days.filter(day => held.has(day))
 }
 
+// Returns each day's list of meetings. The days have to be consecutive.
+pub fn PlainSeries.lists(self, calendar: PlainCalendar, days: [Date]) -> List<List<Meeting>> {
+  var by_day = Map<Date, List<Meeting>>()
+  for held in @held_near(calendar, days).sorted_by(near => (near.due, near.meeting.rule)) {
+    by_day.get_or_insert(held.day, []).push(Meeting { rule: held.meeting.rule + 1, due: held.due })
+  }
+
+  days.map(day => by_day.get(day) else [])
+}
+
+data PlainHeld { meeting: PlainMeeting, due: Date, day: Date }
+
 // Lists the meetings that are held on or near the days, each with its day. On each side it looks a
 // week beyond them, and then on to a working day, which no meeting can cross.
-fn PlainSeries.held_near(
-  self,
-  calendar: PlainCalendar,
-  days: [Date],
-) -> List<(PlainMeeting, Date)> {
-  var held = List<(PlainMeeting, Date)>()
+fn PlainSeries.held_near(self, calendar: PlainCalendar, days: [Date]) -> List<PlainHeld> {
+  var held = List<PlainHeld>()
   for day in calendar.horizon(days[0], -1).through(calendar.horizon(days[days.size - 1], 1)) {
     for at, (rule, shift) in @rules {
       if @is_due(rule, calendar, day) and calendar.landing(day, shift) is some(landing) {
         meeting = PlainMeeting { rule: at, number: number_of(rule, day) }
         if not @called_off.has(meeting) and not @canceled.has(landing) {
-          held.push((meeting, landing))
+          held.push(PlainHeld { meeting, due: day, day: landing })
         }
       }
     }
@@ -111,8 +119,8 @@ fn PlainSeries.held_near(
 }
 
 pub fn PlainSeries.call_off(edit self, calendar: PlainCalendar, date: Date) -> Bool {
-  held = @held_near(calendar, [date]).filter(((_, day)) => day == date)
-  for (meeting, _) in held { @called_off[meeting] = date }
+  held = @held_near(calendar, [date]).filter(near => near.day == date)
+  for one in held { @called_off[one.meeting] = date }
   not held.is_empty()
 }
 
