@@ -52,9 +52,10 @@ An interval runs both ways from its date, so give `starts` too if nothing comes 
 | `series.cancel(date)`, `restore(date)` | Drops any meeting that's due on that date or moves onto it, or undoes that. |
 | `series.call_off(calendar, date)` | Drops the meetings that are held on that date, however the calendar then changes. It answers whether there were any. |
 | `series.reinstate(date)` | Brings back every meeting that was called off by that date. |
+| `series.move(calendar, from, to)` | Moves the meetings that are held on one date to another. It answers `:moved`, or why it didn't. |
 | `Schedule(series, calendar)` | Borrows the two, to answer the questions below. |
 | `schedule.mask(month)`, `meets_on(date)` | Reads the days when the series meets. In a mask, bit 0 is the 1st. |
-| `schedule.meetings_on(date)` | Lists the meetings that are held on a date, each with its rule and its due date. |
+| `schedule.meetings_on(date)` | Lists the meetings that are held on a date, each with its rule, its due date and where it was moved to. |
 | `schedule.next(date)`, `previous(date)` | Finds the nearest meeting after or before a date. |
 | `schedule.on_or_after(date)`, `on_or_before(date)` | Does the same, but includes the date. |
 | `schedule.first_clash(other, date)` | Finds the first day, from that date on, when both meet. Each has its own calendar. |

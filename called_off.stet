@@ -44,9 +44,13 @@ pub fn CalledOff.mask(self, term: Term, month: MonthNumber) -> Mask {
     masks.has(result, bit) == (@date_of(term.start(32 * month + bit)) is not none)
   }
 
-  start = term.start(32 * month)
-  meetings = @meetings.mask(start / 32, _ => 0)
-  if term is :day { meetings } else if masks.has(meetings, 0) { u32.max_value() } else { 0 }
+  term.days_of(@meetings, month)
+}
+
+pub fn CalledOff.has(self, meeting: Slot) -> Bool {
+  claim result == (@date_of(meeting) is not none)
+
+  masks.has(@meetings.mask(meeting / 32, _ => 0), meeting % 32)
 }
 
 // Returns two months that all of the meetings' terms start between.
@@ -65,7 +69,7 @@ pub fn CalledOff.add(edit self, added: Slot, date: Date) {
     @date_of(meeting) == if meeting == added and before is none { date } else { before }
   }
 
-  if masks.has(@meetings.mask(added / 32, _ => 0), added % 32) { return }
+  if @has(added) { return }
 
   @meetings.set(added, true, _ => 0)
   @dates = proof_only(@dates.with_entry(added, date))

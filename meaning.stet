@@ -91,6 +91,6 @@ spec fn shift_of(role: Role) -> Shift {
   match role {
     :moving_earlier => :earlier
     :moving_later => :later
-    :skipping | :exception | :limit => :skip
+    :skipping | :working_or_earlier | :working_or_later | :exception | :limit => :skip
   }
 }

@@ -17,6 +17,7 @@ pub type Calendar = calendar.Calendar
 pub type Interval = cycle.Interval
 pub type Mask = masks.Mask
 pub type Meeting = series.Meeting
+pub type MoveOutcome = series.MoveOutcome
 pub type Nth = position.Nth
 pub type Pattern = rule.Pattern
 pub type PatternError = rule.PatternError

@@ -7,12 +7,22 @@ import ./calendar { Calendar }
 import ./called_off { CalledOff }
 import ./masks { Mask }
 import ./months { Month, MonthNumber }
+import ./moves { Move, Moves }
 import ./rule { Rule }
 import ./scan { Slot, slot_of }
 import ./stencil { Stencil }
 import ./term { Term }
 
-pub type Role = skipping | moving_earlier | moving_later | exception | limit
+// A rule that only names working days has nothing to displace until one of its meetings is moved.
+// So its role is as cheap as `:skipping`, but remembers the way that such a meeting would go.
+pub type Role =
+  | skipping
+  | moving_earlier
+  | moving_later
+  | working_or_earlier
+  | working_or_later
+  | exception
+  | limit
 
 // Says whether a rule in this role makes meetings, as opposed to dropping them.
 pub inline fn Role.adds(self) -> Bool { self is not :exception | :limit }
@@ -21,8 +31,8 @@ pub inline fn Role.adds(self) -> Bool { self is not :exception | :limit }
 pub fn Role.can_send(self, due: Slot, held: Slot) -> Bool {
   match self {
     :skipping => held == due
-    :moving_earlier => held <= due
-    :moving_later => held >= due
+    :moving_earlier | :working_or_earlier => held <= due
+    :moving_later | :working_or_later => held >= due
     :exception | :limit => false
   }
 }
@@ -40,21 +50,34 @@ fn Part.due_days(self, calendar: Calendar, month: Month) -> Mask {
   Rule.of(@stencil, @term).due_days(calendar, month)
 }
 
-// A rule that's kept whole, with any of its meetings that have been called off.
+// A rule that's kept whole, with any of its meetings that have been called off or moved.
 pub type Entry {
   pub readonly role: Role,
   pub readonly rule: Rule,
   pub readonly called_off: Box<CalledOff>? = none,
+  pub readonly moves: Box<Moves>? = none,
 }
   claim @role.adds() or @called_off is none
 
-// Returns the rule's days, less those whose meetings are called off.
+// Returns the rule's days, less those whose meetings are called off or moved.
 pub inline fn Entry.due_days(self, calendar: Calendar, month: Month) -> Mask {
   claim if month == Month(month.number) { result == @days(calendar, month.number) }
 
-  days = @rule.due_days(calendar, month)
-  called_off = @called_off else return days
-  days & ~called_off.mask(@rule.term, month.number)
+  var days = @rule.due_days(calendar, month)
+  if @called_off is some(called_off) { days &= ~called_off.mask(@rule.term, month.number) }
+  if @moves is some(moves) { days &= ~moves.mask(@rule.term, month.number) }
+  days
+}
+
+pub fn Entry.is_called_off(self, meeting: Slot) -> Bool {
+  @called_off is some(called_off) and called_off.has(meeting)
+}
+
+pub fn Entry.move_of(self, meeting: Slot) -> Move? { @moves?.get(meeting) }
+
+fn Entry.move(edit self, move: Move) {
+  if @moves is none { @moves = Box.of(Moves()) }
+  if edit @moves is some(moves) { moves.put(@rule.term.start(slot_of(move.original)), move) }
 }
 
 fn Entry.call_off(edit self, due: Date, date: Date) {
@@ -84,7 +107,7 @@ fn Entry.reinstate(edit self, date: Date) {
 }
 
 // Most series have one simple rule, which takes no allocation. If any rule isn't simple, or has had
-// a meeting called off, all of them are kept whole.
+// a meeting called off or moved, all of them are kept whole.
 pub type Parts = one([Part; 1]) | several(List<Part>) | irregular(List<Entry>)
 
 pub fn Parts.new() -> Parts { :several([]) }
@@ -188,7 +211,7 @@ pub fn Parts.number(self, at: Int) -> Int {
   count
 }
 
-// Says whether the rule in this position is due on the day, with a meeting that isn't called off.
+// Says whether this rule is due on the day, with a meeting that isn't called off or moved.
 pub fn Parts.is_due(self, at: Int, calendar: Calendar, day: Date) -> Bool {
   require 0 <= at < @size()
   claim result == masks.has(@days(at, calendar, months.month_of(day)), day.day - 1)
@@ -225,6 +248,12 @@ pub fn Parts.reinstate(edit self, date: Date) {
   if edit self is :irregular(list) {
     for edit entry in list { entry.reinstate(date) }
   }
+}
+
+// Moves the meeting that the rule in this position has on the original date.
+pub fn Parts.move(edit self, at: Int, move: Move) {
+  @keep_whole()
+  if edit self is :irregular(list) and edit list.get(at) is some(entry) { entry.move(move) }
 }
 
 // Visits each rule's role, and a stencil that has all of the rule's days.

@@ -1,13 +1,14 @@
 // Combines rules and their exceptions into one series of meetings.
 
-part listing, meaning, proofs/meaning, proofs/series
+part listing, meaning, moving, proofs/meaning, proofs/series
 
 import time { Date }
 import ./calendar { Calendar }
 import ./displace
 import ./masks { Mask }
 import ./months { Month, MonthNumber }
-import ./parts { Part, Parts, Role }
+import ./moves { Move }
+import ./parts { Entry, Part, Parts, Role }
 import ./rule { Rule }
 import ./scan { Slot, Window, slot_of }
 import ./short_day_set { ShortDaySet }
@@ -24,9 +25,12 @@ pub type Series {
   // A month that has a canceled date has its bit set here, with its number taken modulo 32.
   internal readonly canceled_months: u32 = 0,
 
-  // These say whether any meeting can move that way.
+  // These say whether any meeting can be displaced that way.
   internal readonly moves_earlier: Bool = false,
   internal readonly moves_later: Bool = false,
+
+  // While this is false, no meeting has been moved to another date.
+  has_moves: Bool = false,
 }
   claim every slot: scan.Slot {
     if @canceled.has(slot) { masks.has(@canceled_months, slot / 32 % 32) }
@@ -63,11 +67,11 @@ pub fn Series.add(edit self, rule: Rule, if_unavailable: Shift) {
 
   claim @cancels_the_same(old self) and @calls_off_the_same(old self)
 
-  // A rule that only names working days has nothing to move.
-  role: Role = match if rule.stencil.scope is :any_day { if_unavailable } else { :skip } {
+  is_any_day = rule.stencil.scope is :any_day
+  role: Role = match if_unavailable {
     :skip => :skipping
-    :earlier => :moving_earlier
-    :later => :moving_later
+    :earlier => if is_any_day { :moving_earlier } else { :working_or_earlier }
+    :later => if is_any_day { :moving_later } else { :working_or_later }
   }
 
   if role is :moving_earlier { @moves_earlier = true }
@@ -187,6 +191,12 @@ inline fn Series.due_months(self) -> (MonthNumber, MonthNumber) {
     }
   })
 
+  for entry in @parts.entries() {
+    if entry.moves?.new_span() is some((start, end)) {
+      (first, last) = (min(first, start), max(last, end))
+    }
+  }
+
   (first, last)
 }
 
@@ -277,7 +287,7 @@ internal data Due { all: Mask = 0, earlier: Mask = 0, later: Mask = 0, kept: Mas
 inline fn Due.apply(edit self, role: Role, days: Mask) {
   if role.adds() { @all |= days }
   match role {
-    :skipping => {}
+    :skipping | :working_or_earlier | :working_or_later => {}
     :moving_earlier => @earlier |= days
     :moving_later => @later |= days
     :exception => @kept &= ~days
@@ -289,6 +299,11 @@ inline fn Due.apply(edit self, role: Role, days: Mask) {
 inline fn Series.due(self, calendar: Calendar, month: Month, working: Mask) -> Due {
   claim if calendar.describes(month, working) { result == @due_in(calendar, month.number) }
 
+  due = @due_by_rule(calendar, month, working)
+  if @has_moves { @with_moved(calendar, month.number, due) } else { due }
+}
+
+inline fn Series.due_by_rule(self, calendar: Calendar, month: Month, working: Mask) -> Due {
   var due = Due { kept: ~@canceled_days(month.number) }
   if @parts is :irregular(entries) {
     for at, entry in entries {

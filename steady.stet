@@ -1,9 +1,9 @@
 // Works out how much of a long search can be left out.
 //
-// Away from marked and canceled dates, from meetings that are called off, and from the starts and
-// ends of rules, a year's meetings depend only on its kind. That's the phase that it starts on, and
-// whether it or a year beside it is a leap year. So once a search has met every kind and found
-// nothing, there's nothing to find until the next of those dates.
+// Away from marked and canceled dates, from meetings that are called off or moved, and from the
+// starts and ends of rules, a year's meetings depend only on its kind. That's the phase that it
+// starts on, and whether it or a year beside it is a leap year. So once a search has met every kind
+// and found nothing, there's nothing to find until the next of those dates.
 
 part proofs/steady, proofs/years
 
@@ -82,14 +82,23 @@ pub fn around(schedules: [Schedule], month: MonthNumber) -> Stretch {
 }
 
 // Cuts the stretch short of the schedule's marked and canceled dates, the meetings that are called
-// off, and its rules' starts and ends.
+// off or moved, and its rules' starts and ends.
 inline fn Stretch.leave_out_changes(edit self, schedule: Schedule, kept: MonthNumber) {
   claim @is_within(old self) and @is_steady_for(schedule)
 
   if schedule.calendar.working.span() is some((first, last)) { @leave_out(first, last, kept) }
   @leave_out_canceled(schedule.series, kept)
   @leave_out_called_off(schedule.series, kept)
+  @leave_out_moved(schedule.series, kept)
   @leave_out_ends(schedule.series, kept)
+}
+
+// A move changes both the month that the meeting left and the one that it went to.
+inline fn Stretch.leave_out_moved(edit self, series: Series, kept: MonthNumber) {
+  for entry in series.parts.entries() {
+    if entry.moves?.span() is some((first, last)) { @leave_out(first, last, kept) }
+    if entry.moves?.new_span() is some((first, last)) { @leave_out(first, last, kept) }
+  }
 }
 
 inline fn Stretch.leave_out_called_off(edit self, series: Series, kept: MonthNumber) {

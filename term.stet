@@ -1,5 +1,7 @@
 // Names each of a rule's meetings in a way that doesn't depend on the calendar.
 
+import ./day_set { DaySet }
+import ./masks { Mask }
 import ./months { MonthNumber }
 import ./position { Nth }
 import ./scan { Slot }
@@ -31,4 +33,10 @@ pub inline fn Term.start(self, slot: Slot) -> Slot {
     :quarter(start) => 32 * max(month - (month + 12 - start) % 3, 0)
     :year(start) => 32 * max(month - (month + 12 - start) % 12, 0)
   }
+}
+
+// Returns the days of the month whose meeting, if they have one, is in the set.
+pub inline fn Term.days_of(self, meetings: DaySet, month: MonthNumber) -> Mask {
+  starts = meetings.mask(@start(32 * month) / 32, _ => 0)
+  if self is :day { starts } else if masks.has(starts, 0) { u32.max_value() } else { 0 }
 }

@@ -16,7 +16,7 @@ internal spec fn Series.tally(self, calendar: Calendar, month: MonthNumber, coun
   days = @parts.days(count - 1, calendar, month)
   before = @tally(calendar, month, count - 1)
   match role {
-    :skipping => Due { ..before, all: before.all | days }
+    :skipping | :working_or_earlier | :working_or_later => Due { ..before, all: before.all | days }
     :moving_earlier => Due { ..before, all: before.all | days, earlier: before.earlier | days }
     :moving_later => Due { ..before, all: before.all | days, later: before.later | days }
     :exception => Due { ..before, kept: before.kept & ~days }
