@@ -53,6 +53,7 @@ An interval runs both ways from its date, so give `starts` too if nothing comes 
 | `series.call_off(calendar, date)` | Drops the meetings that are held on that date, however the calendar then changes. It answers whether there were any. |
 | `series.reinstate(date)` | Brings back every meeting that was called off by that date. |
 | `series.move(calendar, from, to)` | Moves the meetings that are held on one date to another. It answers `:moved`, or why it didn't. |
+| `series.put_back(date)` | Undoes the moves of every meeting that was last moved to that date. |
 | `Schedule(series, calendar)` | Borrows the two, to answer the questions below. |
 | `schedule.mask(month)`, `meets_on(date)` | Reads the days when the series meets. In a mask, bit 0 is the 1st. |
 | `schedule.meetings_on(date)` | Lists the meetings that are held on a date, each with its rule, its due date and where it was moved to. |

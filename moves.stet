@@ -49,6 +49,12 @@ pub fn Moves.put(edit self, meeting: Slot, move: Move) {
   @new_days.set(slot_of(move.to), true, _ => 0)
 }
 
+// Removes every meeting whose latest move was to this date.
+pub fn Moves.put_back(edit self, date: Date) {
+  meetings = copy (@meetings_on(slot_of(date)) else return)
+  for meeting in meetings { @remove(meeting) }
+}
+
 fn Moves.remove(edit self, meeting: Slot) {
   move = @by_meeting.swap_remove(meeting) else return
   @meetings.set(meeting, false, _ => 0)

@@ -17,6 +17,10 @@ pub fn Series.move(edit self, calendar: Calendar, from: Date, to: Date) -> MoveO
   :moved
 }
 
+// Returns every meeting whose latest move was to this date to its rule, as if it had never been
+// moved. One that's called off stays off.
+pub fn Series.put_back(edit self, date: Date) { @parts.put_back(date) }
+
 fn Series.move_one(edit self, at: Size, move: Move) {
   if at >= @parts.size() { return }
 

@@ -106,6 +106,10 @@ fn Entry.reinstate(edit self, date: Date) {
   if edit @called_off is some(called_off) { called_off.remove(date) }
 }
 
+fn Entry.put_back(edit self, date: Date) {
+  if edit @moves is some(moves) { moves.put_back(date) }
+}
+
 // Most series have one simple rule, which takes no allocation. If any rule isn't simple, or has had
 // a meeting called off or moved, all of them are kept whole.
 pub type Parts = one([Part; 1]) | several(List<Part>) | irregular(List<Entry>)
@@ -254,6 +258,12 @@ pub fn Parts.reinstate(edit self, date: Date) {
 pub fn Parts.move(edit self, at: Int, move: Move) {
   @keep_whole()
   if edit self is :irregular(list) and edit list.get(at) is some(entry) { entry.move(move) }
+}
+
+pub fn Parts.put_back(edit self, date: Date) {
+  if edit self is :irregular(list) {
+    for edit entry in list { entry.put_back(date) }
+  }
 }
 
 // Visits each rule's role, and a stencil that has all of the rule's days.

@@ -40,7 +40,7 @@ fn away(first: Str, last: Str) -> Calendar {
   calendar
 }
 
-test "a meeting moves past another" {
+test "a meeting moves past another, and is put back" {
   var series = series_of(second_tuesdays, :later)
   calendar = Calendar()
   expect move(edit series, calendar, "01-12", "02-11") == :moved
@@ -57,6 +57,10 @@ test "a meeting moves past another" {
 
   expect list(series, calendar, "01-12") == []
   expect list(series, calendar, "02-11") == [moved(1, "01-12", "02-11")]
+
+  series.put_back(on("02-11"))
+  expect next(series, calendar) == found("01-12")
+  expect meetings(series, calendar, "02") == [9]
 }
 
 test "a refusal gives the first reason, and a move to the same date counts" {
@@ -86,6 +90,11 @@ test "a rule of working days displaces a meeting from its new date" {
   expect next(series, calendar) == found("04-02")
   expect list(series, calendar, "04-02") == [moved(1, "03-31", "04-05")]
   expect next(series, Calendar()) == found("04-05")
+
+  series.put_back(on("04-02"))
+  expect next(series, calendar) == found("04-02")
+  series.put_back(on("04-05"))
+  expect next(series, calendar) == found("03-30")
 }
 
 test "merged meetings move together, and each keeps its own rule's shift" {
@@ -102,6 +111,10 @@ test "merged meetings move together, and each keeps its own rule's shift" {
 
   calendar.mark_unavailable(on("02-01"))
   expect list(series, calendar, "02-02") == five.filter(meeting => meeting.rule != 2)
+
+  series.put_back(on("02-01"))
+  expect list(series, calendar, "01-25") == four
+  expect list(series, calendar, "02-02") == [unmoved(1, "02-01")]
 }
 
 test "exceptions look only at the original date, however often a meeting is moved" {
@@ -112,6 +125,7 @@ test "exceptions look only at the original date, however often a meeting is move
   expect Schedule(series, calendar).next(on("07-01")) == found("08-03")
 
   expect move(edit series, calendar, "08-03", "08-05") == :moved
+  series.put_back(on("08-03"))
   expect meetings(series, calendar, "08") == [5]
   expect list(series, calendar, "08-05") == [moved(1, "07-13", "08-05")]
 
@@ -130,6 +144,13 @@ test "a moved meeting is called off and canceled by its new date" {
   expect next(series, calendar) == found("01-13")
   series.cancel(on("01-13"))
   expect next(series, calendar) == found("01-18")
+
+  series.restore(on("01-13"))
+  expect series.call_off(calendar, on("01-13"))
+  series.put_back(on("01-13"))
+  expect next(series, calendar) == found("01-18")
+  series.reinstate(on("01-13"))
+  expect next(series, calendar) == found("01-11")
 }
 
 test "a move settles one clash, and can make another" {
@@ -159,4 +180,35 @@ test "a meeting is found 7,000 years after its rule has ended" {
   expect schedule.next(today, on("9026-12-31")) == :nothing_as_far_as(on("9026-12-31"))
   expect schedule.previous(on("9999-12-31")) == found("9027-01-12")
   expect schedule.previous(on("9027-01-12")) == :nothing_as_far_as(on("0000-01-01"))
+}
+
+test "a meeting that's put back and moved again has a new original date" {
+  var series = series_of(Pattern { working_days_only: true, nth: :in_month(-1) })
+  calendar = away("01-29", "01-29")
+  expect move(edit series, Calendar(), "01-29", "02-03") == :moved
+  expect move(edit series, calendar, "02-03", "02-04") == :moved
+  expect list(series, calendar, "02-04") == [moved(1, "01-29", "02-04")]
+  series.put_back(on("02-04"))
+  expect move(edit series, calendar, "01-28", "02-04") == :moved
+  expect list(series, calendar, "02-04") == [moved(1, "01-28", "02-04")]
+}
+
+test "a meeting that isn't held at the time isn't moved with those that it would join" {
+  var series = series_of(mondays, :later)
+  calendar = Calendar()
+  expect move(edit series, calendar, "01-11", "01-13") == :moved
+  expect series.call_off(calendar, on("01-13"))
+  expect move(edit series, calendar, "01-18", "01-13") == :moved
+  expect move(edit series, calendar, "01-13", "01-14") == :moved
+  series.reinstate(on("01-13"))
+  expect list(series, calendar, "01-13") == [moved(1, "01-11", "01-13")]
+  expect list(series, calendar, "01-14") == [moved(1, "01-18", "01-14")]
+}
+
+test "a meeting that's moved into an exception doesn't bring back the one that it drops" {
+  var series = series_of(mondays)
+  calendar = Calendar()
+  series.except(Rule.compile(Pattern { months: [8] }))
+  expect move(edit series, calendar, "07-26", "08-02") == :moved
+  expect list(series, calendar, "08-02") == [moved(1, "07-26", "08-02")]
 }
