@@ -33,7 +33,7 @@ fn Series.held_on(self, calendar: Calendar, date: Date) -> List<Held> {
     day = scan.date_of(slot)
 
     // A moved meeting may be due on a day when an exception drops all the others.
-    is_kept = not @has_moves or @keeps(calendar, day)
+    is_kept = not @has_moves or @keeps(calendar, day, was_working: false)
     for at in 0..@parts.size() {
       if not @parts.role(at).can_send(slot, slot_of(date)) { continue }
 

@@ -7,8 +7,14 @@ import ./months { MonthNumber }
 import ./scan { Slot, slot_of }
 import ./term { Term }
 
-// `original` is the day when the meeting was due before its first move, and `to` is its latest.
-pub data Move { original: Date, to: Date }
+pub data Move {
+  // The day when the meeting was due before its first move, and whether that was a working day.
+  original: Date,
+  was_working: Bool,
+
+  // Where its latest move was to.
+  to: Date,
+}
 
 // Each meeting is known by the start of its term. The other fields are indexes of `by_meeting`, so
 // that no month's mask has to look at the moves of another.
@@ -40,10 +46,11 @@ pub fn Moves.span(self) -> (MonthNumber, MonthNumber)? { @meetings.span() }
 // Returns two months that all of their new dates lie between.
 pub fn Moves.new_span(self) -> (MonthNumber, MonthNumber)? { @new_days.span() }
 
-// Replaces any move that the meeting already has.
-pub fn Moves.put(edit self, meeting: Slot, move: Move) {
+// A meeting that's already here only takes the move's new date.
+pub fn Moves.add(edit self, meeting: Slot, move: Move) {
+  first = @get(meeting) else move
   @remove(meeting)
-  @by_meeting[meeting] = move
+  @by_meeting[meeting] = Move { ..first, to: move.to }
   @by_new_day.get_or_insert(slot_of(move.to), Set()).add(meeting)
   @meetings.set(meeting, true, _ => 0)
   @new_days.set(slot_of(move.to), true, _ => 0)

@@ -13,7 +13,11 @@ pub fn Series.move(edit self, calendar: Calendar, from: Date, to: Date) -> MoveO
   if not calendar.is_available(to) { return :unavailable }
   if masks.has(@canceled_days(months.month_of(to)), to.day - 1) { return :canceled }
 
-  for held in meetings { @move_one(held.at, Move { original: held.due, to }) }
+  for held in meetings {
+    was_working = calendar.is_available(held.due)
+    @move_one(held.at, Move { original: held.due, was_working, to })
+  }
+
   :moved
 }
 
@@ -77,14 +81,19 @@ fn Series.has_move_to(self, entry: Entry, calendar: Calendar, day: Slot) -> Bool
 // Returns the meeting's move, unless it's called off or an exception or a limit drops it.
 fn Series.live_move(self, entry: Entry, calendar: Calendar, meeting: Slot) -> Move? {
   move = try entry.move_of(meeting)
-  if entry.is_called_off(meeting) or not @keeps(calendar, move.original) { none } else { move }
+  if entry.is_called_off(meeting) { return none }
+  if @keeps(calendar, move.original, move.was_working) { move } else { none }
 }
 
-// Says whether the exceptions and limits keep a meeting whose rule has it due on this day.
-fn Series.keeps(self, calendar: Calendar, day: Date) -> Bool {
+// Says whether the exceptions and limits keep a meeting whose rule has it due on this day. If
+// `was_working`, a limit doesn't drop it just because the day is now unavailable.
+fn Series.keeps(self, calendar: Calendar, day: Date, was_working: Bool) -> Bool {
   for at in 0..@parts.size() {
     role = @parts.role(at)
-    if not role.adds() and @parts.is_due(at, calendar, day) == (role is :exception) { return false }
+    if role is :exception and @parts.is_due(at, calendar, day) { return false }
+    if role is :limit and not @parts.is_due(at, calendar, day) {
+      if not (was_working and @parts.rule(at).is_due_if_working(calendar, day)) { return false }
+    }
   }
 
   true

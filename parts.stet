@@ -77,7 +77,7 @@ pub fn Entry.move_of(self, meeting: Slot) -> Move? { @moves?.get(meeting) }
 
 fn Entry.move(edit self, move: Move) {
   if @moves is none { @moves = Box.of(Moves()) }
-  if edit @moves is some(moves) { moves.put(@rule.term.start(slot_of(move.original)), move) }
+  if edit @moves is some(moves) { moves.add(@rule.term.start(slot_of(move.original)), move) }
 }
 
 fn Entry.call_off(edit self, due: Date, date: Date) {
@@ -191,6 +191,18 @@ pub inline fn Parts.size(self) -> Size {
     :one(_) => 1
     :several(list) => list.size
     :irregular(list) => list.size
+  }
+}
+
+// Returns the rule in this position.
+pub fn Parts.rule(self, at: Int) -> Rule {
+  require 0 <= at < @size()
+  claim result == @rules()[at].1
+
+  match self {
+    :one(only) => Rule.of(only[0].stencil, only[0].term)
+    :several(list) => Rule.of(list[at].stencil, list[at].term)
+    :irregular(list) => list[at].rule
   }
 }
 

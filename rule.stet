@@ -289,6 +289,27 @@ internal fn Rule.due_days(self, calendar: Calendar, month: Month) -> Mask {
   @stencil.while_running(days, month.number)
 }
 
+// Says whether the rule would be due on the day, if that were made a working day.
+internal fn Rule.is_due_if_working(self, calendar: Calendar, day: Date) -> Bool {
+  month = Month(months.month_of(day))
+  working = masks.with_bit(calendar.working_days(month), day.day - 1, true)
+  if @is_simple() {
+    return masks.has(@stencil.due_days(calendar, month, working), day.day - 1)
+  }
+
+  if not @stencil.is_in(month.number) { return false }
+
+  matching = @stencil.matching_days(month, working) & @cycle.mask(month)
+  days = match @position {
+    some(position) => position.pick(month, other => {
+      if other.number == month.number { matching } else { @matching_days(calendar, other) }
+    })
+    none => matching
+  }
+
+  masks.has(@stencil.while_running(days, month.number), day.day - 1)
+}
+
 inline fn Rule.matching_days(self, calendar: Calendar, month: Month) -> Mask {
   if not @stencil.is_in(month.number) { return 0 }
   @stencil.matching_days(month, calendar.working_days(month)) & @cycle.mask(month)

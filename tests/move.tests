@@ -212,3 +212,32 @@ test "a meeting that's moved into an exception doesn't bring back the one that i
   expect move(edit series, calendar, "07-26", "08-02") == :moved
   expect list(series, calendar, "08-02") == [moved(1, "07-26", "08-02")]
 }
+
+test "a limit to working days doesn't drop a meeting when its original date becomes unavailable" {
+  limit = each(
+    Pattern { working_days_only: true },
+    Pattern { working_days_only: true, nth: :in_month(-1) },
+    Pattern { working_days_only: true, nth: :in_quarter(-1), year_starts_in: 2 },
+    Pattern { working_days_only: true, nth: :in_year(21) },
+    Pattern { working_days_only: true, interval: :days(10, on("01-29")) },
+  )
+
+  var series = series_of(Pattern { days: [29] })
+  series.limit_to(Rule.compile(limit))
+  calendar = away("01-29", "01-29")
+  expect move(edit series, Calendar(), "01-29", "02-03") == :moved
+  expect next(series, calendar) == found("02-03")
+  expect move(edit series, calendar, "02-03", "02-04") == :moved
+  expect next(series, calendar) == found("02-04")
+
+  series.limit_to(Rule.compile(Pattern { working_days_only: true, months: [2] }))
+  expect meetings(series, calendar, "02") == []
+}
+
+test "a limit to working days drops a meeting whose original date wasn't one" {
+  var series = series_of(Pattern { days: [16] }, :later)
+  calendar = Calendar()
+  expect move(edit series, calendar, "01-18", "01-20") == :moved
+  series.limit_to(Rule.compile(Pattern { working_days_only: true }))
+  expect meetings(series, calendar, "01") == []
+}
