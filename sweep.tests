@@ -237,6 +237,20 @@ test "skipping centuries misses nothing beyond the meetings that are called off"
   }
 }
 
+// A move leaves a gap, and puts a meeting where its rule has none, perhaps centuries after it ends.
+test "skipping centuries misses no meeting that's been moved" (seed: u32) {
+  set_time_limit(120s)
+  var ages = Ages(seed)
+  calendar = ages.calendar()
+  var series = ages.series(calendar)
+  direction = Direction.all[seed % 2]
+  for _ in 0..12 {
+    found = nearest([Schedule(series, calendar)], ages.window(), direction)
+    expect found == nearest_by_month([Schedule(series, calendar)], ages.window(), direction)
+    expect series.move(calendar, scan.date_of(found else break), ages.day()) != :no_meeting
+  }
+}
+
 // A search that skipped nothing would give the right answers too, so no claim says this.
 test "an empty search does skip to the end of a steady stretch" {
   series = samples.series_of(Pattern { months: [2], days: [30] }, :later)

@@ -1,7 +1,7 @@
 // A plain version of the package, which steps through the days and uses no masks. It calls nothing
 // of the package's, so that a mistake there can't be in both.
 
-import meetmask { Interval, Meeting, Nth, Pattern, Shift, Weekday }
+import meetmask { Interval, Meeting, MoveOutcome, Nth, Pattern, Shift, Weekday }
 import time { Date }
 
 pub data PlainCalendar { work_week: List<Weekday>, marks: Map<Date, Bool> }
@@ -67,7 +67,10 @@ pub data PlainSeries {
   limits: List<Pattern> = [],
   canceled: List<Date> = [],
   called_off: Map<PlainMeeting, Date> = Map(),  // Each has the date that it was called off by.
+  moved: Map<PlainMeeting, PlainMove> = Map(),
 }
+
+pub data PlainMove { original: Date, was_working: Bool, to: Date }
 
 // A rule's position in the series, and the number of the day or the term that it's due in.
 pub data PlainMeeting { rule: Int, number: Int }
@@ -92,7 +95,9 @@ pub fn PlainSeries.meetings(self, calendar: PlainCalendar, days: [Date]) -> List
 pub fn PlainSeries.lists(self, calendar: PlainCalendar, days: [Date]) -> List<List<Meeting>> {
   var by_day = Map<Date, List<Meeting>>()
   for held in @held_near(calendar, days).sorted_by(near => (near.due, near.meeting.rule)) {
-    by_day.get_or_insert(held.day, []).push(Meeting { rule: held.meeting.rule + 1, due: held.due })
+    moved_to = @moved.get(held.meeting)?.to
+    listed = Meeting { rule: held.meeting.rule + 1, due: held.due, moved_to }
+    by_day.get_or_insert(held.day, []).push(listed)
   }
 
   days.map(day => by_day.get(day) else [])
@@ -101,22 +106,55 @@ pub fn PlainSeries.lists(self, calendar: PlainCalendar, days: [Date]) -> List<Li
 data PlainHeld { meeting: PlainMeeting, due: Date, day: Date }
 
 // Lists the meetings that are held on or near the days, each with its day. On each side it looks a
-// week beyond them, and then on to a working day, which no meeting can cross.
+// week beyond them, and then on to a working day, which no meeting can cross. Every moved meeting
+// is listed, wherever it is.
 fn PlainSeries.held_near(self, calendar: PlainCalendar, days: [Date]) -> List<PlainHeld> {
   var held = List<PlainHeld>()
   for day in calendar.horizon(days[0], -1).through(calendar.horizon(days[days.size - 1], 1)) {
     for at, (rule, shift) in @rules {
       if @is_due(rule, calendar, day) and calendar.landing(day, shift) is some(landing) {
         meeting = PlainMeeting { rule: at, number: number_of(rule, day) }
-        if not @called_off.has(meeting) and not @canceled.has(landing) {
+        if not @called_off.has(meeting) and not @moved.has(meeting) and not @canceled.has(landing) {
           held.push(PlainHeld { meeting, due: day, day: landing })
         }
       }
     }
   }
 
+  for meeting, move in @moved {
+    if @called_off.has(meeting) or @canceled.has(move.to) or @drops(move, calendar) { continue }
+    landing = calendar.landing(move.to, @rules[meeting.rule].1) else continue
+    if not @canceled.has(landing) {
+      held.push(PlainHeld { meeting, due: move.original, day: landing })
+    }
+  }
+
   held
 }
+
+// Exceptions and limits look at the original date, and marking that unavailable drops nothing.
+fn PlainSeries.drops(self, move: PlainMove, calendar: PlainCalendar) -> Bool {
+  var reopened = copy calendar
+  if move.was_working { reopened.marks[move.original] = true }
+  @exceptions.any(exception => is_due(exception, calendar, move.original))
+    or not @limits.all(limit => is_due(limit, reopened, move.original))
+}
+
+pub fn PlainSeries.move(edit self, calendar: PlainCalendar, from: Date, to: Date) -> MoveOutcome {
+  held = @held_near(calendar, [from]).filter(near => near.day == from)
+  if held.is_empty() { return :no_meeting }
+  if not calendar.is_available(to) { return :unavailable }
+  if @canceled.has(to) { return :canceled }
+
+  for one in held {
+    first = PlainMove { original: one.due, was_working: calendar.is_available(one.due), to }
+    @moved.get_or_insert(one.meeting, first).to = to
+  }
+
+  :moved
+}
+
+pub fn PlainSeries.put_back(edit self, date: Date) { @moved.retain((_, move) => move.to != date) }
 
 pub fn PlainSeries.call_off(edit self, calendar: PlainCalendar, date: Date) -> Bool {
   held = @held_near(calendar, [date]).filter(near => near.day == date)

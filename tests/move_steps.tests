@@ -1,0 +1,166 @@
+// Takes random steps that move meetings, and change whatever else a moved meeting depends on.
+
+import meetmask { Calendar, Meeting, Pattern, Rule, Schedule, Series, Shift }
+import time { Date }
+import ./plain { PlainCalendar, PlainSeries }
+import ./samples { Era, Sampler }
+
+// A series and a calendar, each in both forms. The steps keep near the dates that have been
+// `given` so far, so that each is likely to affect the next.
+type Run {
+  sampler: Sampler,
+  series: Series,
+  plain: PlainSeries,
+  calendar: Calendar,
+  plain_calendar: PlainCalendar,
+  given: List<Date>,
+}
+
+fn Run.new(seed: u32, era: Era) -> Run {
+  var sampler = Sampler(seed, era)
+  (series, plain) = sampler.series()
+  (calendar, plain_calendar) = sampler.calendar()
+  start = sampler.day()
+  Run { sampler, series, plain, calendar, plain_calendar, given: [start] }
+}
+
+fn Run.given_day(edit self) -> Date {
+  at = @sampler.below(@given.size)
+  @given[at]
+}
+
+fn Run.near_day(edit self) -> Date {
+  day = @given_day()
+  day.plus_days(@sampler.below(9) - 4) else day
+}
+
+fn Run.likely_meeting(edit self) -> Date {
+  near = @near_day()
+  search = Schedule(@series, @calendar).on_or_after(near, near.plus_days(400) else near)
+  if search is :found(meeting) and not @sampler.one_in(8) { meeting } else { near }
+}
+
+fn Run.move(edit self) {
+  from = @likely_meeting()
+  to = if @sampler.one_in(3) { @sampler.day() } else { @near_day() }
+  expect @series.move(@calendar, from, to) == @plain.move(@plain_calendar, from, to)
+  @given.extend([from, to])
+}
+
+fn Run.close(edit self, first: Date, size: Int) {
+  for day in first.through(first.plus_days(size - 1) else first) {
+    @calendar.mark_unavailable(day)
+    @plain_calendar.marks[day] = false
+  }
+}
+
+// Returns a pattern that names the given dates often, and may count working days.
+fn Run.likely_pattern(edit self) -> Pattern {
+  match @sampler.below(4) {
+    0 => Pattern { working_days_only: true }
+    1 => Pattern { months: [@given_day().month], working_days_only: @sampler.one_in(2) }
+    2 => Pattern { ..@plain.rules[0].0, working_days_only: true }
+    else => @sampler.either_pattern()
+  }
+}
+
+fn Run.step(edit self) {
+  (day, near) = (@given_day(), @near_day())
+  match @sampler.below(20) {
+    0..=6 => @move()
+    7 | 8 => {
+      @series.put_back(day)
+      @plain.put_back(day)
+    }
+    9 => {
+      chosen = @likely_meeting()
+      expect @series.call_off(@calendar, chosen) == @plain.call_off(@plain_calendar, chosen)
+      @given.push(chosen)
+    }
+    10 => {
+      @series.reinstate(day)
+      @plain.reinstate(day)
+    }
+    11 | 12 => @close(day, 1)
+    13 => @close(near, 1 + @sampler.below(70))
+    14 => (@calendar, @plain_calendar) = @sampler.calendar()
+    15 | 16 => {
+      canceled = if @sampler.one_in(2) { day } else { near }
+      @series.cancel(canceled)
+      @plain.canceled.push(canceled)
+    }
+    17 => {
+      restored = @plain.canceled.pop() else day
+      @series.restore(restored)
+      @plain.canceled.retain(canceled => canceled != restored)
+    }
+    else => @add(@likely_pattern())
+  }
+}
+
+fn Run.add(edit self, pattern: Pattern) {
+  match @sampler.below(4) {
+    0 => {
+      @series.except(Rule.compile(pattern))
+      @plain.exceptions.push(pattern)
+    }
+    1 => {
+      @series.limit_to(Rule.compile(pattern))
+      @plain.limits.push(pattern)
+    }
+    else => {
+      shift = Shift.all[@sampler.below(3)]
+      @series.add(Rule.compile(pattern), shift)
+      @plain.rules.push((pattern, shift))
+    }
+  }
+}
+
+fn Run.lists(self) -> List<List<Meeting>> {
+  @sampler.days.map(day => Schedule(@series, @calendar).meetings_on(day))
+}
+
+test "lists, masks and searches follow the plain version as meetings are moved" (
+  seed: u32,
+  era: Era,
+) {
+  set_time_limit(120s)
+  var run = Run(seed, era)
+  days = copy run.sampler.days
+  for _ in 0..20 {
+    run.step()
+    expect run.lists() == run.plain.lists(run.plain_calendar, days)
+  }
+
+  schedule = Schedule(run.series, run.calendar)
+  meetings = run.plain.meetings(run.plain_calendar, days)
+  expect days.filter(day => schedule.meets_on(day)) == meetings
+  for at in 1..meetings.size {
+    expect schedule.next(meetings[at - 1]) == :found(meetings[at])
+    expect schedule.previous(meetings[at]) == :found(meetings[at - 1])
+  }
+}
+
+// This one knows nothing of the plain version's beliefs.
+test "a move takes one day's meetings to another, and changes no other" (seed: u32, era: Era) {
+  var run = Run(seed, era)
+  for _ in 0..8 { run.step() }
+
+  (from, to) = (run.likely_meeting(), run.sampler.day())
+  before = run.lists()
+  leaving = Schedule(run.series, run.calendar).meetings_on(from)
+  if run.series.move(run.calendar, from, to) != :moved {
+    expect run.lists() == before
+    return
+  }
+
+  after = run.lists()
+  for at, day in run.sampler.days {
+    var expected: List<Meeting> = if day == from { [] } else { before[at] }
+    if day == to {
+      expected.append(leaving.map(meeting => Meeting { ..meeting, moved_to: to }))
+    }
+
+    expect after[at] == expected.sorted_by(meeting => (meeting.due, meeting.rule))
+  }
+}
