@@ -27,7 +27,7 @@ internal fn Series.meetings_on(self, calendar: Calendar, date: Date) -> List<Mee
 
 fn Series.held_on(self, calendar: Calendar, date: Date) -> List<Held> {
   var found = List<Held>()
-  if not masks.has(@meeting_days(calendar, months.month_of(date)), date.day - 1) { return found }
+  if not calendar.is_available(date) or @cancels(date) { return found }
 
   for slot in @days_due_in(calendar, calendar.surroundings(slot_of(date))) {
     day = scan.date_of(slot)
@@ -69,7 +69,7 @@ fn Series.days_due_in(self, calendar: Calendar, window: Window) -> List<Slot> {
   var found = List<Slot>()
   for number in window.first / 32..window.last / 32 + 1 {
     month = Month(number)
-    days = @due(calendar, month, calendar.working_days(month)).all
+    days = @due(calendar, month, calendar.working_days(month), window.mask(number)).all
     for bit in 0..32 {
       invariant @lists_days_due(calendar, found, window, 32 * number + bit)
 

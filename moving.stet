@@ -11,7 +11,7 @@ pub fn Series.move(edit self, calendar: Calendar, from: Date, to: Date) -> MoveO
   meetings = @held_on(calendar, from)
   if meetings.is_empty() { return :no_meeting }
   if not calendar.is_available(to) { return :unavailable }
-  if masks.has(@canceled_days(months.month_of(to)), to.day - 1) { return :canceled }
+  if @cancels(to) { return :canceled }
 
   for held in meetings {
     was_working = calendar.is_available(held.due)
@@ -44,11 +44,18 @@ fn shift_chosen(role: Role) -> Shift {
   }
 }
 
-// Adds the meetings that have been moved to the month, and haven't been dropped.
-fn Series.with_moved(self, calendar: Calendar, month: MonthNumber, by_rule: Due) -> Due {
+// Adds the meetings that have been moved to these days of the month, and haven't been dropped.
+fn Series.with_moved(
+  self,
+  by_rule: Due,
+  calendar: Calendar,
+  month: MonthNumber,
+  wanted: Mask,
+) -> Due {
+  uncanceled = wanted & ~@canceled_days(month)
   var due = by_rule
   for entry in @parts.entries() {
-    days = @moved_days(entry, calendar, month) & ~@canceled_days(month)
+    days = @moved_days(entry, calendar, month, uncanceled)
     due.all |= days
     if shift_chosen(entry.role) is :earlier { due.earlier |= days }
     if shift_chosen(entry.role) is :later { due.later |= days }
@@ -57,10 +64,16 @@ fn Series.with_moved(self, calendar: Calendar, month: MonthNumber, by_rule: Due)
   due
 }
 
-// Returns the days of the month that one rule has a meeting moved to, which is still to be held.
-fn Series.moved_days(self, entry: Entry, calendar: Calendar, month: MonthNumber) -> Mask {
+// Returns the wanted days that one rule has a meeting moved to, which hasn't been dropped.
+fn Series.moved_days(
+  self,
+  entry: Entry,
+  calendar: Calendar,
+  month: MonthNumber,
+  wanted: Mask,
+) -> Mask {
   moves = entry.moves else return 0
-  var days = moves.new_days_in(month)
+  var days = moves.new_days_in(month) & wanted
   if days == 0 { return 0 }
 
   for bit in 0..32 {

@@ -168,6 +168,12 @@ pub fn Series.reinstate(edit self, date: Date) {
 
 pub spec fn Series.is_canceled(self, date: Date) -> Bool { @canceled.has(slot_of(date)) }
 
+fn Series.cancels(self, date: Date) -> Bool {
+  claim result == @is_canceled(date)
+
+  masks.has(@canceled_days(months.month_of(date)), date.day - 1)
+}
+
 internal inline fn Series.canceled_days(self, month: MonthNumber) -> Mask {
   claim every bit in 0..32 { masks.has(result, bit) == @canceled.has(32 * month + bit) }
 
@@ -250,13 +256,13 @@ internal inline fn Series.meeting_days(self, calendar: Calendar, number: MonthNu
   // Without this, each month of a long closure would look through the rest for arriving meetings.
   if working == 0 { return 0 }
 
-  due = @due(calendar, month, working)
+  due = @due(calendar, month, working, wanted: u32.max_value())
   var days = due.all & working
   if @moves_earlier {
     is_arriving = displace.arrives_from_after(
       calendar,
       month,
-      (other, open) => @due(calendar, other, open).earlier,
+      (other, open) => @due(calendar, other, open, wanted: ~open).earlier,
     )
     days |= displace.slide_down(due.earlier, working, is_arriving)
   }
@@ -269,7 +275,7 @@ internal inline fn Series.meeting_days(self, calendar: Calendar, number: MonthNu
     is_arriving = displace.arrives_from_before(
       calendar,
       month,
-      (other, open) => @due(calendar, other, open).later,
+      (other, open) => @due(calendar, other, open, wanted: ~open).later,
     )
     prove is_arriving == @arrives_from_before(calendar, number)
     days |= displace.slide_up(due.later, working, is_arriving)
@@ -295,12 +301,13 @@ inline fn Due.apply(edit self, role: Role, days: Mask) {
   }
 }
 
-// `working` is the month's working days.
-inline fn Series.due(self, calendar: Calendar, month: Month, working: Mask) -> Due {
+// `working` is the month's working days. Each day that has moved meetings takes a lookup, so those
+// are only included on the days that are `wanted`.
+inline fn Series.due(self, calendar: Calendar, month: Month, working: Mask, wanted: Mask) -> Due {
   claim if calendar.describes(month, working) { result == @due_in(calendar, month.number) }
 
   due = @due_by_rule(calendar, month, working)
-  if @has_moves { @with_moved(calendar, month.number, due) } else { due }
+  if @has_moves { @with_moved(due, calendar, month.number, wanted) } else { due }
 }
 
 inline fn Series.due_by_rule(self, calendar: Calendar, month: Month, working: Mask) -> Due {
