@@ -18,6 +18,15 @@ fn series_of(pattern: Pattern, shift: Shift) -> Series {
   series
 }
 
+// Moves the first meeting after each of the days to the day before it, where that's available.
+fn move_after(edit series: Series, calendar: Calendar, days: [Date]) {
+  for day in days {
+    if Schedule(series, calendar).next(day) is :found(meeting) {
+      _ = series.move(calendar, meeting, meeting.plus_days(-1) else meeting)
+    }
+  }
+}
+
 fn main() {
   var calendar = Calendar()
   for day in random_days(3000, 1) { calendar.mark_unavailable(day) }
@@ -46,6 +55,13 @@ fn main() {
   }
 
   var changing = copy thinned
+
+  // Or moved. The second has also moved about 200,000 meetings, in years that aren't asked about.
+  var rearranged = copy fridays
+  move_after(edit rearranged, calendar, random_days(100, 4))
+  var crowded = copy rearranged, moving = copy rearranged
+  later_days = Date { year: 2200, month: 1, day: 1 }.through(Date { year: 9999, month: 1, day: 1 })
+  move_after(edit crowded, calendar, later_days.filter(day => day.day_number() % 14 == 1))
 
   days = timing.inputs(random_days(4096, 2))
   few_days = timing.inputs(random_days(4, 3))
@@ -94,6 +110,33 @@ fn main() {
       was_held = changing.call_off(calendar, meeting)
       changing.reinstate(meeting)
       was_held
+    })
+
+    bench.time(
+      "mask, some moved",
+      days,
+      day => Schedule(rearranged, calendar).mask(day.year_month()),
+    )
+    bench.time(
+      "mask, many moved in other years",
+      days,
+      day => Schedule(crowded, calendar).mask(day.year_month()),
+    )
+    bench.time("next, some moved", days, day => Schedule(rearranged, calendar).next(day))
+    bench.time("first clash, some moved", days, day => {
+      Schedule(rearranged, calendar).first_clash(Schedule(closes, calendar), day)
+    })
+
+    bench.time("next, move and put back", days, day => {
+      :found(meeting) = Schedule(moving, calendar).next(day) else return false
+      outcome = moving.move(calendar, meeting, meeting)
+      moving.put_back(meeting)
+      outcome is :moved
+    })
+
+    bench.time("next, and its list", days, day => {
+      :found(meeting) = Schedule(fridays, calendar).next(day) else return 0
+      Schedule(fridays, calendar).meetings_on(meeting).size
     })
 
     bench.time(

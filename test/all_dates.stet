@@ -35,6 +35,35 @@ fn call_off(edit series: Series, calendar: Calendar, date: Date) {
   if not series.call_off(calendar, date) { panic("there was no meeting to call off on {date}") }
 }
 
+fn move(edit series: Series, calendar: Calendar, from: Date, to: Date) {
+  if series.move(calendar, from, to) != :moved { panic("couldn't move {from} to {to}") }
+}
+
+fn check_list(name: Str, schedule: Schedule, day: Date, due: [Date]) {
+  if schedule.meetings_on(day).map(meeting => meeting.due) != due {
+    panic("{name}: {day} lists the wrong meetings")
+  }
+}
+
+// Every meeting is moved to the day before, and then all of them onto one date.
+fn check_moves(dates: [Date], open: Calendar, closed: Calendar) {
+  var daily = series_of(Pattern {}, :later)
+  for at in 1..dates.size { move(edit daily, open, dates[at], dates[at - 1]) }
+  for month in first.year_month().through(last.year_month()) {
+    expected = if month == last.year_month() { open.mask(month) >> 1 } else { open.mask(month) }
+    if Schedule(daily, open).mask(month) != expected { panic("each moved: {month} is wrong") }
+  }
+
+  check_list("moved and displaced", Schedule(daily, closed), last, dates[2..])
+
+  for date in dates[..dates.size - 1] { move(edit daily, open, date, last) }
+  check("piled up", Schedule(daily, open), [last])
+  move(edit daily, open, last, first)
+  check_list("moved together", Schedule(daily, open), first, dates)
+  daily.put_back(first)
+  check("put back", Schedule(daily, open), dates)
+}
+
 fn main() {
   dates = first.through(last)
   check("every day", Schedule(series_of(Pattern {}, :skip), Calendar(meetmask.Weekday.all)), dates)
@@ -67,4 +96,6 @@ fn main() {
   check("merged and called off", Schedule(daily, open), [first])
   daily.reinstate(last)
   check("merged and reinstated", Schedule(daily, open), dates)
+
+  check_moves(dates, open, closed)
 }
