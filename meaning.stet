@@ -4,11 +4,14 @@
 part of series
 
 // A meeting is held unless it's dropped on the day when it's due, or either of its days is
-// canceled.
+// canceled. One that's been moved has its own conditions.
 pub spec fn Series.meets(self, calendar: Calendar, day: Date) -> Bool {
-  not @is_canceled(day) and any due: Date {
+  (not @is_canceled(day) and any due: Date {
     @sends(calendar, due, day) and @allows(calendar, due) and not @is_canceled(due)
-  }
+  })
+    or any at in 0..@parts.rules().size {
+      any original: Date { @holds_moved(at, original, calendar, day) }
+    }
 }
 
 // Says that one of the rules has a meeting that's due on one day and would be held on the other.
@@ -16,7 +19,7 @@ pub spec fn Series.sends(self, calendar: Calendar, due: Date, held: Date) -> Boo
   any at in 0..@parts.rules().size { @rule_sends(at, calendar, due, held) }
 }
 
-// Says the same of the rule in this position. A meeting that's called off is sent nowhere.
+// Says the same of the rule in this position. It sends no meeting that's called off or moved.
 pub spec fn Series.rule_sends(self, at: Int, calendar: Calendar, due: Date, held: Date) -> Bool {
   if not (0 <= at < @parts.rules().size) { return false }
 
@@ -24,6 +27,7 @@ pub spec fn Series.rule_sends(self, at: Int, calendar: Calendar, due: Date, held
   role.adds()
     and rule.is_due(calendar, due)
     and @called_off_by(at, due) is none
+    and @move_of(at, due) is none
     and lands(calendar, shift_of(role), due, held)
 }
 
@@ -35,13 +39,73 @@ pub spec fn Series.called_off_by(self, at: Int, meeting: Date) -> Date? {
   @parts.date_of(at, @parts.rules()[at].1.term.start(slot_of(meeting)))
 }
 
+// Returns the move of a meeting that's given in the same way, if it has one.
+pub spec fn Series.move_of(self, at: Int, meeting: Date) -> Move? {
+  if not (0 <= at < @parts.rules().size) { return none }
+
+  @parts.move_of(at, @parts.rules()[at].1.term.start(slot_of(meeting)))
+}
+
 // Says that this meeting, which is given in the same way, is held on the day.
 pub spec fn Series.holds(self, at: Int, meeting: Date, calendar: Calendar, day: Date) -> Bool {
-  not @is_canceled(day) and any due: Date {
-    @rule_sends(at, calendar, due, day)
-      and @parts.rules()[at].1.is_same_meeting(meeting, due)
+  any due: Date {
+    @holds_as(at, due, calendar, day) and @parts.rules()[at].1.is_same_meeting(meeting, due)
+  }
+}
+
+// Says the same of a meeting that's given by its due date, or its original date if it's moved.
+pub spec fn Series.holds_as(self, at: Int, due: Date, calendar: Calendar, day: Date) -> Bool {
+  @holds_moved(at, due, calendar, day)
+    or (@rule_sends(at, calendar, due, day)
       and @allows(calendar, due)
       and not @is_canceled(due)
+      and not @is_canceled(day))
+}
+
+// A moved meeting is due on its new date, whatever its rule names on this calendar.
+pub spec fn Series.holds_moved(
+  self,
+  at: Int,
+  original: Date,
+  calendar: Calendar,
+  day: Date,
+) -> Bool {
+  move = @move_of(at, original) else return false
+  move.original == original
+    and @called_off_by(at, original) is none
+    and @allows_moved(calendar, move)
+    and lands(calendar, shift_of(@parts.rules()[at].0), move.to, day)
+    and not @is_canceled(move.to)
+    and not @is_canceled(day)
+}
+
+// Says that the list has every meeting that's held on the day, and nothing else.
+pub spec fn Series.has_list(self, calendar: Calendar, day: Date, list: [Meeting]) -> Bool {
+  (every meeting in list {
+    any at in 0..@parts.rules().size {
+      @holds_as(at, meeting.due, calendar, day) and @describes(meeting, at)
+    }
+  })
+    and every at in 0..@parts.rules().size {
+      every due: Date {
+        if @holds_as(at, due, calendar, day) {
+          any meeting in list { meeting.due == due and @describes(meeting, at) }
+        }
+      }
+    }
+}
+
+pub spec fn Series.describes(self, meeting: Meeting, at: Int) -> Bool {
+  require 0 <= at < @parts.rules().size
+
+  meeting.rule == @parts.count_adding(at + 1) and meeting.moved_to == @move_of(at, meeting.due)?.to
+}
+
+// No two are the same, since each comes strictly before the next.
+pub spec fn is_in_order(list: [Meeting]) -> Bool {
+  every at in 1..list.size {
+    list[at - 1].due < list[at].due
+      or (list[at - 1].due == list[at].due and list[at - 1].rule < list[at].rule)
   }
 }
 
@@ -50,6 +114,17 @@ pub spec fn Series.allows(self, calendar: Calendar, due: Date) -> Bool {
   every (role, rule) in @parts.rules() {
     (role is not :exception or not rule.is_due(calendar, due))
       and (role is not :limit or rule.is_due(calendar, due))
+  }
+}
+
+// Says the same of a moved meeting's original date. If that was a working day, a limit may still
+// count it as one.
+pub spec fn Series.allows_moved(self, calendar: Calendar, move: Move) -> Bool {
+  every (role, rule) in @parts.rules() {
+    (role is not :exception or not rule.is_due(calendar, move.original))
+      and (role is not :limit
+        or rule.is_due(calendar, move.original)
+        or (move.was_working and rule.would_be_due(calendar, move.original)))
   }
 }
 
@@ -87,10 +162,22 @@ pub spec fn Series.calls_off_the_same(self, other: Series) -> Bool {
   }
 }
 
-spec fn shift_of(role: Role) -> Shift {
+pub spec fn Series.moves_the_same(self, other: Series) -> Bool {
+  every at: Int {
+    every meeting: Date { @move_of(at, meeting) == other.move_of(at, meeting) }
+  }
+}
+
+// Says that this series has the other's rules, and then one that makes meetings with this shift.
+pub spec fn Series.has_one_more(self, other: Series, rule: Rule, shift: Shift) -> Bool {
+  (role, _) = @parts.rules().last() else return false
+  @parts.rules() == other.parts.rules() + [(role, rule)] and role.adds() and shift_of(role) == shift
+}
+
+pub spec fn shift_of(role: Role) -> Shift {
   match role {
-    :moving_earlier => :earlier
-    :moving_later => :later
-    :skipping | :working_or_earlier | :working_or_later | :exception | :limit => :skip
+    :moving_earlier | :working_or_earlier => :earlier
+    :moving_later | :working_or_later => :later
+    :skipping | :exception | :limit => :skip
   }
 }

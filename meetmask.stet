@@ -8,6 +8,7 @@ import ./calendar
 import ./cycle
 import ./masks
 import ./months
+import ./moves
 import ./position
 import ./rule
 import ./schedule
@@ -17,6 +18,7 @@ pub type Calendar = calendar.Calendar
 pub type Interval = cycle.Interval
 pub type Mask = masks.Mask
 pub type Meeting = series.Meeting
+pub type Move = moves.Move  // Only claims use this.
 pub type MoveOutcome = series.MoveOutcome
 pub type Nth = position.Nth
 pub type Pattern = rule.Pattern

@@ -24,30 +24,91 @@ pub type Moves {
   meetings: DaySet,
   new_days: DaySet,
 }
+  claim every meeting: Slot { has(@meetings, meeting) == @by_meeting.has(meeting) }
+  claim every meeting: Slot {
+    every day: Slot {
+      is_listed(@by_new_day, day, meeting) == goes_to(@by_meeting.get(meeting), day)
+    }
+  }
+  claim every day: Slot { has(@new_days, day) or not @by_new_day.has(day) }
+
+spec fn has(days: DaySet, day: Slot) -> Bool { masks.has(days.mask(day / 32, _ => 0), day % 32) }
+
+spec fn is_listed(by_new_day: Map<Slot, Set<Slot>>, day: Slot, meeting: Slot) -> Bool {
+  by_new_day.get(day) is some(listed) and listed.has(meeting)
+}
+
+pub spec fn goes_to(move: Move?, day: Slot) -> Bool {
+  move is some(made) and slot_of(made.to) == day
+}
 
 pub fn Moves.new() -> Moves {
+  claim every meeting: Slot { result.get(meeting) is none }
+
   Moves { by_meeting: Map(), by_new_day: Map(), meetings: DaySet.new(), new_days: DaySet.new() }
 }
 
 pub fn Moves.get(self, meeting: Slot) -> Move? { @by_meeting.get(meeting) }
 
 // Returns the meetings whose latest move was to this day.
-pub inline fn Moves.meetings_on(self, day: Slot) -> read Set<Slot>? { @by_new_day.get(day) }
+pub inline fn Moves.meetings_on(self, day: Slot) -> read Set<Slot>? {
+  claim every meeting: Slot {
+    (result is some(listed) and listed.has(meeting)) == goes_to(@get(meeting), day)
+  }
+
+  @by_new_day.get(day)
+}
 
 // Returns the days of the month whose meeting, if they have one, has been moved.
-pub fn Moves.mask(self, term: Term, month: MonthNumber) -> Mask { term.days_of(@meetings, month) }
+pub fn Moves.mask(self, term: Term, month: MonthNumber) -> Mask {
+  claim every bit in 0..32 {
+    masks.has(result, bit) == (@get(term.start(32 * month + bit)) is not none)
+  }
+
+  term.days_of(@meetings, month)
+}
 
 // Returns the days of the month that a meeting has been moved to.
-pub inline fn Moves.new_days_in(self, month: MonthNumber) -> Mask { @new_days.mask(month, _ => 0) }
+pub inline fn Moves.new_days_in(self, month: MonthNumber) -> Mask {
+  claim every bit in 0..32 {
+    masks.has(result, bit) or every meeting: Slot { not goes_to(@get(meeting), 32 * month + bit) }
+  } by {
+    prove masks.has(result, bit) == has(@new_days, 32 * month + bit)
+    prove every meeting: Slot {
+      is_listed(@by_new_day, 32 * month + bit, meeting) == goes_to(@get(meeting), 32 * month + bit)
+    }
+  }
+
+  @new_days.mask(month, _ => 0)
+}
 
 // Returns two months that all of the meetings' terms start between.
-pub fn Moves.span(self) -> (MonthNumber, MonthNumber)? { @meetings.span() }
+pub fn Moves.span(self) -> (MonthNumber, MonthNumber)? {
+  claim every meeting: Slot {
+    @get(meeting) is none or (result is some((first, last)) and first <= meeting / 32 <= last)
+  }
+
+  @meetings.span()
+}
 
 // Returns two months that all of their new dates lie between.
-pub fn Moves.new_span(self) -> (MonthNumber, MonthNumber)? { @new_days.span() }
+pub fn Moves.new_span(self) -> (MonthNumber, MonthNumber)? {
+  claim every meeting: Slot {
+    if @get(meeting) is some(move) {
+      result is some((first, last)) and first <= slot_of(move.to) / 32 <= last
+    }
+  } by {
+    if @get(meeting) is some(move) { prove is_listed(@by_new_day, slot_of(move.to), meeting) }
+  }
+
+  @new_days.span()
+}
 
 // A meeting that's already here only takes the move's new date.
 pub fn Moves.add(edit self, meeting: Slot, move: Move) {
+  claim @get(meeting) == Move { ..((old self).get(meeting) else move), to: move.to }
+  claim every other: Slot { other == meeting or @get(other) == (old self).get(other) }
+
   first = @get(meeting) else move
   @remove(meeting)
   @by_meeting[meeting] = Move { ..first, to: move.to }
@@ -58,11 +119,20 @@ pub fn Moves.add(edit self, meeting: Slot, move: Move) {
 
 // Removes every meeting whose latest move was to this date.
 pub fn Moves.put_back(edit self, date: Date) {
+  claim every meeting: Slot {
+    spec before = (old self).get(meeting)
+    @get(meeting) == if before?.to == date { none } else { before }
+  }
+
   meetings = copy (@meetings_on(slot_of(date)) else return)
   for meeting in meetings { @remove(meeting) }
 }
 
 fn Moves.remove(edit self, meeting: Slot) {
+  claim every other: Slot {
+    @get(other) == if other == meeting { none } else { (old self).get(other) }
+  }
+
   move = @by_meeting.swap_remove(meeting) else return
   @meetings.set(meeting, false, _ => 0)
 

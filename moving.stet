@@ -8,14 +8,51 @@ pub type MoveOutcome = moved | no_meeting | unavailable | canceled
 // Moves the meetings that are held on one date to another. They're then due there with any
 // calendar, and not where their rules put them. A move that's refused changes nothing.
 pub fn Series.move(edit self, calendar: Calendar, from: Date, to: Date) -> MoveOutcome {
+  claim result
+    == if not (old self).meets(calendar, from) {
+      :no_meeting
+    } else if not calendar.is_available(to) {
+      :unavailable
+    } else if (old self).is_canceled(to) {
+      :canceled
+    } else {
+      :moved
+    }
+
+  claim result is :moved or identical(self, old self)
+  claim every at: Int {
+    every meeting: Date {
+      spec before = (old self).move_of(at, meeting)
+      if result is :moved and (old self).holds(at, meeting, calendar, from) {
+        @move_of(at, meeting) is some(move)
+          and move.to == to
+          and (old self).holds_as(at, move.original, calendar, from)
+          and move.was_working == (before?.was_working else calendar.is_available(move.original))
+      } else {
+        @move_of(at, meeting) == before
+      }
+    }
+  }
+
+  claim @parts.rules() == (old @parts).rules()
+  claim @cancels_the_same(old self) and @calls_off_the_same(old self)
+
   meetings = @held_on(calendar, from)
+  proof @lists_what_it_holds(calendar, from, meetings)
   if meetings.is_empty() { return :no_meeting }
   if not calendar.is_available(to) { return :unavailable }
   if @cancels(to) { return :canceled }
 
-  for held in meetings {
+  for done, held in meetings {
+    invariant are_moved(old @parts, @parts, calendar, meetings[..done], to)
+    invariant (@moves_earlier or not old @moves_earlier) and (@moves_later or not old @moves_later)
+    invariant are_flagged(@parts, @has_moves, @moves_earlier, @moves_later)
+
     was_working = calendar.is_available(held.due)
-    @move_one(held.at, Move { original: held.due, was_working, to })
+    @parts.move(held.at, Move { original: held.due, was_working, to })
+    if held.role.goes_earlier() { @moves_earlier = true }
+    if held.role.goes_later() { @moves_later = true }
+    @has_moves = true
   }
 
   :moved
@@ -23,25 +60,18 @@ pub fn Series.move(edit self, calendar: Calendar, from: Date, to: Date) -> MoveO
 
 // Returns every meeting whose latest move was to this date to its rule, as if it had never been
 // moved. One that's called off stays off.
-pub fn Series.put_back(edit self, date: Date) { @parts.put_back(date) }
-
-fn Series.move_one(edit self, at: Size, move: Move) {
-  if at >= @parts.size() { return }
-
-  shift = shift_chosen(@parts.role(at))
-  if shift is :earlier { @moves_earlier = true }
-  if shift is :later { @moves_later = true }
-  @has_moves = true
-  @parts.move(at, move)
-}
-
-// Returns the shift that was given to `add`, which is the one that a moved meeting follows.
-fn shift_chosen(role: Role) -> Shift {
-  match role {
-    :moving_earlier | :working_or_earlier => :earlier
-    :moving_later | :working_or_later => :later
-    :skipping | :exception | :limit => :skip
+pub fn Series.put_back(edit self, date: Date) {
+  claim every at: Int {
+    every meeting: Date {
+      spec before = (old self).move_of(at, meeting)
+      @move_of(at, meeting) == if before?.to == date { none } else { before }
+    }
   }
+
+  claim @parts.rules() == (old @parts).rules()
+  claim @cancels_the_same(old self) and @calls_off_the_same(old self)
+
+  @parts.put_back(date)
 }
 
 // Adds the meetings that have been moved to these days of the month, and haven't been dropped.
@@ -52,13 +82,23 @@ fn Series.with_moved(
   month: MonthNumber,
   wanted: Mask,
 ) -> Due {
+  claim if by_rule == @ruled_in(calendar, month) {
+    result.agrees(@due_in(calendar, month), wanted)
+  } by {
+    @has_all_moved(result, calendar, month, wanted)
+  }
+
   uncanceled = wanted & ~@canceled_days(month)
   var due = by_rule
-  for entry in @parts.entries() {
+  for at, entry in @parts.entries() {
+    invariant every bit in 0..32 {
+      @adds_moved(by_rule, due, calendar, 32 * month + bit, wanted, at)
+    }
+
     days = @moved_days(entry, calendar, month, uncanceled)
     due.all |= days
-    if shift_chosen(entry.role) is :earlier { due.earlier |= days }
-    if shift_chosen(entry.role) is :later { due.later |= days }
+    if entry.role.goes_earlier() { due.earlier |= days }
+    if entry.role.goes_later() { due.later |= days }
   }
 
   due
@@ -72,11 +112,22 @@ fn Series.moved_days(
   month: MonthNumber,
   wanted: Mask,
 ) -> Mask {
+  claim every bit in 0..32 {
+    masks.has(result, bit)
+      == (masks.has(wanted, bit) and @brings(entry, calendar, 32 * month + bit))
+  }
+
   moves = entry.moves else return 0
   var days = moves.new_days_in(month) & wanted
   if days == 0 { return 0 }
 
   for bit in 0..32 {
+    invariant every other in 0..32 {
+      masks.has(days, other)
+        == (masks.has(moves.new_days_in(month) & wanted, other)
+          and (other >= bit or @brings(entry, calendar, 32 * month + other)))
+    }
+
     if masks.has(days, bit) and not @has_move_to(entry, calendar, 32 * month + bit) {
       days = masks.with_bit(days, bit, false)
     }
@@ -86,6 +137,8 @@ fn Series.moved_days(
 }
 
 fn Series.has_move_to(self, entry: Entry, calendar: Calendar, day: Slot) -> Bool {
+  claim result == @brings(entry, calendar, day)
+
   moves = entry.moves else return false
   meetings = moves.meetings_on(day) else return false
   meetings.any(meeting => @live_move(entry, calendar, meeting) is not none)
@@ -93,6 +146,8 @@ fn Series.has_move_to(self, entry: Entry, calendar: Calendar, day: Slot) -> Bool
 
 // Returns the meeting's move, unless it's called off or an exception or a limit drops it.
 fn Series.live_move(self, entry: Entry, calendar: Calendar, meeting: Slot) -> Move? {
+  claim result == if @is_live(entry, calendar, meeting) { entry.move_of(meeting) } else { none }
+
   move = try entry.move_of(meeting)
   if entry.is_called_off(meeting) { return none }
   if @keeps(calendar, move.original, move.was_working) { move } else { none }
@@ -101,7 +156,17 @@ fn Series.live_move(self, entry: Entry, calendar: Calendar, meeting: Slot) -> Mo
 // Says whether the exceptions and limits keep a meeting whose rule has it due on this day. If
 // `was_working`, a limit doesn't drop it just because the day is now unavailable.
 fn Series.keeps(self, calendar: Calendar, day: Date, was_working: Bool) -> Bool {
+  claim result == @allows_moved(calendar, Move { original: day, was_working, to: day })
+
   for at in 0..@parts.size() {
+    invariant every (role, rule) in @parts.rules()[..at] {
+      (role is not :exception or not rule.is_due(calendar, day))
+        and (role is not :limit
+          or rule.is_due(calendar, day)
+          or (was_working and rule.would_be_due(calendar, day)))
+    }
+
+    proof @leaves_as_meant(at, calendar, day)
     role = @parts.role(at)
     if role is :exception and @parts.is_due(at, calendar, day) { return false }
     if role is :limit and not @parts.is_due(at, calendar, day) {

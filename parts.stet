@@ -27,14 +27,14 @@ pub type Role =
 // Says whether a rule in this role makes meetings, as opposed to dropping them.
 pub inline fn Role.adds(self) -> Bool { self is not :exception | :limit }
 
+// These say which way the rule was to displace its meetings, when it was added.
+pub inline fn Role.goes_earlier(self) -> Bool { self is :moving_earlier | :working_or_earlier }
+
+pub inline fn Role.goes_later(self) -> Bool { self is :moving_later | :working_or_later }
+
 // Says whether a rule in this role would move a meeting that way, if it had to move at all.
 pub fn Role.can_send(self, due: Slot, held: Slot) -> Bool {
-  match self {
-    :skipping => held == due
-    :moving_earlier | :working_or_earlier => held <= due
-    :moving_later | :working_or_later => held >= due
-    :exception | :limit => false
-  }
+  if held == due { @adds() } else if held < due { @goes_earlier() } else { @goes_later() }
 }
 
 // `is_plain` saves asking the stencil. It and `term` take bytes that would otherwise be padding.
@@ -57,7 +57,10 @@ pub type Entry {
   pub readonly called_off: Box<CalledOff>? = none,
   pub readonly moves: Box<Moves>? = none,
 }
-  claim @role.adds() or @called_off is none
+  claim @role.adds() or (@called_off is none and @moves is none)
+  claim every meeting: Slot {
+    if @moves?.get(meeting) is some(move) { @rule.term.start(slot_of(move.original)) == meeting }
+  }
 
 // Returns the rule's days, less those whose meetings are called off or moved.
 pub inline fn Entry.due_days(self, calendar: Calendar, month: Month) -> Mask {
@@ -70,19 +73,30 @@ pub inline fn Entry.due_days(self, calendar: Calendar, month: Month) -> Mask {
 }
 
 pub fn Entry.is_called_off(self, meeting: Slot) -> Bool {
+  claim result == (@date_of(meeting) is not none)
+
   @called_off is some(called_off) and called_off.has(meeting)
 }
 
 pub fn Entry.move_of(self, meeting: Slot) -> Move? { @moves?.get(meeting) }
 
 fn Entry.move(edit self, move: Move) {
+  spec meeting = (old @rule).term.start(slot_of(move.original))
+
+  proved require @role.adds()
+  claim @role == old @role and @rule == old @rule and identical(@called_off, old @called_off)
+  claim @move_of(meeting) == Move { ..((old self).move_of(meeting) else move), to: move.to }
+  claim every other: Slot {
+    other == meeting or @move_of(other) == (old self).move_of(other)
+  }
+
   if @moves is none { @moves = Box.of(Moves()) }
   if edit @moves is some(moves) { moves.add(@rule.term.start(slot_of(move.original)), move) }
 }
 
 fn Entry.call_off(edit self, due: Date, date: Date) {
   proved require @role.adds()
-  claim @role == old @role and @rule == old @rule
+  claim @role == old @role and @rule == old @rule and identical(@moves, old @moves)
   claim every meeting: Slot {
     @date_of(meeting)
       == if meeting == @rule.term.start(slot_of(due)) {
@@ -97,7 +111,7 @@ fn Entry.call_off(edit self, due: Date, date: Date) {
 }
 
 fn Entry.reinstate(edit self, date: Date) {
-  claim @role == old @role and @rule == old @rule
+  claim @role == old @role and @rule == old @rule and identical(@moves, old @moves)
   claim every meeting: Slot {
     spec before = (old self).date_of(meeting)
     @date_of(meeting) == if before == date { none } else { before }
@@ -107,6 +121,12 @@ fn Entry.reinstate(edit self, date: Date) {
 }
 
 fn Entry.put_back(edit self, date: Date) {
+  claim @role == old @role and @rule == old @rule and identical(@called_off, old @called_off)
+  claim every meeting: Slot {
+    spec before = (old self).move_of(meeting)
+    @move_of(meeting) == if before?.to == date { none } else { before }
+  }
+
   if edit @moves is some(moves) { moves.put_back(date) }
 }
 
@@ -129,6 +149,17 @@ pub spec fn Parts.rules(self) -> [(Role, Rule)] {
 // meeting is known by the start of its term.
 pub spec fn Parts.date_of(self, at: Int, meeting: Slot) -> Date? {
   if self is :irregular(list) and 0 <= at < list.size { list[at].date_of(meeting) } else { none }
+}
+
+// Returns the meeting's move in the same way, if it has one.
+pub spec fn Parts.move_of(self, at: Int, meeting: Slot) -> Move? {
+  claim if result is some(move) {
+    0 <= at < @rules().size
+      and @rules()[at].0.adds()
+      and @rules()[at].1.term.start(slot_of(move.original)) == meeting
+  }
+
+  if self is :irregular(list) and 0 <= at < list.size { list[at].move_of(meeting) } else { none }
 }
 
 // Says that these parts are all of the rules, and all that there is to them.
@@ -154,7 +185,7 @@ pub inline fn Parts.simple(self) -> [Part]? {
 
 pub fn Parts.add(edit self, role: Role, rule: Rule) {
   claim @rules() == (old self).rules() + [(role, rule)]
-  claim @calls_off_the_same(old self)
+  claim @calls_off_the_same(old self) and @moves_the_same(old self)
 
   if not rule.is_simple() { @keep_whole() }
 
@@ -172,7 +203,10 @@ pub fn Parts.add(edit self, role: Role, rule: Rule) {
 }
 
 fn Parts.keep_whole(edit self) {
-  claim self is :irregular(_) and @rules() == (old self).rules() and @calls_off_the_same(old self)
+  claim self is :irregular(_)
+    and @rules() == (old self).rules()
+    and @calls_off_the_same(old self)
+    and @moves_the_same(old self)
 
   parts = @simple() else return
   self =
@@ -219,12 +253,24 @@ pub inline fn Parts.role(self, at: Int) -> Role {
 
 // Counts the rules that make meetings, up to and including the one in this position.
 pub fn Parts.number(self, at: Int) -> Int {
+  claim if 0 <= at < @rules().size { result == @count_adding(at + 1) }
+
   var count = 0
   for other in 0..@size() {
+    invariant count <= other and (at < 0 or count == @count_adding(min(other, at + 1)))
+
     if other <= at and @role(other).adds() { count += 1 }
   }
 
   count
+}
+
+// Counts the rules before this position that make meetings.
+pub spec fn Parts.count_adding(self, end: Int) -> Int {
+  require 0 <= end <= @rules().size
+  decreases end
+
+  if end == 0 { 0 } else { @count_adding(end - 1) + Int(@rules()[end - 1].0.adds()) }
 }
 
 // Says whether this rule is due on the day, with a meeting that isn't called off or moved.
@@ -244,7 +290,15 @@ pub fn Parts.is_due(self, at: Int, calendar: Calendar, day: Date) -> Bool {
 
 // Calls off the meeting that's due on this day by the rule in this position.
 pub fn Parts.call_off(edit self, at: Int, due: Date, date: Date) {
-  claim @rules() == (old self).rules()
+  proved require 0 <= at < @rules().size and @rules()[at].0.adds()
+  claim @rules() == (old self).rules() and @moves_the_same(old self)
+  claim every other: Int {
+    every meeting: Slot {
+      spec before = (old self).date_of(other, meeting)
+      @date_of(other, meeting)
+        == if other == at and meeting == @meeting_on(at, due) { before else date } else { before }
+    }
+  }
 
   @keep_whole()
   if edit self is :irregular(list) and edit list.get(at) is some(entry) {
@@ -253,7 +307,7 @@ pub fn Parts.call_off(edit self, at: Int, due: Date, date: Date) {
 }
 
 pub fn Parts.reinstate(edit self, date: Date) {
-  claim @rules() == (old self).rules()
+  claim @rules() == (old self).rules() and @moves_the_same(old self)
   claim every at in 0..@rules().size {
     every meeting: Slot {
       spec before = (old self).date_of(at, meeting)
@@ -268,11 +322,33 @@ pub fn Parts.reinstate(edit self, date: Date) {
 
 // Moves the meeting that the rule in this position has on the original date.
 pub fn Parts.move(edit self, at: Int, move: Move) {
+  proved require 0 <= at < @rules().size and @rules()[at].0.adds()
+  claim @rules() == (old self).rules() and @calls_off_the_same(old self)
+  claim every other: Int {
+    every meeting: Slot {
+      spec before = (old self).move_of(other, meeting)
+      @move_of(other, meeting)
+        == if other == at and meeting == @meeting_on(at, move.original) {
+          Move { ..(before else move), to: move.to }
+        } else {
+          before
+        }
+    }
+  }
+
   @keep_whole()
   if edit self is :irregular(list) and edit list.get(at) is some(entry) { entry.move(move) }
 }
 
 pub fn Parts.put_back(edit self, date: Date) {
+  claim @rules() == (old self).rules() and @calls_off_the_same(old self)
+  claim every at: Int {
+    every meeting: Slot {
+      spec before = (old self).move_of(at, meeting)
+      @move_of(at, meeting) == if before?.to == date { none } else { before }
+    }
+  }
+
   if edit self is :irregular(list) {
     for edit entry in list { entry.put_back(date) }
   }

@@ -18,17 +18,46 @@ pub proof fn clashes_are_mutual(one: Schedule, other: Schedule, start: Date, lim
   claim one.first_clash(other, start, limit) == other.first_clash(one, start, limit)
 }
 
-// A meeting that's moved was due on its own day, or on one from which only unavailable days lead
-// there. So it never passes over a working day, in any month.
+// A meeting was due on the day when it's held, or on one from which only unavailable days lead
+// there. So it never passes over a working day, in any month. One that's been moved is due on its
+// new date.
 pub proof fn no_meeting_passes_a_working_day(meetings: Series, calendar: Calendar, held: Date) {
   require Schedule(meetings, calendar).meets_on(held)
 
   claim any due: Date {
-    meetings.sends(calendar, due, held) and every day: Date {
-      if day != held and (due <= day <= held or held <= day <= due) {
-        not calendar.is_available(day)
+    (meetings.sends(calendar, due, held) or holds_one_moved_to(meetings, calendar, due, held))
+      and is_closed_between(calendar, due, held)
+  }
+
+  prove every at in 0..meetings.parts.rules().size {
+    every original: Date {
+      if meetings.holds_moved(at, original, calendar, held) {
+        any due: Date {
+          holds_one_moved_to(meetings, calendar, due, held)
+            and is_closed_between(calendar, due, held)
+        }
       }
     }
+  } by {
+    if meetings.move_of(at, original) is some(move) {
+      prove holds_one_moved_to(meetings, calendar, move.to, held)
+      prove is_closed_between(calendar, move.to, held)
+    }
+  }
+}
+
+spec fn holds_one_moved_to(meetings: Series, calendar: Calendar, due: Date, held: Date) -> Bool {
+  any at in 0..meetings.parts.rules().size {
+    any original: Date {
+      meetings.holds_moved(at, original, calendar, held)
+        and meetings.move_of(at, original)?.to == due
+    }
+  }
+}
+
+spec fn is_closed_between(calendar: Calendar, due: Date, held: Date) -> Bool {
+  every day: Date {
+    if day != held and (due <= day <= held or held <= day <= due) { not calendar.is_available(day) }
   }
 }
 

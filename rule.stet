@@ -247,6 +247,15 @@ pub spec fn Rule.is_due(self, calendar: Calendar, day: Date) -> Bool {
   masks.has(@days(calendar, months.month_of(day)), day.day - 1)
 }
 
+// Says that the rule would be due on the day, if that were made a working day.
+pub spec fn Rule.would_be_due(self, calendar: Calendar, day: Date) -> Bool {
+  opaque
+
+  month = months.month_of(day)
+  working = masks.with_bit(calendar.working_days(Month(month)), day.day - 1, true)
+  masks.has(@days_with(calendar, month, working), day.day - 1)
+}
+
 pub spec fn Rule.is_same_meeting(self, one: Date, other: Date) -> Bool {
   @term.start(slot_of(one)) == @term.start(slot_of(other))
 }
@@ -291,23 +300,36 @@ internal fn Rule.due_days(self, calendar: Calendar, month: Month) -> Mask {
 
 // Says whether the rule would be due on the day, if that were made a working day.
 internal fn Rule.is_due_if_working(self, calendar: Calendar, day: Date) -> Bool {
+  claim result == @would_be_due(calendar, day)
+
   month = Month(months.month_of(day))
   working = masks.with_bit(calendar.working_days(month), day.day - 1, true)
   if @is_simple() {
     return masks.has(@stencil.due_days(calendar, month, working), day.day - 1)
   }
 
-  if not @stencil.is_in(month.number) { return false }
-
-  matching = @stencil.matching_days(month, working) & @cycle.mask(month)
   days = match @position {
-    some(position) => position.pick(month, other => {
-      if other.number == month.number { matching } else { @matching_days(calendar, other) }
-    })
-    none => matching
+    some(position) =>
+      position.pick(month, other => @matching_with(calendar, month.number, working, other))
+    none => @matching_with(calendar, month.number, working, month)
   }
 
   masks.has(@stencil.while_running(days, month.number), day.day - 1)
+}
+
+// Returns a month's matching days, supposing that the `changed` month had these working days.
+fn Rule.matching_with(
+  self,
+  calendar: Calendar,
+  changed: MonthNumber,
+  working: Mask,
+  month: Month,
+) -> Mask {
+  if month.number != changed or not @stencil.is_in(changed) {
+    return @matching_days(calendar, month)
+  }
+
+  @stencil.matching_days(month, working) & @cycle.mask(month)
 }
 
 inline fn Rule.matching_days(self, calendar: Calendar, month: Month) -> Mask {

@@ -51,6 +51,9 @@ pub fn Schedule.meets_on(self, date: Date) -> Bool {
 
 // Lists the meetings that are held on the date, by their due dates and then by their rules.
 pub fn Schedule.meetings_on(self, date: Date) -> List<Meeting> {
+  claim @series.has_list(@calendar, date, result) and series.is_in_order(result)
+  claim result.is_empty() != @meets_on(date)
+
   @series.meetings_on(@calendar, date)
 }
 

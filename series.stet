@@ -1,13 +1,13 @@
 // Combines rules and their exceptions into one series of meetings.
 
-part listing, meaning, moving, proofs/meaning, proofs/series
+part listing, meaning, moving, proofs/listing, proofs/meaning, proofs/moving, proofs/series
 
 import time { Date }
 import ./calendar { Calendar }
 import ./displace
 import ./masks { Mask }
 import ./months { Month, MonthNumber }
-import ./moves { Move }
+import ./moves { Move, goes_to }
 import ./parts { Entry, Part, Parts, Role }
 import ./rule { Rule }
 import ./scan { Slot, Window, slot_of }
@@ -38,6 +38,10 @@ pub type Series {
   claim every (role, _) in @parts.rules() {
     (@moves_earlier or role is not :moving_earlier) and (@moves_later or role is not :moving_later)
   }
+  claim every (role, rule) in @parts.rules() {
+    role is not :working_or_earlier | :working_or_later or rule.stencil.scope is not :any_day
+  }
+  claim are_flagged(@parts, @has_moves, @moves_earlier, @moves_later)
 
 // Returns a series with no meetings.
 pub fn Series.new() -> Series {
@@ -65,7 +69,8 @@ pub fn Series.add(edit self, rule: Rule, if_unavailable: Shift) {
     every due: Date { @allows(calendar, due) == (old self).allows(calendar, due) }
   }
 
-  claim @cancels_the_same(old self) and @calls_off_the_same(old self)
+  claim @has_one_more(old self, rule, if_unavailable)
+  claim @cancels_the_same(old self) and @calls_off_the_same(old self) and @moves_the_same(old self)
 
   is_any_day = rule.stencil.scope is :any_day
   role: Role = match if_unavailable {
@@ -89,6 +94,7 @@ pub fn Series.except(edit self, rule: Rule) {
   }
 
   claim @sends_the_same(old self) and @cancels_the_same(old self) and @calls_off_the_same(old self)
+  claim @parts.rules() == (old @parts).rules() + [(:exception, rule)] and @moves_the_same(old self)
 
   @parts.add(:exception, rule)
 }
@@ -102,6 +108,7 @@ pub fn Series.limit_to(edit self, rule: Rule) {
   }
 
   claim @sends_the_same(old self) and @cancels_the_same(old self) and @calls_off_the_same(old self)
+  claim @parts.rules() == (old @parts).rules() + [(:limit, rule)] and @moves_the_same(old self)
 
   @parts.add(:limit, rule)
 }
@@ -113,6 +120,7 @@ pub fn Series.cancel(edit self, date: Date) {
   }
 
   claim @parts.rules() == (old @parts).rules() and @calls_off_the_same(old self)
+  claim @moves_the_same(old self)
 
   @canceled.add(slot_of(date))
   @canceled_months |= u32(1) << (months.month_of(date) % 32)
@@ -125,6 +133,7 @@ pub fn Series.restore(edit self, date: Date) {
   }
 
   claim @parts.rules() == (old @parts).rules() and @calls_off_the_same(old self)
+  claim @moves_the_same(old self)
 
   @canceled.remove(slot_of(date))
 }
@@ -146,9 +155,17 @@ pub fn Series.call_off(edit self, calendar: Calendar, date: Date) -> Bool {
   }
 
   claim @parts.rules() == (old @parts).rules() and @cancels_the_same(old self)
+  claim @moves_the_same(old self)
 
   meetings = @held_on(calendar, date)
-  for held in meetings { @parts.call_off(held.at, held.due, date) }
+  proof @lists_what_it_holds(calendar, date, meetings)
+  for done, held in meetings {
+    invariant are_called_off(old @parts, @parts, meetings[..done], date)
+    invariant done > 0 or identical(@parts, old @parts)
+
+    @parts.call_off(held.at, held.due, date)
+  }
+
   not meetings.is_empty()
 }
 
@@ -162,6 +179,7 @@ pub fn Series.reinstate(edit self, date: Date) {
   }
 
   claim @parts.rules() == (old @parts).rules() and @cancels_the_same(old self)
+  claim @moves_the_same(old self)
 
   @parts.reinstate(date)
 }
@@ -184,6 +202,7 @@ internal inline fn Series.canceled_days(self, month: MonthNumber) -> Mask {
 // between them.
 inline fn Series.due_months(self) -> (MonthNumber, MonthNumber) {
   claim @is_due_between(result.0, result.1, @parts.rules().size)
+  claim every entry in @parts.entries() { is_moved_between(entry, result.0, result.1) }
 
   var first: MonthNumber = months.last_month, last: MonthNumber = 0
   spec var done = 0
@@ -197,7 +216,10 @@ inline fn Series.due_months(self) -> (MonthNumber, MonthNumber) {
     }
   })
 
-  for entry in @parts.entries() {
+  for at, entry in @parts.entries() {
+    invariant @is_due_between(first, last, @parts.rules().size)
+    invariant every passed in 0..at { is_moved_between(@parts.entries()[passed], first, last) }
+
     if entry.moves?.new_span() is some((start, end)) {
       (first, last) = (min(first, start), max(last, end))
     }
@@ -304,13 +326,17 @@ inline fn Due.apply(edit self, role: Role, days: Mask) {
 // `working` is the month's working days. Each day that has moved meetings takes a lookup, so those
 // are only included on the days that are `wanted`.
 inline fn Series.due(self, calendar: Calendar, month: Month, working: Mask, wanted: Mask) -> Due {
-  claim if calendar.describes(month, working) { result == @due_in(calendar, month.number) }
+  claim if calendar.describes(month, working) {
+    result.agrees(@due_in(calendar, month.number), wanted)
+  }
 
   due = @due_by_rule(calendar, month, working)
   if @has_moves { @with_moved(due, calendar, month.number, wanted) } else { due }
 }
 
 inline fn Series.due_by_rule(self, calendar: Calendar, month: Month, working: Mask) -> Due {
+  claim if calendar.describes(month, working) { result == @ruled_in(calendar, month.number) }
+
   var due = Due { kept: ~@canceled_days(month.number) }
   if @parts is :irregular(entries) {
     for at, entry in entries {

@@ -95,7 +95,13 @@ inline fn Stretch.leave_out_changes(edit self, schedule: Schedule, kept: MonthNu
 
 // A move changes both the month that the meeting left and the one that it went to.
 inline fn Stretch.leave_out_moved(edit self, series: Series, kept: MonthNumber) {
-  for entry in series.parts.entries() {
+  claim @is_within(old self) and @has_none_moved(series)
+
+  for at, entry in series.parts.entries() {
+    // The stretch only shrinks, so it stays clear of the rules that are done.
+    invariant @is_within(old self)
+      and every done in 0..at { @has_no_moves_of(series.parts.entries()[done]) }
+
     if entry.moves?.span() is some((first, last)) { @leave_out(first, last, kept) }
     if entry.moves?.new_span() is some((first, last)) { @leave_out(first, last, kept) }
   }

@@ -69,6 +69,7 @@ pub fn Stencil.is_plain(self) -> Bool {
 // `working` is the month's working days.
 pub inline fn Stencil.due_days(self, calendar: Calendar, month: Month, working: Mask) -> Mask {
   claim if calendar.describes(month, working) { result == @days(calendar, month.number) }
+  claim if month == Month(month.number) { result == @days_with(calendar, month.number, working) }
 
   if not @is_in(month.number) {
     if not calendar.may_close_for_a_month or not @ends_term_early(calendar, month.number) {

@@ -76,12 +76,13 @@ proof fn keeps_its_tally(series: Series, calendar: Calendar, month: MonthNumber,
   tally = series.tally(calendar, month, series.parts.rules().size)
   due = series.due_in(calendar, month)
 
-  require same_days(kept, tally.kept)
+  require same_days(kept, tally.kept), series.parts is not :irregular(_)
 
   claim tally.all & kept == due.all
     and tally.earlier & kept == due.earlier
     and tally.later & kept == due.later
 
+  series.is_due_by_rule(calendar, month)
   keeps_the_same(tally.all, tally.all, kept, tally.kept)
   keeps_the_same(tally.earlier, tally.all, kept, tally.kept)
   keeps_the_same(tally.later, tally.all, kept, tally.kept)

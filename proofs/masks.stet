@@ -87,6 +87,11 @@ pub proof fn have_the_same_bits(one: Mask, other: Mask) {
   claim one == other by bits
 }
 
+pub proof fn agree_on(one: Mask, other: Mask, days: Mask) {
+  require every bit in 0..32 { not has(days, bit) or has(one, bit) == has(other, bit) }
+  claim one & days == other & days by bits
+}
+
 pub spec fn count_below(mask: Mask, end: Int) -> Int {
   require 0 <= end <= 32
 

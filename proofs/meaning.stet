@@ -6,8 +6,9 @@ internal proof fn Series.meets_as_meant(self, calendar: Calendar, day: Date) {
   claim @meets_in(calendar, slot_of(day)) == @meets(calendar, day)
 
   @meets_by_slot(calendar, slot_of(day))
+  @moves_as_meant(calendar, day)
   prove every due: Date {
-    if @sends(calendar, due, day) and @allows(calendar, due) and not @is_canceled(due) {
+    if @comes_from(calendar, due, day) {
       calendar.is_open(slot_of(day)) and @reaches(calendar, slot_of(due), slot_of(day))
     }
   } by {
@@ -25,7 +26,77 @@ internal proof fn Series.meets_as_meant(self, calendar: Calendar, day: Date) {
   }
 }
 
-// A rule that only names working days may be kept as one that skips, since nothing of it moves.
+// Says that a meeting that hasn't been dropped is due on one day, and lands on the other.
+spec fn Series.comes_from(self, calendar: Calendar, due: Date, held: Date) -> Bool {
+  (@sends(calendar, due, held) and @allows(calendar, due) and not @is_canceled(due))
+    or @sends_moved(calendar, due, held)
+}
+
+spec fn Series.sends_moved(self, calendar: Calendar, due: Date, held: Date) -> Bool {
+  any shift: Shift {
+    @has_moved(calendar, @parts.entries().size, shift, slot_of(due))
+      and lands(calendar, shift, due, held)
+  }
+}
+
+proof fn Series.moves_as_meant(self, calendar: Calendar, day: Date) {
+  is_held = any at in 0..@parts.rules().size {
+    any original: Date { @holds_moved(at, original, calendar, day) }
+  }
+
+  claim is_held == (not @is_canceled(day) and any due: Date { @sends_moved(calendar, due, day) })
+
+  prove every at in 0..@parts.rules().size {
+    every original: Date {
+      if @holds_moved(at, original, calendar, day) {
+        any due: Date { @sends_moved(calendar, due, day) }
+      }
+    }
+  } by {
+    @is_brought(at, original, calendar)
+    if @move_of(at, original) is some(move) { prove @sends_moved(calendar, move.to, day) }
+  }
+
+  prove every at in 0..@parts.entries().size {
+    every meeting: Slot {
+      spec entry = @parts.entries()[at]
+      if entry.move_of(meeting) is some(move)
+          and @is_live(entry, calendar, meeting)
+          and lands(calendar, shift_of(entry.role), move.to, day)
+          and not @is_canceled(move.to)
+          and not @is_canceled(day) {
+        is_held
+      }
+    }
+  } by {
+    if @parts.move_of(at, meeting) is some(move) {
+      prove @holds_moved(at, move.original, calendar, day)
+    }
+  }
+}
+
+proof fn Series.is_brought(self, at: Int, original: Date, calendar: Calendar) {
+  claim if @move_of(at, original) is some(move)
+      and @called_off_by(at, original) is none
+      and @allows_moved(calendar, move)
+      and not @is_canceled(move.to) {
+    @has_moves
+      and @has_moved(
+        calendar,
+        @parts.entries().size,
+        shift_of(@parts.rules()[at].0),
+        slot_of(move.to),
+      )
+  }
+
+  if @move_of(at, original) is some(move)
+      and @called_off_by(at, original) is none
+      and @allows_moved(calendar, move) {
+    prove @is_live(@parts.entries()[at], calendar, @parts.meeting_on(at, original))
+    prove @brings(@parts.entries()[at], calendar, slot_of(move.to))
+  }
+}
+
 proof fn sends_one_more(
   before: Series,
   after: Series,
@@ -35,13 +106,8 @@ proof fn sends_one_more(
   due: Date,
   held: Date,
 ) {
-  require after.parts.rules().size == before.parts.rules().size + 1
-
-  role = after.parts.rules()[before.parts.rules().size].0
-
-  require after.parts.rules() == before.parts.rules() + [(role, rule)]
-  require after.parts.calls_off_the_same(before.parts)
-  require role.adds(), shift_of(role) == shift or rule.stencil.scope is not :any_day
+  require after.has_one_more(before, rule, shift)
+  require after.parts.calls_off_the_same(before.parts), after.parts.moves_the_same(before.parts)
 
   claim after.sends(calendar, due, held)
     == (before.sends(calendar, due, held)
@@ -53,6 +119,7 @@ proof fn sends_one_more(
   }
 
   prove before.parts.date_of(added, rule.term.start(slot_of(due))) is none
+  prove before.parts.move_of(added, rule.term.start(slot_of(due))) is none
   prove after.rule_sends(added, calendar, due, held)
     == (rule.is_due(calendar, due) and lands(calendar, shift, due, held))
 }
@@ -78,9 +145,10 @@ spec fn Series.moves_down(self, calendar: Calendar, from: Slot, to: Slot) -> Boo
 
 proof fn Series.reaches_as_meant(self, calendar: Calendar, due: Date, held: Date) {
   claim (calendar.is_open(slot_of(held)) and @reaches(calendar, slot_of(due), slot_of(held)))
-    == (@sends(calendar, due, held) and @allows(calendar, due) and not @is_canceled(due))
+    == @comes_from(calendar, due, held)
 
   @due_as_meant(calendar, due)
+  @sends_by_sliding(calendar, due, held)
   lands_by_slot(calendar, due, held)
   prove (due == held) == (slot_of(due) == slot_of(held))
   prove if lands(calendar, :skip, due, held) {
@@ -110,34 +178,65 @@ proof fn lands_by_slot(calendar: Calendar, due: Date, held: Date) {
   }
 }
 
-// Says that one of the first `count` rules has this role, and has a meeting due on this day that
-// isn't called off.
-spec fn Series.names(self, calendar: Calendar, count: Int, role: Role, day: Date) -> Bool {
-  require 0 <= count <= @parts.rules().size
+// A rule that only names working days has nothing of its own to displace, so it might as well skip.
+spec fn sliding(role: Role) -> Shift {
+  if role is :working_or_earlier | :working_or_later { :skip } else { shift_of(role) }
+}
 
-  any at in 0..count {
-    @parts.rules()[at].0 == role
-      and @parts.rules()[at].1.is_due(calendar, day)
-      and @called_off_by(at, day) is none
+proof fn Series.sends_by_sliding(self, calendar: Calendar, due: Date, held: Date) {
+  count = @parts.rules().size
+
+  claim @sends(calendar, due, held)
+    == ((@names(calendar, count, :skip, due) and lands(calendar, :skip, due, held))
+      or (@names(calendar, count, :earlier, due) and lands(calendar, :earlier, due, held))
+      or (@names(calendar, count, :later, due) and lands(calendar, :later, due, held)))
+
+  prove every (role, rule) in @parts.rules() {
+    if rule.is_due(calendar, due) {
+      lands(calendar, shift_of(role), due, held) == lands(calendar, sliding(role), due, held)
+    }
   }
 }
 
+// Says that one of the first `count` rules slides this way, and has a meeting due on this day that
+// isn't called off or moved.
+spec fn Series.names(self, calendar: Calendar, count: Int, shift: Shift, day: Date) -> Bool {
+  require 0 <= count <= @parts.rules().size
+
+  any at in 0..count {
+    @parts.rules()[at].0.adds()
+      and sliding(@parts.rules()[at].0) == shift
+      and @parts.rules()[at].1.is_due(calendar, day)
+      and @called_off_by(at, day) is none
+      and @move_of(at, day) is none
+  }
+}
+
+// Says that a meeting with this shift is due on the day, by its rule or by a move, and isn't
+// dropped.
+spec fn Series.is_due_with(self, calendar: Calendar, shift: Shift, day: Date) -> Bool {
+  (@allows(calendar, day)
+      and not @is_canceled(day)
+      and @names(calendar, @parts.rules().size, shift, day))
+    or @has_moved(calendar, @parts.entries().size, shift, slot_of(day))
+}
+
 proof fn Series.due_as_meant(self, calendar: Calendar, day: Date) {
-  count = @parts.rules().size
   due = @due_in(calendar, slot_of(day) / 32)
   bit = slot_of(day) % 32
-  is_kept = @allows(calendar, day) and not @is_canceled(day)
-  is_earlier = @names(calendar, count, :moving_earlier, day)
-  is_later = @names(calendar, count, :moving_later, day)
+  is_earlier = @is_due_with(calendar, :earlier, day)
+  is_later = @is_due_with(calendar, :later, day)
 
-  claim masks.has(due.all, bit)
-    == (is_kept and (@names(calendar, count, :skipping, day) or is_earlier or is_later))
-  claim masks.has(due.earlier, bit) == (is_kept and is_earlier)
-  claim masks.has(due.later, bit) == (is_kept and is_later)
+  claim masks.has(due.all, bit) == (@is_due_with(calendar, :skip, day) or is_earlier or is_later)
+  claim masks.has(due.earlier, bit) == is_earlier
+  claim masks.has(due.later, bit) == is_later
 
+  count = @parts.rules().size
   prove slot_of(day) / 32 == months.month_of(day) and bit == day.day - 1
   @tallies_as_meant(calendar, day, count)
-  prove masks.has(@tally(calendar, months.month_of(day), count).kept, bit) == is_kept
+  prove masks.has(@tally(calendar, months.month_of(day), count).kept, bit)
+    == (@allows(calendar, day) and not @is_canceled(day))
+  @has_both_kinds(calendar, slot_of(day))
 }
 
 proof fn Series.tallies_as_meant(self, calendar: Calendar, day: Date, count: Int) {
@@ -146,11 +245,10 @@ proof fn Series.tallies_as_meant(self, calendar: Calendar, day: Date, count: Int
 
   tally = @tally(calendar, months.month_of(day), count)
   bit = day.day - 1
-  is_earlier = @names(calendar, count, :moving_earlier, day)
-  is_later = @names(calendar, count, :moving_later, day)
+  is_earlier = @names(calendar, count, :earlier, day)
+  is_later = @names(calendar, count, :later, day)
 
-  claim masks.has(tally.all, bit)
-    == (@names(calendar, count, :skipping, day) or is_earlier or is_later)
+  claim masks.has(tally.all, bit) == (@names(calendar, count, :skip, day) or is_earlier or is_later)
   claim masks.has(tally.earlier, bit) == is_earlier
   claim masks.has(tally.later, bit) == is_later
   claim masks.has(tally.kept, bit)
@@ -166,18 +264,21 @@ proof fn Series.tallies_as_meant(self, calendar: Calendar, day: Date, count: Int
   }
 }
 
-// A rule is left with the days whose meetings aren't called off, and an exception or a limit has
-// none that are.
+// A rule is left with the days whose meetings aren't called off or moved, and an exception or a
+// limit has none that are.
 proof fn Series.leaves_as_meant(self, at: Int, calendar: Calendar, day: Date) {
   require 0 <= at < @parts.rules().size
 
   (role, rule) = (@parts.rules()[at].0, @parts.rules()[at].1)
 
   claim masks.has(@parts.days(at, calendar, months.month_of(day)), day.day - 1)
-    == (rule.is_due(calendar, day) and @called_off_by(at, day) is none)
-  claim role.adds() or @called_off_by(at, day) is none
+    == (rule.is_due(calendar, day)
+      and @called_off_by(at, day) is none
+      and @move_of(at, day) is none)
+  claim role.adds() or (@called_off_by(at, day) is none and @move_of(at, day) is none)
 
   prove slot_of(day) / 32 == months.month_of(day) and slot_of(day) % 32 == day.day - 1
+  @parts.entry(at).has_its_days(calendar, slot_of(day))
 }
 
 internal proof fn Series.meets_by_slot(self, calendar: Calendar, to: Slot) {
@@ -328,15 +429,69 @@ proof fn splits_by_month(
   }
 }
 
+// A series meets when it holds one of its meetings.
+internal proof fn Series.meets_by_meeting(self, calendar: Calendar, day: Date) {
+  claim @meets(calendar, day) == any at in 0..@parts.rules().size {
+    any due: Date { @holds_as(at, due, calendar, day) }
+  }
+}
+
+// Says that this meeting is called off and moved just as it is in the other series, which has the
+// same rules and canceled dates.
+internal spec fn Series.treats_alike(self, other: Series, at: Int, meeting: Date) -> Bool {
+  other.parts.rules() == @parts.rules()
+    and other.cancels_the_same(self)
+    and other.called_off_by(at, meeting) == @called_off_by(at, meeting)
+    and other.move_of(at, meeting) == @move_of(at, meeting)
+}
+
+internal proof fn Series.holds_as_before(
+  self,
+  other: Series,
+  at: Int,
+  due: Date,
+  calendar: Calendar,
+  day: Date,
+) {
+  require @treats_alike(other, at, due)
+  claim other.holds_as(at, due, calendar, day) == @holds_as(at, due, calendar, day)
+}
+
+internal proof fn Series.holds_the_same(
+  self,
+  other: Series,
+  at: Int,
+  meeting: Date,
+  calendar: Calendar,
+  day: Date,
+) {
+  require @treats_alike(other, at, meeting)
+  claim other.holds(at, meeting, calendar, day) == @holds(at, meeting, calendar, day)
+
+  prove every due: Date {
+    if 0 <= at < @parts.rules().size and @parts.rules()[at].1.is_same_meeting(meeting, due) {
+      other.holds_as(at, due, calendar, day) == @holds_as(at, due, calendar, day)
+    }
+  } by {
+    @holds_as_before(other, at, due, calendar, day)
+  }
+}
+
 internal proof fn Series.meets_the_same(self, other: Series, calendar: Calendar, day: Date) {
   require other.parts.rules() == @parts.rules(),
     other.cancels_the_same(self),
-    other.calls_off_the_same(self)
+    other.calls_off_the_same(self),
+    other.moves_the_same(self)
   claim other.meets(calendar, day) == @meets(calendar, day)
 
-  prove every due: Date {
-    other.sends(calendar, due, day) == @sends(calendar, due, day)
-      and other.allows(calendar, due) == @allows(calendar, due)
+  @meets_by_meeting(calendar, day)
+  other.meets_by_meeting(calendar, day)
+  prove every at in 0..@parts.rules().size {
+    every due: Date {
+      other.holds_as(at, due, calendar, day) == @holds_as(at, due, calendar, day)
+    }
+  } by {
+    @holds_as_before(other, at, due, calendar, day)
   }
 }
 
@@ -348,7 +503,9 @@ internal proof fn Series.loses_only_the_date(
   date: Date,
   day: Date,
 ) {
-  require after.parts.rules() == @parts.rules(), after.cancels_the_same(self)
+  require after.parts.rules() == @parts.rules(),
+    after.cancels_the_same(self),
+    after.moves_the_same(self)
   require every at: Int {
     every meeting: Date {
       after.called_off_by(at, meeting)
@@ -361,26 +518,22 @@ internal proof fn Series.loses_only_the_date(
   }
 
   if every (_, rule) in @parts.rules() { rule.has_one_day_per_meeting(calendar) } {
-    prove every due: Date {
-      if @allows(calendar, due) and not @is_canceled(due) and not @is_canceled(day) {
-        after.sends(calendar, due, day) == (day != date and @sends(calendar, due, day))
+    @meets_by_meeting(calendar, day)
+    after.meets_by_meeting(calendar, day)
+    prove every at in 0..@parts.rules().size {
+      every due: Date {
+        after.holds_as(at, due, calendar, day)
+          == (day != date and @holds_as(at, due, calendar, day))
       }
     } by {
-      prove every at in 0..@parts.rules().size {
-        after.rule_sends(at, calendar, due, day)
-          == (day != date and @rule_sends(at, calendar, due, day))
-      } by {
-        if @rule_sends(at, calendar, due, day) { @holds_once(at, calendar, due, day, date) }
-      }
+      if @holds_as(at, due, calendar, day) { @holds_once(at, calendar, due, day, date) }
+      if not @holds(at, due, calendar, date) { @holds_as_before(after, at, due, calendar, day) }
     }
   }
 }
 
 proof fn Series.holds_once(self, at: Int, calendar: Calendar, due: Date, day: Date, date: Date) {
   require 0 <= at < @parts.rules().size, @parts.rules()[at].1.has_one_day_per_meeting(calendar)
-  require @rule_sends(at, calendar, due, day),
-    @allows(calendar, due),
-    not @is_canceled(due),
-    not @is_canceled(day)
+  require @holds_as(at, due, calendar, day)
   claim @holds(at, due, calendar, date) == (day == date)
 }

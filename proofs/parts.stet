@@ -1,4 +1,4 @@
-// Describes what's left of a rule once meetings are called off, for the proofs.
+// Describes what's left of a rule once meetings are called off or moved, for the proofs.
 
 part of parts
 
@@ -7,21 +7,24 @@ pub spec fn Entry.date_of(self, meeting: Slot) -> Date? {
   if @called_off is some(called_off) { called_off.date_of(meeting) } else { none }
 }
 
-// The rule's days, less those whose meetings are called off.
+// The rule's days, less those whose meetings are called off or moved.
 pub spec fn Entry.days(self, calendar: Calendar, month: MonthNumber) -> Mask {
   opaque
 
   claim result & ~@rule.days(calendar, month) == 0
-  claim if @called_off is none { result == @rule.days(calendar, month) }
+  claim if @called_off is none and @moves is none { result == @rule.days(calendar, month) }
 
-  days = @rule.days(calendar, month)
-  if @called_off is some(called_off) { days & ~called_off.mask(@rule.term, month) } else { days }
+  var days = @rule.days(calendar, month)
+  if @called_off is some(called_off) { days &= ~called_off.mask(@rule.term, month) }
+  if @moves is some(moves) { days &= ~moves.mask(@rule.term, month) }
+  days
 }
 
 pub proof fn Entry.has_its_days(self, calendar: Calendar, slot: Slot) {
   claim masks.has(@days(calendar, slot / 32), slot % 32)
     == (masks.has(@rule.days(calendar, slot / 32), slot % 32)
-      and @date_of(@rule.term.start(slot)) is none)
+      and @date_of(@rule.term.start(slot)) is none
+      and @move_of(@rule.term.start(slot)) is none)
 }
 
 // Returns the rule in this position as it is, or would be, when it's kept whole.
@@ -36,7 +39,7 @@ pub spec fn Parts.entry(self, at: Int) -> Entry {
   }
 }
 
-// The days of the rule in this position, less those whose meetings are called off.
+// The days of the rule in this position, less those whose meetings are called off or moved.
 pub spec fn Parts.days(self, at: Int, calendar: Calendar, month: MonthNumber) -> Mask {
   opaque
 
@@ -55,4 +58,25 @@ pub spec fn Parts.calls_off_the_same(self, other: Parts) -> Bool {
   every at: Int {
     every meeting: Slot { @date_of(at, meeting) == other.date_of(at, meeting) }
   }
+}
+
+pub spec fn Parts.moves_the_same(self, other: Parts) -> Bool {
+  every at: Int {
+    every meeting: Slot { @move_of(at, meeting) == other.move_of(at, meeting) }
+  }
+}
+
+// Returns what a meeting is known by, if the rule in this position has it due on the day.
+pub spec fn Parts.meeting_on(self, at: Int, day: Date) -> Slot {
+  require 0 <= at < @rules().size
+
+  @rules()[at].1.term.start(slot_of(day))
+}
+
+pub proof fn Parts.counts_up(self, first: Int, last: Int) {
+  require 0 <= first <= last <= @rules().size
+  decreases last - first
+  claim @count_adding(first) <= @count_adding(last)
+
+  if first < last { @counts_up(first, last - 1) }
 }

@@ -19,6 +19,19 @@ internal spec fn Rule.days(self, calendar: Calendar, month: MonthNumber) -> Mask
   days & @stencil.running(month)
 }
 
+// The same, if the month had these working days.
+spec fn Rule.days_with(self, calendar: Calendar, month: MonthNumber, working: Mask) -> Mask {
+  if @is_simple() { return @stencil.days_with(calendar, month, working) }
+
+  days = match @position {
+    some(position) =>
+      position.picked(month, other => @matching_with(calendar, month, working, other))
+    none => @matching_with(calendar, month, working, Month(month))
+  }
+
+  days & @stencil.running(month)
+}
+
 // A rule with no cycle is due on the same days wherever its stencil finds the same for a year
 // around.
 internal proof fn Rule.repeats(self, calendar: Calendar, month: MonthNumber, gap: Int) {

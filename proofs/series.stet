@@ -24,14 +24,8 @@ internal spec fn Series.tally(self, calendar: Calendar, month: MonthNumber, coun
   }
 }
 
-internal spec fn Series.due_in(self, calendar: Calendar, month: MonthNumber) -> Due {
-  opaque
-
-  claim result.earlier & Month(month).all_days() == result.earlier
-    and result.earlier & 0x7fff_ffff == result.earlier
-  claim result.later & Month(month).all_days() == result.later
-  claim (@moves_earlier or result.earlier == 0) and (@moves_later or result.later == 0)
-
+// The meetings that are due in a month by their rules.
+internal spec fn Series.ruled_in(self, calendar: Calendar, month: MonthNumber) -> Due {
   due = @tally(calendar, month, @parts.rules().size)
   Due {
     ..due,
@@ -41,8 +35,43 @@ internal spec fn Series.due_in(self, calendar: Calendar, month: MonthNumber) -> 
   }
 }
 
+// The same, with the meetings that have been moved there.
+internal spec fn Series.due_in(self, calendar: Calendar, month: MonthNumber) -> Due {
+  opaque
+
+  claim result.all & Month(month).all_days() == result.all
+  claim result.earlier & Month(month).all_days() == result.earlier
+    and result.earlier & 0x7fff_ffff == result.earlier
+  claim result.later & Month(month).all_days() == result.later
+  claim (@moves_earlier or result.earlier == 0) and (@moves_later or result.later == 0)
+
+  due = @ruled_in(calendar, month)
+  earlier = @moved_in(calendar, month, :earlier, 32)
+  later = @moved_in(calendar, month, :later, 32)
+  Due {
+    ..due,
+    all: due.all | earlier | later | @moved_in(calendar, month, :skip, 32),
+    earlier: due.earlier | earlier,
+    later: due.later | later,
+  }
+}
+
+// Says that the two have the same meetings on these days.
+spec fn Due.agrees(self, other: Due, days: Mask) -> Bool {
+  @all & days == other.all & days
+    and @earlier & days == other.earlier & days
+    and @later & days == other.later & days
+}
+
 spec fn Series.has_due(self, calendar: Calendar, slot: Slot) -> Bool {
   masks.has(@due_in(calendar, slot / 32).all, slot % 32)
+}
+
+proof fn Series.is_due_on_dates(self, calendar: Calendar, slot: Slot) {
+  require @has_due(calendar, slot)
+  claim scan.has_date(slot)
+
+  prove masks.has(Month(slot / 32).all_days(), slot % 32)
 }
 
 // Says that these are the window's days when a meeting is due, as far as the slot before `end`.
@@ -54,7 +83,7 @@ spec fn Series.lists_days_due(
   end: Int,
 ) -> Bool {
   every slot: Slot {
-    days.has(slot) == (window.has(slot) and slot < end and @has_due(calendar, slot))
+    days.count_of(slot) == Int(window.has(slot) and slot < end and @has_due(calendar, slot))
   }
 }
 
@@ -154,6 +183,7 @@ proof fn Series.stays_near(
   slot: Slot,
 ) {
   require @is_due_between(first, last, @parts.rules().size), @meets_in(calendar, slot)
+  require every entry in @parts.entries() { is_moved_between(entry, first, last) }
   claim if slot / 32 < first {
     @moves_earlier and calendar.is_closed_for(slot / 32 + 1, first - 1)
   }
@@ -171,6 +201,7 @@ proof fn Series.stays_near(
     }
   } by {
     @tallies_nothing(calendar, first, last, from / 32, @parts.rules().size)
+    if not (first <= from / 32 <= last) { @is_due_by_rule(calendar, from / 32) }
     prove first <= from / 32 <= last
     if slot / 32 < from / 32 {
       splits_by_month(calendar, slot + 1, from, slot / 32, from / 32)

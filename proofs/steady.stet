@@ -32,6 +32,7 @@ pub spec fn Stretch.is_steady_for(self, schedule: Schedule) -> Bool {
   schedule.calendar.is_unmarked(@first, @last)
     and @has_none_canceled(schedule.series)
     and @has_none_called_off(schedule.series)
+    and @has_none_moved(schedule.series)
     and @has_no_ends(schedule.series, schedule.series.parts.rules().size)
 }
 
@@ -52,6 +53,16 @@ spec fn Stretch.has_none_called_off(self, series: Series) -> Bool {
 // Says that no meeting whose term starts in the stretch is called off.
 spec fn Stretch.keeps_all_of(self, entry: Entry) -> Bool {
   every meeting: Slot { not @has(meeting / 32) or entry.date_of(meeting) is none }
+}
+
+spec fn Stretch.has_none_moved(self, meetings: Series) -> Bool {
+  every entry in meetings.parts.entries() { @has_no_moves_of(entry) }
+}
+
+// Says that no meeting whose term starts in the stretch is moved, and that none is moved into it.
+spec fn Stretch.has_no_moves_of(self, entry: Entry) -> Bool {
+  series.is_moved_outside(entry, @first, @last)
+    and every meeting: Slot { not @has(meeting / 32) or entry.move_of(meeting) is none }
 }
 
 // Says that none of the first `count` rules starts or ends in the stretch.
@@ -138,6 +149,8 @@ proof fn Stretch.repeats_meetings(
       series.due_in(calendar, near) == series.due_in(calendar, near + gap)
     } by {
       @repeats_tally(one, near, gap, period, series.parts.rules().size)
+      series.is_due_by_rule(calendar, near)
+      series.is_due_by_rule(calendar, near + gap)
     }
 
     @cancels_nothing(series, month)
@@ -175,13 +188,13 @@ proof fn Stretch.repeats_tally(
     @repeats_rule(series.parts.rules()[count - 1].1, calendar, month, gap, period)
 
     // Neither month loses any of the rule's days.
-    @calls_off_nothing(series, count - 1, calendar, month)
-    @calls_off_nothing(series, count - 1, calendar, month + gap)
+    @loses_nothing(series, count - 1, calendar, month)
+    @loses_nothing(series, count - 1, calendar, month + gap)
   }
 }
 
 // A month's term starts no more than 11 months before it.
-proof fn Stretch.calls_off_nothing(
+proof fn Stretch.loses_nothing(
   self,
   series: Series,
   at: Int,
@@ -189,6 +202,7 @@ proof fn Stretch.calls_off_nothing(
   month: MonthNumber,
 ) {
   require @has_none_called_off(series),
+    @has_none_moved(series),
     @has(month - 11),
     @has(month),
     0 <= at < series.parts.rules().size

@@ -13,6 +13,15 @@ pub spec fn Stencil.days(self, calendar: Calendar, month: MonthNumber) -> Mask {
   @placed(@candidates(calendar, month)) & @running(month)
 }
 
+// The same, if the month had these working days.
+pub spec fn Stencil.days_with(self, calendar: Calendar, month: MonthNumber, working: Mask) -> Mask {
+  opaque
+
+  if not @is_in(month) and not @stands_in(calendar, month, 1) { return 0 }
+
+  @placed(@matching_days(Month(month), working)) & @running(month)
+}
+
 pub spec fn Stencil.candidates(self, calendar: Calendar, month: MonthNumber) -> Mask {
   claim result & ~Month(month).all_days() == 0 by { calendar.works_on_real_days(month) }
   claim result < 1 << 31
