@@ -152,3 +152,134 @@ pub fn meets_after_reinstating(
   proof if after.calls_off_the_same(before) { before.meets_the_same(after, other, day) }
   Schedule(after, other).meets_on(day)
 }
+
+// However the calendar changes, a moved meeting is held on one day at most. That's its new date, or
+// the day that it's displaced to from there.
+pub proof fn is_held_once_if_moved(
+  meetings: Series,
+  at: Int,
+  meeting: Date,
+  calendar: Calendar,
+  day: Date,
+  other: Date,
+) {
+  require meetings.holds(at, meeting, calendar, day)
+
+  claim if meetings.move_of(at, meeting) is some(move) {
+    series.lands(calendar, series.shift_of(meetings.parts.rules()[at].0), move.to, day)
+      and (day == move.to or not calendar.is_available(move.to))
+      and (other == day or not meetings.holds(at, meeting, calendar, other))
+  }
+}
+
+// The meetings that were held on the first date are then held on the new one, if the move could be
+// made. Every other meeting is held just where it would have been, with any calendar.
+pub fn moves_those_meetings_alone(
+  before: Series,
+  calendar: Calendar,
+  from: Date,
+  to: Date,
+) -> Series {
+  claim every at: Int {
+    every meeting: Date {
+      if before.holds(at, meeting, calendar, from)
+          and calendar.is_available(to)
+          and not before.is_canceled(to) {
+        result.holds(at, meeting, calendar, to)
+      }
+    }
+  } by {
+    before.meets_by_meeting(calendar, from)
+    if result.move_of(at, meeting) is some(move) {
+      prove before.holds_as(at, move.original, calendar, from)
+      prove result.holds_moved(at, move.original, calendar, to)
+    }
+  }
+
+  claim every at: Int {
+    every meeting: Date {
+      every other: Calendar {
+        every day: Date {
+          if not before.holds(at, meeting, calendar, from) {
+            result.holds(at, meeting, other, day) == before.holds(at, meeting, other, day)
+          }
+        }
+      }
+    }
+  } by {
+    before.holds_the_same(result, at, meeting, other, day)
+  }
+
+  var after = copy before
+  _ = after.move(calendar, from, to)
+  after
+}
+
+// Putting back changes no meeting but those whose latest move was to the date.
+pub fn puts_back_those_meetings_alone(before: Series, date: Date) -> Series {
+  claim every at: Int {
+    every meeting: Date {
+      every calendar: Calendar {
+        every day: Date {
+          if before.move_of(at, meeting)?.to != date {
+            result.holds(at, meeting, calendar, day) == before.holds(at, meeting, calendar, day)
+          }
+        }
+      }
+    }
+  } by {
+    before.holds_the_same(result, at, meeting, calendar, day)
+  }
+
+  var after = copy before
+  after.put_back(date)
+  after
+}
+
+// A meeting that's moved and put back is as if it had never been moved.
+pub fn moves_and_puts_back(before: Series, calendar: Calendar, from: Date, to: Date) -> Series {
+  claim every at: Int {
+    every meeting: Date {
+      every other: Calendar {
+        every day: Date {
+          if before.move_of(at, meeting) is none {
+            result.holds(at, meeting, other, day) == before.holds(at, meeting, other, day)
+          }
+        }
+      }
+    }
+  } by {
+    before.holds_the_same(result, at, meeting, other, day)
+  }
+
+  var after = copy before
+  _ = after.move(calendar, from, to)
+  after.put_back(to)
+  after
+}
+
+// Marking a moved meeting's original date unavailable doesn't drop it, whatever its exceptions and
+// limits count. That's if the date was a working day when the meeting was first moved.
+pub fn closes_the_original_date(before: Calendar, original: Date) -> Calendar {
+  claim every meetings: Series {
+    every at: Int {
+      every day: Date {
+        if meetings.holds_moved(at, original, before, day)
+            and meetings.move_of(at, original)?.was_working == true
+            and day != original {
+          meetings.holds_moved(at, original, result, day)
+        }
+      }
+    }
+  } by {
+    prove every (_, rule) in meetings.parts.rules() {
+      rule.outlasts_closing(before, result, original)
+    } by {
+      rule.is_asked_as_before(before, result, original)
+    }
+  }
+
+  var after = copy before
+  after.mark_unavailable(original)
+  after
+}

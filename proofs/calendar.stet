@@ -10,3 +10,13 @@ internal proof fn Calendar.works_on_real_days(self, month: months.MonthNumber) {
     if @is_open(32 * month + bit) { scan.has_date(32 * month + bit) }
   }
 }
+
+internal spec fn Calendar.differs_only_in(
+  self,
+  other: Calendar,
+  month: months.MonthNumber,
+) -> Bool {
+  every number: months.MonthNumber {
+    number == month or @working_days(Month(number)) == other.working_days(Month(number))
+  }
+}

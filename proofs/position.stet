@@ -61,6 +61,29 @@ proof fn count_repeats(first: Int, end: Int, gap: Int, matching: fn(Month) -> Ma
   if first < end { count_repeats(first, end - 1, gap, matching) }
 }
 
+// The same candidates give the same day, however they're worked out.
+pub proof fn Position.picks_alike(
+  self,
+  month: MonthNumber,
+  one: fn(Month) -> Mask,
+  other: fn(Month) -> Mask,
+) {
+  require every near: MonthNumber { one(Month(near)) == other(Month(near)) }
+  claim @picked(month, one) == @picked(month, other)
+
+  (first, last) = @months_counted_before(Month(month))
+  if first >= 0 and last <= months.last_month { counts_alike(first, last + 1, one, other) }
+}
+
+proof fn counts_alike(first: Int, end: Int, one: fn(Month) -> Mask, other: fn(Month) -> Mask) {
+  require 0 <= first, end <= months.last_month + 1
+  require every near: MonthNumber { one(Month(near)) == other(Month(near)) }
+  decreases end - first
+  claim count_in(first, end, one) == count_in(first, end, other)
+
+  if first < end { counts_alike(first, end - 1, one, other) }
+}
+
 pub spec fn Position.is_of(self, nth: Nth, year_starts_in: Int) -> Bool {
   nth.place() == (if @is_from_end { -1 - @skipped } else { 1 + @skipped })
     and @term_size == nth.months()

@@ -32,6 +32,69 @@ spec fn Rule.days_with(self, calendar: Calendar, month: MonthNumber, working: Ma
   days & @stencil.running(month)
 }
 
+// Says that closing the day doesn't make the rule name it, or stop the rule from doing so as a
+// limit.
+internal spec fn Rule.outlasts_closing(self, before: Calendar, after: Calendar, day: Date) -> Bool {
+  (@is_due(before, day) or not @is_due(after, day))
+    and @would_be_due(after, day) == @would_be_due(before, day)
+    and (not @is_due(before, day) or @would_be_due(before, day))
+}
+
+internal proof fn Rule.is_asked_as_before(self, before: Calendar, after: Calendar, day: Date) {
+  (month, bit) = (months.month_of(day), day.day - 1)
+  (open, closed) = (before.working_days(Month(month)), after.working_days(Month(month)))
+
+  require before.differs_only_in(after, month), closed == masks.with_bit(open, bit, false)
+
+  claim @outlasts_closing(before, after, day)
+
+  reopened = masks.with_bit(open, bit, true)
+  prove masks.with_bit(closed, bit, true) == reopened
+    and (not masks.has(open, bit) or reopened == open)
+  @has_days_with(before, month, open)
+  @has_days_with(after, month, closed)
+  @has_the_same_days_with(before, after, month, reopened, reopened)
+  if @stencil.scope is :any_day {
+    @has_the_same_days_with(before, after, month, open, closed)
+    @has_the_same_days_with(before, after, month, reopened, closed)
+  }
+}
+
+// With a calendar's own working days, `days_with` is just `days`.
+proof fn Rule.has_days_with(self, calendar: Calendar, month: MonthNumber, working: Mask) {
+  require working == calendar.working_days(Month(month))
+  claim @days_with(calendar, month, working) == @days(calendar, month)
+
+  if @position is some(position) {
+    position.picks_alike(
+      month,
+      near => @matching_with(calendar, month, working, near),
+      near => @matching_days(calendar, near),
+    )
+  }
+}
+
+proof fn Rule.has_the_same_days_with(
+  self,
+  one: Calendar,
+  other: Calendar,
+  month: MonthNumber,
+  working: Mask,
+  other_working: Mask,
+) {
+  require one.differs_only_in(other, month), working == other_working or @stencil.scope is :any_day
+  claim @days_with(one, month, working) == @days_with(other, month, other_working)
+
+  @stencil.stands_in_alike(one, other, month, 1)
+  if @position is some(position) {
+    position.picks_alike(
+      month,
+      near => @matching_with(one, month, working, near),
+      near => @matching_with(other, month, other_working, near),
+    )
+  }
+}
+
 // A rule with no cycle is due on the same days wherever its stencil finds the same for a year
 // around.
 internal proof fn Rule.repeats(self, calendar: Calendar, month: MonthNumber, gap: Int) {

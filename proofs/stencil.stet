@@ -50,6 +50,20 @@ pub spec fn Stencil.stands_in(self, calendar: Calendar, month: MonthNumber, dist
     and (@is_in(other) or @stands_in(calendar, month, distance + 1))
 }
 
+pub proof fn Stencil.stands_in_alike(
+  self,
+  one: Calendar,
+  other: Calendar,
+  month: MonthNumber,
+  distance: Int,
+) {
+  require one.differs_only_in(other, month), distance >= 1
+  decreases 12 - distance
+  claim @stands_in(one, month, distance) == @stands_in(other, month, distance)
+
+  if distance < 12 { @stands_in_alike(one, other, month, distance + 1) }
+}
+
 // The same as `days`, on a calendar where every month has a working day.
 pub spec fn Stencil.usual_days(self, month: MonthNumber, working: Mask) -> Mask {
   @placed(@usual_candidates(month, working)) & @running(month)
