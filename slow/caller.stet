@@ -3,7 +3,7 @@
 
 must not panic
 
-import meetmask { Calendar, Mask, Pattern, Rule, Schedule, Series }
+import meetmask { Calendar, Mask, Meeting, Pattern, Rule, Schedule, Series }
 import time { Date }
 
 const today = Date { year: 2027, month: 1, day: 7 }
@@ -45,6 +45,17 @@ fn reconsider(edit series: Series, calendar: Calendar) -> Bool {
   was_held
 }
 
+// Moves the day's meetings to the same day and puts them back, and says whether they were listed.
+fn pin(edit series: Series, calendar: Calendar) -> Bool {
+  claim if result { (old series).meets(calendar, today) }
+  claim series.move_of(0, today)?.to != today
+
+  is_moved = series.move(calendar, today, today) is :moved
+  listed = Schedule(series, calendar).meetings_on(today)
+  series.put_back(today)
+  is_moved and listed == [Meeting { rule: 1, due: today, moved_to: today }]
+}
+
 fn main() -> u8 {
   var calendar = Calendar()
   calendar.mark_unavailable(today)
@@ -58,7 +69,7 @@ fn main() -> u8 {
   series.except(mondays)
   series.cancel(today)
   series.restore(today)
-  if not reconsider(edit series, calendar) { return 1 }
+  if not reconsider(edit series, calendar) or not pin(edit series, calendar) { return 1 }
 
   schedule = Schedule(series, calendar)
   is_right = calendar.is_available(today)
