@@ -117,22 +117,17 @@ fn Series.days_due_in(self, calendar: Calendar, window: Window) -> List<Slot> {
     result.count_of(slot) == Int(window.has(slot) and @has_due(calendar, slot))
   }
 
-  claim every slot in result { scan.has_date(slot) } by {
-    count_of_positive(result, slot)
-    @is_due_on_dates(calendar, slot)
-  }
+  claim every slot in result { scan.has_date(slot) } by { count_of_positive(result, slot) }
 
   var found = List<Slot>()
   for number in window.first / 32..window.last / 32 + 1 {
     month = Month(number)
     wanted = window.mask(number)
     days = @due(calendar, month, calendar.working_days(month), wanted).all & wanted
-    prove days == @due_in(calendar, number).all & wanted
     prove every bit in 0..32 {
       masks.has(days, bit)
         == (window.has(32 * number + bit) and @has_due(calendar, 32 * number + bit))
     } by {
-      prove (32 * number + bit) / 32 == number and (32 * number + bit) % 32 == bit
       if @has_due(calendar, 32 * number + bit) { @is_due_on_dates(calendar, 32 * number + bit) }
     }
 

@@ -74,9 +74,6 @@ pub inline fn Moves.new_days_in(self, month: MonthNumber) -> Mask {
     masks.has(result, bit) or every meeting: Slot { not goes_to(@get(meeting), 32 * month + bit) }
   } by {
     prove masks.has(result, bit) == has(@new_days, 32 * month + bit)
-    prove every meeting: Slot {
-      is_listed(@by_new_day, 32 * month + bit, meeting) == goes_to(@get(meeting), 32 * month + bit)
-    }
   }
 
   @new_days.mask(month, _ => 0)

@@ -45,8 +45,6 @@ pub fn Series.move(edit self, calendar: Calendar, from: Date, to: Date) -> MoveO
 
   for done, held in meetings {
     invariant are_moved(old @parts, @parts, calendar, meetings[..done], to)
-    invariant (@moves_earlier or not old @moves_earlier) and (@moves_later or not old @moves_later)
-    invariant are_flagged(@parts, @has_moves, @moves_earlier, @moves_later)
 
     was_working = calendar.is_available(held.due)
     @parts.move(held.at, Move { original: held.due, was_working, to })

@@ -41,7 +41,6 @@ pub proof fn no_meeting_passes_a_working_day(meetings: Series, calendar: Calenda
   } by {
     if meetings.move_of(at, original) is some(move) {
       prove holds_one_moved_to(meetings, calendar, move.to, held)
-      prove is_closed_between(calendar, move.to, held)
     }
   }
 }

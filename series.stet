@@ -216,10 +216,7 @@ inline fn Series.due_months(self) -> (MonthNumber, MonthNumber) {
     }
   })
 
-  for at, entry in @parts.entries() {
-    invariant @is_due_between(first, last, @parts.rules().size)
-    invariant every passed in 0..at { is_moved_between(@parts.entries()[passed], first, last) }
-
+  for entry in @parts.entries() {
     if entry.moves?.new_span() is some((start, end)) {
       (first, last) = (min(first, start), max(last, end))
     }

@@ -88,10 +88,6 @@ proof fn Series.lists_what_it_holds(self, calendar: Calendar, date: Date, listed
     }
   }
 
-  prove every held: Held { listed.has(held) == @lists(calendar, date, held) } by {
-    count_of_positive(listed, held)
-  }
-
   prove every at in 0..@parts.rules().size {
     every due: Date {
       if @holds_as(at, due, calendar, date) {
@@ -125,7 +121,6 @@ proof fn Series.numbers_each_once(
       meetings[i].due != meetings[j].due or meetings[i].rule != meetings[j].rule
     }
   } by {
-    prove @lists(calendar, date, all[i]) and @lists(calendar, date, all[j])
     if all[i] == all[j] { count_of_repeated(all, i, j) }
     if all[i].at < all[j].at { @parts.counts_up(all[i].at + 1, all[j].at) }
     if all[j].at < all[i].at { @parts.counts_up(all[j].at + 1, all[i].at) }

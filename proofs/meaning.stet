@@ -54,7 +54,6 @@ proof fn Series.moves_as_meant(self, calendar: Calendar, day: Date) {
     }
   } by {
     @is_brought(at, original, calendar)
-    if @move_of(at, original) is some(move) { prove @sends_moved(calendar, move.to, day) }
   }
 
   prove every at in 0..@parts.entries().size {
@@ -88,13 +87,6 @@ proof fn Series.is_brought(self, at: Int, original: Date, calendar: Calendar) {
         slot_of(move.to),
       )
   }
-
-  if @move_of(at, original) is some(move)
-      and @called_off_by(at, original) is none
-      and @allows_moved(calendar, move) {
-    prove @is_live(@parts.entries()[at], calendar, @parts.meeting_on(at, original))
-    prove @brings(@parts.entries()[at], calendar, slot_of(move.to))
-  }
 }
 
 proof fn sends_one_more(
@@ -119,7 +111,6 @@ proof fn sends_one_more(
   }
 
   prove before.parts.date_of(added, rule.term.start(slot_of(due))) is none
-  prove before.parts.move_of(added, rule.term.start(slot_of(due))) is none
   prove after.rule_sends(added, calendar, due, held)
     == (rule.is_due(calendar, due) and lands(calendar, shift, due, held))
 }
@@ -190,12 +181,6 @@ proof fn Series.sends_by_sliding(self, calendar: Calendar, due: Date, held: Date
     == ((@names(calendar, count, :skip, due) and lands(calendar, :skip, due, held))
       or (@names(calendar, count, :earlier, due) and lands(calendar, :earlier, due, held))
       or (@names(calendar, count, :later, due) and lands(calendar, :later, due, held)))
-
-  prove every (role, rule) in @parts.rules() {
-    if rule.is_due(calendar, due) {
-      lands(calendar, shift_of(role), due, held) == lands(calendar, sliding(role), due, held)
-    }
-  }
 }
 
 // Says that one of the first `count` rules slides this way, and has a meeting due on this day that

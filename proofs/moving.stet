@@ -114,11 +114,6 @@ proof fn Series.has_both_kinds(self, calendar: Calendar, day: Slot) {
   (ruled, due) = (@ruled_in(calendar, day / 32), @due_in(calendar, day / 32))
 
   claim @adds_moved(ruled, due, calendar, day, u32.max_value(), @parts.entries().size)
-
-  prove every shift: Shift {
-    masks.has(@moved_in(calendar, day / 32, shift, 32), day % 32)
-      == @has_moved(calendar, @parts.entries().size, shift, day)
-  }
 }
 
 proof fn Series.has_all_moved(
@@ -143,8 +138,6 @@ proof fn Series.has_all_moved(
         and masks.has(found.later, bit) == masks.has(due.later, bit)
     }
   } by {
-    prove @adds_moved(ruled, found, calendar, 32 * month + bit, wanted, @parts.entries().size)
-    prove (32 * month + bit) / 32 == month and (32 * month + bit) % 32 == bit
     @has_both_kinds(calendar, 32 * month + bit)
   }
 

@@ -52,7 +52,6 @@ internal proof fn Rule.is_asked_as_before(self, before: Calendar, after: Calenda
   prove masks.with_bit(closed, bit, true) == reopened
     and (not masks.has(open, bit) or reopened == open)
   @has_days_with(before, month, open)
-  @has_days_with(after, month, closed)
   @has_the_same_days_with(before, after, month, reopened, reopened)
   if @stencil.scope is :any_day {
     @has_the_same_days_with(before, after, month, open, closed)

@@ -70,8 +70,6 @@ spec fn Series.has_due(self, calendar: Calendar, slot: Slot) -> Bool {
 proof fn Series.is_due_on_dates(self, calendar: Calendar, slot: Slot) {
   require @has_due(calendar, slot)
   claim scan.has_date(slot)
-
-  prove masks.has(Month(slot / 32).all_days(), slot % 32)
 }
 
 // Says that these are the window's days when a meeting is due, as far as the slot before `end`.
