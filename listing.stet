@@ -57,7 +57,7 @@ fn Series.held_on(self, calendar: Calendar, date: Date) -> List<Held> {
 }
 
 // Adds the meetings that are due on the day, and would be displaced toward the date.
-fn Series.list_due(self, edit found: List<Held>, calendar: Calendar, day: Date, date: Date) {
+inline fn Series.list_due(self, edit found: List<Held>, calendar: Calendar, day: Date, date: Date) {
   claim every held: Held {
     found.count_of(held)
       == (old found).count_of(held) + Int(held.day() == day and @picks(calendar, date, held))

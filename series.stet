@@ -157,16 +157,19 @@ pub fn Series.call_off(edit self, calendar: Calendar, date: Date) -> Bool {
   claim @parts.rules() == (old @parts).rules() and @cancels_the_same(old self)
   claim @moves_the_same(old self)
 
+  // The mask is the quicker way to find that there's nothing.
+  proof @meets_as_meant(calendar, date)
+  if not masks.has(@meeting_days(calendar, months.month_of(date)), date.day - 1) { return false }
+
   meetings = @held_on(calendar, date)
   proof @lists_what_it_holds(calendar, date, meetings)
   for done, held in meetings {
     invariant are_called_off(old @parts, @parts, meetings[..done], date)
-    invariant done > 0 or identical(@parts, old @parts)
 
     @parts.call_off(held.at, held.due, date)
   }
 
-  not meetings.is_empty()
+  true
 }
 
 // Brings back every meeting that `call_off` dropped when it was given this date.
