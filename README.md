@@ -1,5 +1,5 @@
 # meetmask
-A Stet package for repeating meetings. It compiles a rule such as "the last working Thursday" into seven words, and builds a 31-bit mask of its days for any month. Rules combine, take exceptions and move off unavailable days. The next meeting, the previous one and the first clash between two series are found by scanning those masks, up to 30 months at once.
+A Stet package for repeating meetings. It compiles a rule such as "the last working Thursday" into seven words, and builds a 31-bit mask of its days for any month. Rules combine, take exceptions and shift off unavailable days, and a single meeting can be called off or moved. The next meeting, the previous one and the first clash between two series are found by scanning those masks, up to 30 months at once.
 
 Add it with `stet add DIR scope/meetmask`, where DIR is this folder. Your first `stet release` takes up to a minute longer, while it proves the package's claims again.
 
@@ -46,7 +46,7 @@ An interval runs both ways from its date, so give `starts` too if nothing comes 
 | `Calendar(work_week)` | Makes a calendar. The work week is Monday to Friday unless it's given, and other days are unavailable. |
 | `calendar.mark_unavailable(date)`, `mark_available(date)` | Overrides the work week for one day. |
 | `calendar.is_available(date)`, `mask(month)` | Reads the working days. |
-| `rule.mask(calendar, month)` | Returns the days when a rule's meetings are due, before any moves. |
+| `rule.mask(calendar, month)` | Returns the days when a rule's meetings are due, before any is displaced or moved. |
 | `series.add(rule, shift)` | Adds a rule's meetings. One that's due on an unavailable day moves to the nearest working day `:earlier` or `:later`, or with `:skip` isn't held. Meetings on one day become one. |
 | `series.except(rule)`, `limit_to(rule)` | Drops the meetings that are due on the rule's days, or those that aren't. |
 | `series.cancel(date)`, `restore(date)` | Drops any meeting that's due on that date or moves onto it, or undoes that. |
@@ -75,11 +75,66 @@ A search returns `:found(date)` or `:nothing_as_far_as(date)`. It goes to the en
 - If several meetings have merged on the date, it calls off all of them. If the series doesn't meet then, it answers false and changes nothing, even if a meeting was due that day and has moved.
 - A meeting belongs to one rule, and is known by the date when it's due. If the rule has `nth`, it's known instead by the month, quarter or year that it's counted in, whichever date that comes to.
 - Nothing else is dropped. Another meeting may still be displaced onto the date, and a rule that's added afterward keeps all of its meetings.
-- `reinstate` takes the date that you gave `call_off`. Those meetings then fall where the calendar puts them, and exceptions, limits and canceled dates apply as ever.
+- `reinstate` takes the date that you gave `call_off`. Those meetings then fall where the calendar puts them, or from their new dates if they've been moved, and exceptions, limits and canceled dates apply as ever.
 
 **Use `cancel` to keep a date free** of the series. It remembers the date, and not a meeting. If the calendar then changes so that the meeting neither is due on that date nor lands on it, the meeting is held again.
 
 `reinstate` doesn't undo `cancel`, and `restore` doesn't undo `call_off`.
+
+### Moving a meeting
+This finds a clash, and settles it by holding one of the two meetings a day early.
+
+```stet
+import scope/meetmask { Calendar, Pattern, Rule, Schedule, Series }
+import time { Date }
+
+fn main() {
+  calendar = Calendar()
+  var close = Series(), review = Series()
+  close.add(Rule.compile(Pattern { working_days_only: true, nth: :in_month(-1) }), :earlier)
+  review.add(Rule.compile(Pattern { weekdays: [:friday], nth: :in_month(-1) }), :earlier)
+
+  today = Date { year: 2027, month: 1, day: 7 }
+  :found(clash) =
+    Schedule(close, calendar).first_clash(Schedule(review, calendar), today) else return
+  day_before = clash.plus_days(-1) else return
+  match close.move(calendar, clash, day_before) {
+    :moved => {}
+    :no_meeting => Console.print("There's no meeting on {clash}")
+    :unavailable | :canceled => Console.print("{day_before} isn't free")
+  }
+
+  for meeting in Schedule(close, calendar).meetings_on(day_before) {
+    if meeting.moved_to is some(date) {
+      Console.print("Moved from {meeting.due} to {date}")  // 2027-01-29 to 2027-01-28
+    }
+  }
+
+  if Schedule(close, calendar).first_clash(Schedule(review, calendar), today) is :found(next) {
+    Console.print("The first clash is now on {next}")  // 2027-02-26
+  }
+}
+```
+
+`move` takes every meeting that's held on the first date, on that calendar. It answers `:moved`, or else changes nothing and gives the first of these that applies: `:no_meeting` on the first date, or a new date that's `:unavailable` or `:canceled`.
+- A meeting is known as it is for calling off. Its *original date* is the day when it was due just before its first move, and moving it again doesn't change that.
+- It may go any distance either way, past other meetings or outside its rule's start and end, and merges with any that's there. Moving it to the date that it's on counts as a move.
+- From then on it's due on the new date, with any calendar. Marking its original date unavailable, or canceling that date, doesn't drop it.
+- If the new date is unavailable, the meeting is displaced from there or skipped, by the shift that you gave `add`. So choose that with care even for a rule that names only working days.
+- It isn't held while the new date, or the day where it lands, is canceled.
+- Exceptions and limits, old or new, look only at its original date. If that was a working day when the meeting was first moved, a limit still counts it as one.
+- `call_off` takes the date when it's held, as ever, and it's still moved once it's reinstated.
+
+`put_back` takes the date of a meeting's latest move, and not a day that it's been displaced to. Every such meeting goes back to its rule as if it had never been moved, but one that's called off stays off.
+
+### Listing a day's meetings
+`meetings_on` gives a `Meeting` for each one that's held on the date, so merged meetings are listed one by one. They're in the order of `due`, and then of `rule`.
+
+| Field | What it is |
+|-|-|
+| `rule` | Which rule it belongs to, counting from 1 in the order added. Exceptions and limits aren't counted. |
+| `due` | The date when it's due by its rule, or its original date if it's moved. |
+| `moved_to` | The date that it was last moved to, or none. |
 
 ## Speed
 On one x86-64 core with AVX-512, bench/firm.stet takes about 0.5 s and 12 MB. It builds 40 series for each of 2,000 people, and asks for 4.8 million masks, 18 million next or previous meetings and 1.6 million first clashes. With only AVX2 it takes about 0.6 s.
@@ -95,14 +150,18 @@ bench/main.stet times single calls, on series of one rule:
 The usual ones are worked out with a month in each lane of a vector. These go a month at a time:
 - a series with an interval that doesn't repeat in four weeks or in a year, such as every tenth day or every third week
 - a series that counts in a quarter or a year, unless that's for its first or last working day, or for one of its first or last four Mondays (or another weekday) with no `working_days_only`
-- a series that has ever had a meeting called off, even if it's been reinstated
+- a series that has ever had a meeting called off or moved, even if it's been reinstated or put back
 - any series on a calendar that has ever had a whole month unavailable
 
-A long search skips the centuries that only repeat what it has seen, so finding nothing in 8,000 years takes about 2 µs. With an interval of that first kind it can't skip, and takes about 3 to 15 ms. Nor can it skip between a calendar's first and last marked dates, or between a series' first and last canceled dates once it has had more than five, or between the first and last meetings that a rule has had called off. Otherwise the time grows with the number of rules in a series, and not with the number of marked or canceled dates or of meetings called off, apart from whole months that a displaced meeting has to cross.
+A long search skips the centuries that only repeat what it has seen, so finding nothing in 8,000 years takes about 2 µs. With an interval of that first kind it can't skip, and takes about 3 to 15 ms. Nor can it skip between a calendar's first and last marked dates, or between a series' first and last canceled dates once it has had more than five, or between the first and last meetings that a rule has had called off, or had moved, or between the first and last dates that it's had them moved to. Otherwise the time grows with the number of rules in a series, and not with the number of marked or canceled dates or of meetings called off, apart from whole months that a displaced meeting has to cross.
 
 **Calling off** moves a usual series to the "Others" column for good. Its masks and searches take about three times as long, a first clash with it about ten times, and finding nothing in 8,000 years about 50 µs. `cancel` keeps a series in the first column. A `call_off` and its `reinstate` take about 0.2 µs together, however many there have been, and longer beside a long closure. Each date takes about 100 bytes, and a rule takes 48 more for each year from its first meeting called off to its last. A series that has never had one called off pays none of this.
 
-A series takes 64 bytes, and allocates nothing if it has one usual rule, up to five canceled dates and nothing called off. A calendar takes 48 bytes for each year from its first marked date to its last. The package adds a 120 KB table of months to a program.
+**Moving** also puts a series in the "Others" column for good. Its masks and searches take about four times as long as a usual one's, and a first clash with it about twelve times. A month's mask takes about 15 ns more for each of its dates that has had a meeting moved to it. Moves to other months add nothing, unless they're to unavailable days of the months that a meeting could be displaced from. Of the meetings that are moved to one date, a mask stops at the first that's still held, so it only goes through them all if they've all been called off or dropped. A search that crosses 7,000 years between two new dates takes about 2 ms. A `move` and its `put_back` take about 0.3 µs together for each meeting, and longer beside a long closure. Each moved meeting takes about 250 bytes, and a rule takes 48 more for each year that its moved meetings span, and 48 for each year that their new dates do. A series that has never had one moved pays none of this.
+
+A day's list takes about 0.1 µs for one meeting, and allocates. It doesn't change a series' column.
+
+A series takes 64 bytes, and allocates nothing if it has one usual rule, up to five canceled dates and nothing called off or moved. A calendar takes 48 bytes for each year from its first marked date to its last. The package adds a 120 KB table of months to a program.
 
 ## What's proved
 These hold for every pattern, series, calendar and date. They're proved of the code that callers run, with its vectors and its skipped centuries.
@@ -114,7 +173,7 @@ These hold for every pattern, series, calendar and date. They're proved of the c
 - A rule knows its meetings by their due dates, or with `nth` by their terms, and no term has two.
 
 **Series**
-- A series meets on a day exactly when one of its rules has a meeting that lands there and isn't called off, no exception or limit drops that meeting on the day when it's due, and neither day is canceled.
+- A series meets on a day exactly when one of its rules has a meeting that lands there and isn't called off, no exception or limit drops that meeting on the day when it's due, and neither day is canceled. A moved meeting is due on its new date, but exceptions and limits look at its original one.
 - A meeting that's due on a working day stays there. Any other is skipped, or lands on the nearest working day in its own rule's direction, however many months away that is. So none is ever on an unavailable day.
 - Adding a rule, an exception or a limit, or canceling or restoring a date, does that and changes nothing else.
 - `mask` and `meets_on` both give those days. No mask has a day past its month's end.
@@ -123,7 +182,15 @@ These hold for every pattern, series, calendar and date. They're proved of the c
 - `call_off` answers whether the series meets on that date, and changes nothing if it doesn't.
 - The meetings that it held on that date are then held on no day, with any calendar. Every other meeting is held just where it would have been, so on the same calendar only that date changes.
 - `reinstate` brings back the meetings that were called off by its date, and no others. No other call brings one back, and a rule that's added has none called off.
-- Neither call changes the rules or the canceled dates.
+- Neither call changes the rules, the canceled dates or any move.
+
+**Moving and listing**
+- `move` gives the first refusal that applies, and then changes nothing. Otherwise every meeting that was held on the first date is held on the new one, with that calendar, and keeps its original date.
+- With any calendar, a moved meeting is held on one day at most. That's its new date, or else the nearest working day in the direction that `add` was given, if the new date is unavailable.
+- Moving or putting back leaves every other meeting held just where it would have been, with any calendar. Neither call changes the rules, the canceled dates or what's called off.
+- `put_back` undoes the moves whose latest date is the one given, and no others. A meeting that's moved and put back is held as if it had never been moved. No call but these two changes a move.
+- Marking a moved meeting's original date unavailable doesn't drop it, if that was a working day when it was first moved and the meeting is held on some other day.
+- A day's list has every meeting that's held that day, once each and in order, with its rule's number and its dates. It has nothing else, and is empty exactly when the series doesn't meet.
 
 **Searches**
 - Each of the four searches finds a day in its range when the series meets, and misses no nearer one.
@@ -133,15 +200,15 @@ These hold for every pattern, series, calendar and date. They're proved of the c
 - No call panics, and a search always ends and never allocates.
 
 ### Where the proofs stop
-They're only as right as the two files that say what the words mean. naming.stet says which patterns are valid, which days they name and when two days stand for one meeting, along with `Interval.has` in cycle.stet and `is_possible` there and in position.stet. meaning.stet says when a series meets. proved.stet has the laws that span several calls, and proofs/ has the lemmas, which a reader can skip. Weekdays and the lengths of months are those of Stet's `time` module.
+They're only as right as the two files that say what the words mean. naming.stet says which patterns are valid, which days they name and when two days stand for one meeting, along with `Interval.has` in cycle.stet and `is_possible` there and in position.stet. meaning.stet says when a series meets and what a day's list has, along with `count_adding` in parts.stet, which numbers the rules, and `would_be_due` in rule.stet. proved.stet has the laws that span several calls, and proofs/ has the lemmas, which a reader can skip. Weekdays and the lengths of months are those of Stet's `time` module.
 
 Two facts are checked for every date when the package is built, and the proofs rely on them. One is that the table of months is right. The other is that any 68 years in a row have every kind of year, or any 248 for a rule that repeats in four weeks, which is what lets a search skip centuries. No proof relies on a check at run time.
 
 ## What's only tested
-- That naming.stet and meaning.stet say what this page does. The package is compared with worked examples, and with a plain version that steps through the days and shares no code with it (tests/plain.tests). That runs on random rules and calendars, for up to seven years anywhere in the dates, and with closures of up to two years or no work week at all. It's also compared after each of a random run of steps that call off, reinstate, cancel, add rules and change the calendar.
+- That naming.stet and meaning.stet say what this page does. The package is compared with worked examples, and with a plain version that steps through the days and shares no code with it (tests/plain.tests). That runs on random rules and calendars, for up to seven years anywhere in the dates, and with closures of up to two years or no work week at all. It's also compared after each of a random run of steps that move, put back, call off, reinstate, cancel, add rules, exceptions and limits, and change the calendar. Those that move also compare each day's list.
 - Which `PatternError` a bad pattern gets.
 - The defaults, which are a week of Monday to Friday and a search to the end of the dates.
-- That the usual series take the quick path, and that a long search does skip. A slower way would give the same answers. The times above are measured by hand.
-- That a program which imports the package can be released, even under `must not panic`. slow/importers.sh releases three, and checks that no proof is near the prover's limit. It takes about four minutes, so run it by hand after changing the code or the proofs.
+- That the usual series take the quick path, and that a long search does skip. A slower way would give the same answers. The times above are measured by hand, as is that moves to other months don't slow a mask.
+- That a program which imports the package can be released, even under `must not panic`. slow/importers.sh releases four, and checks that no proof is near the prover's limit. It takes about seven minutes, so run it by hand after changing the code or the proofs.
 
-Searches over centuries are also compared with a scan of every month, for many kinds of rare rule and anywhere in the dates (sweep.tests). test/all_dates.stet runs a few series forward and backward through all 10,000 years, and calls off and reinstates a meeting on each of their days.
+Searches over centuries are also compared with a scan of every month, for many kinds of rare rule and anywhere in the dates (sweep.tests). test/all_dates.stet runs a few series forward and backward through all 10,000 years, and calls off, reinstates, moves and puts back a meeting on each of their days.

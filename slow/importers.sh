@@ -25,8 +25,17 @@ cp proofs/*.stet "$scratch/bare/proofs"
   { cat "$scratch/proved"; exit 1; }
 if grep 'millions of steps' "$scratch/proved"; then exit 1; fi
 
-sed -n '/^```stet$/,/^```$/p' README.md | grep -v '^```' | release readme
+# Prints the README's program of this number.
+example() {
+  awk -v wanted="$1" '/^```/ { inside = /stet/ && ++count == wanted; next } inside' README.md
+}
+
+example 1 | release readme
 test "$("$scratch/readme/out/main")" = "The board meets on 2027-01-13"
+
+example 2 | release moving
+test "$("$scratch/moving/out/main")" = "Moved from 2027-01-29 to 2027-01-28
+The first clash is now on 2027-02-26"
 
 release demo < demo/main.stet
 
