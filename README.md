@@ -209,6 +209,6 @@ Two facts are checked for every date when the package is built, and the proofs r
 - Which `PatternError` a bad pattern gets.
 - The defaults, which are a week of Monday to Friday and a search to the end of the dates.
 - That the usual series take the quick path, and that a long search does skip. A slower way would give the same answers. The times above are measured by hand, as is that moves to other months don't slow a mask.
-- That a program which imports the package can be released, even under `must not panic`. slow/importers.sh releases four, and checks that no proof is near the prover's limit. It takes about seven minutes, so run it by hand after changing the code or the proofs.
+- That a program which imports the package can be released, even under `must not panic`. slow/importers.sh releases four, and checks that no proof is near the prover's limit. It takes up to ten minutes, so run it by hand after changing the code or the proofs.
 
 Searches over centuries are also compared with a scan of every month, for many kinds of rare rule and anywhere in the dates (sweep.tests). test/all_dates.stet runs a few series forward and backward through all 10,000 years, and calls off, reinstates, moves and puts back a meeting on each of their days.
