@@ -1,7 +1,7 @@
 # Notes
 
 ## Open questions
-1. Should a limit that names only working days drop a moved meeting once its original date is marked unavailable? The ticket says that such a mark doesn't drop it, and also that limits look at that date. For now the meeting is kept, since losing it silently would be worse: if the original date was a working day when the meeting was first moved, a limit still counts it as one.
+There are none.
 
 ## Rules that must always hold
 1. My meetings fall on the days that their rules name, and on no others, unless they're displaced or I moved them.
@@ -17,6 +17,10 @@
 11. A meeting that I moved is held on one day at most, however the calendar changes, and that's the date I chose or the day it's displaced to from there.
 12. Moving a meeting, or putting it back, changes no other meeting.
 13. A day's list has every meeting that's held that day, once each, and is empty exactly when the series doesn't meet.
+14. A limit to working days doesn't drop a moved meeting when its original date becomes unavailable.
+15. On the calendar that I gave, clearing loses no meeting that's held on my date or later.
+16. Clearing again straight away, with that calendar and the same or an earlier date, changes nothing.
+17. A meeting that's been cleared out can't be brought back by reinstating or putting back.
 
 ## Other rules
 - A rule's start and end don't change how `nth` counts, so a second Tuesday is still counted from the 1st.
@@ -24,3 +28,6 @@
 - `call_off` and `move` only take meetings that are held at the time. One that would have merged with them, but for an exception, a limit or a canceled due date, is left as it was, and is held if that stops applying.
 - A meeting that's already called off stays under the date that it was called off by, even if it would now land on a date that's called off later.
 - Exceptions and limits are worked out for a moved meeting on the calendar that's asked about. So if one counts working days, marking some other date can make it drop the meeting, as it can any meeting.
+- A meeting that was moved into the past is cleared out even if its original date is still to come, and doesn't return to that date.
+- Clearing doesn't close the past. A meeting can still be moved there afterward, and is held until the series is next cleared.
+- If a rule counts working days, a meeting that's in the past on one calendar may be due later on another. It's kept there, and if it's called off, it stays off until it's reinstated.
