@@ -117,6 +117,10 @@ internal fn Calendar.surroundings(self, slot: Slot) -> Window {
   }
 }
 
+internal fn Calendar.last_working_day_before(self, date: Date) -> Slot? {
+  Window { first: 0, last: slot_of(date) - 1 }.last_set(month => @working_days(Month(month)))
+}
+
 inline fn usual_days(week: Beat, month: Month) -> Mask {
   claim every bit in 0..32 {
     if masks.has(result, bit) { bit < 31 - month.lacks }

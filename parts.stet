@@ -46,6 +46,11 @@ pub type Part {
 }
   claim @is_plain == @stencil.is_plain()
 
+// The rule has to be simple for this to be all of it.
+inline fn Part.new(role: Role, rule: Rule) -> Part {
+  Part { role, is_plain: rule.stencil.is_plain(), stencil: rule.stencil, term: rule.term }
+}
+
 fn Part.due_days(self, calendar: Calendar, month: Month) -> Mask {
   Rule.of(@stencil, @term).due_days(calendar, month)
 }
@@ -130,6 +135,14 @@ fn Entry.put_back(edit self, date: Date) {
   if edit @moves is some(moves) { moves.put_back(date) }
 }
 
+fn Entry.clear_before(edit self, start: Slot) {
+  if not @role.adds() { return }
+
+  @rule = @rule.not_before(start)
+}
+
+fn Entry.is_simple(self) -> Bool { @rule.is_simple() and @called_off is none and @moves is none }
+
 // Most series have one simple rule, which takes no allocation. If any rule isn't simple, or has had
 // a meeting called off or moved, all of them are kept whole.
 pub type Parts = one([Part; 1]) | several(List<Part>) | irregular(List<Entry>)
@@ -189,7 +202,7 @@ pub fn Parts.add(edit self, role: Role, rule: Rule) {
 
   if not rule.is_simple() { @keep_whole() }
 
-  part = Part { role, is_plain: rule.stencil.is_plain(), stencil: rule.stencil, term: rule.term }
+  part = Part(role, rule)
   match edit self {
     :one(only) => self = :several([only[0], part])
     :several(list) if list.is_empty() => self = :one([part])
@@ -211,6 +224,17 @@ fn Parts.keep_whole(edit self) {
   parts = @simple() else return
   self =
     :irregular(parts.map(part => Entry { role: part.role, rule: Rule.of(part.stencil, part.term) }))
+}
+
+// Undoes `keep_whole`, if no rule needs it.
+fn Parts.simplify(edit self) {
+  :irregular(list) = self else return
+  if not list.all(entry => entry.is_simple()) { return }
+
+  self = match list {
+    [only] => :one([Part(only.role, only.rule)])
+    else => :several(list.map(entry => Part(entry.role, entry.rule)))
+  }
 }
 
 // Returns the rules if they're kept whole, and otherwise nothing.
@@ -352,6 +376,16 @@ pub fn Parts.put_back(edit self, date: Date) {
   if edit self is :irregular(list) {
     for edit entry in list { entry.put_back(date) }
   }
+}
+
+// Drops the meetings that are due before this day.
+pub fn Parts.clear_before(edit self, start: Slot) {
+  @keep_whole()
+  if edit self is :irregular(list) {
+    for edit entry in list { entry.clear_before(start) }
+  }
+
+  @simplify()
 }
 
 // Visits each rule's role, and a stencil that has all of the rule's days.

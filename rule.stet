@@ -8,7 +8,7 @@ import ./cycle { Cycle, Interval }
 import ./masks { Mask }
 import ./months { Beat, Month, MonthNumber, Weekday }
 import ./position { Nth, Position }
-import ./scan { slot_of }
+import ./scan { Slot, slot_of }
 import ./stencil { MonthsOfYear, Stencil }
 import ./term { Term }
 
@@ -276,6 +276,11 @@ internal inline fn Rule.last_month(self) -> MonthNumber { @stencil.last_month() 
 
 internal fn Rule.of(whole: Stencil, term: Term) -> Rule {
   Rule { stencil: whole, term, cycle: :unbroken, position: none }
+}
+
+// Returns the rule as if it didn't start before this day. It may then end before it starts.
+internal fn Rule.not_before(self, start: Slot) -> Rule {
+  Rule { ..self, stencil: Stencil { ..@stencil, starts: max(@stencil.starts, u32(start)) } }
 }
 
 internal inline fn Rule.has_cycle(self) -> Bool { @cycle is not :unbroken }

@@ -1,6 +1,13 @@
 // Combines rules and their exceptions into one series of meetings.
 
-part listing, meaning, moving, proofs/listing, proofs/meaning, proofs/moving, proofs/series
+part clearing
+part listing
+part meaning
+part moving
+part proofs/listing
+part proofs/meaning
+part proofs/moving
+part proofs/series
 
 import time { Date }
 import ./calendar { Calendar }
