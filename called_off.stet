@@ -1,4 +1,4 @@
-// The meetings of one rule that have been called off.
+// The meetings of one rule that have been called off, or cleared out before they were due.
 
 import time { Date }
 import ./day_set { DaySet }
@@ -7,17 +7,21 @@ import ./months { MonthNumber }
 import ./scan { Slot }
 import ./term { Term }
 
+// Why a meeting isn't held with any calendar. Either it was called off by this date, or it had been
+// moved into a past that's been cleared, and then it can't be reinstated.
+pub type Absence = called_off(Date) | cleared
+
 // Each meeting is known by the start of its term. It's in `meetings`, for masks to be made from,
-// and it's listed under the date that it was called off by. `dates` is what both of them stand for.
+// and it's listed under its absence. `absences` is what both of them stand for.
 pub type CalledOff {
   meetings: DaySet,
-  by_date: Map<Date, List<Slot>>,
-  dates: ProofOnly<SpecMap<Slot, Date>>,
+  by_absence: Map<Absence, List<Slot>>,
+  absences: ProofOnly<SpecMap<Slot, Absence>>,
 }
-  claim every meeting: Slot { has(@meetings, meeting) == @dates.has(meeting) }
+  claim every meeting: Slot { has(@meetings, meeting) == @absences.has(meeting) }
   claim every meeting: Slot {
-    every date: Date {
-      is_listed(@by_date, date, meeting) == (@dates.get(meeting) == date)
+    every absence: Absence {
+      is_listed(@by_absence, absence, meeting) == (@absences.get(meeting) == absence)
     }
   }
 
@@ -25,30 +29,33 @@ spec fn has(meetings: DaySet, meeting: Slot) -> Bool {
   masks.has(meetings.mask(meeting / 32, _ => 0), meeting % 32)
 }
 
-spec fn is_listed(by_date: Map<Date, List<Slot>>, date: Date, meeting: Slot) -> Bool {
-  by_date.get(date) is some(listed) and listed.has(meeting)
+spec fn is_listed(by_absence: Map<Absence, List<Slot>>, absence: Absence, meeting: Slot) -> Bool {
+  by_absence.get(absence) is some(listed) and listed.has(meeting)
 }
 
 pub fn CalledOff.new() -> CalledOff {
-  claim every meeting: Slot { result.date_of(meeting) is none }
+  claim every meeting: Slot { result.absence_of(meeting) is none }
 
-  CalledOff { meetings: DaySet.new(), by_date: Map(), dates: proof_only(SpecMap<Slot, Date>()) }
+  CalledOff {
+    meetings: DaySet.new(),
+    by_absence: Map(),
+    absences: proof_only(SpecMap<Slot, Absence>()),
+  }
 }
 
-// Returns the date that the meeting was called off by, if it was.
-pub spec fn CalledOff.date_of(self, meeting: Slot) -> Date? { @dates.get(meeting) }
+pub spec fn CalledOff.absence_of(self, meeting: Slot) -> Absence? { @absences.get(meeting) }
 
-// Returns the days of the month whose meeting, if they have one, is called off.
+// Returns the days of the month whose meeting, if they have one, is here.
 pub fn CalledOff.mask(self, term: Term, month: MonthNumber) -> Mask {
   claim every bit in 0..32 {
-    masks.has(result, bit) == (@date_of(term.start(32 * month + bit)) is not none)
+    masks.has(result, bit) == (@absence_of(term.start(32 * month + bit)) is not none)
   }
 
   term.days_of(@meetings, month)
 }
 
 pub fn CalledOff.has(self, meeting: Slot) -> Bool {
-  claim result == (@date_of(meeting) is not none)
+  claim result == (@absence_of(meeting) is not none)
 
   masks.has(@meetings.mask(meeting / 32, _ => 0), meeting % 32)
 }
@@ -56,41 +63,47 @@ pub fn CalledOff.has(self, meeting: Slot) -> Bool {
 // Returns two months that all of the meetings' terms start between.
 pub fn CalledOff.span(self) -> (MonthNumber, MonthNumber)? {
   claim every meeting: Slot {
-    @date_of(meeting) is none or (result is some((first, last)) and first <= meeting / 32 <= last)
+    @absence_of(meeting) is none
+      or (result is some((first, last)) and first <= meeting / 32 <= last)
   }
 
   @meetings.span()
 }
 
-// A meeting that's already here keeps the date that it has.
-pub fn CalledOff.add(edit self, added: Slot, date: Date) {
+// A meeting that's already here keeps the absence that it has.
+pub fn CalledOff.add(edit self, added: Slot, absence: Absence) {
   claim every meeting: Slot {
-    spec before = (old self).date_of(meeting)
-    @date_of(meeting) == if meeting == added and before is none { date } else { before }
+    spec before = (old self).absence_of(meeting)
+    @absence_of(meeting) == if meeting == added and before is none { absence } else { before }
   }
 
   if @has(added) { return }
 
   @meetings.set(added, true, _ => 0)
-  @dates = proof_only(@dates.with_entry(added, date))
-  @by_date.get_or_insert(date, []).push(added)
+  @absences = proof_only(@absences.with_entry(added, absence))
+  @by_absence.get_or_insert(absence, []).push(added)
 }
 
-// Removes the meetings that were added with this date.
-pub fn CalledOff.remove(edit self, date: Date) {
+// Removes the meetings that were added with this absence.
+pub fn CalledOff.remove(edit self, absence: Absence) {
   claim every meeting: Slot {
-    @date_of(meeting)
-      == if (old self).date_of(meeting) == date { none } else { (old self).date_of(meeting) }
+    @absence_of(meeting)
+      == if (old self).absence_of(meeting) == absence {
+        none
+      } else {
+        (old self).absence_of(meeting)
+      }
   }
 
-  listed = @by_date.swap_remove(date) else return
+  listed = @by_absence.swap_remove(absence) else return
   for at, meeting in listed {
-    invariant every other: Slot { has(@meetings, other) == @dates.has(other) }
+    invariant every other: Slot { has(@meetings, other) == @absences.has(other) }
     invariant every other: Slot {
-      @dates.get(other) == if listed[..at].has(other) { none } else { (old @dates).get(other) }
+      @absences.get(other)
+        == if listed[..at].has(other) { none } else { (old @absences).get(other) }
     }
 
     @meetings.set(meeting, false, _ => 0)
-    @dates = proof_only(@dates.without(meeting))
+    @absences = proof_only(@absences.without(meeting))
   }
 }

@@ -19,24 +19,29 @@ pub spec fn Series.sends(self, calendar: Calendar, due: Date, held: Date) -> Boo
   any at in 0..@parts.rules().size { @rule_sends(at, calendar, due, held) }
 }
 
-// Says the same of the rule in this position. It sends no meeting that's called off or moved.
+// Says the same of the rule in this position. It sends no meeting that's absent or moved.
 pub spec fn Series.rule_sends(self, at: Int, calendar: Calendar, due: Date, held: Date) -> Bool {
   if not (0 <= at < @parts.rules().size) { return false }
 
   (role, rule) = @parts.rules()[at]
   role.adds()
     and rule.is_due(calendar, due)
-    and @called_off_by(at, due) is none
+    and @absence_of(at, due) is none
     and @move_of(at, due) is none
     and lands(calendar, shift_of(role), due, held)
 }
 
-// Returns the date that a meeting was called off by, if it was. The meeting is given by its rule's
-// position and any day that it could be due on, and no calendar comes into it.
-pub spec fn Series.called_off_by(self, at: Int, meeting: Date) -> Date? {
+// Returns a meeting's absence, if it has one. The meeting is given by its rule's position and any
+// day that it could be due on, and no calendar comes into it.
+pub spec fn Series.absence_of(self, at: Int, meeting: Date) -> Absence? {
   if not (0 <= at < @parts.rules().size) { return none }
 
-  @parts.date_of(at, @parts.rules()[at].1.term.start(slot_of(meeting)))
+  @parts.absence_of(at, @parts.rules()[at].1.term.start(slot_of(meeting)))
+}
+
+// Returns the date that it was called off by, if it was.
+pub spec fn Series.called_off_by(self, at: Int, meeting: Date) -> Date? {
+  if @absence_of(at, meeting) is some(:called_off(date)) { date } else { none }
 }
 
 // Returns the move of a meeting that's given in the same way, if it has one.
@@ -72,7 +77,7 @@ pub spec fn Series.holds_moved(
 ) -> Bool {
   move = @move_of(at, original) else return false
   move.original == original
-    and @called_off_by(at, original) is none
+    and @absence_of(at, original) is none
     and @allows_moved(calendar, move)
     and lands(calendar, shift_of(@parts.rules()[at].0), move.to, day)
     and not @is_canceled(move.to)
@@ -156,9 +161,7 @@ pub spec fn Series.cancels_the_same(self, other: Series) -> Bool {
 
 pub spec fn Series.calls_off_the_same(self, other: Series) -> Bool {
   every at: Int {
-    every meeting: Date {
-      @called_off_by(at, meeting) == other.called_off_by(at, meeting)
-    }
+    every meeting: Date { @absence_of(at, meeting) == other.absence_of(at, meeting) }
   }
 }
 

@@ -5,6 +5,7 @@ pub module
 must not panic
 
 import ./calendar
+import ./called_off
 import ./cycle
 import ./masks
 import ./months
@@ -14,6 +15,7 @@ import ./rule
 import ./schedule
 import ./series
 
+pub type Absence = called_off.Absence  // Only claims use this.
 pub type Calendar = calendar.Calendar
 pub type Interval = cycle.Interval
 pub type Mask = masks.Mask

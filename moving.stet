@@ -147,7 +147,7 @@ fn Series.live_move(self, entry: Entry, calendar: Calendar, meeting: Slot) -> Mo
   claim result == if @is_live(entry, calendar, meeting) { entry.move_of(meeting) } else { none }
 
   move = try entry.move_of(meeting)
-  if entry.is_called_off(meeting) { return none }
+  if entry.is_absent(meeting) { return none }
   if @keeps(calendar, move.original, move.was_working) { move } else { none }
 }
 

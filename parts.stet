@@ -4,7 +4,7 @@ part proofs/parts
 
 import time { Date }
 import ./calendar { Calendar }
-import ./called_off { CalledOff }
+import ./called_off { Absence, CalledOff }
 import ./masks { Mask }
 import ./months { Month, MonthNumber }
 import ./moves { Move, Moves }
@@ -77,8 +77,8 @@ pub inline fn Entry.due_days(self, calendar: Calendar, month: Month) -> Mask {
   days
 }
 
-pub fn Entry.is_called_off(self, meeting: Slot) -> Bool {
-  claim result == (@date_of(meeting) is not none)
+pub fn Entry.is_absent(self, meeting: Slot) -> Bool {
+  claim result == (@absence_of(meeting) is not none)
 
   @called_off is some(called_off) and called_off.has(meeting)
 }
@@ -103,26 +103,28 @@ fn Entry.call_off(edit self, due: Date, date: Date) {
   proved require @role.adds()
   claim @role == old @role and @rule == old @rule and identical(@moves, old @moves)
   claim every meeting: Slot {
-    @date_of(meeting)
+    @absence_of(meeting)
       == if meeting == @rule.term.start(slot_of(due)) {
-        (old self).date_of(meeting) else date
+        (old self).absence_of(meeting) else :called_off(date)
       } else {
-        (old self).date_of(meeting)
+        (old self).absence_of(meeting)
       }
   }
 
   if @called_off is none { @called_off = Box.of(CalledOff()) }
-  if edit @called_off is some(called_off) { called_off.add(@rule.term.start(slot_of(due)), date) }
+  if edit @called_off is some(called_off) {
+    called_off.add(@rule.term.start(slot_of(due)), :called_off(date))
+  }
 }
 
 fn Entry.reinstate(edit self, date: Date) {
   claim @role == old @role and @rule == old @rule and identical(@moves, old @moves)
   claim every meeting: Slot {
-    spec before = (old self).date_of(meeting)
-    @date_of(meeting) == if before == date { none } else { before }
+    spec before = (old self).absence_of(meeting)
+    @absence_of(meeting) == if before == :called_off(date) { none } else { before }
   }
 
-  if edit @called_off is some(called_off) { called_off.remove(date) }
+  if edit @called_off is some(called_off) { called_off.remove(:called_off(date)) }
 }
 
 fn Entry.put_back(edit self, date: Date) {
@@ -158,10 +160,10 @@ pub spec fn Parts.rules(self) -> [(Role, Rule)] {
   }
 }
 
-// Returns the date that a meeting of the rule in this position was called off by, if it was. The
-// meeting is known by the start of its term.
-pub spec fn Parts.date_of(self, at: Int, meeting: Slot) -> Date? {
-  if self is :irregular(list) and 0 <= at < list.size { list[at].date_of(meeting) } else { none }
+// Returns the absence of a meeting of the rule in this position, if it has one. The meeting is
+// known by the start of its term.
+pub spec fn Parts.absence_of(self, at: Int, meeting: Slot) -> Absence? {
+  if self is :irregular(list) and 0 <= at < list.size { list[at].absence_of(meeting) } else { none }
 }
 
 // Returns the meeting's move in the same way, if it has one.
@@ -318,9 +320,13 @@ pub fn Parts.call_off(edit self, at: Int, due: Date, date: Date) {
   claim @rules() == (old self).rules() and @moves_the_same(old self)
   claim every other: Int {
     every meeting: Slot {
-      spec before = (old self).date_of(other, meeting)
-      @date_of(other, meeting)
-        == if other == at and meeting == @meeting_on(at, due) { before else date } else { before }
+      spec before = (old self).absence_of(other, meeting)
+      @absence_of(other, meeting)
+        == if other == at and meeting == @meeting_on(at, due) {
+          before else :called_off(date)
+        } else {
+          before
+        }
     }
   }
 
@@ -334,8 +340,8 @@ pub fn Parts.reinstate(edit self, date: Date) {
   claim @rules() == (old self).rules() and @moves_the_same(old self)
   claim every at in 0..@rules().size {
     every meeting: Slot {
-      spec before = (old self).date_of(at, meeting)
-      @date_of(at, meeting) == if before == date { none } else { before }
+      spec before = (old self).absence_of(at, meeting)
+      @absence_of(at, meeting) == if before == :called_off(date) { none } else { before }
     }
   }
 

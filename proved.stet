@@ -144,7 +144,7 @@ pub fn meets_after_reinstating(
   prove every at: Int {
     every meeting: Date {
       before.called_off_by(at, meeting) == date
-        or after.called_off_by(at, meeting) == before.called_off_by(at, meeting)
+        or after.absence_of(at, meeting) == before.absence_of(at, meeting)
     }
   }
 

@@ -11,6 +11,7 @@ part proofs/series
 
 import time { Date }
 import ./calendar { Calendar }
+import ./called_off { Absence }
 import ./displace
 import ./masks { Mask }
 import ./months { Month, MonthNumber }
@@ -152,11 +153,11 @@ pub fn Series.call_off(edit self, calendar: Calendar, date: Date) -> Bool {
   claim result or identical(self, old self)
   claim every at: Int {
     every meeting: Date {
-      @called_off_by(at, meeting)
+      @absence_of(at, meeting)
         == if (old self).holds(at, meeting, calendar, date) {
-          date
+          :called_off(date)
         } else {
-          (old self).called_off_by(at, meeting)
+          (old self).absence_of(at, meeting)
         }
     }
   }
@@ -183,8 +184,8 @@ pub fn Series.call_off(edit self, calendar: Calendar, date: Date) -> Bool {
 pub fn Series.reinstate(edit self, date: Date) {
   claim every at: Int {
     every meeting: Date {
-      spec before = (old self).called_off_by(at, meeting)
-      @called_off_by(at, meeting) == if before == date { none } else { before }
+      spec before = (old self).absence_of(at, meeting)
+      @absence_of(at, meeting) == if before == :called_off(date) { none } else { before }
     }
   }
 

@@ -30,7 +30,7 @@ spec fn Series.picks_moved(self, calendar: Calendar, held: Held) -> Bool {
   held.role == @parts.rules()[held.at].0
     and move.original == held.due
     and move.to == held.moved_to
-    and @called_off_by(held.at, held.due) is none
+    and @absence_of(held.at, held.due) is none
     and @allows_moved(calendar, move)
 }
 
@@ -136,9 +136,13 @@ proof fn Series.numbers_each_once(
 spec fn are_called_off(before: Parts, after: Parts, listed: [Held], date: Date) -> Bool {
   after.rules() == before.rules() and after.moves_the_same(before) and every at: Int {
     every meeting: Slot {
-      spec earlier = before.date_of(at, meeting)
-      after.date_of(at, meeting)
-        == if has_meeting(before, listed, at, meeting) { earlier else date } else { earlier }
+      spec earlier = before.absence_of(at, meeting)
+      after.absence_of(at, meeting)
+        == if has_meeting(before, listed, at, meeting) {
+          earlier else :called_off(date)
+        } else {
+          earlier
+        }
     }
   }
 }

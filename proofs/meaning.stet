@@ -76,7 +76,7 @@ proof fn Series.moves_as_meant(self, calendar: Calendar, day: Date) {
 
 proof fn Series.is_brought(self, at: Int, original: Date, calendar: Calendar) {
   claim if @move_of(at, original) is some(move)
-      and @called_off_by(at, original) is none
+      and @absence_of(at, original) is none
       and @allows_moved(calendar, move)
       and not @is_canceled(move.to) {
     @has_moves
@@ -110,7 +110,7 @@ proof fn sends_one_more(
     after.rule_sends(at, calendar, due, held) == before.rule_sends(at, calendar, due, held)
   }
 
-  prove before.parts.date_of(added, rule.term.start(slot_of(due))) is none
+  prove before.parts.absence_of(added, rule.term.start(slot_of(due))) is none
   prove after.rule_sends(added, calendar, due, held)
     == (rule.is_due(calendar, due) and lands(calendar, shift, due, held))
 }
@@ -192,7 +192,7 @@ spec fn Series.names(self, calendar: Calendar, count: Int, shift: Shift, day: Da
     @parts.rules()[at].0.adds()
       and sliding(@parts.rules()[at].0) == shift
       and @parts.rules()[at].1.is_due(calendar, day)
-      and @called_off_by(at, day) is none
+      and @absence_of(at, day) is none
       and @move_of(at, day) is none
   }
 }
@@ -257,10 +257,8 @@ proof fn Series.leaves_as_meant(self, at: Int, calendar: Calendar, day: Date) {
   (role, rule) = (@parts.rules()[at].0, @parts.rules()[at].1)
 
   claim masks.has(@parts.days(at, calendar, months.month_of(day)), day.day - 1)
-    == (rule.is_due(calendar, day)
-      and @called_off_by(at, day) is none
-      and @move_of(at, day) is none)
-  claim role.adds() or (@called_off_by(at, day) is none and @move_of(at, day) is none)
+    == (rule.is_due(calendar, day) and @absence_of(at, day) is none and @move_of(at, day) is none)
+  claim role.adds() or (@absence_of(at, day) is none and @move_of(at, day) is none)
 
   prove slot_of(day) / 32 == months.month_of(day) and slot_of(day) % 32 == day.day - 1
   @parts.entry(at).has_its_days(calendar, slot_of(day))
@@ -426,7 +424,7 @@ internal proof fn Series.meets_by_meeting(self, calendar: Calendar, day: Date) {
 internal spec fn Series.treats_alike(self, other: Series, at: Int, meeting: Date) -> Bool {
   other.parts.rules() == @parts.rules()
     and other.cancels_the_same(self)
-    and other.called_off_by(at, meeting) == @called_off_by(at, meeting)
+    and other.absence_of(at, meeting) == @absence_of(at, meeting)
     and other.move_of(at, meeting) == @move_of(at, meeting)
 }
 
@@ -493,8 +491,12 @@ internal proof fn Series.loses_only_the_date(
     after.moves_the_same(self)
   require every at: Int {
     every meeting: Date {
-      after.called_off_by(at, meeting)
-        == if @holds(at, meeting, calendar, date) { date } else { @called_off_by(at, meeting) }
+      after.absence_of(at, meeting)
+        == if @holds(at, meeting, calendar, date) {
+          :called_off(date)
+        } else {
+          @absence_of(at, meeting)
+        }
     }
   }
 

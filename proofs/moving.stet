@@ -18,7 +18,7 @@ spec fn are_flagged(parts: Parts, has_moves: Bool, moves_earlier: Bool, moves_la
 // Says that the meeting has been moved, isn't called off and is kept by the exceptions and limits.
 spec fn Series.is_live(self, entry: Entry, calendar: Calendar, meeting: Slot) -> Bool {
   entry.move_of(meeting) is some(move)
-    and entry.date_of(meeting) is none
+    and entry.absence_of(meeting) is none
     and @allows_moved(calendar, move)
 }
 

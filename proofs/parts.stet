@@ -2,9 +2,8 @@
 
 part of parts
 
-// Returns the date that the meeting was called off by, if it was.
-pub spec fn Entry.date_of(self, meeting: Slot) -> Date? {
-  if @called_off is some(called_off) { called_off.date_of(meeting) } else { none }
+pub spec fn Entry.absence_of(self, meeting: Slot) -> Absence? {
+  if @called_off is some(called_off) { called_off.absence_of(meeting) } else { none }
 }
 
 // The rule's days, less those whose meetings are called off or moved.
@@ -23,7 +22,7 @@ pub spec fn Entry.days(self, calendar: Calendar, month: MonthNumber) -> Mask {
 pub proof fn Entry.has_its_days(self, calendar: Calendar, slot: Slot) {
   claim masks.has(@days(calendar, slot / 32), slot % 32)
     == (masks.has(@rule.days(calendar, slot / 32), slot % 32)
-      and @date_of(@rule.term.start(slot)) is none
+      and @absence_of(@rule.term.start(slot)) is none
       and @move_of(@rule.term.start(slot)) is none)
 }
 
@@ -56,7 +55,7 @@ pub proof fn Parts.keeps_its_days(self, at: Int, calendar: Calendar, month: Mont
 
 pub spec fn Parts.calls_off_the_same(self, other: Parts) -> Bool {
   every at: Int {
-    every meeting: Slot { @date_of(at, meeting) == other.date_of(at, meeting) }
+    every meeting: Slot { @absence_of(at, meeting) == other.absence_of(at, meeting) }
   }
 }
 

@@ -52,7 +52,7 @@ spec fn Stretch.has_none_called_off(self, series: Series) -> Bool {
 
 // Says that no meeting whose term starts in the stretch is called off.
 spec fn Stretch.keeps_all_of(self, entry: Entry) -> Bool {
-  every meeting: Slot { not @has(meeting / 32) or entry.date_of(meeting) is none }
+  every meeting: Slot { not @has(meeting / 32) or entry.absence_of(meeting) is none }
 }
 
 spec fn Stretch.has_none_moved(self, meetings: Series) -> Bool {
