@@ -54,6 +54,8 @@ pub fn CalledOff.mask(self, term: Term, month: MonthNumber) -> Mask {
   term.days_of(@meetings, month)
 }
 
+pub fn CalledOff.is_empty(self) -> Bool { @by_absence.is_empty() }
+
 pub fn CalledOff.has(self, meeting: Slot) -> Bool {
   claim result == (@absence_of(meeting) is not none)
 
@@ -82,6 +84,13 @@ pub fn CalledOff.add(edit self, added: Slot, absence: Absence) {
   @meetings.set(added, true, _ => 0)
   @absences = proof_only(@absences.with_entry(added, absence))
   @by_absence.get_or_insert(absence, []).push(added)
+}
+
+// Adds the other's meetings, in the same way.
+pub fn CalledOff.add_from(edit self, other: CalledOff) {
+  for absence, listed in other.by_absence {
+    for meeting in listed { @add(meeting, absence) }
+  }
 }
 
 // Removes the meetings that were added with this absence.

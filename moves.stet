@@ -125,6 +125,26 @@ pub fn Moves.put_back(edit self, date: Date) {
   for meeting in meetings { @remove(meeting) }
 }
 
+// Lists the meetings whose new dates are before this day.
+pub fn Moves.meetings_before(self, start: Slot) -> List<Slot> {
+  var meetings = List<Slot>()
+  for meeting, move in @by_meeting {
+    if slot_of(move.to) < start { meetings.push(meeting) }
+  }
+
+  meetings
+}
+
+// Returns the other moves. They're added afresh, so that they take no more memory than they need.
+pub fn Moves.not_before(self, start: Slot) -> Moves {
+  var kept = Moves()
+  for meeting, move in @by_meeting {
+    if slot_of(move.to) >= start { kept.add(meeting, move) }
+  }
+
+  kept
+}
+
 fn Moves.remove(edit self, meeting: Slot) {
   claim every other: Slot {
     @get(other) == if other == meeting { none } else { (old self).get(other) }

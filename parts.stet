@@ -140,6 +140,16 @@ fn Entry.put_back(edit self, date: Date) {
 fn Entry.clear_before(edit self, start: Slot) {
   if not @role.adds() { return }
 
+  // A meeting that loses its move mustn't go back to its rule, even if it's also called off and
+  // then reinstated. So those are added first.
+  var absent = CalledOff()
+  if @moves is some(moves) {
+    for meeting in moves.meetings_before(start) { absent.add(meeting, :cleared) }
+    @moves = Box.of(moves.not_before(start))
+  }
+
+  if @called_off is some(called_off) { absent.add_from(called_off) }
+  @called_off = if absent.is_empty() { none } else { Box.of(absent) }
   @rule = @rule.not_before(start)
 }
 

@@ -31,6 +31,10 @@ fn list(series: Series, day: Str, calendar: Calendar = Calendar()) -> List<Meeti
 
 fn unmoved(rule: Int, due: Str) -> Meeting { Meeting { rule, due: on(due) } }
 
+fn moved(rule: Int, due: Str, to: Str) -> Meeting {
+  Meeting { rule, due: on(due), moved_to: on(to) }
+}
+
 fn away(first_day: Str, last_day: Str) -> Calendar {
   var calendar = Calendar()
   for day in on(first_day).through(on(last_day)) { calendar.mark_unavailable(day) }
@@ -38,6 +42,12 @@ fn away(first_day: Str, last_day: Str) -> Calendar {
 }
 
 fn clear(edit series: Series, day: Str) { series.clear_past(Calendar(), on(day)) }
+
+fn move(edit series: Series, from: Str, to: Str) {
+  expect series.move(Calendar(), on(from), on(to)) == :moved
+}
+
+fn call_off(edit series: Series, day: Str) { expect series.call_off(Calendar(), on(day)) }
 
 test "clearing keeps the date's own meeting, and an earlier date brings nothing back" {
   var series = series_of(second_tuesdays, :later)
@@ -121,4 +131,77 @@ test "a calendar with no working day has no past" {
   var series = series_of(mondays)
   series.clear_past(Calendar([]), on("9999-12-31"))
   expect first(series) == found("2020-01-06")
+}
+
+test "a moved meeting goes by its new date, and nothing brings back what's gone" {
+  var series = series_of(mondays, :skip)
+  call_off(edit series, "01-04")
+  call_off(edit series, "02-08")
+  move(edit series, "01-11", "01-13")
+  move(edit series, "01-18", "02-03")
+  series.cancel(on("02-15"))
+  clear(edit series, "02-01")
+  series.reinstate(on("01-04"))
+  series.put_back(on("01-13"))
+  expect meetings(series, "2027-01") == [] and meetings(series, "2027-02") == [1, 3, 22]
+  expect list(series, "02-03") == [moved(1, "01-18", "02-03")]
+
+  series.reinstate(on("02-08"))
+  series.restore(on("02-15"))
+  series.put_back(on("02-03"))
+  expect meetings(series, "2027-01") == [] and meetings(series, "2027-02") == [1, 8, 15, 22]
+}
+
+test "a meeting that was moved into the past doesn't return to a date that's still to come" {
+  var series = series_of(mondays, :skip)
+  move(edit series, "02-08", "01-13")
+  if each(false, true) { call_off(edit series, "01-13") }
+  for _ in 0..2 {
+    clear(edit series, "02-01")
+    series.reinstate(on("01-13"))
+    series.put_back(on("01-13"))
+    expect meetings(series, "2027-01") == [] and meetings(series, "2027-02") == [1, 15, 22]
+  }
+}
+
+test "a meeting that's moved out of the past and called off stays off until it's reinstated" {
+  var series = series_of(mondays, :skip)
+  move(edit series, "01-18", "02-03")
+  call_off(edit series, "02-03")
+  clear(edit series, "02-01")
+  expect list(series, "02-03") == []
+  series.reinstate(on("02-03"))
+  expect list(series, "02-03") == [moved(1, "01-18", "02-03")]
+}
+
+test "a meeting that's due later can be reinstated by a date in the past" {
+  var series = series_of(Pattern { days: [-1] }, :earlier)
+  call_off(edit series, "01-29")
+  clear(edit series, "02-01")
+  expect first(series) == found("02-26")
+  series.reinstate(on("01-29"))
+  expect first(series) == found("01-29")
+}
+
+test "a meeting can still be moved into a past that's been cleared" {
+  var series = series_of(mondays, :skip)
+  clear(edit series, "02-01")
+  move(edit series, "02-08", "01-13")
+  expect first(series) == found("01-13")
+  clear(edit series, "02-01")
+  expect first(series) == found("02-01")
+}
+
+test "a meeting that another calendar makes due later stays off, or gone, on that one too" {
+  var series = series_of(Pattern { working_days_only: true, nth: :in_quarter(1) })
+  on_leave = away("01-01", "02-28")
+  is_moved = each(false, true)
+  if is_moved { move(edit series, "01-01", "01-05") } else { call_off(edit series, "01-01") }
+  clear(edit series, "02-01")
+  expect first(series, on_leave) == found("04-01")
+
+  series.reinstate(on("01-01"))
+  series.put_back(on("01-05"))
+  expect first(series) == found("04-01")
+  expect first(series, on_leave) == found(if is_moved { "04-01" } else { "03-01" })
 }

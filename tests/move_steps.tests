@@ -120,25 +120,67 @@ fn Run.lists(self) -> List<List<Meeting>> {
   @sampler.days.map(day => Schedule(@series, @calendar).meetings_on(day))
 }
 
+fn Run.compare_lists(self) {
+  expect @lists() == @plain.lists(@plain_calendar, @sampler.days)
+}
+
+fn Run.compare_searches(self) {
+  schedule = Schedule(@series, @calendar)
+  meetings = @plain.meetings(@plain_calendar, @sampler.days)
+  expect @sampler.days.filter(day => schedule.meets_on(day)) == meetings
+  for at in 1..meetings.size {
+    expect schedule.next(meetings[at - 1]) == :found(meetings[at])
+    expect schedule.previous(meetings[at]) == :found(meetings[at - 1])
+  }
+}
+
 test "lists, masks and searches follow the plain version as meetings are moved" (
   seed: u32,
   era: Era,
 ) {
   set_time_limit(120s)
   var run = Run(seed, era)
-  days = copy run.sampler.days
   for _ in 0..20 {
     run.step()
-    expect run.lists() == run.plain.lists(run.plain_calendar, days)
+    run.compare_lists()
   }
 
-  schedule = Schedule(run.series, run.calendar)
-  meetings = run.plain.meetings(run.plain_calendar, days)
-  expect days.filter(day => schedule.meets_on(day)) == meetings
-  for at in 1..meetings.size {
-    expect schedule.next(meetings[at - 1]) == :found(meetings[at])
-    expect schedule.previous(meetings[at]) == :found(meetings[at - 1])
+  run.compare_searches()
+}
+
+fn Run.clear(edit self) {
+  day = if @sampler.one_in(4) { @sampler.day() } else { @near_day() }
+  @series.clear_past(@calendar, day)
+  @plain.clear_past(@plain_calendar, day)
+}
+
+test "lists, masks and searches follow the plain version as the past is cleared" (
+  seed: u32,
+  era: Era,
+) {
+  set_time_limit(120s)
+  var run = Run(seed, era)
+  for _ in 0..4 {
+    for _ in 0..6 { run.step() }
+    run.compare_lists()
+    run.clear()
+    run.compare_lists()
+    run.compare_searches()
   }
+
+  // Whatever can be brought back is, and on another calendar.
+  for day in run.given {
+    run.series.reinstate(day)
+    run.plain.reinstate(day)
+    if run.sampler.one_in(2) {
+      run.series.put_back(day)
+      run.plain.put_back(day)
+    }
+  }
+
+  (run.calendar, run.plain_calendar) = run.sampler.calendar()
+  run.compare_lists()
+  run.compare_searches()
 }
 
 // This one knows nothing of the plain version's beliefs.

@@ -68,6 +68,11 @@ pub data PlainSeries {
   canceled: List<Date> = [],
   called_off: Map<PlainMeeting, Date> = Map(),  // Each has the date that it was called off by.
   moved: Map<PlainMeeting, PlainMove> = Map(),
+
+  // Clearing forgets nothing here. It notes the last day of each rule's past, by the rule's
+  // position, and the meetings that had been moved into the past.
+  past_ends: Map<Int, Date> = Map(),
+  gone: Set<PlainMeeting> = Set(),
 }
 
 pub data PlainMove { original: Date, was_working: Bool, to: Date }
@@ -114,6 +119,7 @@ fn PlainSeries.held_near(self, calendar: PlainCalendar, days: [Date]) -> List<Pl
     for at, (rule, shift) in @rules {
       if @is_due(rule, calendar, day) and calendar.landing(day, shift) is some(landing) {
         meeting = PlainMeeting { rule: at, number: number_of(rule, day) }
+        if @gone.has(meeting) or (@past_ends.get(at) is some(end) and day <= end) { continue }
         if not @called_off.has(meeting) and not @moved.has(meeting) and not @canceled.has(landing) {
           held.push(PlainHeld { meeting, due: day, day: landing })
         }
@@ -123,6 +129,7 @@ fn PlainSeries.held_near(self, calendar: PlainCalendar, days: [Date]) -> List<Pl
 
   for meeting, move in @moved {
     if @called_off.has(meeting) or @canceled.has(move.to) or @drops(move, calendar) { continue }
+    if @gone.has(meeting) { continue }
     landing = calendar.landing(move.to, @rules[meeting.rule].1) else continue
     if not @canceled.has(landing) {
       held.push(PlainHeld { meeting, due: move.original, day: landing })
@@ -163,6 +170,18 @@ pub fn PlainSeries.call_off(edit self, calendar: PlainCalendar, date: Date) -> B
 }
 
 pub fn PlainSeries.reinstate(edit self, date: Date) { @called_off.retain((_, by) => by != date) }
+
+pub fn PlainSeries.clear_past(edit self, calendar: PlainCalendar, date: Date) {
+  day_before = date.plus_days(-1) else return
+  end = calendar.landing(day_before, :earlier) else return
+  for at in 0..@rules.size {
+    if @past_ends.get(at) is not some(earlier) or earlier < end { @past_ends[at] = end }
+  }
+
+  for meeting, move in @moved {
+    if move.to <= end { @gone.add(meeting) }
+  }
+}
 
 fn PlainCalendar.horizon(self, edge: Date, step: Int) -> Date {
   var day = edge, distance = 0
