@@ -86,10 +86,12 @@ pub fn CalledOff.add(edit self, added: Slot, absence: Absence) {
   @by_absence.get_or_insert(absence, []).push(added)
 }
 
-// Adds the other's meetings, in the same way.
-pub fn CalledOff.add_from(edit self, other: CalledOff) {
+// Adds those of the other's meetings that are wanted, in the same way.
+pub fn CalledOff.add_from(edit self, other: CalledOff, is_wanted: pure fn(Slot) -> Bool) {
   for absence, listed in other.by_absence {
-    for meeting in listed { @add(meeting, absence) }
+    for meeting in listed {
+      if is_wanted(meeting) { @add(meeting, absence) }
+    }
   }
 }
 

@@ -8,4 +8,16 @@ part of series
 pub fn Series.clear_past(edit self, calendar: Calendar, date: Date) {
   last = calendar.last_working_day_before(date) else return
   @parts.clear_before(last + 1)
+
+  // A move that's gone no longer slows the series.
+  var has_moves = false, moves_earlier = false, moves_later = false
+  for at in 0..@parts.size() {
+    role = @parts.role(at)
+    is_moved = @parts.entries().get(at) is some(entry) and entry.moves is not none
+    has_moves |= is_moved
+    moves_earlier |= role is :moving_earlier or (is_moved and role.goes_earlier())
+    moves_later |= role is :moving_later or (is_moved and role.goes_later())
+  }
+
+  (@has_moves, @moves_earlier, @moves_later) = (has_moves, moves_earlier, moves_later)
 }

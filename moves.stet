@@ -50,6 +50,8 @@ pub fn Moves.new() -> Moves {
 
 pub fn Moves.get(self, meeting: Slot) -> Move? { @by_meeting.get(meeting) }
 
+pub fn Moves.is_empty(self) -> Bool { @by_meeting.is_empty() }
+
 // Returns the meetings whose latest move was to this day.
 pub inline fn Moves.meetings_on(self, day: Slot) -> read Set<Slot>? {
   claim every meeting: Slot {

@@ -137,26 +137,38 @@ fn Entry.put_back(edit self, date: Date) {
   if edit @moves is some(moves) { moves.put_back(date) }
 }
 
+// Only keeps a record of a meeting that's still moved, or that the rule may still have due.
 fn Entry.clear_before(edit self, start: Slot) {
   if not @role.adds() { return }
 
+  rule = @rule.not_before(start)
+  var absent = CalledOff(), moves = Moves()
+
   // A meeting that loses its move mustn't go back to its rule, even if it's also called off and
   // then reinstated. So those are added first.
-  var absent = CalledOff()
-  if @moves is some(moves) {
-    for meeting in moves.meetings_before(start) { absent.add(meeting, :cleared) }
-    @moves = Box.of(moves.not_before(start))
+  if @moves is some(all) {
+    moves = all.not_before(start)
+    for meeting in all.meetings_before(start) {
+      if rule.may_have(meeting) { absent.add(meeting, :cleared) }
+    }
   }
 
-  if @called_off is some(called_off) { absent.add_from(called_off) }
-  @called_off = if absent.is_empty() { none } else { Box.of(absent) }
-  @rule = @rule.not_before(start)
+  if @called_off is some(all) {
+    absent.add_from(all, meeting => moves.get(meeting) is not none or rule.may_have(meeting))
+  }
+
+  self = Entry {
+    role: @role,
+    rule,
+    called_off: if absent.is_empty() { none } else { Box.of(absent) },
+    moves: if moves.is_empty() { none } else { Box.of(moves) },
+  }
 }
 
 fn Entry.is_simple(self) -> Bool { @rule.is_simple() and @called_off is none and @moves is none }
 
 // Most series have one simple rule, which takes no allocation. If any rule isn't simple, or has had
-// a meeting called off or moved, all of them are kept whole.
+// a meeting called off or moved that clearing hasn't dropped, all of them are kept whole.
 pub type Parts = one([Part; 1]) | several(List<Part>) | irregular(List<Entry>)
 
 pub fn Parts.new() -> Parts { :several([]) }

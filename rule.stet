@@ -283,6 +283,25 @@ internal fn Rule.not_before(self, start: Slot) -> Rule {
   Rule { ..self, stencil: Stencil { ..@stencil, starts: max(@stencil.starts, u32(start)) } }
 }
 
+// Returns false only if no calendar makes this meeting due. It's known by the start of its term.
+internal fn Rule.may_have(self, meeting: Slot) -> Bool {
+  if @term is :day { return meeting >= @stencil.starts }
+
+  for number in max(meeting / 32, @first_month())..min(meeting / 32 + 12, months.last_month + 1) {
+    if @term.start(32 * number) == meeting and @possible_days(Month(number)) != 0 { return true }
+  }
+
+  false
+}
+
+// Returns all the days of the month that the rule is due on with any calendar, and perhaps more. If
+// it counts working days, that's every day that it could count.
+fn Rule.possible_days(self, month: Month) -> Mask {
+  if @stencil.scope is :any_day { return @due_days(Calendar(), month) }
+
+  @stencil.while_running(@stencil.matching_days(month, month.all_days()), month.number)
+}
+
 internal inline fn Rule.has_cycle(self) -> Bool { @cycle is not :unbroken }
 
 // Says whether the stencil is the whole rule.

@@ -37,7 +37,7 @@ pub type Series {
   internal readonly moves_earlier: Bool = false,
   internal readonly moves_later: Bool = false,
 
-  // While this is false, no meeting has been moved to another date.
+  // While this is false, no meeting is moved to another date.
   has_moves: Bool = false,
 }
   claim every slot: scan.Slot {
