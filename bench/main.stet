@@ -63,6 +63,11 @@ fn main() {
   later_days = Date { year: 2200, month: 1, day: 1 }.through(Date { year: 9999, month: 1, day: 1 })
   move_after(edit crowded, calendar, later_days.filter(day => day.day_number() % 14 == 1))
 
+  // Clearing makes a series quick again, if that drops all of its records.
+  var cleared = copy fridays, clearing = copy fridays
+  move_after(edit cleared, calendar, [Date { year: 1999, month: 1, day: 1 }])
+  cleared.clear_past(calendar, first_day)
+
   days = timing.inputs(random_days(4096, 2))
   few_days = timing.inputs(random_days(4, 3))
   report = timing.run((edit bench) => {
@@ -132,6 +137,16 @@ fn main() {
       outcome = moving.move(calendar, meeting, meeting)
       moving.put_back(meeting)
       outcome is :moved
+    })
+
+    bench.time(
+      "previous, moved and cleared",
+      days,
+      day => Schedule(cleared, calendar).previous(day),
+    )
+    bench.time("clear, with no records", days, day => {
+      clearing.clear_past(calendar, day)
+      day
     })
 
     bench.time("next, and its list", days, day => {

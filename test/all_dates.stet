@@ -64,6 +64,25 @@ fn check_moves(dates: [Date], open: Calendar, closed: Calendar) {
   check("put back", Schedule(daily, open), dates)
 }
 
+// The later half's meetings are moved into the earlier half, whose own are moved to the last date
+// and called off. So clearing the earlier half has to keep a record of every meeting.
+fn check_clearing(dates: [Date], open: Calendar) {
+  half = dates.size / 2
+  var daily = series_of(Pattern {}, :later)
+  for date in dates[half..] { move(edit daily, open, date, first) }
+  for date in dates[1..half] { move(edit daily, open, date, last) }
+  call_off(edit daily, open, last)
+  daily.clear_past(open, dates[half])
+  daily.put_back(first)
+  check("half cleared", Schedule(daily, open), [])
+  daily.reinstate(last)
+  check_list("half cleared and reinstated", Schedule(daily, open), last, dates[1..half])
+
+  daily.put_back(last)
+  daily.clear_past(open, last)
+  check("all cleared", Schedule(daily, open), [])
+}
+
 fn main() {
   dates = first.through(last)
   check("every day", Schedule(series_of(Pattern {}, :skip), Calendar(meetmask.Weekday.all)), dates)
@@ -98,4 +117,5 @@ fn main() {
   check("merged and reinstated", Schedule(daily, open), dates)
 
   check_moves(dates, open, closed)
+  check_clearing(dates, open)
 }

@@ -206,3 +206,35 @@ test "a move takes one day's meetings to another, and changes no other" (seed: u
     expect after[at] == expected.sorted_by(meeting => (meeting.due, meeting.rule))
   }
 }
+
+// Nor does this one.
+test "clearing changes no list from its date on, and clearing again changes none" (
+  seed: u32,
+  era: Era,
+) {
+  set_time_limit(120s)
+  var run = Run(seed, era)
+  for _ in 0..12 { run.step() }
+
+  day = run.near_day()
+  before = run.lists()
+  run.series.clear_past(run.calendar, day)
+  after = run.lists()
+  for at, listed in run.sampler.days {
+    expect if listed < day {
+      after[at].all(one => before[at].has(one))
+    } else {
+      after[at] == before[at]
+    }
+  }
+
+  var again = copy run.series
+  again.clear_past(
+    run.calendar,
+    day.plus_days(-run.sampler.below(2) * run.sampler.below(40)) else day,
+  )
+  for calendar in [run.calendar, run.sampler.calendar().0] {
+    expect run.sampler.days.map(listed => Schedule(again, calendar).meetings_on(listed))
+      == run.sampler.days.map(listed => Schedule(run.series, calendar).meetings_on(listed))
+  }
+}
