@@ -118,6 +118,9 @@ internal fn Calendar.surroundings(self, slot: Slot) -> Window {
 }
 
 internal fn Calendar.last_working_day_before(self, date: Date) -> Slot? {
+  claim if result is some(last) { last < slot_of(date) and @is_open(last) }
+  claim @is_closed((result else -1) + 1, slot_of(date) - 1)
+
   Window { first: 0, last: slot_of(date) - 1 }.last_set(month => @working_days(Month(month)))
 }
 

@@ -54,7 +54,13 @@ pub fn CalledOff.mask(self, term: Term, month: MonthNumber) -> Mask {
   term.days_of(@meetings, month)
 }
 
-pub fn CalledOff.is_empty(self) -> Bool { @by_absence.is_empty() }
+pub fn CalledOff.is_empty(self) -> Bool {
+  claim if result {
+    every meeting: Slot { @absence_of(meeting) is none }
+  }
+
+  @by_absence.is_empty()
+}
 
 pub fn CalledOff.has(self, meeting: Slot) -> Bool {
   claim result == (@absence_of(meeting) is not none)
@@ -88,8 +94,36 @@ pub fn CalledOff.add(edit self, added: Slot, absence: Absence) {
 
 // Adds those of the other's meetings that are wanted, in the same way.
 pub fn CalledOff.add_from(edit self, other: CalledOff, is_wanted: pure fn(Slot) -> Bool) {
+  claim every meeting: Slot {
+    spec before = (old self).absence_of(meeting)
+    @absence_of(meeting)
+      == if before is none and is_wanted(meeting) { other.absence_of(meeting) } else { before }
+  }
+
   for absence, listed in other.by_absence {
-    for meeting in listed {
+    invariant every meeting: Slot {
+      spec before = (old self).absence_of(meeting)
+      spec is_done = other.absence_of(meeting) is some(its) and not _rest.has(its)
+      @absence_of(meeting)
+        == if before is none and is_wanted(meeting) and is_done {
+          other.absence_of(meeting)
+        } else {
+          before
+        }
+    }
+
+    spec so_far = self
+    for at, meeting in listed {
+      invariant every one: Slot {
+        spec before = so_far.absence_of(one)
+        @absence_of(one)
+          == if before is none and is_wanted(one) and listed[..at].has(one) {
+            absence
+          } else {
+            before
+          }
+      }
+
       if is_wanted(meeting) { @add(meeting, absence) }
     }
   }

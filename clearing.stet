@@ -6,12 +6,24 @@ part of series
 // before the date. A moved meeting goes by its new date. They're then gone with any calendar, and
 // nothing brings them back.
 pub fn Series.clear_past(edit self, calendar: Calendar, date: Date) {
+  claim is_past(calendar, date, months.first_date) or identical(self, old self)
+  claim @starts_after_the_past(old self, calendar, date) and @cancels_the_same(old self)
+  claim @keeps_records_after_the_past(old self, calendar, date)
+  claim if calendar.last_working_day_before(date) is some(last) {
+    @parts.are_cleared(old @parts, last + 1)
+  }
+
+  proof ends_the_past(calendar, date)
   last = calendar.last_working_day_before(date) else return
   @parts.clear_before(last + 1)
 
   // A move that's gone no longer slows the series.
   var has_moves = false, moves_earlier = false, moves_later = false
   for at in 0..@parts.size() {
+    invariant every done in 0..at {
+      is_flagged_in(@parts, done, has_moves, moves_earlier, moves_later)
+    }
+
     role = @parts.role(at)
     is_moved = @parts.entries().get(at) is some(entry) and entry.moves is not none
     has_moves |= is_moved
@@ -20,4 +32,5 @@ pub fn Series.clear_past(edit self, calendar: Calendar, date: Date) {
   }
 
   (@has_moves, @moves_earlier, @moves_later) = (has_moves, moves_earlier, moves_later)
+  proof @is_cleared_as_meant(old self, calendar, date, last + 1)
 }

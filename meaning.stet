@@ -145,6 +145,79 @@ pub spec fn lands(calendar: Calendar, shift: Shift, due: Date, held: Date) -> Bo
   }
 }
 
+// The past runs up to and including the last working day before the date.
+pub spec fn is_past(calendar: Calendar, date: Date, day: Date) -> Bool {
+  any working: Date { day <= working < date and calendar.is_available(working) }
+}
+
+// Says that a meeting is due in that past, by its new date if it's moved. It's given as for
+// `holds_as`.
+pub spec fn Series.is_over(self, at: Int, due: Date, calendar: Calendar, date: Date) -> Bool {
+  is_past(calendar, date, @move_of(at, due)?.to else due)
+}
+
+// Says that no calendar has this meeting, and that it has no move to put back and no date to be
+// reinstated by.
+pub spec fn Series.is_gone(self, at: Int, due: Date) -> Bool {
+  require 0 <= at < @parts.rules().size
+
+  @lacks(at, due) or (@move_of(at, due) is none and @absence_of(at, due) == :cleared)
+}
+
+// Says that the meeting isn't moved, and that its rule doesn't have it due with any calendar.
+pub spec fn Series.lacks(self, at: Int, due: Date) -> Bool {
+  require 0 <= at < @parts.rules().size
+
+  @move_of(at, due) is none and every calendar: Calendar {
+    not (@parts.rules()[at].0.adds() and @parts.rules()[at].1.is_due(calendar, due))
+  }
+}
+
+// Says that this series has the other's rules in the same places, and that those which make
+// meetings have lost just their days in the past.
+pub spec fn Series.starts_after_the_past(
+  self,
+  other: Series,
+  calendar: Calendar,
+  date: Date,
+) -> Bool {
+  @parts.rules().size == other.parts.rules().size and every at in 0..@parts.rules().size {
+    spec (role, rule) = @parts.rules()[at]
+    spec before = other.parts.rules()[at]
+    role == before.0
+      and rule.term == before.1.term
+      and (role.adds() or rule == before.1)
+      and every any_calendar: Calendar {
+        every day: Date {
+          if role.adds() {
+            rule.is_due(any_calendar, day)
+              == (before.1.is_due(any_calendar, day) and not is_past(calendar, date, day))
+          }
+        }
+      }
+  }
+}
+
+// Says that the other's meetings that are over are gone from this series. Any other keeps its move,
+// and its absence too unless the series lacks it anyway.
+pub spec fn Series.keeps_records_after_the_past(
+  self,
+  other: Series,
+  calendar: Calendar,
+  date: Date,
+) -> Bool {
+  every at in 0..@parts.rules().size {
+    every due: Date {
+      if other.is_over(at, due, calendar, date) {
+        @is_gone(at, due)
+      } else {
+        @move_of(at, due) == other.move_of(at, due)
+          and (@absence_of(at, due) == other.absence_of(at, due) or @lacks(at, due))
+      }
+    }
+  }
+}
+
 pub spec fn Series.sends_the_same(self, other: Series) -> Bool {
   every calendar: Calendar {
     every due: Date {

@@ -42,6 +42,10 @@ pub spec fn goes_to(move: Move?, day: Slot) -> Bool {
   move is some(made) and slot_of(made.to) == day
 }
 
+pub spec fn goes_before(move: Move?, day: Slot) -> Bool {
+  move is some(made) and slot_of(made.to) < day
+}
+
 pub fn Moves.new() -> Moves {
   claim every meeting: Slot { result.get(meeting) is none }
 
@@ -50,7 +54,13 @@ pub fn Moves.new() -> Moves {
 
 pub fn Moves.get(self, meeting: Slot) -> Move? { @by_meeting.get(meeting) }
 
-pub fn Moves.is_empty(self) -> Bool { @by_meeting.is_empty() }
+pub fn Moves.is_empty(self) -> Bool {
+  claim if result {
+    every meeting: Slot { @get(meeting) is none }
+  }
+
+  @by_meeting.is_empty()
+}
 
 // Returns the meetings whose latest move was to this day.
 pub inline fn Moves.meetings_on(self, day: Slot) -> read Set<Slot>? {
@@ -129,6 +139,8 @@ pub fn Moves.put_back(edit self, date: Date) {
 
 // Lists the meetings whose new dates are before this day.
 pub fn Moves.meetings_before(self, start: Slot) -> List<Slot> {
+  claim every meeting: Slot { result.has(meeting) == goes_before(@get(meeting), start) }
+
   var meetings = List<Slot>()
   for meeting, move in @by_meeting {
     if slot_of(move.to) < start { meetings.push(meeting) }
@@ -139,8 +151,17 @@ pub fn Moves.meetings_before(self, start: Slot) -> List<Slot> {
 
 // Returns the other moves. They're added afresh, so that they take no more memory than they need.
 pub fn Moves.not_before(self, start: Slot) -> Moves {
+  claim every meeting: Slot {
+    result.get(meeting) == if goes_before(@get(meeting), start) { none } else { @get(meeting) }
+  }
+
   var kept = Moves()
   for meeting, move in @by_meeting {
+    invariant every other: Slot {
+      kept.get(other)
+        == if _rest.has(other) or goes_before(@get(other), start) { none } else { @get(other) }
+    }
+
     if slot_of(move.to) >= start { kept.add(meeting, move) }
   }
 

@@ -7,7 +7,7 @@ import ./calendar { Calendar }
 import ./called_off { Absence, CalledOff }
 import ./masks { Mask }
 import ./months { Month, MonthNumber }
-import ./moves { Move, Moves }
+import ./moves { Move, Moves, goes_before }
 import ./rule { Rule }
 import ./scan { Slot, slot_of }
 import ./stencil { Stencil }
@@ -139,6 +139,8 @@ fn Entry.put_back(edit self, date: Date) {
 
 // Only keeps a record of a meeting that's still moved, or that the rule may still have due.
 fn Entry.clear_before(edit self, start: Slot) {
+  claim @is_cleared(old self, start)
+
   if not @role.adds() { return }
 
   rule = @rule.not_before(start)
@@ -148,7 +150,13 @@ fn Entry.clear_before(edit self, start: Slot) {
   // then reinstated. So those are added first.
   if @moves is some(all) {
     moves = all.not_before(start)
-    for meeting in all.meetings_before(start) {
+    gone = all.meetings_before(start)
+    for at, meeting in gone {
+      invariant every other: Slot {
+        absent.absence_of(other)
+          == if gone[..at].has(other) and rule.could_have(other) { :cleared } else { none }
+      }
+
       if rule.may_have(meeting) { absent.add(meeting, :cleared) }
     }
   }
@@ -252,6 +260,10 @@ fn Parts.keep_whole(edit self) {
 
 // Undoes `keep_whole`, if no rule needs it.
 fn Parts.simplify(edit self) {
+  claim @rules() == (old self).rules()
+    and @calls_off_the_same(old self)
+    and @moves_the_same(old self)
+
   :irregular(list) = self else return
   if not list.all(entry => entry.is_simple()) { return }
 
@@ -408,6 +420,8 @@ pub fn Parts.put_back(edit self, date: Date) {
 
 // Drops the meetings that are due before this day.
 pub fn Parts.clear_before(edit self, start: Slot) {
+  claim @are_cleared(old self, start)
+
   @keep_whole()
   if edit self is :irregular(list) {
     for edit entry in list { entry.clear_before(start) }

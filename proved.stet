@@ -4,6 +4,7 @@ import time { Date }
 import ./calendar { Calendar }
 import ./rule { Rule }
 import ./schedule { Schedule }
+import ./scan
 import ./series { Series, Shift }
 
 // Stepping forward and stepping back go through the same meetings.
@@ -280,5 +281,113 @@ pub fn closes_the_original_date(before: Calendar, original: Date) -> Calendar {
 
   var after = copy before
   after.mark_unavailable(original)
+  after
+}
+
+// Clearing drops the meetings that are over, with any calendar. Every other meeting is held just
+// where it would have been.
+pub fn clears_the_past_alone(before: Series, calendar: Calendar, date: Date) -> Series {
+  claim every at: Int {
+    every due: Date {
+      every other: Calendar {
+        every day: Date {
+          result.holds_as(at, due, other, day)
+            == (before.holds_as(at, due, other, day)
+              and not before.is_over(at, due, calendar, date))
+        }
+      }
+    }
+  } by {
+    before.holds_unless_over(result, calendar, date, at, due, other, day)
+  }
+
+  var after = copy before
+  after.clear_past(calendar, date)
+  after
+}
+
+// On the calendar that was given, no meeting is lost or gained from the date on.
+pub fn clears_nothing_from_the_date_on(
+  before: Series,
+  calendar: Calendar,
+  date: Date,
+  day: Date,
+) -> Series {
+  claim if day >= date {
+    every at: Int {
+      every due: Date {
+        result.holds_as(at, due, calendar, day) == before.holds_as(at, due, calendar, day)
+      }
+    }
+  }
+
+  claim if day >= date { result.meets(calendar, day) == before.meets(calendar, day) } by {
+    before.meets_by_meeting(calendar, day)
+    result.meets_by_meeting(calendar, day)
+  }
+
+  after = clears_the_past_alone(before, calendar, date)
+  prove every at: Int {
+    every due: Date {
+      if day >= date and before.holds_as(at, due, calendar, day) {
+        not before.is_over(at, due, calendar, date)
+      }
+    }
+  }
+
+  after
+}
+
+// Clearing again with the same or an earlier date changes no rule, record or canceled date, which
+// is all that any call's answer depends on.
+pub fn clears_twice(
+  before: Series,
+  calendar: Calendar,
+  date: Date,
+  earlier: Date,
+) -> (Series, Series) {
+  claim if earlier <= date {
+    spec (once, twice) = result
+    twice.parts.rules() == once.parts.rules()
+      and twice.cancels_the_same(once)
+      and twice.calls_off_the_same(once)
+      and twice.moves_the_same(once)
+  }
+
+  var once = copy before
+  once.clear_past(calendar, date)
+  var twice = copy once
+  twice.clear_past(calendar, earlier)
+  proof if earlier <= date {
+    scan.keeps_order(earlier, date)
+    series.ends_the_past(calendar, earlier)
+    if calendar.last_working_day_before(earlier) is some(again) {
+      prove calendar.last_working_day_before(date) is some(last) and again <= last
+      if calendar.last_working_day_before(date) is some(last) {
+        once.parts.stay_cleared(before.parts, twice.parts, last + 1, again + 1)
+      }
+    } else {
+      prove identical(twice, once)
+    }
+  }
+
+  (once, twice)
+}
+
+// A meeting that's gone is held on no day, and is still gone after reinstating or putting back. So
+// no number of those brings it back.
+pub fn tries_to_bring_back(before: Series, date: Date, is_reinstating: Bool) -> Series {
+  claim every at in 0..before.parts.rules().size {
+    every due: Date {
+      if before.is_gone(at, due) {
+        result.is_gone(at, due) and every calendar: Calendar {
+          every day: Date { not result.holds_as(at, due, calendar, day) }
+        }
+      }
+    }
+  }
+
+  var after = copy before
+  if is_reinstating { after.reinstate(date) } else { after.put_back(date) }
   after
 }

@@ -285,6 +285,8 @@ internal fn Rule.not_before(self, start: Slot) -> Rule {
 
 // Returns false only if no calendar makes this meeting due. It's known by the start of its term.
 internal fn Rule.may_have(self, meeting: Slot) -> Bool {
+  claim result == @could_have(meeting)
+
   if @term is :day { return meeting >= @stencil.starts }
 
   for number in max(meeting / 32, @first_month())..min(meeting / 32 + 12, months.last_month + 1) {

@@ -4,6 +4,7 @@ part clearing
 part listing
 part meaning
 part moving
+part proofs/clearing
 part proofs/listing
 part proofs/meaning
 part proofs/moving
@@ -15,7 +16,7 @@ import ./called_off { Absence }
 import ./displace
 import ./masks { Mask }
 import ./months { Month, MonthNumber }
-import ./moves { Move, goes_to }
+import ./moves { Move, goes_before, goes_to }
 import ./parts { Entry, Part, Parts, Role }
 import ./rule { Rule }
 import ./scan { Slot, Window, slot_of }

@@ -79,3 +79,51 @@ pub proof fn Parts.counts_up(self, first: Int, last: Int) {
 
   if first < last { @counts_up(first, last - 1) }
 }
+
+// Returns a meeting's absence once the days before `start` are cleared. `rule` has been cleared.
+pub spec fn absence_after(
+  rule: Rule,
+  meeting: Slot,
+  move: Move?,
+  absence: Absence?,
+  start: Slot,
+) -> Absence? {
+  if move is not none and not goes_before(move, start) { return absence }
+  if not rule.could_have(meeting) { return none }
+
+  if move is none { absence } else { :cleared }
+}
+
+// Says that this is the other entry, with the days before `start` cleared.
+spec fn Entry.is_cleared(self, before: Entry, start: Slot) -> Bool {
+  @role == before.role
+    and @rule == (if @role.adds() { before.rule.not_before(start) } else { before.rule })
+    and every meeting: Slot {
+      spec move = before.move_of(meeting)
+      @move_of(meeting) == (if goes_before(move, start) { none } else { move })
+        and @absence_of(meeting)
+          == absence_after(@rule, meeting, move, before.absence_of(meeting), start)
+    }
+}
+
+// Says the same of all the rules.
+pub spec fn Parts.are_cleared(self, before: Parts, start: Slot) -> Bool {
+  @rules().size == before.rules().size and every at in 0..@rules().size {
+    spec (role, rule) = before.rules()[at]
+    @rules()[at] == (role, if role.adds() { rule.not_before(start) } else { rule })
+      and every meeting: Slot {
+        spec move = before.move_of(at, meeting)
+        @move_of(at, meeting) == (if goes_before(move, start) { none } else { move })
+          and @absence_of(at, meeting)
+            == absence_after(@rules()[at].1, meeting, move, before.absence_of(at, meeting), start)
+      }
+  }
+}
+
+// Once they're cleared, clearing them up to the same day or an earlier one changes nothing.
+pub proof fn Parts.stay_cleared(self, before: Parts, again: Parts, start: Slot, earlier: Slot) {
+  require earlier <= start, @are_cleared(before, start), again.are_cleared(self, earlier)
+  claim again.rules() == @rules() and again.calls_off_the_same(self) and again.moves_the_same(self)
+
+  prove every at in 0..@rules().size { again.rules()[at] == @rules()[at] }
+}

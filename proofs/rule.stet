@@ -126,3 +126,93 @@ proof fn Rule.matches_its_stencil(self, calendar: Calendar, month: MonthNumber) 
 
   masks.is_unchanged_by(@stencil.candidates(calendar, month), Month(month).all_days())
 }
+
+// Says that the meeting's term has a day that the rule might be due on.
+internal spec fn Rule.could_have(self, meeting: Slot) -> Bool {
+  opaque
+
+  if @term is :day { return meeting >= @stencil.starts }
+
+  any number: MonthNumber {
+    number >= @first_month()
+      and meeting / 32 <= number < meeting / 32 + 12
+      and @term.start(32 * number) == meeting
+      and @possible_days(Month(number)) != 0
+  }
+}
+
+internal proof fn Rule.could_have_what_is_due(self, calendar: Calendar, day: Date) {
+  require @is_due(calendar, day)
+  claim @could_have(@term.start(slot_of(day)))
+
+  month = months.month_of(day)
+  if @stencil.scope is :any_day { @ignores_the_calendar(calendar, Calendar(), month) }
+  calendar.works_on_real_days(month)
+  prove masks.has(@possible_days(Month(month)), day.day - 1)
+}
+
+proof fn Rule.ignores_the_calendar(self, one: Calendar, other: Calendar, month: MonthNumber) {
+  require @stencil.scope is :any_day
+  claim @days(one, month) == @days(other, month)
+
+  if @position is some(position) {
+    position.picks_alike(
+      month,
+      near => @matching_days(one, near),
+      near => @matching_days(other, near),
+    )
+  }
+}
+
+// A later start drops the days before it, and doesn't change how the others are counted.
+internal proof fn Rule.loses_only_the_start(self, start: Slot, calendar: Calendar, day: Date) {
+  later = @not_before(start)
+
+  claim later.is_due(calendar, day) == (@is_due(calendar, day) and slot_of(day) >= start)
+
+  (month, bit) = (months.month_of(day), day.day - 1)
+  @counts_whenever_it_starts(later, calendar, month)
+  @is_due_while_running(calendar, day)
+  later.is_due_while_running(calendar, day)
+}
+
+// The days that the rule would have, if it had no start or end.
+spec fn Rule.endless_days(self, calendar: Calendar, month: MonthNumber) -> Mask {
+  opaque
+
+  if @position is some(position) {
+    position.picked(month, other => @matching_days(calendar, other))
+  } else if @has_cycle() {
+    @matching_days(calendar, Month(month))
+  } else if @stencil.is_in(month) or @stencil.stands_in(calendar, month, 1) {
+    @stencil.placed(@stencil.candidates(calendar, month))
+  } else {
+    0
+  }
+}
+
+proof fn Rule.is_due_while_running(self, calendar: Calendar, day: Date) {
+  (month, bit) = (months.month_of(day), day.day - 1)
+
+  claim @is_due(calendar, day)
+    == (masks.has(@endless_days(calendar, month), bit)
+      and @stencil.starts <= slot_of(day) <= @stencil.ends)
+
+  prove @days(calendar, month) == @endless_days(calendar, month) & @stencil.running(month)
+  prove masks.has(@stencil.running(month), bit)
+    == (@stencil.starts <= slot_of(day) <= @stencil.ends)
+}
+
+proof fn Rule.counts_whenever_it_starts(self, other: Rule, calendar: Calendar, month: MonthNumber) {
+  require other == Rule { ..self, stencil: Stencil { ..@stencil, starts: other.stencil.starts } }
+  claim other.endless_days(calendar, month) == @endless_days(calendar, month)
+
+  @stencil.stands_in_whenever_it_starts(other.stencil, calendar, month, 1)
+  if @position is some(position) {
+    position.picks_alike(
+      month,
+      near => @matching_days(calendar, near),
+      near => other.matching_days(calendar, near),
+    )
+  }
+}

@@ -1,0 +1,114 @@
+// Proves that clearing drops the meetings that meaning.stet says are over, and no others.
+
+part of series
+
+// Says that the past is the days before this one.
+internal spec fn is_past_before(calendar: Calendar, date: Date, start: Int) -> Bool {
+  every day: Date { is_past(calendar, date, day) == (slot_of(day) < start) }
+}
+
+internal proof fn ends_the_past(calendar: Calendar, date: Date) {
+  last = calendar.last_working_day_before(date)
+
+  claim is_past_before(calendar, date, (last else -1) + 1)
+
+  prove every day: Date {
+    is_past(calendar, date, day) == (slot_of(day) <= (last else -1))
+  } by {
+    if last is some(slot) {
+      scan.keeps_order(day, scan.date_at(slot))
+      scan.keeps_order(scan.date_at(slot), date)
+      prove calendar.is_available(scan.date_at(slot))
+    }
+
+    prove every working: Date {
+      if day <= working < date and calendar.is_available(working) { slot_of(day) <= (last else -1) }
+    } by {
+      scan.keeps_order(day, working)
+      scan.keeps_order(working, date)
+      prove calendar.is_open(slot_of(working))
+    }
+  }
+}
+
+// Says that a series' flags allow for the rule in this position, and for its moved meetings.
+spec fn is_flagged_in(
+  parts: Parts,
+  at: Int,
+  has_moves: Bool,
+  moves_earlier: Bool,
+  moves_later: Bool,
+) -> Bool {
+  require 0 <= at < parts.rules().size
+
+  role = parts.rules()[at].0
+  (moves_earlier or role is not :moving_earlier)
+    and (moves_later or role is not :moving_later)
+    and every meeting: Slot {
+      if parts.move_of(at, meeting) is not none {
+        has_moves
+          and (moves_earlier or not role.goes_earlier())
+          and (moves_later or not role.goes_later())
+      }
+    }
+}
+
+proof fn Series.is_cleared_as_meant(
+  self,
+  before: Series,
+  calendar: Calendar,
+  date: Date,
+  start: Slot,
+) {
+  require @parts.are_cleared(before.parts, start), is_past_before(calendar, date, start)
+  claim @starts_after_the_past(before, calendar, date)
+  claim @keeps_records_after_the_past(before, calendar, date)
+
+  prove every at in 0..@parts.rules().size {
+    every other: Calendar {
+      every day: Date {
+        if @parts.rules()[at].0.adds() {
+          @parts.rules()[at].1.is_due(other, day)
+            == (before.parts.rules()[at].1.is_due(other, day) and not is_past(calendar, date, day))
+        }
+      }
+    }
+  } by {
+    before.parts.rules()[at].1.loses_only_the_start(start, other, day)
+  }
+
+  prove every at in 0..@parts.rules().size {
+    every other: Calendar {
+      every day: Date {
+        if @parts.rules()[at].1.is_due(other, day) {
+          @parts.rules()[at].1.could_have(@parts.meeting_on(at, day))
+        }
+      }
+    }
+  } by {
+    @parts.rules()[at].1.could_have_what_is_due(other, day)
+  }
+}
+
+// `after` is this series once its past has been cleared.
+internal proof fn Series.holds_unless_over(
+  self,
+  after: Series,
+  calendar: Calendar,
+  date: Date,
+  at: Int,
+  due: Date,
+  other: Calendar,
+  day: Date,
+) {
+  require after.starts_after_the_past(self, calendar, date), after.cancels_the_same(self)
+  require after.keeps_records_after_the_past(self, calendar, date)
+  claim after.holds_as(at, due, other, day)
+    == (@holds_as(at, due, other, day) and not @is_over(at, due, calendar, date))
+
+  prove after.allows(other, due) == @allows(other, due)
+
+  if @move_of(at, due) is some(move) {
+    prove after.allows_moved(other, move) == @allows_moved(other, move)
+  }
+}
