@@ -326,16 +326,7 @@ pub fn clears_nothing_from_the_date_on(
     result.meets_by_meeting(calendar, day)
   }
 
-  after = clears_the_past_alone(before, calendar, date)
-  prove every at: Int {
-    every due: Date {
-      if day >= date and before.holds_as(at, due, calendar, day) {
-        not before.is_over(at, due, calendar, date)
-      }
-    }
-  }
-
-  after
+  clears_the_past_alone(before, calendar, date)
 }
 
 // Clearing again with the same or an earlier date changes no rule, record or canceled date, which
@@ -359,15 +350,10 @@ pub fn clears_twice(
   var twice = copy once
   twice.clear_past(calendar, earlier)
   proof if earlier <= date {
-    scan.keeps_order(earlier, date)
     series.ends_the_past(calendar, earlier)
-    if calendar.last_working_day_before(earlier) is some(again) {
-      prove calendar.last_working_day_before(date) is some(last) and again <= last
-      if calendar.last_working_day_before(date) is some(last) {
-        once.parts.stay_cleared(before.parts, twice.parts, last + 1, again + 1)
-      }
-    } else {
-      prove identical(twice, once)
+    if calendar.last_working_day_before(earlier) is some(again)
+        and calendar.last_working_day_before(date) is some(last) {
+      once.parts.stay_cleared(before.parts, twice.parts, last + 1, again + 1)
     }
   }
 

@@ -147,7 +147,6 @@ internal proof fn Rule.could_have_what_is_due(self, calendar: Calendar, day: Dat
 
   month = months.month_of(day)
   if @stencil.scope is :any_day { @ignores_the_calendar(calendar, Calendar(), month) }
-  calendar.works_on_real_days(month)
   prove masks.has(@possible_days(Month(month)), day.day - 1)
 }
 
@@ -170,9 +169,6 @@ internal proof fn Rule.loses_only_the_start(self, start: Slot, calendar: Calenda
 
   claim later.is_due(calendar, day) == (@is_due(calendar, day) and slot_of(day) >= start)
 
-  (month, bit) = (months.month_of(day), day.day - 1)
-  @counts_whenever_it_starts(later, calendar, month)
-  @is_due_while_running(calendar, day)
   later.is_due_while_running(calendar, day)
 }
 
@@ -199,20 +195,4 @@ proof fn Rule.is_due_while_running(self, calendar: Calendar, day: Date) {
       and @stencil.starts <= slot_of(day) <= @stencil.ends)
 
   prove @days(calendar, month) == @endless_days(calendar, month) & @stencil.running(month)
-  prove masks.has(@stencil.running(month), bit)
-    == (@stencil.starts <= slot_of(day) <= @stencil.ends)
-}
-
-proof fn Rule.counts_whenever_it_starts(self, other: Rule, calendar: Calendar, month: MonthNumber) {
-  require other == Rule { ..self, stencil: Stencil { ..@stencil, starts: other.stencil.starts } }
-  claim other.endless_days(calendar, month) == @endless_days(calendar, month)
-
-  @stencil.stands_in_whenever_it_starts(other.stencil, calendar, month, 1)
-  if @position is some(position) {
-    position.picks_alike(
-      month,
-      near => @matching_days(calendar, near),
-      near => other.matching_days(calendar, near),
-    )
-  }
 }

@@ -64,22 +64,6 @@ pub proof fn Stencil.stands_in_alike(
   if distance < 12 { @stands_in_alike(one, other, month, distance + 1) }
 }
 
-pub proof fn Stencil.stands_in_whenever_it_starts(
-  self,
-  other: Stencil,
-  calendar: Calendar,
-  month: MonthNumber,
-  distance: Int,
-) {
-  require other == Stencil { ..self, starts: other.starts }
-  decreases 12 - distance
-  claim @stands_in(calendar, month, distance) == other.stands_in(calendar, month, distance)
-
-  if distance < 12 {
-    @stands_in_whenever_it_starts(other, calendar, month, distance + 1)
-  }
-}
-
 // The same as `days`, on a calendar where every month has a working day.
 pub spec fn Stencil.usual_days(self, month: MonthNumber, working: Mask) -> Mask {
   @placed(@usual_candidates(month, working)) & @running(month)
