@@ -117,11 +117,12 @@ internal fn Calendar.surroundings(self, slot: Slot) -> Window {
   }
 }
 
-internal fn Calendar.last_working_day_before(self, date: Date) -> Slot? {
-  claim if result is some(last) { last < slot_of(date) and @is_open(last) }
-  claim @is_closed((result else -1) + 1, slot_of(date) - 1)
+internal fn Calendar.last_working_day_before(self, date: Date) -> Date? {
+  claim if result is some(last) { slot_of(last) < slot_of(date) and @is_available(last) }
+  claim @is_closed(if result is some(last) { slot_of(last) + 1 } else { 0 }, slot_of(date) - 1)
 
-  Window { first: 0, last: slot_of(date) - 1 }.last_set(month => @working_days(Month(month)))
+  before = Window { first: 0, last: slot_of(date) - 1 }
+  scan.date_of(try before.last_set(month => @working_days(Month(month))))
 }
 
 inline fn usual_days(week: Beat, month: Month) -> Mask {

@@ -10,12 +10,12 @@ pub fn Series.clear_past(edit self, calendar: Calendar, date: Date) {
   claim @starts_after_the_past(old self, calendar, date) and @cancels_the_same(old self)
   claim @keeps_records_after_the_past(old self, calendar, date)
   claim if calendar.last_working_day_before(date) is some(last) {
-    @parts.are_cleared(old @parts, last + 1)
+    @parts.are_cleared(old @parts, slot_of(last) + 1)
   }
 
   proof ends_the_past(calendar, date)
   last = calendar.last_working_day_before(date) else return
-  @parts.clear_before(last + 1)
+  @parts.clear_before(slot_of(last) + 1)
 
   // A move that's gone no longer slows the series.
   var has_moves = false, moves_earlier = false, moves_later = false
@@ -32,5 +32,5 @@ pub fn Series.clear_past(edit self, calendar: Calendar, date: Date) {
   }
 
   (@has_moves, @moves_earlier, @moves_later) = (has_moves, moves_earlier, moves_later)
-  proof @is_cleared_as_meant(old self, calendar, date, last + 1)
+  proof @is_cleared_as_meant(old self, calendar, date, slot_of(last) + 1)
 }

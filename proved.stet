@@ -4,7 +4,7 @@ import time { Date }
 import ./calendar { Calendar }
 import ./rule { Rule }
 import ./schedule { Schedule }
-import ./scan
+import ./scan { slot_of }
 import ./series { Series, Shift }
 
 // Stepping forward and stepping back go through the same meetings.
@@ -353,7 +353,7 @@ pub fn clears_twice(
     series.ends_the_past(calendar, earlier)
     if calendar.last_working_day_before(earlier) is some(again)
         and calendar.last_working_day_before(date) is some(last) {
-      once.parts.stay_cleared(before.parts, twice.parts, last + 1, again + 1)
+      once.parts.stay_cleared(before.parts, twice.parts, slot_of(last) + 1, slot_of(again) + 1)
     }
   }
 

@@ -9,20 +9,18 @@ internal spec fn is_past_before(calendar: Calendar, date: Date, start: Int) -> B
 
 internal proof fn ends_the_past(calendar: Calendar, date: Date) {
   last = calendar.last_working_day_before(date)
+  start = if last is some(day) { slot_of(day) + 1 } else { 0 }
 
-  claim is_past_before(calendar, date, (last else -1) + 1)
+  claim is_past_before(calendar, date, start)
 
-  prove every day: Date {
-    is_past(calendar, date, day) == (slot_of(day) <= (last else -1))
-  } by {
-    if last is some(slot) {
-      scan.keeps_order(day, scan.date_at(slot))
-      scan.keeps_order(scan.date_at(slot), date)
-      prove calendar.is_available(scan.date_at(slot))
+  prove every day: Date { is_past(calendar, date, day) == (slot_of(day) < start) } by {
+    if last is some(working) {
+      scan.keeps_order(day, working)
+      scan.keeps_order(working, date)
     }
 
     prove every working: Date {
-      if day <= working < date and calendar.is_available(working) { slot_of(day) <= (last else -1) }
+      if day <= working < date and calendar.is_available(working) { slot_of(day) < start }
     } by {
       scan.keeps_order(day, working)
       scan.keeps_order(working, date)

@@ -56,6 +56,15 @@ fn pin(edit series: Series, calendar: Calendar) -> Bool {
   is_moved and listed == [Meeting { rule: 1, due: today, moved_to: today }]
 }
 
+// Clears the past, and says whether the series still meets on the day.
+fn look_ahead(edit series: Series, calendar: Calendar) -> Bool {
+  claim series.starts_after_the_past(old series, calendar, today)
+  claim series.keeps_records_after_the_past(old series, calendar, today)
+
+  series.clear_past(calendar, today)
+  Schedule(series, calendar).meets_on(today)
+}
+
 fn main() -> u8 {
   var calendar = Calendar()
   calendar.mark_unavailable(today)
@@ -70,6 +79,7 @@ fn main() -> u8 {
   series.cancel(today)
   series.restore(today)
   if not reconsider(edit series, calendar) or not pin(edit series, calendar) { return 1 }
+  if not look_ahead(edit series, calendar) { return 1 }
 
   schedule = Schedule(series, calendar)
   is_right = calendar.is_available(today)
