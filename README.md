@@ -1,5 +1,5 @@
 # meetmask
-A Stet package for repeating meetings. It compiles a rule such as "the last working Thursday" into seven words, and builds a 31-bit mask of its days for any month. Rules combine, take exceptions and shift off unavailable days, and a single meeting can be called off or moved. The next meeting, the previous one and the first clash between two series are found by scanning those masks, up to 30 months at once.
+A Stet package for repeating meetings. It compiles a rule such as "the last working Thursday" into seven words, and builds a 31-bit mask of its days for any month. Rules combine, take exceptions and shift off unavailable days, a single meeting can be called off or moved, and what's over can be cleared out. The next meeting, the previous one and the first clash between two series are found by scanning those masks, up to 30 months at once.
 
 Add it with `stet add DIR scope/meetmask`, where DIR is this folder. Your first `stet release` takes up to a minute longer, while it proves the package's claims again.
 
@@ -54,6 +54,7 @@ An interval runs both ways from its date, so give `starts` too if nothing comes 
 | `series.reinstate(date)` | Brings back every meeting that was called off by that date. |
 | `series.move(calendar, from, to)` | Moves the meetings that are held on one date to another. It answers `:moved`, or why it didn't. |
 | `series.put_back(date)` | Undoes the moves of every meeting that was last moved to that date. |
+| `series.clear_past(calendar, date)` | Drops the meetings that are due up to the last working day before that date, and frees their memory. It can't be undone. |
 | `Schedule(series, calendar)` | Borrows the two, to answer the questions below. |
 | `schedule.mask(month)`, `meets_on(date)` | Reads the days when the series meets. In a mask, bit 0 is the 1st. |
 | `schedule.meetings_on(date)` | Lists the meetings that are held on a date, each with its rule, its due date and where it was moved to. |
@@ -127,6 +128,17 @@ fn main() {
 
 `put_back` takes the date of a meeting's latest move, and not a day that it's been displaced to. Every such meeting goes back to its rule as if it had never been moved, but one that's called off stays off.
 
+### Clearing out the past
+An app that only looks ahead can call `series.clear_past(calendar, today)`, to give back the memory and the speed that old meetings cost once they've been called off or moved. **It can't be undone.** Neither `reinstate` nor `put_back` brings back a meeting that's gone, so keep a copy of the series if you'll need its history.
+
+The *past* is everything up to and including the last working day before the date, on that calendar. If there's no such day, nothing changes. On that calendar, no meeting that's held on the date or later is lost, even one that was displaced there.
+- The rules that the series has now no longer have meetings due in the past, with any calendar. It's as if none of them started before the day after. A meeting that's due later is kept, even if it's displaced into the past.
+- A moved meeting goes by its new date. One that was moved out of the past is kept, and lists its original date as before, but it's gone if you put it back into the past. One that was moved into the past is gone, wherever it came from.
+- A meeting that's kept and is called off stays off, and can be reinstated as ever.
+- Exceptions, limits, canceled dates and the rules' numbers stay as they are. A rule that's added afterward has all of its meetings, past ones too.
+- Masks, searches, clashes and lists all follow. A search that finds nothing reports its limit, as ever.
+- Clearing again straight away, with that calendar and the same or an earlier date, changes nothing.
+
 ### Listing a day's meetings
 `meetings_on` gives a `Meeting` for each one that's held on the date, so merged meetings are listed one by one. They're in the order of `due`, and then of `rule`.
 
@@ -150,14 +162,20 @@ bench/main.stet times single calls, on series of one rule:
 The usual ones are worked out with a month in each lane of a vector. These go a month at a time:
 - a series with an interval that doesn't repeat in four weeks or in a year, such as every tenth day or every third week
 - a series that counts in a quarter or a year, unless that's for its first or last working day, or for one of its first or last four Mondays (or another weekday) with no `working_days_only`
-- a series that has ever had a meeting called off or moved, even if it's been reinstated or put back
+- a series that has ever had a meeting called off or moved, even if it's been reinstated or put back, until it's cleared and left with no record of one
 - any series on a calendar that has ever had a whole month unavailable
 
 A long search skips the centuries that only repeat what it has seen, so finding nothing in 8,000 years takes about 2 µs. With an interval of that first kind it can't skip, and takes about 3 to 15 ms. Nor can it skip between a calendar's first and last marked dates, or between a series' first and last canceled dates once it has had more than five, or between the first and last meetings that a rule has had called off, or had moved, or between the first and last dates that it's had them moved to. Otherwise the time grows with the number of rules in a series, and not with the number of marked or canceled dates or of meetings called off, apart from whole months that a displaced meeting has to cross.
 
-**Calling off** moves a usual series to the "Others" column for good. Its masks and searches take about three times as long, a first clash with it about ten times, and finding nothing in 8,000 years about 50 µs. `cancel` keeps a series in the first column. A `call_off` and its `reinstate` take about 0.2 µs together, however many there have been, and longer beside a long closure. Each date takes about 100 bytes, and a rule takes 48 more for each year from its first meeting called off to its last. A series that has never had one called off pays none of this.
+**Calling off** moves a usual series to the "Others" column until it's cleared. Its masks and searches take about three times as long, a first clash with it about ten times, and finding nothing in 8,000 years about 50 µs. `cancel` keeps a series in the first column. A `call_off` and its `reinstate` take about 0.2 µs together, however many there have been, and longer beside a long closure. Each date takes about 100 bytes, and a rule takes 48 more for each year from its first meeting called off to its last. A series that has never had one called off pays none of this.
 
-**Moving** also puts a series in the "Others" column for good. Its masks and searches take about four times as long as a usual one's, and a first clash with it about twelve times. A month's mask takes about 15 ns more for each of its dates that has had a meeting moved to it. Moves to other months add nothing, unless they're to unavailable days of the months that a meeting could be displaced from. Of the meetings that are moved to one date, a mask stops at the first that's still held, so it only goes through them all if they've all been called off or dropped. A search that crosses 7,000 years between two new dates takes about 2 ms. A `move` and its `put_back` take about 0.3 µs together for each meeting, and longer beside a long closure. Each moved meeting takes about 250 bytes, and a rule takes 48 more for each year that its moved meetings span, and 48 for each year that their new dates do. A series that has never had one moved pays none of this.
+**Moving** also puts a series in the "Others" column until it's cleared. Its masks and searches take about four times as long as a usual one's, and a first clash with it about twelve times. A month's mask takes about 15 ns more for each of its dates that has had a meeting moved to it. Moves to other months add nothing, unless they're to unavailable days of the months that a meeting could be displaced from. Of the meetings that are moved to one date, a mask stops at the first that's still held, so it only goes through them all if they've all been called off or dropped. A search that crosses 7,000 years between two new dates takes about 2 ms. A `move` and its `put_back` take about 0.3 µs together for each meeting, and longer beside a long closure. Each moved meeting takes about 250 bytes, and a rule takes 48 more for each year that its moved meetings span, and 48 for each year that their new dates do. A series that has never had one moved pays none of this.
+
+**Clearing** leaves a series that has no record of a meeting called off or moved just as quick and as small as a new one whose rules start after the past. With a meeting from 2025 moved in each of its series that has one, bench/firm.stet takes about five times as long and three times the memory, and once they're cleared it's back to within 10% of its time, in the same memory. A call takes about 35 ns for a series of one rule, 15 ns more for each record that it drops and 0.1 to 0.3 µs for each that it keeps. It builds those afresh, so for a moment they take their memory twice. It keeps a record of:
+- a meeting whose new date isn't in the past
+- a meeting that's called off, or was moved into the past, while its rule may still have it due later. If the rule has `nth` and `working_days_only`, another calendar could make it due on a later day of its month, quarter or year. So that record stays until the past includes the last such day that has the rule's weekdays and days of the month.
+
+The next clearing drops a record that's no longer needed.
 
 A day's list takes about 0.1 µs for one meeting, and allocates. It doesn't change a series' column.
 
@@ -188,9 +206,16 @@ These hold for every pattern, series, calendar and date. They're proved of the c
 - `move` gives the first refusal that applies, and then changes nothing. Otherwise every meeting that was held on the first date is held on the new one, with that calendar, and keeps its original date.
 - With any calendar, a moved meeting is held on one day at most. That's its new date, or else the nearest working day in the direction that `add` was given, if the new date is unavailable.
 - Moving or putting back leaves every other meeting held just where it would have been, with any calendar. Neither call changes the rules, the canceled dates or what's called off.
-- `put_back` undoes the moves whose latest date is the one given, and no others. A meeting that's moved and put back is held as if it had never been moved. No call but these two changes a move.
+- `put_back` undoes the moves whose latest date is the one given, and no others. A meeting that's moved and put back is held as if it had never been moved. No call but these two and `clear_past` changes a move.
 - Marking a moved meeting's original date unavailable doesn't drop it, if that was a working day when it was first moved and the meeting is held on some other day.
 - A day's list has every meeting that's held that day, once each and in order, with its rule's number and its dates. It has nothing else, and is empty exactly when the series doesn't meet.
+
+**Clearing**
+- A meeting that's due in the past, by its new date if it's moved, is then held on no day with any calendar. No run of `reinstate` and `put_back` brings it back.
+- Every other meeting is held just where it would have been, with any calendar. It keeps its move, and if it's called off, it keeps the date that reinstates it.
+- On the calendar that was given, each day from the date on has just the meetings that it had.
+- The rules that make meetings lose their days in the past and no others. They keep their places and their shifts, and exceptions, limits and canceled dates are unchanged. With no working day before the date, nothing changes at all.
+- Clearing again with that calendar and the same or an earlier date changes no rule, no canceled date and no record of a meeting called off or moved.
 
 **Searches**
 - Each of the four searches finds a day in its range when the series meets, and misses no nearer one.
@@ -200,15 +225,16 @@ These hold for every pattern, series, calendar and date. They're proved of the c
 - No call panics, and a search always ends and never allocates.
 
 ### Where the proofs stop
-They're only as right as the two files that say what the words mean. naming.stet says which patterns are valid, which days they name and when two days stand for one meeting, along with `Interval.has` in cycle.stet and `is_possible` there and in position.stet. meaning.stet says when a series meets and what a day's list has, along with `count_adding` in parts.stet, which numbers the rules, and `would_be_due` in rule.stet. proved.stet has the laws that span several calls, and proofs/ has the lemmas, which a reader can skip. Weekdays and the lengths of months are those of Stet's `time` module.
+They're only as right as the two files that say what the words mean. naming.stet says which patterns are valid, which days they name and when two days stand for one meeting, along with `Interval.has` in cycle.stet and `is_possible` there and in position.stet. meaning.stet says when a series meets, what a day's list has and what the past is, along with `count_adding` in parts.stet, which numbers the rules, and `would_be_due` in rule.stet. proved.stet has the laws that span several calls, and proofs/ has the lemmas, which a reader can skip. Weekdays and the lengths of months are those of Stet's `time` module.
 
 Two facts are checked for every date when the package is built, and the proofs rely on them. One is that the table of months is right. The other is that any 68 years in a row have every kind of year, or any 248 for a rule that repeats in four weeks, which is what lets a search skip centuries. No proof relies on a check at run time.
 
 ## What's only tested
-- That naming.stet and meaning.stet say what this page does. The package is compared with worked examples, and with a plain version that steps through the days and shares no code with it (tests/plain.tests). That runs on random rules and calendars, for up to seven years anywhere in the dates, and with closures of up to two years or no work week at all. It's also compared after each of a random run of steps that move, put back, call off, reinstate, cancel, add rules, exceptions and limits, and change the calendar. Those that move also compare each day's list.
+- That naming.stet and meaning.stet say what this page does. The package is compared with worked examples, and with a plain version that steps through the days and shares no code with it (tests/plain.tests). That runs on random rules and calendars, for up to seven years anywhere in the dates, and with closures of up to two years or no work week at all. It's also compared after each of a random run of steps that move, put back, call off, reinstate, cancel, add rules, exceptions and limits, and change the calendar. Those that move also compare each day's list, and some of them clear the past every few steps.
 - Which `PatternError` a bad pattern gets.
 - The defaults, which are a week of Monday to Friday and a search to the end of the dates.
 - That the usual series take the quick path, and that a long search does skip. A slower way would give the same answers. The times above are measured by hand, as is that moves to other months don't slow a mask.
+- That clearing gives back the memory and the speed. series.tests compares cleared series with new ones, for the memory that they hold and the path that they take.
 - That a program which imports the package can be released, even under `must not panic`. slow/importers.sh releases four, and checks that no proof is near the prover's limit. It takes up to ten minutes, so run it by hand after changing the code or the proofs.
 
-Searches over centuries are also compared with a scan of every month, for many kinds of rare rule and anywhere in the dates (sweep.tests). test/all_dates.stet runs a few series forward and backward through all 10,000 years, and calls off, reinstates, moves and puts back a meeting on each of their days.
+Searches over centuries are also compared with a scan of every month, for many kinds of rare rule and anywhere in the dates (sweep.tests). test/all_dates.stet runs a few series forward and backward through all 10,000 years, calls off, reinstates, moves and puts back a meeting on each of their days, and clears half of them and then the rest.
