@@ -188,17 +188,18 @@ These hold for every pattern, series, calendar and date. They're proved of the c
 - A new calendar's working days are its work week. Marking a date takes effect, and leaves the other dates as they were.
 - A rule's mask has the days that its pattern names and no others, whatever form compiling gives it.
 - Every valid pattern compiles, and no other does.
-- A rule knows its meetings by their due dates, or with `nth` by their terms, and no term has two.
+- A meeting is known by its due date. With `nth`, it's known instead by the month, quarter or year that it's counted in, and the rule never has two there.
 
 **Series**
-- A series meets on a day exactly when one of its rules has a meeting that lands there and isn't called off, no exception or limit drops that meeting on the day when it's due, and neither day is canceled. A moved meeting is due on its new date, but exceptions and limits look at its original one.
+- A series meets on a day exactly when one of its meetings lands there and hasn't been dropped. A meeting is dropped if it's called off or cleared out, if an exception or a limit rules out its due date, or if its due date or the day where it lands is canceled.
+- A moved meeting is due on its new date, but exceptions and limits look at its original one.
 - A meeting that's due on a working day stays there. Any other is skipped, or lands on the nearest working day in its own rule's direction, however many months away that is. So none is ever on an unavailable day.
 - Adding a rule, an exception or a limit, or canceling or restoring a date, does that and changes nothing else.
-- `mask` and `meets_on` both give those days. No mask has a day past its month's end.
+- `mask` and `meets_on` both give the days when the series meets. No mask has a day past its month's end.
 
 **Calling off**
 - `call_off` answers whether the series meets on that date, and changes nothing if it doesn't.
-- The meetings that it held on that date are then held on no day, with any calendar. Every other meeting is held just where it would have been, so on the same calendar only that date changes.
+- The meetings that were held on that date are then held on no day, with any calendar. Every other meeting is held just where it would have been, so on the same calendar only that date changes.
 - `reinstate` brings back the meetings that were called off by its date, and no others. No other call brings one back, and a rule that's added has none called off.
 - Neither call changes the rules, the canceled dates or any move.
 
@@ -207,21 +208,23 @@ These hold for every pattern, series, calendar and date. They're proved of the c
 - With any calendar, a moved meeting is held on one day at most. That's its new date, or else the nearest working day in the direction that `add` was given, if the new date is unavailable.
 - Moving or putting back leaves every other meeting held just where it would have been, with any calendar. Neither call changes the rules, the canceled dates or what's called off.
 - `put_back` undoes the moves whose latest date is the one given, and no others. A meeting that's moved and put back is held as if it had never been moved. No call but these two and `clear_past` changes a move.
-- Marking a moved meeting's original date unavailable doesn't drop it, if that was a working day when it was first moved and the meeting is held on some other day.
+- Marking a moved meeting's original date unavailable doesn't drop it, if that was a working day when it was first moved and the meeting is held on some other day. Marking another date can drop it, if an exception or a limit counts working days.
 - A day's list has every meeting that's held that day, once each and in order, with its rule's number and its dates. It has nothing else, and is empty exactly when the series doesn't meet.
 
 **Clearing**
-- A meeting that's due in the past, by its new date if it's moved, is then held on no day with any calendar. No run of `reinstate` and `put_back` brings it back.
-- Every other meeting is held just where it would have been, with any calendar. It keeps its move, and if it's called off, it keeps the date that reinstates it.
+- With any calendar, a meeting that's due in the past is no longer held, and no run of `reinstate` and `put_back` brings it back. A moved meeting goes by its new date.
+- With any calendar, a meeting that's due later is held just where it would have been. It keeps its move, and if it's called off, it keeps the date that reinstates it.
 - On the calendar that was given, each day from the date on has just the meetings that it had.
-- The rules that make meetings lose their days in the past and no others. They keep their places and their shifts, and exceptions, limits and canceled dates are unchanged. With no working day before the date, nothing changes at all.
+- The rules that make meetings lose their days in the past and no others. They keep their numbers and their shifts, and exceptions, limits and canceled dates are unchanged. With no working day before the date, nothing changes at all.
 - Clearing again with that calendar and the same or an earlier date changes no rule, no canceled date and no record of a meeting called off or moved.
+
+The first two of those go by when the meeting is due on the calendar that you ask about. If its rule has `nth` and `working_days_only` and it hasn't been moved, changing the calendar can take it into the past or out of it. Clear "the first working day" with January 5, 2027, and then mark January 1 and 4 unavailable, and January's meeting is back, on the 5th. Clear "the last working day" with January 29 and then mark that day, and January's meeting is gone.
 
 **Searches**
 - Each of the four searches finds a day in its range when the series meets, and misses no nearer one.
 - The first clash is a day in the range when both series meet, and there's no earlier one. It's the same whichever of the two is asked.
 - A search that finds nothing reports its limit, and there's nothing up to there.
-- `previous` undoes `next`.
+- From one meeting to another, `previous` undoes `next`.
 - No call panics, and a search always ends and never allocates.
 
 ### Where the proofs stop
