@@ -21,3 +21,23 @@ None of these breaks SPEC.md, the ticket or NOTES.md, but each could surprise a 
 6. **A mistyped year and a clearing lose a future meeting.** Move Monday, January 11 to January 12, 2026, and clear with January 7. The meeting is gone for good, and neither call warns of it.
 7. **A search with no limit is 2,000 times slower for every third week than for every second.** Finding that such Mondays never clash with weekly Thursdays takes 7 ms, against 4 µs, and 160 ms if the series has 100 exceptions. An app that compares many pairs has to pass a limit.
 8. **A day's list takes time by the square of the number of rules that meet on it.** That's 0.4 ms for 1,000 rules and 0.7 s for 40,000, or 9 s once those meetings are moved. I doubt that a real series has so many.
+
+## 2027-01-07, at aaf100d
+**No bug found.** The code is the same as in the review above, so I looked at other builds, other kinds of importer, and calendars and series that an app has kept for a while.
+
+### What I tried
+- One random importer, built seven ways: development, plain, release, without AVX-512, `--min`, JavaScript and Wasm. All gave the same checksum of 320,000 answers. Valgrind found nothing in a shorter run.
+- 8,000 runs of its release, anywhere in the dates, with meetings moved thousands of years and then cleared. Searches and clashes with no limit agreed with a scan of every month's mask, and changing a series or a calendar never changed a copy of it. This compares the package with itself, and not with a model.
+- Releasing slow/caller.stet with `--thorough`, without AVX-512, and for 64-bit ARM, Wasm and JavaScript. I also released a server that imports the package, and libraries for Python and JavaScript that wrap it. All passed, but see point 14. I didn't run the ARM build, and had no runtime for a Mac or Windows.
+- A series and a search worked out as constants at build time, and 500 tasks that each cleared a copy of that series.
+- demo/main.stet, whose calendar and clashes I checked by hand.
+
+### For the owner to decide
+These carry on from the eight above, worst first, and break no stated rule either. Dates are in 2027, and the week is Monday to Friday unless it's given.
+
+9. **On a rota, one `call_off` can end a series.** Take `Calendar([])`, with the weekdays of January to March marked available, and every Monday from January 4, or else earlier. All 415,998 Mondays from April to the year 9999 are displaced to March 31. Call off that day, which just answers true, and then mark April to June available. The series has no meeting after March 29, until March 31 is reinstated. If you move March 31 to 30 instead, and clear with April 1, they're all gone for good.
+10. **An app can't save a series.** `Series`, `Calendar` and `Rule` can't be written as bytes or JSON, and no call lists what's been canceled, called off or moved. To survive a restart, an app has to keep its own log of calls, and replay each on the calendar as it was then. README.md doesn't say so, and clearing doesn't shorten that log.
+11. **Moving a meeting back takes any that it merged with.** Take every Monday, move January 11 to 18, and then move January 18 to 11. Both meetings are now on the 11th, and the next is on the 25th. `put_back` is the way to undo a move. No call moves or calls off just one of two merged meetings.
+12. **Clearing doesn't help with rules and exceptions that have ended.** A weekly series with 1,000 one-day exceptions, all in the past, still takes 33 KB once it's cleared, and 1.8 µs for `next` against 21 ns. One that met every third week until the end of 2025, and weekly since, still takes 4.6 ms to find that it never clashes, against 1.2 µs. And "the year's first working day", with `months: [1]`, keeps the record of a meeting called off in January until the year is over.
+13. **On a rota, the first and last months can be 10,000 to 50,000 times slower than the others.** Take the rota of point 9, marked up to June, and Mondays that end on June 1, or else earlier. A mask or a `meets_on` in June takes 0.7 ms, against 14 ns for March's mask. With "or else later", January's mask takes 0.2 ms. README.md allows for months that a displaced meeting has to cross, but here none crosses any.
+14. **A wrapper for Python, Rust or Go can't pass on `Pattern`, `Search` or `Meeting`.** An `export fn` that takes or returns one is refused as `not-exportable`, since the type "isn't pub, or is in a private module". The same wrapper builds for C and JavaScript, and one for Python that keeps to dates and Bools releases.
