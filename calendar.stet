@@ -5,7 +5,7 @@ part proofs/calendar
 import time { Date, YearMonth }
 import ./day_set { DaySet }
 import ./masks { Mask }
-import ./months { Beat, Month, Weekday }
+import ./months { Beat, Month, MonthNumber, Weekday }
 import ./scan { Slot, Window, slot_of }
 
 // A day is either a working day or unavailable. It follows the work week, unless it's been marked.
@@ -15,13 +15,27 @@ pub type Calendar {
 
   // While this is false, every month has a working day. It stays true if the month reopens.
   internal readonly may_close_for_a_month: Bool,
+
+  // A calendar with a work week covers every month. One without is a rota, and covers those from
+  // the first to the last that has ever had a working day. A new rota has none between these two.
+  internal readonly first_covered: MonthNumber,
+  internal readonly last_covered: MonthNumber,
 }
   claim every slot: Slot {
     if @is_open(slot) { scan.has_date(slot) }
   }
   claim months.is_weekly(@work_week)
-  claim @may_close_for_a_month
-    or every number: months.MonthNumber { @working_days(Month(number)) != 0 }
+  claim @may_close_for_a_month or every number: MonthNumber { @working_days(Month(number)) != 0 }
+  claim every number: MonthNumber { @covers_month(number) or @working_days(Month(number)) == 0 }
+  claim @first_covered <= @last_covered
+    or (@first_covered == months.last_month and @last_covered == 0)
+
+// Says that the calendar covers the date's month. A meeting that's due in any other isn't held.
+pub spec fn Calendar.covers(self, date: Date) -> Bool { @covers_month(months.month_of(date)) }
+
+internal spec fn Calendar.covers_month(self, month: Int) -> Bool {
+  @first_covered <= month <= @last_covered
+}
 
 internal spec fn Calendar.is_open(self, slot: Slot) -> Bool {
   masks.has(@working_days(Month(slot / 32)), slot % 32)
@@ -39,7 +53,7 @@ internal spec fn Calendar.is_closed(self, first: Int, last: Int) -> Bool {
 
 // Says the same of whole months.
 internal spec fn Calendar.is_closed_for(self, first: Int, last: Int) -> Bool {
-  every month: months.MonthNumber {
+  every month: MonthNumber {
     not (first <= month <= last and @working_days(Month(month)) != 0)
   }
 }
@@ -53,8 +67,17 @@ pub fn Calendar.new(
     follows_the_week(result, date)
   }
 
+  claim every date: Date { result.covers(date) != work_week.is_empty() }
+
   beat = months.beat_of(work_week)
-  Calendar { work_week: beat, working: DaySet.new(), may_close_for_a_month: beat == 0 }
+  is_rota = beat == 0
+  Calendar {
+    work_week: beat,
+    working: DaySet.new(),
+    may_close_for_a_month: is_rota,
+    first_covered: if is_rota { months.last_month } else { 0 },
+    last_covered: if is_rota { 0 } else { months.last_month },
+  }
 }
 
 // Marks a holiday, a day of travel or any other day when there can be no meeting.
@@ -63,6 +86,8 @@ pub fn Calendar.mark_unavailable(edit self, date: Date) {
   claim every other: Date {
     other == date or @is_available(other) == (old self).is_available(other)
   }
+
+  claim every other: Date { @covers(other) == (old self).covers(other) }
 
   is_only_working_day = @mask(date.year_month()) == u32(1) << (date.day - 1)
   if is_only_working_day { @may_close_for_a_month = true }
@@ -76,6 +101,20 @@ pub fn Calendar.mark_available(edit self, date: Date) {
     other == date or @is_available(other) == (old self).is_available(other)
   }
 
+  // The calendar then covers the date's month, the months that it did, and just those between them.
+  claim every other: Date {
+    @covers(other)
+      == (other.year_month() == date.year_month() or any known: Date {
+        (old self).covers(known) and (date <= other <= known or known <= other <= date)
+      })
+  } by {
+    spec first = Month(old @first_covered).first_day()
+    prove (old self).covers(first) == (old @first_covered <= old @last_covered)
+    prove (old self).covers(other) == (old self).covers_month(months.month_of(other))
+  }
+
+  @first_covered = min(@first_covered, months.month_of(date))
+  @last_covered = max(@last_covered, months.month_of(date))
   @working.set(slot_of(date), true, month => usual_days(@work_week, Month(month)))
 }
 
@@ -142,7 +181,7 @@ internal spec fn Calendar.is_unmarked(self, first: Int, last: Int) -> Bool {
     or first >= @working.first_month + @working.by_month.size
 }
 
-internal proof fn Calendar.has_usual_days(self, month: months.MonthNumber) {
+internal proof fn Calendar.has_usual_days(self, month: MonthNumber) {
   require @is_unmarked(month, month)
   claim @working_days(Month(month)) == Month(month).on_beat(@work_week) & Month(month).all_days()
   claim (@working_days(Month(month)) == 0) == (@work_week == 0)

@@ -134,9 +134,9 @@ pub spec fn Series.allows_moved(self, calendar: Calendar, move: Move) -> Bool {
 }
 
 // A meeting is held on the nearest working day in its direction, which may be the day when it's
-// due.
+// due. It isn't held at all while it's due in a month that the calendar doesn't cover.
 pub spec fn lands(calendar: Calendar, shift: Shift, due: Date, held: Date) -> Bool {
-  calendar.is_available(held) and match shift {
+  calendar.covers(due) and calendar.is_available(held) and match shift {
     :skip => held == due
     :earlier => held <= due
       and every day: Date { not (held < day <= due and calendar.is_available(day)) }

@@ -284,6 +284,47 @@ pub fn closes_the_original_date(before: Calendar, original: Date) -> Calendar {
   after
 }
 
+// Calling off or moving a day's meetings never touches one that's due in a month that the calendar
+// doesn't cover. It's held just where it would have been, with any calendar, such as that rota once
+// it's filled in. A moved meeting goes by its new date.
+pub fn spares_what_is_not_covered(before: Series, rota: Calendar, date: Date, to: Date?) -> Series {
+  claim every at: Int {
+    every meeting: Date {
+      if is_due_outside(before, at, meeting, rota) {
+        result.absence_of(at, meeting) == before.absence_of(at, meeting)
+          and result.move_of(at, meeting) == before.move_of(at, meeting)
+          and every other: Calendar {
+            every day: Date {
+              result.holds(at, meeting, other, day) == before.holds(at, meeting, other, day)
+            }
+          }
+      }
+    }
+  } by {
+    prove not before.holds(at, meeting, rota, date)
+    prove every other: Calendar {
+      every day: Date {
+        result.holds(at, meeting, other, day) == before.holds(at, meeting, other, day)
+      }
+    } by {
+      before.holds_the_same(result, at, meeting, other, day)
+    }
+  }
+
+  var after = copy before
+  if to is some(new) { _ = after.move(rota, date, new) } else { _ = after.call_off(rota, date) }
+  after
+}
+
+// Every rule that's compiled has one day per meeting.
+spec fn is_due_outside(meetings: Series, at: Int, due: Date, rota: Calendar) -> Bool {
+  if not (0 <= at < meetings.parts.rules().size) { return false }
+  if meetings.move_of(at, due) is some(move) { return not rota.covers(move.to) }
+
+  rule = meetings.parts.rules()[at].1
+  rule.has_one_day_per_meeting(rota) and rule.is_due(rota, due) and not rota.covers(due)
+}
+
 // Clearing drops the meetings that are over, with any calendar. Every other meeting is held just
 // where it would have been.
 pub fn clears_the_past_alone(before: Series, calendar: Calendar, date: Date) -> Series {

@@ -214,12 +214,12 @@ test "a series follows the plain version as meetings are called off and calendar
         (one, other) = (day, day.plus_days(sampler.below(81) - 40) else day)
         for marked in if one < other { one.through(other) } else { other.through(one) } {
           calendar.mark_unavailable(marked)
-          plain_calendar.marks[marked] = false
+          plain_calendar.mark(marked, false)
         }
       }
       7 => {
         calendar.mark_available(near)
-        plain_calendar.marks[near] = true
+        plain_calendar.mark(near, true)
       }
       8 => (calendar, plain_calendar) = sampler.calendar()
       9 => {

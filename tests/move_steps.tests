@@ -50,7 +50,7 @@ fn Run.move(edit self) {
 fn Run.close(edit self, first: Date, size: Int) {
   for day in first.through(first.plus_days(size - 1) else first) {
     @calendar.mark_unavailable(day)
-    @plain_calendar.marks[day] = false
+    @plain_calendar.mark(day, false)
   }
 }
 
@@ -181,6 +181,39 @@ test "lists, masks and searches follow the plain version as the past is cleared"
   (run.calendar, run.plain_calendar) = run.sampler.calendar()
   run.compare_lists()
   run.compare_searches()
+}
+
+fn Run.on_a_rota(seed: u32, era: Era) -> Run {
+  var run = Run(seed, era)
+  (run.calendar, run.plain_calendar) = run.sampler.rota()
+  run.given.extend(run.working_ends())
+  run
+}
+
+// Returns the first and last working days, if there are any.
+fn Run.working_ends(self) -> List<Date> {
+  working = @sampler.days.filter(day => @calendar.is_available(day))
+  working.first_items(1) + working.last_items(1)
+}
+
+test "lists, masks and searches follow the plain version as a rota is filled in" (
+  seed: u32,
+  era: Era,
+) {
+  set_time_limit(120s)
+  var run = Run.on_a_rota(seed, era)
+  for _ in 0..4 {
+    for _ in 0..3 {
+      run.compare_lists()
+      run.step()
+    }
+
+    if run.sampler.one_in(4) { run.clear() }
+    run.compare_searches()
+    day = run.given_day()
+    run.calendar.mark_available(day)
+    run.plain_calendar.mark(day, true)
+  }
 }
 
 // This one knows nothing of the plain version's beliefs.

@@ -2,9 +2,26 @@
 // of the package's, so that a mistake there can't be in both.
 
 import meetmask { Interval, Meeting, MoveOutcome, Nth, Pattern, Shift, Weekday }
-import time { Date }
+import time { Date, YearMonth }
 
-pub data PlainCalendar { work_week: List<Weekday>, marks: Map<Date, Bool> }
+pub type PlainCalendar {
+  work_week: List<Weekday>,
+  marks: Map<Date, Bool> = Map(),
+  filled_in: Set<YearMonth> = Set(),  // Each has had a date marked available.
+}
+
+pub fn PlainCalendar.new(work_week: [Weekday]) -> PlainCalendar { PlainCalendar { work_week } }
+
+pub fn PlainCalendar.mark(edit self, day: Date, is_available: Bool) {
+  @marks[day] = is_available
+  if is_available { @filled_in.add(day.year_month()) }
+}
+
+fn PlainCalendar.covers(self, day: Date) -> Bool {
+  not @work_week.is_empty()
+    or (@filled_in.any(month => month <= day.year_month())
+      and @filled_in.any(month => month >= day.year_month()))
+}
 
 pub fn PlainCalendar.is_available(self, day: Date) -> Bool {
   @marks.get(day) else @work_week.has(weekday_of(day))
@@ -111,8 +128,8 @@ pub fn PlainSeries.lists(self, calendar: PlainCalendar, days: [Date]) -> List<Li
 data PlainHeld { meeting: PlainMeeting, due: Date, day: Date }
 
 // Lists the meetings that are held on or near the days, each with its day. On each side it looks a
-// week beyond them, and then on to a working day, which no meeting can cross. Every moved meeting
-// is listed, wherever it is.
+// week beyond them, and then on to a working day, which no meeting can cross, or to the end of a
+// rota. Every moved meeting is listed, wherever it is.
 fn PlainSeries.held_near(self, calendar: PlainCalendar, days: [Date]) -> List<PlainHeld> {
   var held = List<PlainHeld>()
   for day in calendar.horizon(days[0], -1).through(calendar.horizon(days[days.size - 1], 1)) {
@@ -142,7 +159,7 @@ fn PlainSeries.held_near(self, calendar: PlainCalendar, days: [Date]) -> List<Pl
 // Exceptions and limits look at the original date, and marking that unavailable drops nothing.
 fn PlainSeries.drops(self, move: PlainMove, calendar: PlainCalendar) -> Bool {
   var reopened = copy calendar
-  if move.was_working { reopened.marks[move.original] = true }
+  if move.was_working { reopened.mark(move.original, true) }
   @exceptions.any(exception => is_due(exception, calendar, move.original))
     or not @limits.all(limit => is_due(limit, reopened, move.original))
 }
@@ -173,7 +190,7 @@ pub fn PlainSeries.reinstate(edit self, date: Date) { @called_off.retain((_, by)
 
 pub fn PlainSeries.clear_past(edit self, calendar: PlainCalendar, date: Date) {
   day_before = date.plus_days(-1) else return
-  end = calendar.landing(day_before, :earlier) else return
+  end = calendar.nearest_working_day(day_before, -1) else return
   for at in 0..@rules.size {
     if @past_ends.get(at) is not some(earlier) or earlier < end { @past_ends[at] = end }
   }
@@ -185,7 +202,7 @@ pub fn PlainSeries.clear_past(edit self, calendar: PlainCalendar, date: Date) {
 
 fn PlainCalendar.horizon(self, edge: Date, step: Int) -> Date {
   var day = edge, distance = 0
-  while distance < 7 or not @is_available(day) {
+  while distance < 7 or (@covers(day) and not @is_available(day)) {
     day = day.plus_days(step) else break
     distance += 1
   }
@@ -195,15 +212,24 @@ fn PlainCalendar.horizon(self, edge: Date, step: Int) -> Date {
 
 // Returns the day when a meeting is held, given the day when it's due.
 fn PlainCalendar.landing(self, due: Date, shift: Shift) -> Date? {
-  var day = due
-  while not @is_available(day) {
-    day = match shift {
-      :skip => return none
-      :earlier => try day.plus_days(-1)
-      :later => try day.plus_days(1)
-    }
+  if not @covers(due) { return none }
+
+  match shift {
+    :skip => if @is_available(due) { due } else { none }
+    :earlier => @nearest_working_day(due, -1)
+    :later => @nearest_working_day(due, 1)
+  }
+}
+
+fn PlainCalendar.nearest_working_day(self, start: Date, step: Int) -> Date? {
+  // A rota's working days are all marked, which saves stepping through 10,000 years.
+  if @work_week.is_empty()
+      and not @marks.any((day, is_open) => is_open and time.days_between(start, day) * step >= 0) {
+    return none
   }
 
+  var day = start
+  while not @is_available(day) { day = try day.plus_days(step) }
   day
 }
 

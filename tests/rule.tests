@@ -51,7 +51,7 @@ test "every third month" {
 
 test "a cycle is right however its teeth lie over a month" {
   count = each(1..=40)
-  calendar = plain.PlainCalendar { work_week: [], marks: Map() }
+  calendar = plain.PlainCalendar([])
   january = date("2027-01-01").through(date("2027-01-31"))
   for anchor in date("2026-12-20").through(date("2027-02-10")) {
     for interval in [Interval.days(count, anchor), Interval.weeks(count, anchor)] {

@@ -67,7 +67,7 @@ fn Sampler.weekdays(edit self, most: Int) -> List<Weekday> {
 // Returns one calendar in both forms. In half of them, a run of marks may cover whole months.
 pub fn Sampler.calendar(edit self) -> (Calendar, PlainCalendar) {
   work_week = @weekdays(14)
-  var calendar = Calendar(work_week), plain = PlainCalendar { work_week, marks: Map() }
+  var calendar = Calendar(work_week), plain = PlainCalendar(work_week)
   longest = if @one_in(2) { 100 } else { 25 }
   for _ in 0..@below(12) {
     is_available = @one_in(4)
@@ -75,7 +75,7 @@ pub fn Sampler.calendar(edit self) -> (Calendar, PlainCalendar) {
     size = 1 + @below(if @one_in(4) { longest } else { 4 })
     for day in @days[start..].first_items(size) {
       if is_available { calendar.mark_available(day) } else { calendar.mark_unavailable(day) }
-      plain.marks[day] = is_available
+      plain.mark(day, is_available)
     }
   }
 
@@ -86,13 +86,13 @@ pub fn Sampler.calendar(edit self) -> (Calendar, PlainCalendar) {
 // at a time, or it has no work week and only a few working days.
 pub fn Sampler.sparse_calendar(edit self) -> (Calendar, PlainCalendar) {
   if @one_in(4) {
-    var calendar = Calendar([]), plain = PlainCalendar { work_week: [], marks: Map() }
+    var calendar = Calendar([]), plain = PlainCalendar([])
 
     // The two ends keep the plain version from looking through all the other years.
     ends = [@days[0].plus_days(-7), @days[@days.size - 1].plus_days(7)].filter_map(day => day)
     for day in ends + List.filled_by(@below(12), _ => @day()) {
       calendar.mark_available(day)
-      plain.marks[day] = true
+      plain.mark(day, true)
     }
 
     return (calendar, plain)
@@ -103,11 +103,29 @@ pub fn Sampler.sparse_calendar(edit self) -> (Calendar, PlainCalendar) {
     (start, size) = (@below(@days.size), 20 + @below(710))
     for day in @days[start..].first_items(size) {
       calendar.mark_unavailable(day)
-      plain.marks[day] = false
+      plain.mark(day, false)
     }
   }
 
   (calendar, plain)
+}
+
+// Returns a rota that's filled in for a few runs of days, so that it usually begins and ends among
+// the days that a test looks at. A run that's marked unavailable may empty a month at either end.
+pub fn Sampler.rota(edit self) -> (Calendar, PlainCalendar) {
+  var rota = Calendar([]), plain = PlainCalendar([]), start = @below(@days.size)
+  for run in 0..@below(6) {
+    is_available = run == 0 or @one_in(2)
+    if @one_in(2) { start = @below(@days.size) }
+    size = 1 + @below(if @one_in(3) { 3 } else { 90 })
+    for day in copy @days[start..].first_items(size) {
+      if is_available and @one_in(3) { continue }
+      if is_available { rota.mark_available(day) } else { rota.mark_unavailable(day) }
+      plain.mark(day, is_available)
+    }
+  }
+
+  (rota, plain)
 }
 
 // Returns one series in both forms.

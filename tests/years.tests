@@ -32,8 +32,8 @@ fn all_found(first: Search, limit: Date, again: fn(Date) -> Search) -> List<Date
 }
 
 test "the plain version follows a meeting in from years away" {
-  var calendar = PlainCalendar { work_week: [], marks: Map() }
-  for day in ["2020-01-01", "2027-06-15", "2035-01-01"] { calendar.marks[date(day)] = true }
+  var calendar = PlainCalendar([])
+  for day in ["2020-01-01", "2027-06-15", "2035-01-01"] { calendar.mark(date(day), true) }
 
   (due, shift) = each((date("2020-01-02"), Shift.later), (date("2034-12-31"), Shift.earlier))
   series = PlainSeries { rules: [(Pattern { starts: due, ends: due }, shift)] }
