@@ -43,7 +43,7 @@ An interval runs both ways from its date, so give `starts` too if nothing comes 
 ## Calls
 | Call | What it does |
 |-|-|
-| `Calendar(work_week)` | Makes a calendar. The work week is Monday to Friday unless it's given, and other days are unavailable. |
+| `Calendar(work_week)` | Makes a calendar. The work week is Monday to Friday unless it's given, and other days are unavailable. `Calendar([])` is a [rota](#rotas). |
 | `calendar.mark_unavailable(date)`, `mark_available(date)` | Overrides the work week for one day. |
 | `calendar.is_available(date)`, `mask(month)` | Reads the working days. |
 | `rule.mask(calendar, month)` | Returns the days when a rule's meetings are due, before any is displaced or moved. |
@@ -70,6 +70,14 @@ A search returns `:found(date)` or `:nothing_as_far_as(date)`. It goes to the en
 - An exception or a limit looks only at the day when a meeting is due. So "the 1st, except in December" keeps a January meeting that moves back to December 31.
 - A displaced meeting may fall outside its rule's start and end, since it's still owed.
 - A clash is a shared day. An app that keeps times of day has to compare them itself.
+
+### Rotas
+A *rota* is a calendar with no work week, `Calendar([])`, whose working days you mark as they become known. It can't tell a closed month from one that isn't filled in, so it goes by one rule.
+- A rota *covers* the whole months from the first to the last in which a date has ever been marked available. Marking a date unavailable never changes that.
+- A meeting that's due in a month that isn't covered isn't held, or displaced. A moved meeting goes by its new date. Nothing is forgotten, so it's held as usual once that month is covered.
+- A meeting that's due in a covered month is displaced however far it has to go, as is every meeting on a calendar that has a work week. So if you fill in January and March, February counts as closed, and its meetings are displaced into those months.
+
+None of this changes the days when a rule is due.
 
 ### Dropping a meeting
 **Use `call_off` when the meeting isn't to happen.** Give it the date when the meeting is held, on that calendar. From then on it isn't held on any date, with any calendar, so you can go on to mark the day unavailable.
@@ -163,9 +171,9 @@ The usual ones are worked out with a month in each lane of a vector. These go a 
 - a series with an interval that doesn't repeat in four weeks or in a year, such as every tenth day or every third week
 - a series that counts in a quarter or a year, unless that's for its first or last working day, or for one of its first or last four Mondays (or another weekday) with no `working_days_only`
 - a series that has ever had a meeting called off or moved, even if it's been reinstated or put back, until it's cleared and left with no record of one
-- any series on a calendar that has ever had a whole month unavailable
+- any series on a rota, or on a calendar that has ever had a whole month unavailable
 
-A long search skips the centuries that only repeat what it has seen, so finding nothing in 8,000 years takes about 2 µs. With an interval of that first kind it can't skip, and takes about 3 to 15 ms. Nor can it skip between a calendar's first and last marked dates, or between a series' first and last canceled dates once it has had more than five, or between the first and last meetings that a rule has had called off, or had moved, or between the first and last dates that it's had them moved to. Otherwise the time grows with the number of rules in a series, and not with the number of marked or canceled dates or of meetings called off, apart from whole months that a displaced meeting has to cross.
+A long search skips the centuries that only repeat what it has seen, so finding nothing in 8,000 years takes about 2 µs. With an interval of that first kind it can't skip, and takes about 3 to 15 ms. Nor can it skip between a calendar's first and last marked dates, or between a series' first and last canceled dates once it has had more than five, or between the first and last meetings that a rule has had called off, or had moved, or between the first and last dates that it's had them moved to. Otherwise the time grows with the number of rules in a series, and not with the number of marked or canceled dates or of meetings called off, apart from whole months that a displaced meeting has to cross. On a rota, no call goes through the months that aren't covered to find a meeting, so its first and last months are as quick as the others.
 
 **Calling off** moves a usual series to the "Others" column until it's cleared. Its masks and searches take about three times as long, a first clash with it about ten times, and finding nothing in 8,000 years about 50 µs. `cancel` keeps a series in the first column. A `call_off` and its `reinstate` take about 0.2 µs together, however many there have been, and longer beside a long closure. Each date takes about 100 bytes, and a rule takes 48 more for each year from its first meeting called off to its last. A series that has never had one called off pays none of this.
 
@@ -186,6 +194,7 @@ These hold for every pattern, series, calendar and date. They're proved of the c
 
 **Calendars and rules**
 - A new calendar's working days are its work week. Marking a date takes effect, and leaves the other dates as they were.
+- A calendar with a work week covers every month, and a new rota covers none. Marking a date available adds just its month and those between it and the ones that were covered. Marking one unavailable adds and removes none.
 - A rule's mask has the days that its pattern names and no others, whatever form compiling gives it.
 - Every valid pattern compiles, and no other does.
 - A meeting is known by its due date. With `nth`, it's known instead by the month, quarter or year that it's counted in, and the rule never has two there.
@@ -193,7 +202,7 @@ These hold for every pattern, series, calendar and date. They're proved of the c
 **Series**
 - A series meets on a day exactly when one of its meetings lands there and hasn't been dropped. A meeting is dropped if it's called off or cleared out, if an exception or a limit rules out its due date, or if its due date or the day where it lands is canceled.
 - A moved meeting is due on its new date, but exceptions and limits look at its original one.
-- A meeting that's due on a working day stays there. Any other is skipped, or lands on the nearest working day in its own rule's direction, however many months away that is. So none is ever on an unavailable day.
+- A meeting that's due on a working day stays there, and one that's due in a month that isn't covered isn't held. Any other is skipped, or lands on the nearest working day in its own rule's direction, however many months away that is. So none is ever on an unavailable day.
 - Adding a rule, an exception or a limit, or canceling or restoring a date, does that and changes nothing else.
 - `mask` and `meets_on` both give the days when the series meets. No mask has a day past its month's end.
 
@@ -202,10 +211,11 @@ These hold for every pattern, series, calendar and date. They're proved of the c
 - The meetings that were held on that date are then held on no day, with any calendar. Every other meeting is held just where it would have been, so on the same calendar only that date changes.
 - `reinstate` brings back the meetings that were called off by its date, and no others. No other call brings one back, and a rule that's added has none called off.
 - Neither call changes the rules, the canceled dates or any move.
+- On a rota, neither `call_off` nor `move` touches a meeting that's due in a month that isn't covered. It's held just where it would have been, with any calendar.
 
 **Moving and listing**
 - `move` gives the first refusal that applies, and then changes nothing. Otherwise every meeting that was held on the first date is held on the new one, with that calendar, and keeps its original date.
-- With any calendar, a moved meeting is held on one day at most. That's its new date, or else the nearest working day in the direction that `add` was given, if the new date is unavailable.
+- With any calendar, a moved meeting is held on one day at most. That's its new date, or else the nearest working day in the direction that `add` was given, if the new date is unavailable and its month is covered.
 - Moving or putting back leaves every other meeting held just where it would have been, with any calendar. Neither call changes the rules, the canceled dates or what's called off.
 - `put_back` undoes the moves whose latest date is the one given, and no others. A meeting that's moved and put back is held as if it had never been moved. No call but these two and `clear_past` changes a move.
 - Marking a moved meeting's original date unavailable doesn't drop it, if that was a working day when it was first moved and the meeting is held on some other day. Marking another date can drop it, if an exception or a limit counts working days.
@@ -228,16 +238,17 @@ The first two of those go by when the meeting is due on the calendar that you as
 - No call panics, and a search always ends and never allocates.
 
 ### Where the proofs stop
-They're only as right as the two files that say what the words mean. naming.stet says which patterns are valid, which days they name and when two days stand for one meeting, along with `Interval.has` in cycle.stet and `is_possible` there and in position.stet. meaning.stet says when a series meets, what a day's list has and what the past is, along with `count_adding` in parts.stet, which numbers the rules, and `would_be_due` in rule.stet. proved.stet has the laws that span several calls, and proofs/ has the lemmas, which a reader can skip. Weekdays and the lengths of months are those of Stet's `time` module.
+They're only as right as the two files that say what the words mean. naming.stet says which patterns are valid, which days they name and when two days stand for one meeting, along with `Interval.has` in cycle.stet and `is_possible` there and in position.stet. meaning.stet says when a series meets, what a day's list has and what the past is, along with `count_adding` in parts.stet, which numbers the rules, `would_be_due` in rule.stet and `covers` in calendar.stet. proved.stet has the laws that span several calls, and proofs/ has the lemmas, which a reader can skip. Weekdays and the lengths of months are those of Stet's `time` module.
 
 Two facts are checked for every date when the package is built, and the proofs rely on them. One is that the table of months is right. The other is that any 68 years in a row have every kind of year, or any 248 for a rule that repeats in four weeks, which is what lets a search skip centuries. No proof relies on a check at run time.
 
 ## What's only tested
-- That naming.stet and meaning.stet say what this page does. The package is compared with worked examples, and with a plain version that steps through the days and shares no code with it (tests/plain.tests). That runs on random rules and calendars, for up to seven years anywhere in the dates, and with closures of up to two years or no work week at all. It's also compared after each of a random run of steps that move, put back, call off, reinstate, cancel, add rules, exceptions and limits, and change the calendar. Those that move also compare each day's list, and some of them clear the past every few steps.
+- That naming.stet and meaning.stet say what this page does. The package is compared with worked examples, and with a plain version that steps through the days and shares no code with it (tests/plain.tests). That runs on random rules and calendars, for up to seven years anywhere in the dates, and with closures of up to two years or no work week at all. It's also compared after each of a random run of steps that move, put back, call off, reinstate, cancel, add rules, exceptions and limits, and change the calendar. Those that move also compare each day's list, some of them clear the past every few steps, and some are on a rota that's being filled in.
 - Which `PatternError` a bad pattern gets.
 - The defaults, which are a week of Monday to Friday and a search to the end of the dates.
 - That the usual series take the quick path, and that a long search does skip. A slower way would give the same answers. The times above are measured by hand, as is that moves to other months don't slow a mask.
+- That a rota's first and last months are quick. test/rota_speed.stet times them against the month between.
 - That clearing gives back the memory and the speed. series.tests compares cleared series with new ones, for the memory that they hold and the path that they take.
 - That a program which imports the package can be released, even under `must not panic`. slow/importers.sh releases four, and checks that no proof is near the prover's limit. It takes up to ten minutes, so run it by hand after changing the code or the proofs.
 
-Searches over centuries are also compared with a scan of every month, for many kinds of rare rule and anywhere in the dates (sweep.tests). test/all_dates.stet runs a few series forward and backward through all 10,000 years, calls off, reinstates, moves and puts back a meeting on each of their days, and clears half of them and then the rest.
+Searches over centuries are also compared with a scan of every month, for many kinds of rare rule and anywhere in the dates (sweep.tests). test/all_dates.stet runs a few series forward and backward through all 10,000 years, calls off, reinstates, moves and puts back a meeting on each of their days, clears half of them and then the rest, and fills in a rota through all their months.

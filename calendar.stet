@@ -31,7 +31,11 @@ pub type Calendar {
     or (@first_covered == months.last_month and @last_covered == 0)
 
 // Says that the calendar covers the date's month. A meeting that's due in any other isn't held.
-pub spec fn Calendar.covers(self, date: Date) -> Bool { @covers_month(months.month_of(date)) }
+pub spec fn Calendar.covers(self, date: Date) -> Bool {
+  claim result or not @is_available(date)
+
+  @covers_month(months.month_of(date))
+}
 
 internal spec fn Calendar.covers_month(self, month: Int) -> Bool {
   @first_covered <= month <= @last_covered
@@ -140,19 +144,29 @@ internal inline fn Calendar.working_days(self, month: Month) -> Mask {
   @working.mask(month.number, _ => usual_days(@work_week, month))
 }
 
-// Returns the day and the unavailable days on each side of it. A meeting that's held on the day can
-// only have been due on one of those.
-internal fn Calendar.surroundings(self, slot: Slot) -> Window {
-  claim every other: Slot {
-    result.has(other) == (@is_closed(other, slot - 1) and @is_closed(slot + 1, other))
+// Returns the part of the window that the calendar covers, which has all of its working days.
+internal inline fn Calendar.covered(self, window: Window) -> Window {
+  claim every slot: Slot {
+    result.has(slot) == (window.has(slot) and @covers_month(slot / 32))
   }
 
-  before = Window { first: 0, last: slot - 1 }.last_set(month => @working_days(Month(month)))
-  after =
-    Window { first: slot + 1, last: scan.last_slot }.first_set(month => @working_days(Month(month)))
+  window.within(@first_covered, @last_covered)
+}
+
+// Returns the day and the unavailable days on each side of it, as far as the calendar covers them.
+// A meeting that's held on the day can only have been due on one of those.
+internal fn Calendar.surroundings(self, slot: Slot) -> Window {
+  claim every other: Slot {
+    result.has(other)
+      == (@covers_month(other / 32) and @is_closed(other, slot - 1) and @is_closed(slot + 1, other))
+  }
+
+  (first, last) = (32 * @first_covered, 32 * @last_covered + 31)
+  before = Window { first, last: slot - 1 }.last_set(month => @working_days(Month(month)))
+  after = Window { first: slot + 1, last }.first_set(month => @working_days(Month(month)))
   Window {
-    first: if before is some(open) { open + 1 } else { 0 },
-    last: if after is some(open) { open - 1 } else { scan.last_slot },
+    first: if before is some(open) { open + 1 } else { first },
+    last: if after is some(open) { open - 1 } else { last },
   }
 }
 
@@ -160,7 +174,7 @@ internal fn Calendar.last_working_day_before(self, date: Date) -> Date? {
   claim if result is some(last) { slot_of(last) < slot_of(date) and @is_available(last) }
   claim @is_closed(if result is some(last) { slot_of(last) + 1 } else { 0 }, slot_of(date) - 1)
 
-  before = Window { first: 0, last: slot_of(date) - 1 }
+  before = @covered(Window { first: 0, last: slot_of(date) - 1 })
   scan.date_of(try before.last_set(month => @working_days(Month(month))))
 }
 

@@ -67,8 +67,8 @@ pub spec fn is_closed(working: Mask, first: Int, end: Int) -> Bool {
 }
 
 // Says whether a meeting is due between the last working day before this month and the month's
-// start. That only looks past one month if the whole of it is unavailable. `due` is given a month
-// and its working days.
+// start. That only looks past one month if the whole of it is unavailable, and never past those
+// that the calendar covers. `due` is given a month and its working days.
 pub inline fn arrives_from_before(
   calendar: Calendar,
   month: Month,
@@ -76,12 +76,12 @@ pub inline fn arrives_from_before(
 ) -> Bool {
   claim result == any number: MonthNumber {
     spec working = calendar.working_days(Month(number))
-    number < month.number
+    calendar.first_covered <= number < month.number
       and calendar.is_closed_for(number + 1, month.number - 1)
       and leaves_up(due(Month(number), working) & Month(number).all_days(), working)
   }
 
-  for number in reverse 0..month.number {
+  for number in reverse calendar.first_covered..month.number {
     invariant calendar.is_closed_for(number, month.number - 1)
     invariant every passed: MonthNumber {
       spec open = calendar.working_days(Month(passed))
@@ -113,12 +113,12 @@ pub inline fn arrives_from_after(
 ) -> Bool {
   claim result == any number: MonthNumber {
     spec working = calendar.working_days(Month(number))
-    number > month.number
+    month.number < number <= calendar.last_covered
       and calendar.is_closed_for(month.number + 1, number - 1)
       and leaves_down(due(Month(number), working) & 0x7fff_ffff, working)
   }
 
-  for number in month.number + 1..months.last_month + 1 {
+  for number in month.number + 1..calendar.last_covered + 1 {
     // The months that have been passed are wholly unavailable, and no meeting leaves them.
     invariant calendar.is_closed_for(month.number + 1, number - 1)
     invariant every passed: MonthNumber {

@@ -61,7 +61,8 @@ spec fn is_closed_between(calendar: Calendar, due: Date, held: Date) -> Bool {
   }
 }
 
-// No meeting is lost to a closure, however long, and none is held without being due.
+// No meeting is lost to a closure in the months that are covered, however long, and none is held
+// without being due.
 pub fn one_rule_meets_where_it_lands(
   rule: Rule,
   shift: Shift,
@@ -192,6 +193,7 @@ pub fn moves_those_meetings_alone(
     before.meets_by_meeting(calendar, from)
     if result.move_of(at, meeting) is some(move) {
       prove before.holds_as(at, move.original, calendar, from)
+      prove series.lands(calendar, series.shift_of(before.parts.rules()[at].0), to, to)
       prove result.holds_moved(at, move.original, calendar, to)
     }
   }

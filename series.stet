@@ -238,8 +238,9 @@ inline fn Series.due_months(self) -> (MonthNumber, MonthNumber) {
 }
 
 // Cuts a window down to the months that a meeting could be held in, so that a search jumps over the
-// time before the series starts and after it ends. A displaced meeting may lie outside the months
-// when it can be due, but no farther off than the nearest month that has a working day.
+// time before the series starts and after it ends, and the months that a rota doesn't cover. A
+// displaced meeting may lie outside the months when it can be due, but no farther off than the
+// nearest month that has a working day.
 internal inline fn Series.narrow(self, calendar: Calendar, window: Window) -> Window {
   claim window.first <= result.first and result.last <= window.last
   claim every slot: Slot {
@@ -247,24 +248,28 @@ internal inline fn Series.narrow(self, calendar: Calendar, window: Window) -> Wi
   }
 
   var (first, last) = @due_months()
+
+  // The look for a working day starts and ends among the months that could have one.
+  covered = calendar.covered(window)
+  (first, last) = (min(first, calendar.last_covered), max(last, calendar.first_covered))
   spec (first_due, last_due) = (first, last)
-  while window.starts_before(first) {
+  while covered.starts_before(first) {
     first -= 1
     if not @moves_earlier or calendar.working_days(Month(first)) != 0 { break }
   }
 
-  while window.ends_after(last) {
+  while covered.ends_after(last) {
     last += 1
     if not @moves_later or calendar.working_days(Month(last)) != 0 { break }
   }
 
   prove every slot: Slot {
-    if window.has(slot) and @meets_in(calendar, slot) { first <= slot / 32 <= last }
+    if covered.has(slot) and @meets_in(calendar, slot) { first <= slot / 32 <= last }
   } by {
     @stays_near(calendar, first_due, last_due, slot)
   }
 
-  window.within(first, last)
+  covered.within(first, last)
 }
 
 // Returns the series' rules if each is a stencil, and no meeting can cross a whole month.

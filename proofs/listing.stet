@@ -42,6 +42,7 @@ proof fn Series.picks_what_it_lists(self, calendar: Calendar, date: Date, held: 
 
   claim @lists(calendar, date, held)
     == (@picks(calendar, date, held)
+      and calendar.covers_month(from / 32)
       and calendar.is_closed(from, to - 1)
       and calendar.is_closed(to + 1, from)
       and @has_due(calendar, from))

@@ -123,13 +123,13 @@ spec fn Series.reaches(self, calendar: Calendar, from: Slot, to: Slot) -> Bool {
 }
 
 spec fn Series.moves_up(self, calendar: Calendar, from: Slot, to: Slot) -> Bool {
-  from <= to
+  32 * calendar.first_covered <= from <= to
     and masks.has(@due_in(calendar, from / 32).later, from % 32)
     and calendar.is_closed(from, to - 1)
 }
 
 spec fn Series.moves_down(self, calendar: Calendar, from: Slot, to: Slot) -> Bool {
-  from >= to
+  to <= from <= 32 * calendar.last_covered + 31
     and masks.has(@due_in(calendar, from / 32).earlier, from % 32)
     and calendar.is_closed(to + 1, from)
 }
@@ -149,13 +149,16 @@ proof fn Series.reaches_as_meant(self, calendar: Calendar, due: Date, held: Date
 
 proof fn lands_by_slot(calendar: Calendar, due: Date, held: Date) {
   (from, to) = (slot_of(due), slot_of(held))
+  (first, last) = (32 * calendar.first_covered, 32 * calendar.last_covered + 31)
 
   claim lands(calendar, :skip, due, held) == (calendar.is_open(to) and from == to)
   claim lands(calendar, :later, due, held)
-    == (calendar.is_open(to) and from <= to and calendar.is_closed(from, to - 1))
+    == (calendar.is_open(to) and first <= from <= to and calendar.is_closed(from, to - 1))
   claim lands(calendar, :earlier, due, held)
-    == (calendar.is_open(to) and from >= to and calendar.is_closed(to + 1, from))
+    == (calendar.is_open(to) and to <= from <= last and calendar.is_closed(to + 1, from))
 
+  prove calendar.covers(due) == (first <= from <= last)
+  prove if calendar.is_open(to) { first <= to <= last }
   prove every day: Date {
     calendar.is_available(day) == calendar.is_open(slot_of(day))
       and (due <= day < held) == (from <= slot_of(day) < to)
@@ -296,7 +299,10 @@ proof fn Series.slides_up(self, calendar: Calendar, to: Slot) {
   }
 
   prove every start in 0..32 {
-    if start <= bit and masks.has(due, start) and displace.is_closed(working, start, bit) {
+    if calendar.covers_month(month)
+        and start <= bit
+        and masks.has(due, start)
+        and displace.is_closed(working, start, bit) {
       is_moved_here
     }
   } by {
@@ -304,7 +310,7 @@ proof fn Series.slides_up(self, calendar: Calendar, to: Slot) {
   }
 
   prove every other: MonthNumber {
-    if other < month
+    if calendar.first_covered <= other < month
         and calendar.is_closed_for(other + 1, month - 1)
         and displace.is_closed(working, 0, bit)
         and displace.leaves_up(
@@ -347,7 +353,10 @@ proof fn Series.slides_down(self, calendar: Calendar, to: Slot) {
   }
 
   prove every start in 0..32 {
-    if start >= bit and masks.has(due, start) and displace.is_closed(working, bit + 1, start + 1) {
+    if calendar.covers_month(month)
+        and start >= bit
+        and masks.has(due, start)
+        and displace.is_closed(working, bit + 1, start + 1) {
       is_moved_here
     }
   } by {
@@ -355,7 +364,7 @@ proof fn Series.slides_down(self, calendar: Calendar, to: Slot) {
   }
 
   prove every other: MonthNumber {
-    if other > month
+    if month < other <= calendar.last_covered
         and calendar.is_closed_for(month + 1, other - 1)
         and displace.is_closed(working, bit + 1, 32)
         and displace.leaves_down(

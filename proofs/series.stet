@@ -111,7 +111,7 @@ internal spec fn Series.arrives_from_before(self, calendar: Calendar, month: Mon
   claim if result { @moves_later }
 
   any other: MonthNumber {
-    other < month
+    calendar.first_covered <= other < month
       and calendar.is_closed_for(other + 1, month - 1)
       and displace.leaves_up(@due_in(calendar, other).later, calendar.working_days(Month(other)))
   }
@@ -121,7 +121,7 @@ internal spec fn Series.arrives_from_after(self, calendar: Calendar, month: Mont
   claim if result { @moves_earlier }
 
   any other: MonthNumber {
-    other > month
+    month < other <= calendar.last_covered
       and calendar.is_closed_for(month + 1, other - 1)
       and displace.leaves_down(
         @due_in(calendar, other).earlier,

@@ -83,6 +83,21 @@ fn check_clearing(dates: [Date], open: Calendar) {
   check("all cleared", Schedule(daily, open), [])
 }
 
+// A rota is filled in with one day a month, through all the dates. That day has just its own
+// month's meetings, however many months are still to come.
+fn check_rota() {
+  daily = series_of(Pattern {}, :earlier)
+  var rota = Calendar([]), filled_in = List<Date>()
+  for month in first.year_month().through(last.year_month()) {
+    day = month.first_day()
+    rota.mark_available(day)
+    filled_in.push(day)
+    check_list("filling in", Schedule(daily, rota), day, day.through(month.last_day()))
+  }
+
+  check("filled in", Schedule(daily, rota), filled_in)
+}
+
 fn main() {
   dates = first.through(last)
   check("every day", Schedule(series_of(Pattern {}, :skip), Calendar(meetmask.Weekday.all)), dates)
@@ -118,4 +133,5 @@ fn main() {
 
   check_moves(dates, open, closed)
   check_clearing(dates, open)
+  check_rota()
 }

@@ -35,6 +35,11 @@ test "a meeting crosses months that are wholly unavailable" {
 
 test "a meeting crosses thousands of years to reach the only working day" {
   var calendar = Calendar([])
+  for end in [date("0000-01-01"), date("9999-12-31")] {
+    calendar.mark_available(end)  // The rota then covers every month.
+    calendar.mark_unavailable(end)
+  }
+
   calendar.mark_available(date("2027-06-15"))
   expect meetings(once("0000-01-01", :later), calendar) == "2027-06-15"
   expect meetings(once("9999-12-31", :earlier), calendar) == "2027-06-15"
