@@ -234,10 +234,29 @@ test "a limit to working days doesn't drop a meeting when its original date beco
   expect meetings(series, calendar, "02") == []
 }
 
-test "a limit to working days drops a meeting whose original date wasn't one" {
+test "a limit to working days keeps a meeting that was moved after it was displaced" {
+  var series = series_of(mondays, :later), calendar = away("01-11", "01-11")
+  expect move(edit series, calendar, "01-12", "01-14") == :moved
+  series.limit_to(Rule.compile(Pattern { working_days_only: true }))
+  expect meetings(series, calendar, "01") == [4, 14, 18, 25]
+  calendar.mark_available(on("01-11"))
+  expect meetings(series, calendar, "01") == [4, 14, 18, 25]
+  calendar.mark_unavailable(on("01-11"))
+  expect meetings(series, calendar, "01") == [4, 14, 18, 25]
+
+  series.put_back(on("01-14"))
+  expect meetings(series, calendar, "01") == [4, 18, 25]
+}
+
+test "a limit counts a moved meeting's Saturday as a working day, but not as a weekday" {
   var series = series_of(Pattern { days: [16] }, :later)
   calendar = Calendar()
   expect move(edit series, calendar, "01-18", "01-20") == :moved
   series.limit_to(Rule.compile(Pattern { working_days_only: true }))
+  expect list(series, calendar, "01-20") == [moved(1, "01-16", "01-20")]
+  expect Schedule(series, calendar).next(on("04-16")) == found("06-16")
+
+  weekdays = Pattern { weekdays: [:monday, :tuesday, :wednesday, :thursday, :friday] }
+  series.limit_to(Rule.compile(weekdays))
   expect meetings(series, calendar, "01") == []
 }
