@@ -2,6 +2,7 @@
 
 import time { Date }
 import ./calendar { Calendar }
+import ./moves { Move }
 import ./rule { Rule }
 import ./schedule { Schedule }
 import ./scan { slot_of }
@@ -261,14 +262,12 @@ pub fn moves_and_puts_back(before: Series, calendar: Calendar, from: Date, to: D
 }
 
 // Marking a moved meeting's original date unavailable doesn't drop it, whatever its exceptions and
-// limits count. That's if the date was a working day when the meeting was first moved.
+// limits count.
 pub fn closes_the_original_date(before: Calendar, original: Date) -> Calendar {
   claim every meetings: Series {
     every at: Int {
       every day: Date {
-        if meetings.holds_moved(at, original, before, day)
-            and meetings.move_of(at, original)?.was_working == true
-            and day != original {
+        if meetings.holds_moved(at, original, before, day) and day != original {
           meetings.holds_moved(at, original, result, day)
         }
       }
@@ -283,6 +282,27 @@ pub fn closes_the_original_date(before: Calendar, original: Date) -> Calendar {
 
   var after = copy before
   after.mark_unavailable(original)
+  after
+}
+
+// Whether that date is available never decides whether a limit drops the meeting. On any calendar,
+// the limits keep it just if they name the date once it's made a working day.
+pub fn opens_the_original_date(before: Calendar, move: Move) -> Calendar {
+  claim every meetings: Series {
+    meetings.allows_moved(before, move) == every (role, rule) in meetings.parts.rules() {
+      (role is not :exception or not rule.is_due(before, move.original))
+        and (role is not :limit or rule.is_due(result, move.original))
+    }
+  } by {
+    prove every (_, rule) in meetings.parts.rules() {
+      rule.would_be_due(before, move.original) == rule.is_due(result, move.original)
+    } by {
+      rule.is_due_once_opened(before, result, move.original)
+    }
+  }
+
+  var after = copy before
+  after.mark_available(move.original)
   after
 }
 

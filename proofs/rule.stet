@@ -59,6 +59,18 @@ internal proof fn Rule.is_asked_as_before(self, before: Calendar, after: Calenda
   }
 }
 
+internal proof fn Rule.is_due_once_opened(self, before: Calendar, after: Calendar, day: Date) {
+  month = months.month_of(day)
+  opened = masks.with_bit(before.working_days(Month(month)), day.day - 1, true)
+
+  require before.differs_only_in(after, month), after.working_days(Month(month)) == opened
+
+  claim @would_be_due(before, day) == @is_due(after, day)
+
+  @has_the_same_days_with(before, after, month, opened, opened)
+  @has_days_with(after, month, opened)
+}
+
 // With a calendar's own working days, `days_with` is just `days`.
 proof fn Rule.has_days_with(self, calendar: Calendar, month: MonthNumber, working: Mask) {
   require working == calendar.working_days(Month(month))

@@ -3,7 +3,7 @@
 import meetmask { Calendar, Meeting, Pattern, Rule, Schedule, Series, Shift }
 import time { Date }
 import ./plain { PlainCalendar, PlainSeries }
-import ./samples { Era, Sampler }
+import ./samples { Era, Sampler, series_of }
 
 // A series and a calendar, each in both forms. The steps keep near the dates that have been
 // `given` so far, so that each is likely to affect the next.
@@ -237,6 +237,33 @@ test "a move takes one day's meetings to another, and changes no other" (seed: u
     }
 
     expect after[at] == expected.sorted_by(meeting => (meeting.due, meeting.rule))
+  }
+}
+
+// Nor does this one. The series has no exception, since marking the date can change what one drops.
+test "a moved meeting's original date being available never decides whether a limit drops it" (
+  seed: u32,
+  era: Era,
+) {
+  var run = Run(seed, era)
+  rule = (run.sampler.either_pattern(), Shift.all[run.sampler.below(3)])
+  (run.series, run.plain) = (series_of(rule.0, rule.1), PlainSeries { rules: [rule] })
+  for _ in 0..6 {
+    if run.sampler.one_in(2) { run.close(run.likely_meeting(), 1) }
+    run.move()
+  }
+
+  moved = run.lists().flat_map(list => list).filter(meeting => meeting.moved_to is not none)
+  run.series.limit_to(Rule.compile(run.likely_pattern()))
+  for meeting in moved {
+    to = try meeting.moved_to
+    if to == meeting.due or not run.calendar.is_available(to) { continue }
+
+    var open = copy run.calendar, closed = copy run.calendar
+    open.mark_available(meeting.due)
+    closed.mark_unavailable(meeting.due)
+    expect Schedule(run.series, open).meetings_on(to).has(meeting)
+      == Schedule(run.series, closed).meetings_on(to).has(meeting)
   }
 }
 

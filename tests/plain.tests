@@ -92,7 +92,7 @@ pub data PlainSeries {
   gone: Set<PlainMeeting> = Set(),
 }
 
-pub data PlainMove { original: Date, was_working: Bool, to: Date }
+pub data PlainMove { original: Date, to: Date }
 
 // A rule's position in the series, and the number of the day or the term that it's due in.
 pub data PlainMeeting { rule: Int, number: Int }
@@ -156,10 +156,10 @@ fn PlainSeries.held_near(self, calendar: PlainCalendar, days: [Date]) -> List<Pl
   held
 }
 
-// Exceptions and limits look at the original date, and marking that unavailable drops nothing.
+// Exceptions and limits look at the original date, and a limit counts it as a working day.
 fn PlainSeries.drops(self, move: PlainMove, calendar: PlainCalendar) -> Bool {
   var reopened = copy calendar
-  if move.was_working { reopened.mark(move.original, true) }
+  reopened.mark(move.original, true)
   @exceptions.any(exception => is_due(exception, calendar, move.original))
     or not @limits.all(limit => is_due(limit, reopened, move.original))
 }
@@ -171,8 +171,7 @@ pub fn PlainSeries.move(edit self, calendar: PlainCalendar, from: Date, to: Date
   if @canceled.has(to) { return :canceled }
 
   for one in held {
-    first = PlainMove { original: one.due, was_working: calendar.is_available(one.due), to }
-    @moved.get_or_insert(one.meeting, first).to = to
+    @moved.get_or_insert(one.meeting, PlainMove { original: one.due, to }).to = to
   }
 
   :moved
