@@ -17,7 +17,7 @@ There are none.
 11. A meeting that I moved is held on one day at most, however the calendar changes, and that's the date I chose or the day it's displaced to from there.
 12. Moving a meeting, or putting it back, changes no other meeting.
 13. A day's list has every meeting that's held that day, once each, and is empty exactly when the series doesn't meet.
-14. A limit to working days doesn't drop a moved meeting when its original date becomes unavailable.
+14. Whether a moved meeting's original date is available never decides whether a limit drops it.
 15. On the calendar that I gave, clearing loses no meeting that's held on my date or later.
 16. Clearing again straight away, with that calendar and the same or an earlier date, changes nothing.
 17. A meeting that's been cleared out can't be brought back by reinstating or putting back.

@@ -131,7 +131,7 @@ fn main() {
 - From then on it's due on the new date, with any calendar. Marking its original date unavailable, or canceling that date, doesn't drop it.
 - If the new date is unavailable, the meeting is displaced from there or skipped, by the shift that you gave `add`. So choose that with care even for a rule that names only working days.
 - It isn't held while the new date, or the day where it lands, is canceled.
-- Exceptions and limits, old or new, look only at its original date. If that was a working day when the meeting was first moved, a limit still counts it as one.
+- Exceptions and limits, old or new, look only at its original date. A limit always counts that as a working day, whatever it is now or was at the time of the move.
 - `call_off` takes the date when it's held, as ever, and it's still moved once it's reinstated.
 
 `put_back` takes the date of a meeting's latest move, and not a day that it's been displaced to. Every such meeting goes back to its rule as if it had never been moved, but one that's called off stays off.
@@ -218,7 +218,8 @@ These hold for every pattern, series, calendar and date. They're proved of the c
 - With any calendar, a moved meeting is held on one day at most. That's its new date, or else the nearest working day in the direction that `add` was given, if the new date is unavailable and its month is covered.
 - Moving or putting back leaves every other meeting held just where it would have been, with any calendar. Neither call changes the rules, the canceled dates or what's called off.
 - `put_back` undoes the moves whose latest date is the one given, and no others. A meeting that's moved and put back is held as if it had never been moved. No call but these two and `clear_past` changes a move.
-- Marking a moved meeting's original date unavailable doesn't drop it, if that was a working day when it was first moved and the meeting is held on some other day. Marking another date can drop it, if an exception or a limit counts working days.
+- A limit keeps a moved meeting just if it would name the original date once that's marked available. So whether that date is available never decides whether a limit drops it.
+- Marking a moved meeting's original date unavailable doesn't drop it, if it's held on some other day. Marking another date can drop it, if an exception or a limit counts working days.
 - A day's list has every meeting that's held that day, once each and in order, with its rule's number and its dates. It has nothing else, and is empty exactly when the series doesn't meet.
 
 **Clearing**
@@ -238,7 +239,7 @@ The first two of those go by when the meeting is due on the calendar that you as
 - No call panics, and a search always ends and never allocates.
 
 ### Where the proofs stop
-They're only as right as the two files that say what the words mean. naming.stet says which patterns are valid, which days they name and when two days stand for one meeting, along with `Interval.has` in cycle.stet and `is_possible` there and in position.stet. meaning.stet says when a series meets, what a day's list has and what the past is, along with `count_adding` in parts.stet, which numbers the rules, `would_be_due` in rule.stet and `covers` in calendar.stet. proved.stet has the laws that span several calls, and proofs/ has the lemmas, which a reader can skip. Weekdays and the lengths of months are those of Stet's `time` module.
+They're only as right as the two files that say what the words mean. naming.stet says which patterns are valid, which days they name and when two days stand for one meeting, along with `Interval.has` in cycle.stet and `is_possible` there and in position.stet. meaning.stet says when a series meets, what a day's list has and what the past is, along with `count_adding` in parts.stet, which numbers the rules, and `covers` in calendar.stet. proved.stet has the laws that span several calls, and proofs/ has the lemmas, which a reader can skip. Weekdays and the lengths of months are those of Stet's `time` module.
 
 Two facts are checked for every date when the package is built, and the proofs rely on them. One is that the table of months is right. The other is that any 68 years in a row have every kind of year, or any 248 for a rule that repeats in four weeks, which is what lets a search skip centuries. No proof relies on a check at run time.
 

@@ -64,7 +64,7 @@ inline fn Series.list_due(self, edit found: List<Held>, calendar: Calendar, day:
   }
 
   // A moved meeting may be due on a day when an exception drops all the others.
-  is_kept = not @has_moves or @keeps(calendar, day, was_working: false)
+  is_kept = not @has_moves or @keeps(calendar, day, is_moved: false)
   for at in 0..@parts.size() {
     invariant every held: Held {
       found.count_of(held)

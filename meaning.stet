@@ -122,14 +122,11 @@ pub spec fn Series.allows(self, calendar: Calendar, due: Date) -> Bool {
   }
 }
 
-// Says the same of a moved meeting's original date. If that was a working day, a limit may still
-// count it as one.
+// Says the same of a moved meeting's original date, which a limit counts as a working day.
 pub spec fn Series.allows_moved(self, calendar: Calendar, move: Move) -> Bool {
   every (role, rule) in @parts.rules() {
     (role is not :exception or not rule.is_due(calendar, move.original))
-      and (role is not :limit
-        or rule.is_due(calendar, move.original)
-        or (move.was_working and rule.would_be_due(calendar, move.original)))
+      and (role is not :limit or rule.would_be_due(calendar, move.original))
   }
 }
 

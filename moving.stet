@@ -148,27 +148,38 @@ fn Series.live_move(self, entry: Entry, calendar: Calendar, meeting: Slot) -> Mo
 
   move = try entry.move_of(meeting)
   if entry.is_absent(meeting) { return none }
-  if @keeps(calendar, move.original, move.was_working) { move } else { none }
+  if @keeps(calendar, move.original, is_moved: true) { move } else { none }
 }
 
-// Says whether the exceptions and limits keep a meeting whose rule has it due on this day. If
-// `was_working`, a limit doesn't drop it just because the day is now unavailable.
-fn Series.keeps(self, calendar: Calendar, day: Date, was_working: Bool) -> Bool {
-  claim result == @allows_moved(calendar, Move { original: day, was_working, to: day })
+// Says whether the exceptions and limits keep a meeting whose rule has it due on this day. If the
+// meeting is moved, a limit counts the day as a working day.
+fn Series.keeps(self, calendar: Calendar, day: Date, is_moved: Bool) -> Bool {
+  claim if is_moved {
+    every move: Move {
+      move.original != day or result == @allows_moved(calendar, move)
+    }
+  } else {
+    result == @allows(calendar, day)
+  }
 
   for at in 0..@parts.size() {
     invariant every (role, rule) in @parts.rules()[..at] {
       (role is not :exception or not rule.is_due(calendar, day))
         and (role is not :limit
-          or rule.is_due(calendar, day)
-          or (was_working and rule.would_be_due(calendar, day)))
+          or if is_moved { rule.would_be_due(calendar, day) } else { rule.is_due(calendar, day) })
     }
 
     proof @leaves_as_meant(at, calendar, day)
     role = @parts.role(at)
     if role is :exception and @parts.is_due(at, calendar, day) { return false }
-    if role is :limit and not @parts.is_due(at, calendar, day) {
-      if not (was_working and @parts.rule(at).is_due_if_working(calendar, day)) { return false }
+    if role is :limit {
+      is_named = if is_moved {
+        @parts.rule(at).is_due_if_working(calendar, day)
+      } else {
+        @parts.is_due(at, calendar, day)
+      }
+
+      if not is_named { return false }
     }
   }
 

@@ -32,12 +32,10 @@ spec fn Rule.days_with(self, calendar: Calendar, month: MonthNumber, working: Ma
   days & @stencil.running(month)
 }
 
-// Says that closing the day doesn't make the rule name it, or stop the rule from doing so as a
-// limit.
+// Says that closing the day doesn't make the rule name it, or change whether it does as a limit.
 internal spec fn Rule.outlasts_closing(self, before: Calendar, after: Calendar, day: Date) -> Bool {
   (@is_due(before, day) or not @is_due(after, day))
     and @would_be_due(after, day) == @would_be_due(before, day)
-    and (not @is_due(before, day) or @would_be_due(before, day))
 }
 
 internal proof fn Rule.is_asked_as_before(self, before: Calendar, after: Calendar, day: Date) {
@@ -50,12 +48,21 @@ internal proof fn Rule.is_asked_as_before(self, before: Calendar, after: Calenda
 
   reopened = masks.with_bit(open, bit, true)
   prove masks.with_bit(closed, bit, true) == reopened
-    and (not masks.has(open, bit) or reopened == open)
   @has_days_with(before, month, open)
   @has_the_same_days_with(before, after, month, reopened, reopened)
+  if @stencil.scope is :any_day { @has_the_same_days_with(before, after, month, open, closed) }
+}
+
+internal proof fn Rule.would_still_be_due(self, calendar: Calendar, day: Date) {
+  claim if @is_due(calendar, day) { @would_be_due(calendar, day) }
+
+  month = months.month_of(day)
+  working = calendar.working_days(Month(month))
+  opened = masks.with_bit(working, day.day - 1, true)
+  prove not masks.has(working, day.day - 1) or opened == working
+  @has_days_with(calendar, month, working)
   if @stencil.scope is :any_day {
-    @has_the_same_days_with(before, after, month, open, closed)
-    @has_the_same_days_with(before, after, month, reopened, closed)
+    @has_the_same_days_with(calendar, calendar, month, working, opened)
   }
 }
 
