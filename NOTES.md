@@ -22,6 +22,7 @@ There are none.
 16. Clearing again straight away, with that calendar and the same or an earlier date, changes nothing.
 17. A meeting that's been cleared out can't be brought back by reinstating or putting back.
 18. On a rota, calling off or moving a day's meetings never touches one that's due in a month that the rota doesn't cover.
+19. I can release a library for Python, Rust or Go that passes any of the package's plain data.
 
 ## Other rules
 - A rule's start and end don't change how `nth` counts, so a second Tuesday is still counted from the 1st.

@@ -156,6 +156,9 @@ The *past* is everything up to and including the last working day before the dat
 | `due` | The date when it's due by its rule, or its original date if it's moved. |
 | `moved_to` | The date that it was last moved to, or none. |
 
+### From another language
+A library of your own can import the package, and be released for Python, Rust or Go. Its `export fn`s can take and return any of the plain data, which is `Pattern`, `Weekday`, `Interval`, `Nth`, `PatternError`, `Shift`, `Search`, `Meeting`, `MoveOutcome` and `Mask`. test/hosts/ has such a library and its Python caller. To hand out a series, a calendar or a rule, keep it in a private field of your own type.
+
 ## Speed
 On one x86-64 core with AVX-512, bench/firm.stet takes about 0.5 s and 12 MB. It builds 40 series for each of 2,000 people, and asks for 4.8 million masks, 18 million next or previous meetings and 1.6 million first clashes. With only AVX2 it takes about 0.6 s.
 
@@ -239,7 +242,7 @@ The first two of those go by when the meeting is due on the calendar that you as
 - No call panics, and a search always ends and never allocates.
 
 ### Where the proofs stop
-They're only as right as the two files that say what the words mean. naming.stet says which patterns are valid, which days they name and when two days stand for one meeting, along with `Interval.has` in cycle.stet and `is_possible` there and in position.stet. meaning.stet says when a series meets, what a day's list has and what the past is, along with `count_adding` in parts.stet, which numbers the rules, and `covers` in calendar.stet. proved.stet has the laws that span several calls, and proofs/ has the lemmas, which a reader can skip. Weekdays and the lengths of months are those of Stet's `time` module.
+They're only as right as the two files that say what the words mean. naming.stet says which patterns are valid, which days they name and when two days stand for one meeting, along with the longest interval in values.stet. meaning.stet says when a series meets, what a day's list has and what the past is, along with `count_adding` in parts.stet, which numbers the rules, and `covers` in calendar.stet. proved.stet has the laws that span several calls, and proofs/ has the lemmas, which a reader can skip. Weekdays and the lengths of months are those of Stet's `time` module.
 
 Two facts are checked for every date when the package is built, and the proofs rely on them. One is that the table of months is right. The other is that any 68 years in a row have every kind of year, or any 248 for a rule that repeats in four weeks, which is what lets a search skip centuries. No proof relies on a check at run time.
 
@@ -250,6 +253,7 @@ Two facts are checked for every date when the package is built, and the proofs r
 - That the usual series take the quick path, and that a long search does skip. A slower way would give the same answers. The times above are measured by hand, as is that moves to other months don't slow a mask.
 - That a rota's first and last months are quick. test/rota_speed.stet times them against the month between.
 - That clearing gives back the memory and the speed. series.tests compares cleared series with new ones, for the memory that they hold and the path that they take.
-- That a program which imports the package can be released, even under `must not panic`. slow/importers.sh releases four, and checks that no proof is near the prover's limit. It takes up to ten minutes, so run it by hand after changing the code or the proofs.
+- That a program which imports the package can be released, even under `must not panic`. slow/importers.sh releases four, and a wrapper for Python, Rust and Go, and checks that no proof is near the prover's limit. It takes up to ten minutes, so run it by hand after changing the code or the proofs.
+- That the plain data can cross to those languages. test/hosts.sh builds the wrapper for all three, and calls it from Python.
 
 Searches over centuries are also compared with a scan of every month, for many kinds of rare rule and anywhere in the dates (sweep.tests). test/all_dates.stet runs a few series forward and backward through all 10,000 years, calls off, reinstates, moves and puts back a meeting on each of their days, clears half of them and then the rest, and fills in a rota through all their months.

@@ -5,7 +5,8 @@ part proofs/calendar
 import time { Date, YearMonth }
 import ./day_set { DaySet }
 import ./masks { Mask }
-import ./months { Beat, Month, MonthNumber, Weekday }
+import ./meetmask { Weekday }
+import ./months { Beat, Month, MonthNumber }
 import ./scan { Slot, Window, slot_of }
 
 // A day is either a working day or unavailable. It follows the work week, unless it's been marked.

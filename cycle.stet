@@ -2,35 +2,11 @@
 
 part proofs/cycle
 
-import time { Date, YearMonth }
+import time { Date }
 import ./masks { Mask }
+import ./meetmask { Interval, max_count }
 import ./months { Beat, Month, days_in_beat }
 import ./stencil { Stencil }
-
-// The cycle runs both ways from the day, week or month that's named, which is always in it.
-pub type Interval =
-  | days(Int, Date)
-  | weeks(Int, Date)  // The date is the first day of a week, and may be any weekday.
-  | months(Int, YearMonth)
-
-// Says that the day is in one of the cycle's days, weeks or months.
-pub spec fn Interval.has(self, day: Date) -> Bool {
-  @is_possible() and match self {
-    :days(count, anchor) => (day.day_number() - anchor.day_number()).floor_mod(count) == 0
-    :weeks(count, anchor) =>
-      (day.day_number() - anchor.day_number()).floor_div(7).floor_mod(count) == 0
-    :months(count, anchor) => anchor.months_until(day.year_month()).floor_mod(count) == 0
-  }
-}
-
-pub spec fn Interval.is_possible(self) -> Bool {
-  match self {
-    :days(count, _) | :weeks(count, _) | :months(count, _) => 1 <= count <= max_count
-  }
-}
-
-// The number of days in 10,000 years. A longer interval couldn't repeat between two Dates.
-pub const max_count = 3_652_425
 
 type Period = u32 where it >= 1
 
@@ -68,12 +44,6 @@ pub fn Cycle.compile(interval: Interval) -> Cycle? {
     :days(count, anchor) => :of_days(teeth(count, 1, anchor))
     :weeks(count, anchor) => :of_days(teeth(7 * count, 7, anchor))
     :months(count, anchor) => :of_months(u32(count), i32(months.number_of(anchor)))
-  }
-}
-
-pub fn Interval.count(self) -> Int {
-  match self {
-    :days(count, _) | :weeks(count, _) | :months(count, _) => count
   }
 }
 

@@ -2,18 +2,6 @@
 
 part of series
 
-// One meeting, as a day's list gives it.
-pub data Meeting {
-  // Rules count from 1 in the order that they were added, without the exceptions and limits.
-  rule: Int,
-
-  // The date when it's due by its rule. If it's moved, this is its original date.
-  due: Date,
-
-  // The date that it was last moved to.
-  moved_to: Date? = none,
-}
-
 // A meeting whose rule is given by its position among all of the parts.
 data Held { at: Size, role: Role, due: Date, moved_to: Date? }
 

@@ -4,6 +4,7 @@ part proofs/months
 
 import time { Date, YearMonth }
 import ./masks { Mask }
+import ./meetmask { Weekday }
 
 // These are the limits of a Date.
 pub const first_date = Date { year: 0, month: 1, day: 1 }
@@ -12,8 +13,6 @@ pub const last_date = Date { year: 9999, month: 12, day: 31 }
 // January of the year 0 is month 0.
 pub const last_month = 10_000 * 12 - 1
 pub type MonthNumber = Int where 0 <= it <= last_month
-
-pub type Weekday = monday | tuesday | wednesday | thursday | friday | saturday | sunday
 
 // A set of days that repeats every four weeks, as any set of weekdays does. Bit 0 is a Monday, and
 // the top four bits repeat the lowest four.

@@ -2,9 +2,6 @@
 
 part of series
 
-// What came of moving a date's meetings. `:unavailable` and `:canceled` are about the new date.
-pub type MoveOutcome = moved | no_meeting | unavailable | canceled
-
 // Moves the meetings that are held on one date to another. They're then due there with any
 // calendar, and not where their rules put them. A move that's refused changes nothing.
 pub fn Series.move(edit self, calendar: Calendar, from: Date, to: Date) -> MoveOutcome {

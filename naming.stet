@@ -1,7 +1,7 @@
 // Says which days a pattern names, a day at a time and with no masks. A compiled rule is proved
 // against this.
 
-part of rule
+part of meetmask
 
 pub spec fn Pattern.names(self, calendar: Calendar, day: Date) -> Bool {
   (@starts else day) <= day <= (@ends else day)
@@ -9,11 +9,11 @@ pub spec fn Pattern.names(self, calendar: Calendar, day: Date) -> Bool {
     and (@nth is not some(nth) or @is_nth(nth, calendar, day))
 }
 
-spec fn Pattern.matches(self, calendar: Calendar, day: Date) -> Bool {
+internal spec fn Pattern.matches(self, calendar: Calendar, day: Date) -> Bool {
   @falls_on(day) and (not @working_days_only or calendar.is_available(day))
 }
 
-spec fn Pattern.falls_on(self, day: Date) -> Bool {
+internal spec fn Pattern.falls_on(self, day: Date) -> Bool {
   from_end = day.day - time.days_in_month(day.year, day.month) - 1
   (@weekdays is not some(weekdays) or weekdays.has(months.weekday_of(day)))
     and (@days is not some(days) or days.has(day.day) or days.has(from_end))
@@ -23,7 +23,7 @@ spec fn Pattern.falls_on(self, day: Date) -> Bool {
 
 // Counts the matching days from one end of the term as far as this one. If that end lies beyond the
 // dates, no day has a place.
-spec fn Pattern.is_nth(self, nth: Nth, calendar: Calendar, day: Date) -> Bool {
+internal spec fn Pattern.is_nth(self, nth: Nth, calendar: Calendar, day: Date) -> Bool {
   (place, term_size) = match nth {
     :in_month(place) => (place, 1)
     :in_quarter(place) => (place, 3)
@@ -46,7 +46,7 @@ pub spec fn Pattern.is_same_meeting(self, one: Date, other: Date) -> Bool {
   @first_month_of_term(nth, one) == @first_month_of_term(nth, other)
 }
 
-spec fn Pattern.first_month_of_term(self, nth: Nth, day: Date) -> Int {
+internal spec fn Pattern.first_month_of_term(self, nth: Nth, day: Date) -> Int {
   term_size = match nth {
     :in_month(_) => 1
     :in_quarter(_) => 3
@@ -57,7 +57,7 @@ spec fn Pattern.first_month_of_term(self, nth: Nth, day: Date) -> Int {
 }
 
 // Counts the matching days from the slot `start` up to `end`, not including `end`.
-spec fn Pattern.count(self, calendar: Calendar, start: Int, end: Int) -> Int {
+internal spec fn Pattern.count(self, calendar: Calendar, start: Int, end: Int) -> Int {
   require 0 <= start, end <= scan.last_slot + 1
   decreases end - start
   claim result >= 0
@@ -78,4 +78,37 @@ pub spec fn Pattern.is_valid(self) -> Bool {
     and (@nth is not some(nth) or nth.is_possible())
     and 1 <= @year_starts_in <= 12
     and (@starts else months.first_date) <= (@ends else months.last_date)
+}
+
+// Says that the day is in one of the cycle's days, weeks or months.
+pub spec fn Interval.has(self, day: Date) -> Bool {
+  @is_possible() and match self {
+    :days(count, anchor) => (day.day_number() - anchor.day_number()).floor_mod(count) == 0
+    :weeks(count, anchor) =>
+      (day.day_number() - anchor.day_number()).floor_div(7).floor_mod(count) == 0
+    :months(count, anchor) => anchor.months_until(day.year_month()).floor_mod(count) == 0
+  }
+}
+
+pub spec fn Interval.is_possible(self) -> Bool {
+  match self {
+    :days(count, _) | :weeks(count, _) | :months(count, _) => 1 <= count <= max_count
+  }
+}
+
+pub spec fn Nth.months(self) -> Int {
+  match self {
+    :in_month(_) => 1
+    :in_quarter(_) => 3
+    :in_year(_) => 12
+  }
+}
+
+// Says that some term has a day in this place.
+pub spec fn Nth.is_possible(self) -> Bool {
+  match self {
+    :in_month(place) => place != 0 and -31 <= place <= 31
+    :in_quarter(place) => place != 0 and -92 <= place <= 92
+    :in_year(place) => place != 0 and -366 <= place <= 366
+  }
 }

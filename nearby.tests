@@ -1,4 +1,4 @@
-import ./rule { Pattern }
+import ./meetmask { Pattern }
 import ./tests/dates { date }
 import ./tests/samples { series_of }
 

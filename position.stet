@@ -5,34 +5,9 @@ part proofs/folding, proofs/position
 import time
 import ./calendar { Calendar }
 import ./masks { Mask }
+import ./meetmask { Nth, Weekday }
 import ./months { Month, MonthNumber }
 import ./stencil { Stencil }
-
-// 1 is the first of the days that match, and -1 is the last.
-pub type Nth = in_month(Int) | in_quarter(Int) | in_year(Int)
-
-pub fn Nth.place(self) -> Int {
-  match self {
-    :in_month(place) | :in_quarter(place) | :in_year(place) => place
-  }
-}
-
-pub spec fn Nth.months(self) -> Int {
-  match self {
-    :in_month(_) => 1
-    :in_quarter(_) => 3
-    :in_year(_) => 12
-  }
-}
-
-// Says that some term has a day in this place.
-pub spec fn Nth.is_possible(self) -> Bool {
-  match self {
-    :in_month(place) => place != 0 and -31 <= place <= 31
-    :in_quarter(place) => place != 0 and -92 <= place <= 92
-    :in_year(place) => place != 0 and -366 <= place <= 366
-  }
-}
 
 // A compiled Nth. A term is the month, quarter or year that the days are counted in.
 pub type Position {
@@ -92,7 +67,7 @@ fn Position.picking_in_month(self, base: Stencil) -> Stencil {
   claim if base.place == 0 { @picks_in_month(base, result) }
 
   // A second Tuesday is a Tuesday from the 8th to the 14th, which takes no counting.
-  is_one_weekday = months.Weekday.all.any(weekday => base.beat == months.beat_of([weekday]))
+  is_one_weekday = Weekday.all.any(weekday => base.beat == months.beat_of([weekday]))
   prove if is_one_weekday { is_one_day_a_week(base.beat) }
 
   if is_one_weekday and base.scope is :any_day and base.days_from_start == masks.below(31) {

@@ -2,11 +2,12 @@
 
 import time { Date }
 import ./calendar { Calendar }
+import ./meetmask { Shift }
 import ./moves { Move }
 import ./rule { Rule }
 import ./schedule { Schedule }
 import ./scan { slot_of }
-import ./series { Series, Shift }
+import ./series { Series }
 
 // Stepping forward and stepping back go through the same meetings.
 pub proof fn previous_undoes_next(schedule: Schedule, one: Date, other: Date) {

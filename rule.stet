@@ -1,62 +1,17 @@
 // Compiles the description of a rule into a few words, and builds a month's mask from them.
 
-part naming, proofs/naming, proofs/rule
+part proofs/naming, proofs/rule
 
 import time { Date, YearMonth }
 import ./calendar { Calendar }
-import ./cycle { Cycle, Interval }
+import ./cycle { Cycle }
 import ./masks { Mask }
-import ./months { Beat, Month, MonthNumber, Weekday }
-import ./position { Nth, Position }
+import ./meetmask { Interval, Nth, Pattern, PatternError, Weekday }
+import ./months { Beat, Month, MonthNumber }
+import ./position { Position }
 import ./scan { Slot, slot_of }
 import ./stencil { MonthsOfYear, Stencil }
 import ./term { Term }
-
-// Describes a rule. It starts as every day, and each field that's given narrows it.
-pub data Pattern {
-  weekdays: List<Weekday>? = none,
-
-  // Days of the month. 1 is the first, and -1 is the last. A month that's too short is passed over.
-  days: List<Int>? = none,
-
-  // January is 1.
-  months: List<Int>? = none,
-
-  interval: Interval? = none,
-  working_days_only: Bool = false,
-
-  // Keeps one of the days that the fields above leave, in each month, quarter or year.
-  nth: Nth? = none,
-
-  // The month when a year and its first quarter begin, for `nth`.
-  year_starts_in: Int = 1,
-
-  // The first and last days when a meeting can be due. They don't change how `nth` counts.
-  starts: Date? = none,
-  ends: Date? = none,
-}
-
-pub type PatternError =
-  | empty_list
-  | no_such_day(Int)
-  | no_such_month(Int)
-  | bad_interval(Int)
-  | bad_nth(Int)
-  | ends_before_it_starts
-
-PatternError is Shown {
-  fn text(self) -> Text {
-    match self {
-      :empty_list => "a list of weekdays, days or months is empty, so no day could match"
-      :no_such_day(day) => "a day of the month is 1 to 31 or -1 to -31, and not {day}"
-      :no_such_month(month) => "a month is 1 to 12, and not {month}"
-      :bad_interval(count) => "an interval is 1 to {cycle.max_count}, and not {count}"
-      :bad_nth(place) =>
-        "nth counts from 1 or -1 to the most days that the term has, and not {place}"
-      :ends_before_it_starts => "the rule ends before it starts"
-    }
-  }
-}
 
 // A compiled Pattern. It holds no pointers, and works with any calendar.
 pub type Rule {

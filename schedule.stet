@@ -3,14 +3,12 @@
 import time { Date, YearMonth }
 import ./calendar { Calendar }
 import ./masks { Mask }
+import ./meetmask { Meeting, Search }
 import ./months { Month, MonthNumber, first_date, last_date }
 import ./nearby
 import ./scan { Slot, Window, slot_of }
-import ./series { Meeting, Series }
+import ./series { Series }
 import ./sweep
-
-// What a search came to. If it found nothing, the date is the farthest that it covered.
-pub type Search = found(Date) | nothing_as_far_as(Date)
 
 // A series as it falls on one calendar. It only borrows the two, so it costs nothing to make.
 pub type Schedule {

@@ -15,16 +15,13 @@ import ./calendar { Calendar }
 import ./called_off { Absence }
 import ./displace
 import ./masks { Mask }
+import ./meetmask { Meeting, MoveOutcome, Shift }
 import ./months { Month, MonthNumber }
 import ./moves { Move, goes_before, goes_to }
 import ./parts { Entry, Part, Parts, Role }
 import ./rule { Rule }
 import ./scan { Slot, Window, slot_of }
 import ./short_day_set { ShortDaySet }
-
-// What becomes of a meeting that's due on an unavailable day. It's skipped, or it moves to the
-// nearest working day in one direction.
-pub type Shift = skip | earlier | later
 
 // Exceptions and limits apply to all of a series' rules, in whatever order they were given.
 pub type Series {

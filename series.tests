@@ -1,7 +1,7 @@
 // A series that kept too much would give the same answers, so these look inside it.
 
 import sim
-import ./rule { Pattern }
+import ./meetmask { Pattern }
 import ./schedule { Schedule }
 import ./tests/dates { date }
 import ./tests/samples { series_of }

@@ -1,10 +1,9 @@
 import time { Date }
 import ./calendar { Calendar }
-import ./cycle { Interval }
-import ./months { Weekday }
-import ./rule { Pattern, Rule }
+import ./meetmask { Interval, Pattern, Shift, Weekday }
+import ./rule { Rule }
 import ./scan { slot_of }
-import ./series { Series, Shift }
+import ./series { Series }
 import ./tests/samples { Era, Sampler }
 
 // Returns a window of up to `most` months on each side of one of the sampler's days.

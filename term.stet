@@ -2,8 +2,8 @@
 
 import ./day_set { DaySet }
 import ./masks { Mask }
+import ./meetmask { Nth }
 import ./months { MonthNumber }
-import ./position { Nth }
 import ./scan { Slot }
 
 // The stretch of time that a rule has at most one meeting in. A quarter or a year has the month

@@ -42,4 +42,6 @@ release demo < demo/main.stet
 release caller < slow/caller.stet
 "$scratch/caller/out/main"
 
+test/hosts.sh release
+
 echo "importers: passed"
