@@ -1,7 +1,12 @@
 # meetmask
 A Stet package for repeating meetings. It compiles a rule such as "the last working Thursday" into seven words, and builds a 31-bit mask of its days for any month. Rules combine, take exceptions and shift off unavailable days, a single meeting can be called off or moved, and what's over can be cleared out. The next meeting, the previous one and the first clash between two series are found by scanning those masks, up to 30 months at once.
 
-Add it with `stet add DIR scope/meetmask`, where DIR is this folder. Your first `stet release` takes up to a minute longer, while it proves the package's claims again.
+**A `Series`, a `Calendar` and a `Rule` can't be saved,** as JSON, bytes or anything else, and no call lists what's been canceled, called off or moved. To survive a restart, an app has to keep what it built them from:
+- For a rule, keep its `Pattern`. Patterns, shifts, weekdays and dates are plain data, which your own `Json` or `Bytes` type can hold.
+- For calendars and series, keep each work week, and one log of every call that changed either, with its arguments. Make those calls again in the same order, since `call_off`, `move` and `clear_past` go by the series and the calendar as they were at the time.
+- Keep the calls that were later undone, too. For one, a date that was ever marked available still counts toward what a [rota](#rotas) covers. Clearing out the past doesn't shorten the log.
+
+Add the package with `stet add DIR scope/meetmask`, where DIR is this folder. Your first `stet release` takes up to a minute longer, while it proves the package's claims again.
 
 ```stet
 import scope/meetmask { Calendar, Pattern, Rule, Schedule, Series }
