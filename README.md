@@ -181,7 +181,7 @@ The usual ones are worked out with a month in each lane of a vector. These go a 
 - a series that has ever had a meeting called off or moved, even if it's been reinstated or put back, until it's cleared and left with no record of one
 - any series on a rota, or on a calendar that has ever had a whole month unavailable
 
-A long search skips the centuries that only repeat what it has seen, so finding nothing in 8,000 years takes about 2 µs. With an interval of that first kind it can't skip, and takes about 3 to 15 ms. Nor can it skip between a calendar's first and last marked dates, or between a series' first and last canceled dates once it has had more than five, or between the first and last meetings that a rule has had called off, or had moved, or between the first and last dates that it's had them moved to. Otherwise the time grows with the number of rules in a series, and not with the number of marked or canceled dates or of meetings called off, apart from whole months that a displaced meeting has to cross. On a rota, no call goes through the months that aren't covered to find a meeting, so its first and last months are as quick as the others.
+A long search skips the centuries that only repeat what it has seen, so finding nothing in 8,000 years takes about 2 µs. With an interval of that first kind it can't skip, and takes about 3 to 15 ms. Nor can it skip between a calendar's first and last marked dates, or between a series' first and last canceled dates once it has had more than five, or between the first and last meetings that a rule has had called off, or had moved, or between the first and last dates that it's had them moved to. Otherwise the time grows with the number of rules in a series, and not with the number of marked or canceled dates or of meetings called off, apart from whole months that a displaced meeting has to cross. A rota's first and last months are about as quick as the others, and a long search skips the months that it doesn't cover.
 
 **Calling off** moves a usual series to the "Others" column until it's cleared. Its masks and searches take about three times as long, a first clash with it about ten times, and finding nothing in 8,000 years about 50 µs. `cancel` keeps a series in the first column. A `call_off` and its `reinstate` take about 0.2 µs together, however many there have been, and longer beside a long closure. Each date takes about 100 bytes, and a rule takes 48 more for each year from its first meeting called off to its last. A series that has never had one called off pays none of this.
 
