@@ -50,6 +50,7 @@ pub fn Series.move(edit self, calendar: Calendar, from: Date, to: Date) -> MoveO
     @has_moves = true
   }
 
+  proof @moves_what_it_held(old self, calendar, from, meetings, to)
   :moved
 }
 

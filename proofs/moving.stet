@@ -203,3 +203,40 @@ spec fn are_moved(
     }
   }
 }
+
+// To move the meetings that are listed for a date is to move those that are held on it.
+proof fn Series.moves_what_it_held(
+  self,
+  before: Series,
+  calendar: Calendar,
+  from: Date,
+  listed: [Held],
+  to: Date,
+) {
+  require every held: Held {
+    listed.count_of(held) == Int(before.lists(calendar, from, held))
+  }
+
+  require are_moved(before.parts, @parts, calendar, listed, to)
+  claim every at: Int {
+    every meeting: Date {
+      spec earlier = before.move_of(at, meeting)
+      if before.holds(at, meeting, calendar, from) {
+        @move_of(at, meeting) is some(move)
+          and move.to == to
+          and before.holds_as(at, move.original, calendar, from)
+          and move.was_working == (earlier?.was_working else calendar.is_available(move.original))
+      } else {
+        @move_of(at, meeting) == earlier
+      }
+    }
+  } by {
+    if 0 <= at < @parts.rules().size {
+      slot = before.parts.meeting_on(at, meeting)
+      prove @move_of(at, meeting) == @parts.move_of(at, slot)
+      prove has_meeting(before.parts, listed, at, slot) == before.holds(at, meeting, calendar, from)
+    }
+  }
+
+  before.lists_what_it_holds(calendar, from, listed)
+}

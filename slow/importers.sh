@@ -21,7 +21,7 @@ release() {
 mkdir -p "$scratch/bare/proofs"
 cp ./*.stet "$scratch/bare"
 cp proofs/*.stet "$scratch/bare/proofs"
-(cd "$scratch/bare" && stet prove --fresh -v meetmask.stet) > "$scratch/proved" 2>&1 ||
+(cd "$scratch/bare" && stet prove --fresh -v) > "$scratch/proved" 2>&1 ||
   { cat "$scratch/proved"; exit 1; }
 if grep 'millions of steps' "$scratch/proved"; then exit 1; fi
 
