@@ -17,6 +17,7 @@ internal proof fn Calendar.works_on_real_days(self, month: months.MonthNumber) {
   has_only_real_days(working, Month(month))
 }
 
+// This is about bits alone. Proving it apart keeps the search short, which an importer needs.
 proof fn has_only_real_days(days: Mask, month: Month) {
   require every bit in 28..32 {
     if masks.has(days, bit) { bit < 31 - month.lacks }

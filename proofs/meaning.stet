@@ -157,6 +157,7 @@ proof fn lands_by_slot(calendar: Calendar, due: Date, held: Date) {
   claim lands(calendar, :earlier, due, held)
     == (calendar.is_open(to) and to <= from <= last and calendar.is_closed(to + 1, from))
 
+  // Every open day is covered, so a meeting only has to be kept from coming in from outside.
   prove calendar.covers(due) == (first <= from <= last)
   prove if calendar.is_open(to) { first <= to <= last }
   prove every day: Date {
