@@ -1,6 +1,6 @@
 import ./meetmask { Pattern }
 import ./tests/dates { date }
-import ./tests/samples { series_of }
+import ./tests/helpers { series_of }
 
 // Giving up is always right, since the caller then goes a month at a time. So no claim says this.
 test "the usual series are answered from one block" {

@@ -4,9 +4,8 @@ import sim
 import ./meetmask { Pattern }
 import ./schedule { Schedule }
 import ./tests/dates { date }
-import ./tests/samples { series_of }
+import ./tests/helpers { mondays, series_of }
 
-const mondays = Pattern { weekdays: [:monday] }
 const today = date("2027-01-07")
 
 // A copy allocates what the series holds.

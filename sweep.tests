@@ -4,6 +4,7 @@ import ./meetmask { Interval, Pattern, Shift, Weekday }
 import ./rule { Rule }
 import ./scan { slot_of }
 import ./series { Series }
+import ./tests/helpers { series_of }
 import ./tests/samples { Era, Sampler }
 
 // Returns a window of up to `most` months on each side of one of the sampler's days.
@@ -252,7 +253,7 @@ test "skipping centuries misses no meeting that's been moved" (seed: u32) {
 
 // A search that skipped nothing would give the right answers too, so no claim says this.
 test "an empty search does skip to the end of a steady stretch" {
-  series = samples.series_of(Pattern { months: [2], days: [30] }, :later)
+  series = series_of(Pattern { months: [2], days: [30] }, :later)
   calendar = Calendar()
   schedules = [Schedule(series, calendar)]
   size = try steady.months_of_every_kind(schedules)

@@ -1,59 +1,45 @@
 import meetmask { Calendar, Pattern, Rule, Schedule, Search, Series, Shift }
 import time { Date }
 import ./dates { date, days, month }
-import ./samples { Era, Sampler, series_of }
-
-const mondays = Pattern { weekdays: [:monday] }
-const today = date("2027-01-07")
-
-fn next(series: Series, calendar: Calendar) -> Search { Schedule(series, calendar).next(today) }
-
-fn found(day: Str) -> Search { :found(date(day)) }
-
-fn meetings(series: Series, calendar: Calendar, in_month: Str) -> List<Int> {
-  days(Schedule(series, calendar).mask(month(in_month)))
+import ./helpers {
+  away, found, meetings, meetings_among, mondays, next, second_tuesdays, series_of,
 }
-
-fn away(first: Str, last: Str) -> Calendar {
-  var calendar = Calendar()
-  for day in date(first).through(date(last)) { calendar.mark_unavailable(day) }
-  calendar
-}
+import ./samples { Era, Sampler }
 
 test "a quarter's last working day stays off when that becomes another day" {
   var series = series_of(Pattern { working_days_only: true, nth: :in_quarter(-1) })
   var calendar = Calendar()
   expect series.call_off(calendar, date("2027-03-31"))
-  expect next(series, calendar) == found("2027-06-30")
+  expect next(series, calendar, "2027-01-07") == found("2027-06-30")
   calendar.mark_unavailable(date("2027-03-31"))
-  expect next(series, calendar) == found("2027-06-30")
+  expect next(series, calendar, "2027-01-07") == found("2027-06-30")
   series.reinstate(date("2027-03-31"))
-  expect next(series, calendar) == found("2027-03-30")
+  expect next(series, calendar, "2027-01-07") == found("2027-03-30")
 }
 
 test "a displaced meeting is called off where it's held, and stays off wherever it would move" {
-  var series = series_of(Pattern { weekdays: [:tuesday], nth: :in_month(2) }, :later)
+  var series = series_of(second_tuesdays, :later)
   var calendar = away("2027-01-12", "2027-01-12")
   expect not series.call_off(calendar, date("2027-01-12"))
-  expect next(series, calendar) == found("2027-01-13")
+  expect next(series, calendar, "2027-01-07") == found("2027-01-13")
   expect series.call_off(calendar, date("2027-01-13"))
   expect not series.call_off(calendar, date("2027-01-13"))
-  expect next(series, calendar) == found("2027-02-09")
+  expect next(series, calendar, "2027-01-07") == found("2027-02-09")
   calendar.mark_unavailable(date("2027-01-13"))
-  expect next(series, calendar) == found("2027-02-09")
+  expect next(series, calendar, "2027-01-07") == found("2027-02-09")
   calendar.mark_available(date("2027-01-12"))
-  expect next(series, calendar) == found("2027-02-09")
+  expect next(series, calendar, "2027-01-07") == found("2027-02-09")
 }
 
 test "meetings that have merged are all called off, on any calendar" {
   var series = series_of(mondays, :later)
   (calendar, unmarked) = (away("2027-01-11", "2027-01-29"), Calendar())
-  expect next(series, calendar) == found("2027-02-01")
+  expect next(series, calendar, "2027-01-07") == found("2027-02-01")
   expect series.call_off(calendar, date("2027-02-01"))
-  expect next(series, unmarked) == found("2027-02-08")
+  expect next(series, unmarked, "2027-01-07") == found("2027-02-08")
   expect Schedule(series, unmarked).previous(date("2027-02-08")) == found("2027-01-04")
   series.reinstate(date("2027-02-01"))
-  expect next(series, unmarked) == found("2027-01-11")
+  expect next(series, unmarked, "2027-01-07") == found("2027-01-11")
 }
 
 test "the date stays free for another meeting, and reinstating it brings back both" {
@@ -86,6 +72,7 @@ test "a meeting that's called off clashes with nothing" {
   var closes = series_of(Pattern { working_days_only: true, nth: :in_month(-1) })
   fridays = series_of(Pattern { weekdays: [:friday], nth: :in_month(-1) }, :earlier)
   var calendar = Calendar()
+  today = date("2027-01-07")
   expect Schedule(closes, calendar).first_clash(Schedule(fridays, calendar), today)
     == found("2027-01-29")
 
@@ -101,7 +88,7 @@ test "a meeting belongs to the year that it's counted in, and not the one that i
   var calendar = away("2027-01-01", "2027-01-01")
   expect series.call_off(calendar, date("2026-12-31"))
   calendar.mark_available(date("2027-01-01"))
-  expect Schedule(series, calendar).next(date("2026-01-02")) == found("2028-01-07")
+  expect next(series, calendar, "2026-01-02") == found("2028-01-07")
   expect Schedule(series, calendar).previous(date("2028-01-07")) == found("2026-01-02")
 }
 
@@ -111,12 +98,12 @@ test "reinstating doesn't undo canceling, and restoring doesn't undo calling off
   expect series.call_off(calendar, day)
   series.cancel(day)
   series.reinstate(day)
-  expect next(series, calendar) == found("2027-01-18")
+  expect next(series, calendar, "2027-01-07") == found("2027-01-18")
   series.restore(day)
-  expect next(series, calendar) == found("2027-01-11")
+  expect next(series, calendar, "2027-01-07") == found("2027-01-11")
   expect series.call_off(calendar, day)
   series.restore(day)
-  expect next(series, calendar) == found("2027-01-18")
+  expect next(series, calendar, "2027-01-07") == found("2027-01-18")
 }
 
 test "a meeting stays off when it comes to fall in another month of its term" {
@@ -138,7 +125,7 @@ test "a term that runs past a limit of the dates is called off apart from its ne
   var series = series_of(Pattern { nth: :in_year(place), year_starts_in: 4 })
   calendar = Calendar(meetmask.Weekday.all)
   expect series.call_off(calendar, date(day))
-  expect all_meetings(series, calendar, [date(day), date(neighbor)]) == [date(neighbor)]
+  expect meetings_among(series, calendar, [date(day), date(neighbor)]) == [date(neighbor)]
 }
 
 test "a meeting that isn't held at the time isn't called off with those that it would join" {
@@ -158,10 +145,6 @@ test "a meeting stays under the date that it was first called off by" {
   expect meetings(series, Calendar(), "2027-01") == [4, 18, 25]
 }
 
-fn all_meetings(series: Series, calendar: Calendar, among: [Date]) -> List<Date> {
-  among.filter(day => Schedule(series, calendar).meets_on(day))
-}
-
 // Returns a day that's usually one of the meetings.
 fn likely_meeting(edit sampler: Sampler, series: Series, calendar: Calendar) -> Date {
   (day, last) = (sampler.day(), sampler.days[sampler.days.size - 1])
@@ -172,18 +155,18 @@ fn likely_meeting(edit sampler: Sampler, series: Series, calendar: Calendar) -> 
 test "calling off frees that date alone, and reinstating undoes it" (seed: u32, era: Era) {
   var sampler = Sampler(seed, era), series = sampler.series().0
   calendar = sampler.calendar().0
-  before = all_meetings(series, calendar, sampler.days)
+  before = meetings_among(series, calendar, sampler.days)
   var freed = List<Date>()
   for _ in 0..6 {
     day = likely_meeting(edit sampler, series, calendar)
     expect series.call_off(calendar, day) == (before.has(day) and not freed.has(day))
     freed.push(day)
-    expect all_meetings(series, calendar, sampler.days)
+    expect meetings_among(series, calendar, sampler.days)
       == before.filter(held => not freed.has(held))
   }
 
   for day in freed { series.reinstate(day) }
-  expect all_meetings(series, calendar, sampler.days) == before
+  expect meetings_among(series, calendar, sampler.days) == before
 }
 
 // The steps keep to the few days around one meeting, so that each is likely to affect the next.
@@ -239,7 +222,7 @@ test "a series follows the plain version as meetings are called off and calendar
       }
     }
 
-    expect all_meetings(series, calendar, sampler.days)
+    expect meetings_among(series, calendar, sampler.days)
       == plain.meetings(plain_calendar, sampler.days)
   }
 }

@@ -1,6 +1,7 @@
 import meetmask { Calendar, Pattern, Schedule }
 import ./dates { date }
-import ./samples { Era, Sampler, series_of }
+import ./helpers { series_of }
+import ./samples { Era, Sampler }
 
 test "alternate Fridays meet the end of a quarter" {
   calendar = Calendar()

@@ -1,36 +1,35 @@
 import meetmask { Calendar, Pattern, Rule, Schedule, Series, Shift }
 import ./dates { date }
-import ./samples { once, series_of }
+import ./helpers { meetings_among, once, series_of }
 
-// Lists a series' meetings from December 2026 to the end of 2027.
-fn meetings(series: Series, calendar: Calendar = Calendar()) -> Text {
-  schedule = Schedule(series, calendar)
-  days = date("2026-12-01").through(date("2027-12-31"))
-  days.filter(day => schedule.meets_on(day)).map(day => "{day}").join(" ")
+// Lists the days when a series meets, from December 2026 to the end of 2027.
+fn held_around_2027(series: Series, calendar: Calendar = Calendar()) -> Text {
+  dates = date("2026-12-01").through(date("2027-12-31"))
+  meetings_among(series, calendar, dates).map(day => "{day}").join(" ")
 }
 
 test "a meeting on a Saturday moves in its rule's direction" {
-  expect meetings(once("2027-01-09", :earlier)) == "2027-01-08"
-  expect meetings(once("2027-01-09", :later)) == "2027-01-11"
-  expect meetings(once("2027-01-09", :skip)) == ""
+  expect held_around_2027(once("2027-01-09", :earlier)) == "2027-01-08"
+  expect held_around_2027(once("2027-01-09", :later)) == "2027-01-11"
+  expect held_around_2027(once("2027-01-09", :skip)) == ""
 }
 
 test "a meeting on a working day stays there" {
-  expect meetings(once("2027-01-08", each(Shift.all))) == "2027-01-08"
+  expect held_around_2027(once("2027-01-08", each(Shift.all))) == "2027-01-08"
 }
 
 test "each of a series' rules keeps its own direction" {
   var series = once("2027-01-09", :later)
   series.add(Rule.compile(Pattern { days: [16], months: [1] }), :earlier)
-  expect meetings(series) == "2027-01-11 2027-01-15"
+  expect held_around_2027(series) == "2027-01-11 2027-01-15"
 }
 
 test "a meeting crosses months that are wholly unavailable" {
   var calendar = Calendar()
   for day in date("2027-01-01").through(date("2027-04-30")) { calendar.mark_unavailable(day) }
   day = each("2027-01-01", "2027-02-28", "2027-05-02")
-  expect meetings(once(day, :earlier), calendar) == "2026-12-31"
-  expect meetings(once(day, :later), calendar) == "2027-05-03"
+  expect held_around_2027(once(day, :earlier), calendar) == "2026-12-31"
+  expect held_around_2027(once(day, :later), calendar) == "2027-05-03"
 }
 
 test "a meeting crosses thousands of years to reach the only working day" {
@@ -41,30 +40,30 @@ test "a meeting crosses thousands of years to reach the only working day" {
   }
 
   calendar.mark_available(date("2027-06-15"))
-  expect meetings(once("0000-01-01", :later), calendar) == "2027-06-15"
-  expect meetings(once("9999-12-31", :earlier), calendar) == "2027-06-15"
-  expect meetings(once("0000-01-01", :earlier), calendar) == ""
+  expect held_around_2027(once("0000-01-01", :later), calendar) == "2027-06-15"
+  expect held_around_2027(once("9999-12-31", :earlier), calendar) == "2027-06-15"
+  expect held_around_2027(once("0000-01-01", :earlier), calendar) == ""
 }
 
 test "meetings that land on one day become one" {
   pattern = Pattern { starts: date("2027-01-09"), ends: date("2027-01-12") }
-  expect meetings(series_of(pattern, :later)) == "2027-01-11 2027-01-12"
+  expect held_around_2027(series_of(pattern, :later)) == "2027-01-11 2027-01-12"
 }
 
 test "a displaced meeting is canceled by either of its dates" {
   var series = once("2027-01-31", :later)
-  expect meetings(series) == "2027-02-01"
+  expect held_around_2027(series) == "2027-02-01"
   series.cancel(date(each("2027-01-31", "2027-02-01")))
-  expect meetings(series) == ""
+  expect held_around_2027(series) == ""
 }
 
 test "canceling holds for a date, so a meeting that moves off it is held again" {
   var series = once("2027-01-12", :later), calendar = Calendar()
   calendar.mark_unavailable(date("2027-01-12"))
   series.cancel(date("2027-01-13"))
-  expect meetings(series, calendar) == ""
+  expect held_around_2027(series, calendar) == ""
   calendar.mark_unavailable(date("2027-01-13"))
-  expect meetings(series, calendar) == "2027-01-14"
+  expect held_around_2027(series, calendar) == "2027-01-14"
 }
 
 test "an exception goes by the day when a meeting was due" {
@@ -72,5 +71,5 @@ test "an exception goes by the day when a meeting was due" {
   calendar.mark_unavailable(date("2027-01-01"))
   var series = series_of(Pattern { days: [1], ends: date("2027-05-31") }, :earlier)
   series.except(Rule.compile(Pattern { months: [12, 5] }))  // May 1 would move to April 30.
-  expect meetings(series, calendar) == "2026-12-31 2027-02-01 2027-03-01 2027-04-01"
+  expect held_around_2027(series, calendar) == "2026-12-31 2027-02-01 2027-03-01 2027-04-01"
 }

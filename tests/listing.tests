@@ -1,14 +1,7 @@
 import meetmask { Calendar, Meeting, Pattern, Rule, Schedule, Series }
 import ./dates { date }
-import ./samples { Era, Sampler, series_of }
-
-const mondays = Pattern { weekdays: [:monday] }
-
-fn list(series: Series, calendar: Calendar, day: Str) -> List<Meeting> {
-  Schedule(series, calendar).meetings_on(date(day))
-}
-
-fn due(rule: Int, day: Str) -> Meeting { Meeting { rule, due: date(day) } }
+import ./helpers { list, mondays, series_of, unmoved }
+import ./samples { Era, Sampler }
 
 test "merged meetings are listed by due date and then by rule, whichever way they came" {
   var series = series_of(Pattern { weekdays: [:wednesday] }, :earlier)
@@ -16,8 +9,12 @@ test "merged meetings are listed by due date and then by rule, whichever way the
   series.add(Rule.compile(Pattern { days: [11, 12] }), :skip)
   var calendar = Calendar()
   for day in ["2027-01-11", "2027-01-13"] { calendar.mark_unavailable(date(day)) }
-  expect list(series, calendar, "2027-01-12")
-    == [due(2, "2027-01-09"), due(2, "2027-01-12"), due(3, "2027-01-12"), due(1, "2027-01-13")]
+  expect list(series, calendar, "2027-01-12") == [
+    unmoved(2, "2027-01-09"),
+    unmoved(2, "2027-01-12"),
+    unmoved(3, "2027-01-12"),
+    unmoved(1, "2027-01-13"),
+  ]
   expect list(series, calendar, "2027-01-13") == []
 }
 
@@ -27,7 +24,8 @@ test "exceptions and limits aren't counted as rules" {
   series.add(Rule.compile(mondays), :skip)
   series.limit_to(Rule.compile(Pattern { months: [1] }))
   series.add(Rule.compile(Pattern { days: [25] }), :skip)
-  expect list(series, Calendar(), "2027-01-25") == [due(1, "2027-01-25"), due(2, "2027-01-25")]
+  expect list(series, Calendar(), "2027-01-25")
+    == [unmoved(1, "2027-01-25"), unmoved(2, "2027-01-25")]
 }
 
 test "a meeting that isn't held isn't listed with those that it would join" {
@@ -36,7 +34,7 @@ test "a meeting that isn't held isn't listed with those that it would join" {
   series.cancel(date("2027-01-11"))
   series.except(Rule.compile(Pattern { days: [18] }))
   for day in date("2027-01-04").through(date("2027-01-22")) { calendar.mark_unavailable(day) }
-  expect list(series, calendar, "2027-01-25") == [due(1, "2027-01-25")]
+  expect list(series, calendar, "2027-01-25") == [unmoved(1, "2027-01-25")]
 }
 
 test "each day's list agrees with the plain version" (seed: u32, era: Era) {

@@ -1,7 +1,7 @@
 import meetmask { Calendar, Meeting, MoveOutcome, Pattern, Rule, Schedule, Search, Series }
 import time { Date }
 import ./dates { date, days, month }
-import ./samples { series_of }
+import ./helpers { series_of }
 
 const mondays = Pattern { weekdays: [:monday] }
 const second_tuesdays = Pattern { weekdays: [:tuesday], nth: :in_month(2) }

@@ -2,8 +2,9 @@
 
 import meetmask { Calendar, Meeting, Pattern, Rule, Schedule, Series, Shift }
 import time { Date }
+import ./helpers { series_of }
 import ./plain { PlainCalendar, PlainSeries }
-import ./samples { Era, Sampler, series_of }
+import ./samples { Era, Sampler }
 
 // A series and a calendar, each in both forms. The steps keep near the dates that have been
 // `given` so far, so that each is likely to affect the next.

@@ -7,17 +7,6 @@ import time { Date }
 import ./dates { date }
 import ./plain { PlainCalendar, PlainSeries }
 
-pub fn series_of(pattern: Pattern, shift: Shift = :skip) -> Series {
-  var series = Series()
-  series.add(Rule.compile(pattern), shift)
-  series
-}
-
-// Returns a series of one meeting.
-pub fn once(day: Str, shift: Shift = :skip) -> Series {
-  series_of(Pattern { starts: date(day), ends: date(day) }, shift)
-}
-
 // The days that a test looks at. The first and last eras touch the limits of a Date.
 pub table Era | first: Str   | last: Str {
   earliest    | "0000-01-01" | "0001-02-28"

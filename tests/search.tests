@@ -1,7 +1,8 @@
 import meetmask { Calendar, Pattern, Rule, Schedule, Search, Series }
 import time { Date }
 import ./dates { date }
-import ./samples { Era, Sampler, once, series_of }
+import ./helpers { once, series_of }
+import ./samples { Era, Sampler }
 
 test "next and previous leave out the day that they start from" {
   series = series_of(Pattern { weekdays: [:tuesday], nth: :in_month(2) })

@@ -1,45 +1,42 @@
 import meetmask { Calendar, Pattern, Rule, Schedule, Series }
 import time { Date }
 import ./dates { date, days, month }
+import ./helpers { meetings, second_tuesdays }
 import ./samples { Era, Sampler }
 
 const tuesdays = Pattern { weekdays: [:tuesday] }
-const second_tuesday = Pattern { weekdays: [:tuesday], nth: :in_month(2) }
-
-fn meetings(series: Series, in_month: Str, calendar: Calendar = Calendar()) -> List<Int> {
-  days(Schedule(series, calendar).mask(month(in_month)))
-}
 
 test "a series meets on the days of any of its rules" {
   var series = Series()
-  expect meetings(series, "2027-01") == []
-  series.add(Rule.compile(second_tuesday), :skip)
+  expect meetings(series, Calendar(), "2027-01") == []
+  series.add(Rule.compile(second_tuesdays), :skip)
   series.add(Rule.compile(Pattern { days: [12, 20] }), :skip)
-  expect meetings(series, "2027-01") == [12, 20]
-  expect meetings(series, "2027-04") == [12, 13, 20]
+  expect meetings(series, Calendar(), "2027-01") == [12, 20]
+  expect meetings(series, Calendar(), "2027-04") == [12, 13, 20]
 }
 
 test "an exception applies to a rule that's added later" {
   var series = Series()
-  series.except(Rule.compile(second_tuesday))
+  series.except(Rule.compile(second_tuesdays))
   series.add(Rule.compile(tuesdays), :skip)
-  expect meetings(series, "2027-01") == [5, 19, 26]
+  expect meetings(series, Calendar(), "2027-01") == [5, 19, 26]
 }
 
 test "a limit keeps the days that both rules name" {
   var series = Series()
-  series.add(Rule.compile(second_tuesday), :skip)
+  series.add(Rule.compile(second_tuesdays), :skip)
   series.limit_to(Rule.compile(Pattern { interval: :weeks(2, date("2027-01-11")) }))
-  expect meetings(series, "2027-01") == [12] and meetings(series, "2027-04") == []
+  expect meetings(series, Calendar(), "2027-01") == [12]
+    and meetings(series, Calendar(), "2027-04") == []
 }
 
 test "one meeting is canceled and restored" {
   var series = Series()
   series.add(Rule.compile(tuesdays), :skip)
   series.cancel(date("2027-01-19"))
-  expect meetings(series, "2027-01") == [5, 12, 26]
+  expect meetings(series, Calendar(), "2027-01") == [5, 12, 26]
   series.restore(date("2027-01-19"))
-  expect meetings(series, "2027-01") == [5, 12, 19, 26]
+  expect meetings(series, Calendar(), "2027-01") == [5, 12, 19, 26]
 }
 
 test "a date is canceled until it's restored, however many there are" (steps: List<(u8, Bool)>) {
