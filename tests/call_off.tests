@@ -1,6 +1,6 @@
-import meetmask { Calendar, Pattern, Rule, Schedule, Search, Series, Shift }
+import meetmask { Calendar, Pattern, Rule, Schedule, Series, Shift }
 import time { Date }
-import ./dates { date, days, month }
+import ./dates { date, days }
 import ./helpers {
   away, found, meetings, meetings_among, mondays, next, second_tuesdays, series_of,
 }

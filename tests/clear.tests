@@ -1,107 +1,71 @@
-import meetmask { Calendar, Meeting, Pattern, Rule, Schedule, Search, Series }
-import time { Date }
-import ./dates { date, days, month }
-import ./helpers { series_of }
-
-const mondays = Pattern { weekdays: [:monday] }
-const second_tuesdays = Pattern { weekdays: [:tuesday], nth: :in_month(2) }
-
-// Reads a date, which is in 2027 if it has no year.
-fn on(day: Str) -> Date {
-  date(if day.size == 5 { "2027-{day}" } else { "{day}" })
+import meetmask { Calendar, Pattern, Rule, Schedule, Series }
+import ./dates { date, days }
+import ./helpers {
+  away, found, list, meetings, mondays, moved, next, second_tuesdays, series_of, unmoved,
 }
 
-fn found(day: Str) -> Search { :found(on(day)) }
-
-fn first(series: Series, calendar: Calendar = Calendar()) -> Search {
-  Schedule(series, calendar).next(on("2020-01-01"))
+fn has_nothing_before(series: Series, calendar: Calendar, day: Str) -> Bool {
+  Schedule(series, calendar).previous(date(day)) == :nothing_as_far_as(date("0000-01-01"))
 }
-
-fn has_nothing_before(series: Series, day: Str) -> Bool {
-  Schedule(series, Calendar()).previous(on(day)) == :nothing_as_far_as(on("0000-01-01"))
-}
-
-fn meetings(series: Series, in_month: Str, calendar: Calendar = Calendar()) -> List<Int> {
-  days(Schedule(series, calendar).mask(month(in_month)))
-}
-
-fn list(series: Series, day: Str, calendar: Calendar = Calendar()) -> List<Meeting> {
-  Schedule(series, calendar).meetings_on(on(day))
-}
-
-fn unmoved(rule: Int, due: Str) -> Meeting { Meeting { rule, due: on(due) } }
-
-fn moved(rule: Int, due: Str, to: Str) -> Meeting {
-  Meeting { rule, due: on(due), moved_to: on(to) }
-}
-
-fn away(first_day: Str, last_day: Str) -> Calendar {
-  var calendar = Calendar()
-  for day in on(first_day).through(on(last_day)) { calendar.mark_unavailable(day) }
-  calendar
-}
-
-fn clear(edit series: Series, day: Str) { series.clear_past(Calendar(), on(day)) }
-
-fn move(edit series: Series, from: Str, to: Str) {
-  expect series.move(Calendar(), on(from), on(to)) == :moved
-}
-
-fn call_off(edit series: Series, day: Str) { expect series.call_off(Calendar(), on(day)) }
 
 test "clearing keeps the date's own meeting, and an earlier date brings nothing back" {
   var series = series_of(second_tuesdays, :later)
-  clear(edit series, "02-09")
-  expect meetings(series, "2026-12") == [] and meetings(series, "2027-01") == []
-  expect first(series) == found("02-09") and has_nothing_before(series, "02-09")
+  series.clear_past(Calendar(), date("2027-02-09"))
+  expect meetings(series, Calendar(), "2026-12") == []
+  expect meetings(series, Calendar(), "2027-01") == []
+  expect next(series, Calendar(), "2020-01-01") == found("2027-02-09")
+  expect has_nothing_before(series, Calendar(), "2027-02-09")
 
-  clear(edit series, "2026-06-01")
-  expect first(series) == found("02-09")
-  clear(edit series, "02-10")
-  expect first(series) == found("03-09")
+  series.clear_past(Calendar(), date("2026-06-01"))
+  expect next(series, Calendar(), "2020-01-01") == found("2027-02-09")
+  series.clear_past(Calendar(), date("2027-02-10"))
+  expect next(series, Calendar(), "2020-01-01") == found("2027-03-09")
 }
 
 test "the past ends on a working day, so a meeting that's displaced onto the date is kept" {
   var series = series_of(mondays, :later)
-  calendar = away("01-11", "01-12")
-  series.clear_past(calendar, on("01-13"))
-  expect first(series, calendar) == found("01-13")
-  expect list(series, "01-13", calendar) == [unmoved(1, "01-11")]
-  expect first(series) == found("01-11")
+  calendar = away("2027-01-11", "2027-01-12")
+  series.clear_past(calendar, date("2027-01-13"))
+  expect next(series, calendar, "2020-01-01") == found("2027-01-13")
+  expect list(series, calendar, "2027-01-13") == [unmoved(1, "2027-01-11")]
+  expect next(series, Calendar(), "2020-01-01") == found("2027-01-11")
 
-  series.clear_past(calendar, on("01-14"))
-  expect first(series, calendar) == found("01-18") and first(series) == found("01-18")
+  series.clear_past(calendar, date("2027-01-14"))
+  expect next(series, calendar, "2020-01-01") == found("2027-01-18")
+  expect next(series, Calendar(), "2020-01-01") == found("2027-01-18")
 }
 
 test "a meeting that's due later is kept, even if it's displaced into the past" {
   var series = series_of(Pattern { days: [-1] }, :earlier)
-  clear(edit series, "02-01")
-  expect first(series) == found("01-29") and list(series, "01-29") == [unmoved(1, "01-31")]
-  clear(edit series, "02-02")
-  expect first(series) == found("02-26")
+  series.clear_past(Calendar(), date("2027-02-01"))
+  expect next(series, Calendar(), "2020-01-01") == found("2027-01-29")
+  expect list(series, Calendar(), "2027-01-29") == [unmoved(1, "2027-01-31")]
+  series.clear_past(Calendar(), date("2027-02-02"))
+  expect next(series, Calendar(), "2020-01-01") == found("2027-02-26")
 }
 
 test "rules keep their numbers and exceptions, and one that's added afterward has its past" {
-  var series = series_of(Pattern { ..mondays, ends: on("2026-12-31") }, :skip)
+  var series = series_of(Pattern { ..mondays, ends: date("2026-12-31") }, :skip)
   series.add(Rule.compile(second_tuesdays), :skip)
   series.except(Rule.compile(Pattern { months: [8] }))
-  clear(edit series, "01-07")
-  expect first(series) == found("01-12") and list(series, "01-12") == [unmoved(2, "01-12")]
-  expect Schedule(series, Calendar()).next(on("07-13")) == found("09-14")
+  series.clear_past(Calendar(), date("2027-01-07"))
+  expect next(series, Calendar(), "2020-01-01") == found("2027-01-12")
+  expect list(series, Calendar(), "2027-01-12") == [unmoved(2, "2027-01-12")]
+  expect next(series, Calendar(), "2027-07-13") == found("2027-09-14")
 
   series.add(Rule.compile(Pattern { days: [15] }), :skip)
-  expect meetings(series, "2026-12") == [15]
-  expect list(series, "2026-12-15") == [unmoved(3, "2026-12-15")]
+  expect meetings(series, Calendar(), "2026-12") == [15]
+  expect list(series, Calendar(), "2026-12-15") == [unmoved(3, "2026-12-15")]
 }
 
 test "exceptions, limits and canceled dates still apply in the past" {
   var series = series_of(second_tuesdays)
   series.except(Rule.compile(Pattern { days: [7] }))
   series.limit_to(Rule.compile(Pattern { days: [7, 14, 21] }))
-  series.cancel(on("2026-12-14"))
-  clear(edit series, "01-07")
+  series.cancel(date("2026-12-14"))
+  series.clear_past(Calendar(), date("2027-01-07"))
   series.add(Rule.compile(mondays), :skip)
-  expect meetings(series, "2026-12") == [21]
+  expect meetings(series, Calendar(), "2026-12") == [21]
 }
 
 test "clashes follow, and the other series keeps its past" {
@@ -109,99 +73,108 @@ test "clashes follow, and the other series keeps its past" {
   review = series_of(Pattern { weekdays: [:friday], nth: :in_month(-1) }, :earlier)
   calendar = Calendar()
   other = Schedule(review, calendar)
-  expect Schedule(close, calendar).first_clash(other, on("01-07")) == found("01-29")
-  close.clear_past(calendar, on("03-01"))
-  expect Schedule(close, calendar).first_clash(other, on("01-07")) == found("04-30")
-  expect other.meets_on(on("01-29"))
+  expect Schedule(close, calendar).first_clash(other, date("2027-01-07")) == found("2027-01-29")
+  close.clear_past(calendar, date("2027-03-01"))
+  expect Schedule(close, calendar).first_clash(other, date("2027-01-07")) == found("2027-04-30")
+  expect other.meets_on(date("2027-01-29"))
 }
 
 test "clearing works at both ends of the dates" {
   var series = series_of(Pattern {}, :later)
-  clear(edit series, "0000-01-01")
-  clear(edit series, "0000-01-03")
-  expect list(series, "0000-01-03")
+  series.clear_past(Calendar(), date("0000-01-01"))
+  series.clear_past(Calendar(), date("0000-01-03"))
+  expect list(series, Calendar(), "0000-01-03")
     == [unmoved(1, "0000-01-01"), unmoved(1, "0000-01-02"), unmoved(1, "0000-01-03")]
 
-  clear(edit series, "9999-12-31")
-  expect list(series, "9999-12-31") == [unmoved(1, "9999-12-31")]
-  expect has_nothing_before(series, "9999-12-31")
+  series.clear_past(Calendar(), date("9999-12-31"))
+  expect list(series, Calendar(), "9999-12-31") == [unmoved(1, "9999-12-31")]
+  expect has_nothing_before(series, Calendar(), "9999-12-31")
 }
 
 test "a calendar with no working day has no past" {
   var series = series_of(mondays)
-  series.clear_past(Calendar([]), on("9999-12-31"))
-  expect first(series) == found("2020-01-06")
+  series.clear_past(Calendar([]), date("9999-12-31"))
+  expect next(series, Calendar(), "2020-01-01") == found("2020-01-06")
 }
 
 test "a moved meeting goes by its new date, and nothing brings back what's gone" {
   var series = series_of(mondays, :skip)
-  call_off(edit series, "01-04")
-  call_off(edit series, "02-08")
-  move(edit series, "01-11", "01-13")
-  move(edit series, "01-18", "02-03")
-  series.cancel(on("02-15"))
-  clear(edit series, "02-01")
-  series.reinstate(on("01-04"))
-  series.put_back(on("01-13"))
-  expect meetings(series, "2027-01") == [] and meetings(series, "2027-02") == [1, 3, 22]
-  expect list(series, "02-03") == [moved(1, "01-18", "02-03")]
+  expect series.call_off(Calendar(), date("2027-01-04"))
+  expect series.call_off(Calendar(), date("2027-02-08"))
+  expect series.move(Calendar(), date("2027-01-11"), date("2027-01-13")) == :moved
+  expect series.move(Calendar(), date("2027-01-18"), date("2027-02-03")) == :moved
+  series.cancel(date("2027-02-15"))
+  series.clear_past(Calendar(), date("2027-02-01"))
+  series.reinstate(date("2027-01-04"))
+  series.put_back(date("2027-01-13"))
+  expect meetings(series, Calendar(), "2027-01") == []
+  expect meetings(series, Calendar(), "2027-02") == [1, 3, 22]
+  expect list(series, Calendar(), "2027-02-03") == [moved(1, "2027-01-18", "2027-02-03")]
 
-  series.reinstate(on("02-08"))
-  series.restore(on("02-15"))
-  series.put_back(on("02-03"))
-  expect meetings(series, "2027-01") == [] and meetings(series, "2027-02") == [1, 8, 15, 22]
+  series.reinstate(date("2027-02-08"))
+  series.restore(date("2027-02-15"))
+  series.put_back(date("2027-02-03"))
+  expect meetings(series, Calendar(), "2027-01") == []
+  expect meetings(series, Calendar(), "2027-02") == [1, 8, 15, 22]
 }
 
 test "a meeting that was moved into the past doesn't return to a date that's still to come" {
   var series = series_of(mondays, :skip)
-  move(edit series, "02-08", "01-13")
-  if each(false, true) { call_off(edit series, "01-13") }
+  expect series.move(Calendar(), date("2027-02-08"), date("2027-01-13")) == :moved
+  if each(false, true) { expect series.call_off(Calendar(), date("2027-01-13")) }
   for _ in 0..2 {
-    clear(edit series, "02-01")
-    series.reinstate(on("01-13"))
-    series.put_back(on("01-13"))
-    expect meetings(series, "2027-01") == [] and meetings(series, "2027-02") == [1, 15, 22]
+    series.clear_past(Calendar(), date("2027-02-01"))
+    series.reinstate(date("2027-01-13"))
+    series.put_back(date("2027-01-13"))
+    expect meetings(series, Calendar(), "2027-01") == []
+    expect meetings(series, Calendar(), "2027-02") == [1, 15, 22]
   }
 }
 
 test "a meeting that's moved out of the past and called off stays off until it's reinstated" {
   var series = series_of(mondays, :skip)
-  move(edit series, "01-18", "02-03")
-  call_off(edit series, "02-03")
-  clear(edit series, "02-01")
-  expect list(series, "02-03") == []
-  series.reinstate(on("02-03"))
-  expect list(series, "02-03") == [moved(1, "01-18", "02-03")]
+  expect series.move(Calendar(), date("2027-01-18"), date("2027-02-03")) == :moved
+  expect series.call_off(Calendar(), date("2027-02-03"))
+  series.clear_past(Calendar(), date("2027-02-01"))
+  expect list(series, Calendar(), "2027-02-03") == []
+  series.reinstate(date("2027-02-03"))
+  expect list(series, Calendar(), "2027-02-03") == [moved(1, "2027-01-18", "2027-02-03")]
 }
 
 test "a meeting that's due later can be reinstated by a date in the past" {
   var series = series_of(Pattern { days: [-1] }, :earlier)
-  call_off(edit series, "01-29")
-  clear(edit series, "02-01")
-  expect first(series) == found("02-26")
-  series.reinstate(on("01-29"))
-  expect first(series) == found("01-29")
+  expect series.call_off(Calendar(), date("2027-01-29"))
+  series.clear_past(Calendar(), date("2027-02-01"))
+  expect next(series, Calendar(), "2020-01-01") == found("2027-02-26")
+  series.reinstate(date("2027-01-29"))
+  expect next(series, Calendar(), "2020-01-01") == found("2027-01-29")
 }
 
 test "a meeting can still be moved into a past that's been cleared" {
   var series = series_of(mondays, :skip)
-  clear(edit series, "02-01")
-  move(edit series, "02-08", "01-13")
-  expect first(series) == found("01-13")
-  clear(edit series, "02-01")
-  expect first(series) == found("02-01")
+  series.clear_past(Calendar(), date("2027-02-01"))
+  expect series.move(Calendar(), date("2027-02-08"), date("2027-01-13")) == :moved
+  expect next(series, Calendar(), "2020-01-01") == found("2027-01-13")
+  series.clear_past(Calendar(), date("2027-02-01"))
+  expect next(series, Calendar(), "2020-01-01") == found("2027-02-01")
 }
 
 test "a meeting that another calendar makes due later stays off, or gone, on that one too" {
   var series = series_of(Pattern { working_days_only: true, nth: :in_quarter(1) })
-  on_leave = away("01-01", "02-28")
+  on_leave = away("2027-01-01", "2027-02-28")
   is_moved = each(false, true)
-  if is_moved { move(edit series, "01-01", "01-05") } else { call_off(edit series, "01-01") }
-  clear(edit series, "02-01")
-  expect first(series, on_leave) == found("04-01")
+  if is_moved {
+    expect series.move(Calendar(), date("2027-01-01"), date("2027-01-05")) == :moved
+  } else {
+    expect series.call_off(Calendar(), date("2027-01-01"))
+  }
 
-  series.reinstate(on("01-01"))
-  series.put_back(on("01-05"))
-  expect first(series) == found("04-01")
-  expect first(series, on_leave) == found(if is_moved { "04-01" } else { "03-01" })
+  series.clear_past(Calendar(), date("2027-02-01"))
+  expect next(series, on_leave, "2020-01-01") == found("2027-04-01")
+
+  series.reinstate(date("2027-01-01"))
+  series.put_back(date("2027-01-05"))
+  expect next(series, Calendar(), "2020-01-01") == found("2027-04-01")
+  expect next(series, on_leave, "2020-01-01")
+    == found(if is_moved { "2027-04-01" } else { "2027-03-01" })
 }

@@ -1,4 +1,4 @@
-import meetmask { Calendar, Pattern, Rule, Schedule, Series, Shift }
+import meetmask { Calendar, Pattern, Rule, Series, Shift }
 import ./dates { date }
 import ./helpers { meetings_among, once, series_of }
 

@@ -26,6 +26,20 @@ pub fn away(first: Str, last: Str) -> Calendar {
   calendar
 }
 
+// Returns a rota that's filled in from the first of these days to the last.
+pub fn rota_of(first: Str, last: Str) -> Calendar {
+  var rota = Calendar([])
+  fill_in(edit rota, first, last)
+  rota
+}
+
+// Marks the Mondays to Fridays available.
+pub fn fill_in(edit rota: Calendar, first: Str, last: Str) {
+  for day in date(first).through(date(last)) {
+    if day.weekday() <= 5 { rota.mark_available(day) }
+  }
+}
+
 // Lists the days of the month when the series meets.
 pub fn meetings(series: Series, calendar: Calendar, in_month: Str) -> List<Int> {
   days(Schedule(series, calendar).mask(month(in_month)))

@@ -1,4 +1,4 @@
-import meetmask { Calendar, Meeting, Pattern, Rule, Schedule, Series }
+import meetmask { Calendar, Pattern, Rule, Schedule, Series }
 import ./dates { date }
 import ./helpers { list, mondays, series_of, unmoved }
 import ./samples { Era, Sampler }
