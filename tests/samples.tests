@@ -77,7 +77,8 @@ pub fn Sampler.sparse_calendar(edit self) -> (Calendar, PlainCalendar) {
   if @one_in(4) {
     var calendar = Calendar([]), plain = PlainCalendar([])
 
-    // The two ends keep the plain version from looking through all the other years.
+    // A working day beyond each end makes the rota cover the months between, so that their meetings
+    // are displaced.
     ends = [@days[0].plus_days(-7), @days[@days.size - 1].plus_days(7)].filter_map(day => day)
     for day in ends + List.filled_by(@below(12), _ => @day()) {
       calendar.mark_available(day)
