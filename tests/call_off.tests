@@ -1,6 +1,6 @@
-import meetmask { Calendar, Pattern, Rule, Schedule, Series, Shift }
+import meetmask { Calendar, Pattern, Rule, Schedule, Series }
 import time { Date }
-import ./dates { date, days }
+import ./dates { date }
 import ./helpers {
   away, found, meetings, meetings_among, mondays, next, second_tuesdays, series_of,
 }
@@ -146,7 +146,7 @@ test "a meeting stays under the date that it was first called off by" {
 }
 
 // Returns a day that's usually one of the meetings.
-fn likely_meeting(edit sampler: Sampler, series: Series, calendar: Calendar) -> Date {
+fn likely_meeting_anywhere(edit sampler: Sampler, series: Series, calendar: Calendar) -> Date {
   (day, last) = (sampler.day(), sampler.days[sampler.days.size - 1])
   if sampler.one_in(8) { return day }
   if Schedule(series, calendar).on_or_after(day, last) is :found(meeting) { meeting } else { day }
@@ -158,7 +158,7 @@ test "calling off frees that date alone, and reinstating undoes it" (seed: u32, 
   before = meetings_among(series, calendar, sampler.days)
   var freed = List<Date>()
   for _ in 0..6 {
-    day = likely_meeting(edit sampler, series, calendar)
+    day = likely_meeting_anywhere(edit sampler, series, calendar)
     expect series.call_off(calendar, day) == (before.has(day) and not freed.has(day))
     freed.push(day)
     expect meetings_among(series, calendar, sampler.days)
@@ -167,62 +167,4 @@ test "calling off frees that date alone, and reinstating undoes it" (seed: u32, 
 
   for day in freed { series.reinstate(day) }
   expect meetings_among(series, calendar, sampler.days) == before
-}
-
-// The steps keep to the few days around one meeting, so that each is likely to affect the next.
-test "a series follows the plain version as meetings are called off and calendars change" (
-  seed: u32,
-  era: Era,
-) {
-  set_time_limit(120s)
-  var sampler = Sampler(seed, era)
-  var (series, plain) = sampler.series()
-  var (calendar, plain_calendar) = sampler.calendar()
-  var given = [likely_meeting(edit sampler, series, calendar)].map(day => day)
-  for _ in 0..16 {
-    day = given[sampler.below(given.size)]
-    near = day.plus_days(sampler.below(9) - 4) else day
-    match sampler.below(12) {
-      0..=3 => {
-        search = Schedule(series, calendar).on_or_after(near, near.plus_days(400) else near)
-        chosen = if search is :found(meeting) and not sampler.one_in(6) { meeting } else { near }
-        expect series.call_off(calendar, chosen) == plain.call_off(plain_calendar, chosen)
-        given.push(chosen)
-      }
-      4 => {
-        series.reinstate(day)
-        plain.reinstate(day)
-      }
-      5 | 6 => {
-        (one, other) = (day, day.plus_days(sampler.below(81) - 40) else day)
-        for marked in if one < other { one.through(other) } else { other.through(one) } {
-          calendar.mark_unavailable(marked)
-          plain_calendar.mark(marked, false)
-        }
-      }
-      7 => {
-        calendar.mark_available(near)
-        plain_calendar.mark(near, true)
-      }
-      8 => (calendar, plain_calendar) = sampler.calendar()
-      9 => {
-        series.cancel(near)
-        plain.canceled.push(near)
-      }
-      10 => {
-        restored = plain.canceled.pop() else day
-        series.restore(restored)
-        plain.canceled.retain(canceled => canceled != restored)
-      }
-      else => {
-        pattern = if sampler.one_in(2) { plain.rules[0].0 } else { sampler.either_pattern() }
-        shift = Shift.all[sampler.below(3)]
-        series.add(Rule.compile(pattern), shift)
-        plain.rules.push((pattern, shift))
-      }
-    }
-
-    expect meetings_among(series, calendar, sampler.days)
-      == plain.meetings(plain_calendar, sampler.days)
-  }
 }

@@ -1,5 +1,5 @@
 import meetmask { Calendar, Pattern, Rule, Schedule, Series }
-import ./dates { date, days }
+import ./dates { date }
 import ./helpers {
   away, found, list, meetings, mondays, moved, next, second_tuesdays, series_of, unmoved,
 }

@@ -1,6 +1,6 @@
 import meetmask { Calendar, Pattern, Schedule, Series }
 import time { Date }
-import ./dates { date, days }
+import ./dates { date }
 import ./helpers {
   away, fill_in, found, list, meetings, mondays, moved, next, rota_of, second_tuesdays, series_of,
   unmoved,

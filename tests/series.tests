@@ -1,6 +1,6 @@
 import meetmask { Calendar, Pattern, Rule, Schedule, Series }
 import time { Date }
-import ./dates { date, days }
+import ./dates { date }
 import ./helpers { meetings, second_tuesdays }
 import ./samples { Era, Sampler }
 

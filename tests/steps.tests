@@ -1,4 +1,5 @@
-// Takes random steps that move meetings, and change whatever else a moved meeting depends on.
+// Takes runs of random steps that change a series or its calendar. They call off and move meetings,
+// undo that, cancel dates, add rules, clear the past, mark days and fill in rotas.
 
 import meetmask { Calendar, Meeting, Pattern, Rule, Schedule, Series, Shift }
 import time { Date }
@@ -48,12 +49,75 @@ fn Run.move(edit self) {
   @given.extend([from, to])
 }
 
-fn Run.close(edit self, first: Date, size: Int) {
-  for day in first.through(first.plus_days(size - 1) else first) {
-    @calendar.mark_unavailable(day)
-    @plain_calendar.mark(day, false)
+fn Run.put_back(edit self, day: Date) {
+  @series.put_back(day)
+  @plain.put_back(day)
+}
+
+fn Run.call_off(edit self) {
+  day = @likely_meeting()
+  expect @series.call_off(@calendar, day) == @plain.call_off(@plain_calendar, day)
+  @given.push(day)
+}
+
+fn Run.reinstate(edit self, day: Date) {
+  @series.reinstate(day)
+  @plain.reinstate(day)
+}
+
+fn Run.cancel(edit self, day: Date) {
+  @series.cancel(day)
+  @plain.canceled.push(day)
+}
+
+// Restores the date that was canceled last, or this one if there's none.
+fn Run.restore(edit self, otherwise: Date) {
+  day = @plain.canceled.pop() else otherwise
+  @series.restore(day)
+  @plain.canceled.retain(canceled => canceled != day)
+}
+
+fn Run.add_rule(edit self, pattern: Pattern) {
+  shift = Shift.all[@sampler.below(3)]
+  @series.add(Rule.compile(pattern), shift)
+  @plain.rules.push((pattern, shift))
+}
+
+fn Run.add_in_any_role(edit self, pattern: Pattern) {
+  match @sampler.below(4) {
+    0 => {
+      @series.except(Rule.compile(pattern))
+      @plain.exceptions.push(pattern)
+    }
+    1 => {
+      @series.limit_to(Rule.compile(pattern))
+      @plain.limits.push(pattern)
+    }
+    else => @add_rule(pattern)
   }
 }
+
+fn Run.clear(edit self) {
+  day = if @sampler.one_in(4) { @sampler.day() } else { @near_day() }
+  @series.clear_past(@calendar, day)
+  @plain.clear_past(@plain_calendar, day)
+}
+
+fn Run.open(edit self, day: Date) {
+  @calendar.mark_available(day)
+  @plain_calendar.mark(day, true)
+}
+
+// Marks the day unavailable, along with this many after it, or before it if that's below zero.
+fn Run.close(edit self, day: Date, more: Int = 0) {
+  end = day.plus_days(more) else day
+  for closed in if more < 0 { end.through(day) } else { day.through(end) } {
+    @calendar.mark_unavailable(closed)
+    @plain_calendar.mark(closed, false)
+  }
+}
+
+fn Run.change_calendar(edit self) { (@calendar, @plain_calendar) = @sampler.calendar() }
 
 // Returns a pattern that names the given dates often, and may count working days.
 fn Run.likely_pattern(edit self) -> Pattern {
@@ -65,55 +129,37 @@ fn Run.likely_pattern(edit self) -> Pattern {
   }
 }
 
+// Usually moves a meeting, and otherwise changes something that a moved meeting depends on.
 fn Run.step(edit self) {
   (day, near) = (@given_day(), @near_day())
   match @sampler.below(20) {
     0..=6 => @move()
-    7 | 8 => {
-      @series.put_back(day)
-      @plain.put_back(day)
-    }
-    9 => {
-      chosen = @likely_meeting()
-      expect @series.call_off(@calendar, chosen) == @plain.call_off(@plain_calendar, chosen)
-      @given.push(chosen)
-    }
-    10 => {
-      @series.reinstate(day)
-      @plain.reinstate(day)
-    }
-    11 | 12 => @close(day, 1)
-    13 => @close(near, 1 + @sampler.below(70))
-    14 => (@calendar, @plain_calendar) = @sampler.calendar()
-    15 | 16 => {
-      canceled = if @sampler.one_in(2) { day } else { near }
-      @series.cancel(canceled)
-      @plain.canceled.push(canceled)
-    }
-    17 => {
-      restored = @plain.canceled.pop() else day
-      @series.restore(restored)
-      @plain.canceled.retain(canceled => canceled != restored)
-    }
-    else => @add(@likely_pattern())
+    7 | 8 => @put_back(day)
+    9 => @call_off()
+    10 => @reinstate(day)
+    11 | 12 => @close(day)
+    13 => @close(near, @sampler.below(70))
+    14 => @change_calendar()
+    15 | 16 => @cancel(if @sampler.one_in(2) { day } else { near })
+    17 => @restore(day)
+    else => @add_in_any_role(@likely_pattern())
   }
 }
 
-fn Run.add(edit self, pattern: Pattern) {
-  match @sampler.below(4) {
-    0 => {
-      @series.except(Rule.compile(pattern))
-      @plain.exceptions.push(pattern)
-    }
-    1 => {
-      @series.limit_to(Rule.compile(pattern))
-      @plain.limits.push(pattern)
-    }
-    else => {
-      shift = Shift.all[@sampler.below(3)]
-      @series.add(Rule.compile(pattern), shift)
-      @plain.rules.push((pattern, shift))
-    }
+// Does the same for calling off. It never moves a meeting, since a series that has had one moved
+// takes another way to its answers.
+fn Run.step_without_moving(edit self) {
+  (day, near) = (@given_day(), @near_day())
+  match @sampler.below(12) {
+    0..=3 => @call_off()
+    4 => @reinstate(day)
+    5 | 6 => @close(day, @sampler.below(81) - 40)
+    7 => @open(near)
+    8 => @change_calendar()
+    9 => @cancel(near)
+    10 => @restore(day)
+    else =>
+      @add_rule(if @sampler.one_in(2) { @plain.rules[0].0 } else { @sampler.either_pattern() })
   }
 }
 
@@ -135,6 +181,19 @@ fn Run.compare_searches(self) {
   }
 }
 
+test "a series follows the plain version as meetings are called off and calendars change" (
+  seed: u32,
+  era: Era,
+) {
+  set_time_limit(120s)
+  var run = Run(seed, era)
+  run.given = [run.likely_meeting()]
+  for _ in 0..16 {
+    run.step_without_moving()
+    run.compare_searches()
+  }
+}
+
 test "lists, masks and searches follow the plain version as meetings are moved" (
   seed: u32,
   era: Era,
@@ -147,12 +206,6 @@ test "lists, masks and searches follow the plain version as meetings are moved" 
   }
 
   run.compare_searches()
-}
-
-fn Run.clear(edit self) {
-  day = if @sampler.one_in(4) { @sampler.day() } else { @near_day() }
-  @series.clear_past(@calendar, day)
-  @plain.clear_past(@plain_calendar, day)
 }
 
 test "lists, masks and searches follow the plain version as the past is cleared" (
@@ -170,16 +223,12 @@ test "lists, masks and searches follow the plain version as the past is cleared"
   }
 
   // Whatever can be brought back is, and on another calendar.
-  for day in run.given {
-    run.series.reinstate(day)
-    run.plain.reinstate(day)
-    if run.sampler.one_in(2) {
-      run.series.put_back(day)
-      run.plain.put_back(day)
-    }
+  for day in copy run.given {
+    run.reinstate(day)
+    if run.sampler.one_in(2) { run.put_back(day) }
   }
 
-  (run.calendar, run.plain_calendar) = run.sampler.calendar()
+  run.change_calendar()
   run.compare_lists()
   run.compare_searches()
 }
@@ -211,9 +260,7 @@ test "lists, masks and searches follow the plain version as a rota is filled in"
 
     if run.sampler.one_in(4) { run.clear() }
     run.compare_searches()
-    day = run.given_day()
-    run.calendar.mark_available(day)
-    run.plain_calendar.mark(day, true)
+    run.open(run.given_day())
   }
 }
 
@@ -250,7 +297,7 @@ test "a moved meeting's original date being available never decides whether a li
   rule = (run.sampler.either_pattern(), Shift.all[run.sampler.below(3)])
   (run.series, run.plain) = (series_of(rule.0, rule.1), PlainSeries { rules: [rule] })
   for _ in 0..6 {
-    if run.sampler.one_in(2) { run.close(run.likely_meeting(), 1) }
+    if run.sampler.one_in(2) { run.close(run.likely_meeting()) }
     run.move()
   }
 
