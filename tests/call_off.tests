@@ -145,6 +145,26 @@ test "a meeting stays under the date that it was first called off by" {
   expect meetings(series, Calendar(), "2027-01") == [4, 18, 25]
 }
 
+test "a meeting that's called off in one work week is off in another, under the same date" {
+  var series = series_of(Pattern { days: [15] }, :later)
+  (from_sunday, from_monday) =
+    (Calendar([:sunday, :monday, :tuesday, :wednesday, :thursday]), Calendar())
+  expect meetings(series, from_sunday, "2027-01") == [17]
+  expect meetings(series, from_monday, "2027-01") == [15]
+
+  expect series.call_off(from_sunday, date("2027-01-17"))
+  expect meetings(series, from_sunday, "2027-01") == []
+  expect meetings(series, from_monday, "2027-01") == []
+
+  series.reinstate(date("2027-01-15"))
+  expect meetings(series, from_sunday, "2027-01") == []
+  expect meetings(series, from_monday, "2027-01") == []
+
+  series.reinstate(date("2027-01-17"))
+  expect meetings(series, from_sunday, "2027-01") == [17]
+  expect meetings(series, from_monday, "2027-01") == [15]
+}
+
 // Returns a day that's usually one of the meetings.
 fn likely_meeting_anywhere(edit sampler: Sampler, series: Series, calendar: Calendar) -> Date {
   (day, last) = (sampler.day(), sampler.days[sampler.days.size - 1])

@@ -178,3 +178,13 @@ test "a meeting that another calendar makes due later stays off, or gone, on tha
   expect next(series, on_leave, "2020-01-01")
     == found(if is_moved { "2027-04-01" } else { "2027-03-01" })
 }
+
+test "a cleared meeting comes back if the calendar makes it due after the past" {
+  var series = series_of(Pattern { working_days_only: true, nth: :in_month(1) })
+  var calendar = Calendar()
+  series.clear_past(calendar, date("2027-01-05"))
+  expect meetings(series, calendar, "2027-01") == []
+
+  for day in ["2027-01-01", "2027-01-04"] { calendar.mark_unavailable(date(day)) }
+  expect meetings(series, calendar, "2027-01") == [5]
+}

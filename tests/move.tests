@@ -231,3 +231,41 @@ test "a limit counts a moved meeting's Saturday as a working day, but not as a w
   series.limit_to(Rule.compile(weekdays))
   expect meetings(series, calendar, "2027-01") == []
 }
+
+test "moving a meeting back takes the one that it merged with, and putting back parts them" {
+  var series = series_of(mondays)
+  calendar = Calendar()
+  expect series.move(calendar, date("2027-01-11"), date("2027-01-18")) == :moved
+  expect series.move(calendar, date("2027-01-18"), date("2027-01-11")) == :moved
+  both = [moved(1, "2027-01-11", "2027-01-11"), moved(1, "2027-01-18", "2027-01-11")]
+  expect meetings(series, calendar, "2027-01") == [4, 11, 25]
+  expect list(series, calendar, "2027-01-11") == both
+
+  series.put_back(date("2027-01-18"))
+  expect meetings(series, calendar, "2027-01") == [4, 11, 25]
+  expect list(series, calendar, "2027-01-11") == both
+
+  series.put_back(date("2027-01-11"))
+  expect meetings(series, calendar, "2027-01") == [4, 11, 18, 25]
+}
+
+test "marking another date can make a limit that counts working days drop a moved meeting" {
+  var series = series_of(mondays), calendar = Calendar()
+  series.limit_to(Rule.compile(Pattern { ..mondays, working_days_only: true, nth: :in_month(2) }))
+  expect series.move(calendar, date("2027-01-11"), date("2027-01-13")) == :moved
+  expect meetings(series, calendar, "2027-01") == [13]
+  calendar.mark_unavailable(date("2027-01-04"))
+  expect meetings(series, calendar, "2027-01") == [18]
+  calendar.mark_available(date("2027-01-04"))
+  expect meetings(series, calendar, "2027-01") == [13]
+}
+
+test "an exception for working days spares a moved meeting whose original date isn't one" {
+  var series = series_of(mondays), calendar = Calendar()
+  expect series.move(calendar, date("2027-01-11"), date("2027-01-13")) == :moved
+  week = Pattern { working_days_only: true, starts: date("2027-01-11"), ends: date("2027-01-15") }
+  series.except(Rule.compile(week))
+  expect meetings(series, calendar, "2027-01") == [4, 18, 25]
+  calendar.mark_unavailable(date("2027-01-11"))
+  expect meetings(series, calendar, "2027-01") == [4, 13, 18, 25]
+}

@@ -6,6 +6,7 @@ import ./helpers {
   unmoved,
 }
 
+const quarter_ends = Pattern { working_days_only: true, nth: :in_quarter(-1) }
 const first_date = date("0000-01-01")
 const last_date = date("9999-12-31")
 
@@ -73,4 +74,49 @@ test "a calendar that has a work week displaces meetings out of months that are 
   due = due_dates(series_of(mondays, :earlier), calendar, "2027-03-31")
   expect due.size == 13
   expect due == date("2027-04-05").through(date("2027-06-28")).filter(day => day.weekday() == 1)
+}
+
+test "a quarter's last working day is the last one that's filled in so far" {
+  var rota = rota_of("2027-01-01", "2027-01-31")
+  series = series_of(quarter_ends)
+  expect next(series, rota, "2027-01-07") == found("2027-01-29")
+
+  fill_in(edit rota, "2027-02-01", "2027-02-28")
+  expect next(series, rota, "2027-01-07") == found("2027-02-26")
+  expect meetings(series, rota, "2027-01") == []
+
+  fill_in(edit rota, "2027-03-01", "2027-03-31")
+  expect next(series, rota, "2027-01-07") == found("2027-03-31")
+}
+
+test "calling off the last day that's filled in calls off the quarter's meeting" {
+  var rota = rota_of("2027-01-01", "2027-01-31"), series = series_of(quarter_ends)
+  expect series.call_off(rota, date("2027-01-29"))
+  fill_in(edit rota, "2027-02-01", "2027-06-30")
+  expect next(series, rota, "2027-01-07") == found("2027-06-30")
+}
+
+test "clearing on a rota drops the meetings of the months before it begins" {
+  var rota = rota_of("2027-02-01", "2027-02-28"), series = series_of(mondays)
+  series.clear_past(rota, date("2027-02-03"))
+  fill_in(edit rota, "2027-01-01", "2027-01-31")
+  expect meetings(series, rota, "2027-01") == []
+  expect meetings(series, rota, "2027-02") == [8, 15, 22]
+}
+
+test "a series on a rota only clashes in the months that are covered" {
+  var rota = rota_of("2027-01-01", "2027-03-31")
+  weekly = series_of(mondays, :later)
+  (monthly, calendar) =
+    (series_of(Pattern { working_days_only: true, nth: :in_month(1) }), Calendar())
+  other = Schedule(monthly, calendar)
+  expect Schedule(weekly, rota).first_clash(other, date("2027-01-01")) == found("2027-02-01")
+  expect Schedule(weekly, rota).first_clash(other, date("2027-02-02")) == found("2027-03-01")
+  expect Schedule(weekly, rota).first_clash(other, date("2027-03-02"))
+    == :nothing_as_far_as(last_date)
+
+  rota.mark_available(date("2027-05-03"))
+  expect Schedule(weekly, rota).first_clash(other, date("2027-03-02")) == found("2027-05-03")
+  expect due_dates(weekly, rota, "2027-05-03")
+    == ["2027-04-05", "2027-04-12", "2027-04-19", "2027-04-26", "2027-05-03"].map(day => date(day))
 }
