@@ -47,7 +47,7 @@ pub inline fn Block.meeting_days(
 
   (due, earlier, later) = @due(series, parts, calendar, working, uncanceled)
   var all = copy due
-  if series.moves_later {
+  if series.displaces_later {
     (before, working_before) = (rotated(later, n - 1), rotated(working, n - 1))
     all = row<n>(k => {
       is_arriving = displace.leaves_up(before[k], working_before[k])
@@ -62,7 +62,7 @@ pub inline fn Block.meeting_days(
         | displace.slide_up(later[k], working[k], displace.leaves_up(later[k - 1], working[k - 1]))
   }
 
-  if series.moves_earlier {
+  if series.displaces_earlier {
     (after, working_after) = (rotated(earlier, 1), rotated(working, 1))
     all = row<n>(k => {
       is_arriving = displace.leaves_down(after[k], working_after[k])
@@ -88,7 +88,8 @@ pub inline fn Block.meeting_days(
   row<n>(k => all[k] & working[k] & uncanceled[k])
 }
 
-// Returns the days when meetings are due, and those of them that would move earlier and later.
+// Returns the days when meetings are due, and those of them that would be displaced earlier and
+// later.
 inline fn Block.due(
   self,
   series: Series,
@@ -128,8 +129,8 @@ inline fn Block.due(
       kept = row<n>(k => kept[k] & days[k])
     } else {
       all = row<n>(k => all[k] | days[k])
-      if part.role is :moving_earlier { earlier = row<n>(k => earlier[k] | days[k]) }
-      if part.role is :moving_later { later = row<n>(k => later[k] | days[k]) }
+      if part.role is :displacing_earlier { earlier = row<n>(k => earlier[k] | days[k]) }
+      if part.role is :displacing_later { later = row<n>(k => later[k] | days[k]) }
     }
   }
 

@@ -18,19 +18,20 @@ pub fn Series.clear_past(edit self, calendar: Calendar, date: Date) {
   @parts.clear_before(slot_of(last) + 1)
 
   // A move that's gone no longer slows the series.
-  var has_moves = false, moves_earlier = false, moves_later = false
+  var has_moves = false, displaces_earlier = false, displaces_later = false
   for at in 0..@parts.size() {
     invariant every done in 0..at {
-      is_flagged_in(@parts, done, has_moves, moves_earlier, moves_later)
+      is_flagged_in(@parts, done, has_moves, displaces_earlier, displaces_later)
     }
 
     role = @parts.role(at)
     is_moved = @parts.entries().get(at) is some(entry) and entry.moves is not none
     has_moves |= is_moved
-    moves_earlier |= role is :moving_earlier or (is_moved and role.goes_earlier())
-    moves_later |= role is :moving_later or (is_moved and role.goes_later())
+    displaces_earlier |= role is :displacing_earlier or (is_moved and role.goes_earlier())
+    displaces_later |= role is :displacing_later or (is_moved and role.goes_later())
   }
 
-  (@has_moves, @moves_earlier, @moves_later) = (has_moves, moves_earlier, moves_later)
+  (@has_moves, @displaces_earlier, @displaces_later) =
+    (has_moves, displaces_earlier, displaces_later)
   proof @is_cleared_as_meant(old self, calendar, date, slot_of(last) + 1)
 }

@@ -52,7 +52,7 @@ inline fn DaySet.grow_to(edit self, month: MonthNumber, usual: pure fn(MonthNumb
 
   if @by_month.is_empty() { @first_month = month }
   if month < @first_month {
-    // The list at least doubles, so that dates given in falling order don't each move all of it.
+    // The list at least doubles, so that dates given in falling order don't each copy all of it.
     first_month = max(min(month, @first_month - @by_month.size), 0)
     @by_month =
       List.filled_by(@first_month - first_month, at => usual(first_month + at)) + @by_month

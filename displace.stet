@@ -1,10 +1,10 @@
-// Moves meetings off unavailable days, a whole month of them at a time.
+// Displaces meetings from unavailable days, a whole month of them at a time.
 
 import ./calendar { Calendar }
 import ./masks { Mask, has }
 import ./months { Month, MonthNumber }
 
-// Moves each bit of `due` up to the nearest bit of `working`. If `is_arriving`, one more comes in
+// Slides each bit of `due` up to the nearest bit of `working`. If `is_arriving`, one more comes in
 // from below.
 pub inline fn slide_up(due: Mask, working: Mask, is_arriving: Bool) -> Mask {
   claim every day in 0..32 {

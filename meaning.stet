@@ -249,8 +249,8 @@ pub spec fn Series.has_one_more(self, other: Series, rule: Rule, shift: Shift) -
 
 pub spec fn shift_of(role: Role) -> Shift {
   match role {
-    :moving_earlier | :working_or_earlier => :earlier
-    :moving_later | :working_or_later => :later
+    :displacing_earlier | :working_or_earlier => :earlier
+    :displacing_later | :working_or_later => :later
     :skipping | :exception | :limit => :skip
   }
 }

@@ -45,8 +45,8 @@ pub fn Series.move(edit self, calendar: Calendar, from: Date, to: Date) -> MoveO
 
     was_working = calendar.is_available(held.due)
     @parts.move(held.at, Move { original: held.due, was_working, to })
-    if held.role.goes_earlier() { @moves_earlier = true }
-    if held.role.goes_later() { @moves_later = true }
+    if held.role.goes_earlier() { @displaces_earlier = true }
+    if held.role.goes_later() { @displaces_later = true }
     @has_moves = true
   }
 

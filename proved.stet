@@ -80,7 +80,7 @@ pub fn one_rule_meets_where_it_lands(
   Schedule(alone, calendar).meets_on(held)
 }
 
-// A meeting that's dropped doesn't turn up on another day, whichever way it would have moved.
+// A meeting that's dropped doesn't turn up on another day, whichever way it would be displaced.
 pub fn meets_despite_its_own_exception(
   rule: Rule,
   shift: Shift,

@@ -32,8 +32,8 @@ pub type Series {
   internal readonly canceled_months: u32 = 0,
 
   // These say whether any meeting can be displaced that way.
-  internal readonly moves_earlier: Bool = false,
-  internal readonly moves_later: Bool = false,
+  internal readonly displaces_earlier: Bool = false,
+  internal readonly displaces_later: Bool = false,
 
   // While this is false, no meeting is moved to another date.
   has_moves: Bool = false,
@@ -42,12 +42,13 @@ pub type Series {
     if @canceled.has(slot) { masks.has(@canceled_months, slot / 32 % 32) }
   }
   claim every (role, _) in @parts.rules() {
-    (@moves_earlier or role is not :moving_earlier) and (@moves_later or role is not :moving_later)
+    (@displaces_earlier or role is not :displacing_earlier)
+      and (@displaces_later or role is not :displacing_later)
   }
   claim every (role, rule) in @parts.rules() {
     role is not :working_or_earlier | :working_or_later or rule.stencil.scope is not :any_day
   }
-  claim are_flagged(@parts, @has_moves, @moves_earlier, @moves_later)
+  claim are_flagged(@parts, @has_moves, @displaces_earlier, @displaces_later)
 
 // Returns a series with no meetings.
 pub fn Series.new() -> Series {
@@ -81,12 +82,12 @@ pub fn Series.add(edit self, rule: Rule, if_unavailable: Shift) {
   is_any_day = rule.stencil.scope is :any_day
   role: Role = match if_unavailable {
     :skip => :skipping
-    :earlier => if is_any_day { :moving_earlier } else { :working_or_earlier }
-    :later => if is_any_day { :moving_later } else { :working_or_later }
+    :earlier => if is_any_day { :displacing_earlier } else { :working_or_earlier }
+    :later => if is_any_day { :displacing_later } else { :working_or_later }
   }
 
-  if role is :moving_earlier { @moves_earlier = true }
-  if role is :moving_later { @moves_later = true }
+  if role is :displacing_earlier { @displaces_earlier = true }
+  if role is :displacing_later { @displaces_later = true }
   @parts.add(role, rule)
 }
 
@@ -252,12 +253,12 @@ internal inline fn Series.narrow(self, calendar: Calendar, window: Window) -> Wi
   spec (first_due, last_due) = (first, last)
   while covered.starts_before(first) {
     first -= 1
-    if not @moves_earlier or calendar.working_days(Month(first)) != 0 { break }
+    if not @displaces_earlier or calendar.working_days(Month(first)) != 0 { break }
   }
 
   while covered.ends_after(last) {
     last += 1
-    if not @moves_later or calendar.working_days(Month(last)) != 0 { break }
+    if not @displaces_later or calendar.working_days(Month(last)) != 0 { break }
   }
 
   prove every slot: Slot {
@@ -291,7 +292,7 @@ internal inline fn Series.meeting_days(self, calendar: Calendar, number: MonthNu
 
   due = @due(calendar, month, working, wanted: u32.max_value())
   var days = due.all & working
-  if @moves_earlier {
+  if @displaces_earlier {
     is_arriving = displace.arrives_from_after(
       calendar,
       month,
@@ -304,7 +305,7 @@ internal inline fn Series.meeting_days(self, calendar: Calendar, number: MonthNu
     == due.all & working
       | displace.slide_down(due.earlier, working, @arrives_from_after(calendar, number))
   spec so_far = days
-  if @moves_later {
+  if @displaces_later {
     is_arriving = displace.arrives_from_before(
       calendar,
       month,
@@ -319,16 +320,16 @@ internal inline fn Series.meeting_days(self, calendar: Calendar, number: MonthNu
   days & ~@canceled_days(month.number)
 }
 
-// One month's days when meetings are due, and those of them that would move each way. A meeting
-// is only held if its day is kept.
+// One month's days when meetings are due, and those of them that would be displaced each way. A
+// meeting is only held if its day is kept.
 internal data Due { all: Mask = 0, earlier: Mask = 0, later: Mask = 0, kept: Mask }
 
 inline fn Due.apply(edit self, role: Role, days: Mask) {
   if role.adds() { @all |= days }
   match role {
     :skipping | :working_or_earlier | :working_or_later => {}
-    :moving_earlier => @earlier |= days
-    :moving_later => @later |= days
+    :displacing_earlier => @earlier |= days
+    :displacing_later => @later |= days
     :exception => @kept &= ~days
     :limit => @kept &= days
   }

@@ -78,8 +78,8 @@ pub fn Nth.place(self) -> Int {
   }
 }
 
-// What becomes of a meeting that's due on an unavailable day. It's skipped, or it moves to the
-// nearest working day in one direction.
+// What becomes of a meeting that's due on an unavailable day. It's skipped, or it's displaced to
+// the nearest working day in one direction.
 pub type Shift = skip | earlier | later
 
 // What a search came to. If it found nothing, the date is the farthest that it covered.

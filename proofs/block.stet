@@ -43,7 +43,7 @@ proof fn lane_is_held(series: Series, calendar: Calendar, month: MonthNumber, un
 
   due = series.due_in(calendar, month)
   working = calendar.working_days(Month(month))
-  moved_up = displace.slide_up(
+  displaced_up = displace.slide_up(
     due.later,
     working,
     displace.leaves_up(
@@ -51,7 +51,7 @@ proof fn lane_is_held(series: Series, calendar: Calendar, month: MonthNumber, un
       calendar.working_days(Month(month - 1)),
     ),
   )
-  moved_down = displace.slide_down(
+  displaced_down = displace.slide_down(
     due.earlier,
     working,
     displace.leaves_down(
@@ -60,11 +60,12 @@ proof fn lane_is_held(series: Series, calendar: Calendar, month: MonthNumber, un
     ),
   )
 
-  claim (due.all | moved_up | moved_down) & working & uncanceled == series.held_in(calendar, month)
+  claim (due.all | displaced_up | displaced_down) & working & uncanceled
+    == series.held_in(calendar, month)
 
   series.depends_on_neighbors(calendar, month)
   calendar.works_on_real_days(month)
-  regroup(due.all, moved_up, moved_down, working, uncanceled, series.canceled_days(month))
+  regroup(due.all, displaced_up, displaced_down, working, uncanceled, series.canceled_days(month))
 }
 
 proof fn regroup(due: Mask, up: Mask, down: Mask, working: Mask, uncanceled: Mask, canceled: Mask) {

@@ -34,19 +34,19 @@ spec fn is_flagged_in(
   parts: Parts,
   at: Int,
   has_moves: Bool,
-  moves_earlier: Bool,
-  moves_later: Bool,
+  displaces_earlier: Bool,
+  displaces_later: Bool,
 ) -> Bool {
   require 0 <= at < parts.rules().size
 
   role = parts.rules()[at].0
-  (moves_earlier or role is not :moving_earlier)
-    and (moves_later or role is not :moving_later)
+  (displaces_earlier or role is not :displacing_earlier)
+    and (displaces_later or role is not :displacing_later)
     and every meeting: Slot {
       if parts.move_of(at, meeting) is not none {
         has_moves
-          and (moves_earlier or not role.goes_earlier())
-          and (moves_later or not role.goes_later())
+          and (displaces_earlier or not role.goes_earlier())
+          and (displaces_later or not role.goes_later())
       }
     }
 }

@@ -118,17 +118,17 @@ proof fn sends_one_more(
 // Says that a meeting that's due in one slot is held in the other, if that's a working day.
 spec fn Series.reaches(self, calendar: Calendar, from: Slot, to: Slot) -> Bool {
   (from == to and masks.has(@due_in(calendar, from / 32).all, from % 32))
-    or @moves_up(calendar, from, to)
-    or @moves_down(calendar, from, to)
+    or @displaces_up(calendar, from, to)
+    or @displaces_down(calendar, from, to)
 }
 
-spec fn Series.moves_up(self, calendar: Calendar, from: Slot, to: Slot) -> Bool {
+spec fn Series.displaces_up(self, calendar: Calendar, from: Slot, to: Slot) -> Bool {
   32 * calendar.first_covered <= from <= to
     and masks.has(@due_in(calendar, from / 32).later, from % 32)
     and calendar.is_closed(from, to - 1)
 }
 
-spec fn Series.moves_down(self, calendar: Calendar, from: Slot, to: Slot) -> Bool {
+spec fn Series.displaces_down(self, calendar: Calendar, from: Slot, to: Slot) -> Bool {
   to <= from <= 32 * calendar.last_covered + 31
     and masks.has(@due_in(calendar, from / 32).earlier, from % 32)
     and calendar.is_closed(to + 1, from)
@@ -282,13 +282,13 @@ proof fn Series.slides_up(self, calendar: Calendar, to: Slot) {
   (month, bit) = (to / 32, to % 32)
   due = @due_in(calendar, month).later
   working = calendar.working_days(Month(month))
-  is_moved_here = any from: Slot { @moves_up(calendar, from, to) }
+  is_displaced_here = any from: Slot { @displaces_up(calendar, from, to) }
 
   claim masks.has(displace.slide_up(due, working, @arrives_from_before(calendar, month)), bit)
-    == (calendar.is_open(to) and is_moved_here)
+    == (calendar.is_open(to) and is_displaced_here)
 
   prove every from: Slot {
-    if @moves_up(calendar, from, to) {
+    if @displaces_up(calendar, from, to) {
       if from / 32 == month {
         displace.is_closed(working, from % 32, bit)
       } else {
@@ -304,7 +304,7 @@ proof fn Series.slides_up(self, calendar: Calendar, to: Slot) {
         and start <= bit
         and masks.has(due, start)
         and displace.is_closed(working, start, bit) {
-      is_moved_here
+      is_displaced_here
     }
   } by {
     splits_by_month(calendar, 32 * month + start, to - 1, month, month)
@@ -318,13 +318,13 @@ proof fn Series.slides_up(self, calendar: Calendar, to: Slot) {
           @due_in(calendar, other).later,
           calendar.working_days(Month(other)),
         ) {
-      is_moved_here
+      is_displaced_here
     }
   } by {
     prove every start in 0..32 {
       if masks.has(@due_in(calendar, other).later, start)
           and displace.is_closed(calendar.working_days(Month(other)), start, 32) {
-        is_moved_here
+        is_displaced_here
       }
     } by {
       splits_by_month(calendar, 32 * other + start, to - 1, other, month)
@@ -336,13 +336,13 @@ proof fn Series.slides_down(self, calendar: Calendar, to: Slot) {
   (month, bit) = (to / 32, to % 32)
   due = @due_in(calendar, month).earlier
   working = calendar.working_days(Month(month))
-  is_moved_here = any from: Slot { @moves_down(calendar, from, to) }
+  is_displaced_here = any from: Slot { @displaces_down(calendar, from, to) }
 
   claim masks.has(displace.slide_down(due, working, @arrives_from_after(calendar, month)), bit)
-    == (calendar.is_open(to) and is_moved_here)
+    == (calendar.is_open(to) and is_displaced_here)
 
   prove every from: Slot {
-    if @moves_down(calendar, from, to) {
+    if @displaces_down(calendar, from, to) {
       if from / 32 == month {
         displace.is_closed(working, bit + 1, from % 32 + 1)
       } else {
@@ -358,7 +358,7 @@ proof fn Series.slides_down(self, calendar: Calendar, to: Slot) {
         and start >= bit
         and masks.has(due, start)
         and displace.is_closed(working, bit + 1, start + 1) {
-      is_moved_here
+      is_displaced_here
     }
   } by {
     splits_by_month(calendar, to + 1, 32 * month + start, month, month)
@@ -372,13 +372,13 @@ proof fn Series.slides_down(self, calendar: Calendar, to: Slot) {
           @due_in(calendar, other).earlier,
           calendar.working_days(Month(other)),
         ) {
-      is_moved_here
+      is_displaced_here
     }
   } by {
     prove every start in 0..32 {
       if masks.has(@due_in(calendar, other).earlier, start)
           and displace.is_closed(calendar.working_days(Month(other)), 0, start + 1) {
-        is_moved_here
+        is_displaced_here
       }
     } by {
       splits_by_month(calendar, to + 1, 32 * other + start, month, other)

@@ -3,13 +3,18 @@
 part of series
 
 // Says that a series' flags allow for all of its moved meetings.
-spec fn are_flagged(parts: Parts, has_moves: Bool, moves_earlier: Bool, moves_later: Bool) -> Bool {
+spec fn are_flagged(
+  parts: Parts,
+  has_moves: Bool,
+  displaces_earlier: Bool,
+  displaces_later: Bool,
+) -> Bool {
   every at: Int {
     every meeting: Slot {
       if parts.move_of(at, meeting) is not none {
         has_moves
-          and (moves_earlier or not parts.rules()[at].0.goes_earlier())
-          and (moves_later or not parts.rules()[at].0.goes_later())
+          and (displaces_earlier or not parts.rules()[at].0.goes_earlier())
+          and (displaces_later or not parts.rules()[at].0.goes_later())
       }
     }
   }
@@ -58,8 +63,8 @@ spec fn Series.moved_in(
   claim result & ~Month(month).all_days() == 0
   claim result == 0
     or (@has_moves
-      and (@moves_earlier or shift is not :earlier)
-      and (@moves_later or shift is not :later))
+      and (@displaces_earlier or shift is not :earlier)
+      and (@displaces_later or shift is not :later))
 
   if size == 0 { return 0 }
 
@@ -67,8 +72,8 @@ spec fn Series.moved_in(
   prove if is_moved {
     size - 1 < months.size_of(month)
       and @has_moves
-      and (@moves_earlier or shift is not :earlier)
-      and (@moves_later or shift is not :later)
+      and (@displaces_earlier or shift is not :earlier)
+      and (@displaces_later or shift is not :later)
   } by {
     @is_flagged(calendar, shift, 32 * month + size - 1)
   }
@@ -80,7 +85,7 @@ spec fn Series.moved_in(
 proof fn Series.is_flagged(self, calendar: Calendar, shift: Shift, day: Slot) {
   require @has_moved(calendar, @parts.entries().size, shift, day)
   claim scan.has_date(day) and @has_moves
-  claim (@moves_earlier or shift is not :earlier) and (@moves_later or shift is not :later)
+  claim (@displaces_earlier or shift is not :earlier) and (@displaces_later or shift is not :later)
 
   prove every at in 0..@parts.entries().size {
     @parts.entries()[at].role == @parts.rules()[at].0 and every meeting: Slot {

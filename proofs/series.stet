@@ -8,7 +8,7 @@ internal spec fn Series.tally(self, calendar: Calendar, month: MonthNumber, coun
   decreases count
   claim result.all & ~Month(month).all_days() == 0
   claim result.earlier & ~result.all == 0 and result.later & ~result.all == 0
-  claim (@moves_earlier or result.earlier == 0) and (@moves_later or result.later == 0)
+  claim (@displaces_earlier or result.earlier == 0) and (@displaces_later or result.later == 0)
 
   if count == 0 { return Due { kept: ~@canceled_days(month) } }
 
@@ -17,8 +17,8 @@ internal spec fn Series.tally(self, calendar: Calendar, month: MonthNumber, coun
   before = @tally(calendar, month, count - 1)
   match role {
     :skipping | :working_or_earlier | :working_or_later => Due { ..before, all: before.all | days }
-    :moving_earlier => Due { ..before, all: before.all | days, earlier: before.earlier | days }
-    :moving_later => Due { ..before, all: before.all | days, later: before.later | days }
+    :displacing_earlier => Due { ..before, all: before.all | days, earlier: before.earlier | days }
+    :displacing_later => Due { ..before, all: before.all | days, later: before.later | days }
     :exception => Due { ..before, kept: before.kept & ~days }
     :limit => Due { ..before, kept: before.kept & days }
   }
@@ -43,7 +43,7 @@ internal spec fn Series.due_in(self, calendar: Calendar, month: MonthNumber) -> 
   claim result.earlier & Month(month).all_days() == result.earlier
     and result.earlier & 0x7fff_ffff == result.earlier
   claim result.later & Month(month).all_days() == result.later
-  claim (@moves_earlier or result.earlier == 0) and (@moves_later or result.later == 0)
+  claim (@displaces_earlier or result.earlier == 0) and (@displaces_later or result.later == 0)
 
   due = @ruled_in(calendar, month)
   earlier = @moved_in(calendar, month, :earlier, 32)
@@ -101,14 +101,14 @@ internal spec fn Series.held_in(self, calendar: Calendar, month: MonthNumber) ->
 
   due = @due_in(calendar, month)
   working = calendar.working_days(Month(month))
-  moved_up = displace.slide_up(due.later, working, @arrives_from_before(calendar, month))
-  moved_down = displace.slide_down(due.earlier, working, @arrives_from_after(calendar, month))
-  (due.all & working | moved_down | moved_up) & ~@canceled_days(month)
+  displaced_up = displace.slide_up(due.later, working, @arrives_from_before(calendar, month))
+  displaced_down = displace.slide_down(due.earlier, working, @arrives_from_after(calendar, month))
+  (due.all & working | displaced_down | displaced_up) & ~@canceled_days(month)
 }
 
 // Says that a meeting leaves an earlier month, and that only unavailable days lead here from there.
 internal spec fn Series.arrives_from_before(self, calendar: Calendar, month: MonthNumber) -> Bool {
-  claim if result { @moves_later }
+  claim if result { @displaces_later }
 
   any other: MonthNumber {
     calendar.first_covered <= other < month
@@ -118,7 +118,7 @@ internal spec fn Series.arrives_from_before(self, calendar: Calendar, month: Mon
 }
 
 internal spec fn Series.arrives_from_after(self, calendar: Calendar, month: MonthNumber) -> Bool {
-  claim if result { @moves_earlier }
+  claim if result { @displaces_earlier }
 
   any other: MonthNumber {
     month < other <= calendar.last_covered
@@ -157,9 +157,9 @@ internal spec fn Series.held_among_neighbors(self, calendar: Calendar, month: Mo
     @due_in(calendar, month + 1).earlier,
     calendar.working_days(Month(month + 1)),
   )
-  moved_up = displace.slide_up(due.later, working, from_before)
-  moved_down = displace.slide_down(due.earlier, working, from_after)
-  (due.all & working | moved_down | moved_up) & ~@canceled_days(month)
+  displaced_up = displace.slide_up(due.later, working, from_before)
+  displaced_down = displace.slide_down(due.earlier, working, from_after)
+  (due.all & working | displaced_down | displaced_up) & ~@canceled_days(month)
 }
 
 // Says that any of the first `count` rules that makes meetings starts and ends within these months.
@@ -183,19 +183,20 @@ proof fn Series.stays_near(
   require @is_due_between(first, last, @parts.rules().size), @meets_in(calendar, slot)
   require every entry in @parts.entries() { is_moved_between(entry, first, last) }
   claim if slot / 32 < first {
-    @moves_earlier and calendar.is_closed_for(slot / 32 + 1, first - 1)
+    @displaces_earlier and calendar.is_closed_for(slot / 32 + 1, first - 1)
   }
 
   claim if slot / 32 > last {
-    @moves_later and calendar.is_closed_for(last + 1, slot / 32 - 1)
+    @displaces_later and calendar.is_closed_for(last + 1, slot / 32 - 1)
   }
 
   @meets_by_slot(calendar, slot)
   prove every from: Slot {
     if @reaches(calendar, from, slot) {
-      (slot / 32 >= first or (@moves_earlier and calendar.is_closed_for(slot / 32 + 1, first - 1)))
+      (slot / 32 >= first
+          or (@displaces_earlier and calendar.is_closed_for(slot / 32 + 1, first - 1)))
         and (slot / 32 <= last
-          or (@moves_later and calendar.is_closed_for(last + 1, slot / 32 - 1)))
+          or (@displaces_later and calendar.is_closed_for(last + 1, slot / 32 - 1)))
     }
   } by {
     @tallies_nothing(calendar, first, last, from / 32, @parts.rules().size)

@@ -114,8 +114,8 @@ fn main() {
   for date in reverse dates[1..dates.size - 1] { closed.mark_unavailable(date) }
   second = Pattern { starts: dates[1], ends: dates[1] }
   second_last = Pattern { starts: dates[dates.size - 2], ends: dates[dates.size - 2] }
-  check("moved to the end", Schedule(series_of(second, :later), closed), [last])
-  check("moved to the start", Schedule(series_of(second_last, :earlier), closed), [first])
+  check("displaced to the end", Schedule(series_of(second, :later), closed), [last])
+  check("displaced to the start", Schedule(series_of(second_last, :earlier), closed), [first])
   check("never due", Schedule(series_of(Pattern { months: [2], days: [30] }, :later), closed), [])
 
   // Every meeting but the first is called off, one at a time and then all at once.

@@ -17,7 +17,7 @@ test "a quarter's last working day stays off when that becomes another day" {
   expect next(series, calendar, "2027-01-07") == found("2027-03-30")
 }
 
-test "a displaced meeting is called off where it's held, and stays off wherever it would move" {
+test "a displaced meeting is called off where it's held, and stays off wherever it would land" {
   var series = series_of(second_tuesdays, :later)
   var calendar = away("2027-01-12", "2027-01-12")
   expect not series.call_off(calendar, date("2027-01-12"))
@@ -83,7 +83,7 @@ test "a meeting that's called off clashes with nothing" {
   expect one.first_clash(other, today, date("2027-01-31")) == :nothing_as_far_as(date("2027-01-31"))
 }
 
-test "a meeting belongs to the year that it's counted in, and not the one that it moved to" {
+test "a meeting belongs to the year that it's counted in, and not the one that it lands in" {
   var series = series_of(Pattern { weekdays: [:friday], nth: :in_year(1) }, :earlier)
   var calendar = away("2027-01-01", "2027-01-01")
   expect series.call_off(calendar, date("2026-12-31"))

@@ -8,7 +8,7 @@ fn held_around_2027(series: Series, calendar: Calendar = Calendar()) -> Text {
   meetings_among(series, calendar, dates).map(day => "{day}").join(" ")
 }
 
-test "a meeting on a Saturday moves in its rule's direction" {
+test "a meeting on a Saturday is displaced in its rule's direction" {
   expect held_around_2027(once("2027-01-09", :earlier)) == "2027-01-08"
   expect held_around_2027(once("2027-01-09", :later)) == "2027-01-11"
   expect held_around_2027(once("2027-01-09", :skip)) == ""
@@ -57,7 +57,7 @@ test "a displaced meeting is canceled by either of its dates" {
   expect held_around_2027(series) == ""
 }
 
-test "canceling holds for a date, so a meeting that moves off it is held again" {
+test "canceling holds for a date, so a meeting that's displaced off it is held again" {
   var series = once("2027-01-12", :later), calendar = Calendar()
   calendar.mark_unavailable(date("2027-01-12"))
   series.cancel(date("2027-01-13"))
@@ -70,6 +70,6 @@ test "an exception goes by the day when a meeting was due" {
   var calendar = Calendar()
   calendar.mark_unavailable(date("2027-01-01"))
   var series = series_of(Pattern { days: [1], ends: date("2027-05-31") }, :earlier)
-  series.except(Rule.compile(Pattern { months: [12, 5] }))  // May 1 would move to April 30.
+  series.except(Rule.compile(Pattern { months: [12, 5] }))  // May 1 would land on April 30.
   expect held_around_2027(series, calendar) == "2026-12-31 2027-02-01 2027-03-01 2027-04-01"
 }

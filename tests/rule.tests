@@ -112,7 +112,7 @@ test "a year's first and last working days are in June if every other month is u
   expect due(Pattern { working_days_only: true, nth: :in_year(-1) }, "2027-06", calendar) == [30]
 }
 
-test "a fiscal year moves the quarters" {
+test "a fiscal year has its own quarters" {
   pattern = Pattern { working_days_only: true, nth: :in_quarter(-1), year_starts_in: 2 }
   expect due(pattern, "2027-01") == [29] and due(pattern, "2027-03") == []
 }

@@ -1,5 +1,6 @@
 // Compares the package with the plain version over several years, anywhere in the dates. The
-// questions are about the middle of those years, so meetings also move in and out from both sides.
+// questions are about the middle of those years, so meetings are also displaced in and out on both
+// sides.
 
 import meetmask { Calendar, Pattern, Schedule, Search, Shift }
 import time { Date }
