@@ -11,10 +11,6 @@ pub data Move {
   // The day when the meeting was due before its first move.
   original: Date,
 
-  // Whether that was a working day then. No answer depends on it, but importers' claims may name
-  // it.
-  was_working: Bool,
-
   // Where its latest move was to.
   to: Date,
 }

@@ -24,7 +24,6 @@ pub fn Series.move(edit self, calendar: Calendar, from: Date, to: Date) -> MoveO
         @move_of(at, meeting) is some(move)
           and move.to == to
           and (old self).holds_as(at, move.original, calendar, from)
-          and move.was_working == (before?.was_working else calendar.is_available(move.original))
       } else {
         @move_of(at, meeting) == before
       }
@@ -41,10 +40,9 @@ pub fn Series.move(edit self, calendar: Calendar, from: Date, to: Date) -> MoveO
   if @cancels(to) { return :canceled }
 
   for done, held in meetings {
-    invariant are_moved(old @parts, @parts, calendar, meetings[..done], to)
+    invariant are_moved(old @parts, @parts, meetings[..done], to)
 
-    was_working = calendar.is_available(held.due)
-    @parts.move(held.at, Move { original: held.due, was_working, to })
+    @parts.move(held.at, Move { original: held.due, to })
     if held.role.goes_earlier() { @displaces_earlier = true }
     if held.role.goes_later() { @displaces_later = true }
     @has_moves = true

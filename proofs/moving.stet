@@ -183,13 +183,7 @@ internal proof fn Series.is_due_by_rule(self, calendar: Calendar, month: MonthNu
 }
 
 // Says that these are the parts once the listed meetings have been moved to the date.
-spec fn are_moved(
-  before: Parts,
-  after: Parts,
-  calendar: Calendar,
-  listed: [Held],
-  to: Date,
-) -> Bool {
+spec fn are_moved(before: Parts, after: Parts, listed: [Held], to: Date) -> Bool {
   after.rules() == before.rules() and after.calls_off_the_same(before) and every at: Int {
     every meeting: Slot {
       spec earlier = before.move_of(at, meeting)
@@ -197,10 +191,9 @@ spec fn are_moved(
         after.move_of(at, meeting) is some(move)
           and move.to == to
           and if earlier is some(first) {
-            move.original == first.original and move.was_working == first.was_working
+            move.original == first.original
           } else {
-            move.was_working == calendar.is_available(move.original)
-              and any held in listed { held.at == at and held.due == move.original }
+            any held in listed { held.at == at and held.due == move.original }
           }
       } else {
         after.move_of(at, meeting) == earlier
@@ -222,7 +215,7 @@ proof fn Series.moves_what_it_held(
     listed.count_of(held) == Int(before.lists(calendar, from, held))
   }
 
-  require are_moved(before.parts, @parts, calendar, listed, to)
+  require are_moved(before.parts, @parts, listed, to)
   claim every at: Int {
     every meeting: Date {
       spec earlier = before.move_of(at, meeting)
@@ -230,7 +223,6 @@ proof fn Series.moves_what_it_held(
         @move_of(at, meeting) is some(move)
           and move.to == to
           and before.holds_as(at, move.original, calendar, from)
-          and move.was_working == (earlier?.was_working else calendar.is_available(move.original))
       } else {
         @move_of(at, meeting) == earlier
       }
