@@ -52,7 +52,7 @@ inline fn Series.list_due(self, edit found: List<Held>, calendar: Calendar, day:
   }
 
   // A moved meeting may be due on a day when an exception drops all the others.
-  is_kept = not @has_moves or @keeps(calendar, day, is_moved: false)
+  is_kept = not @has_moves or @keeps(calendar, day)
   for at in 0..@parts.size() {
     invariant every held: Held {
       found.count_of(held)
@@ -69,6 +69,25 @@ inline fn Series.list_due(self, edit found: List<Held>, calendar: Calendar, day:
 
     if @has_moves { @list_moved(edit found, at, calendar, day) }
   }
+}
+
+// Says whether the exceptions and limits keep the meetings that their rules have due on the day.
+fn Series.keeps(self, calendar: Calendar, day: Date) -> Bool {
+  claim result == @allows(calendar, day)
+
+  for at in 0..@parts.size() {
+    invariant every (role, rule) in @parts.rules()[..at] {
+      (role is not :exception or not rule.is_due(calendar, day))
+        and (role is not :limit or rule.is_due(calendar, day))
+    }
+
+    proof @leaves_as_meant(at, calendar, day)
+    role = @parts.role(at)
+    if role is :exception and @parts.is_due(at, calendar, day) { return false }
+    if role is :limit and not @parts.is_due(at, calendar, day) { return false }
+  }
+
+  true
 }
 
 // Adds the meetings of the rule in this position that have been moved to the day.

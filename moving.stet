@@ -144,38 +144,25 @@ fn Series.live_move(self, entry: Entry, calendar: Calendar, meeting: Slot) -> Mo
 
   move = try entry.move_of(meeting)
   if entry.is_absent(meeting) { return none }
-  if @keeps(calendar, move.original, is_moved: true) { move } else { none }
+  if @keeps_moved(calendar, move) { move } else { none }
 }
 
-// Says whether the exceptions and limits keep a meeting whose rule has it due on this day. If the
-// meeting is moved, a limit counts the day as a working day.
-fn Series.keeps(self, calendar: Calendar, day: Date, is_moved: Bool) -> Bool {
-  claim if is_moved {
-    every move: Move {
-      move.original != day or result == @allows_moved(calendar, move)
-    }
-  } else {
-    result == @allows(calendar, day)
-  }
+// Says whether the exceptions and limits keep a moved meeting. They look at its original date,
+// which a limit counts as a working day.
+fn Series.keeps_moved(self, calendar: Calendar, move: Move) -> Bool {
+  claim result == @allows_moved(calendar, move)
 
   for at in 0..@parts.size() {
     invariant every (role, rule) in @parts.rules()[..at] {
-      (role is not :exception or not rule.is_due(calendar, day))
-        and (role is not :limit
-          or if is_moved { rule.would_be_due(calendar, day) } else { rule.is_due(calendar, day) })
+      (role is not :exception or not rule.is_due(calendar, move.original))
+        and (role is not :limit or rule.would_be_due(calendar, move.original))
     }
 
-    proof @leaves_as_meant(at, calendar, day)
+    proof @leaves_as_meant(at, calendar, move.original)
     role = @parts.role(at)
-    if role is :exception and @parts.is_due(at, calendar, day) { return false }
-    if role is :limit {
-      is_named = if is_moved {
-        @parts.rule(at).is_due_if_working(calendar, day)
-      } else {
-        @parts.is_due(at, calendar, day)
-      }
-
-      if not is_named { return false }
+    if role is :exception and @parts.is_due(at, calendar, move.original) { return false }
+    if role is :limit and not @parts.rule(at).is_due_if_working(calendar, move.original) {
+      return false
     }
   }
 
