@@ -267,16 +267,8 @@ internal inline fn Rule.is_simple(self) -> Bool { @cycle is :unbroken and @posit
 internal fn Rule.due_days(self, calendar: Calendar, month: Month) -> Mask {
   claim if month == Month(month.number) { result == @days(calendar, month.number) }
 
-  if @is_simple() {
-    return @stencil.due_days(calendar, month, calendar.working_days(month))
-  }
-
-  days = match @position {
-    some(position) => position.pick(month, other => @matching_days(calendar, other))
-    none => @matching_days(calendar, month)
-  }
-
-  @stencil.while_running(days, month.number)
+  proof @has_days_with(calendar, month.number, calendar.working_days(Month(month.number)))
+  @due_days_given(calendar, month, other => calendar.working_days(other))
 }
 
 // Says whether the rule would be due on the day, if that were made a working day.
@@ -284,36 +276,49 @@ internal fn Rule.is_due_if_working(self, calendar: Calendar, day: Date) -> Bool 
   claim result == @would_be_due(calendar, day)
 
   month = Month(months.month_of(day))
-  working = masks.with_bit(calendar.working_days(month), day.day - 1, true)
-  if @is_simple() {
-    return masks.has(@stencil.due_days(calendar, month, working), day.day - 1)
+  opened = masks.with_bit(calendar.working_days(month), day.day - 1, true)
+  days = @due_days_given(calendar, month, other => {
+    if other.number == month.number { opened } else { calendar.working_days(other) }
+  })
+
+  masks.has(days, day.day - 1)
+}
+
+// `working` gives any month's working days, which only differ from the calendar's in this month.
+inline fn Rule.due_days_given(
+  self,
+  calendar: Calendar,
+  month: Month,
+  working: pure fn(Month) -> Mask,
+) -> Mask {
+  proved require every number: MonthNumber {
+    number == month.number or working(Month(number)) == calendar.working_days(Month(number))
+  }
+
+  claim if month == Month(month.number) {
+    result == @days_with(calendar, month.number, working(month))
+  }
+
+  if @is_simple() { return @stencil.due_days(calendar, month, working(month)) }
+
+  proof if month == Month(month.number) and @position is some(position) {
+    position.picks_alike(
+      month.number,
+      other => @matching_given(other, working),
+      other => @matching_with(calendar, month.number, working(month), other),
+    )
   }
 
   days = match @position {
-    some(position) =>
-      position.pick(month, other => @matching_with(calendar, month.number, working, other))
-    none => @matching_with(calendar, month.number, working, month)
+    some(position) => position.pick(month, other => @matching_given(other, working))
+    none => @matching_given(month, working)
   }
 
-  masks.has(@stencil.while_running(days, month.number), day.day - 1)
+  @stencil.while_running(days, month.number)
 }
 
-// Returns a month's matching days, supposing that the `changed` month had these working days.
-fn Rule.matching_with(
-  self,
-  calendar: Calendar,
-  changed: MonthNumber,
-  working: Mask,
-  month: Month,
-) -> Mask {
-  if month.number != changed or not @stencil.is_in(changed) {
-    return @matching_days(calendar, month)
-  }
-
-  @stencil.matching_days(month, working) & @cycle.mask(month)
-}
-
-inline fn Rule.matching_days(self, calendar: Calendar, month: Month) -> Mask {
+// Returns the month's days that `nth` would count.
+inline fn Rule.matching_given(self, month: Month, working: pure fn(Month) -> Mask) -> Mask {
   if not @stencil.is_in(month.number) { return 0 }
-  @stencil.matching_days(month, calendar.working_days(month)) & @cycle.mask(month)
+  @stencil.matching_days(month, working(month)) & @cycle.mask(month)
 }

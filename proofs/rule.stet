@@ -2,6 +2,26 @@
 
 part of rule
 
+// The month's days that `nth` would count.
+spec fn Rule.matching_days(self, calendar: Calendar, month: Month) -> Mask {
+  @matching_given(month, other => calendar.working_days(other))
+}
+
+// The same, if the `changed` month had these working days.
+spec fn Rule.matching_with(
+  self,
+  calendar: Calendar,
+  changed: MonthNumber,
+  working: Mask,
+  month: Month,
+) -> Mask {
+  @matching_given(month, other => if other.number == changed {
+    working
+  } else {
+    calendar.working_days(other)
+  })
+}
+
 // The days when a rule's meetings are due.
 internal spec fn Rule.days(self, calendar: Calendar, month: MonthNumber) -> Mask {
   opaque
