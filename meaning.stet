@@ -229,6 +229,7 @@ pub spec fn Series.cancels_the_same(self, other: Series) -> Bool {
   every day: Date { @is_canceled(day) == other.is_canceled(day) }
 }
 
+// Compares all of their absences, so the meetings that are cleared out as well as those called off.
 pub spec fn Series.calls_off_the_same(self, other: Series) -> Bool {
   every at: Int {
     every meeting: Date { @absence_of(at, meeting) == other.absence_of(at, meeting) }

@@ -7,8 +7,8 @@ must not panic
 part naming, proofs/counting, values
 
 import time { Date, YearMonth }
+import ./absences
 import ./calendar
-import ./called_off
 import ./masks
 import ./months
 import ./moves
@@ -17,7 +17,7 @@ import ./scan { slot_of }
 import ./schedule
 import ./series
 
-pub type Absence = called_off.Absence  // Only claims use this.
+pub type Absence = absences.Absence  // Only claims use this.
 pub type Calendar = calendar.Calendar
 pub type Mask = masks.Mask
 pub type Move = moves.Move  // Only claims use this.

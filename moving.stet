@@ -138,7 +138,7 @@ fn Series.has_move_to(self, entry: Entry, calendar: Calendar, day: Slot) -> Bool
   meetings.any(meeting => @live_move(entry, calendar, meeting) is not none)
 }
 
-// Returns the meeting's move, unless it's called off or an exception or a limit drops it.
+// Returns the meeting's move, unless it's absent or an exception or a limit drops it.
 fn Series.live_move(self, entry: Entry, calendar: Calendar, meeting: Slot) -> Move? {
   claim result == if @is_live(entry, calendar, meeting) { entry.move_of(meeting) } else { none }
 

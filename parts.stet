@@ -3,8 +3,8 @@
 part proofs/parts
 
 import time { Date }
+import ./absences { Absence, Absences }
 import ./calendar { Calendar }
-import ./called_off { Absence, CalledOff }
 import ./masks { Mask }
 import ./months { Month, MonthNumber }
 import ./moves { Move, Moves, goes_before }
@@ -55,24 +55,24 @@ fn Part.due_days(self, calendar: Calendar, month: Month) -> Mask {
   Rule.of(@stencil, @term).due_days(calendar, month)
 }
 
-// A rule that's kept whole, with any of its meetings that have been called off or moved.
+// A rule that's kept whole, with any of its meetings that are absent or moved.
 pub type Entry {
   pub readonly role: Role,
   pub readonly rule: Rule,
-  pub readonly called_off: Box<CalledOff>? = none,
+  pub readonly absences: Box<Absences>? = none,
   pub readonly moves: Box<Moves>? = none,
 }
-  claim @role.adds() or (@called_off is none and @moves is none)
+  claim @role.adds() or (@absences is none and @moves is none)
   claim every meeting: Slot {
     if @moves?.get(meeting) is some(move) { @rule.term.start(slot_of(move.original)) == meeting }
   }
 
-// Returns the rule's days, less those whose meetings are called off or moved.
+// Returns the rule's days, less those whose meetings are absent or moved.
 pub inline fn Entry.due_days(self, calendar: Calendar, month: Month) -> Mask {
   claim if month == Month(month.number) { result == @days(calendar, month.number) }
 
   var days = @rule.due_days(calendar, month)
-  if @called_off is some(called_off) { days &= ~called_off.mask(@rule.term, month.number) }
+  if @absences is some(absences) { days &= ~absences.mask(@rule.term, month.number) }
   if @moves is some(moves) { days &= ~moves.mask(@rule.term, month.number) }
   days
 }
@@ -80,7 +80,7 @@ pub inline fn Entry.due_days(self, calendar: Calendar, month: Month) -> Mask {
 pub fn Entry.is_absent(self, meeting: Slot) -> Bool {
   claim result == (@absence_of(meeting) is not none)
 
-  @called_off is some(called_off) and called_off.has(meeting)
+  @absences is some(absences) and absences.has(meeting)
 }
 
 pub fn Entry.move_of(self, meeting: Slot) -> Move? { @moves?.get(meeting) }
@@ -89,7 +89,7 @@ fn Entry.move(edit self, move: Move) {
   spec meeting = (old @rule).term.start(slot_of(move.original))
 
   proved require @role.adds()
-  claim @role == old @role and @rule == old @rule and identical(@called_off, old @called_off)
+  claim @role == old @role and @rule == old @rule and identical(@absences, old @absences)
   claim @move_of(meeting) == Move { ..((old self).move_of(meeting) else move), to: move.to }
   claim every other: Slot {
     other == meeting or @move_of(other) == (old self).move_of(other)
@@ -111,9 +111,9 @@ fn Entry.call_off(edit self, due: Date, date: Date) {
       }
   }
 
-  if @called_off is none { @called_off = Box.of(CalledOff()) }
-  if edit @called_off is some(called_off) {
-    called_off.add(@rule.term.start(slot_of(due)), :called_off(date))
+  if @absences is none { @absences = Box.of(Absences()) }
+  if edit @absences is some(absences) {
+    absences.add(@rule.term.start(slot_of(due)), :called_off(date))
   }
 }
 
@@ -124,11 +124,11 @@ fn Entry.reinstate(edit self, date: Date) {
     @absence_of(meeting) == if before == :called_off(date) { none } else { before }
   }
 
-  if edit @called_off is some(called_off) { called_off.remove(:called_off(date)) }
+  if edit @absences is some(absences) { absences.remove(:called_off(date)) }
 }
 
 fn Entry.put_back(edit self, date: Date) {
-  claim @role == old @role and @rule == old @rule and identical(@called_off, old @called_off)
+  claim @role == old @role and @rule == old @rule and identical(@absences, old @absences)
   claim every meeting: Slot {
     spec before = (old self).move_of(meeting)
     @move_of(meeting) == if before?.to == date { none } else { before }
@@ -144,7 +144,7 @@ fn Entry.clear_before(edit self, start: Slot) {
   if not @role.adds() { return }
 
   rule = @rule.not_before(start)
-  var absent = CalledOff(), moves = Moves()
+  var absences = Absences(), moves = Moves()
 
   // A meeting that loses its move mustn't go back to its rule, even if it's also called off and
   // then reinstated. So those are added first.
@@ -153,27 +153,27 @@ fn Entry.clear_before(edit self, start: Slot) {
     gone = all.meetings_before(start)
     for at, meeting in gone {
       invariant every other: Slot {
-        absent.absence_of(other)
+        absences.absence_of(other)
           == if gone[..at].has(other) and rule.could_have(other) { :cleared } else { none }
       }
 
-      if rule.may_have(meeting) { absent.add(meeting, :cleared) }
+      if rule.may_have(meeting) { absences.add(meeting, :cleared) }
     }
   }
 
-  if @called_off is some(all) {
-    absent.add_from(all, meeting => moves.get(meeting) is not none or rule.may_have(meeting))
+  if @absences is some(all) {
+    absences.add_from(all, meeting => moves.get(meeting) is not none or rule.may_have(meeting))
   }
 
   self = Entry {
     role: @role,
     rule,
-    called_off: if absent.is_empty() { none } else { Box.of(absent) },
+    absences: if absences.is_empty() { none } else { Box.of(absences) },
     moves: if moves.is_empty() { none } else { Box.of(moves) },
   }
 }
 
-fn Entry.is_simple(self) -> Bool { @rule.is_simple() and @called_off is none and @moves is none }
+fn Entry.is_simple(self) -> Bool { @rule.is_simple() and @absences is none and @moves is none }
 
 // Most series have one simple rule, which takes no allocation. If any rule isn't simple, or has had
 // a meeting called off or moved that clearing hasn't dropped, all of them are kept whole.
@@ -230,7 +230,7 @@ pub inline fn Parts.simple(self) -> [Part]? {
 
 pub fn Parts.add(edit self, role: Role, rule: Rule) {
   claim @rules() == (old self).rules() + [(role, rule)]
-  claim @calls_off_the_same(old self) and @moves_the_same(old self)
+  claim @has_the_same_absences(old self) and @moves_the_same(old self)
 
   if not rule.is_simple() { @keep_whole() }
 
@@ -250,7 +250,7 @@ pub fn Parts.add(edit self, role: Role, rule: Rule) {
 fn Parts.keep_whole(edit self) {
   claim self is :irregular(_)
     and @rules() == (old self).rules()
-    and @calls_off_the_same(old self)
+    and @has_the_same_absences(old self)
     and @moves_the_same(old self)
 
   parts = @simple() else return
@@ -261,7 +261,7 @@ fn Parts.keep_whole(edit self) {
 // Undoes `keep_whole`, if no rule needs it.
 fn Parts.simplify(edit self) {
   claim @rules() == (old self).rules()
-    and @calls_off_the_same(old self)
+    and @has_the_same_absences(old self)
     and @moves_the_same(old self)
 
   :irregular(list) = self else return
@@ -333,7 +333,7 @@ pub spec fn Parts.count_adding(self, end: Int) -> Int {
   if end == 0 { 0 } else { @count_adding(end - 1) + Int(@rules()[end - 1].0.adds()) }
 }
 
-// Says whether this rule is due on the day, with a meeting that isn't called off or moved.
+// Says whether this rule is due on the day, with a meeting that isn't absent or moved.
 pub fn Parts.is_due(self, at: Int, calendar: Calendar, day: Date) -> Bool {
   require 0 <= at < @size()
   claim result == masks.has(@days(at, calendar, months.month_of(day)), day.day - 1)
@@ -387,7 +387,7 @@ pub fn Parts.reinstate(edit self, date: Date) {
 // Moves the meeting that the rule in this position has on the original date.
 pub fn Parts.move(edit self, at: Int, move: Move) {
   proved require 0 <= at < @rules().size and @rules()[at].0.adds()
-  claim @rules() == (old self).rules() and @calls_off_the_same(old self)
+  claim @rules() == (old self).rules() and @has_the_same_absences(old self)
   claim every other: Int {
     every meeting: Slot {
       spec before = (old self).move_of(other, meeting)
@@ -405,7 +405,7 @@ pub fn Parts.move(edit self, at: Int, move: Move) {
 }
 
 pub fn Parts.put_back(edit self, date: Date) {
-  claim @rules() == (old self).rules() and @calls_off_the_same(old self)
+  claim @rules() == (old self).rules() and @has_the_same_absences(old self)
   claim every at: Int {
     every meeting: Slot {
       spec before = (old self).move_of(at, meeting)

@@ -11,8 +11,8 @@ part proofs/moving
 part proofs/series
 
 import time { Date }
+import ./absences { Absence }
 import ./calendar { Calendar }
-import ./called_off { Absence }
 import ./displace
 import ./masks { Mask }
 import ./meetmask { Meeting, MoveOutcome, Shift }

@@ -1,6 +1,6 @@
 // Works out how much of a long search can be left out.
 //
-// Away from marked and canceled dates, from meetings that are called off or moved, and from the
+// Away from marked and canceled dates, from meetings that are absent or moved, and from the
 // starts and ends of rules, a year's meetings depend only on its kind. That's the phase that it
 // starts on, and whether it or a year beside it is a leap year. So once a search has met every kind
 // and found nothing, there's nothing to find until the next of those dates.
@@ -81,14 +81,14 @@ pub fn around(schedules: [Schedule], month: MonthNumber) -> Stretch {
   steady
 }
 
-// Cuts the stretch short of the schedule's marked and canceled dates, the meetings that are called
-// off or moved, and its rules' starts and ends.
+// Cuts the stretch short of the schedule's marked and canceled dates, the meetings that are absent
+// or moved, and its rules' starts and ends.
 inline fn Stretch.leave_out_changes(edit self, schedule: Schedule, kept: MonthNumber) {
   claim @is_within(old self) and @is_steady_for(schedule)
 
   if schedule.calendar.working.span() is some((first, last)) { @leave_out(first, last, kept) }
   @leave_out_canceled(schedule.series, kept)
-  @leave_out_called_off(schedule.series, kept)
+  @leave_out_absent(schedule.series, kept)
   @leave_out_moved(schedule.series, kept)
   @leave_out_ends(schedule.series, kept)
 }
@@ -107,15 +107,15 @@ inline fn Stretch.leave_out_moved(edit self, series: Series, kept: MonthNumber) 
   }
 }
 
-inline fn Stretch.leave_out_called_off(edit self, series: Series, kept: MonthNumber) {
-  claim @is_within(old self) and @has_none_called_off(series)
+inline fn Stretch.leave_out_absent(edit self, series: Series, kept: MonthNumber) {
+  claim @is_within(old self) and @has_none_absent(series)
 
   for at, entry in series.parts.entries() {
     // The stretch only shrinks, so it stays clear of the rules that are done.
     invariant @is_within(old self)
-      and every done in 0..at { @keeps_all_of(series.parts.entries()[done]) }
+      and every done in 0..at { @has_no_absences_of(series.parts.entries()[done]) }
 
-    if entry.called_off?.span() is some((first, last)) { @leave_out(first, last, kept) }
+    if entry.absences?.span() is some((first, last)) { @leave_out(first, last, kept) }
   }
 }
 

@@ -99,7 +99,7 @@ proof fn sends_one_more(
   held: Date,
 ) {
   require after.has_one_more(before, rule, shift)
-  require after.parts.calls_off_the_same(before.parts), after.parts.moves_the_same(before.parts)
+  require after.parts.has_the_same_absences(before.parts), after.parts.moves_the_same(before.parts)
 
   claim after.sends(calendar, due, held)
     == (before.sends(calendar, due, held)
@@ -188,7 +188,7 @@ proof fn Series.sends_by_sliding(self, calendar: Calendar, due: Date, held: Date
 }
 
 // Says that one of the first `count` rules slides this way, and has a meeting due on this day that
-// isn't called off or moved.
+// isn't absent or moved.
 spec fn Series.names(self, calendar: Calendar, count: Int, shift: Shift, day: Date) -> Bool {
   require 0 <= count <= @parts.rules().size
 
@@ -253,7 +253,7 @@ proof fn Series.tallies_as_meant(self, calendar: Calendar, day: Date, count: Int
   }
 }
 
-// A rule is left with the days whose meetings aren't called off or moved, and an exception or a
+// A rule is left with the days whose meetings aren't absent or moved, and an exception or a
 // limit has none that are.
 proof fn Series.leaves_as_meant(self, at: Int, calendar: Calendar, day: Date) {
   require 0 <= at < @parts.rules().size
@@ -429,7 +429,7 @@ internal proof fn Series.meets_by_meeting(self, calendar: Calendar, day: Date) {
   }
 }
 
-// Says that this meeting is called off and moved just as it is in the other series, which has the
+// Says that this meeting has the same absence and move in the other series, which has the
 // same rules and canceled dates.
 internal spec fn Series.treats_alike(self, other: Series, at: Int, meeting: Date) -> Bool {
   other.parts.rules() == @parts.rules()

@@ -20,7 +20,7 @@ spec fn are_flagged(
   }
 }
 
-// Says that the meeting has been moved, isn't called off and is kept by the exceptions and limits.
+// Says that the meeting has been moved, isn't absent and is kept by the exceptions and limits.
 spec fn Series.is_live(self, entry: Entry, calendar: Calendar, meeting: Slot) -> Bool {
   entry.move_of(meeting) is some(move)
     and entry.absence_of(meeting) is none
@@ -184,7 +184,7 @@ internal proof fn Series.is_due_by_rule(self, calendar: Calendar, month: MonthNu
 
 // Says that these are the parts once the listed meetings have been moved to the date.
 spec fn are_moved(before: Parts, after: Parts, listed: [Held], to: Date) -> Bool {
-  after.rules() == before.rules() and after.calls_off_the_same(before) and every at: Int {
+  after.rules() == before.rules() and after.has_the_same_absences(before) and every at: Int {
     every meeting: Slot {
       spec earlier = before.move_of(at, meeting)
       if has_meeting(before, listed, at, meeting) {

@@ -1,20 +1,20 @@
-// Describes what's left of a rule once meetings are called off or moved, for the proofs.
+// Describes what's left of a rule once meetings are absent or moved, for the proofs.
 
 part of parts
 
 pub spec fn Entry.absence_of(self, meeting: Slot) -> Absence? {
-  if @called_off is some(called_off) { called_off.absence_of(meeting) } else { none }
+  if @absences is some(absences) { absences.absence_of(meeting) } else { none }
 }
 
-// The rule's days, less those whose meetings are called off or moved.
+// The rule's days, less those whose meetings are absent or moved.
 pub spec fn Entry.days(self, calendar: Calendar, month: MonthNumber) -> Mask {
   opaque
 
   claim result & ~@rule.days(calendar, month) == 0
-  claim if @called_off is none and @moves is none { result == @rule.days(calendar, month) }
+  claim if @absences is none and @moves is none { result == @rule.days(calendar, month) }
 
   var days = @rule.days(calendar, month)
-  if @called_off is some(called_off) { days &= ~called_off.mask(@rule.term, month) }
+  if @absences is some(absences) { days &= ~absences.mask(@rule.term, month) }
   if @moves is some(moves) { days &= ~moves.mask(@rule.term, month) }
   days
 }
@@ -38,7 +38,7 @@ pub spec fn Parts.entry(self, at: Int) -> Entry {
   }
 }
 
-// The days of the rule in this position, less those whose meetings are called off or moved.
+// The days of the rule in this position, less those whose meetings are absent or moved.
 pub spec fn Parts.days(self, at: Int, calendar: Calendar, month: MonthNumber) -> Mask {
   opaque
 
@@ -53,7 +53,7 @@ pub proof fn Parts.keeps_its_days(self, at: Int, calendar: Calendar, month: Mont
   claim @days(at, calendar, month) == @rules()[at].1.days(calendar, month)
 }
 
-pub spec fn Parts.calls_off_the_same(self, other: Parts) -> Bool {
+pub spec fn Parts.has_the_same_absences(self, other: Parts) -> Bool {
   every at: Int {
     every meeting: Slot { @absence_of(at, meeting) == other.absence_of(at, meeting) }
   }
@@ -123,7 +123,9 @@ pub spec fn Parts.are_cleared(self, before: Parts, start: Slot) -> Bool {
 // Once they're cleared, clearing them up to the same day or an earlier one changes nothing.
 pub proof fn Parts.stay_cleared(self, before: Parts, again: Parts, start: Slot, earlier: Slot) {
   require earlier <= start, @are_cleared(before, start), again.are_cleared(self, earlier)
-  claim again.rules() == @rules() and again.calls_off_the_same(self) and again.moves_the_same(self)
+  claim again.rules() == @rules()
+    and again.has_the_same_absences(self)
+    and again.moves_the_same(self)
 
   prove every at in 0..@rules().size { again.rules()[at] == @rules()[at] }
 }

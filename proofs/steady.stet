@@ -31,7 +31,7 @@ spec fn has_quick_beats(series: Series, count: Int) -> Bool {
 pub spec fn Stretch.is_steady_for(self, schedule: Schedule) -> Bool {
   schedule.calendar.is_unmarked(@first, @last)
     and @has_none_canceled(schedule.series)
-    and @has_none_called_off(schedule.series)
+    and @has_none_absent(schedule.series)
     and @has_none_moved(schedule.series)
     and @has_no_ends(schedule.series, schedule.series.parts.rules().size)
 }
@@ -46,12 +46,12 @@ spec fn Stretch.has_none_canceled(self, series: Series) -> Bool {
   every slot: Slot { not (@has(slot / 32) and series.canceled.has(slot)) }
 }
 
-spec fn Stretch.has_none_called_off(self, series: Series) -> Bool {
-  every entry in series.parts.entries() { @keeps_all_of(entry) }
+spec fn Stretch.has_none_absent(self, series: Series) -> Bool {
+  every entry in series.parts.entries() { @has_no_absences_of(entry) }
 }
 
-// Says that no meeting whose term starts in the stretch is called off.
-spec fn Stretch.keeps_all_of(self, entry: Entry) -> Bool {
+// Says that no meeting whose term starts in the stretch is absent.
+spec fn Stretch.has_no_absences_of(self, entry: Entry) -> Bool {
   every meeting: Slot { not @has(meeting / 32) or entry.absence_of(meeting) is none }
 }
 
@@ -201,7 +201,7 @@ proof fn Stretch.loses_nothing(
   calendar: Calendar,
   month: MonthNumber,
 ) {
-  require @has_none_called_off(series),
+  require @has_none_absent(series),
     @has_none_moved(series),
     @has(month - 11),
     @has(month),

@@ -1,4 +1,5 @@
-// The meetings of one rule that have been called off, or cleared out before they were due.
+// The meetings of one rule that are absent, which is to say called off, or cleared out before they
+// were due.
 
 import time { Date }
 import ./day_set { DaySet }
@@ -12,16 +13,16 @@ import ./term { Term }
 pub type Absence = called_off(Date) | cleared
 
 // Each meeting is known by the start of its term. It's in `meetings`, for masks to be made from,
-// and it's listed under its absence. `absences` is what both of them stand for.
-pub type CalledOff {
+// and it's listed under its absence. `by_meeting` is what both of them stand for.
+pub type Absences {
   meetings: DaySet,
   by_absence: Map<Absence, List<Slot>>,
-  absences: ProofOnly<SpecMap<Slot, Absence>>,
+  by_meeting: ProofOnly<SpecMap<Slot, Absence>>,
 }
-  claim every meeting: Slot { has(@meetings, meeting) == @absences.has(meeting) }
+  claim every meeting: Slot { has(@meetings, meeting) == @by_meeting.has(meeting) }
   claim every meeting: Slot {
     every absence: Absence {
-      is_listed(@by_absence, absence, meeting) == (@absences.get(meeting) == absence)
+      is_listed(@by_absence, absence, meeting) == (@by_meeting.get(meeting) == absence)
     }
   }
 
@@ -33,20 +34,20 @@ spec fn is_listed(by_absence: Map<Absence, List<Slot>>, absence: Absence, meetin
   by_absence.get(absence) is some(listed) and listed.has(meeting)
 }
 
-pub fn CalledOff.new() -> CalledOff {
+pub fn Absences.new() -> Absences {
   claim every meeting: Slot { result.absence_of(meeting) is none }
 
-  CalledOff {
+  Absences {
     meetings: DaySet.new(),
     by_absence: Map(),
-    absences: proof_only(SpecMap<Slot, Absence>()),
+    by_meeting: proof_only(SpecMap<Slot, Absence>()),
   }
 }
 
-pub spec fn CalledOff.absence_of(self, meeting: Slot) -> Absence? { @absences.get(meeting) }
+pub spec fn Absences.absence_of(self, meeting: Slot) -> Absence? { @by_meeting.get(meeting) }
 
 // Returns the days of the month whose meeting, if they have one, is here.
-pub fn CalledOff.mask(self, term: Term, month: MonthNumber) -> Mask {
+pub fn Absences.mask(self, term: Term, month: MonthNumber) -> Mask {
   claim every bit in 0..32 {
     masks.has(result, bit) == (@absence_of(term.start(32 * month + bit)) is not none)
   }
@@ -54,7 +55,7 @@ pub fn CalledOff.mask(self, term: Term, month: MonthNumber) -> Mask {
   term.days_of(@meetings, month)
 }
 
-pub fn CalledOff.is_empty(self) -> Bool {
+pub fn Absences.is_empty(self) -> Bool {
   claim if result {
     every meeting: Slot { @absence_of(meeting) is none }
   }
@@ -62,14 +63,14 @@ pub fn CalledOff.is_empty(self) -> Bool {
   @by_absence.is_empty()
 }
 
-pub fn CalledOff.has(self, meeting: Slot) -> Bool {
+pub fn Absences.has(self, meeting: Slot) -> Bool {
   claim result == (@absence_of(meeting) is not none)
 
   masks.has(@meetings.mask(meeting / 32, _ => 0), meeting % 32)
 }
 
 // Returns two months that all of the meetings' terms start between.
-pub fn CalledOff.span(self) -> (MonthNumber, MonthNumber)? {
+pub fn Absences.span(self) -> (MonthNumber, MonthNumber)? {
   claim every meeting: Slot {
     @absence_of(meeting) is none
       or (result is some((first, last)) and first <= meeting / 32 <= last)
@@ -79,7 +80,7 @@ pub fn CalledOff.span(self) -> (MonthNumber, MonthNumber)? {
 }
 
 // A meeting that's already here keeps the absence that it has.
-pub fn CalledOff.add(edit self, added: Slot, absence: Absence) {
+pub fn Absences.add(edit self, added: Slot, absence: Absence) {
   claim every meeting: Slot {
     spec before = (old self).absence_of(meeting)
     @absence_of(meeting) == if meeting == added and before is none { absence } else { before }
@@ -88,12 +89,12 @@ pub fn CalledOff.add(edit self, added: Slot, absence: Absence) {
   if @has(added) { return }
 
   @meetings.set(added, true, _ => 0)
-  @absences = proof_only(@absences.with_entry(added, absence))
+  @by_meeting = proof_only(@by_meeting.with_entry(added, absence))
   @by_absence.get_or_insert(absence, []).push(added)
 }
 
 // Adds those of the other's meetings that are wanted, in the same way.
-pub fn CalledOff.add_from(edit self, other: CalledOff, is_wanted: pure fn(Slot) -> Bool) {
+pub fn Absences.add_from(edit self, other: Absences, is_wanted: pure fn(Slot) -> Bool) {
   claim every meeting: Slot {
     spec before = (old self).absence_of(meeting)
     @absence_of(meeting)
@@ -130,7 +131,7 @@ pub fn CalledOff.add_from(edit self, other: CalledOff, is_wanted: pure fn(Slot) 
 }
 
 // Removes the meetings that were added with this absence.
-pub fn CalledOff.remove(edit self, absence: Absence) {
+pub fn Absences.remove(edit self, absence: Absence) {
   claim every meeting: Slot {
     @absence_of(meeting)
       == if (old self).absence_of(meeting) == absence {
@@ -142,13 +143,13 @@ pub fn CalledOff.remove(edit self, absence: Absence) {
 
   listed = @by_absence.swap_remove(absence) else return
   for at, meeting in listed {
-    invariant every other: Slot { has(@meetings, other) == @absences.has(other) }
+    invariant every other: Slot { has(@meetings, other) == @by_meeting.has(other) }
     invariant every other: Slot {
-      @absences.get(other)
-        == if listed[..at].has(other) { none } else { (old @absences).get(other) }
+      @by_meeting.get(other)
+        == if listed[..at].has(other) { none } else { (old @by_meeting).get(other) }
     }
 
     @meetings.set(meeting, false, _ => 0)
-    @absences = proof_only(@absences.without(meeting))
+    @by_meeting = proof_only(@by_meeting.without(meeting))
   }
 }
