@@ -19,16 +19,12 @@ pub type Absences {
   by_absence: Map<Absence, List<Slot>>,
   by_meeting: ProofOnly<SpecMap<Slot, Absence>>,
 }
-  claim every meeting: Slot { has(@meetings, meeting) == @by_meeting.has(meeting) }
+  claim every meeting: Slot { @meetings.has(meeting) == @by_meeting.has(meeting) }
   claim every meeting: Slot {
     every absence: Absence {
       is_listed(@by_absence, absence, meeting) == (@by_meeting.get(meeting) == absence)
     }
   }
-
-spec fn has(meetings: DaySet, meeting: Slot) -> Bool {
-  masks.has(meetings.mask(meeting / 32, _ => 0), meeting % 32)
-}
 
 spec fn is_listed(by_absence: Map<Absence, List<Slot>>, absence: Absence, meeting: Slot) -> Bool {
   by_absence.get(absence) is some(listed) and listed.has(meeting)
@@ -66,7 +62,7 @@ pub fn Absences.is_empty(self) -> Bool {
 pub fn Absences.has(self, meeting: Slot) -> Bool {
   claim result == (@absence_of(meeting) is not none)
 
-  masks.has(@meetings.mask(meeting / 32, _ => 0), meeting % 32)
+  @meetings.has(meeting)
 }
 
 // Returns two months that all of the meetings' terms start between.
@@ -88,7 +84,7 @@ pub fn Absences.add(edit self, added: Slot, absence: Absence) {
 
   if @has(added) { return }
 
-  @meetings.set(added, true, _ => 0)
+  @meetings.add(added)
   @by_meeting = proof_only(@by_meeting.with_entry(added, absence))
   @by_absence.get_or_insert(absence, []).push(added)
 }
@@ -143,13 +139,13 @@ pub fn Absences.remove(edit self, absence: Absence) {
 
   listed = @by_absence.swap_remove(absence) else return
   for at, meeting in listed {
-    invariant every other: Slot { has(@meetings, other) == @by_meeting.has(other) }
+    invariant every other: Slot { @meetings.has(other) == @by_meeting.has(other) }
     invariant every other: Slot {
       @by_meeting.get(other)
         == if listed[..at].has(other) { none } else { (old @by_meeting).get(other) }
     }
 
-    @meetings.set(meeting, false, _ => 0)
+    @meetings.remove(meeting)
     @by_meeting = proof_only(@by_meeting.without(meeting))
   }
 }

@@ -3,16 +3,16 @@
 part proofs/calendar
 
 import time { Date, YearMonth }
-import ./day_set { DaySet }
 import ./masks { Mask }
 import ./meetmask { Weekday }
+import ./month_masks { MonthMasks }
 import ./months { Beat, Month, MonthNumber }
 import ./scan { Slot, Window, slot_of }
 
 // A day is either a working day or unavailable. It follows the work week, unless it's been marked.
 pub type Calendar {
   internal readonly work_week: Beat,
-  internal readonly working: DaySet,
+  internal readonly working: MonthMasks,
 
   // While this is false, every month has a working day. It stays true if the month reopens.
   internal readonly may_close_for_a_month: Bool,
@@ -78,7 +78,7 @@ pub fn Calendar.new(
   is_rota = beat == 0
   Calendar {
     work_week: beat,
-    working: DaySet.new(),
+    working: MonthMasks.new(),
     may_close_for_a_month: is_rota,
     first_covered: if is_rota { months.last_month } else { 0 },
     last_covered: if is_rota { 0 } else { months.last_month },

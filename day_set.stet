@@ -1,63 +1,34 @@
 // A set of dates, which gives any month's mask in one lookup.
 
 import ./masks { Mask }
+import ./month_masks { MonthMasks }
 import ./months { MonthNumber }
 import ./scan { Slot }
 
-// There's a mask for each month from the earliest that was changed to the latest, which comes to 48
-// bytes a year. Any other month has its `usual` days, which the set's owner supplies to each call.
-pub type DaySet { pub readonly first_month: MonthNumber, pub readonly by_month: List<Mask> }
-  where first_month + by_month.size <= months.last_month + 1
+// A month has no days until they're added.
+pub type DaySet { days: MonthMasks }
 
-pub fn DaySet.new() -> DaySet { DaySet { first_month: 0, by_month: [] } }
+pub fn DaySet.new() -> DaySet {
+  claim every slot: Slot { not result.has(slot) }
 
-pub inline fn DaySet.mask(self, month: MonthNumber, usual: fn(MonthNumber) -> Mask) -> Mask {
-  @by_month.get(month - @first_month) else usual(month)
+  DaySet { days: MonthMasks.new() }
 }
 
-// Returns the first and last months that may not have their usual days.
-pub fn DaySet.span(self) -> (MonthNumber, MonthNumber)? {
-  if @by_month.is_empty() { none } else { (@first_month, @first_month + @by_month.size - 1) }
+pub inline fn DaySet.has(self, slot: Slot) -> Bool { masks.has(@mask(slot / 32), slot % 32) }
+
+pub inline fn DaySet.mask(self, month: MonthNumber) -> Mask { @days.mask(month, _ => 0) }
+
+// Returns two months that all of the dates lie between.
+pub inline fn DaySet.span(self) -> (MonthNumber, MonthNumber)? { @days.span() }
+
+pub inline fn DaySet.add(edit self, slot: Slot) {
+  claim every other: Slot { @has(other) == (other == slot or (old self).has(other)) }
+
+  @days.set(slot, true, _ => 0)
 }
 
-// Adds the date or removes it.
-pub fn DaySet.set(edit self, slot: Slot, is_member: Bool, usual: pure fn(MonthNumber) -> Mask) {
-  claim @mask(slot / 32, usual)
-    == masks.with_bit((old self).mask(slot / 32, usual), slot % 32, is_member)
-  claim every other: Slot {
-    masks.has(@mask(other / 32, usual), other % 32)
-      == if other == slot {
-        is_member
-      } else {
-        masks.has((old self).mask(other / 32, usual), other % 32)
-      }
-  }
+pub inline fn DaySet.remove(edit self, slot: Slot) {
+  claim every other: Slot { @has(other) == (other != slot and (old self).has(other)) }
 
-  claim every other: MonthNumber {
-    other == slot / 32 or @mask(other, usual) == (old self).mask(other, usual)
-  }
-
-  month = slot / 32
-  before = @mask(month, usual)
-  after = masks.with_bit(before, slot % 32, is_member)
-  if after == before { return }
-
-  @grow_to(month, usual)
-  @by_month[month - @first_month] = after
-}
-
-inline fn DaySet.grow_to(edit self, month: MonthNumber, usual: pure fn(MonthNumber) -> Mask) {
-  claim 0 <= month - @first_month < @by_month.size
-  claim every other: MonthNumber { @mask(other, usual) == (old self).mask(other, usual) }
-
-  if @by_month.is_empty() { @first_month = month }
-  if month < @first_month {
-    // The list at least doubles, so that dates given in falling order don't each copy all of it.
-    first_month = max(min(month, @first_month - @by_month.size), 0)
-    @by_month =
-      List.filled_by(@first_month - first_month, at => usual(first_month + at)) + @by_month
-    @first_month = first_month
-  }
-
-  for added in @first_month + @by_month.size..month + 1 { @by_month.push(usual(added)) }
+  @days.set(slot, false, _ => 0)
 }

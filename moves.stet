@@ -23,15 +23,13 @@ pub type Moves {
   meetings: DaySet,
   new_days: DaySet,
 }
-  claim every meeting: Slot { has(@meetings, meeting) == @by_meeting.has(meeting) }
+  claim every meeting: Slot { @meetings.has(meeting) == @by_meeting.has(meeting) }
   claim every meeting: Slot {
     every day: Slot {
       is_listed(@by_new_day, day, meeting) == goes_to(@by_meeting.get(meeting), day)
     }
   }
-  claim every day: Slot { has(@new_days, day) or not @by_new_day.has(day) }
-
-spec fn has(days: DaySet, day: Slot) -> Bool { masks.has(days.mask(day / 32, _ => 0), day % 32) }
+  claim every day: Slot { @new_days.has(day) or not @by_new_day.has(day) }
 
 spec fn is_listed(by_new_day: Map<Slot, Set<Slot>>, day: Slot, meeting: Slot) -> Bool {
   by_new_day.get(day) is some(listed) and listed.has(meeting)
@@ -84,10 +82,10 @@ pub inline fn Moves.new_days_in(self, month: MonthNumber) -> Mask {
   claim every bit in 0..32 {
     masks.has(result, bit) or every meeting: Slot { not goes_to(@get(meeting), 32 * month + bit) }
   } by {
-    prove masks.has(result, bit) == has(@new_days, 32 * month + bit)
+    prove masks.has(result, bit) == @new_days.has(32 * month + bit)
   }
 
-  @new_days.mask(month, _ => 0)
+  @new_days.mask(month)
 }
 
 // Returns two months that all of the meetings' terms start between.
@@ -121,8 +119,8 @@ pub fn Moves.add(edit self, meeting: Slot, move: Move) {
   @remove(meeting)
   @by_meeting[meeting] = Move { ..first, to: move.to }
   @by_new_day.get_or_insert(slot_of(move.to), Set()).add(meeting)
-  @meetings.set(meeting, true, _ => 0)
-  @new_days.set(slot_of(move.to), true, _ => 0)
+  @meetings.add(meeting)
+  @new_days.add(slot_of(move.to))
 }
 
 // Removes every meeting whose latest move was to this date.
@@ -173,13 +171,13 @@ fn Moves.remove(edit self, meeting: Slot) {
   }
 
   move = @by_meeting.swap_remove(meeting) else return
-  @meetings.set(meeting, false, _ => 0)
+  @meetings.remove(meeting)
 
   day = slot_of(move.to)
   edit others = @by_new_day.get(day) else return
   others.swap_remove(meeting)
   if others.is_empty() {
     @by_new_day.swap_remove(day)
-    @new_days.set(day, false, _ => 0)
+    @new_days.remove(day)
   }
 }

@@ -22,14 +22,14 @@ pub inline fn ShortDaySet.mask(self, month: MonthNumber) -> Mask {
       for slot in slots { days |= u32(slot / 32 == u32(month)) << (slot % 32) }
       days
     }
-    :many(set) => set.mask(month, _ => 0)
+    :many(set) => set.mask(month)
   }
 }
 
 pub spec fn ShortDaySet.has(self, slot: Slot) -> Bool {
   match self {
     :few(slots) => any at in 0..5 { slots[at] == slot }
-    :many(set) => masks.has(set.mask(slot / 32, _ => 0), slot % 32)
+    :many(set) => set.has(slot)
   }
 }
 
@@ -60,13 +60,13 @@ pub fn ShortDaySet.add(edit self, slot: Slot) {
 
       var set = DaySet.new()
       for held in slots {
-        if Slot.of(held) is some(used) { set.set(used, true, _ => 0) }
+        if Slot.of(held) is some(used) { set.add(used) }
       }
 
-      set.set(slot, true, _ => 0)
+      set.add(slot)
       self = :many(Box.of(set))
     }
-    :many(set) => set.set(slot, true, _ => 0)
+    :many(set) => set.add(slot)
   }
 }
 
@@ -79,6 +79,6 @@ pub fn ShortDaySet.remove(edit self, slot: Slot) {
         if held == slot { held = unused }
       }
     }
-    :many(set) => set.set(slot, false, _ => 0)
+    :many(set) => set.remove(slot)
   }
 }

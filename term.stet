@@ -37,6 +37,6 @@ pub inline fn Term.start(self, slot: Slot) -> Slot {
 
 // Returns the days of the month whose meeting, if they have one, is in the set.
 pub inline fn Term.days_of(self, meetings: DaySet, month: MonthNumber) -> Mask {
-  starts = meetings.mask(@start(32 * month) / 32, _ => 0)
+  starts = meetings.mask(@start(32 * month) / 32)
   if self is :day { starts } else if masks.has(starts, 0) { u32.max_value() } else { 0 }
 }
