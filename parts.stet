@@ -3,39 +3,17 @@
 part proofs/parts
 
 import time { Date }
-import ./absences { Absence, Absences }
+import ./absences { Absence }
 import ./calendar { Calendar }
+import ./entry { Entry, absence_after }
 import ./masks { Mask }
 import ./months { Month, MonthNumber }
-import ./moves { Move, Moves, goes_before }
+import ./moves { Move, goes_before }
+import ./role { Role }
 import ./rule { Rule }
 import ./scan { Slot, slot_of }
 import ./stencil { Stencil }
 import ./term { Term }
-
-// A rule that only names working days has nothing to displace until one of its meetings is moved.
-// So its role is as cheap as `:skipping`, but remembers the way that such a meeting would go.
-pub type Role =
-  | skipping
-  | displacing_earlier
-  | displacing_later
-  | working_or_earlier
-  | working_or_later
-  | exception
-  | limit
-
-// Says whether a rule in this role makes meetings, as opposed to dropping them.
-pub inline fn Role.adds(self) -> Bool { self is not :exception | :limit }
-
-// These say which way the rule was to displace its meetings, when it was added.
-pub inline fn Role.goes_earlier(self) -> Bool { self is :displacing_earlier | :working_or_earlier }
-
-pub inline fn Role.goes_later(self) -> Bool { self is :displacing_later | :working_or_later }
-
-// Says whether a rule in this role would displace a meeting that way, if it had to at all.
-pub fn Role.can_send(self, due: Slot, held: Slot) -> Bool {
-  if held == due { @adds() } else if held < due { @goes_earlier() } else { @goes_later() }
-}
 
 // `is_plain` saves asking the stencil. It and `term` take bytes that would otherwise be padding.
 pub type Part {
@@ -54,126 +32,6 @@ inline fn Part.new(role: Role, rule: Rule) -> Part {
 fn Part.due_days(self, calendar: Calendar, month: Month) -> Mask {
   Rule.of(@stencil, @term).due_days(calendar, month)
 }
-
-// A rule that's kept whole, with any of its meetings that are absent or moved.
-pub type Entry {
-  pub readonly role: Role,
-  pub readonly rule: Rule,
-  pub readonly absences: Box<Absences>? = none,
-  pub readonly moves: Box<Moves>? = none,
-}
-  claim @role.adds() or (@absences is none and @moves is none)
-  claim every meeting: Slot {
-    if @moves?.get(meeting) is some(move) { @rule.term.start(slot_of(move.original)) == meeting }
-  }
-
-// Returns the rule's days, less those whose meetings are absent or moved.
-pub inline fn Entry.due_days(self, calendar: Calendar, month: Month) -> Mask {
-  claim if month == Month(month.number) { result == @days(calendar, month.number) }
-
-  var days = @rule.due_days(calendar, month)
-  if @absences is some(absences) { days &= ~absences.mask(@rule.term, month.number) }
-  if @moves is some(moves) { days &= ~moves.mask(@rule.term, month.number) }
-  days
-}
-
-pub fn Entry.is_absent(self, meeting: Slot) -> Bool {
-  claim result == (@absence_of(meeting) is not none)
-
-  @absences is some(absences) and absences.has(meeting)
-}
-
-pub fn Entry.move_of(self, meeting: Slot) -> Move? { @moves?.get(meeting) }
-
-fn Entry.move(edit self, move: Move) {
-  spec meeting = (old @rule).term.start(slot_of(move.original))
-
-  proved require @role.adds()
-  claim @role == old @role and @rule == old @rule and identical(@absences, old @absences)
-  claim @move_of(meeting) == Move { ..((old self).move_of(meeting) else move), to: move.to }
-  claim every other: Slot {
-    other == meeting or @move_of(other) == (old self).move_of(other)
-  }
-
-  if @moves is none { @moves = Box.of(Moves()) }
-  if edit @moves is some(moves) { moves.add(@rule.term.start(slot_of(move.original)), move) }
-}
-
-fn Entry.call_off(edit self, due: Date, date: Date) {
-  proved require @role.adds()
-  claim @role == old @role and @rule == old @rule and identical(@moves, old @moves)
-  claim every meeting: Slot {
-    @absence_of(meeting)
-      == if meeting == @rule.term.start(slot_of(due)) {
-        (old self).absence_of(meeting) else :called_off(date)
-      } else {
-        (old self).absence_of(meeting)
-      }
-  }
-
-  if @absences is none { @absences = Box.of(Absences()) }
-  if edit @absences is some(absences) {
-    absences.add(@rule.term.start(slot_of(due)), :called_off(date))
-  }
-}
-
-fn Entry.reinstate(edit self, date: Date) {
-  claim @role == old @role and @rule == old @rule and identical(@moves, old @moves)
-  claim every meeting: Slot {
-    spec before = (old self).absence_of(meeting)
-    @absence_of(meeting) == if before == :called_off(date) { none } else { before }
-  }
-
-  if edit @absences is some(absences) { absences.remove(:called_off(date)) }
-}
-
-fn Entry.put_back(edit self, date: Date) {
-  claim @role == old @role and @rule == old @rule and identical(@absences, old @absences)
-  claim every meeting: Slot {
-    spec before = (old self).move_of(meeting)
-    @move_of(meeting) == if before?.to == date { none } else { before }
-  }
-
-  if edit @moves is some(moves) { moves.put_back(date) }
-}
-
-// Only keeps a record of a meeting that's still moved, or that the rule may still have due.
-fn Entry.clear_before(edit self, start: Slot) {
-  claim @is_cleared(old self, start)
-
-  if not @role.adds() { return }
-
-  rule = @rule.not_before(start)
-  var absences = Absences(), moves = Moves()
-
-  // A meeting that loses its move mustn't go back to its rule, even if it's also called off and
-  // then reinstated. So those are added first.
-  if @moves is some(all) {
-    moves = all.not_before(start)
-    gone = all.meetings_before(start)
-    for at, meeting in gone {
-      invariant every other: Slot {
-        absences.absence_of(other)
-          == if gone[..at].has(other) and rule.could_have(other) { :cleared } else { none }
-      }
-
-      if rule.may_have(meeting) { absences.add(meeting, :cleared) }
-    }
-  }
-
-  if @absences is some(all) {
-    absences.add_from(all, meeting => moves.get(meeting) is not none or rule.may_have(meeting))
-  }
-
-  self = Entry {
-    role: @role,
-    rule,
-    absences: if absences.is_empty() { none } else { Box.of(absences) },
-    moves: if moves.is_empty() { none } else { Box.of(moves) },
-  }
-}
-
-fn Entry.is_simple(self) -> Bool { @rule.is_simple() and @absences is none and @moves is none }
 
 // Most series have one simple rule, which takes no allocation. If any rule isn't simple, or has had
 // a meeting called off or moved that clearing hasn't dropped, all of them are kept whole.
@@ -243,7 +101,7 @@ pub fn Parts.add(edit self, role: Role, rule: Rule) {
       if list.size < 4 { list.reserve_exact(1) }
       list.push(part)
     }
-    :irregular(list) => list.push(Entry { role, rule })
+    :irregular(list) => list.push(Entry(role, rule))
   }
 }
 
@@ -254,8 +112,7 @@ fn Parts.keep_whole(edit self) {
     and @moves_the_same(old self)
 
   parts = @simple() else return
-  self =
-    :irregular(parts.map(part => Entry { role: part.role, rule: Rule.of(part.stencil, part.term) }))
+  self = :irregular(parts.map(part => Entry(part.role, Rule.of(part.stencil, part.term))))
 }
 
 // Undoes `keep_whole`, if no rule needs it.

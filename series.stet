@@ -14,11 +14,13 @@ import time { Date }
 import ./absences { Absence }
 import ./calendar { Calendar }
 import ./displace
+import ./entry { Entry }
 import ./masks { Mask }
 import ./meetmask { Meeting, MoveOutcome, Shift }
 import ./months { Month, MonthNumber }
 import ./moves { Move, goes_before, goes_to }
-import ./parts { Entry, Part, Parts, Role }
+import ./parts { Part, Parts }
+import ./role { Role }
 import ./rule { Rule }
 import ./scan { Slot, Window, slot_of }
 import ./short_day_set { ShortDaySet }

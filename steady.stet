@@ -8,9 +8,9 @@
 part proofs/steady, proofs/years
 
 import ./calendar { Calendar }
+import ./entry { Entry }
 import ./masks
 import ./months { Beat, Month, MonthNumber }
-import ./parts { Entry }
 import ./rule { Rule }
 import ./scan { Slot }
 import ./schedule { Schedule }

@@ -1,41 +1,13 @@
-// Describes what's left of a rule once meetings are absent or moved, for the proofs.
+// Describes a series' rules by their positions, whichever form they're kept in, for the proofs.
 
 part of parts
-
-pub spec fn Entry.absence_of(self, meeting: Slot) -> Absence? {
-  if @absences is some(absences) { absences.absence_of(meeting) } else { none }
-}
-
-// The rule's days, less those whose meetings are absent or moved.
-pub spec fn Entry.days(self, calendar: Calendar, month: MonthNumber) -> Mask {
-  opaque
-
-  claim result & ~@rule.days(calendar, month) == 0
-  claim if @absences is none and @moves is none { result == @rule.days(calendar, month) }
-
-  var days = @rule.days(calendar, month)
-  if @absences is some(absences) { days &= ~absences.mask(@rule.term, month) }
-  if @moves is some(moves) { days &= ~moves.mask(@rule.term, month) }
-  days
-}
-
-pub proof fn Entry.has_its_days(self, calendar: Calendar, slot: Slot) {
-  claim masks.has(@days(calendar, slot / 32), slot % 32)
-    == (masks.has(@rule.days(calendar, slot / 32), slot % 32)
-      and @absence_of(@rule.term.start(slot)) is none
-      and @move_of(@rule.term.start(slot)) is none)
-}
 
 // Returns the rule in this position as it is, or would be, when it's kept whole.
 pub spec fn Parts.entry(self, at: Int) -> Entry {
   require 0 <= at < @rules().size
   claim (result.role, result.rule) == @rules()[at]
 
-  if self is :irregular(list) {
-    list[at]
-  } else {
-    Entry { role: @rules()[at].0, rule: @rules()[at].1 }
-  }
+  if self is :irregular(list) { list[at] } else { Entry(@rules()[at].0, @rules()[at].1) }
 }
 
 // The days of the rule in this position, less those whose meetings are absent or moved.
@@ -80,33 +52,7 @@ pub proof fn Parts.counts_up(self, first: Int, last: Int) {
   if first < last { @counts_up(first, last - 1) }
 }
 
-// Returns a meeting's absence once the days before `start` are cleared. `rule` has been cleared.
-pub spec fn absence_after(
-  rule: Rule,
-  meeting: Slot,
-  move: Move?,
-  absence: Absence?,
-  start: Slot,
-) -> Absence? {
-  if move is not none and not goes_before(move, start) { return absence }
-  if not rule.could_have(meeting) { return none }
-
-  if move is none { absence } else { :cleared }
-}
-
-// Says that this is the other entry, with the days before `start` cleared.
-spec fn Entry.is_cleared(self, before: Entry, start: Slot) -> Bool {
-  @role == before.role
-    and @rule == (if @role.adds() { before.rule.not_before(start) } else { before.rule })
-    and every meeting: Slot {
-      spec move = before.move_of(meeting)
-      @move_of(meeting) == (if goes_before(move, start) { none } else { move })
-        and @absence_of(meeting)
-          == absence_after(@rule, meeting, move, before.absence_of(meeting), start)
-    }
-}
-
-// Says the same of all the rules.
+// Says that these are the other parts, with the days before `start` cleared.
 pub spec fn Parts.are_cleared(self, before: Parts, start: Slot) -> Bool {
   @rules().size == before.rules().size and every at in 0..@rules().size {
     spec (role, rule) = before.rules()[at]
