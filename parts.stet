@@ -15,7 +15,8 @@ import ./scan { Slot, slot_of }
 import ./stencil { Stencil }
 import ./term { Term }
 
-// `is_plain` saves asking the stencil. It and `term` take bytes that would otherwise be padding.
+// A simple rule in its compact form, which has no meeting that's absent or moved. `is_plain` saves
+// asking the stencil. It and `term` take bytes that would otherwise be padding.
 pub type Part {
   pub readonly role: Role,
   pub readonly is_plain: Bool,
@@ -29,29 +30,31 @@ inline fn Part.new(role: Role, rule: Rule) -> Part {
   Part { role, is_plain: rule.stencil.is_plain(), stencil: rule.stencil, term: rule.term }
 }
 
-fn Part.due_days(self, calendar: Calendar, month: Month) -> Mask {
-  Rule.of(@stencil, @term).due_days(calendar, month)
-}
+pub inline fn Part.rule(self) -> Rule { Rule.of(@stencil, @term) }
 
 // Most series have one simple rule, which takes no allocation. If any rule isn't simple, or has had
-// a meeting called off or moved that clearing hasn't dropped, all of them are kept whole.
-pub type Parts = one([Part; 1]) | several(List<Part>) | irregular(List<Entry>)
+// a meeting called off or moved that clearing hasn't dropped, all of them are kept as entries.
+pub type Parts = one([Part; 1]) | several(List<Part>) | as_entries(List<Entry>)
 
 pub fn Parts.new() -> Parts { :several([]) }
 
 // Lists the rules and their roles, in the order that they were added.
 pub spec fn Parts.rules(self) -> [(Role, Rule)] {
   match self {
-    :one(only) => [only[0].whole()]
-    :several(list) => list.map(part => part.whole())
-    :irregular(list) => list.map(entry => (entry.role, entry.rule))
+    :one(only) => [(only[0].role, only[0].rule())]
+    :several(list) => list.map(part => (part.role, part.rule()))
+    :as_entries(list) => list.map(entry => (entry.role, entry.rule))
   }
 }
 
 // Returns the absence of a meeting of the rule in this position, if it has one. The meeting is
 // known by the start of its term.
 pub spec fn Parts.absence_of(self, at: Int, meeting: Slot) -> Absence? {
-  if self is :irregular(list) and 0 <= at < list.size { list[at].absence_of(meeting) } else { none }
+  if self is :as_entries(list) and 0 <= at < list.size {
+    list[at].absence_of(meeting)
+  } else {
+    none
+  }
 }
 
 // Returns the meeting's move in the same way, if it has one.
@@ -62,27 +65,25 @@ pub spec fn Parts.move_of(self, at: Int, meeting: Slot) -> Move? {
       and @rules()[at].1.term.start(slot_of(move.original)) == meeting
   }
 
-  if self is :irregular(list) and 0 <= at < list.size { list[at].move_of(meeting) } else { none }
+  if self is :as_entries(list) and 0 <= at < list.size { list[at].move_of(meeting) } else { none }
 }
 
 // Says that these parts are all of the rules, and all that there is to them.
 pub spec fn Parts.are(self, parts: [Part]) -> Bool {
-  self is not :irregular(_)
+  self is not :as_entries(_)
     and parts.size == @rules().size
-    and every at in 0..parts.size { @rules()[at] == parts[at].whole() }
+    and every at in 0..parts.size { @rules()[at] == (parts[at].role, parts[at].rule()) }
 }
 
-pub spec fn Part.whole(self) -> (Role, Rule) { (@role, Rule.of(@stencil, @term)) }
-
-// Returns none if the rules are kept whole.
+// Returns none if the rules are kept as entries.
 pub inline fn Parts.simple(self) -> [Part]? {
-  claim (result is none) == (self is :irregular(_))
+  claim (result is none) == (self is :as_entries(_))
   claim if result is some(parts) { @are(parts) }
 
   match self {
     :one(only) => only
     :several(list) => list
-    :irregular(_) => none
+    :as_entries(_) => none
   }
 }
 
@@ -90,7 +91,7 @@ pub fn Parts.add(edit self, role: Role, rule: Rule) {
   claim @rules() == (old self).rules() + [(role, rule)]
   claim @has_the_same_absences(old self) and @moves_the_same(old self)
 
-  if not rule.is_simple() { @keep_whole() }
+  if not rule.is_simple() { @keep_as_entries() }
 
   part = Part(role, rule)
   match edit self {
@@ -101,27 +102,27 @@ pub fn Parts.add(edit self, role: Role, rule: Rule) {
       if list.size < 4 { list.reserve_exact(1) }
       list.push(part)
     }
-    :irregular(list) => list.push(Entry(role, rule))
+    :as_entries(list) => list.push(Entry(role, rule))
   }
 }
 
-fn Parts.keep_whole(edit self) {
-  claim self is :irregular(_)
+fn Parts.keep_as_entries(edit self) {
+  claim self is :as_entries(_)
     and @rules() == (old self).rules()
     and @has_the_same_absences(old self)
     and @moves_the_same(old self)
 
   parts = @simple() else return
-  self = :irregular(parts.map(part => Entry(part.role, Rule.of(part.stencil, part.term))))
+  self = :as_entries(parts.map(part => Entry(part.role, part.rule())))
 }
 
-// Undoes `keep_whole`, if no rule needs it.
+// Undoes `keep_as_entries`, if no rule needs it.
 fn Parts.simplify(edit self) {
   claim @rules() == (old self).rules()
     and @has_the_same_absences(old self)
     and @moves_the_same(old self)
 
-  :irregular(list) = self else return
+  :as_entries(list) = self else return
   if not list.all(entry => entry.is_simple()) { return }
 
   self = match list {
@@ -130,9 +131,9 @@ fn Parts.simplify(edit self) {
   }
 }
 
-// Returns the rules if they're kept whole, and otherwise nothing.
+// Returns nothing if the rules are kept in their compact form.
 pub inline fn Parts.entries(self) -> [Entry] {
-  if self is :irregular(list) { list } else { [] }
+  if self is :as_entries(list) { list } else { [] }
 }
 
 pub inline fn Parts.size(self) -> Size {
@@ -141,7 +142,7 @@ pub inline fn Parts.size(self) -> Size {
   match self {
     :one(_) => 1
     :several(list) => list.size
-    :irregular(list) => list.size
+    :as_entries(list) => list.size
   }
 }
 
@@ -151,9 +152,9 @@ pub fn Parts.rule(self, at: Int) -> Rule {
   claim result == @rules()[at].1
 
   match self {
-    :one(only) => Rule.of(only[0].stencil, only[0].term)
-    :several(list) => Rule.of(list[at].stencil, list[at].term)
-    :irregular(list) => list[at].rule
+    :one(only) => only[0].rule()
+    :several(list) => list[at].rule()
+    :as_entries(list) => list[at].rule
   }
 }
 
@@ -164,7 +165,7 @@ pub inline fn Parts.role(self, at: Int) -> Role {
   match self {
     :one(only) => only[0].role
     :several(list) => list[at].role
-    :irregular(list) => list[at].role
+    :as_entries(list) => list[at].role
   }
 }
 
@@ -197,9 +198,9 @@ pub fn Parts.is_due(self, at: Int, calendar: Calendar, day: Date) -> Bool {
 
   month = Month(months.month_of(day))
   days = match self {
-    :one(only) => only[0].due_days(calendar, month)
-    :several(list) => list[at].due_days(calendar, month)
-    :irregular(list) => list[at].due_days(calendar, month)
+    :one(only) => only[0].rule().due_days(calendar, month)
+    :several(list) => list[at].rule().due_days(calendar, month)
+    :as_entries(list) => list[at].due_days(calendar, month)
   }
 
   masks.has(days, day.day - 1)
@@ -221,8 +222,8 @@ pub fn Parts.call_off(edit self, at: Int, due: Date, date: Date) {
     }
   }
 
-  @keep_whole()
-  if edit self is :irregular(list) and edit list.get(at) is some(entry) {
+  @keep_as_entries()
+  if edit self is :as_entries(list) and edit list.get(at) is some(entry) {
     entry.call_off(due, date)
   }
 }
@@ -236,7 +237,7 @@ pub fn Parts.reinstate(edit self, date: Date) {
     }
   }
 
-  if edit self is :irregular(list) {
+  if edit self is :as_entries(list) {
     for edit entry in list { entry.reinstate(date) }
   }
 }
@@ -257,8 +258,8 @@ pub fn Parts.move(edit self, at: Int, move: Move) {
     }
   }
 
-  @keep_whole()
-  if edit self is :irregular(list) and edit list.get(at) is some(entry) { entry.move(move) }
+  @keep_as_entries()
+  if edit self is :as_entries(list) and edit list.get(at) is some(entry) { entry.move(move) }
 }
 
 pub fn Parts.put_back(edit self, date: Date) {
@@ -270,7 +271,7 @@ pub fn Parts.put_back(edit self, date: Date) {
     }
   }
 
-  if edit self is :irregular(list) {
+  if edit self is :as_entries(list) {
     for edit entry in list { entry.put_back(date) }
   }
 }
@@ -279,8 +280,8 @@ pub fn Parts.put_back(edit self, date: Date) {
 pub fn Parts.clear_before(edit self, start: Slot) {
   claim @are_cleared(old self, start)
 
-  @keep_whole()
-  if edit self is :irregular(list) {
+  @keep_as_entries()
+  if edit self is :as_entries(list) {
     for edit entry in list { entry.clear_before(start) }
   }
 
@@ -289,7 +290,7 @@ pub fn Parts.clear_before(edit self, start: Slot) {
 
 // Visits each rule's role, and a stencil that has all of the rule's days.
 pub inline fn Parts.each_outline(self, visit: fn(Role, Stencil)) {
-  if self is :irregular(list) {
+  if self is :as_entries(list) {
     for entry in list { visit(entry.role, entry.rule.stencil) }
   } else if @simple() is some(parts) {
     for part in parts { visit(part.role, part.stencil) }

@@ -64,8 +64,8 @@ pub fn Rule.compile(pattern: Pattern) -> Rule fails PatternError {
   if cycle.folded_into(base) is some(folded) { (base, cycle) = (folded, :unbroken) }
 
   // So far the rule is the pattern field for field, and folding its position in keeps its days.
-  spec whole = Rule { stencil: base, term, cycle, position }
-  prove whole.follows(pattern)
+  spec unfolded = Rule { stencil: base, term, cycle, position }
+  prove unfolded.follows(pattern)
   if cycle is :unbroken and position?.folded_into(base) is some(folded) {
     (base, position) = (folded, none)
   }
@@ -74,7 +74,7 @@ pub fn Rule.compile(pattern: Pattern) -> Rule fails PatternError {
   prove every calendar: Calendar {
     every day: Date { rule.is_due(calendar, day) == pattern.names(calendar, day) }
   } by {
-    rule.has_named_days(whole, pattern, calendar, day)
+    rule.has_named_days(unfolded, pattern, calendar, day)
   }
 
   prove every one: Date {
@@ -229,8 +229,8 @@ internal inline fn Rule.first_month(self) -> MonthNumber { @stencil.first_month(
 
 internal inline fn Rule.last_month(self) -> MonthNumber { @stencil.last_month() }
 
-internal fn Rule.of(whole: Stencil, term: Term) -> Rule {
-  Rule { stencil: whole, term, cycle: :unbroken, position: none }
+internal fn Rule.of(simple: Stencil, term: Term) -> Rule {
+  Rule { stencil: simple, term, cycle: :unbroken, position: none }
 }
 
 // Returns the rule as if it didn't start before this day. It may then end before it starts.

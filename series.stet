@@ -352,7 +352,7 @@ inline fn Series.due_by_rule(self, calendar: Calendar, month: Month, working: Ma
   claim if calendar.describes(month, working) { result == @ruled_in(calendar, month.number) }
 
   var due = Due { kept: ~@canceled_days(month.number) }
-  if @parts is :irregular(entries) {
+  if @parts is :as_entries(entries) {
     for at, entry in entries {
       invariant if calendar.describes(month, working) { due == @tally(calendar, month.number, at) }
 

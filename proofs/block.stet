@@ -24,10 +24,10 @@ proof fn is_usual(part: Part, calendar: Calendar, month: MonthNumber) {
 
   working = calendar.working_days(Month(month))
 
-  claim part.whole().1.days(calendar, month) == part.stencil.usual_days(month, working)
+  claim part.rule().days(calendar, month) == part.stencil.usual_days(month, working)
 
   calendar.works_on_real_days(month)
-  unfold part.whole().1.days(calendar, month)
+  unfold part.rule().days(calendar, month)
   part.stencil.matches_on_pattern(Month(month), working)
   prove not part.stencil.stands_in(calendar, month, 1)
   prove if part.stencil.is_in(month) {
@@ -77,7 +77,7 @@ proof fn keeps_its_tally(series: Series, calendar: Calendar, month: MonthNumber,
   tally = series.tally(calendar, month, series.parts.rules().size)
   due = series.due_in(calendar, month)
 
-  require same_days(kept, tally.kept), series.parts is not :irregular(_)
+  require same_days(kept, tally.kept), series.parts is not :as_entries(_)
 
   claim tally.all & kept == due.all
     and tally.earlier & kept == due.earlier

@@ -23,24 +23,30 @@ spec fn stands_for(position: Position?, nth: Nth?, year_starts_in: Int) -> Bool 
 }
 
 // Says that this is the other rule, or else that with its position folded into its stencil.
-spec fn Rule.is_short_for(self, whole: Rule) -> Bool {
-  self == whole
+spec fn Rule.is_short_for(self, unfolded: Rule) -> Bool {
+  self == unfolded
     or (@is_simple()
-      and not whole.has_cycle()
-      and whole.position is some(position)
-      and position.is_folded(whole.stencil, @stencil))
+      and not unfolded.has_cycle()
+      and unfolded.position is some(position)
+      and position.is_folded(unfolded.stencil, @stencil))
 }
 
-proof fn Rule.has_named_days(self, whole: Rule, pattern: Pattern, calendar: Calendar, day: Date) {
-  require whole.follows(pattern), @is_short_for(whole)
+proof fn Rule.has_named_days(
+  self,
+  unfolded: Rule,
+  pattern: Pattern,
+  calendar: Calendar,
+  day: Date,
+) {
+  require unfolded.follows(pattern), @is_short_for(unfolded)
   claim @is_due(calendar, day) == pattern.names(calendar, day)
 
   (month, bit) = (months.month_of(day), day.day - 1)
-  @keeps_its_days(whole, calendar, month)
-  whole.matches_as_named(pattern, calendar, day)
-  whole.runs_as_named(pattern, day)
-  if pattern.nth is some(nth) and whole.position is some(position) {
-    whole.picks_as_named(pattern, nth, position, calendar, day)
+  @keeps_its_days(unfolded, calendar, month)
+  unfolded.matches_as_named(pattern, calendar, day)
+  unfolded.runs_as_named(pattern, day)
+  if pattern.nth is some(nth) and unfolded.position is some(position) {
+    unfolded.picks_as_named(pattern, nth, position, calendar, day)
   }
 }
 
@@ -98,20 +104,21 @@ spec fn Rule.counted_days(self, calendar: Calendar, month: MonthNumber) -> Mask 
   }
 }
 
-proof fn Rule.keeps_its_days(self, whole: Rule, calendar: Calendar, month: MonthNumber) {
-  require whole.stencil.is_unplaced(), @is_short_for(whole)
-  claim @days(calendar, month) == whole.counted_days(calendar, month) & whole.stencil.running(month)
+proof fn Rule.keeps_its_days(self, unfolded: Rule, calendar: Calendar, month: MonthNumber) {
+  require unfolded.stencil.is_unplaced(), @is_short_for(unfolded)
+  claim @days(calendar, month)
+    == unfolded.counted_days(calendar, month) & unfolded.stencil.running(month)
 
-  if whole.is_simple() {
+  if unfolded.is_simple() {
     @matches_its_stencil(calendar, month)
     prove not @stencil.stands_in(calendar, month, 1)
-  } else if self != whole and whole.position is some(position) {
+  } else if self != unfolded and unfolded.position is some(position) {
     position.folds_exactly(
-      whole.stencil,
+      unfolded.stencil,
       @stencil,
       calendar,
       month,
-      other => whole.matching_days(calendar, other),
+      other => unfolded.matching_days(calendar, other),
     )
   }
 }

@@ -2,12 +2,12 @@
 
 part of parts
 
-// Returns the rule in this position as it is, or would be, when it's kept whole.
+// Returns the rule in this position as an entry, however it's kept.
 pub spec fn Parts.entry(self, at: Int) -> Entry {
   require 0 <= at < @rules().size
   claim (result.role, result.rule) == @rules()[at]
 
-  if self is :irregular(list) { list[at] } else { Entry(@rules()[at].0, @rules()[at].1) }
+  if self is :as_entries(list) { list[at] } else { Entry(@rules()[at].0, @rules()[at].1) }
 }
 
 // The days of the rule in this position, less those whose meetings are absent or moved.
@@ -21,7 +21,7 @@ pub spec fn Parts.days(self, at: Int, calendar: Calendar, month: MonthNumber) ->
 }
 
 pub proof fn Parts.keeps_its_days(self, at: Int, calendar: Calendar, month: MonthNumber) {
-  require 0 <= at < @rules().size, self is not :irregular(_)
+  require 0 <= at < @rules().size, self is not :as_entries(_)
   claim @days(at, calendar, month) == @rules()[at].1.days(calendar, month)
 }
 

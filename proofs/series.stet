@@ -234,5 +234,5 @@ proof fn Series.tallies_nothing(
 
 // A part is due on just its stencil's days.
 proof fn has_stencil_days(part: Part, calendar: Calendar, month: MonthNumber) {
-  claim part.whole().1.days(calendar, month) == part.stencil.days(calendar, month)
+  claim part.rule().days(calendar, month) == part.stencil.days(calendar, month)
 }
