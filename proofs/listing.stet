@@ -132,18 +132,3 @@ proof fn Series.numbers_each_once(
     @holds_as(all[i].at, meetings[i].due, calendar, date) and @describes(meetings[i], all[i].at)
   }
 }
-
-// Says that these are the parts once the listed meetings have been called off by the date.
-spec fn are_called_off(before: Parts, after: Parts, listed: [Held], date: Date) -> Bool {
-  after.rules() == before.rules() and after.moves_the_same(before) and every at: Int {
-    every meeting: Slot {
-      spec earlier = before.absence_of(at, meeting)
-      after.absence_of(at, meeting)
-        == if has_meeting(before, listed, at, meeting) {
-          earlier else :called_off(date)
-        } else {
-          earlier
-        }
-    }
-  }
-}

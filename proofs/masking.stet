@@ -85,6 +85,11 @@ spec fn Series.lists_days_due(
   }
 }
 
+// Says that the day is a working day and hasn't been canceled.
+internal spec fn Series.can_meet(self, calendar: Calendar, slot: scan.Slot) -> Bool {
+  calendar.is_open(slot) and not @canceled.has(slot)
+}
+
 internal spec fn Series.meets_in(self, calendar: Calendar, slot: Slot) -> Bool {
   claim if result {
     @can_meet(calendar, slot) and scan.has_date(slot) and slot % 32 < 31
@@ -160,76 +165,6 @@ internal spec fn Series.held_among_neighbors(self, calendar: Calendar, month: Mo
   displaced_up = displace.slide_up(due.later, working, from_before)
   displaced_down = displace.slide_down(due.earlier, working, from_after)
   (due.all & working | displaced_down | displaced_up) & ~@canceled_days(month)
-}
-
-// Says that any of the first `count` rules that makes meetings starts and ends within these months.
-spec fn Series.is_due_between(self, first: Int, last: Int, count: Int) -> Bool {
-  require 0 <= count <= @parts.rules().size
-
-  every at in 0..count {
-    spec (role, rule) = @parts.rules()[at]
-    if role.adds() { first <= rule.first_month() and rule.last_month() <= last }
-  }
-}
-
-// A meeting is only held outside the months when it can be due by crossing unavailable days.
-proof fn Series.stays_near(
-  self,
-  calendar: Calendar,
-  first: MonthNumber,
-  last: MonthNumber,
-  slot: Slot,
-) {
-  require @is_due_between(first, last, @parts.rules().size), @meets_in(calendar, slot)
-  require every entry in @parts.entries() { is_moved_between(entry, first, last) }
-  claim if slot / 32 < first {
-    @displaces_earlier and calendar.is_closed_for(slot / 32 + 1, first - 1)
-  }
-
-  claim if slot / 32 > last {
-    @displaces_later and calendar.is_closed_for(last + 1, slot / 32 - 1)
-  }
-
-  @meets_by_slot(calendar, slot)
-  prove every from: Slot {
-    if @reaches(calendar, from, slot) {
-      (slot / 32 >= first
-          or (@displaces_earlier and calendar.is_closed_for(slot / 32 + 1, first - 1)))
-        and (slot / 32 <= last
-          or (@displaces_later and calendar.is_closed_for(last + 1, slot / 32 - 1)))
-    }
-  } by {
-    @tallies_nothing(calendar, first, last, from / 32, @parts.rules().size)
-    if not (first <= from / 32 <= last) { @is_due_by_rule(calendar, from / 32) }
-    prove first <= from / 32 <= last
-    if slot / 32 < from / 32 {
-      splits_by_month(calendar, slot + 1, from, slot / 32, from / 32)
-    }
-
-    if slot / 32 > from / 32 {
-      splits_by_month(calendar, from, slot - 1, from / 32, slot / 32)
-    }
-  }
-}
-
-proof fn Series.tallies_nothing(
-  self,
-  calendar: Calendar,
-  first: Int,
-  last: Int,
-  month: MonthNumber,
-  count: Int,
-) {
-  require 0 <= count <= @parts.rules().size, @is_due_between(first, last, count)
-  decreases count
-  claim first <= month <= last or @tally(calendar, month, count).all == 0
-
-  if count > 0 {
-    @tallies_nothing(calendar, first, last, month, count - 1)
-    (role, rule) = @parts.rules()[count - 1]
-    prove if role.adds() and not (first <= month <= last) { rule.days(calendar, month) == 0 }
-    prove rule.days(calendar, month) != 0 or @parts.days(count - 1, calendar, month) == 0
-  }
 }
 
 // A part is due on just its stencil's days.
