@@ -1,5 +1,6 @@
 // Says which days a pattern names, a day at a time and with no masks. A compiled rule is proved
-// against this.
+// against this, in proofs/compiling.stet. It's part of meetmask because only Pattern's own module
+// can declare its methods.
 
 part of meetmask
 

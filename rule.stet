@@ -1,6 +1,6 @@
 // Compiles the description of a rule into a few words, and builds a month's mask from them.
 
-part proofs/naming, proofs/rule
+part proofs/compiling, proofs/rule
 
 import time { Date, YearMonth }
 import ./calendar { Calendar }

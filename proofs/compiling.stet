@@ -1,4 +1,5 @@
-// Proves that a compiled rule has the days that naming.stet says.
+// Proves that a compiled rule has the days that naming.stet says. These lemmas look inside a Rule,
+// so they're part of its module, and not of naming.stet's.
 
 part of rule
 
