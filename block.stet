@@ -47,7 +47,7 @@ pub inline fn Block.meeting_days(
 
   (due, earlier, later) = @due(series, parts, calendar, working, uncanceled)
   var all = copy due
-  if series.displaces_later {
+  if series.flags.displaces_later {
     (before, working_before) = (rotated(later, n - 1), rotated(working, n - 1))
     all = row<n>(k => {
       is_arriving = displace.leaves_up(before[k], working_before[k])
@@ -62,7 +62,7 @@ pub inline fn Block.meeting_days(
         | displace.slide_up(later[k], working[k], displace.leaves_up(later[k - 1], working[k - 1]))
   }
 
-  if series.displaces_earlier {
+  if series.flags.displaces_earlier {
     (after, working_after) = (rotated(earlier, 1), rotated(working, 1))
     all = row<n>(k => {
       is_arriving = displace.leaves_down(after[k], working_after[k])

@@ -18,20 +18,14 @@ pub fn Series.clear_past(edit self, calendar: Calendar, date: Date) {
   @parts.clear_before(slot_of(last) + 1)
 
   // A move that's gone no longer slows the series.
-  var has_moves = false, displaces_earlier = false, displaces_later = false
+  var flags = Flags()
   for at in 0..@parts.size() {
-    invariant every done in 0..at {
-      is_flagged_in(@parts, done, has_moves, displaces_earlier, displaces_later)
-    }
+    invariant every done in 0..at { is_flagged_in(@parts, done, flags) }
 
-    role = @parts.role(at)
-    is_moved = @parts.entries().get(at) is some(entry) and entry.moves is not none
-    has_moves |= is_moved
-    displaces_earlier |= role is :displacing_earlier or (is_moved and role.goes_earlier())
-    displaces_later |= role is :displacing_later or (is_moved and role.goes_later())
+    has_moves = @parts.entries().get(at) is some(entry) and entry.moves is not none
+    flags.set_for(@parts.role(at), has_moves)
   }
 
-  (@has_moves, @displaces_earlier, @displaces_later) =
-    (has_moves, displaces_earlier, displaces_later)
+  @flags = flags
   proof @is_cleared_as_meant(old self, calendar, date, slot_of(last) + 1)
 }

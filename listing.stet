@@ -52,7 +52,7 @@ inline fn Series.list_due(self, edit found: List<Held>, calendar: Calendar, day:
   }
 
   // A moved meeting may be due on a day when an exception drops all the others.
-  is_kept = not @has_moves or @keeps(calendar, day)
+  is_kept = not @flags.has_moves or @keeps(calendar, day)
   for at in 0..@parts.size() {
     invariant every held: Held {
       found.count_of(held)
@@ -67,7 +67,7 @@ inline fn Series.list_due(self, edit found: List<Held>, calendar: Calendar, day:
       found.push(Held { at, role, due: day, moved_to: none })
     }
 
-    if @has_moves { @list_moved(edit found, at, calendar, day) }
+    if @flags.has_moves { @list_moved(edit found, at, calendar, day) }
   }
 }
 

@@ -19,7 +19,7 @@ internal inline fn Series.meeting_days(self, calendar: Calendar, number: MonthNu
 
   due = @due(calendar, month, working, wanted: u32.max_value())
   var days = due.all & working
-  if @displaces_earlier {
+  if @flags.displaces_earlier {
     is_arriving = displace.arrives_from_after(
       calendar,
       month,
@@ -32,7 +32,7 @@ internal inline fn Series.meeting_days(self, calendar: Calendar, number: MonthNu
     == due.all & working
       | displace.slide_down(due.earlier, working, @arrives_from_after(calendar, number))
   spec so_far = days
-  if @displaces_later {
+  if @flags.displaces_later {
     is_arriving = displace.arrives_from_before(
       calendar,
       month,
@@ -70,7 +70,7 @@ inline fn Series.due(self, calendar: Calendar, month: Month, working: Mask, want
   }
 
   due = @due_by_rule(calendar, month, working)
-  if @has_moves { @with_moved(due, calendar, month.number, wanted) } else { due }
+  if @flags.has_moves { @with_moved(due, calendar, month.number, wanted) } else { due }
 }
 
 inline fn Series.due_by_rule(self, calendar: Calendar, month: Month, working: Mask) -> Due {

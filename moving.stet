@@ -43,9 +43,7 @@ pub fn Series.move(edit self, calendar: Calendar, from: Date, to: Date) -> MoveO
     invariant are_moved(old @parts, @parts, meetings[..done], to)
 
     @parts.move(held.at, Move { original: held.due, to })
-    if held.role.goes_earlier() { @displaces_earlier = true }
-    if held.role.goes_later() { @displaces_later = true }
-    @has_moves = true
+    @flags.set_for(held.role, has_moves: true)
   }
 
   proof @moves_what_it_held(old self, calendar, from, meetings, to)

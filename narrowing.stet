@@ -47,12 +47,12 @@ internal inline fn Series.narrow(self, calendar: Calendar, window: Window) -> Wi
   spec (first_due, last_due) = (first, last)
   while covered.starts_before(first) {
     first -= 1
-    if not @displaces_earlier or calendar.working_days(Month(first)) != 0 { break }
+    if not @flags.displaces_earlier or calendar.working_days(Month(first)) != 0 { break }
   }
 
   while covered.ends_after(last) {
     last += 1
-    if not @displaces_later or calendar.working_days(Month(last)) != 0 { break }
+    if not @flags.displaces_later or calendar.working_days(Month(last)) != 0 { break }
   }
 
   prove every slot: Slot {

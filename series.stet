@@ -20,6 +20,7 @@ import ./absences { Absence }
 import ./calendar { Calendar }
 import ./displace
 import ./entry { Entry }
+import ./flags { Flags }
 import ./masks { Mask }
 import ./meetmask { Meeting, MoveOutcome, Shift }
 import ./months { Month, MonthNumber }
@@ -38,24 +39,15 @@ pub type Series {
   // A month that has a canceled date has its bit set here, with its number taken modulo 32.
   internal readonly canceled_months: u32 = 0,
 
-  // These say whether any meeting can be displaced that way.
-  internal readonly displaces_earlier: Bool = false,
-  internal readonly displaces_later: Bool = false,
-
-  // While this is false, no meeting is moved to another date.
-  has_moves: Bool = false,
+  internal readonly flags: Flags = Flags(),
 }
   claim every slot: scan.Slot {
     if @canceled.has(slot) { masks.has(@canceled_months, slot / 32 % 32) }
   }
-  claim every (role, _) in @parts.rules() {
-    (@displaces_earlier or role is not :displacing_earlier)
-      and (@displaces_later or role is not :displacing_later)
-  }
   claim every (role, rule) in @parts.rules() {
     role is not :working_or_earlier | :working_or_later or rule.stencil.scope is not :any_day
   }
-  claim are_flagged(@parts, @has_moves, @displaces_earlier, @displaces_later)
+  claim every at in 0..@parts.rules().size { is_flagged_in(@parts, at, @flags) }
 
 // Returns a series with no meetings.
 pub fn Series.new() -> Series {
@@ -93,8 +85,7 @@ pub fn Series.add(edit self, rule: Rule, if_unavailable: Shift) {
     :later => if is_any_day { :displacing_later } else { :working_or_later }
   }
 
-  if role is :displacing_earlier { @displaces_earlier = true }
-  if role is :displacing_later { @displaces_later = true }
+  @flags.set_for(role, has_moves: false)
   @parts.add(role, rule)
 }
 

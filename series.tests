@@ -18,8 +18,7 @@ fn Series.heap_size(self) -> Int {
 fn expect_as_lean(cleared: Series, fresh: Series) {
   expect cleared.heap_size() == fresh.heap_size()
   expect cleared.parts.simple() == fresh.parts.simple()
-  expect (cleared.has_moves, cleared.displaces_earlier, cleared.displaces_later)
-    == (fresh.has_moves, fresh.displaces_earlier, fresh.displaces_later)
+  expect cleared.flags == fresh.flags
 }
 
 test "once its records are all in the past, a series is just like a new one" {

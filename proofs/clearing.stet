@@ -29,28 +29,6 @@ internal proof fn ends_the_past(calendar: Calendar, date: Date) {
   }
 }
 
-// Says that a series' flags allow for the rule in this position, and for its moved meetings.
-spec fn is_flagged_in(
-  parts: Parts,
-  at: Int,
-  has_moves: Bool,
-  displaces_earlier: Bool,
-  displaces_later: Bool,
-) -> Bool {
-  require 0 <= at < parts.rules().size
-
-  role = parts.rules()[at].0
-  (displaces_earlier or role is not :displacing_earlier)
-    and (displaces_later or role is not :displacing_later)
-    and every meeting: Slot {
-      if parts.move_of(at, meeting) is not none {
-        has_moves
-          and (displaces_earlier or not role.goes_earlier())
-          and (displaces_later or not role.goes_later())
-      }
-    }
-}
-
 proof fn Series.is_cleared_as_meant(
   self,
   before: Series,

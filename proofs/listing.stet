@@ -19,7 +19,7 @@ spec fn Series.picks(self, calendar: Calendar, date: Date, held: Held) -> Bool {
     and held.role.can_send(slot_of(held.day()), slot_of(date))
     and if held.moved_to is none {
       masks.has(@parts.days(held.at, calendar, months.month_of(held.due)), held.due.day - 1)
-        and (not @has_moves or @allows(calendar, held.due))
+        and (not @flags.has_moves or @allows(calendar, held.due))
     } else {
       @picks_moved(calendar, held)
     }

@@ -2,13 +2,30 @@
 
 part of series
 
+// Says that a series' flags allow for the rule in this position, and for its moved meetings.
+spec fn is_flagged_in(parts: Parts, at: Int, flags: Flags) -> Bool {
+  require 0 <= at < parts.rules().size
+
+  role = parts.rules()[at].0
+  (flags.displaces_earlier or role is not :displacing_earlier)
+    and (flags.displaces_later or role is not :displacing_later)
+    and every meeting: Slot {
+      if parts.move_of(at, meeting) is not none {
+        flags.has_moves
+          and (flags.displaces_earlier or not role.goes_earlier())
+          and (flags.displaces_later or not role.goes_later())
+      }
+    }
+}
+
 // What the first `count` rules make of a month.
 internal spec fn Series.tally(self, calendar: Calendar, month: MonthNumber, count: Int) -> Due {
   require 0 <= count <= @parts.rules().size
   decreases count
   claim result.all & ~Month(month).all_days() == 0
   claim result.earlier & ~result.all == 0 and result.later & ~result.all == 0
-  claim (@displaces_earlier or result.earlier == 0) and (@displaces_later or result.later == 0)
+  claim (@flags.displaces_earlier or result.earlier == 0)
+    and (@flags.displaces_later or result.later == 0)
 
   if count == 0 { return Due { kept: ~@canceled_days(month) } }
 
@@ -43,7 +60,8 @@ internal spec fn Series.due_in(self, calendar: Calendar, month: MonthNumber) -> 
   claim result.earlier & Month(month).all_days() == result.earlier
     and result.earlier & 0x7fff_ffff == result.earlier
   claim result.later & Month(month).all_days() == result.later
-  claim (@displaces_earlier or result.earlier == 0) and (@displaces_later or result.later == 0)
+  claim (@flags.displaces_earlier or result.earlier == 0)
+    and (@flags.displaces_later or result.later == 0)
 
   due = @ruled_in(calendar, month)
   earlier = @moved_in(calendar, month, :earlier, 32)
@@ -113,7 +131,7 @@ internal spec fn Series.held_in(self, calendar: Calendar, month: MonthNumber) ->
 
 // Says that a meeting leaves an earlier month, and that only unavailable days lead here from there.
 internal spec fn Series.arrives_from_before(self, calendar: Calendar, month: MonthNumber) -> Bool {
-  claim if result { @displaces_later }
+  claim if result { @flags.displaces_later }
 
   any other: MonthNumber {
     calendar.first_covered <= other < month
@@ -123,7 +141,7 @@ internal spec fn Series.arrives_from_before(self, calendar: Calendar, month: Mon
 }
 
 internal spec fn Series.arrives_from_after(self, calendar: Calendar, month: MonthNumber) -> Bool {
-  claim if result { @displaces_earlier }
+  claim if result { @flags.displaces_earlier }
 
   any other: MonthNumber {
     month < other <= calendar.last_covered

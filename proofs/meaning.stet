@@ -79,7 +79,7 @@ proof fn Series.is_brought(self, at: Int, original: Date, calendar: Calendar) {
       and @absence_of(at, original) is none
       and @allows_moved(calendar, move)
       and not @is_canceled(move.to) {
-    @has_moves
+    @flags.has_moves
       and @has_moved(
         calendar,
         @parts.entries().size,

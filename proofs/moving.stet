@@ -2,24 +2,6 @@
 
 part of series
 
-// Says that a series' flags allow for all of its moved meetings.
-spec fn are_flagged(
-  parts: Parts,
-  has_moves: Bool,
-  displaces_earlier: Bool,
-  displaces_later: Bool,
-) -> Bool {
-  every at: Int {
-    every meeting: Slot {
-      if parts.move_of(at, meeting) is not none {
-        has_moves
-          and (displaces_earlier or not parts.rules()[at].0.goes_earlier())
-          and (displaces_later or not parts.rules()[at].0.goes_later())
-      }
-    }
-  }
-}
-
 // Says that the meeting has been moved, isn't absent and is kept by the exceptions and limits.
 spec fn Series.is_live(self, entry: Entry, calendar: Calendar, meeting: Slot) -> Bool {
   entry.move_of(meeting) is some(move)
@@ -62,18 +44,18 @@ spec fn Series.moved_in(
 
   claim result & ~Month(month).all_days() == 0
   claim result == 0
-    or (@has_moves
-      and (@displaces_earlier or shift is not :earlier)
-      and (@displaces_later or shift is not :later))
+    or (@flags.has_moves
+      and (@flags.displaces_earlier or shift is not :earlier)
+      and (@flags.displaces_later or shift is not :later))
 
   if size == 0 { return 0 }
 
   is_moved = @has_moved(calendar, @parts.entries().size, shift, 32 * month + size - 1)
   prove if is_moved {
     size - 1 < months.size_of(month)
-      and @has_moves
-      and (@displaces_earlier or shift is not :earlier)
-      and (@displaces_later or shift is not :later)
+      and @flags.has_moves
+      and (@flags.displaces_earlier or shift is not :earlier)
+      and (@flags.displaces_later or shift is not :later)
   } by {
     @is_flagged(calendar, shift, 32 * month + size - 1)
   }
@@ -84,8 +66,9 @@ spec fn Series.moved_in(
 
 proof fn Series.is_flagged(self, calendar: Calendar, shift: Shift, day: Slot) {
   require @has_moved(calendar, @parts.entries().size, shift, day)
-  claim scan.has_date(day) and @has_moves
-  claim (@displaces_earlier or shift is not :earlier) and (@displaces_later or shift is not :later)
+  claim scan.has_date(day) and @flags.has_moves
+  claim (@flags.displaces_earlier or shift is not :earlier)
+    and (@flags.displaces_later or shift is not :later)
 
   prove every at in 0..@parts.entries().size {
     @parts.entries()[at].role == @parts.rules()[at].0 and every meeting: Slot {

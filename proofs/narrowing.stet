@@ -23,20 +23,20 @@ proof fn Series.stays_near(
   require @is_due_between(first, last, @parts.rules().size), @meets_in(calendar, slot)
   require every entry in @parts.entries() { is_moved_between(entry, first, last) }
   claim if slot / 32 < first {
-    @displaces_earlier and calendar.is_closed_for(slot / 32 + 1, first - 1)
+    @flags.displaces_earlier and calendar.is_closed_for(slot / 32 + 1, first - 1)
   }
 
   claim if slot / 32 > last {
-    @displaces_later and calendar.is_closed_for(last + 1, slot / 32 - 1)
+    @flags.displaces_later and calendar.is_closed_for(last + 1, slot / 32 - 1)
   }
 
   @meets_by_slot(calendar, slot)
   prove every from: Slot {
     if @reaches(calendar, from, slot) {
       (slot / 32 >= first
-          or (@displaces_earlier and calendar.is_closed_for(slot / 32 + 1, first - 1)))
+          or (@flags.displaces_earlier and calendar.is_closed_for(slot / 32 + 1, first - 1)))
         and (slot / 32 <= last
-          or (@displaces_later and calendar.is_closed_for(last + 1, slot / 32 - 1)))
+          or (@flags.displaces_later and calendar.is_closed_for(last + 1, slot / 32 - 1)))
     }
   } by {
     @tallies_nothing(calendar, first, last, from / 32, @parts.rules().size)
