@@ -25,6 +25,7 @@ internal inline fn Series.meeting_days(self, calendar: Calendar, number: MonthNu
       month,
       (other, open) => @due(calendar, other, open, wanted: ~open).earlier,
     )
+    prove is_arriving == @arrives_from_after(calendar, number)
     days |= displace.slide_down(due.earlier, working, is_arriving)
   }
 

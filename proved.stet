@@ -194,15 +194,7 @@ pub fn moves_those_meetings_alone(
   } by {
     before.meets_by_meeting(calendar, from)
     if result.move_of(at, meeting) is some(move) {
-      prove before.holds_as(at, move.original, calendar, from)
-      prove every (_, rule) in before.parts.rules() {
-        if rule.is_due(calendar, move.original) { rule.would_be_due(calendar, move.original) }
-      } by {
-        rule.would_still_be_due(calendar, move.original)
-      }
-
-      prove series.lands(calendar, series.shift_of(before.parts.rules()[at].0), to, to)
-      prove result.holds_moved(at, move.original, calendar, to)
+      before.holds_once_moved(result, at, meeting, move, calendar, from)
     }
   }
 

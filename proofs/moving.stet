@@ -220,3 +220,31 @@ proof fn Series.moves_what_it_held(
 
   before.lists_what_it_holds(calendar, from, listed)
 }
+
+// `after` is this series once a meeting that it held has been moved to a date that's free.
+internal proof fn Series.holds_once_moved(
+  self,
+  after: Series,
+  at: Int,
+  meeting: Date,
+  move: Move,
+  calendar: Calendar,
+  from: Date,
+) {
+  require after.parts.rules() == @parts.rules(),
+    after.cancels_the_same(self),
+    after.calls_off_the_same(self)
+  require after.move_of(at, meeting) == move, @holds_as(at, move.original, calendar, from)
+  require calendar.is_available(move.to), not @is_canceled(move.to)
+  claim after.holds(at, meeting, calendar, move.to)
+
+  prove every (_, rule) in @parts.rules() {
+    if rule.is_due(calendar, move.original) { rule.would_be_due(calendar, move.original) }
+  } by {
+    rule.would_still_be_due(calendar, move.original)
+  }
+
+  prove after.allows_moved(calendar, move)
+  prove lands(calendar, shift_of(@parts.rules()[at].0), move.to, move.to)
+  prove after.holds_moved(at, move.original, calendar, move.to)
+}
