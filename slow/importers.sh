@@ -31,7 +31,8 @@ example() {
 }
 
 example 1 | release readme
-test "$("$scratch/readme/out/main")" = "The board meets on 2027-01-13"
+test "$("$scratch/readme/out/main")" = "The board meets on 2027-01-13
+It clashes with the staff meeting on 2027-01-13"
 
 example 2 | release moving
 test "$("$scratch/moving/out/main")" = "Moved from 2027-01-29 to 2027-01-28
