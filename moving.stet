@@ -151,6 +151,7 @@ fn Series.keeps_moved(self, calendar: Calendar, move: Move) -> Bool {
   claim result == @allows_moved(calendar, move)
 
   for at in 0..@parts.size() {
+    // No exception or limit so far drops it.
     invariant every (role, rule) in @parts.rules()[..at] {
       (role is not :exception or not rule.is_due(calendar, move.original))
         and (role is not :limit or rule.would_be_due(calendar, move.original))

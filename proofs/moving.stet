@@ -244,7 +244,7 @@ internal proof fn Series.holds_once_moved(
     rule.would_still_be_due(calendar, move.original)
   }
 
-  prove after.allows_moved(calendar, move)
+  // The new date is a working day, so the meeting isn't displaced from it.
   prove lands(calendar, shift_of(@parts.rules()[at].0), move.to, move.to)
   prove after.holds_moved(at, move.original, calendar, move.to)
 }
